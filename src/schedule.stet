@@ -1,0 +1,78 @@
+// A contract's revenue by month. Only this module can change one, and it keeps the books' rules.
+import time { YearMonth }
+import ./allocation { Line, total }
+import ./money { Money, Price }
+
+pub type Schedule {
+  pub readonly price: Price,
+  pub readonly closed_through: YearMonth?,
+  pub readonly recorded: List<Line>,
+  pub readonly scheduled: List<Line>,
+}
+  // Revenue recorded plus revenue scheduled is the price, to the cent.
+  claim total(@recorded) + total(@scheduled) == @price.units
+  // What's recorded is exactly what falls in the closed months.
+  claim every line in @recorded { is_closed(line.month, @closed_through) }
+  claim every line in @scheduled { not is_closed(line.month, @closed_through) }
+  // Only a catch-up takes revenue back.
+  claim every line in @recorded { line.kind is :catch_up or line.amount >= 0 }
+  claim every line in @scheduled { line.kind is :catch_up or line.amount >= 0 }
+
+pub fn is_closed(month: YearMonth, closed_through: YearMonth?) -> Bool {
+  claim result
+    == (closed_through is some(last)
+      and month.year * 12 + month.month <= last.year * 12 + last.month)
+
+  closed_through is some(last) and month <= last
+}
+
+pub fn Schedule.empty(closed_through: YearMonth?) -> Schedule {
+  Schedule { price: 0, closed_through, recorded: [], scheduled: [] }
+}
+
+// Records the revenue of every month up to and including `last`. A closed month stays closed.
+pub fn Schedule.close_through(edit self, last: YearMonth) {
+  claim @price == old @price
+  claim @closed_through
+    == if is_closed(last, old @closed_through) { old @closed_through } else { last }
+  claim @recorded == old @recorded + (old @scheduled).filter(line => is_closed(line.month, last))
+  claim @scheduled == (old @scheduled).filter(line => not is_closed(line.month, last))
+
+  if is_closed(last, @closed_through) { return }
+  @recorded.append(@scheduled.filter(line => is_closed(line.month, last)))
+  @scheduled = @scheduled.filter(line => not is_closed(line.month, last))
+  @closed_through = last
+}
+
+// Returns this schedule with a new price, and with other lines in its open months.
+pub fn Schedule.rescheduled(self, price: Price, take scheduled: List<Line>) -> Schedule {
+  proved require total(@recorded) + total(scheduled) == price.units
+  proved require every line in scheduled { line.kind is :catch_up or line.amount >= 0 }
+  proved require every line in scheduled { not is_closed(line.month, @closed_through) }
+
+  Schedule { ..self, price, scheduled }
+}
+
+pub fn Schedule.lines(self) -> List<Line> { @recorded + @scheduled }
+
+pub fn Schedule.recorded_revenue(self) -> Money { @recorded.sum(line => line.amount) }
+
+pub fn Schedule.scheduled_revenue(self) -> Money { @scheduled.sum(line => line.amount) }
+
+pub data MonthTotal { delivered: Money = 0, catch_up: Money = 0 }
+
+pub fn MonthTotal.revenue(self) -> Money { @delivered + @catch_up }
+
+// Adds up the promises for each month that has a line, earliest first.
+pub fn Schedule.by_month(self) -> Map<YearMonth, MonthTotal> {
+  var totals = Map<YearMonth, MonthTotal>()
+  for line in @lines().sorted_by(line => line.month) {
+    edit month = totals.get_or_insert(line.month, MonthTotal {})
+    match line.kind {
+      :delivery => month.delivered += line.amount
+      :catch_up => month.catch_up += line.amount
+    }
+  }
+
+  totals
+}
