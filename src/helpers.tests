@@ -1,7 +1,32 @@
 // Short ways to write test data.
 import time { YearMonth }
+import ./contract { Contract }
+import ./money { Money, Price }
+import ./terms { Progress, Promise, StandalonePrice, Terms, UnitCount }
 
 // Month 1 is January 2026.
 pub fn month(number: Int) -> YearMonth {
   YearMonth { year: 2026, month: 1 }.plus_months(number - 1) else panic("it's a real month")
+}
+
+// The units of each month in turn, starting with month `first`.
+pub fn from(first: Int, units: [UnitCount]) -> List<Progress> {
+  List.filled_by(units.size, at => Progress { month: month(first + at), units: units[at] })
+}
+
+pub fn series(name: Str, standalone_price: StandalonePrice, deliveries: [Progress]) -> Promise {
+  Promise { name, kind: :distinct_units, standalone_price, deliveries }
+}
+
+pub fn project(name: Str, standalone_price: StandalonePrice, deliveries: [Progress]) -> Promise {
+  Promise { name, kind: :single_obligation, standalone_price, deliveries }
+}
+
+pub fn signed(price: Price, promises: [Promise]) -> Contract {
+  Contract.new(Terms { name: "original", price, promises })
+}
+
+// The revenue of each month that has a line, including catch-ups.
+pub fn monthly(contract: Contract) -> List<Money> {
+  contract.schedule.by_month().map((_, total) => total.revenue())
 }

@@ -1,0 +1,64 @@
+// What a controller says about a contract, and the ways in which that can be wrong.
+import json { Json }
+import time { YearMonth }
+import ./allocation { Delivery }
+import ./money { Money, Price, max_money }
+
+pub type Name = Text where not it.is_blank(), "can't be blank"
+pub type StandalonePrice = Money where 0 < it <= max_money
+
+// Whether what's left of a promise is distinct from the part that has been delivered.
+pub type PromiseKind =
+  | distinct_units     // Each unit stands alone, like a product or a month of service.
+  | single_obligation  // The units measure progress toward one thing, like a building.
+
+pub type UnitCount = Int where it >= 0
+
+// `units` are delivered in `month`, and again in each later month up to `through`.
+pub data Progress { month: YearMonth, through: YearMonth? = none, units: UnitCount }
+
+pub data Promise {
+  name: Name,
+  kind: PromiseKind,
+  standalone_price: StandalonePrice,  // The usual price of all its units together.
+  deliveries: List<Progress>,         // Actual in the past, and planned in the future.
+}
+
+pub data Terms { name: Name, price: Price, promises: List<Promise> }
+
+pub Terms is Json
+
+pub type Problem =
+  | no_promises
+  | repeated_promise(promise: Text)
+  | nothing_to_deliver(promise: Text)
+  | backward_months(promise: Text)
+  | too_many_units(promise: Text)
+
+pub Problem is Shown {
+  fn text(self) -> Text {
+    match self {
+      :no_promises => "a contract needs at least one promise"
+      :repeated_promise(name) => "the promise \"{name}\" appears twice"
+      :nothing_to_deliver(name) => "\"{name}\" has nothing to deliver"
+      :backward_months(name) => "\"{name}\" has deliveries that end before they begin"
+      :too_many_units(name) => "\"{name}\" has more units than can be counted"
+    }
+  }
+}
+
+// Lists a promise's deliveries in order, with one for each month that has any units.
+pub fn monthly_deliveries(promise: Str, progress: [Progress]) -> List<Delivery> {
+  var units_by_month = Map<YearMonth, Int>(), all_units = 0
+  for run in progress {
+    last = run.through else run.month
+    if last < run.month { fail Problem.backward_months(promise) }
+    if run.units == 0 { continue }
+    for month in run.month.through(last) {
+      all_units = all_units.checked_add(run.units) else fail Problem.too_many_units(promise)
+      units_by_month.get_or_insert(month, 0) += run.units
+    }
+  }
+
+  units_by_month.map((month, units) => Delivery { month, units }).sorted_by(each => each.month)
+}
