@@ -1,8 +1,14 @@
 // Short ways to write test data.
+import json
 import time { YearMonth }
 import ./contract { Contract }
 import ./money { Money, Price }
+import ./policy { Policy }
 import ./terms { Progress, Promise, StandalonePrice, Terms, UnitCount }
+
+pub const usual_policy_json: [u8] = embed "../examples/policy.json"
+
+pub fn usual_policy() -> Policy { json.decode_strict<Policy>(usual_policy_json) }
 
 // Month 1 is January 2026.
 pub fn month(number: Int) -> YearMonth {
