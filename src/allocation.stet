@@ -1,6 +1,6 @@
 // Shares an amount among promises, and turns each share into monthly revenue.
 import time { YearMonth }
-import ./money { Money, prorate }
+import ./money { Money, Price, prorate }
 
 pub type LineKind = delivery | catch_up
 
@@ -10,58 +10,99 @@ pub data Line { month: YearMonth, promise: Text, kind: LineKind, units: Int, amo
 pub type Units = Int where it > 0
 pub data Delivery { month: YearMonth, units: Units }
 
+// What a promise has delivered and earned so far.
+pub data Past { units: Int = 0, revenue: Money = 0 } where units >= 0
+
 // One promise's part in an allocation.
 pub data Stake {
   promise: Text,
-  weight: Money,               // The standalone value that its share is in proportion to.
+  weight: Price,               // The standalone value that its share is in proportion to.
   deliveries: List<Delivery>,  // What's still to be delivered, in order.
+  past: Past? = none,          // If it's given, the share covers this too, by a catch-up.
 }
+
+// What a stake was given.
+pub data Share { promise: Text, standalone_value: Money, amount: Money, is_remeasured: Bool }
+
+pub data Allocation { shares: List<Share>, lines: List<Line> }
 
 pub spec fn total(lines: [Line]) -> Int { lines.sum(line => line.amount.units) }
 
-// Shares `pool` by weight. A spare cent goes to the stake that lost most by rounding down.
-pub fn allocate(pool: Money, stakes: [Stake]) -> List<Line> {
-  require pool >= 0
-  claim total(result) == pool.units
-  claim every line in result { line.amount >= 0 }
+pub spec fn is_sound(line: Line, start: YearMonth) -> Bool {
+  line.month >= start and (line.kind is :catch_up or line.amount >= 0)
+}
 
-  shares = pool.split_by_weights(stakes.map(stake => stake.weight.units))
-    else panic("some stake has a weight")
-  var lines = List<Line>()
-  for at, stake in stakes {
-    invariant total(lines) == shares[..at].sum(share => share.units)
+// The revenue that's given back to be shared again.
+pub fn Stake.reopened(self) -> Money { @past?.revenue else 0 }
 
-    lines.append(earn(shares[at], stake))
+// Schedules `unearned` from `start` on. It's pooled with the stakes' past revenue and shared by
+// weight, or equally if nothing has a weight. Spare cents go to those that rounding cut the most.
+pub fn allocate(unearned: Money, stakes: [Stake], start: YearMonth) -> Allocation {
+  require every stake in stakes { stake.deliveries.all(delivery => delivery.month >= start) }
+  claim total(result.lines) == unearned.units
+  claim every line in result.lines { is_sound(line, start) }
+  claim if stakes.all(stake => stake.past is none) {
+    every line in result.lines { line.kind is :delivery }
   }
 
-  lines
+  pool = unearned + stakes.sum(stake => stake.reopened())
+  amounts = pool.split_by_weights(stakes.map(stake => stake.weight.units))
+    else pool.split_by_weights(stakes.map(_ => 1))
+    else panic("there's at least one stake")
+  var shares = List<Share>(), lines = List<Line>()
+  for at, stake in stakes {
+    invariant total(lines)
+      == amounts[..at].sum(amount => amount.units) - stakes[..at].sum(each => each.reopened().units)
+
+    lines.append(earn(amounts[at], stake, start))
+    shares.push(Share {
+      promise: stake.promise,
+      standalone_value: stake.weight,
+      amount: amounts[at],
+      is_remeasured: stake.past is not none,
+    })
+  }
+
+  Allocation { shares, lines }
 }
 
 // Revenue to date is what's rounded, and not each month's, so rounding never builds up.
-fn earn(share: Money, stake: Stake) -> List<Line> {
-  require share >= 0, not stake.deliveries.is_empty()
-  claim total(result) == share.units
-  claim every line in result { line.amount >= 0 }
+fn earn(share: Money, stake: Stake, start: YearMonth) -> List<Line> {
+  require share >= 0, stake.past is not none or not stake.deliveries.is_empty()
+  proved require stake.deliveries.all(delivery => delivery.month >= start)
+  claim total(result) == share.units - stake.reopened().units
+  claim every line in result { is_sound(line, start) }
+  claim if stake.past is none {
+    every line in result { line.kind is :delivery }
+  }
 
-  all_units = stake.deliveries.sum(delivery => delivery.units)
-  var lines = List<Line>(), done = 0, earned: Money = 0
+  promise = stake.promise
+  past = stake.past else Past {}
+  all_units = past.units + stake.deliveries.sum(delivery => delivery.units)
+  var lines = List<Line>(), done = past.units
+  var earned = earned_by(share, done, all_units)
+  if earned != past.revenue {
+    amount = earned - past.revenue
+    lines.push(Line { month: start, promise, kind: :catch_up, units: 0, amount })
+  }
+
   for at, delivery in stake.deliveries {
-    invariant done == stake.deliveries[..at].sum(each => each.units)
-    invariant total(lines) == earned.units
-    invariant earned == prorate(share, done, all_units)
+    invariant done == past.units + stake.deliveries[..at].sum(each => each.units)
+    invariant total(lines) == earned.units - past.revenue.units
+    invariant earned == earned_by(share, done, all_units)
 
-    done += delivery.units
-    to_date = prorate(share, done, all_units)
-    lines.push(Line {
-      month: delivery.month,
-      promise: stake.promise,
-      kind: :delivery,
-      units: delivery.units,
-      amount: to_date - earned,
-    })
-
+    Delivery { month, units } = delivery
+    done += units
+    to_date = earned_by(share, done, all_units)
+    lines.push(Line { month, promise, kind: :delivery, units, amount: to_date - earned })
     earned = to_date
   }
 
   lines
+}
+
+// A promise with no units at all was canceled before it began, so its share is a fee, and is
+// earned.
+fn earned_by(share: Money, done: Int, all_units: Int) -> Money {
+  if all_units == 0 { share } else { prorate(share, done, all_units) }
 }

@@ -1,23 +1,41 @@
 import ./helpers { month }
 
-fn stake(promise: Str, weight: Money, units: [Units]) -> Stake {
+fn stake(promise: Str, weight: Price, units: [Units]) -> Stake {
   deliveries = List.filled_by(units.size, at => Delivery { month: month(at + 1), units: units[at] })
   Stake { promise, weight, deliveries }
+}
+
+fn allocated(unearned: Money, stakes: [Stake]) -> List<Line> {
+  allocate(unearned, stakes, month(1)).lines
 }
 
 fn amounts(lines: [Line]) -> List<Money> { lines.map(line => line.amount) }
 
 test "a discount is shared by standalone value" {
-  lines = allocate(900, [stake("license", 600, [1]), stake("support", 400, [1, 3])])
+  lines = allocated(900, [stake("license", 600, [1]), stake("support", 400, [1, 3])])
   expect amounts(lines) == [540, 90, 270]
   expect lines.map(line => line.promise) == ["license", "support", "support"]
 }
 
 test "a spare cent goes to the first of equal promises" {
   stakes = [stake("a", 1, [1]), stake("b", 1, [1]), stake("c", 1, [1])]
-  expect amounts(allocate(100, stakes)) == [33.34, 33.33, 33.33]
+  expect amounts(allocated(100, stakes)) == [33.34, 33.33, 33.33]
 }
 
 test "rounding doesn't build up from month to month" {
-  expect amounts(allocate(1, [stake("a", 1, [1; 6])])) == [0.17, 0.16, 0.17, 0.17, 0.16, 0.17]
+  expect amounts(allocated(1, [stake("a", 1, [1; 6])])) == [0.17, 0.16, 0.17, 0.17, 0.16, 0.17]
+}
+
+test "a remeasured promise catches up, in either direction" {
+  half_done = Stake { ..stake("a", 1, [1, 1]), past: Past { units: 2, revenue: 50 } }
+  raised = allocated(70, [half_done])
+  expect amounts(raised) == [10, 30, 30]
+  expect raised[0] == Line { month: month(1), promise: "a", kind: :catch_up, units: 0, amount: 10 }
+  expect amounts(allocated(-10, [half_done])) == [-30, 10, 10]
+  expect amounts(allocated(50, [half_done])) == [25, 25]
+}
+
+test "a fee for promises that never began is shared equally, and earned at once" {
+  canceled = Stake { ..stake("a", 0, []), past: Past {} }
+  expect amounts(allocated(10, [canceled, Stake { ..canceled, promise: "b" }])) == [5, 5]
 }

@@ -5,6 +5,8 @@ import ./positions { Obligation, unstarted }
 import ./schedule { Schedule }
 import ./terms { Problem, Terms }
 
+const dawn = YearMonth { year: 0, month: 1 }  // No month is earlier.
+
 pub type Contract {
   pub readonly name: Text,
   pub readonly obligations: List<Obligation>,
@@ -17,7 +19,7 @@ pub fn Contract.new(terms: Terms) -> Contract {
 
   if terms.promises.is_empty() { fail Problem.no_promises }
   promised = unstarted(terms.promises)
-  lines = allocate(terms.price, promised.map(position => position.whole_stake()))
+  lines = allocate(terms.price, promised.map(position => position.whole_stake()), dawn).lines
   Contract {
     name: terms.name,
     obligations: promised.map(position => position.obligation),

@@ -1,10 +1,10 @@
 // Where each promise stands at the start of a month: what's been delivered, and what's left.
 import ./allocation { Delivery, Stake }
-import ./money { Money }
+import ./money { Price }
 import ./terms { Problem, Promise, PromiseKind, monthly_deliveries }
 
 // What a contract remembers of a promise. Its deliveries are in the schedule.
-pub data Obligation { name: Text, kind: PromiseKind, standalone_price: Money }
+pub data Obligation { name: Text, kind: PromiseKind, standalone_price: Price }
 
 pub data Position { obligation: Obligation, remaining: List<Delivery> }
 
