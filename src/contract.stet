@@ -1,9 +1,13 @@
-// The library's entry point: a contract, and its revenue schedule.
+// The library's entry point: a contract, its revenue schedule, and what a modification does to
+// them.
 import time { YearMonth }
-import ./allocation { allocate }
-import ./positions { Obligation, unstarted }
-import ./schedule { Schedule }
-import ./terms { Problem, Terms }
+import ./allocation { Share, Stake, allocate, total }
+import ./assessment { Assessment, assess }
+import ./money { Money, Price }
+import ./policy { Policy, Treatment }
+import ./positions { Obligation, Position, catch_up_stakes, forward_stakes, is_past, unstarted }
+import ./schedule { Schedule, is_closed }
+import ./terms { Modification, Problem, Terms }
 
 const dawn = YearMonth { year: 0, month: 1 }  // No month is earlier.
 
@@ -11,21 +15,115 @@ pub type Contract {
   pub readonly name: Text,
   pub readonly obligations: List<Obligation>,
   pub readonly schedule: Schedule,
+  last_change: YearMonth,  // No modification may take effect before this month.
 }
+
+pub data Outcome {
+  treatment: Treatment,
+  month: YearMonth,     // When the modification took effect.
+  contract: Contract,   // The contract afterward, which can be modified again.
+  separate: Contract?,  // The new contract, if that's the treatment.
+  catch_up: Money,      // The one-time adjustment, which the schedule has in `month`.
+  shares: List<Share>,  // How the price was shared among the promises that it affects.
+}
+
+// A contract with a new allocation, and what that gave.
+data Reworked { contract: Contract, shares: List<Share>, catch_up: Money }
 
 // Shares the price among the promises by their standalone prices. No month is closed yet.
 pub fn Contract.new(terms: Terms) -> Contract {
   claim if succeeds { result.schedule.price == terms.price }
 
   if terms.promises.is_empty() { fail Problem.no_promises }
-  promised = unstarted(terms.promises)
-  lines = allocate(terms.price, promised.map(position => position.whole_stake()), dawn).lines
-  Contract {
-    name: terms.name,
-    obligations: promised.map(position => position.obligation),
-    schedule: Schedule.empty(none).rescheduled(terms.price, lines),
-  }
+  promised = unstarted(terms.promises, dawn)
+  blank(terms.name, none).reworked(dawn, terms.price, promised, forward_stakes(promised)).contract
 }
 
 // Records the revenue of every month up to and including `last`. A closed month stays closed.
 pub fn Contract.close_through(edit self, last: YearMonth) { @schedule.close_through(last) }
+
+// Classifies a modification by the policy, and returns the schedules that follow from it.
+pub fn Contract.modify(self, modification: Modification, policy: Policy) -> Outcome fails Problem {
+  // Revenue recorded plus revenue scheduled is the modified price.
+  claim if succeeds {
+    revenue(result.contract) + (if result.separate is some(other) { revenue(other) } else { 0 })
+      == @schedule.price.units + modification.price_change.units
+  }
+
+  // Closed months don't change, and a separate contract puts nothing in them.
+  claim if succeeds {
+    result.contract.schedule.closed_through == @schedule.closed_through
+      and result.contract.schedule.recorded == @schedule.recorded
+  }
+
+  claim if succeeds and result.separate is some(other) {
+    other.schedule.closed_through == @schedule.closed_through and other.schedule.recorded.is_empty()
+  }
+
+  // A separate contract leaves the original exactly as it was.
+  claim if succeeds {
+    (result.treatment is :separate_contract) == (result.separate is not none)
+  }
+
+  claim if succeeds and result.treatment is :separate_contract { identical(result.contract, self) }
+
+  // The other treatments have no one-time adjustment.
+  claim if succeeds and result.treatment is not :catch_up { result.catch_up == 0 }
+
+  start = @schedule.first_open_from(modification.month) else fail :no_open_month
+  if start < @last_change { fail :out_of_order(@last_change) }
+  Assessment { price, added, positions, facts } =
+    assess(modification, start, @obligations, @schedule)
+  row = policy.deciding_row(facts)
+    else fail :no_policy_row(facts.scope, policy.pricing(facts), facts.remaining)
+  treatment = policy.rows[row].treatment
+
+  Reworked { contract, shares, catch_up } = match treatment {
+    :separate_contract => blank(modification.name, @schedule.closed_through)
+      .reworked(start, modification.price_change, added, forward_stakes(added))
+    :forward_spread => @reworked(start, price, positions, forward_stakes(positions))
+    :catch_up => @reworked(start, price, positions, catch_up_stakes(positions, facts.unearned))
+  }
+
+  if treatment is :separate_contract {
+    Outcome { treatment, month: start, contract: self, separate: contract, catch_up, shares }
+  } else {
+    Outcome { treatment, month: start, contract, separate: none, catch_up, shares }
+  }
+}
+
+pub spec fn revenue(contract: Contract) -> Int {
+  total(contract.schedule.recorded) + total(contract.schedule.scheduled)
+}
+
+fn blank(name: Str, closed_through: YearMonth?) -> Contract {
+  Contract { name, obligations: [], schedule: Schedule.empty(closed_through), last_change: dawn }
+}
+
+// Keeps all revenue from before `start`, and shares the rest of `price` among the stakes.
+fn Contract.reworked(
+  self,
+  start: YearMonth,
+  price: Price,
+  positions: [Position],
+  stakes: [Stake],
+) -> Reworked {
+  proved require not is_closed(start, @schedule.closed_through)
+  claim result.contract.schedule.price == price
+  claim result.contract.schedule.closed_through == @schedule.closed_through
+  claim result.contract.schedule.recorded == @schedule.recorded
+  claim if stakes.all(stake => stake.past is none) { result.catch_up == 0 }
+
+  kept = @schedule.scheduled.filter(line => is_past(line, start))
+  unearned = price - @schedule.recorded_revenue() - kept.sum(line => line.amount)
+  allocation = allocate(unearned, stakes, start)
+  contract = Contract {
+    name: @name,
+    obligations: positions.map(position => position.obligation),
+    schedule: @schedule.rescheduled(price, kept + allocation.lines),
+    last_change: start,
+  }
+
+  catch_up = allocation.lines.filter(line => line.kind is :catch_up).sum(line => line.amount)
+  Reworked { contract, shares: allocation.shares, catch_up }
+}

@@ -1,5 +1,7 @@
-import ./helpers { from, month, monthly, project, series, signed }
-import ./money { max_money }
+import ./helpers {
+  always_treat_as, change, closed, from, month, monthly, project, series, signed, usual_policy,
+}
+import ./money { PriceChange, max_money }
 import ./terms { Progress }
 
 test "the original schedule follows standalone prices and deliveries" {
@@ -35,4 +37,108 @@ test "terms that can't be scheduled are refused" {
   expect signed(1, [series("a", 1, from(1, [0]))]) fails :nothing_to_deliver("a")
   expect signed(1, [series("a", 1, [backward])]) fails :backward_months("a")
   expect signed(1, [series("a", 1, from(1, [Int.max_value(), 1]))]) fails :too_many_units("a")
+}
+
+// ASC 606's example 5: 120 products at 100 each, of which 60 have been delivered.
+fn products() -> Contract {
+  closed(signed(12_000, [series("products", 12_000, from(1, [30; 4]))]), 2)
+}
+
+fn thirty_more(price_change: PriceChange) -> Modification {
+  Modification { ..change(3, price_change), add: [series("more", 2850, from(5, [30]))] }
+}
+
+// A build that's 60% done, and support that's half delivered.
+fn build_and_support() -> Contract {
+  promises = [
+    project("build", 1000, from(1, [30, 30, 40])),
+    series("support", 400, from(1, [1; 4])),
+  ]
+  closed(signed(1400, promises), 2)
+}
+
+test "distinct goods at their standalone price are a separate contract" {
+  outcome = products().modify(thirty_more(2850), usual_policy())
+  expect outcome.treatment == :separate_contract
+  expect outcome.contract == products()
+  separate = outcome.separate else panic("there's a separate contract")
+  expect (separate.name, separate.schedule.closed_through) == ("change", month(2))
+  expect monthly(separate) == [2850]
+}
+
+test "distinct goods at a discount are spread forward" {
+  outcome = products().modify(thirty_more(2400), usual_policy())
+  expect (outcome.treatment, outcome.catch_up) == (:forward_spread, 0)
+  expect monthly(outcome.contract) == [3000, 3000, 2847.46, 2847.46, 2705.08]
+}
+
+test "a catch-up remeasures part-done work, and leaves distinct deliveries alone" {
+  outcome = build_and_support().modify(change(3, 120), usual_policy())
+  expect (outcome.treatment, outcome.catch_up) == (:catch_up, 60)
+  expect outcome.shares.map(share => share.amount) == [1100, 220]
+  expect monthly(outcome.contract) == [400, 400, 60 + 440 + 110, 110]
+}
+
+test "the policy may spread part-done work forward, or catch up on distinct goods" {
+  spread = build_and_support().modify(change(3, 120), always_treat_as(:forward_spread))
+  expect monthly(spread.contract) == [400, 400, 480 + 120, 120]
+  caught_up = products().modify(change(3, 1200), always_treat_as(:catch_up))
+  expect monthly(caught_up.contract) == [3000, 3000, 600 + 3300, 3300]
+}
+
+test "a price change after the last delivery is booked at once" {
+  outcome = closed(products(), 4).modify(change(7, -500), usual_policy())
+  expect (outcome.treatment, outcome.catch_up) == (:catch_up, -500)
+  expect outcome.contract.schedule.scheduled.map(line => line.month) == [month(7)]
+}
+
+test "a cut below the revenue to date never schedules negative deliveries" {
+  expect monthly(products().modify(change(3, -6000), usual_policy()).contract) == [3000, 3000, 0, 0]
+  expect products().modify(change(3, -8000), usual_policy()).catch_up == -4000
+
+  // 140 doesn't even cover the support that was delivered, so that's remeasured too.
+  outcome = build_and_support().modify(change(3, -1260), usual_policy())
+  expect monthly(outcome.contract) == [400, 400, -720 + 40 + 10, 10]
+}
+
+test "a modification dated in a closed month takes effect in the first open one" {
+  outcome = products().modify(change(1, 600), usual_policy())
+  expect outcome.month == month(3)
+  expect monthly(outcome.contract) == [3000, 3000, 3300, 3300]
+}
+
+test "open months before a modification stay as they were" {
+  expect monthly(products().modify(change(4, 600), usual_policy()).contract)
+    == [3000, 3000, 3000, 3600]
+}
+
+test "a second modification in the same month builds on the first one's catch-up" {
+  first = build_and_support().modify(change(3, 120), usual_policy())
+  second = first.contract.modify(change(3, -120), usual_policy())
+  expect second.catch_up == -60
+  expect monthly(second.contract) == monthly(build_and_support())
+}
+
+test "a modification that can't be applied is refused" {
+  policy = usual_policy()
+  early = Modification { ..change(1, 1), add: [series("more", 1, from(2, [1]))] }
+  repeated = Modification { ..change(3, 1), add: [series("products", 1, from(3, [1]))] }
+  huge = Modification {
+    ..change(3, 1),
+    add: ["a", "b"].map(name => series(name, max_money, from(3, [1]))),
+  }
+
+  expect products().modify(change(3, 0), policy) fails :no_change
+  expect products().modify(change(3, -12_000.01), policy) fails :negative_price(-0.01)
+  expect products().modify(change(3, max_money), policy) fails :too_much_money
+  expect products().modify(huge, policy) fails :too_much_money
+  expect products().modify(early, policy) fails :delivered_too_early("more", month(3))
+  expect products().modify(repeated, policy) fails :repeated_promise("products")
+  expect closed(products(), (9999 - 2025) * 12).modify(change(3, 1), policy) fails :no_open_month
+  expect products()
+    .modify(change(4, 1), policy).contract
+    .modify(change(3, 1), policy) fails :out_of_order(month(4))
+  expect products().modify(change(3, 1), always_treat_as(:separate_contract)) fails :no_policy_row(
+    :unchanged, :above_standalone, :distinct,
+  )
 }

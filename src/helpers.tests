@@ -2,9 +2,9 @@
 import json
 import time { YearMonth }
 import ./contract { Contract }
-import ./money { Money, Price }
-import ./policy { Policy }
-import ./terms { Progress, Promise, StandalonePrice, Terms, UnitCount }
+import ./money { Money, Price, PriceChange }
+import ./policy { Policy, Row, Treatment }
+import ./terms { Modification, Progress, Promise, StandalonePrice, Terms, UnitCount }
 
 pub const usual_policy_json: [u8] = embed "../examples/policy.json"
 
@@ -35,4 +35,16 @@ pub fn signed(price: Price, promises: [Promise]) -> Contract {
 // The revenue of each month that has a line, including catch-ups.
 pub fn monthly(contract: Contract) -> List<Money> {
   contract.schedule.by_month().map((_, total) => total.revenue())
+}
+
+// A modification that takes effect in month `first`, and so far changes only the price.
+pub fn change(first: Int, price_change: PriceChange) -> Modification {
+  Modification { name: "change", month: month(first), price_change }
+}
+
+pub fn always_treat_as(treatment: Treatment) -> Policy { Policy { rows: [Row { treatment }] } }
+
+pub fn closed(take contract: Contract, last: Int) -> Contract {
+  contract.close_through(month(last))
+  contract
 }

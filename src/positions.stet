@@ -1,29 +1,101 @@
 // Where each promise stands at the start of a month: what's been delivered, and what's left.
-import ./allocation { Delivery, Stake }
-import ./money { Price }
+import time { YearMonth }
+import ./allocation { Delivery, Line, Past, Stake }
+import ./money { Money, Price, prorate }
+import ./policy { Remaining }
 import ./terms { Problem, Promise, PromiseKind, monthly_deliveries }
 
 // What a contract remembers of a promise. Its deliveries are in the schedule.
 pub data Obligation { name: Text, kind: PromiseKind, standalone_price: Price }
 
-pub data Position { obligation: Obligation, remaining: List<Delivery> }
+pub data Position { obligation: Obligation, past: Past = Past {}, remaining: List<Delivery> = [] }
 
-// Returns the positions of promises that haven't been started.
-pub fn unstarted(promises: [Promise]) -> List<Position> {
+// A catch-up is booked as its month begins, so it's behind any later modification in that month.
+pub fn is_past(line: Line, start: YearMonth) -> Bool {
+  line.month < start or line.kind is :catch_up
+}
+
+// Reads the positions off a schedule's lines. They're keyed by name, in the contract's order.
+pub fn positions_at(
+  start: YearMonth,
+  obligations: [Obligation],
+  lines: [Line],
+) -> Map<Text, Position> {
+  var positions = Map.of(obligations, obligation => (obligation.name, Position { obligation }))
+  for line in lines {
+    edit position = positions.get(line.promise) else panic("each line belongs to a promise")
+    if is_past(line, start) {
+      position.past.units += line.units
+      position.past.revenue += line.amount
+    } else {
+      position.remaining.push(Delivery { month: line.month, units: line.units })
+    }
+  }
+
+  positions
+}
+
+// Returns the positions of new promises, which may be delivered from `start` on.
+pub fn unstarted(promises: [Promise], start: YearMonth) -> List<Position> {
   var names = Set<Text>(), positions = List<Position>()
   for promise in promises {
     Promise { name, kind, standalone_price, deliveries } = promise
     if names.has(name) { fail Problem.repeated_promise(name) }
     names.add(name)
     remaining = monthly_deliveries(name, deliveries)
-    if remaining.is_empty() { fail Problem.nothing_to_deliver(name) }
+    first = remaining.first() else fail Problem.nothing_to_deliver(name)
+    if first.month < start { fail Problem.delivered_too_early(name, start) }
     positions.push(Position { obligation: Obligation { name, kind, standalone_price }, remaining })
   }
 
   positions
 }
 
-// The stake of the whole promise.
-pub fn Position.whole_stake(self) -> Stake {
-  Stake { promise: @obligation.name, weight: @obligation.standalone_price, deliveries: @remaining }
+fn Position.is_unfinished(self) -> Bool { not @remaining.is_empty() }
+
+// What's left of such a promise isn't distinct from what has been delivered.
+fn Position.is_part_done(self) -> Bool {
+  @obligation.kind is :single_obligation and @past.units > 0 and @is_unfinished()
+}
+
+fn Position.all_units(self) -> Int { @past.units + @remaining.sum(delivery => delivery.units) }
+
+// The stake of what's left of the promise, which is worth at least a cent.
+fn Position.forward_stake(self) -> Stake {
+  all_units = @all_units()
+  value = prorate(@obligation.standalone_price, all_units - @past.units, all_units)
+  Stake { promise: @obligation.name, weight: max(value, 0.01), deliveries: @remaining }
+}
+
+// The stake of the whole promise, measured again from its start.
+fn Position.whole_stake(self) -> Stake {
+  weight = @obligation.standalone_price
+  Stake { promise: @obligation.name, weight, deliveries: @remaining, past: @past }
+}
+
+pub fn what_remains(positions: [Position]) -> Remaining {
+  unfinished = positions.count(position => position.is_unfinished())
+  part_done = positions.count(position => position.is_part_done())
+  if unfinished == 0 { return :nothing }
+  if part_done == 0 { :distinct } else if part_done == unfinished { :part_done } else { :mixed }
+}
+
+// Only what's left to deliver takes part in a forward spread.
+pub fn forward_stakes(positions: [Position]) -> List<Stake> {
+  claim every stake in result { stake.past is none }
+
+  positions.filter(position => position.is_unfinished()).map(position => position.forward_stake())
+}
+
+// A catch-up remeasures the part-done promises, and spreads the others forward. If none is part
+// done, or the price no longer covers the revenue that would stand, it remeasures every promise.
+pub fn catch_up_stakes(positions: [Position], unearned: Money) -> List<Stake> {
+  part_done = positions.filter(position => position.is_part_done())
+  if part_done.is_empty() or unearned + part_done.sum(position => position.past.revenue) < 0 {
+    return positions.map(position => position.whole_stake())
+  }
+
+  positions.filter(position => position.is_unfinished()).map(position => {
+    if position.is_part_done() { position.whole_stake() } else { position.forward_stake() }
+  })
 }

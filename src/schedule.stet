@@ -53,6 +53,13 @@ pub fn Schedule.rescheduled(self, price: Price, take scheduled: List<Line>) -> S
   Schedule { ..self, price, scheduled }
 }
 
+// Returns `month` if it's open, or else the first month that is.
+pub fn Schedule.first_open_from(self, month: YearMonth) -> YearMonth? {
+  claim if result is some(open) { open >= month and not is_closed(open, @closed_through) }
+
+  if @closed_through is some(last) and month <= last { last.plus_months(1) } else { month }
+}
+
 pub fn Schedule.lines(self) -> List<Line> { @recorded + @scheduled }
 
 pub fn Schedule.recorded_revenue(self) -> Money { @recorded.sum(line => line.amount) }

@@ -2,7 +2,8 @@
 import json { Json }
 import time { YearMonth }
 import ./allocation { Delivery }
-import ./money { Money, Price, max_money }
+import ./money { Money, Price, PriceChange, max_money }
+import ./policy { Pricing, Remaining, Scope }
 
 pub type Name = Text where not it.is_blank(), "can't be blank"
 pub type StandalonePrice = Money where 0 < it <= max_money
@@ -26,7 +27,15 @@ pub data Promise {
 
 pub data Terms { name: Name, price: Price, promises: List<Promise> }
 
+pub data Modification {
+  name: Name,        // A separate contract is given this name.
+  month: YearMonth,  // It takes effect at the start of this month, or of the first open one.
+  price_change: PriceChange,
+  add: List<Promise> = [],  // New promises that are distinct from the existing ones.
+}
+
 pub Terms is Json
+pub Modification is Json
 
 pub type Problem =
   | no_promises
@@ -34,6 +43,13 @@ pub type Problem =
   | nothing_to_deliver(promise: Text)
   | backward_months(promise: Text)
   | too_many_units(promise: Text)
+  | too_much_money
+  | negative_price(price: Money)
+  | no_change
+  | no_open_month
+  | out_of_order(previous: YearMonth)
+  | delivered_too_early(promise: Text, start: YearMonth)
+  | no_policy_row(Scope, Pricing, Remaining)
 
 pub Problem is Shown {
   fn text(self) -> Text {
@@ -43,6 +59,16 @@ pub Problem is Shown {
       :nothing_to_deliver(name) => "\"{name}\" has nothing to deliver"
       :backward_months(name) => "\"{name}\" has deliveries that end before they begin"
       :too_many_units(name) => "\"{name}\" has more units than can be counted"
+      :too_much_money => "a total would be above {max_money.text().with_commas()}"
+      :negative_price(price) => "the modified price would be {price.text().with_commas()}"
+      :no_change => "it changes neither the price nor the promises"
+      :no_open_month => "every month is closed"
+      :out_of_order(previous) => "it takes effect before the previous modification, in {previous}"
+      :delivered_too_early(name, start) =>
+        "\"{name}\" has deliveries before {start}, when the modification takes effect"
+      :no_policy_row(scope, pricing, remaining) =>
+        "no row of the policy gives a treatment that can be carried out for scope {scope.name}, "
+          + "pricing {pricing.name} and remaining {remaining.name}"
     }
   }
 }
