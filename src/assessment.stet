@@ -4,7 +4,7 @@ import ./money { Money, Price }
 import ./policy { Facts, Scope }
 import ./positions { Obligation, Position, positions_at, unstarted, what_remains }
 import ./schedule { Schedule }
-import ./terms { Modification, Problem }
+import ./terms { Modification, Problem, Revision }
 
 pub data Assessment {
   price: Price,               // The modified price.
@@ -27,7 +27,13 @@ pub fn assess(
   price = schedule.price + price_change
   if price < 0 { fail Problem.negative_price(price) }
 
-  existing = positions_at(start, obligations, schedule.lines())
+  var existing = positions_at(start, obligations, schedule.lines())
+  for name, standalone_price in modification.standalone_prices {
+    edit position = existing.get(name) else fail Problem.unknown_promise(name)
+    position.reprice(standalone_price)
+  }
+
+  revised_value = apply_revisions(edit existing, modification.revise, start)
   added = unstarted(modification.add, start)
   if added.first_where(position => existing.has(position.obligation.name)) is some(repeated) {
     fail Problem.repeated_promise(repeated.obligation.name)
@@ -37,7 +43,7 @@ pub fn assess(
   facts = Facts {
     scope,
     price_change,
-    standalone_change: standalone_value(added),
+    standalone_change: revised_value + standalone_value(added),
     remaining: what_remains(positions),
     unearned: price - positions.sum(position => position.past.revenue),
   }
@@ -45,7 +51,28 @@ pub fn assess(
   Assessment { price: within_limit(price), added, positions, facts }
 }
 
+// Returns the standalone value that the revisions add, less what they take away.
+fn apply_revisions(
+  edit positions: Map<Text, Position>,
+  revisions: [Revision],
+  start: YearMonth,
+) -> Money {
+  var names = Set<Text>(), before = List<Position>(), after = List<Position>()
+  for revision in revisions {
+    name = revision.promise
+    if names.has(name) { fail Problem.repeated_promise(name) }
+    names.add(name)
+    edit position = positions.get(name) else fail Problem.unknown_promise(name)
+    before.push(position)
+    position = position.revised(revision, start)
+    after.push(position)
+  }
+
+  standalone_value(after) - standalone_value(before)
+}
+
 fn scope_of(modification: Modification) -> Scope {
+  if not modification.revise.is_empty() { return :promises_revised }
   if modification.add.is_empty() { :unchanged } else { :distinct_added }
 }
 

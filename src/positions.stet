@@ -3,7 +3,7 @@ import time { YearMonth }
 import ./allocation { Delivery, Line, Past, Stake }
 import ./money { Money, Price, prorate }
 import ./policy { Remaining }
-import ./terms { Problem, Promise, PromiseKind, monthly_deliveries }
+import ./terms { Problem, Promise, PromiseKind, Revision, StandalonePrice, monthly_deliveries }
 
 // What a contract remembers of a promise. Its deliveries are in the schedule.
 pub data Obligation { name: Text, kind: PromiseKind, standalone_price: Price }
@@ -42,13 +42,41 @@ pub fn unstarted(promises: [Promise], start: YearMonth) -> List<Position> {
     Promise { name, kind, standalone_price, deliveries } = promise
     if names.has(name) { fail Problem.repeated_promise(name) }
     names.add(name)
-    remaining = monthly_deliveries(name, deliveries)
-    first = remaining.first() else fail Problem.nothing_to_deliver(name)
-    if first.month < start { fail Problem.delivered_too_early(name, start) }
+    remaining = monthly_deliveries(name, deliveries, start)
+    if remaining.is_empty() { fail Problem.nothing_to_deliver(name) }
     positions.push(Position { obligation: Obligation { name, kind, standalone_price }, remaining })
   }
 
   positions
+}
+
+pub fn Position.reprice(edit self, standalone_price: StandalonePrice) {
+  if @all_units() == 0 { fail Problem.nothing_to_deliver(@obligation.name) }
+  @obligation.standalone_price = standalone_price
+}
+
+// Replaces what's left to deliver from `start` on, and revalues the promise.
+pub fn Position.revised(self, revision: Revision, start: YearMonth) -> Position {
+  remaining = monthly_deliveries(revision.promise, revision.deliveries, start)
+  all_units = @past.units.checked_add(remaining.sum(delivery => delivery.units))
+    else fail Problem.too_many_units(revision.promise)
+
+  // A promise that's canceled before it begins is worth nothing.
+  standalone_price = if all_units == 0 {
+    0
+  } else {
+    revision.standalone_price else @usual_price_of(all_units)
+  }
+
+  Position { obligation: Obligation { ..@obligation, standalone_price }, past: @past, remaining }
+}
+
+// The standalone price of this many units, which is at least a cent.
+fn Position.usual_price_of(self, units: Int) -> Price {
+  if @all_units() == 0 { fail Problem.needs_standalone_price(@obligation.name) }
+  scaled = @obligation.standalone_price.mul_div(units, @all_units(), :half_up)
+    else fail Problem.too_much_money
+  Price.of(max(scaled, 0.01)) else fail Problem.too_much_money
 }
 
 fn Position.is_unfinished(self) -> Bool { not @remaining.is_empty() }

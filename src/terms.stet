@@ -27,11 +27,23 @@ pub data Promise {
 
 pub data Terms { name: Name, price: Price, promises: List<Promise> }
 
+// A change to an existing promise. Added work that isn't distinct from it goes here.
+pub data Revision {
+  promise: Name,
+  // These replace all that's left to deliver, so an empty list cancels the rest.
+  deliveries: List<Progress>,
+  // The usual price of the whole promise as revised. By default, its price per unit stays the same.
+  standalone_price: StandalonePrice? = none,
+}
+
 pub data Modification {
   name: Name,        // A separate contract is given this name.
   month: YearMonth,  // It takes effect at the start of this month, or of the first open one.
   price_change: PriceChange,
   add: List<Promise> = [],  // New promises that are distinct from the existing ones.
+  revise: List<Revision> = [],
+  // Today's usual prices of existing promises, each as a whole and before any revision.
+  standalone_prices: Map<Text, StandalonePrice> = Map(),
 }
 
 pub Terms is Json
@@ -40,6 +52,8 @@ pub Modification is Json
 pub type Problem =
   | no_promises
   | repeated_promise(promise: Text)
+  | unknown_promise(promise: Text)
+  | needs_standalone_price(promise: Text)
   | nothing_to_deliver(promise: Text)
   | backward_months(promise: Text)
   | too_many_units(promise: Text)
@@ -56,6 +70,8 @@ pub Problem is Shown {
     match self {
       :no_promises => "a contract needs at least one promise"
       :repeated_promise(name) => "the promise \"{name}\" appears twice"
+      :unknown_promise(name) => "the contract has no promise \"{name}\""
+      :needs_standalone_price(name) => "\"{name}\" was canceled, so it needs a standalone price"
       :nothing_to_deliver(name) => "\"{name}\" has nothing to deliver"
       :backward_months(name) => "\"{name}\" has deliveries that end before they begin"
       :too_many_units(name) => "\"{name}\" has more units than can be counted"
@@ -73,13 +89,15 @@ pub Problem is Shown {
   }
 }
 
-// Lists a promise's deliveries in order, with one for each month that has any units.
-pub fn monthly_deliveries(promise: Str, progress: [Progress]) -> List<Delivery> {
+// Lists a promise's deliveries in order, with one for each month that has any units. None may be
+// before `start`.
+pub fn monthly_deliveries(promise: Str, progress: [Progress], start: YearMonth) -> List<Delivery> {
   var units_by_month = Map<YearMonth, Int>(), all_units = 0
   for run in progress {
     last = run.through else run.month
     if last < run.month { fail Problem.backward_months(promise) }
     if run.units == 0 { continue }
+    if run.month < start { fail Problem.delivered_too_early(promise, start) }
     for month in run.month.through(last) {
       all_units = all_units.checked_add(run.units) else fail Problem.too_many_units(promise)
       units_by_month.get_or_insert(month, 0) += run.units
