@@ -4,8 +4,9 @@ import time { YearMonth }
 import ./allocation { Share, Stake, allocate, total }
 import ./assessment { Assessment, assess }
 import ./money { Money, Price }
-import ./policy { Policy, Treatment }
+import ./policy { Facts, Policy, Treatment }
 import ./positions { Obligation, Position, catch_up_stakes, forward_stakes, is_past, unstarted }
+import ./reasons { explain }
 import ./schedule { Schedule, is_closed }
 import ./terms { Modification, Problem, Terms }
 
@@ -25,6 +26,9 @@ pub data Outcome {
   separate: Contract?,  // The new contract, if that's the treatment.
   catch_up: Money,      // The one-time adjustment, which the schedule has in `month`.
   shares: List<Share>,  // How the price was shared among the promises that it affects.
+  facts: Facts,         // What the policy was asked about.
+  policy_row: Size,     // The position of the row that decided, from 0.
+  reasons: List<Text>,
 }
 
 // A contract with a new allocation, and what that gave.
@@ -70,25 +74,38 @@ pub fn Contract.modify(self, modification: Modification, policy: Policy) -> Outc
   // The other treatments have no one-time adjustment.
   claim if succeeds and result.treatment is not :catch_up { result.catch_up == 0 }
 
+  // The treatment is the one in the first row of the policy that applies.
+  claim if succeeds {
+    policy.deciding_row(result.facts) == result.policy_row
+      and result.treatment == policy.rows[result.policy_row].treatment
+  }
+
   start = @schedule.first_open_from(modification.month) else fail :no_open_month
   if start < @last_change { fail :out_of_order(@last_change) }
-  Assessment { price, added, positions, facts } =
-    assess(modification, start, @obligations, @schedule)
-  row = policy.deciding_row(facts)
+  assessment = assess(modification, start, @obligations, @schedule)
+  Assessment { price, added, positions, facts } = assessment
+  policy_row = policy.deciding_row(facts)
     else fail :no_policy_row(facts.scope, policy.pricing(facts), facts.remaining)
-  treatment = policy.rows[row].treatment
+  treatment = policy.rows[policy_row].treatment
 
-  Reworked { contract, shares, catch_up } = match treatment {
+  reworked = match treatment {
     :separate_contract => blank(modification.name, @schedule.closed_through)
       .reworked(start, modification.price_change, added, forward_stakes(added))
     :forward_spread => @reworked(start, price, positions, forward_stakes(positions))
     :catch_up => @reworked(start, price, positions, catch_up_stakes(positions, facts.unearned))
   }
 
-  if treatment is :separate_contract {
-    Outcome { treatment, month: start, contract: self, separate: contract, catch_up, shares }
-  } else {
-    Outcome { treatment, month: start, contract, separate: none, catch_up, shares }
+  is_separate = treatment is :separate_contract
+  Outcome {
+    treatment,
+    month: start,
+    contract: if is_separate { self } else { reworked.contract },
+    separate: if is_separate { reworked.contract } else { none },
+    catch_up: reworked.catch_up,
+    shares: reworked.shares,
+    facts,
+    policy_row,
+    reasons: explain(modification, start, assessment, policy, policy_row),
   }
 }
 

@@ -8,6 +8,8 @@ pub const max_money: Money = 999_999_999_999_999.99
 pub type Price = Money where 0 <= it <= max_money
 pub type PriceChange = Money where -max_money <= it <= max_money
 
+pub fn shown(amount: Money) -> Text { amount.text().with_commas() }
+
 // Returns the part of `amount` that `done` units out of `total` stand for, to the nearest cent.
 pub fn prorate(amount: Money, done: Int, total: Int) -> Money {
   require amount >= 0, 0 <= done <= total, total > 0

@@ -2,10 +2,10 @@
 import json { Json }
 import ./money { Money }
 
-pub table Treatment | title: Str {
-  separate_contract | "separate contract"
-  forward_spread    | "forward spread"
-  catch_up          | "immediate catch-up"
+pub table Treatment | phrase: Str {
+  separate_contract | "a separate contract"
+  forward_spread    | "a forward spread"
+  catch_up          | "an immediate catch-up"
 }
 
 // What a modification adds.

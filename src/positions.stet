@@ -82,7 +82,7 @@ fn Position.usual_price_of(self, units: Int) -> Price {
 fn Position.is_unfinished(self) -> Bool { not @remaining.is_empty() }
 
 // What's left of such a promise isn't distinct from what has been delivered.
-fn Position.is_part_done(self) -> Bool {
+pub fn Position.is_part_done(self) -> Bool {
   @obligation.kind is :single_obligation and @past.units > 0 and @is_unfinished()
 }
 
@@ -115,11 +115,21 @@ pub fn forward_stakes(positions: [Position]) -> List<Stake> {
   positions.filter(position => position.is_unfinished()).map(position => position.forward_stake())
 }
 
-// A catch-up remeasures the part-done promises, and spreads the others forward. If none is part
-// done, or the price no longer covers the revenue that would stand, it remeasures every promise.
-pub fn catch_up_stakes(positions: [Position], unearned: Money) -> List<Stake> {
+// Which promises a catch-up remeasures.
+pub type Reach =
+  | part_done_work  // The other unfinished promises are spread forward.
+  | all_for_lack_of_part_done_work
+  | all_for_lack_of_price  // The price is below the revenue that would otherwise stand.
+
+pub fn catch_up_reach(positions: [Position], unearned: Money) -> Reach {
   part_done = positions.filter(position => position.is_part_done())
-  if part_done.is_empty() or unearned + part_done.sum(position => position.past.revenue) < 0 {
+  if part_done.is_empty() { return :all_for_lack_of_part_done_work }
+  pool = unearned + part_done.sum(position => position.past.revenue)
+  if pool < 0 { :all_for_lack_of_price } else { :part_done_work }
+}
+
+pub fn catch_up_stakes(positions: [Position], unearned: Money) -> List<Stake> {
+  if catch_up_reach(positions, unearned) is not :part_done_work {
     return positions.map(position => position.whole_stake())
   }
 

@@ -2,7 +2,7 @@
 import json { Json }
 import time { YearMonth }
 import ./allocation { Delivery }
-import ./money { Money, Price, PriceChange, max_money }
+import ./money { Money, Price, PriceChange, max_money, shown }
 import ./policy { Pricing, Remaining, Scope }
 
 pub type Name = Text where not it.is_blank(), "can't be blank"
@@ -75,8 +75,8 @@ pub Problem is Shown {
       :nothing_to_deliver(name) => "\"{name}\" has nothing to deliver"
       :backward_months(name) => "\"{name}\" has deliveries that end before they begin"
       :too_many_units(name) => "\"{name}\" has more units than can be counted"
-      :too_much_money => "a total would be above {max_money.text().with_commas()}"
-      :negative_price(price) => "the modified price would be {price.text().with_commas()}"
+      :too_much_money => "a total would be above {shown(max_money)}"
+      :negative_price(price) => "the modified price would be {shown(price)}"
       :no_change => "it changes neither the price nor the promises"
       :no_open_month => "every month is closed"
       :out_of_order(previous) => "it takes effect before the previous modification, in {previous}"

@@ -1,0 +1,98 @@
+// Puts the choice of a treatment into sentences that an auditor can follow.
+import time { YearMonth }
+import ./assessment { Assessment }
+import ./money { shown }
+import ./policy { Facts, Policy, Treatment, obstacle }
+import ./positions { Position, catch_up_reach }
+import ./terms { Modification }
+
+// `row` is the position of the policy's row that decided.
+pub fn explain(
+  modification: Modification,
+  start: YearMonth,
+  assessment: Assessment,
+  policy: Policy,
+  row: Size,
+) -> List<Text> {
+  Assessment { positions, facts, .. } = assessment
+  var reasons = List<Text>()
+  if start != modification.month {
+    reasons.push("It's dated {modification.month}, which is closed, so it takes effect in {start}.")
+  }
+
+  reasons.push(scope_reason(modification))
+  reasons.push(pricing_reason(facts, policy))
+  reasons.push(remaining_reason(facts, positions))
+  reasons.append(row_reasons(facts, policy, row))
+  reasons.push(effect(policy.rows[row].treatment, facts, positions))
+  reasons
+}
+
+fn quoted(names: [Text]) -> Text { names.map(name => "\"{name}\"").join(", ") }
+
+fn scope_reason(modification: Modification) -> Text {
+  added = quoted(modification.add.map(promise => promise.name))
+  revised = quoted(modification.revise.map(revision => revision.promise))
+  match (added.is_empty(), revised.is_empty()) {
+    (true, true) => "It changes only the price."
+    (false, true) => "It only adds distinct promises: {added}."
+    (true, false) => "It revises existing promises: {revised}."
+    (false, false) => "It revises existing promises ({revised}), and adds distinct ones ({added})."
+  }
+}
+
+fn pricing_reason(facts: Facts, policy: Policy) -> Text {
+  discount = policy.max_discount_percent.text().without_trailing_zeros()
+  premium = policy.max_premium_percent.text().without_trailing_zeros()
+  verdict = match policy.pricing(facts) {
+    :below_standalone => "more than {discount}% below"
+    :at_standalone => "within {discount}% below and {premium}% above"
+    :above_standalone => "more than {premium}% above"
+  }
+
+  "The price changes by {shown(facts.price_change)}, which is {verdict} the change of "
+    + "{shown(facts.standalone_change)} in standalone value."
+}
+
+fn remaining_reason(facts: Facts, positions: [Position]) -> Text {
+  part_done =
+    quoted(positions.filter(each => each.is_part_done()).map(each => each.obligation.name))
+  match facts.remaining {
+    :nothing => "Nothing is left to deliver."
+    :distinct => "What's left to deliver is distinct from what has been delivered."
+    :part_done => "What's left to deliver continues part-done work: {part_done}."
+    :mixed => "Some of what's left is distinct, and some continues part-done work: {part_done}."
+  }
+}
+
+// People count rows from 1.
+fn row_reasons(facts: Facts, policy: Policy, deciding: Size) -> List<Text> {
+  pricing = policy.pricing(facts)
+  var reasons = List<Text>()
+  for at, row in policy.rows[..=deciding] {
+    if not row.matches(facts, pricing) { continue }
+    note = row.note.map(words => " ({words})") else ""
+    ending = obstacle(row.treatment, facts)
+        .map(it => ", but that's impossible, as {it.explanation}")
+      else ""
+    reasons.push("Policy row {at + 1}{note} calls for {row.treatment.phrase}{ending}.")
+  }
+
+  reasons
+}
+
+fn effect(treatment: Treatment, facts: Facts, positions: [Position]) -> Text {
+  match treatment {
+    :separate_contract => "The additions get their own schedule, and the original one is unchanged."
+    :forward_spread =>
+      "Revenue to date stands, and the other {shown(facts.unearned)} is spread over what's left."
+    :catch_up => match catch_up_reach(positions, facts.unearned) {
+      :part_done_work =>
+        "Part-done work is remeasured from its start. Other revenue to date stands."
+      :all_for_lack_of_part_done_work =>
+        "No work is part done, so every promise is remeasured from its start."
+      :all_for_lack_of_price =>
+        "The price no longer covers the distinct deliveries made, so every promise is remeasured."
+    }
+  }
+}

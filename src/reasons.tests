@@ -1,0 +1,59 @@
+import ./contract { Contract }
+import ./helpers { change, closed, from, project, series, signed, usual_policy }
+import ./terms { Progress, Promise, Revision, StandalonePrice }
+
+fn sample(kind: fn(Str, StandalonePrice, [Progress]) -> Promise) -> Contract {
+  closed(signed(4000, [kind("a", 2000, from(1, [1, 1])), series("b", 2000, from(1, [1, 1]))]), 1)
+}
+
+fn reasons(contract: Contract, modification: Modification) -> List<Text> {
+  contract.modify(modification, usual_policy()).reasons
+}
+
+test "the reasons for a separate contract" {
+  addition = Modification { ..change(2, 990), add: [series("c", 1000, from(2, [1]))] }
+  expect reasons(sample(series), addition) == [
+    "It only adds distinct promises: \"c\".",
+    "The price changes by 990.00, which is within 5% below and 5% above the change of 1,000.00 in "
+      + "standalone value.",
+    "What's left to deliver is distinct from what has been delivered.",
+    "Policy row 1 (ASC 606-10-25-12) calls for a separate contract.",
+    "The additions get their own schedule, and the original one is unchanged.",
+  ]
+}
+
+test "the reasons for a late revision that's spread forward" {
+  revision = Modification {
+    ..change(1, 500),
+    revise: [Revision { promise: "a", deliveries: from(2, [2]) }],
+  }
+
+  expect reasons(sample(series), revision) == [
+    "It's dated 2026-01, which is closed, so it takes effect in 2026-02.",
+    "It revises existing promises: \"a\".",
+    "The price changes by 500.00, which is more than 5% below the change of 1,000.00 in "
+      + "standalone value.",
+    "What's left to deliver is distinct from what has been delivered.",
+    "Policy row 2 (ASC 606-10-25-13(a)) calls for a forward spread.",
+    "Revenue to date stands, and the other 2,500.00 is spread over what's left.",
+  ]
+}
+
+test "the reasons for a catch-up say how far it reaches" {
+  expect reasons(sample(project), change(2, 100))[2..] == [
+    "Some of what's left is distinct, and some continues part-done work: \"a\".",
+    "Policy row 4 (ASC 606-10-25-13(c)) calls for an immediate catch-up.",
+    "Part-done work is remeasured from its start. Other revenue to date stands.",
+  ]
+  expect reasons(sample(project), change(2, -3000.01))[4].starts_with("The price no longer covers")
+}
+
+test "the reasons name a row that was passed over" {
+  expect reasons(sample(series), change(2, -3000))[3..] == [
+    "Policy row 2 (ASC 606-10-25-13(a)) calls for a forward spread, but that's impossible, as the "
+      + "modified price is below the revenue to date.",
+    "Policy row 5 (a change that concerns past deliveries is booked at once) calls for an "
+      + "immediate catch-up.",
+    "No work is part done, so every promise is remeasured from its start.",
+  ]
+}
