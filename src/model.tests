@@ -1,0 +1,256 @@
+// Runs generated histories through the library and through a slow, plain model of a spreadsheet,
+// which has a row for each promise and a column for each month. The model counts in cents.
+import ./contract { Contract }
+import ./helpers { change, from, month, project, series, signed, usual_policy }
+import ./money { Money }
+import ./policy { Policy, Row, Treatment }
+import ./terms { Modification, Promise, Revision, UnitCount }
+
+const months = 12
+
+type Cents = Int where 1 <= it <= 100_000
+type Few = Int where 0 <= it <= 3
+
+// Deliveries in three months in a row. The middle month always has some.
+data Plan { before: Few, middle: Few, after: Few }
+data Offer { is_single: Bool, value: Cents, plan: Plan }
+
+data Step {
+  wait: Few,        // Months since the last step.
+  still_open: Few,  // How many months before it are still open.
+  raise: Cents,
+  cut: Cents?,
+  is_at_standalone: Bool,
+  add: Offer?,
+  revise: (Few, Plan?, Cents)?,
+  prefers: Treatment?,  // A first row that overrides the usual ones.
+}
+
+data Sheet {
+  is_single: Bool,
+  value: Int,
+  units: [Int; months],
+  revenue: [Int; months],
+  catch_ups: [Int; months],
+}
+
+fn Plan.units(self) -> List<UnitCount> { [@before, @middle + 1, @after] }
+
+fn Offer.promise(self, name: Str, start: Int) -> Promise {
+  deliveries = from(start + 1, @plan.units())
+  value = Money.units(@value)
+  if @is_single { project(name, value, deliveries) } else { series(name, value, deliveries) }
+}
+
+fn Offer.sheet(self, start: Int) -> Sheet {
+  zeros = [0; months]
+  var sheet = Sheet {
+    is_single: @is_single,
+    value: @value,
+    units: zeros,
+    revenue: zeros,
+    catch_ups: zeros,
+  }
+
+  for at, units in @plan.units() { sheet.units[start + at] = units }
+  sheet
+}
+
+fn Sheet.earned(self, start: Int) -> Int { @revenue[..start].sum() + @catch_ups.sum() }
+fn Sheet.is_open(self, start: Int) -> Bool { @units[start..].sum() > 0 }
+
+fn Sheet.is_part_done(self, start: Int) -> Bool {
+  @is_single and @is_open(start) and @units[..start].sum() > 0
+}
+
+fn nearest(numerator: Int, denominator: Int) -> Int {
+  (2 * numerator + denominator) / (2 * denominator)
+}
+
+// Rounds each share down, and then hands out cents one at a time to whoever is owed the most.
+fn share_out(pool: Int, weights: [Int]) -> List<Int> {
+  whole = weights.sum()
+  if whole == 0 { return share_out(pool, weights.map(_ => 1)) }
+  var shares = weights.map(weight => pool * weight / whole)
+  while shares.sum() < pool {
+    var best = 0
+    for at in 0..shares.size {
+      if pool * weights[at] - shares[at] * whole > pool * weights[best] - shares[best] * whole {
+        best = at
+      }
+    }
+
+    shares[best] += 1
+  }
+
+  shares
+}
+
+// Sheets that are `remeasured` are worked out again from their first month, and others from
+// `start`.
+fn rework(edit sheets: List<Sheet>, price: Int, start: Int, remeasured: [Bool]) {
+  var pool = price, weights = List<Int>()
+  for at, sheet in sheets {
+    if not remeasured[at] { pool -= sheet.earned(start) }
+    counted = sheet.units[if remeasured[at] { 0 } else { start }..].sum()
+    weights.push(
+      if counted == 0 { 0 } else { max(1, nearest(sheet.value * counted, sheet.units.sum())) }
+    )
+  }
+
+  for at, share in share_out(pool, weights) {
+    edit sheet = sheets[at]
+    first = if remeasured[at] { 0 } else { start }
+    counted = sheet.units[first..].sum()
+    to_date = List.filled_by(months + 1, end => {
+      if counted == 0 {
+        share
+      } else {
+        nearest(share * sheet.units[first..max(first, end)].sum(), counted)
+      }
+    })
+
+    if remeasured[at] {
+      sheet.catch_ups[start] += to_date[start] - sheet.earned(start)
+    }
+
+    for column in start..months {
+      sheet.revenue[column] = to_date[column + 1] - to_date[column]
+    }
+  }
+}
+
+fn expect_same(contract: Contract, sheets: [Sheet], first_name: Int) {
+  var revenue = List.filled(sheets.size, [0; months]), catch_ups = copy revenue
+  for line in contract.schedule.lines() {
+    row = (line.promise.to_int() else panic("names are numbers")) - first_name
+    column = month(1).months_until(line.month)
+    match line.kind {
+      :delivery => revenue[row][column] += line.amount.units
+      :catch_up => catch_ups[row][column] += line.amount.units
+    }
+  }
+
+  expect revenue == sheets.map(sheet => sheet.revenue)
+  expect catch_ups == sheets.map(sheet => sheet.catch_ups)
+}
+
+fn policy_for(step: Step) -> Policy {
+  var policy = usual_policy()
+  if step.prefers is some(treatment) { policy.rows.insert(0, Row { treatment }) }
+  policy
+}
+
+// The example policy's choice, after the step's own row. `sheets` are already modified.
+fn treatment_for(
+  step: Step,
+  sheets: [Sheet],
+  start: Int,
+  price: Int,
+  price_change: Int,
+) -> Treatment {
+  can_separate = step.add is not none and step.revise is none and price_change >= 0
+  can_spread =
+    sheets.any(sheet => sheet.is_open(start)) and price >= sheets.sum(sheet => sheet.earned(start))
+  match step.prefers {
+    some(:separate_contract) if can_separate => return :separate_contract
+    some(:forward_spread) if can_spread => return :forward_spread
+    some(:catch_up) => return :catch_up
+    else => {}
+  }
+
+  if can_separate
+      and step.add is some(offer)
+      and 95 * offer.value <= 100 * price_change <= 105 * offer.value {
+    return :separate_contract
+  }
+
+  if can_spread and not sheets.any(sheet => sheet.is_part_done(start)) {
+    :forward_spread
+  } else {
+    :catch_up
+  }
+}
+
+fn remeasured_by(treatment: Treatment, sheets: [Sheet], start: Int, price: Int) -> List<Bool> {
+  if treatment is :forward_spread { return sheets.map(_ => false) }
+  part_done = sheets.map(sheet => sheet.is_part_done(start))
+  standing = sheets.filter(sheet => not sheet.is_part_done(start)).sum(sheet => sheet.earned(start))
+  if part_done.has(true) and price >= standing { part_done } else { sheets.map(_ => true) }
+}
+
+// Adds the step's changes of scope to both the modification and the sheets.
+fn change_scope(step: Step, start: Int, edit modification: Modification, edit sheets: List<Sheet>) {
+  if step.revise is some((which, plan, value)) {
+    row = which % sheets.size
+    units = plan.map(it => it.units()) else []
+    deliveries = from(start + 1, units)
+    modification.revise.push(Revision {
+      promise: "{row}",
+      deliveries,
+      standalone_price: Money.units(value),
+    })
+
+    for column in start..months { sheets[row].units[column] = units.get(column - start) else 0 }
+    sheets[row].value = value
+  }
+
+  if step.add is some(offer) {
+    modification.add.push(offer.promise("{sheets.size}", start))
+    sheets.push(offer.sheet(start))
+  }
+}
+
+test "a history of modifications matches the spreadsheet" (
+  first_price: Cents,
+  first: Offer,
+  more: List<Offer>,
+  steps: List<Step>,
+) {
+  offers = [first] + more
+  var price: Int = first_price, start = 0, sheets = offers.map(offer => offer.sheet(0))
+  var contract =
+    signed(Money.units(price), List.filled_by(offers.size, at => offers[at].promise("{at}", 0)))
+  rework(edit sheets, price, 0, sheets.map(_ => false))
+  expect_same(contract, sheets, 0)
+
+  for step in steps {
+    start = min(start + step.wait, months - 3)
+    contract.close_through(month(start - step.still_open))
+    price_change = if step.is_at_standalone and step.add is some(offer) {
+      offer.value
+    } else {
+      step.raise - (step.cut else 0)
+    }
+
+    var modification = change(start + 1, Money.units(price_change)), modified = sheets
+    change_scope(step, start, edit modification, edit modified)
+    if price + price_change < 0 {
+      expect contract.modify(modification, policy_for(step)) fails :negative_price(_)
+      continue
+    }
+
+    if price_change == 0 and step.add is none and step.revise is none {
+      expect contract.modify(modification, policy_for(step)) fails :no_change
+      continue
+    }
+
+    outcome = contract.modify(modification, policy_for(step))
+    treatment = treatment_for(step, modified, start, price + price_change, price_change)
+    expect outcome.treatment == treatment
+    caught_up = sheets.sum(sheet => sheet.catch_ups.sum())
+    if outcome.separate is some(separate) {
+      var alone = copy modified[sheets.size..]
+      rework(edit alone, price_change, start, [false])
+      expect_same(separate, alone, sheets.size)
+    } else {
+      price += price_change
+      sheets = modified
+      rework(edit sheets, price, start, remeasured_by(treatment, sheets, start, price))
+    }
+
+    contract = outcome.contract
+    expect_same(contract, sheets, 0)
+    expect outcome.catch_up.units == sheets.sum(sheet => sheet.catch_ups.sum()) - caught_up
+  }
+}
