@@ -45,6 +45,19 @@ pub fn allocate(unearned: Money, stakes: [Stake], start: YearMonth) -> Allocatio
     every line in result.lines { line.kind is :delivery }
   }
 
+  // Each share is within a cent of its exact proportion of the pool.
+  spec all_weight = stakes.sum(stake => stake.weight.units)
+  spec pooled = unearned.units + stakes.sum(stake => stake.reopened().units)
+
+  claim result.shares.size == stakes.size
+  claim if all_weight > 0 {
+    every at, stake in stakes {
+      -all_weight
+        < result.shares[at].amount.units * all_weight - pooled * stake.weight.units
+        < all_weight
+    }
+  }
+
   pool = unearned + stakes.sum(stake => stake.reopened())
   amounts = pool.split_by_weights(stakes.map(stake => stake.weight.units))
     else pool.split_by_weights(stakes.map(_ => 1))

@@ -74,6 +74,11 @@ pub fn Contract.modify(self, modification: Modification, policy: Policy) -> Outc
   // The other treatments have no one-time adjustment.
   claim if succeeds and result.treatment is not :catch_up { result.catch_up == 0 }
 
+  // No policy can make a separate contract of a revision, and so lose it.
+  claim if succeeds and result.treatment is :separate_contract {
+    modification.revise.is_empty() and not modification.add.is_empty()
+  }
+
   // The treatment is the one in the first row of the policy that applies.
   claim if succeeds {
     policy.deciding_row(result.facts) == result.policy_row

@@ -73,7 +73,15 @@ pub fn obstacle(treatment: Treatment, facts: Facts) -> Obstacle? {
 
 // The band includes its ends, and is compared without rounding.
 pub fn Policy.pricing(self, facts: Facts) -> Pricing {
-  // With no tolerance used, the answer is the plain comparison.
+  spec usual = facts.standalone_change.units
+  spec size = max(usual, -usual)
+
+  claim (result is :below_standalone)
+    == (10_000 * facts.price_change.units < 10_000 * usual - size * @max_discount_percent.units)
+  claim (result is :above_standalone)
+    == (10_000 * facts.price_change.units > 10_000 * usual + size * @max_premium_percent.units)
+
+  // Whatever the band, the exact price is in it, and a discount is never taken for a premium.
   claim if facts.price_change == facts.standalone_change { result is :at_standalone }
   claim if result is :below_standalone { facts.price_change < facts.standalone_change }
   claim if result is :above_standalone { facts.price_change > facts.standalone_change }

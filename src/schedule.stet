@@ -62,9 +62,17 @@ pub fn Schedule.first_open_from(self, month: YearMonth) -> YearMonth? {
 
 pub fn Schedule.lines(self) -> List<Line> { @recorded + @scheduled }
 
-pub fn Schedule.recorded_revenue(self) -> Money { @recorded.sum(line => line.amount) }
+pub fn Schedule.recorded_revenue(self) -> Money {
+  claim result.units == total(@recorded)
 
-pub fn Schedule.scheduled_revenue(self) -> Money { @scheduled.sum(line => line.amount) }
+  @recorded.sum(line => line.amount)
+}
+
+pub fn Schedule.scheduled_revenue(self) -> Money {
+  claim result.units == total(@scheduled)
+
+  @scheduled.sum(line => line.amount)
+}
 
 pub data MonthTotal { delivered: Money = 0, catch_up: Money = 0 }
 
