@@ -3,7 +3,7 @@
 pub type Money = Decimal(2)
 
 // Cents are counted in 64 bits. This limit on what comes in leaves room for sums and differences.
-pub const max_money: Money = 999_999_999_999_999.99
+pub const max_money: Money = 1_000_000_000_000_000
 
 pub type Price = Money where 0 <= it <= max_money
 pub type PriceChange = Money where -max_money <= it <= max_money
