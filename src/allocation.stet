@@ -1,4 +1,5 @@
 // Shares an amount among promises, and turns each share into monthly revenue.
+import json { Json }
 import time { YearMonth }
 import ./money { Money, Price, prorate }
 
@@ -6,6 +7,8 @@ pub type LineKind = delivery | catch_up
 
 // The revenue of one promise in one month. A catch-up delivers no units.
 pub data Line { month: YearMonth, promise: Text, kind: LineKind, units: Int, amount: Money }
+
+pub Line is Json
 
 pub type Units = Int where it > 0
 pub data Delivery { month: YearMonth, units: Units }

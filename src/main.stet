@@ -4,16 +4,18 @@ import io
 import json { Json }
 import system
 import ./history { History }
+import ./json_report
 import ./policy { Policy }
 import ./report
 
 // Reworks a contract's revenue schedule for each of its modifications.
 data Options {
+  as_json: Bool,     // print JSON, with a line for each promise and month
   policy: cli.File,  // the company's policy table, in JSON
   case: cli.File,    // the contract and its modifications, in JSON
 }
 
-Options is cli.Cli { policy as "POLICY", case as "CASE" }
+Options is cli.Cli { as_json as "--json", policy as "POLICY", case as "CASE" }
 
 data Failure { exit_code: u8, message: Text }
 
@@ -27,7 +29,7 @@ fn run(options: Options) {
   policy = read_json<Policy>(options.policy)
   history = read_json<History>(options.case)
   replay = history.replay(policy) catch e { fail Failure { exit_code: 1, message: "{e}" } }
-  output = report.as_text(replay)
+  output = if options.as_json { json_report.as_json(replay) } else { report.as_text(replay) }
   io.with_stdout(print => print(output)) catch e {
     fail Failure { exit_code: 3, message: "the output is incomplete: {e}" }
   }

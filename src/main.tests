@@ -1,6 +1,7 @@
 // These tests run the real main on a simulated machine.
 import server/scenarios { CommandResult, run_command, write_file }
-import ./helpers { usual_policy, usual_policy_json }
+import ./allocation { Line }
+import ./helpers { month, usual_policy, usual_policy_json }
 
 const catch_up: Str = embed "../examples/catch-up.json"
 const catch_up_report: Str = embed "../examples/catch-up.txt"
@@ -41,6 +42,31 @@ test "with no modification, the original schedule is printed" with scenarios {
       "2026-01  open        10.00              10.00",
       "Recorded 0.00 + scheduled 10.00 = price 10.00",
     ]
+  })
+}
+
+test "--json gives each promise's lines" with scenarios {
+  with_tool(() => {
+    write_file("case", catch_up)
+    document = json.parse(run_command("--json policy case").stdout)
+    step = document.at("modifications").item(0)
+    expect step.at("treatment").text() == "catch_up"
+    expect step.at("catch_up").json() == "4800.00"
+    expect step.at("reasons").decode<List<Text>>().size == 5
+    expect step.at("contract").at("scheduled").item(0).decode<Line>()
+      == Line { month: month(3), promise: "Build", kind: :catch_up, units: 0, amount: 4800 }
+    expect step.at("contract").at("recorded").decode<List<Line>>().map(line => line.amount)
+      == [27_000, 27_000, 9000]
+  })
+}
+
+test "--json gives a separate contract beside the original" with scenarios {
+  with_tool(() => {
+    write_file("case", two_orders)
+    document = json.parse(run_command("--json policy case").stdout)
+    step = document.at("modifications").item(0)
+    expect step.at("contract").at("price").json() == "12000.00"
+    expect step.at("separate").at("price").json() == "4900.00"
   })
 }
 

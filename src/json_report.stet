@@ -1,0 +1,61 @@
+// Writes a replay as JSON for programs, with a line for each promise and month.
+import json { Json }
+import time { YearMonth }
+import ./allocation { Line, Share }
+import ./contract { Contract }
+import ./history { Replay, Step }
+import ./money { Money }
+import ./policy { Treatment }
+
+data ReplayJson { original: ContractJson, modifications: List<StepJson> }
+
+data StepJson {
+  name: Text,
+  treatment: Treatment,
+  month: YearMonth,
+  catch_up: Money,
+  reasons: List<Text>,
+  shares: List<Share>,
+  contract: ContractJson,
+  separate: ContractJson?,
+}
+
+data ContractJson {
+  name: Text,
+  price: Money,
+  closed_through: YearMonth?,
+  recorded: List<Line>,
+  scheduled: List<Line>,
+}
+
+ReplayJson is Json
+
+pub fn as_json(replay: Replay) -> Text {
+  modifications = replay.steps.map(step => step_json(step))
+  "{json.pretty(json.encode(ReplayJson { original: contract_json(replay.original), modifications }))}\n"
+}
+
+fn step_json(step: Step) -> StepJson {
+  outcome = step.outcome
+  StepJson {
+    name: step.name,
+    treatment: outcome.treatment,
+    month: outcome.month,
+    catch_up: outcome.catch_up,
+    reasons: outcome.reasons,
+    shares: outcome.shares,
+    contract: contract_json(outcome.contract),
+    separate: outcome.separate.map(separate => contract_json(separate)),
+  }
+}
+
+fn contract_json(contract: Contract) -> ContractJson {
+  schedule = contract.schedule
+  ContractJson {
+    name: contract.name,
+    price: schedule.price,
+    closed_through: schedule.closed_through,
+    recorded: schedule.recorded.sorted_by(line => line.month),
+    scheduled: schedule.scheduled.sorted_by(line => line.month),
+  }
+}
