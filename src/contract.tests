@@ -2,7 +2,7 @@ import ./helpers {
   always_treat_as, change, closed, from, month, monthly, project, series, signed, usual_policy,
 }
 import ./money { PriceChange, max_money }
-import ./terms { Progress, Revision }
+import ./terms { Progress, Revision, StandalonePrice, UnitCount }
 
 test "the original schedule follows standalone prices and deliveries" {
   var contract =
@@ -235,4 +235,38 @@ test "a revision that can't be applied is refused" {
   ]) fails :too_much_money
   unknown = Modification { ..change(3, 1), standalone_prices: Map.of_pairs([("x", 1)]) }
   expect products().modify(unknown, usual_policy()) fails :unknown_promise("x")
+}
+
+// Here the amounts and counts range up to their limits, which the model's don't.
+data Extreme {
+  price_change: PriceChange,
+  value: StandalonePrice,
+  units: UnitCount,
+  is_added: Bool,
+  treatment: Treatment,
+}
+
+test "any amounts are either refused or balanced, with closed months intact" (
+  price: Price,
+  value: StandalonePrice,
+  steps: List<Extreme>,
+) {
+  var contract = signed(price, [project("a", value, from(1, [1, 1 << 61, 7]))])
+  for at, step in steps {
+    first = at / 2 + 2
+    contract.close_through(month(first - 1))
+    deliveries = from(first, [step.units, 1])
+    var modification = change(first, step.price_change)
+    if step.is_added {
+      modification.add.push(series("{at}", step.value, deliveries))
+    } else {
+      modification.revise.push(Revision { promise: "a", deliveries })
+    }
+
+    outcome = contract.modify(modification, always_treat_as(step.treatment)) catch _ { continue }
+    separate = outcome.separate.map(other => monthly(other).sum()) else 0
+    expect monthly(outcome.contract).sum() + separate == contract.schedule.price + step.price_change
+    expect outcome.contract.schedule.recorded == contract.schedule.recorded
+    contract = outcome.contract
+  }
 }

@@ -1,0 +1,24 @@
+#!/bin/sh
+# Runs a contract far larger than a real one: 500 promises over 20 years, and one more that runs
+# through every month that there is. Its price rises by a cent in each of 10 modifications.
+set -eu
+
+awk 'BEGIN {
+  printf "{\"contract\": {\"name\": \"large\", \"price\": 999999999999999.90, \"promises\": ["
+  promise = "{\"name\": \"%s\", \"kind\": \"%s\", \"standalone_price\": %d, \"deliveries\": "
+  promise = promise "[{\"month\": \"%s\", \"through\": \"%s\", \"units\": 7}]}"
+  for (n = 1; n <= 500; n++) {
+    printf promise ",", n, (n % 2 ? "distinct_units" : "single_obligation"), n, "2026-01", "2045-12"
+  }
+  printf promise "]}, \"changes\": [", "endless", "distinct_units", 1, "0000-01", "9999-12"
+  for (n = 1; n <= 10; n++) {
+    printf "%s{\"closed_through\": \"%d-12\", ", (n > 1 ? "," : ""), 2025 + n
+    printf "\"modification\": {\"name\": \"%d\", \"month\": \"%d-01\", ", n, 2026 + n
+    printf "\"price_change\": 0.01}}"
+  }
+  print "]}"
+}' > case.json
+
+"$PROGRAM" "$(dirname "$0")/../examples/policy.json" case.json > out
+test "$(grep -c 'is an immediate catch-up' out)" = 10
+tail -n 1 out | grep -q '= price 1,000,000,000,000,000.00$'
