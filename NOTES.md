@@ -23,3 +23,23 @@ SPEC.md is a brief, so these were decided after ASC 606-10-25-10 to 25-13 (IFRS 
 4. No delivery earns negative revenue. Only a catch-up can take revenue back.
 5. The treatment is the one that our policy table gives, and the reasons say why.
 6. Each promise gets its share of the price by standalone value, and earns it as it's delivered.
+
+## Other rules
+- Amounts are in one currency, in whole cents, up to 1,000,000,000,000,000.00, which keeps their
+  sums within 64 bits. A price may be zero, but a standalone price may not.
+- Shares are rounded down, and spare cents go to the promises that lost the most, earlier ones first.
+- A promise's revenue to date is rounded half up, and a month gets the difference.
+- The standalone value of what's left of a promise goes by units, to the nearest cent, and is at
+  least a cent.
+- Open months before a modification takes effect stay as scheduled, and count as delivered.
+- Added or revised deliveries before that month are refused. List late ones in that month.
+- A modification is refused if it takes effect before the contract's previous one, makes the price
+  negative, or changes neither the price nor the promises.
+- A catch-up with no part-done work remeasures every promise from its start.
+- A promise that's canceled before it begins is worth nothing. If they all are, what's left of the
+  price is a fee, which a catch-up shares equally and books at once.
+- A separate contract ignores `standalone_prices`, since the original doesn't change.
+- Closing an earlier month than the last closed one does nothing. In a case file, closing applies to
+  every contract.
+- A month with no delivery and no catch-up has no line.
+- Unknown fields in a policy or a case file are refused.
