@@ -99,8 +99,8 @@ Proved, for every modification that `modify` accepts:
 - No delivery earns negative revenue, and only the catch-up treatment reports a catch-up.
 - The treatment comes from the first policy row that applies to the facts, and the price band is
   exact. Finding those facts is only tested.
-- Each promise's reported share is within a cent of its proportion by standalone value. Finding
-  those values, and the month in which each part of a share is earned, is only tested.
+- When an amount is shared by standalone values, each share is within a cent of its exact
+  proportion. Finding that amount and those values, and dividing a share among months, is only tested.
 
 Checked on every call: that new deliveries don't precede the modification, that the amount to be
 shared isn't negative, and that no sum overflows.
