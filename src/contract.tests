@@ -119,6 +119,22 @@ test "a second modification in the same month builds on the first one's catch-up
   expect monthly(second.contract) == monthly(build_and_support())
 }
 
+test "a separate contract doesn't hold back an earlier modification of the original" {
+  policy = usual_policy()
+  year = closed(signed(1200, [series("support", 1200, from(1, [1; 12]))]), 4)
+  addition = Modification { ..change(8, 100), add: [series("training", 100, from(8, [1]))] }
+  outcome = year.modify(addition, policy)
+  expect outcome.contract.modify(change(5, 80), policy) == year.modify(change(5, 80), policy)
+
+  separate = outcome.separate else panic("there's a separate contract")
+  expect separate.modify(change(7, 80), policy) fails :out_of_order(month(8))
+  expect monthly(separate.modify(change(8, 80), policy).contract) == [180]
+
+  // The same addition does hold it back if it reworks the original.
+  spread = year.modify(addition, always_treat_as(:forward_spread)).contract
+  expect spread.modify(change(5, 80), policy) fails :out_of_order(month(8))
+}
+
 test "a modification that can't be applied is refused" {
   policy = usual_policy()
   early = Modification { ..change(1, 1), add: [series("more", 1, from(2, [1]))] }
