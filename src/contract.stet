@@ -16,7 +16,8 @@ pub type Contract {
   pub readonly name: Text,
   pub readonly obligations: List<Obligation>,
   pub readonly schedule: Schedule,
-  last_change: YearMonth,  // No modification may take effect before this month.
+  // When its schedule was last reworked. No modification may take effect before this month.
+  pub readonly last_change: YearMonth,
 }
 
 pub data Outcome {
@@ -36,7 +37,11 @@ data Reworked { contract: Contract, shares: List<Share>, catch_up: Money }
 
 // Shares the price among the promises by their standalone prices. No month is closed yet.
 pub fn Contract.new(terms: Terms) -> Contract {
-  claim if succeeds { result.schedule.price == terms.price }
+  claim if succeeds {
+    result.name == terms.name and result.schedule.price == terms.price
+  }
+
+  claim if succeeds { result.schedule.closed_through is none }
 
   if terms.promises.is_empty() { fail Problem.no_promises }
   promised = unstarted(terms.promises, dawn)
@@ -44,7 +49,18 @@ pub fn Contract.new(terms: Terms) -> Contract {
 }
 
 // Records the revenue of every month up to and including `last`. A closed month stays closed.
-pub fn Contract.close_through(edit self, last: YearMonth) { @schedule.close_through(last) }
+pub fn Contract.close_through(edit self, last: YearMonth) {
+  // It closes just the months up to `last`, and reopens none.
+  claim every month: YearMonth {
+    @is_closed(month) == (month <= last or (old self).is_closed(month))
+  }
+
+  // What was recorded stays recorded, and nothing else changes.
+  claim (old @schedule.recorded).is_prefix_of(@schedule.recorded)
+  claim is_same_but_for_closing(self, old self)
+
+  @schedule.close_through(last)
+}
 
 // Classifies a modification by the policy, and returns the schedules that follow from it.
 pub fn Contract.modify(self, modification: Modification, policy: Policy) -> Outcome fails Problem {
@@ -70,6 +86,21 @@ pub fn Contract.modify(self, modification: Modification, policy: Policy) -> Outc
   }
 
   claim if succeeds and result.treatment is :separate_contract { identical(result.contract, self) }
+
+  // It takes effect in its own month or else the first open one, and never out of order.
+  claim if succeeds {
+    result.month == @schedule.first_open_from(modification.month) and result.month >= @last_change
+  }
+
+  claim if succeeds {
+    (result.separate else result.contract).last_change == result.month
+  }
+
+  // The contract keeps its name, and a separate one is named after the modification.
+  claim if succeeds { result.contract.name == @name }
+  claim if succeeds and result.separate is some(other) {
+    other.name == modification.name and other.schedule.price == modification.price_change
+  }
 
   // The other treatments have no one-time adjustment.
   claim if succeeds and result.treatment is not :catch_up { result.catch_up == 0 }
@@ -116,6 +147,19 @@ pub fn Contract.modify(self, modification: Modification, policy: Policy) -> Outc
 
 pub spec fn revenue(contract: Contract) -> Int {
   total(contract.schedule.recorded) + total(contract.schedule.scheduled)
+}
+
+pub spec fn Contract.is_closed(self, month: YearMonth) -> Bool {
+  is_closed(month, @schedule.closed_through)
+}
+
+// Two contracts differ at most in which months are closed.
+pub spec fn is_same_but_for_closing(a: Contract, b: Contract) -> Bool {
+  a.name == b.name
+    and a.obligations == b.obligations
+    and a.last_change == b.last_change
+    and a.schedule.price == b.schedule.price
+    and every month: YearMonth { a.schedule.lines_in(month) == b.schedule.lines_in(month) }
 }
 
 fn blank(name: Str, closed_through: YearMonth?) -> Contract {

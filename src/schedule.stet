@@ -26,6 +26,15 @@ pub fn is_closed(month: YearMonth, closed_through: YearMonth?) -> Bool {
   closed_through is some(last) and month <= last
 }
 
+// A month's lines, whether they're recorded or still scheduled.
+pub spec fn Schedule.lines_in(self, month: YearMonth) -> [Line] {
+  in_month(@recorded, month) + in_month(@scheduled, month)
+}
+
+pub spec fn in_month(lines: [Line], month: YearMonth) -> [Line] {
+  lines.filter(line => line.month == month)
+}
+
 pub fn Schedule.empty(closed_through: YearMonth?) -> Schedule {
   Schedule { price: 0, closed_through, recorded: [], scheduled: [] }
 }
@@ -37,11 +46,28 @@ pub fn Schedule.close_through(edit self, last: YearMonth) {
     == if is_closed(last, old @closed_through) { old @closed_through } else { last }
   claim @recorded == old @recorded + (old @scheduled).filter(line => is_closed(line.month, last))
   claim @scheduled == (old @scheduled).filter(line => not is_closed(line.month, last))
+  claim every month: YearMonth { @lines_in(month) == (old self).lines_in(month) }
 
   if is_closed(last, @closed_through) { return }
+  prove every month: YearMonth {
+    in_month(@scheduled.filter(line => is_closed(line.month, last)), month)
+        + in_month(@scheduled.filter(line => not is_closed(line.month, last)), month)
+      == in_month(@scheduled, month)
+  } by {
+    closing_splits_no_month(@scheduled, last, month)
+  }
+
   @recorded.append(@scheduled.filter(line => is_closed(line.month, last)))
   @scheduled = @scheduled.filter(line => not is_closed(line.month, last))
   @closed_through = last
+}
+
+proof fn closing_splits_no_month(lines: [Line], last: YearMonth, month: YearMonth) {
+  spec closing = in_month(lines.filter(line => is_closed(line.month, last)), month)
+  spec staying = in_month(lines.filter(line => not is_closed(line.month, last)), month)
+
+  claim closing == if is_closed(month, last) { in_month(lines, month) } else { [] }
+  claim staying == if is_closed(month, last) { [] } else { in_month(lines, month) }
 }
 
 // Returns this schedule with a new price, and with other lines in its open months.
@@ -56,6 +82,11 @@ pub fn Schedule.rescheduled(self, price: Price, take scheduled: List<Line>) -> S
 // Returns `month` if it's open, or else the first month that is.
 pub fn Schedule.first_open_from(self, month: YearMonth) -> YearMonth? {
   claim if result is some(open) { open >= month and not is_closed(open, @closed_through) }
+  claim every skipped: YearMonth {
+    if skipped >= month and not (result is some(open) and open <= skipped) {
+      is_closed(skipped, @closed_through)
+    }
+  }
 
   if @closed_through is some(last) and month <= last { last.plus_months(1) } else { month }
 }
