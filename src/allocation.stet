@@ -31,8 +31,13 @@ pub data Allocation { shares: List<Share>, lines: List<Line> }
 
 pub spec fn total(lines: [Line]) -> Int { lines.sum(line => line.amount.units) }
 
+pub spec fn catch_ups(lines: [Line]) -> [Line] { lines.filter(line => line.kind is :catch_up) }
+
 pub spec fn is_sound(line: Line, start: YearMonth) -> Bool {
-  line.month >= start and (line.kind is :catch_up or line.amount >= 0)
+  match line.kind {
+    :delivery => line.month >= start and line.amount >= 0
+    :catch_up => line.month == start and line.units == 0
+  }
 }
 
 // The revenue that's given back to be shared again.

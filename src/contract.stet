@@ -1,13 +1,13 @@
 // The library's entry point: a contract, its revenue schedule, and what a modification does to
 // them.
 import time { YearMonth }
-import ./allocation { Share, Stake, allocate, total }
+import ./allocation { Line, Share, Stake, allocate, catch_ups, total }
 import ./assessment { Assessment, assess }
 import ./money { Money, Price }
 import ./policy { Facts, Policy, Treatment }
 import ./positions { Obligation, Position, catch_up_stakes, forward_stakes, is_past, unstarted }
 import ./reasons { explain }
-import ./schedule { Schedule, is_closed }
+import ./schedule { Schedule, in_month, is_closed }
 import ./terms { Modification, Problem, Terms }
 
 const dawn = YearMonth { year: 0, month: 1 }  // No month is earlier.
@@ -102,8 +102,29 @@ pub fn Contract.modify(self, modification: Modification, policy: Policy) -> Outc
     other.name == modification.name and other.schedule.price == modification.price_change
   }
 
-  // The other treatments have no one-time adjustment.
-  claim if succeeds and result.treatment is not :catch_up { result.catch_up == 0 }
+  // Every month before it takes effect stays as it was, whether it's open or closed.
+  claim if succeeds {
+    every month: YearMonth {
+      if month < result.month {
+        result.contract.schedule.lines_in(month) == @schedule.lines_in(month)
+      }
+    }
+  }
+
+  claim if succeeds and result.separate is some(other) {
+    every line in other.schedule.scheduled { line.month >= result.month and line.kind is :delivery }
+  }
+
+  // The reported catch-up is what the schedule gained in catch-up lines. Those are all in the month
+  // when it takes effect, and the earlier ones stay. The other treatments have none.
+  claim if succeeds {
+    gains_catch_up(@schedule, result.contract.schedule, result.month, result.catch_up)
+  }
+
+  claim if succeeds and result.treatment is not :catch_up {
+    result.catch_up == 0
+      and catch_ups(result.contract.schedule.scheduled) == catch_ups(@schedule.scheduled)
+  }
 
   // No policy can make a separate contract of a revision, and so lose it.
   claim if succeeds and result.treatment is :separate_contract {
@@ -162,6 +183,20 @@ pub spec fn is_same_but_for_closing(a: Contract, b: Contract) -> Bool {
     and every month: YearMonth { a.schedule.lines_in(month) == b.schedule.lines_in(month) }
 }
 
+// `after` has the catch-up lines of `before`, and then new ones in `month` that add up to `amount`.
+pub spec fn gains_catch_up(
+  before: Schedule,
+  after: Schedule,
+  month: YearMonth,
+  amount: Money,
+) -> Bool {
+  earlier = catch_ups(before.scheduled)
+  all = catch_ups(after.scheduled)
+  earlier.is_prefix_of(all)
+    and total(all[earlier.size..]) == amount.units
+    and every line in all[earlier.size..] { line.month == month }
+}
+
 fn blank(name: Str, closed_through: YearMonth?) -> Contract {
   Contract { name, obligations: [], schedule: Schedule.empty(closed_through), last_change: dawn }
 }
@@ -178,11 +213,22 @@ fn Contract.reworked(
   claim result.contract.schedule.price == price
   claim result.contract.schedule.closed_through == @schedule.closed_through
   claim result.contract.schedule.recorded == @schedule.recorded
-  claim if stakes.all(stake => stake.past is none) { result.catch_up == 0 }
+  claim every month: YearMonth {
+    if month < start {
+      result.contract.schedule.lines_in(month) == @schedule.lines_in(month)
+    }
+  }
+
+  claim gains_catch_up(@schedule, result.contract.schedule, start, result.catch_up)
+  claim if stakes.all(stake => stake.past is none) {
+    result.catch_up == 0
+      and catch_ups(result.contract.schedule.scheduled) == catch_ups(@schedule.scheduled)
+  }
 
   kept = @schedule.scheduled.filter(line => is_past(line, start))
   unearned = price - @schedule.recorded_revenue() - kept.sum(line => line.amount)
   allocation = allocate(unearned, stakes, start)
+  proof earlier_lines_stand(@schedule.scheduled, start, allocation.lines)
   contract = Contract {
     name: @name,
     obligations: positions.map(position => position.obligation),
@@ -192,4 +238,15 @@ fn Contract.reworked(
 
   catch_up = allocation.lines.filter(line => line.kind is :catch_up).sum(line => line.amount)
   Reworked { contract, shares: allocation.shares, catch_up }
+}
+
+proof fn earlier_lines_stand(scheduled: [Line], start: YearMonth, new: [Line]) {
+  require every line in new { line.month >= start }
+
+  spec kept = scheduled.filter(line => is_past(line, start))
+
+  claim catch_ups(kept + new) == catch_ups(scheduled) + catch_ups(new)
+  claim every month: YearMonth {
+    if month < start { in_month(kept + new, month) == in_month(scheduled, month) }
+  }
 }
