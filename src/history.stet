@@ -3,7 +3,8 @@ part proofs/history
 
 import json { Json }
 import time { YearMonth }
-import ./contract { Contract, Outcome, is_same_but_for_closing }
+import ./allocation { Line }
+import ./contract { Contract, Outcome, is_same_but_for_closing, revenue }
 import ./policy { Policy }
 import ./terms { Modification, Name, Problem, Terms }
 
@@ -47,6 +48,11 @@ pub fn History.replay(self, policy: Policy) -> Replay fails Refusal {
       and @are_steps(policy, result.original, result.steps)
   }
 
+  // SPEC.md's three rules hold from the first change to the last.
+  claim if succeeds { @adds_up(result) }
+  claim if succeeds { @keeps_closed_months(result) }
+  claim if succeeds { result.keeps_originals() }
+
   original = Contract.new(@contract) catch problem { fail :terms(problem) }
   var contracts = Map<Text, Contract>(), steps = List<Step>()
   contracts[original.name] = original
@@ -74,11 +80,14 @@ pub fn History.replay(self, policy: Policy) -> Replay fails Refusal {
       contracts[name] = separate
     }
 
+    prove steps[at].keeps_the_rules(change.modification)
     prove @is_next_step(policy, original, earlier, steps[at])
     proof one_more_step(self, policy, original, earlier, steps[at])
   }
 
-  Replay { original, steps }
+  replay = Replay { original, steps }
+  proof keeps_the_rules(self, policy, replay)
+  replay
 }
 
 // The books close for every contract at once.
@@ -95,6 +104,38 @@ fn close_books(edit contracts: Map<Text, Contract>, last: YearMonth) {
   for _, edit contract in contracts { contract.close_through(last) }
 }
 
+// After any number of changes, each contract's revenue recorded plus its revenue scheduled is the
+// price that has been agreed for it.
+pub spec fn History.adds_up(self, replay: Replay) -> Bool {
+  every count in 0..=replay.steps.size {
+    every name: Text {
+      replay.revenue_after(count, name) == @agreed_price(replay.steps[..count], name)
+    }
+  }
+}
+
+// Once a change has closed a month, it never changes in any contract, and is empty in a new one.
+pub spec fn History.keeps_closed_months(self, replay: Replay) -> Bool {
+  every at, change in @changes {
+    every count in at..=replay.steps.size {
+      every name: Text {
+        replay.agrees_through(change.closed_through, name, at, count)
+      }
+    }
+  }
+}
+
+// A separate contract leaves all the earlier ones as they were, apart from closing their months.
+pub spec fn Replay.keeps_originals(self) -> Bool {
+  every at, step in @steps {
+    every name: Text {
+      if step.outcome.treatment is :separate_contract and @after(at, name) is some(was) {
+        @after(at + 1, name) is some(now) and is_same_but_for_closing(now, was)
+      }
+    }
+  }
+}
+
 // The last version of a contract that these steps show, or none if there's no such contract yet.
 pub spec fn latest(original: Contract, steps: [Step], name: Str) -> Contract? {
   claim if result is some(contract) { contract.name == name }
@@ -103,6 +144,41 @@ pub spec fn latest(original: Contract, steps: [Step], name: Str) -> Contract? {
   if last.outcome.separate is some(separate) and separate.name == name { return separate }
   if last.outcome.contract.name == name { return last.outcome.contract }
   latest(original, steps[..steps.size - 1], name)
+}
+
+// A contract as it stands after the first `count` changes.
+pub spec fn Replay.after(self, count: Int, name: Str) -> Contract? {
+  if 0 <= count <= @steps.size { latest(@original, @steps[..count], name) } else { none }
+}
+
+pub spec fn Replay.revenue_after(self, count: Int, name: Str) -> Int {
+  if @after(count, name) is some(contract) { revenue(contract) } else { 0 }
+}
+
+pub spec fn Replay.lines_after(self, count: Int, name: Str, month: YearMonth) -> [Line] {
+  if @after(count, name) is some(contract) { contract.schedule.lines_in(month) } else { [] }
+}
+
+// Up to `last`, a contract has the same lines after `a` changes as after `b`.
+pub spec fn Replay.agrees_through(self, last: YearMonth, name: Str, a: Int, b: Int) -> Bool {
+  every month: YearMonth {
+    if month <= last { @lines_after(a, name, month) == @lines_after(b, name, month) }
+  }
+}
+
+// The price in the terms belongs to the original. Each change in price belongs to the contract that
+// it amends, or else to its own separate contract.
+pub spec fn History.agreed_price(self, steps: [Step], name: Str) -> Int {
+  step = steps.last() else return if name == @contract.name { @contract.price.units } else { 0 }
+  change = @changes.get(steps.size - 1) else return 0
+  owner = if step.outcome.treatment is :separate_contract {
+    change.modification.name
+  } else {
+    change.amends else @contract.name
+  }
+
+  @agreed_price(steps[..steps.size - 1], name)
+    + if name == owner { change.modification.price_change.units } else { 0 }
 }
 
 pub spec fn History.are_steps(self, policy: Policy, original: Contract, steps: [Step]) -> Bool {
@@ -123,9 +199,34 @@ pub spec fn History.is_next_step(
   step.name == change.modification.name
     and is_same_but_for_closing(step.before, amended)
     and is_closed_by(step.before, @changes[..earlier.size + 1])
+    and step.keeps_the_rules(change.modification)
     and step.before.modify(change.modification, policy) returns outcome
     and identical(step.outcome, outcome)
     and (outcome.separate is none or latest(original, earlier, step.name) is none)
+}
+
+// What `Contract.modify` guarantees of one step, as far as the chain needs it.
+pub spec fn Step.keeps_the_rules(self, modification: Modification) -> Bool {
+  Outcome { treatment, contract, .. } = @outcome
+  price_change = modification.price_change.units
+  if contract.name != @before.name { return false }
+  if @outcome.separate is some(separate) {
+    return treatment is :separate_contract
+      and identical(contract, @before)
+      and separate.name == modification.name
+      and revenue(separate) == price_change
+      and every line in separate.schedule.recorded + separate.schedule.scheduled {
+        not @before.is_closed(line.month)
+      }
+  }
+
+  treatment is not :separate_contract
+    and revenue(contract) == revenue(@before) + price_change
+    and every month: YearMonth {
+      if @before.is_closed(month) {
+        contract.schedule.lines_in(month) == @before.schedule.lines_in(month)
+      }
+    }
 }
 
 // Its closed months are just those that one of the changes has closed.

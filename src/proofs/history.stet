@@ -25,3 +25,122 @@ proof fn one_more_step(
 
   prove every at in 0..=earlier.size { identical((earlier + [step])[..at], earlier[..at]) }
 }
+
+proof fn one_change(history: History, policy: Policy, replay: Replay, at: Int, name: Str) {
+  require 0 <= at < replay.steps.size
+  require replay.original.name == history.contract.name
+  require history.is_next_step(policy, replay.original, replay.steps[..at], replay.steps[at])
+
+  claim replay.revenue_after(at + 1, name) - replay.revenue_after(at, name)
+    == history.agreed_price(replay.steps[..at + 1], name)
+      - history.agreed_price(replay.steps[..at], name)
+
+  claim every month: YearMonth {
+    if history.changes[..at + 1].any(change => month <= change.closed_through) {
+      replay.lines_after(at + 1, name, month) == replay.lines_after(at, name, month)
+    }
+  }
+
+  claim if replay.steps[at].outcome.treatment is :separate_contract
+      and replay.after(at, name) is some(was) {
+    replay.after(at + 1, name) is some(now) and is_same_but_for_closing(now, was)
+  }
+
+  step = replay.steps[at]
+  change = history.changes[at]
+  Step { before, outcome, .. } = step
+  prove identical(replay.steps[..at + 1][..at], replay.steps[..at])
+  prove identical(replay.steps[..at + 1].last(), step)
+  prove step.keeps_the_rules(change.modification)
+  prove replay.after(at, before.name) is some(was) and is_same_but_for_closing(before, was)
+  prove before.name == (change.amends else history.contract.name)
+  prove if outcome.separate is not none { replay.after(at, change.modification.name) is none }
+  prove identical(
+    replay.after(at + 1, name),
+    if outcome.separate is not none and name == change.modification.name {
+      outcome.separate
+    } else if name == before.name {
+      outcome.contract
+    } else {
+      replay.after(at, name)
+    },
+  )
+  prove every month: YearMonth {
+    if history.changes[..at + 1].any(each => month <= each.closed_through) {
+      before.is_closed(month)
+    }
+  }
+}
+
+proof fn prices_add_up(history: History, policy: Policy, replay: Replay, count: Int, name: Str) {
+  require 0 <= count <= replay.steps.size
+  require replay.original.name == history.contract.name
+  require replay.original.schedule.price == history.contract.price
+  require history.are_steps(policy, replay.original, replay.steps)
+  claim replay.revenue_after(count, name) == history.agreed_price(replay.steps[..count], name)
+  decreases count
+
+  if count > 0 {
+    prices_add_up(history, policy, replay, count - 1, name)
+    one_change(history, policy, replay, count - 1, name)
+  }
+}
+
+proof fn closed_months_stay(
+  history: History,
+  policy: Policy,
+  replay: Replay,
+  at: Int,
+  count: Int,
+  name: Str,
+) {
+  require 0 <= at <= count <= replay.steps.size, at < history.changes.size
+  require replay.original.name == history.contract.name
+  require history.are_steps(policy, replay.original, replay.steps)
+  claim replay.agrees_through(history.changes[at].closed_through, name, at, count)
+  decreases count
+
+  if count > at {
+    closed_months_stay(history, policy, replay, at, count - 1, name)
+    one_change(history, policy, replay, count - 1, name)
+    prove history.changes[..count][at].closed_through == history.changes[at].closed_through
+  }
+}
+
+proof fn keeps_the_rules(history: History, policy: Policy, replay: Replay) {
+  require replay.steps.size == history.changes.size
+  require replay.original.name == history.contract.name
+  require replay.original.schedule.price == history.contract.price
+  require history.are_steps(policy, replay.original, replay.steps)
+  claim history.adds_up(replay)
+  claim history.keeps_closed_months(replay)
+  claim replay.keeps_originals()
+
+  prove every count in 0..=replay.steps.size {
+    every name: Text {
+      replay.revenue_after(count, name) == history.agreed_price(replay.steps[..count], name)
+    }
+  } by {
+    prices_add_up(history, policy, replay, count, name)
+  }
+
+  prove every at, change in history.changes {
+    every count in at..=replay.steps.size {
+      every name: Text {
+        replay.agrees_through(change.closed_through, name, at, count)
+      }
+    }
+  } by {
+    closed_months_stay(history, policy, replay, at, count, name)
+  }
+
+  prove every at, step in replay.steps {
+    every name: Text {
+      if step.outcome.treatment is :separate_contract and replay.after(at, name) is some(was) {
+        replay.after(at + 1, name) is some(now) and is_same_but_for_closing(now, was)
+      }
+    }
+  } by {
+    one_change(history, policy, replay, at, name)
+  }
+}
