@@ -33,6 +33,23 @@ pub spec fn total(lines: [Line]) -> Int { lines.sum(line => line.amount.units) }
 
 pub spec fn catch_ups(lines: [Line]) -> [Line] { lines.filter(line => line.kind is :catch_up) }
 
+// The units of a promise that these lines deliver in a month.
+pub spec fn units_in(lines: [Line], promise: Str, month: YearMonth) -> Int {
+  lines.sum(line => if line.kind is :delivery and line.promise == promise and line.month == month {
+    line.units
+  } else {
+    0
+  })
+}
+
+pub spec fn units_due(deliveries: [Delivery], month: YearMonth) -> Int {
+  deliveries.sum(delivery => if delivery.month == month { delivery.units } else { 0 })
+}
+
+pub spec fn units_staked(stakes: [Stake], promise: Str, month: YearMonth) -> Int {
+  stakes.sum(stake => if stake.promise == promise { units_due(stake.deliveries, month) } else { 0 })
+}
+
 pub spec fn is_sound(line: Line, start: YearMonth) -> Bool {
   match line.kind {
     :delivery => line.month >= start and line.amount >= 0
@@ -51,6 +68,13 @@ pub fn allocate(unearned: Money, stakes: [Stake], start: YearMonth) -> Allocatio
   claim every line in result.lines { is_sound(line, start) }
   claim if stakes.all(stake => stake.past is none) {
     every line in result.lines { line.kind is :delivery }
+  }
+
+  // The lines deliver just what the stakes do.
+  claim every promise: Text {
+    every month: YearMonth {
+      units_in(result.lines, promise, month) == units_staked(stakes, promise, month)
+    }
   }
 
   // Each share is within a cent of its exact proportion of the pool.
@@ -74,6 +98,11 @@ pub fn allocate(unearned: Money, stakes: [Stake], start: YearMonth) -> Allocatio
   for at, stake in stakes {
     invariant total(lines)
       == amounts[..at].sum(amount => amount.units) - stakes[..at].sum(each => each.reopened().units)
+    invariant every promise: Text {
+      every month: YearMonth {
+        units_in(lines, promise, month) == units_staked(stakes[..at], promise, month)
+      }
+    }
 
     lines.append(earn(amounts[at], stake, start))
     shares.push(Share {
@@ -97,6 +126,13 @@ fn earn(share: Money, stake: Stake, start: YearMonth) -> List<Line> {
     every line in result { line.kind is :delivery }
   }
 
+  claim every name: Text {
+    every month: YearMonth {
+      units_in(result, name, month)
+        == if name == stake.promise { units_due(stake.deliveries, month) } else { 0 }
+    }
+  }
+
   promise = stake.promise
   past = stake.past else Past {}
   all_units = past.units + stake.deliveries.sum(delivery => delivery.units)
@@ -111,6 +147,12 @@ fn earn(share: Money, stake: Stake, start: YearMonth) -> List<Line> {
     invariant done == past.units + stake.deliveries[..at].sum(each => each.units)
     invariant total(lines) == earned.units - past.revenue.units
     invariant earned == earned_by(share, done, all_units)
+    invariant every name: Text {
+      every due: YearMonth {
+        units_in(lines, name, due)
+          == if name == promise { units_due(stake.deliveries[..at], due) } else { 0 }
+      }
+    }
 
     Delivery { month, units } = delivery
     done += units

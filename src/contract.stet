@@ -1,14 +1,17 @@
 // The library's entry point: a contract, its revenue schedule, and what a modification does to
 // them.
 import time { YearMonth }
-import ./allocation { Line, Share, Stake, allocate, catch_ups, total }
+import ./allocation { Line, Share, Stake, allocate, catch_ups, total, units_in }
 import ./assessment { Assessment, assess }
 import ./money { Money, Price }
 import ./policy { Facts, Policy, Treatment }
-import ./positions { Obligation, Position, catch_up_stakes, forward_stakes, is_past, unstarted }
+import ./positions {
+  Obligation, Position, catch_up_stakes, forward_stakes, is_past, keep_deliveries, units_left,
+  unstarted,
+}
 import ./reasons { explain }
 import ./schedule { Schedule, in_month, is_closed }
-import ./terms { Modification, Problem, Terms }
+import ./terms { Modification, Problem, Terms, units_promised }
 
 const dawn = YearMonth { year: 0, month: 1 }  // No month is earlier.
 
@@ -42,6 +45,15 @@ pub fn Contract.new(terms: Terms) -> Contract {
   }
 
   claim if succeeds { result.schedule.closed_through is none }
+
+  // The schedule delivers just what the terms list.
+  claim if succeeds {
+    every promise: Text {
+      every month: YearMonth {
+        result.schedule.units_of(promise, month) == units_promised(terms.promises, promise, month)
+      }
+    }
+  }
 
   if terms.promises.is_empty() { fail Problem.no_promises }
   promised = unstarted(terms.promises, dawn)
@@ -210,12 +222,21 @@ fn Contract.reworked(
   stakes: [Stake],
 ) -> Reworked {
   proved require not is_closed(start, @schedule.closed_through)
+  proved require keep_deliveries(stakes, positions)
   claim result.contract.schedule.price == price
   claim result.contract.schedule.closed_through == @schedule.closed_through
   claim result.contract.schedule.recorded == @schedule.recorded
   claim every month: YearMonth {
     if month < start {
       result.contract.schedule.lines_in(month) == @schedule.lines_in(month)
+    }
+  }
+
+  claim every promise: Text {
+    every month: YearMonth {
+      if month >= start {
+        result.contract.schedule.units_of(promise, month) == units_left(positions, promise, month)
+      }
     }
   }
 
@@ -229,6 +250,15 @@ fn Contract.reworked(
   unearned = price - @schedule.recorded_revenue() - kept.sum(line => line.amount)
   allocation = allocate(unearned, stakes, start)
   proof earlier_lines_stand(@schedule.scheduled, start, allocation.lines)
+  prove every line in @schedule.recorded { line.month < start }
+  prove every promise: Text {
+    every month: YearMonth {
+      if month >= start {
+        units_in(@schedule.recorded, promise, month) == 0 and units_in(kept, promise, month) == 0
+      }
+    }
+  }
+
   contract = Contract {
     name: @name,
     obligations: positions.map(position => position.obligation),

@@ -1,14 +1,25 @@
 // Where each promise stands at the start of a month: what's been delivered, and what's left.
 import time { YearMonth }
-import ./allocation { Delivery, Line, Past, Stake }
+import ./allocation { Delivery, Line, Past, Stake, units_due, units_staked }
 import ./money { Money, Price, prorate }
 import ./policy { Remaining }
-import ./terms { Problem, Promise, PromiseKind, Revision, StandalonePrice, monthly_deliveries }
+import ./terms {
+  Problem, Promise, PromiseKind, Revision, StandalonePrice, monthly_deliveries, units_promised,
+}
 
 // What a contract remembers of a promise. Its deliveries are in the schedule.
 pub data Obligation { name: Text, kind: PromiseKind, standalone_price: Price }
 
 pub data Position { obligation: Obligation, past: Past = Past {}, remaining: List<Delivery> = [] }
+
+// The units of a promise that are left to deliver in a month.
+pub spec fn units_left(positions: [Position], name: Str, month: YearMonth) -> Int {
+  positions.sum(position => if position.obligation.name == name {
+    units_due(position.remaining, month)
+  } else {
+    0
+  })
+}
 
 // A catch-up is booked as its month begins, so it's behind any later modification in that month.
 pub fn is_past(line: Line, start: YearMonth) -> Bool {
@@ -37,8 +48,22 @@ pub fn positions_at(
 
 // Returns the positions of new promises, which may be delivered from `start` on.
 pub fn unstarted(promises: [Promise], start: YearMonth) -> List<Position> {
+  claim if succeeds {
+    every name: Text {
+      every month: YearMonth {
+        units_left(result, name, month) == units_promised(promises, name, month)
+      }
+    }
+  }
+
   var names = Set<Text>(), positions = List<Position>()
-  for promise in promises {
+  for at, promise in promises {
+    invariant every other: Text {
+      every month: YearMonth {
+        units_left(positions, other, month) == units_promised(promises[..at], other, month)
+      }
+    }
+
     Promise { name, kind, standalone_price, deliveries } = promise
     if names.has(name) { fail Problem.repeated_promise(name) }
     names.add(name)
@@ -108,9 +133,19 @@ pub fn what_remains(positions: [Position]) -> Remaining {
   if part_done == 0 { :distinct } else if part_done == unfinished { :part_done } else { :mixed }
 }
 
+// The stakes have all that's left to deliver, and nothing more.
+pub spec fn keep_deliveries(stakes: [Stake], positions: [Position]) -> Bool {
+  every name: Text {
+    every month: YearMonth {
+      units_staked(stakes, name, month) == units_left(positions, name, month)
+    }
+  }
+}
+
 // Only what's left to deliver takes part in a forward spread.
 pub fn forward_stakes(positions: [Position]) -> List<Stake> {
   claim every stake in result { stake.past is none }
+  claim keep_deliveries(result, positions)
 
   positions.filter(position => position.is_unfinished()).map(position => position.forward_stake())
 }
@@ -129,6 +164,8 @@ pub fn catch_up_reach(positions: [Position], unearned: Money) -> Reach {
 }
 
 pub fn catch_up_stakes(positions: [Position], unearned: Money) -> List<Stake> {
+  claim keep_deliveries(result, positions)
+
   if catch_up_reach(positions, unearned) is not :part_done_work {
     return positions.map(position => position.whole_stake())
   }

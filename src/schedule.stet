@@ -1,6 +1,6 @@
 // A contract's revenue by month. Only this module can change one, and it keeps the books' rules.
 import time { YearMonth }
-import ./allocation { Line, total }
+import ./allocation { Line, total, units_in }
 import ./money { Money, Price }
 
 pub type Schedule {
@@ -29,6 +29,10 @@ pub fn is_closed(month: YearMonth, closed_through: YearMonth?) -> Bool {
 // A month's lines, whether they're recorded or still scheduled.
 pub spec fn Schedule.lines_in(self, month: YearMonth) -> [Line] {
   in_month(@recorded, month) + in_month(@scheduled, month)
+}
+
+pub spec fn Schedule.units_of(self, promise: Str, month: YearMonth) -> Int {
+  units_in(@recorded + @scheduled, promise, month)
 }
 
 pub spec fn in_month(lines: [Line], month: YearMonth) -> [Line] {

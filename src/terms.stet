@@ -1,7 +1,7 @@
 // What a controller says about a contract, and the ways in which that can be wrong.
 import json { Json }
 import time { YearMonth }
-import ./allocation { Delivery }
+import ./allocation { Delivery, units_due }
 import ./money { Money, Price, PriceChange, max_money, shown }
 import ./policy { Pricing, Remaining, Scope }
 
@@ -89,20 +89,78 @@ pub Problem is Shown {
   }
 }
 
+// The units that are listed for one month.
+pub spec fn units_listed(progress: [Progress], month: YearMonth) -> Int {
+  progress.sum(run => if run.month <= month <= (run.through else run.month) {
+    run.units
+  } else {
+    0
+  })
+}
+
+pub spec fn units_promised(promises: [Promise], name: Str, month: YearMonth) -> Int {
+  promises.sum(promise => if promise.name == name {
+    units_listed(promise.deliveries, month)
+  } else {
+    0
+  })
+}
+
+pub spec fn all_units_listed(progress: [Progress]) -> Int {
+  progress.sum(run => run.units * (run.month.months_until(run.through else run.month) + 1))
+}
+
 // Lists a promise's deliveries in order, with one for each month that has any units. None may be
 // before `start`.
 pub fn monthly_deliveries(promise: Str, progress: [Progress], start: YearMonth) -> List<Delivery> {
+  claim if succeeds {
+    every month: YearMonth { units_due(result, month) == units_listed(progress, month) }
+  }
+
+  claim if succeeds {
+    result.sum(delivery => delivery.units) == all_units_listed(progress)
+  }
+
+  claim if succeeds {
+    every delivery in result { delivery.month >= start }
+  }
+
   var units_by_month = Map<YearMonth, Int>(), all_units = 0
-  for run in progress {
+  for at, run in progress {
+    invariant every month: YearMonth {
+      (units_by_month.get(month) else 0) == units_listed(progress[..at], month)
+    }
+
+    invariant units_by_month.values().sum() == all_units_listed(progress[..at])
+    invariant every month, _ in units_by_month { month >= start }
+
     last = run.through else run.month
     if last < run.month { fail Problem.backward_months(promise) }
     if run.units == 0 { continue }
     if run.month < start { fail Problem.delivered_too_early(promise, start) }
-    for month in run.month.through(last) {
+    months = run.month.through(last)
+    prove months.size == run.month.months_until(last) + 1
+    prove every count, month in months { run.month.months_until(month) == count }
+    for done, month in months {
+      invariant every other: YearMonth {
+        (units_by_month.get(other) else 0)
+          == units_listed(progress[..at], other)
+            + if 0 <= run.month.months_until(other) < done { run.units } else { 0 }
+      }
+
+      invariant units_by_month.values().sum() == all_units_listed(progress[..at]) + run.units * done
+      invariant every other, _ in units_by_month { other >= start }
+
       all_units = all_units.checked_add(run.units) else fail Problem.too_many_units(promise)
       units_by_month.get_or_insert(month, 0) += run.units
     }
   }
 
-  units_by_month.map((month, units) => Delivery { month, units }).sorted_by(each => each.month)
+  deliveries = units_by_month.map((month, units) => Delivery { month, units })
+  prove every month: YearMonth {
+    units_due(deliveries, month) == (units_by_month.get(month) else 0)
+  }
+
+  prove deliveries.sum(each => each.units) == units_by_month.values().sum()
+  deliveries.sorted_by(each => each.month)
 }
