@@ -1,10 +1,15 @@
 // Checks a modification against its contract, and gathers the facts that the policy asks about.
+part proofs/assessment
+
 import time { YearMonth }
+import ./allocation { units_due, units_in }
 import ./money { Money, Price }
 import ./policy { Facts, Scope }
-import ./positions { Obligation, Position, positions_at, unstarted, what_remains }
+import ./positions { Obligation, Position, positions_at, units_left, unstarted, what_remains }
 import ./schedule { Schedule }
-import ./terms { Modification, Problem, Revision }
+import ./terms {
+  Modification, Problem, Revision, StandalonePrice, revision_of, units_listed, units_promised,
+}
 
 pub data Assessment {
   price: Price,               // The modified price.
@@ -20,6 +25,24 @@ pub fn assess(
   schedule: Schedule,
 ) -> Assessment {
   claim if succeeds { result.price == schedule.price + modification.price_change }
+  claim if succeeds {
+    every name: Text {
+      every month: YearMonth {
+        units_left(result.added, name, month) == units_promised(modification.add, name, month)
+          and units_left(result.positions, name, month)
+              + (if month < start { schedule.units_of(name, month) } else { 0 })
+            == units_agreed(modification, start, schedule, name, month)
+      }
+    }
+  }
+
+  claim if succeeds {
+    every obligation in obligations {
+      every month: YearMonth {
+        units_promised(modification.add, obligation.name, month) == 0
+      }
+    }
+  }
 
   price_change = modification.price_change
   scope = scope_of(modification)
@@ -28,18 +51,35 @@ pub fn assess(
   if price < 0 { fail Problem.negative_price(price) }
 
   var existing = positions_at(start, obligations, schedule.lines())
-  for name, standalone_price in modification.standalone_prices {
-    edit position = existing.get(name) else fail Problem.unknown_promise(name)
-    position.reprice(standalone_price)
-  }
-
+  apply_prices(edit existing, modification.standalone_prices)
   revised_value = apply_revisions(edit existing, modification.revise, start)
   added = unstarted(modification.add, start)
   if added.first_where(position => existing.has(position.obligation.name)) is some(repeated) {
     fail Problem.repeated_promise(repeated.obligation.name)
   }
 
+  prove every obligation in obligations {
+    every promise in modification.add { promise.name != obligation.name }
+  }
+
   positions = existing.values() + added
+  prove every name: Text {
+    every month: YearMonth {
+      units_left(existing.values(), name, month)
+        == if existing.get(name) is some(position) {
+          units_due(position.remaining, month)
+        } else {
+          0
+        }
+    }
+  } by {
+    left_by_name(existing, name, month)
+  }
+
+  prove every name: Text {
+    every month: YearMonth { existing.has(name) or schedule.units_of(name, month) == 0 }
+  }
+
   facts = Facts {
     scope,
     price_change,
@@ -51,14 +91,50 @@ pub fn assess(
   Assessment { price: within_limit(price), added, positions, facts }
 }
 
+// The units of a promise in a month once it's modified. A revision replaces what was scheduled from
+// `start` on, and an addition comes on top.
+pub spec fn units_agreed(
+  modification: Modification,
+  start: YearMonth,
+  schedule: Schedule,
+  name: Str,
+  month: YearMonth,
+) -> Int {
+  scheduled = schedule.units_of(name, month)
+  added = units_promised(modification.add, name, month)
+  revision = revision_of(modification.revise, name) else return scheduled + added
+  (if month < start { scheduled } else { 0 }) + units_listed(revision.deliveries, month) + added
+}
+
+fn apply_prices(edit positions: Map<Text, Position>, prices: Map<Text, StandalonePrice>) {
+  claim every name: Text { positions.has(name) == (old positions).has(name) }
+  claim every name, position in positions {
+    (old positions).get(name) is some(was)
+      and position.obligation.name == was.obligation.name
+      and position.remaining == was.remaining
+  }
+
+  for name, standalone_price in prices {
+    edit position = positions.get(name) else fail Problem.unknown_promise(name)
+    position.reprice(standalone_price)
+  }
+}
+
 // Returns the standalone value that the revisions add, less what they take away.
 fn apply_revisions(
   edit positions: Map<Text, Position>,
   revisions: [Revision],
   start: YearMonth,
 ) -> Money {
+  claim if succeeds { are_revised(positions, old positions, revisions) }
+
   var names = Set<Text>(), before = List<Position>(), after = List<Position>()
-  for revision in revisions {
+  for at, revision in revisions {
+    invariant are_revised(positions, old positions, revisions[..at])
+    invariant every other: Text {
+      names.has(other) == (revision_of(revisions[..at], other) is not none)
+    }
+
     name = revision.promise
     if names.has(name) { fail Problem.repeated_promise(name) }
     names.add(name)

@@ -2,7 +2,7 @@
 // them.
 import time { YearMonth }
 import ./allocation { Line, Share, Stake, allocate, catch_ups, total, units_in }
-import ./assessment { Assessment, assess }
+import ./assessment { Assessment, assess, units_agreed }
 import ./money { Money, Price }
 import ./policy { Facts, Policy, Treatment }
 import ./positions {
@@ -138,6 +138,32 @@ pub fn Contract.modify(self, modification: Modification, policy: Policy) -> Outc
       and catch_ups(result.contract.schedule.scheduled) == catch_ups(@schedule.scheduled)
   }
 
+  // Each month delivers just the units that are now agreed, so none is lost or counted twice.
+  claim if succeeds {
+    every promise: Text {
+      every month: YearMonth {
+        result.contract.schedule.units_of(promise, month)
+            + (if result.separate is some(other) {
+              other.schedule.units_of(promise, month)
+            } else {
+              0
+            })
+          == units_agreed(modification, result.month, @schedule, promise, month)
+      }
+    }
+  }
+
+  // A promise that isn't revised keeps its deliveries.
+  claim if succeeds {
+    every obligation in @obligations {
+      every month: YearMonth {
+        modification.revise.any(revision => revision.promise == obligation.name)
+          or result.contract.schedule.units_of(obligation.name, month)
+            == @schedule.units_of(obligation.name, month)
+      }
+    }
+  }
+
   // No policy can make a separate contract of a revision, and so lose it.
   claim if succeeds and result.treatment is :separate_contract {
     modification.revise.is_empty() and not modification.add.is_empty()
@@ -234,9 +260,9 @@ fn Contract.reworked(
 
   claim every promise: Text {
     every month: YearMonth {
-      if month >= start {
-        result.contract.schedule.units_of(promise, month) == units_left(positions, promise, month)
-      }
+      result.contract.schedule.units_of(promise, month)
+        == units_left(positions, promise, month)
+          + if month < start { @schedule.units_of(promise, month) } else { 0 }
     }
   }
 
@@ -251,6 +277,14 @@ fn Contract.reworked(
   allocation = allocate(unearned, stakes, start)
   proof earlier_lines_stand(@schedule.scheduled, start, allocation.lines)
   prove every line in @schedule.recorded { line.month < start }
+  prove every promise: Text {
+    every month: YearMonth {
+      if month < start {
+        units_in(kept, promise, month) == units_in(@schedule.scheduled, promise, month)
+      }
+    }
+  }
+
   prove every promise: Text {
     every month: YearMonth {
       if month >= start {

@@ -1,10 +1,11 @@
 // Where each promise stands at the start of a month: what's been delivered, and what's left.
 import time { YearMonth }
-import ./allocation { Delivery, Line, Past, Stake, units_due, units_staked }
+import ./allocation { Delivery, Line, Past, Stake, units_due, units_in, units_staked }
 import ./money { Money, Price, prorate }
 import ./policy { Remaining }
 import ./terms {
-  Problem, Promise, PromiseKind, Revision, StandalonePrice, monthly_deliveries, units_promised,
+  Problem, Promise, PromiseKind, Revision, StandalonePrice, monthly_deliveries, units_listed,
+  units_promised,
 }
 
 // What a contract remembers of a promise. Its deliveries are in the schedule.
@@ -21,6 +22,20 @@ pub spec fn units_left(positions: [Position], name: Str, month: YearMonth) -> In
   })
 }
 
+// What it has left to deliver is what the lines have from `start` on.
+pub spec fn Position.follows(self, lines: [Line], start: YearMonth) -> Bool {
+  every month: YearMonth {
+    units_due(@remaining, month)
+      == if month < start { 0 } else { units_in(lines, @obligation.name, month) }
+  }
+}
+
+pub spec fn Position.is_revision(self, was: Position, revision: Revision) -> Bool {
+  @obligation.name == was.obligation.name and every month: YearMonth {
+    units_due(@remaining, month) == units_listed(revision.deliveries, month)
+  }
+}
+
 // A catch-up is booked as its month begins, so it's behind any later modification in that month.
 pub fn is_past(line: Line, start: YearMonth) -> Bool {
   line.month < start or line.kind is :catch_up
@@ -32,8 +47,20 @@ pub fn positions_at(
   obligations: [Obligation],
   lines: [Line],
 ) -> Map<Text, Position> {
+  claim every obligation in obligations { result.has(obligation.name) }
+  claim every line in lines { result.has(line.promise) }
+  claim every name, position in result {
+    position.obligation.name == name and position.follows(lines, start)
+  }
+
   var positions = Map.of(obligations, obligation => (obligation.name, Position { obligation }))
-  for line in lines {
+  for at, line in lines {
+    invariant every obligation in obligations { positions.has(obligation.name) }
+    invariant every each in lines[..at] { positions.has(each.promise) }
+    invariant every name, each in positions {
+      each.obligation.name == name and each.follows(lines[..at], start)
+    }
+
     edit position = positions.get(line.promise) else panic("each line belongs to a promise")
     if is_past(line, start) {
       position.past.units += line.units
@@ -48,6 +75,11 @@ pub fn positions_at(
 
 // Returns the positions of new promises, which may be delivered from `start` on.
 pub fn unstarted(promises: [Promise], start: YearMonth) -> List<Position> {
+  claim if succeeds {
+    result.size == promises.size
+      and every at, promise in promises { result[at].obligation.name == promise.name }
+  }
+
   claim if succeeds {
     every name: Text {
       every month: YearMonth {
@@ -82,6 +114,8 @@ pub fn Position.reprice(edit self, standalone_price: StandalonePrice) {
 
 // Replaces what's left to deliver from `start` on, and revalues the promise.
 pub fn Position.revised(self, revision: Revision, start: YearMonth) -> Position {
+  claim if succeeds { result.is_revision(self, revision) }
+
   remaining = monthly_deliveries(revision.promise, revision.deliveries, start)
   all_units = @past.units.checked_add(remaining.sum(delivery => delivery.units))
     else fail Problem.too_many_units(revision.promise)

@@ -89,6 +89,10 @@ pub Problem is Shown {
   }
 }
 
+pub spec fn revision_of(revisions: [Revision], name: Str) -> Revision? {
+  revisions.first_where(revision => revision.promise == name)
+}
+
 // The units that are listed for one month.
 pub spec fn units_listed(progress: [Progress], month: YearMonth) -> Int {
   progress.sum(run => if run.month <= month <= (run.through else run.month) {
