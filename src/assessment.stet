@@ -26,6 +26,11 @@ pub fn assess(
 ) -> Assessment {
   claim if succeeds { result.price == schedule.price + modification.price_change }
   claim if succeeds {
+    result.added.all_distinct(position => position.obligation.name)
+      and result.positions.all_distinct(position => position.obligation.name)
+  }
+
+  claim if succeeds {
     every name: Text {
       every month: YearMonth {
         units_left(result.added, name, month) == units_promised(modification.add, name, month)

@@ -22,6 +22,11 @@ pub type Contract {
   // When its schedule was last reworked. No modification may take effect before this month.
   pub readonly last_change: YearMonth,
 }
+  claim @obligations.all_distinct(obligation => obligation.name)
+  // A catch-up delivers nothing, and is behind any modification that can still be made.
+  claim every line in @schedule.recorded + @schedule.scheduled {
+    line.kind is :delivery or (line.units == 0 and line.month <= @last_change)
+  }
 
 pub data Outcome {
   treatment: Treatment,
@@ -249,6 +254,9 @@ fn Contract.reworked(
 ) -> Reworked {
   proved require not is_closed(start, @schedule.closed_through)
   proved require keep_deliveries(stakes, positions)
+  proved require start >= @last_change
+  proved require positions.all_distinct(position => position.obligation.name)
+  claim result.contract.name == @name and result.contract.last_change == start
   claim result.contract.schedule.price == price
   claim result.contract.schedule.closed_through == @schedule.closed_through
   claim result.contract.schedule.recorded == @schedule.recorded

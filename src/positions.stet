@@ -80,6 +80,7 @@ pub fn unstarted(promises: [Promise], start: YearMonth) -> List<Position> {
       and every at, promise in promises { result[at].obligation.name == promise.name }
   }
 
+  claim if succeeds { result.all_distinct(position => position.obligation.name) }
   claim if succeeds {
     every name: Text {
       every month: YearMonth {
