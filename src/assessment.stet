@@ -2,10 +2,13 @@
 part proofs/assessment
 
 import time { YearMonth }
-import ./allocation { units_due, units_in }
+import ./allocation { Line, units_due, units_in }
+import ./facts { are_true, is_begun_whole, is_unfinished, revenue_to_date, true_remaining }
 import ./money { Money, Price }
-import ./policy { Facts, Scope }
-import ./positions { Obligation, Position, positions_at, units_left, unstarted, what_remains }
+import ./policy { Facts, Remaining, Scope }
+import ./positions {
+  Obligation, Position, past_revenue, positions_at, units_left, unstarted, what_remains,
+}
 import ./schedule { Schedule }
 import ./terms {
   Modification, Problem, Revision, StandalonePrice, revision_of, units_listed, units_promised,
@@ -24,6 +27,11 @@ pub fn assess(
   obligations: [Obligation],
   schedule: Schedule,
 ) -> Assessment {
+  proved require obligations.all_distinct(obligation => obligation.name)
+  claim if succeeds {
+    are_true(result.facts, modification, start, obligations, schedule)
+  }
+
   claim if succeeds { result.price == schedule.price + modification.price_change }
   claim if succeeds {
     result.added.all_distinct(position => position.obligation.name)
@@ -85,6 +93,19 @@ pub fn assess(
     every month: YearMonth { existing.has(name) or schedule.units_of(name, month) == 0 }
   }
 
+  spec lines = schedule.recorded + schedule.scheduled
+  prove every obligation in obligations {
+    existing.get(obligation.name) is some(position)
+      and stands_for(position, obligation, modification, start, lines)
+  }
+
+  prove every _, position in existing {
+    obligations.any(obligation => stands_for(position, obligation, modification, start, lines))
+  }
+
+  prove past_revenue(added) == 0
+  prove past_revenue(positions) == revenue_to_date(lines, start)
+  proof remains_truly(existing, added, modification, start, obligations, lines)
   facts = Facts {
     scope,
     price_change,
@@ -116,8 +137,12 @@ fn apply_prices(edit positions: Map<Text, Position>, prices: Map<Text, Standalon
   claim every name, position in positions {
     (old positions).get(name) is some(was)
       and position.obligation.name == was.obligation.name
+      and position.obligation.kind == was.obligation.kind
+      and position.past == was.past
       and position.remaining == was.remaining
   }
+
+  claim past_revenue(positions.values()) == past_revenue((old positions).values())
 
   for name, standalone_price in prices {
     edit position = positions.get(name) else fail Problem.unknown_promise(name)
@@ -132,10 +157,12 @@ fn apply_revisions(
   start: YearMonth,
 ) -> Money {
   claim if succeeds { are_revised(positions, old positions, revisions) }
+  claim past_revenue(positions.values()) == past_revenue((old positions).values())
 
   var names = Set<Text>(), before = List<Position>(), after = List<Position>()
   for at, revision in revisions {
     invariant are_revised(positions, old positions, revisions[..at])
+    invariant past_revenue(positions.values()) == past_revenue((old positions).values())
     invariant every other: Text {
       names.has(other) == (revision_of(revisions[..at], other) is not none)
     }

@@ -3,6 +3,7 @@
 import time { YearMonth }
 import ./allocation { Line, Share, Stake, allocate, catch_ups, total, units_in }
 import ./assessment { Assessment, assess, units_agreed }
+import ./facts { are_true }
 import ./money { Money, Price }
 import ./policy { Facts, Policy, Treatment }
 import ./positions {
@@ -174,7 +175,12 @@ pub fn Contract.modify(self, modification: Modification, policy: Policy) -> Outc
     modification.revise.is_empty() and not modification.add.is_empty()
   }
 
-  // The treatment is the one in the first row of the policy that applies.
+  // The facts are those of this modification and this contract.
+  claim if succeeds {
+    are_true(result.facts, modification, result.month, @obligations, @schedule)
+  }
+
+  // The treatment is the one in the first row of the policy that applies to them.
   claim if succeeds {
     policy.deciding_row(result.facts) == result.policy_row
       and result.treatment == policy.rows[result.policy_row].treatment

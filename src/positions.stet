@@ -1,11 +1,12 @@
 // Where each promise stands at the start of a month: what's been delivered, and what's left.
 import time { YearMonth }
 import ./allocation { Delivery, Line, Past, Stake, units_due, units_in, units_staked }
+import ./facts { revenue_to_date, units_ahead, units_done }
 import ./money { Money, Price, prorate }
 import ./policy { Remaining }
 import ./terms {
-  Problem, Promise, PromiseKind, Revision, StandalonePrice, monthly_deliveries, units_listed,
-  units_promised,
+  Problem, Promise, PromiseKind, Revision, StandalonePrice, all_units_listed, monthly_deliveries,
+  units_listed, units_promised,
 }
 
 // What a contract remembers of a promise. Its deliveries are in the schedule.
@@ -22,18 +23,30 @@ pub spec fn units_left(positions: [Position], name: Str, month: YearMonth) -> In
   })
 }
 
-// What it has left to deliver is what the lines have from `start` on.
+pub spec fn Position.units_to_come(self) -> Int { @remaining.sum(delivery => delivery.units) }
+
+pub spec fn past_revenue(positions: [Position]) -> Int {
+  positions.sum(position => position.past.revenue.units)
+}
+
+// It has delivered what the lines have before `start`, and has the rest left to deliver.
 pub spec fn Position.follows(self, lines: [Line], start: YearMonth) -> Bool {
-  every month: YearMonth {
-    units_due(@remaining, month)
-      == if month < start { 0 } else { units_in(lines, @obligation.name, month) }
-  }
+  name = @obligation.name
+  @past.units == units_done(lines, name, start)
+    and @units_to_come() == units_ahead(lines, name, start)
+    and every month: YearMonth {
+      units_due(@remaining, month) == if month < start { 0 } else { units_in(lines, name, month) }
+    }
 }
 
 pub spec fn Position.is_revision(self, was: Position, revision: Revision) -> Bool {
-  @obligation.name == was.obligation.name and every month: YearMonth {
-    units_due(@remaining, month) == units_listed(revision.deliveries, month)
-  }
+  @obligation.name == was.obligation.name
+    and @obligation.kind == was.obligation.kind
+    and @past == was.past
+    and @units_to_come() == all_units_listed(revision.deliveries)
+    and every month: YearMonth {
+      units_due(@remaining, month) == units_listed(revision.deliveries, month)
+    }
 }
 
 // A catch-up is booked as its month begins, so it's behind any later modification in that month.
@@ -47,7 +60,10 @@ pub fn positions_at(
   obligations: [Obligation],
   lines: [Line],
 ) -> Map<Text, Position> {
-  claim every obligation in obligations { result.has(obligation.name) }
+  proved require obligations.all_distinct(obligation => obligation.name)
+  claim every obligation in obligations { result.get(obligation.name)?.obligation == obligation }
+  claim every _, position in result { obligations.has(position.obligation) }
+  claim past_revenue(result.values()) == revenue_to_date(lines, start)
   claim every line in lines { result.has(line.promise) }
   claim every name, position in result {
     position.obligation.name == name and position.follows(lines, start)
@@ -55,7 +71,12 @@ pub fn positions_at(
 
   var positions = Map.of(obligations, obligation => (obligation.name, Position { obligation }))
   for at, line in lines {
-    invariant every obligation in obligations { positions.has(obligation.name) }
+    invariant every obligation in obligations {
+      positions.get(obligation.name)?.obligation == obligation
+    }
+
+    invariant every _, each in positions { obligations.has(each.obligation) }
+    invariant past_revenue(positions.values()) == revenue_to_date(lines[..at], start)
     invariant every each in lines[..at] { positions.has(each.promise) }
     invariant every name, each in positions {
       each.obligation.name == name and each.follows(lines[..at], start)
@@ -78,6 +99,12 @@ pub fn unstarted(promises: [Promise], start: YearMonth) -> List<Position> {
   claim if succeeds {
     result.size == promises.size
       and every at, promise in promises { result[at].obligation.name == promise.name }
+  }
+
+  claim if succeeds {
+    every position in result {
+      position.past == Past {} and not position.remaining.is_empty()
+    }
   }
 
   claim if succeeds { result.all_distinct(position => position.obligation.name) }
@@ -161,7 +188,18 @@ fn Position.whole_stake(self) -> Stake {
   Stake { promise: @obligation.name, weight, deliveries: @remaining, past: @past }
 }
 
+pub spec fn Position.is_begun_whole(self) -> Bool {
+  @obligation.kind is :single_obligation and @past.units > 0
+}
+
 pub fn what_remains(positions: [Position]) -> Remaining {
+  spec has_part_done = positions.any(each => each.units_to_come() > 0 and each.is_begun_whole())
+  spec has_distinct = positions.any(each => each.units_to_come() > 0 and not each.is_begun_whole())
+
+  claim (result is :part_done | :mixed) == has_part_done
+  claim (result is :distinct | :mixed) == has_distinct
+
+  prove every each in positions { each.is_unfinished() == (each.units_to_come() > 0) }
   unfinished = positions.count(position => position.is_unfinished())
   part_done = positions.count(position => position.is_part_done())
   if unfinished == 0 { return :nothing }

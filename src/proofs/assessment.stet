@@ -21,3 +21,57 @@ proof fn left_by_name(positions: Map<Text, Position>, name: Text, month: YearMon
   claim units_left(positions.values(), name, month)
     == if positions.get(name) is some(position) { units_due(position.remaining, month) } else { 0 }
 }
+
+spec fn stands_for(
+  position: Position,
+  obligation: Obligation,
+  modification: Modification,
+  start: YearMonth,
+  lines: [Line],
+) -> Bool {
+  (position.units_to_come() > 0) == is_unfinished(obligation.name, modification, start, lines)
+    and position.is_begun_whole() == is_begun_whole(obligation, start, lines)
+}
+
+proof fn remains_truly(
+  existing: Map<Text, Position>,
+  added: [Position],
+  modification: Modification,
+  start: YearMonth,
+  obligations: [Obligation],
+  lines: [Line],
+) {
+  require added.size == modification.add.size
+  require every position in added {
+    position.past.units == 0 and not position.remaining.is_empty()
+  }
+
+  require every obligation in obligations {
+    existing.get(obligation.name) is some(position)
+      and stands_for(position, obligation, modification, start, lines)
+  }
+
+  require every _, position in existing {
+    obligations.any(obligation => stands_for(position, obligation, modification, start, lines))
+  }
+
+  spec all = existing.values() + added
+  spec remaining = true_remaining(modification, start, obligations, lines)
+
+  claim (remaining is :part_done | :mixed)
+    == all.any(each => each.units_to_come() > 0 and each.is_begun_whole())
+  claim (remaining is :distinct | :mixed)
+    == all.any(each => each.units_to_come() > 0 and not each.is_begun_whole())
+
+  prove every position in added {
+    position.units_to_come() > 0 and not position.is_begun_whole()
+  }
+
+  prove if added.size > 0 {
+    all[existing.size].units_to_come() > 0 and not all[existing.size].is_begun_whole()
+  }
+
+  prove every obligation in obligations {
+    all.any(position => stands_for(position, obligation, modification, start, lines))
+  }
+}

@@ -1,0 +1,88 @@
+// What the facts that a policy asks about mean, in terms of a modification and the schedule before
+// it. Only claims use these. They share no code with assessment.stet, which they judge.
+import time { YearMonth }
+import ./allocation { Line }
+import ./policy { Facts, Remaining, Scope }
+import ./positions { Obligation }
+import ./schedule { Schedule }
+import ./terms { Modification, all_units_listed, revision_of }
+
+// These are the facts of a modification that takes effect in `start`.
+pub spec fn are_true(
+  facts: Facts,
+  modification: Modification,
+  start: YearMonth,
+  obligations: [Obligation],
+  schedule: Schedule,
+) -> Bool {
+  lines = schedule.recorded + schedule.scheduled
+  price = schedule.price.units + modification.price_change.units
+  facts.scope == true_scope(modification)
+    and facts.price_change == modification.price_change
+    and facts.remaining == true_remaining(modification, start, obligations, lines)
+    and facts.unearned.units == price - revenue_to_date(lines, start)
+}
+
+pub spec fn true_scope(modification: Modification) -> Scope {
+  match (modification.add.size, modification.revise.size) {
+    (0, 0) => :unchanged
+    (_, 0) => :distinct_added
+    else => :promises_revised
+  }
+}
+
+pub spec fn true_remaining(
+  modification: Modification,
+  start: YearMonth,
+  obligations: [Obligation],
+  lines: [Line],
+) -> Remaining {
+  has_part_done = obligations.any(
+    each => is_unfinished(each.name, modification, start, lines)
+      and is_begun_whole(each, start, lines)
+  )
+  has_distinct = modification.add.size > 0
+    or obligations.any(
+      each => is_unfinished(each.name, modification, start, lines)
+        and not is_begun_whole(each, start, lines)
+    )
+  match (has_distinct, has_part_done) {
+    (false, false) => :nothing
+    (true, false) => :distinct
+    (false, true) => :part_done
+    (true, true) => :mixed
+  }
+}
+
+// An existing promise has something left to deliver once it's modified.
+pub spec fn is_unfinished(
+  name: Str,
+  modification: Modification,
+  start: YearMonth,
+  lines: [Line],
+) -> Bool {
+  revision = revision_of(modification.revise, name) else return units_ahead(lines, name, start) > 0
+  all_units_listed(revision.deliveries) > 0
+}
+
+// It's a single obligation, and some of it has been delivered.
+pub spec fn is_begun_whole(obligation: Obligation, start: YearMonth, lines: [Line]) -> Bool {
+  obligation.kind is :single_obligation and units_done(lines, obligation.name, start) > 0
+}
+
+// A Contract claims that no catch-up is later than its last change, so none is after `start`.
+pub spec fn is_ahead(line: Line, start: YearMonth) -> Bool {
+  line.kind is :delivery and line.month >= start
+}
+
+pub spec fn units_ahead(lines: [Line], name: Str, start: YearMonth) -> Int {
+  lines.sum(line => if line.promise == name and is_ahead(line, start) { line.units } else { 0 })
+}
+
+pub spec fn units_done(lines: [Line], name: Str, start: YearMonth) -> Int {
+  lines.sum(line => if line.promise == name and not is_ahead(line, start) { line.units } else { 0 })
+}
+
+pub spec fn revenue_to_date(lines: [Line], start: YearMonth) -> Int {
+  lines.sum(line => if is_ahead(line, start) { 0 } else { line.amount.units })
+}
