@@ -3,11 +3,15 @@ part proofs/assessment
 
 import time { YearMonth }
 import ./allocation { Line, units_due, units_in }
-import ./facts { are_true, is_begun_whole, is_unfinished, revenue_to_date, true_remaining }
+import ./facts {
+  are_true, is_begun_whole, is_unfinished, revenue_to_date, true_remaining, value_after,
+  value_today,
+}
 import ./money { Money, Price }
 import ./policy { Facts, Remaining, Scope }
 import ./positions {
-  Obligation, Position, past_revenue, positions_at, units_left, unstarted, what_remains,
+  Obligation, Position, past_revenue, positions_at, total_value, units_left, unstarted,
+  what_remains,
 }
 import ./schedule { Schedule }
 import ./terms {
@@ -65,6 +69,11 @@ pub fn assess(
 
   var existing = positions_at(start, obligations, schedule.lines())
   apply_prices(edit existing, modification.standalone_prices)
+  spec today = existing.values()
+  prove today.size == obligations.size and every at, obligation in obligations {
+    today[at].obligation.standalone_price.units == value_today(obligation, modification)
+  }
+
   revised_value = apply_revisions(edit existing, modification.revise, start)
   added = unstarted(modification.add, start)
   if added.first_where(position => existing.has(position.obligation.name)) is some(repeated) {
@@ -103,6 +112,18 @@ pub fn assess(
     obligations.any(obligation => stands_for(position, obligation, modification, start, lines))
   }
 
+  spec revised = existing.values()
+  prove revised.size == obligations.size and every at, obligation in obligations {
+    revised[at].obligation.name == obligation.name
+      and revised[at].obligation.kind == obligation.kind
+      and revised[at].obligation.standalone_price.units
+        == value_after(obligation, modification, start, lines)
+  }
+
+  prove total_value(today) == obligations.sum(each => value_today(each, modification))
+  prove total_value(revised)
+    == obligations.sum(each => value_after(each, modification, start, lines))
+  prove total_value(added) == modification.add.sum(promise => promise.standalone_price.units)
   prove past_revenue(added) == 0
   prove past_revenue(positions) == revenue_to_date(lines, start)
   proof remains_truly(existing, added, modification, start, obligations, lines)
@@ -134,6 +155,15 @@ pub spec fn units_agreed(
 
 fn apply_prices(edit positions: Map<Text, Position>, prices: Map<Text, StandalonePrice>) {
   claim every name: Text { positions.has(name) == (old positions).has(name) }
+  claim positions.keys() == (old positions).keys()
+  claim if succeeds {
+    every name, position in positions {
+      (old positions).get(name) is some(was)
+        and position.obligation.standalone_price
+          == (prices.get(name) else was.obligation.standalone_price)
+    }
+  }
+
   claim every name, position in positions {
     (old positions).get(name) is some(was)
       and position.obligation.name == was.obligation.name
@@ -145,6 +175,16 @@ fn apply_prices(edit positions: Map<Text, Position>, prices: Map<Text, Standalon
   claim past_revenue(positions.values()) == past_revenue((old positions).values())
 
   for name, standalone_price in prices {
+    invariant every other, each in positions {
+      (old positions).get(other) is some(was)
+        and each.obligation.standalone_price
+          == if prices.get(other) is some(price) and not _rest.has(other) {
+            price
+          } else {
+            was.obligation.standalone_price
+          }
+    }
+
     edit position = positions.get(name) else fail Problem.unknown_promise(name)
     position.reprice(standalone_price)
   }
@@ -157,11 +197,19 @@ fn apply_revisions(
   start: YearMonth,
 ) -> Money {
   claim if succeeds { are_revised(positions, old positions, revisions) }
+  claim positions.keys() == (old positions).keys()
+  claim if succeeds {
+    result.units == total_value(positions.values()) - total_value((old positions).values())
+  }
+
   claim past_revenue(positions.values()) == past_revenue((old positions).values())
 
   var names = Set<Text>(), before = List<Position>(), after = List<Position>()
   for at, revision in revisions {
     invariant are_revised(positions, old positions, revisions[..at])
+    invariant positions.keys() == (old positions).keys()
+    invariant total_value(after) - total_value(before)
+      == total_value(positions.values()) - total_value((old positions).values())
     invariant past_revenue(positions.values()) == past_revenue((old positions).values())
     invariant every other: Text {
       names.has(other) == (revision_of(revisions[..at], other) is not none)
@@ -185,6 +233,8 @@ fn scope_of(modification: Modification) -> Scope {
 }
 
 fn standalone_value(positions: [Position]) -> Price {
+  claim if succeeds { result.units == total_value(positions) }
+
   var value: Price = 0
   for position in positions {
     value = within_limit(value + position.obligation.standalone_price)

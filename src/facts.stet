@@ -5,7 +5,7 @@ import ./allocation { Line }
 import ./policy { Facts, Remaining, Scope }
 import ./positions { Obligation }
 import ./schedule { Schedule }
-import ./terms { Modification, all_units_listed, revision_of }
+import ./terms { Modification, Revision, all_units_listed, revision_of }
 
 // These are the facts of a modification that takes effect in `start`.
 pub spec fn are_true(
@@ -19,6 +19,8 @@ pub spec fn are_true(
   price = schedule.price.units + modification.price_change.units
   facts.scope == true_scope(modification)
     and facts.price_change == modification.price_change
+    and facts.standalone_change.units
+      == true_standalone_change(modification, start, obligations, lines)
     and facts.remaining == true_remaining(modification, start, obligations, lines)
     and facts.unearned.units == price - revenue_to_date(lines, start)
 }
@@ -29,6 +31,47 @@ pub spec fn true_scope(modification: Modification) -> Scope {
     (_, 0) => :distinct_added
     else => :promises_revised
   }
+}
+
+// Today's prices apply to both sides, so they aren't a change in value by themselves.
+pub spec fn true_standalone_change(
+  modification: Modification,
+  start: YearMonth,
+  obligations: [Obligation],
+  lines: [Line],
+) -> Int {
+  modification.add.sum(promise => promise.standalone_price.units) + obligations.sum(
+    each => value_after(each, modification, start, lines) - value_today(each, modification)
+  )
+}
+
+pub spec fn value_today(obligation: Obligation, modification: Modification) -> Int {
+  price = modification.standalone_prices.get(obligation.name)
+    else return obligation.standalone_price.units
+  price.units
+}
+
+pub spec fn value_after(
+  obligation: Obligation,
+  modification: Modification,
+  start: YearMonth,
+  lines: [Line],
+) -> Int {
+  name = obligation.name
+  value = value_today(obligation, modification)
+  revision = revision_of(modification.revise, name) else return value
+  revalued(value, units_done(lines, name, start), units_ahead(lines, name, start), revision)
+}
+
+// A promise with no units is worth nothing. Otherwise it has the revision's price, or else keeps
+// its price per unit, to the nearest cent and at least a cent.
+pub spec fn revalued(value: Int, done: Int, ahead: Int, revision: Revision) -> Int {
+  old_units = done + ahead
+  units = done + all_units_listed(revision.deliveries)
+  if units == 0 { return 0 }
+  if revision.standalone_price is some(price) { return price.units }
+  if old_units <= 0 { return 0 }  // Such a revision is refused.
+  max(1, (2 * value * units + old_units) / (2 * old_units))
 }
 
 pub spec fn true_remaining(

@@ -1,7 +1,7 @@
 // Where each promise stands at the start of a month: what's been delivered, and what's left.
 import time { YearMonth }
 import ./allocation { Delivery, Line, Past, Stake, units_due, units_in, units_staked }
-import ./facts { revenue_to_date, units_ahead, units_done }
+import ./facts { revalued, revenue_to_date, units_ahead, units_done }
 import ./money { Money, Price, prorate }
 import ./policy { Remaining }
 import ./terms {
@@ -13,6 +13,10 @@ import ./terms {
 pub data Obligation { name: Text, kind: PromiseKind, standalone_price: Price }
 
 pub data Position { obligation: Obligation, past: Past = Past {}, remaining: List<Delivery> = [] }
+
+pub spec fn Obligation.is_from(self, promise: Promise) -> Bool {
+  @name == promise.name and @kind == promise.kind and @standalone_price == promise.standalone_price
+}
 
 // The units of a promise that are left to deliver in a month.
 pub spec fn units_left(positions: [Position], name: Str, month: YearMonth) -> Int {
@@ -29,6 +33,10 @@ pub spec fn past_revenue(positions: [Position]) -> Int {
   positions.sum(position => position.past.revenue.units)
 }
 
+pub spec fn total_value(positions: [Position]) -> Int {
+  positions.sum(position => position.obligation.standalone_price.units)
+}
+
 // It has delivered what the lines have before `start`, and has the rest left to deliver.
 pub spec fn Position.follows(self, lines: [Line], start: YearMonth) -> Bool {
   name = @obligation.name
@@ -43,6 +51,12 @@ pub spec fn Position.is_revision(self, was: Position, revision: Revision) -> Boo
   @obligation.name == was.obligation.name
     and @obligation.kind == was.obligation.kind
     and @past == was.past
+    and @obligation.standalone_price.units == revalued(
+      was.obligation.standalone_price.units,
+      was.past.units,
+      was.units_to_come(),
+      revision,
+    )
     and @units_to_come() == all_units_listed(revision.deliveries)
     and every month: YearMonth {
       units_due(@remaining, month) == units_listed(revision.deliveries, month)
@@ -63,6 +77,7 @@ pub fn positions_at(
   proved require obligations.all_distinct(obligation => obligation.name)
   claim every obligation in obligations { result.get(obligation.name)?.obligation == obligation }
   claim every _, position in result { obligations.has(position.obligation) }
+  claim result.keys() == obligations.map(obligation => obligation.name)
   claim past_revenue(result.values()) == revenue_to_date(lines, start)
   claim every line in lines { result.has(line.promise) }
   claim every name, position in result {
@@ -76,6 +91,7 @@ pub fn positions_at(
     }
 
     invariant every _, each in positions { obligations.has(each.obligation) }
+    invariant positions.keys() == obligations.map(obligation => obligation.name)
     invariant past_revenue(positions.values()) == revenue_to_date(lines[..at], start)
     invariant every each in lines[..at] { positions.has(each.promise) }
     invariant every name, each in positions {
@@ -98,7 +114,7 @@ pub fn positions_at(
 pub fn unstarted(promises: [Promise], start: YearMonth) -> List<Position> {
   claim if succeeds {
     result.size == promises.size
-      and every at, promise in promises { result[at].obligation.name == promise.name }
+      and every at, promise in promises { result[at].obligation.is_from(promise) }
   }
 
   claim if succeeds {
@@ -160,6 +176,14 @@ pub fn Position.revised(self, revision: Revision, start: YearMonth) -> Position 
 
 // The standalone price of this many units, which is at least a cent.
 fn Position.usual_price_of(self, units: Int) -> Price {
+  spec old_units = @past.units + @units_to_come()
+
+  claim if succeeds and units >= 0 {
+    old_units > 0
+      and result.units
+        == max(1, (2 * @obligation.standalone_price.units * units + old_units) / (2 * old_units))
+  }
+
   if @all_units() == 0 { fail Problem.needs_standalone_price(@obligation.name) }
   scaled = @obligation.standalone_price.mul_div(units, @all_units(), :half_up)
     else fail Problem.too_much_money
