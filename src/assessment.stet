@@ -4,14 +4,14 @@ part proofs/assessment
 import time { YearMonth }
 import ./allocation { Line, units_due, units_in }
 import ./facts {
-  are_true, is_begun_whole, is_unfinished, revenue_to_date, true_remaining, value_after,
-  value_today,
+  are_modified, are_true, is_begun_whole, is_unfinished, revenue_to_date, true_remaining,
+  value_after, value_today,
 }
 import ./money { Money, Price }
 import ./policy { Facts, Remaining, Scope }
 import ./positions {
-  Obligation, Position, past_revenue, positions_at, total_value, units_left, unstarted,
-  what_remains,
+  Obligation, Position, are_promised, past_revenue, positions_at, total_value, units_left,
+  unstarted, what_remains,
 }
 import ./schedule { Schedule }
 import ./terms {
@@ -37,6 +37,17 @@ pub fn assess(
   }
 
   claim if succeeds { result.price == schedule.price + modification.price_change }
+  claim if succeeds {
+    are_promised(result.added.map(position => position.obligation), modification.add)
+      and are_modified(
+        result.positions.map(position => position.obligation),
+        modification,
+        start,
+        obligations,
+        schedule,
+      )
+  }
+
   claim if succeeds {
     result.added.all_distinct(position => position.obligation.name)
       and result.positions.all_distinct(position => position.obligation.name)

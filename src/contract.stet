@@ -3,12 +3,12 @@
 import time { YearMonth }
 import ./allocation { Line, Share, Stake, allocate, catch_ups, total, units_in }
 import ./assessment { Assessment, assess, units_agreed }
-import ./facts { are_true }
+import ./facts { are_modified, are_true }
 import ./money { Money, Price }
 import ./policy { Facts, Policy, Treatment }
 import ./positions {
-  Obligation, Position, catch_up_stakes, forward_stakes, is_past, keep_deliveries, units_left,
-  unstarted,
+  Obligation, Position, are_promised, catch_up_stakes, forward_stakes, is_past, keep_deliveries,
+  units_left, unstarted,
 }
 import ./reasons { explain }
 import ./schedule { Schedule, in_month, is_closed }
@@ -51,6 +51,7 @@ pub fn Contract.new(terms: Terms) -> Contract {
   }
 
   claim if succeeds { result.schedule.closed_through is none }
+  claim if succeeds { are_promised(result.obligations, terms.promises) }
 
   // The schedule delivers just what the terms list.
   claim if succeeds {
@@ -170,6 +171,16 @@ pub fn Contract.modify(self, modification: Modification, policy: Policy) -> Outc
     }
   }
 
+  // Each promise is remembered with its kind and its new value, for the next modification.
+  claim if succeeds {
+    match result.separate {
+      some(other) => are_promised(other.obligations, modification.add)
+      none => are_modified(
+        result.contract.obligations, modification, result.month, @obligations, @schedule,
+      )
+    }
+  }
+
   // No policy can make a separate contract of a revision, and so lose it.
   claim if succeeds and result.treatment is :separate_contract {
     modification.revise.is_empty() and not modification.add.is_empty()
@@ -263,6 +274,7 @@ fn Contract.reworked(
   proved require start >= @last_change
   proved require positions.all_distinct(position => position.obligation.name)
   claim result.contract.name == @name and result.contract.last_change == start
+  claim result.contract.obligations == positions.map(position => position.obligation)
   claim result.contract.schedule.price == price
   claim result.contract.schedule.closed_through == @schedule.closed_through
   claim result.contract.schedule.recorded == @schedule.recorded

@@ -3,7 +3,7 @@
 import time { YearMonth }
 import ./allocation { Line }
 import ./policy { Facts, Remaining, Scope }
-import ./positions { Obligation }
+import ./positions { Obligation, are_promised }
 import ./schedule { Schedule }
 import ./terms { Modification, Revision, all_units_listed, revision_of }
 
@@ -23,6 +23,24 @@ pub spec fn are_true(
       == true_standalone_change(modification, start, obligations, lines)
     and facts.remaining == true_remaining(modification, start, obligations, lines)
     and facts.unearned.units == price - revenue_to_date(lines, start)
+}
+
+// `after` has each of the old promises, at its value once it's modified, and then the new ones.
+pub spec fn are_modified(
+  after: [Obligation],
+  modification: Modification,
+  start: YearMonth,
+  obligations: [Obligation],
+  schedule: Schedule,
+) -> Bool {
+  lines = schedule.recorded + schedule.scheduled
+  after.size >= obligations.size
+    and are_promised(after[obligations.size..], modification.add)
+    and every at, was in obligations {
+      after[at].name == was.name
+        and after[at].kind == was.kind
+        and after[at].standalone_price.units == value_after(was, modification, start, lines)
+    }
 }
 
 pub spec fn true_scope(modification: Modification) -> Scope {

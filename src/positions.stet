@@ -18,6 +18,11 @@ pub spec fn Obligation.is_from(self, promise: Promise) -> Bool {
   @name == promise.name and @kind == promise.kind and @standalone_price == promise.standalone_price
 }
 
+pub spec fn are_promised(obligations: [Obligation], promises: [Promise]) -> Bool {
+  obligations.size == promises.size
+    and every at, promise in promises { obligations[at].is_from(promise) }
+}
+
 // The units of a promise that are left to deliver in a month.
 pub spec fn units_left(positions: [Position], name: Str, month: YearMonth) -> Int {
   positions.sum(position => if position.obligation.name == name {
