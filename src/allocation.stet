@@ -50,11 +50,28 @@ pub spec fn units_staked(stakes: [Stake], promise: Str, month: YearMonth) -> Int
   stakes.sum(stake => if stake.promise == promise { units_due(stake.deliveries, month) } else { 0 })
 }
 
+pub spec fn total_of(lines: [Line], promise: Str) -> Int {
+  lines.sum(line => if line.promise == promise { line.amount.units } else { 0 })
+}
+
+// A delivery earns its units' part of the share, to within a cent.
+pub spec fn is_in_proportion(line: Line, share: Money, stake: Stake) -> Bool {
+  all_units = (stake.past?.units else 0) + stake.deliveries.sum(delivery => delivery.units)
+  line.promise == stake.promise
+    and -all_units < line.amount.units * all_units - share.units * line.units < all_units
+}
+
 pub spec fn is_sound(line: Line, start: YearMonth) -> Bool {
   match line.kind {
     :delivery => line.month >= start and line.amount >= 0
     :catch_up => line.month == start and line.units == 0
   }
+}
+
+pub spec fn Share.is_for(self, stake: Stake) -> Bool {
+  @promise == stake.promise
+    and @standalone_value == stake.weight
+    and @is_remeasured == (stake.past is not none)
 }
 
 // The revenue that's given back to be shared again.
@@ -90,6 +107,19 @@ pub fn allocate(unearned: Money, stakes: [Stake], start: YearMonth) -> Allocatio
     }
   }
 
+  // Each share describes its stake, and is earned by that promise as it's delivered.
+  claim every at, stake in stakes { result.shares[at].is_for(stake) }
+  claim every promise: Text {
+    total_of(result.lines, promise)
+      == result.shares.sum(share => if share.promise == promise { share.amount.units } else { 0 })
+        - stakes.sum(stake => if stake.promise == promise { stake.reopened().units } else { 0 })
+  }
+
+  claim every line in result.lines {
+    line.kind is :catch_up
+      or any at, stake in stakes { is_in_proportion(line, result.shares[at].amount, stake) }
+  }
+
   pool = unearned + stakes.sum(stake => stake.reopened())
   amounts = pool.split_by_weights(stakes.map(stake => stake.weight.units))
     else pool.split_by_weights(stakes.map(_ => 1))
@@ -102,6 +132,21 @@ pub fn allocate(unearned: Money, stakes: [Stake], start: YearMonth) -> Allocatio
       every month: YearMonth {
         units_in(lines, promise, month) == units_staked(stakes[..at], promise, month)
       }
+    }
+
+    invariant every promise: Text {
+      total_of(lines, promise)
+        == shares.sum(share => if share.promise == promise { share.amount.units } else { 0 })
+          - stakes[..at].sum(each => if each.promise == promise {
+            each.reopened().units
+          } else {
+            0
+          })
+    }
+
+    invariant every line in lines {
+      line.kind is :catch_up
+        or any done in 0..at { is_in_proportion(line, amounts[done], stakes[done]) }
     }
 
     lines.append(earn(amounts[at], stake, start))
@@ -122,6 +167,14 @@ fn earn(share: Money, stake: Stake, start: YearMonth) -> List<Line> {
   proved require stake.deliveries.all(delivery => delivery.month >= start)
   claim total(result) == share.units - stake.reopened().units
   claim every line in result { is_sound(line, start) }
+  claim every line in result {
+    line.kind is :catch_up or is_in_proportion(line, share, stake)
+  }
+
+  claim every name: Text {
+    total_of(result, name) == if name == stake.promise { total(result) } else { 0 }
+  }
+
   claim if stake.past is none {
     every line in result { line.kind is :delivery }
   }
@@ -147,6 +200,11 @@ fn earn(share: Money, stake: Stake, start: YearMonth) -> List<Line> {
     invariant done == past.units + stake.deliveries[..at].sum(each => each.units)
     invariant total(lines) == earned.units - past.revenue.units
     invariant earned == earned_by(share, done, all_units)
+    invariant every line in lines { line.promise == promise }
+    invariant every line in lines {
+      line.kind is :catch_up or is_in_proportion(line, share, stake)
+    }
+
     invariant every name: Text {
       every due: YearMonth {
         units_in(lines, name, due)
