@@ -7,7 +7,7 @@ import ./facts {
   are_modified, are_true, is_begun_whole, is_unfinished, revenue_to_date, true_remaining,
   value_after, value_today,
 }
-import ./money { Money, Price }
+import ./money { Money, Price, max_money }
 import ./policy { Facts, Remaining, Scope }
 import ./positions {
   Obligation, Position, are_promised, past_revenue, positions_at, total_value, units_left,
@@ -15,7 +15,8 @@ import ./positions {
 }
 import ./schedule { Schedule }
 import ./terms {
-  Modification, Problem, Revision, StandalonePrice, revision_of, units_listed, units_promised,
+  Modification, Problem, Revision, StandalonePrice, is_only_price, revision_of, units_listed,
+  units_promised,
 }
 
 pub data Assessment {
@@ -70,6 +71,11 @@ pub fn assess(
         units_promised(modification.add, obligation.name, month) == 0
       }
     }
+  }
+
+  claim if is_only_price(modification)
+      and 0 <= schedule.price.units + modification.price_change.units <= max_money.units {
+    succeeds
   }
 
   price_change = modification.price_change
@@ -165,6 +171,7 @@ pub spec fn units_agreed(
 }
 
 fn apply_prices(edit positions: Map<Text, Position>, prices: Map<Text, StandalonePrice>) {
+  claim if prices.is_empty() { succeeds }
   claim every name: Text { positions.has(name) == (old positions).has(name) }
   claim positions.keys() == (old positions).keys()
   claim if succeeds {
@@ -207,6 +214,7 @@ fn apply_revisions(
   revisions: [Revision],
   start: YearMonth,
 ) -> Money {
+  claim if revisions.is_empty() { succeeds }
   claim if succeeds { are_revised(positions, old positions, revisions) }
   claim positions.keys() == (old positions).keys()
   claim if succeeds {
@@ -244,6 +252,7 @@ fn scope_of(modification: Modification) -> Scope {
 }
 
 fn standalone_value(positions: [Position]) -> Price {
+  claim if positions.is_empty() { succeeds }
   claim if succeeds { result.units == total_value(positions) }
 
   var value: Price = 0

@@ -4,15 +4,15 @@ import time { YearMonth }
 import ./allocation { Line, Share, Stake, allocate, catch_ups, total, units_in }
 import ./assessment { Assessment, assess, units_agreed }
 import ./facts { are_modified, are_true }
-import ./money { Money, Price }
-import ./policy { Facts, Policy, Treatment }
+import ./money { Money, Price, max_money }
+import ./policy { Facts, Policy, Row, Treatment }
 import ./positions {
   Obligation, Position, are_promised, catch_up_stakes, forward_stakes, is_past, keep_deliveries,
   units_left, unstarted,
 }
 import ./reasons { explain }
 import ./schedule { Schedule, in_month, is_closed }
-import ./terms { Modification, Problem, Terms, units_promised }
+import ./terms { Modification, Problem, Terms, is_only_price, units_promised }
 
 const dawn = YearMonth { year: 0, month: 1 }  // No month is earlier.
 
@@ -197,6 +197,15 @@ pub fn Contract.modify(self, modification: Modification, policy: Policy) -> Outc
       and result.treatment == policy.rows[result.policy_row].treatment
   }
 
+  // A plain change in price is never refused, if it's in order and the policy can always catch up.
+  claim if is_only_price(modification)
+      and 0 <= @schedule.price.units + modification.price_change.units <= max_money.units
+      and @schedule.first_open_from(modification.month) is some(open)
+      and open >= @last_change
+      and policy.rows.any(row => is_last_resort(row)) {
+    succeeds
+  }
+
   start = @schedule.first_open_from(modification.month) else fail :no_open_month
   if start < @last_change { fail :out_of_order(@last_change) }
   assessment = assess(modification, start, @obligations, @schedule)
@@ -228,6 +237,10 @@ pub fn Contract.modify(self, modification: Modification, policy: Policy) -> Outc
 
 pub spec fn revenue(contract: Contract) -> Int {
   total(contract.schedule.recorded) + total(contract.schedule.scheduled)
+}
+
+pub spec fn is_last_resort(row: Row) -> Bool {
+  row.treatment is :catch_up and row.scope is none and row.pricing is none and row.remaining is none
 }
 
 pub spec fn Contract.is_closed(self, month: YearMonth) -> Bool {

@@ -117,6 +117,7 @@ pub fn positions_at(
 
 // Returns the positions of new promises, which may be delivered from `start` on.
 pub fn unstarted(promises: [Promise], start: YearMonth) -> List<Position> {
+  claim if promises.is_empty() { succeeds }
   claim if succeeds {
     result.size == promises.size
       and every at, promise in promises { result[at].obligation.is_from(promise) }

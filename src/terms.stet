@@ -89,6 +89,13 @@ pub Problem is Shown {
   }
 }
 
+pub spec fn is_only_price(modification: Modification) -> Bool {
+  modification.price_change != 0
+    and modification.add.is_empty()
+    and modification.revise.is_empty()
+    and modification.standalone_prices.is_empty()
+}
+
 pub spec fn revision_of(revisions: [Revision], name: Str) -> Revision? {
   revisions.first_where(revision => revision.promise == name)
 }
