@@ -1,10 +1,11 @@
 // Runs generated histories through the library and through a slow, plain model of a spreadsheet,
 // which has a row for each promise and a column for each month. The model counts in cents.
+import ./allocation { Share }
 import ./contract { Contract }
 import ./helpers { change, from, month, project, series, signed, usual_policy }
 import ./money { Money }
 import ./policy { Policy, Row, Treatment }
-import ./terms { Modification, Promise, Revision, UnitCount }
+import ./terms { Modification, Problem, Promise, Revision, UnitCount }
 
 const months = 12
 
@@ -22,7 +23,8 @@ data Step {
   cut: Cents?,
   is_at_standalone: Bool,
   add: Offer?,
-  revise: (Few, Plan?, Cents)?,
+  reprice: (Few, Cents)?,  // Today's standalone price of one promise.
+  revise: (Few, Plan?, Cents?)?,
   prefers: Treatment?,  // A first row that overrides the usual ones.
 }
 
@@ -87,9 +89,9 @@ fn share_out(pool: Int, weights: [Int]) -> List<Int> {
 }
 
 // Sheets that are `remeasured` are worked out again from their first month, and others from
-// `start`.
-fn rework(edit sheets: List<Sheet>, price: Int, start: Int, remeasured: [Bool]) {
-  var pool = price, weights = List<Int>()
+// `start`. Returns the shares of those that took part, each named after its row.
+fn rework(edit sheets: List<Sheet>, price: Int, start: Int, remeasured: [Bool]) -> List<Share> {
+  var pool = price, weights = List<Int>(), shares = List<Share>()
   for at, sheet in sheets {
     if not remeasured[at] { pool -= sheet.earned(start) }
     counted = sheet.units[if remeasured[at] { 0 } else { start }..].sum()
@@ -117,7 +119,18 @@ fn rework(edit sheets: List<Sheet>, price: Int, start: Int, remeasured: [Bool]) 
     for column in start..months {
       sheet.revenue[column] = to_date[column + 1] - to_date[column]
     }
+
+    if remeasured[at] or counted > 0 {
+      shares.push(Share {
+        promise: "{at}",
+        standalone_value: Money.units(weights[at]),
+        amount: Money.units(share),
+        is_remeasured: remeasured[at],
+      })
+    }
   }
+
+  shares
 }
 
 fn expect_same(contract: Contract, sheets: [Sheet], first_name: Int) {
@@ -179,8 +192,22 @@ fn remeasured_by(treatment: Treatment, sheets: [Sheet], start: Int, price: Int) 
   if part_done.has(true) and price >= standing { part_done } else { sheets.map(_ => true) }
 }
 
-// Adds the step's changes of scope to both the modification and the sheets.
-fn change_scope(step: Step, start: Int, edit modification: Modification, edit sheets: List<Sheet>) {
+// Adds the step's prices and changes of scope to both the modification and the sheets. Returns the
+// problem, if one of them needs the units of a promise that has none.
+fn change_scope(
+  step: Step,
+  start: Int,
+  edit modification: Modification,
+  edit sheets: List<Sheet>,
+) -> Problem? {
+  var problem: Problem? = none
+  if step.reprice is some((which, value)) {
+    row = which % sheets.size
+    modification.standalone_prices["{row}"] = Money.units(value)
+    sheets[row].value = value
+    if sheets[row].units.sum() == 0 { problem = :nothing_to_deliver("{row}") }
+  }
+
   if step.revise is some((which, plan, value)) {
     row = which % sheets.size
     units = plan.map(it => it.units()) else []
@@ -188,17 +215,27 @@ fn change_scope(step: Step, start: Int, edit modification: Modification, edit sh
     modification.revise.push(Revision {
       promise: "{row}",
       deliveries,
-      standalone_price: Money.units(value),
+      standalone_price: value.map(cents => Money.units(cents)),
     })
 
-    for column in start..months { sheets[row].units[column] = units.get(column - start) else 0 }
-    sheets[row].value = value
+    edit sheet = sheets[row]
+    old_units = sheet.units.sum()
+    for column in start..months { sheet.units[column] = units.get(column - start) else 0 }
+    if value is some(cents) {
+      sheet.value = cents
+    } else if old_units > 0 {
+      sheet.value = max(1, nearest(sheet.value * sheet.units.sum(), old_units))
+    } else if plan is not none and problem is none {
+      problem = :needs_standalone_price("{row}")
+    }
   }
 
   if step.add is some(offer) {
     modification.add.push(offer.promise("{sheets.size}", start))
     sheets.push(offer.sheet(start))
   }
+
+  problem
 }
 
 test "a history of modifications matches the spreadsheet" (
@@ -211,7 +248,7 @@ test "a history of modifications matches the spreadsheet" (
   var price: Int = first_price, start = 0, sheets = offers.map(offer => offer.sheet(0))
   var contract =
     signed(Money.units(price), List.filled_by(offers.size, at => offers[at].promise("{at}", 0)))
-  rework(edit sheets, price, 0, sheets.map(_ => false))
+  _ = rework(edit sheets, price, 0, sheets.map(_ => false))
   expect_same(contract, sheets, 0)
 
   for step in steps {
@@ -224,7 +261,7 @@ test "a history of modifications matches the spreadsheet" (
     }
 
     var modification = change(start + 1, Money.units(price_change)), modified = sheets
-    change_scope(step, start, edit modification, edit modified)
+    problem = change_scope(step, start, edit modification, edit modified)
     if price + price_change < 0 {
       expect contract.modify(modification, policy_for(step)) fails :negative_price(_)
       continue
@@ -235,18 +272,30 @@ test "a history of modifications matches the spreadsheet" (
       continue
     }
 
+    if problem is some(expected) {
+      policy = policy_for(step)
+      _ = contract.modify(modification, policy) catch actual {
+        expect actual == expected
+        continue
+      }
+
+      panic("it should have been refused, as {expected}")
+    }
+
     outcome = contract.modify(modification, policy_for(step))
     treatment = treatment_for(step, modified, start, price + price_change, price_change)
     expect outcome.treatment == treatment
     caught_up = sheets.sum(sheet => sheet.catch_ups.sum())
     if outcome.separate is some(separate) {
       var alone = copy modified[sheets.size..]
-      rework(edit alone, price_change, start, [false])
+      shares = rework(edit alone, price_change, start, [false])
+      expect outcome.shares == [Share { ..shares[0], promise: "{sheets.size}" }]
       expect_same(separate, alone, sheets.size)
     } else {
       price += price_change
       sheets = modified
-      rework(edit sheets, price, start, remeasured_by(treatment, sheets, start, price))
+      remeasured = remeasured_by(treatment, sheets, start, price)
+      expect outcome.shares == rework(edit sheets, price, start, remeasured)
     }
 
     contract = outcome.contract
