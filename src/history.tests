@@ -1,4 +1,6 @@
+import ./cases { Entries, case_file }
 import ./helpers { change, from, month, monthly, series, usual_policy }
+import ./money { Money }
 
 fn replay(changes: [Change]) -> Replay {
   contract = Terms { name: "original", price: 400, promises: [series("a", 400, from(1, [1; 4]))] }
@@ -27,9 +29,45 @@ test "each change builds on the contract that it amends" {
   expect monthly(steps[3].outcome.contract) == [100, 100, 110, 115]
 }
 
+// The claims on `replay` say nothing about a case file that's refused.
+test "a valid case file is accepted, and its contracts earn their prices" (entries: Entries) {
+  case = case_file(entries)
+  replayed = case.history.replay(usual_policy())
+  var earned = Map<Text, Money>()
+  earned["original"] = monthly(replayed.original).sum()
+  for step in replayed.steps {
+    earned[step.outcome.contract.name] = monthly(step.outcome.contract).sum()
+    if step.outcome.separate is some(separate) { earned[separate.name] = monthly(separate).sum() }
+  }
+
+  expect earned == case.prices
+}
+
+test "a month that's closed by a change to one contract is closed for the others" {
+  steps = replay([
+    addition(),
+    Change { closed_through: month(3), amends: "extra", modification: change(4, 40) },
+    Change { closed_through: month(1), modification: change(2, 20) },
+  ]).steps
+  expect steps[2].outcome.month == month(4)
+  expect monthly(steps[2].outcome.contract) == [100, 100, 100, 120]
+}
+
+test "a change to the original may be dated before an earlier separate contract" {
+  late = Modification { ..change(4, 300), name: "extra", add: [series("b", 300, from(4, [1]))] }
+  steps = replay([
+    Change { closed_through: month(1), modification: late },
+    Change { closed_through: month(1), modification: change(2, 30) },
+  ]).steps
+  expect monthly(steps[1].outcome.contract) == [100, 110, 110, 110]
+}
+
 test "contracts have to be told apart by name" {
   expect replay([Change { ..addition(), amends: "extra" }]) fails :unknown_contract("extra")
   expect replay([addition(), addition()]) fails :repeated_contract("extra")
+  var namesake = addition()
+  namesake.modification.name = "original"
+  expect replay([namesake]) fails :repeated_contract("original")
 }
 
 test "a refusal names the modification" {

@@ -1,0 +1,60 @@
+// Generates valid case files, in which several contracts are modified in turn.
+import ./helpers { change, from, month, project, series }
+import ./history { Change, History }
+import ./money { Money }
+import ./terms { Revision, Terms }
+
+pub type Cents = Int where 1 <= it <= 1_000_000
+pub type Few = Int where 0 <= it <= 3
+
+pub type Event =
+  | rise(Cents)
+  | cut(Cents)    // It's never more than the price.
+  | order(Cents)  // At its standalone price, which the usual policy makes a separate contract.
+  | gift(Cents)   // A promise of this value, for nothing.
+  | replan(Few)   // The project gets this many more units.
+
+pub data Entry { wait: Few, still_open: Few, contract: Few, event: Event }
+pub type Entries = List<Entry> where it.size <= 12
+
+// `prices` has what each contract is worth in the end, the original first.
+pub data Case { history: History, prices: Map<Text, Money> }
+
+pub fn case_file(entries: [Entry]) -> Case {
+  promises = [project("work", 700, from(1, [1, 2, 4])), series("care", 500, from(2, [1; 7]))]
+  contract = Terms { name: "original", price: 1000, promises }
+  var prices = Map<Text, Money>(), changes = List<Change>(), now = 1
+  prices[contract.name] = contract.price
+  for at, entry in entries {
+    now += entry.wait
+    amended = prices.keys()[entry.contract % prices.size]
+    price = prices.get(amended) else panic("it's one of the keys")
+    var modification = change(now, 0), owner = amended
+    modification.name = "change {at}"
+    match entry.event {
+      :rise(cents) => modification.price_change = Money.units(cents)
+      :cut(_) if price == 0 => continue
+      :cut(cents) => modification.price_change = -min(price, Money.units(cents))
+      :order(cents) => {
+        owner = modification.name
+        modification.price_change = Money.units(cents)
+        modification.add.push(project("work {at}", Money.units(cents), from(now, [1, 2])))
+      }
+      :gift(cents) => modification.add.push(series("gift {at}", Money.units(cents), from(now, [3])))
+      :replan(units) => modification.revise.push(Revision {
+        promise: amended.replace("original", "work").replace("change", "work"),
+        deliveries: from(now, [units]),
+        standalone_price: 700,
+      })
+    }
+
+    prices.get_or_insert(owner, 0) += modification.price_change
+    changes.push(Change {
+      closed_through: month(now - 1 - entry.still_open),
+      amends: if amended == contract.name { none } else { amended },
+      modification,
+    })
+  }
+
+  Case { history: History { contract, changes }, prices }
+}
