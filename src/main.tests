@@ -77,6 +77,21 @@ test "a refused modification exits with 1, and prints no schedule" with scenario
   })
 }
 
+test "refused terms, and a wrong name for a contract, exit with 1 too" with scenarios {
+  with_tool(() => {
+    expect run_case(unmodified.replace(`"units": 1`, `"units": 0`))
+      == refusal(1, `contract: "p" has nothing to deliver`)
+    expect run_case(
+      two_orders.replace(
+        `"closed_through": "2026-02"`,
+        `"amends": "x", "closed_through": "2026-02"`,
+      )
+    ) == refusal(1, `there's no contract "x" to amend`)
+    expect run_case(two_orders.replace("Pump order", "Birch supply"))
+      == refusal(1, `there would be two contracts named "Birch supply"`)
+  })
+}
+
 test "input that can't be read exits with 2" with scenarios {
   with_tool(() => {
     expect run_command("policy x") == refusal(2, "x: no such file or folder")

@@ -1,5 +1,7 @@
 import ./contract { Contract }
 import ./helpers { change, closed, from, project, series, signed, usual_policy }
+import ./money { Money }
+import ./policy { Row }
 import ./terms { Progress, Promise, Revision, StandalonePrice }
 
 fn sample(kind: fn(Str, StandalonePrice, [Progress]) -> Promise) -> Contract {
@@ -56,4 +58,55 @@ test "the reasons name a row that was passed over" {
       + "immediate catch-up.",
     "No work is part done, so every promise is remeasured from its start.",
   ]
+}
+
+test "the reasons give each side of an uneven band" {
+  policy = Policy { ..usual_policy(), max_discount_percent: 10, max_premium_percent: 2.5 }
+  (price, verdict) = each(
+    (899, "more than 10% below"),
+    (900, "within 10% below and 2.5% above"),
+    (1026, "more than 2.5% above"),
+  )
+
+  addition = Modification {
+    ..change(2, Money.units(price * 100)),
+    add: [series("c", 1000, from(2, [1]))],
+  }
+
+  expect sample(series)
+    .modify(addition, policy).reasons[1]
+    .contains("which is {verdict} the change")
+}
+
+test "the reasons for revising and adding at once" {
+  both = Modification {
+    ..change(2, 100),
+    add: [series("c", 1, from(2, [1])), series("d", 1, from(2, [1]))],
+    revise: [Revision { promise: "a", deliveries: [] }],
+  }
+
+  expect reasons(sample(series), both)[0]
+    == `It revises existing promises ("a"), and adds distinct ones ("c", "d").`
+}
+
+test "the reasons when only part-done work is left, or nothing" {
+  alone = closed(signed(10, [project("a", 10, from(1, [1, 1]))]), 1)
+  expect reasons(alone, change(2, 1))[0] == "It changes only the price."
+  expect reasons(alone, change(2, 1))[2] == `What's left to deliver continues part-done work: "a".`
+  expect reasons(alone, change(3, 1))[2] == "Nothing is left to deliver."
+}
+
+test "the reasons say why each impossible treatment was passed over" {
+  policy = Policy { rows: Treatment.all.map(treatment => Row { treatment }) }
+  expect sample(series).modify(change(3, 1), policy).reasons[3..6] == [
+    "Policy row 1 calls for a separate contract, but that's impossible, as the modification "
+      + "doesn't just add distinct promises.",
+    "Policy row 2 calls for a forward spread, but that's impossible, as nothing is left to deliver.",
+    "Policy row 3 calls for an immediate catch-up.",
+  ]
+
+  rebate = Modification { ..change(2, -1), add: [series("c", 1, from(2, [1]))] }
+  expect sample(series)
+    .modify(rebate, policy).reasons[3]
+    .ends_with("as the new contract would have a negative price.")
 }

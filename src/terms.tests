@@ -1,0 +1,22 @@
+import ./helpers { month }
+
+fn message(problem: Problem) -> Text { "{problem}" }
+
+test "each problem says what's wrong, and with what" {
+  expect message(:no_promises) == "a contract needs at least one promise"
+  expect message(:repeated_promise("a")) == `the promise "a" appears twice`
+  expect message(:unknown_promise("a")) == `the contract has no promise "a"`
+  expect message(:needs_standalone_price("a")) == `"a" was canceled, so it needs a standalone price`
+  expect message(:nothing_to_deliver("a")) == `"a" has nothing to deliver`
+  expect message(:backward_months("a")) == `"a" has deliveries that end before they begin`
+  expect message(:too_many_units("a")) == `"a" has more units than can be counted`
+  expect message(:too_much_money) == "a total would be above 1,000,000,000,000,000.00"
+  expect message(:no_change) == "it changes neither the price nor the promises"
+  expect message(:no_open_month) == "every month is closed"
+  expect message(:out_of_order(month(8)))
+    == "it takes effect before the previous modification, in 2026-08"
+  expect message(:delivered_too_early("a", month(3)))
+    == `"a" has deliveries before 2026-03, when the modification takes effect`
+  expect message(:no_policy_row(:unchanged, :above_standalone, :mixed))
+    .ends_with("for scope unchanged, pricing above_standalone and remaining mixed")
+}
