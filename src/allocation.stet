@@ -128,26 +128,6 @@ pub fn allocate(unearned: Money, stakes: [Stake], start: YearMonth) -> Allocatio
   for at, stake in stakes {
     invariant total(lines)
       == amounts[..at].sum(amount => amount.units) - stakes[..at].sum(each => each.reopened().units)
-    invariant every promise: Text {
-      every month: YearMonth {
-        units_in(lines, promise, month) == units_staked(stakes[..at], promise, month)
-      }
-    }
-
-    invariant every promise: Text {
-      total_of(lines, promise)
-        == shares.sum(share => if share.promise == promise { share.amount.units } else { 0 })
-          - stakes[..at].sum(each => if each.promise == promise {
-            each.reopened().units
-          } else {
-            0
-          })
-    }
-
-    invariant every line in lines {
-      line.kind is :catch_up
-        or any done in 0..at { is_in_proportion(line, amounts[done], stakes[done]) }
-    }
 
     lines.append(earn(amounts[at], stake, start))
     shares.push(Share {

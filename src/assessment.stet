@@ -102,6 +102,8 @@ pub fn assess(
   }
 
   positions = existing.values() + added
+
+  // Each promise has one position, which has all that's left of it.
   prove every name: Text {
     every month: YearMonth {
       units_left(existing.values(), name, month)
@@ -119,6 +121,7 @@ pub fn assess(
     every month: YearMonth { existing.has(name) or schedule.units_of(name, month) == 0 }
   }
 
+  // What remains of the positions is what remains of the promises.
   spec lines = schedule.recorded + schedule.scheduled
   prove every obligation in obligations {
     existing.get(obligation.name) is some(position)
@@ -129,6 +132,7 @@ pub fn assess(
     obligations.any(obligation => stands_for(position, obligation, modification, start, lines))
   }
 
+  // They're still in the contract's order, so their values add up term by term.
   spec revised = existing.values()
   prove revised.size == obligations.size and every at, obligation in obligations {
     revised[at].obligation.name == obligation.name

@@ -1,5 +1,6 @@
-// What the facts that a policy asks about mean, in terms of a modification and the schedule before
-// it. Only claims use these. They share no code with assessment.stet, which they judge.
+// What the policy's facts and the modified promises are, in terms of a modification and the
+// schedule before it. Only claims use these. Keep them apart from the code in assessment.stet and
+// positions.stet, which they judge.
 import time { YearMonth }
 import ./allocation { Line }
 import ./policy { Facts, Remaining, Scope }

@@ -139,13 +139,7 @@ pub fn unstarted(promises: [Promise], start: YearMonth) -> List<Position> {
   }
 
   var names = Set<Text>(), positions = List<Position>()
-  for at, promise in promises {
-    invariant every other: Text {
-      every month: YearMonth {
-        units_left(positions, other, month) == units_promised(promises[..at], other, month)
-      }
-    }
-
+  for promise in promises {
     Promise { name, kind, standalone_price, deliveries } = promise
     if names.has(name) { fail Problem.repeated_promise(name) }
     names.add(name)
@@ -229,7 +223,6 @@ pub fn what_remains(positions: [Position]) -> Remaining {
   claim (result is :part_done | :mixed) == has_part_done
   claim (result is :distinct | :mixed) == has_distinct
 
-  prove every each in positions { each.is_unfinished() == (each.units_to_come() > 0) }
   unfinished = positions.count(position => position.is_unfinished())
   part_done = positions.count(position => position.is_part_done())
   if unfinished == 0 { return :nothing }

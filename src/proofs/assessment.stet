@@ -63,15 +63,7 @@ proof fn remains_truly(
   claim (remaining is :distinct | :mixed)
     == all.any(each => each.units_to_come() > 0 and not each.is_begun_whole())
 
-  prove every position in added {
-    position.units_to_come() > 0 and not position.is_begun_whole()
-  }
-
   prove if added.size > 0 {
     all[existing.size].units_to_come() > 0 and not all[existing.size].is_begun_whole()
-  }
-
-  prove every obligation in obligations {
-    all.any(position => stands_for(position, obligation, modification, start, lines))
   }
 }

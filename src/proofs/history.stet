@@ -22,10 +22,9 @@ proof fn one_more_step(
   require history.are_steps(policy, original, earlier)
   require history.is_next_step(policy, original, earlier, step)
   claim history.are_steps(policy, original, earlier + [step])
-
-  prove every at in 0..=earlier.size { identical((earlier + [step])[..at], earlier[..at]) }
 }
 
+// Each rule, from the books before one change to the books after it.
 proof fn one_change(history: History, policy: Policy, replay: Replay, at: Int, name: Str) {
   require 0 <= at < replay.steps.size
   require replay.original.name == history.contract.name
@@ -80,6 +79,7 @@ proof fn prices_add_up(history: History, policy: Policy, replay: Replay, count: 
   claim replay.revenue_after(count, name) == history.agreed_price(replay.steps[..count], name)
   decreases count
 
+  // They agree at first, and each change moves both by the same amount.
   if count > 0 {
     prices_add_up(history, policy, replay, count - 1, name)
     one_change(history, policy, replay, count - 1, name)
@@ -103,7 +103,6 @@ proof fn closed_months_stay(
   if count > at {
     closed_months_stay(history, policy, replay, at, count - 1, name)
     one_change(history, policy, replay, count - 1, name)
-    prove history.changes[..count][at].closed_through == history.changes[at].closed_through
   }
 }
 
@@ -116,6 +115,7 @@ proof fn keeps_the_rules(history: History, policy: Policy, replay: Replay) {
   claim history.keeps_closed_months(replay)
   claim replay.keeps_originals()
 
+  // The first two rules go by induction over the changes. The third is about one at a time.
   prove every count in 0..=replay.steps.size {
     every name: Text {
       replay.revenue_after(count, name) == history.agreed_price(replay.steps[..count], name)
@@ -132,15 +132,5 @@ proof fn keeps_the_rules(history: History, policy: Policy, replay: Replay) {
     }
   } by {
     closed_months_stay(history, policy, replay, at, count, name)
-  }
-
-  prove every at, step in replay.steps {
-    every name: Text {
-      if step.outcome.treatment is :separate_contract and replay.after(at, name) is some(was) {
-        replay.after(at + 1, name) is some(now) and is_same_but_for_closing(now, was)
-      }
-    }
-  } by {
-    one_change(history, policy, replay, at, name)
   }
 }
