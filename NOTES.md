@@ -23,6 +23,8 @@ SPEC.md is a brief, so these were decided after ASC 606-10-25-10 to 25-13 (IFRS 
 4. No delivery earns negative revenue. Only a catch-up can take revenue back.
 5. The treatment is the one that our policy table gives, and the reasons say why.
 6. Each promise gets its share of the price by standalone value, and earns it as it's delivered.
+7. The reported catch-up is what the schedule gained in catch-up lines.
+8. A promise that isn't revised keeps its deliveries.
 
 ## Other rules
 - Amounts are in one currency, in whole cents, up to 1,000,000,000,000,000.00, which keeps their

@@ -96,15 +96,47 @@ Proved, for every modification that `modify` accepts:
 - Revenue recorded plus revenue scheduled equals the modified price, to the cent.
 - What was recorded in closed months is unchanged, and nothing is scheduled in them.
 - A separate contract leaves the original exactly as it was, and never hides a revision.
-- No delivery earns negative revenue, and only the catch-up treatment reports a catch-up.
-- The treatment comes from the first policy row that applies to the facts, and the price band is
-  exact. Finding those facts is only tested.
+- It takes effect in its own month or else the first open one, and never before the contract was last
+  reworked. Every earlier month stays as it was, even if it's open.
+- Each month delivers just the units that are now agreed. A promise that isn't revised keeps its
+  deliveries.
+- The reported catch-up is the sum of the catch-up lines that the schedule gained, which are all in
+  the month when it takes effect. The other treatments have none, and no delivery earns negative
+  revenue.
+- The facts are those of the modification and its contract: the scope, the changes in price and in
+  standalone value, what remains and what's unearned. src/facts.stet defines them. Each promise's
+  kind and value are carried forward for the next modification.
+- The treatment comes from the first policy row that applies to those facts, and the price band is
+  exact.
+
+Proved, for every case file that `History.replay` accepts:
+- Each change is made by `modify`, to the latest version of the contract that it amends, with just
+  the months closed that the changes so far have closed.
+- After every change, each contract's revenue adds up to its own price with its own price changes.
+- Once a change has closed a month, that month never changes in any contract, and is empty in any
+  new one.
+- A separate contract leaves all the earlier ones as they were, apart from closing their months.
+
+Also proved:
+- A new contract has the price, the promises and the deliveries in its terms.
+- `close_through` closes just the months up to the one given, reopens none, and changes no month's
+  revenue.
+- A modification that gives only a change in price is never refused, if it's in order, a month is
+  open, the price stays within its limits and the policy has a catch-up row with no conditions.
 - When an amount is shared by standalone values, each share is within a cent of its exact
-  proportion. Finding that amount and those values, and dividing a share among months, is only tested.
+  proportion. Each promise's new lines add up to its share, less any past revenue that's remeasured,
+  and each delivery earns its units' part of the share to within a cent. Finding that amount, those
+  values and that past revenue, and choosing which promises are remeasured, is only tested.
 
-Checked on every call: that new deliveries don't precede the modification, that the amount to be
-shared isn't negative, and that no sum overflows.
+The proofs are about calls that return, so they don't rule out a panic. Checked on every call: that
+each line belongs to a promise, that no delivery to be scheduled precedes the modification, that
+there's a promise to share the amount among, that the amount isn't negative, and that no sum
+overflows.
 
-Only tested: that valid input is accepted, the monthly amounts and catch-ups (against worked
-examples, and a plain model on generated histories), the wording of the reasons, and the command,
-including its replay of a case file and its reports.
+Only tested:
+- That other valid input is accepted, and which problem a refusal names.
+- The exact monthly amounts, catch-ups and reported shares, including where spare cents go, against
+  worked examples and a plain model on generated histories.
+- The wording of the reasons and the refusals.
+- The command: reading its files, its exit codes, and its two reports, which are compared with the
+  replay of generated case files.
