@@ -1,8 +1,6 @@
 // Uses the library directly: a year of support goes up in price after its first quarter.
+import revenue { Contract, Modification, Policy, Progress, Promise, Row, Terms }
 import time { YearMonth }
-import /src/contract { Contract }
-import /src/policy { Policy, Row }
-import /src/terms { Modification, Progress, Promise, Terms }
 
 fn in_2026(month: Int) -> YearMonth { YearMonth { year: 2026, month } }
 
