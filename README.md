@@ -11,8 +11,8 @@ schedule, any one-time catch-up, and the reasons.
 | `catch_up` | Part-done work is remeasured from its start, and the difference is booked at once. Other unfinished promises are spread forward. |
 
 ## The command
-    stet build
-    tmp/main examples/policy.json examples/catch-up.json
+    stet build src/revenue/main.stet -o tmp/revenue
+    tmp/revenue examples/policy.json examples/catch-up.json
 
 ```text
 Modification "Redesign" is an immediate catch-up, from 2026-03.
@@ -84,12 +84,14 @@ The first row that matches decides, unless its treatment is impossible. A separa
 and a price that covers the revenue to date. If no row decides, the modification is refused.
 
 ## The library
-Start at src/contract.stet: `Contract.new(terms)`, `close_through(month)`, and
-`modify(modification, policy)`, whose outcome holds a contract that can be modified again. They use
-no files or clock, and fail with a `terms.Problem`. examples/demo.stet is a whole program:
+In your own project, run `stet add DIR acme/revenue`, where DIR is this folder and `acme` is any
+scope that you like, and then write `import acme/revenue`. revenue.stet lists its types.
 
-    stet build examples/demo.stet -o tmp/demo
-    tmp/demo
+Start with `Contract.new(terms)`, `close_through(month)`, and `modify(modification, policy)`, whose
+outcome holds a contract that can be modified again. They use no files or clock, and fail with a
+`Problem`. `History.replay(policy)` does a whole case file. examples/demo.stet is a whole program:
+
+    stet run examples/demo.stet
 
 ## What's proved, and what's tested
 Proved, for every modification that `modify` accepts:

@@ -68,7 +68,7 @@ pub spec fn is_sound(line: Line, start: YearMonth) -> Bool {
   }
 }
 
-pub spec fn Share.is_for(self, stake: Stake) -> Bool {
+internal spec fn Share.is_for(self, stake: Stake) -> Bool {
   @promise == stake.promise
     and @standalone_value == stake.weight
     and @is_remeasured == (stake.past is not none)

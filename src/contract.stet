@@ -1,5 +1,4 @@
-// The library's entry point: a contract, its revenue schedule, and what a modification does to
-// them.
+// A contract, its revenue schedule, and what a modification does to them.
 import time { YearMonth }
 import ./allocation { Line, Share, Stake, allocate, catch_ups, total, units_in }
 import ./assessment { Assessment, assess, units_agreed }
@@ -45,7 +44,7 @@ pub data Outcome {
 data Reworked { contract: Contract, shares: List<Share>, catch_up: Money }
 
 // Shares the price among the promises by their standalone prices. No month is closed yet.
-pub fn Contract.new(terms: Terms) -> Contract {
+pub fn Contract.new(terms: Terms) -> Contract fails Problem {
   claim if succeeds {
     result.name == terms.name and result.schedule.price == terms.price
   }

@@ -39,12 +39,12 @@ pub spec fn in_month(lines: [Line], month: YearMonth) -> [Line] {
   lines.filter(line => line.month == month)
 }
 
-pub fn Schedule.empty(closed_through: YearMonth?) -> Schedule {
+internal fn Schedule.empty(closed_through: YearMonth?) -> Schedule {
   Schedule { price: 0, closed_through, recorded: [], scheduled: [] }
 }
 
 // Records the revenue of every month up to and including `last`. A closed month stays closed.
-pub fn Schedule.close_through(edit self, last: YearMonth) {
+internal fn Schedule.close_through(edit self, last: YearMonth) {
   claim @price == old @price
   claim @closed_through
     == if is_closed(last, old @closed_through) { old @closed_through } else { last }
@@ -75,7 +75,7 @@ proof fn closing_splits_no_month(lines: [Line], last: YearMonth, month: YearMont
 }
 
 // Returns this schedule with a new price, and with other lines in its open months.
-pub fn Schedule.rescheduled(self, price: Price, take scheduled: List<Line>) -> Schedule {
+internal fn Schedule.rescheduled(self, price: Price, take scheduled: List<Line>) -> Schedule {
   proved require total(@recorded) + total(scheduled) == price.units
   proved require every line in scheduled { line.kind is :catch_up or line.amount >= 0 }
   proved require every line in scheduled { not is_closed(line.month, @closed_through) }

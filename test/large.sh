@@ -3,6 +3,11 @@
 # through every month that there is. Its price rises by a cent in each of 10 modifications.
 set -eu
 
+examples=$(cd "$(dirname "$0")/../examples" && pwd)
+scratch=$(mktemp -d)
+trap 'rm -rf "$scratch"' EXIT
+cd "$scratch"
+
 awk 'BEGIN {
   printf "{\"contract\": {\"name\": \"large\", \"price\": 999999999999999.90, \"promises\": ["
   promise = "{\"name\": \"%s\", \"kind\": \"%s\", \"standalone_price\": %d, \"deliveries\": "
@@ -19,6 +24,6 @@ awk 'BEGIN {
   print "]}"
 }' > case.json
 
-"$PROGRAM" "$(dirname "$0")/../examples/policy.json" case.json > out
+"$PROGRAM" "$examples/policy.json" case.json > out
 test "$(grep -c 'is an immediate catch-up' out)" = 10
 tail -n 1 out | grep -q '= price 1,000,000,000,000,000.00$'

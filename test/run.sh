@@ -2,7 +2,11 @@
 # Runs the built program, $PROGRAM, on the examples.
 set -eu
 
-examples=$(dirname "$0")/../examples
+examples=$(cd "$(dirname "$0")/../examples" && pwd)
+scratch=$(mktemp -d)
+trap 'rm -rf "$scratch"' EXIT
+cd "$scratch"
+
 for name in catch-up two-orders; do
   "$PROGRAM" "$examples/policy.json" "$examples/$name.json" > out
   diff "$examples/$name.txt" out

@@ -1,5 +1,5 @@
-import ./cases { Entries, case_file }
-import ./helpers { usual_policy }
+import /src/cases { Entries, case_file }
+import /src/helpers { usual_policy }
 
 // The output has each month's lines in the schedule's order, and the months in order.
 fn expect_lines(shown: [Line], lines: [Line]) {

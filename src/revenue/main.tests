@@ -1,12 +1,12 @@
 // These tests run the real main on a simulated machine.
 import server/scenarios { CommandResult, run_command, write_file }
-import ./allocation { Line }
-import ./helpers { month, usual_policy, usual_policy_json }
+import /src/allocation { Line }
+import /src/helpers { month, usual_policy, usual_policy_json }
 
-const catch_up: Str = embed "../examples/catch-up.json"
-const catch_up_report: Str = embed "../examples/catch-up.txt"
-const two_orders: Str = embed "../examples/two-orders.json"
-const two_orders_report: Str = embed "../examples/two-orders.txt"
+const catch_up: Str = embed "../../examples/catch-up.json"
+const catch_up_report: Str = embed "../../examples/catch-up.txt"
+const two_orders: Str = embed "../../examples/two-orders.json"
+const two_orders_report: Str = embed "../../examples/two-orders.txt"
 
 const unmodified = `{"contract": {"name": "c", "price": 10, "promises": [{"name": "p",`
   + `"kind": "distinct_units", "standalone_price": 1, "deliveries": [{"month": "2026-01", "units": 1}]}]}}`

@@ -3,9 +3,9 @@ import cli
 import io
 import json { Json }
 import system
-import ./history { History }
+import /src/history { History }
 import ./json_report
-import ./policy { Policy }
+import /src/policy { Policy }
 import ./report
 
 // Reworks a contract's revenue schedule for each of its modifications.

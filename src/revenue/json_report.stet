@@ -1,11 +1,11 @@
 // Writes a replay as JSON for programs, with a line for each promise and month.
 import json { Json }
 import time { YearMonth }
-import ./allocation { Line, Share }
-import ./contract { Contract }
-import ./history { Replay, Step }
-import ./money { Money }
-import ./policy { Treatment }
+import /src/allocation { Line, Share }
+import /src/contract { Contract }
+import /src/history { Replay, Step }
+import /src/money { Money }
+import /src/policy { Treatment }
 
 data ReplayJson { original: ContractJson, modifications: List<StepJson> }
 

@@ -1,8 +1,8 @@
 import time { YearMonth }
-import ./allocation { Line }
-import ./cases { Entries, case_file }
-import ./helpers { month, usual_policy }
-import ./money { Money }
+import /src/allocation { Line }
+import /src/cases { Entries, case_file }
+import /src/helpers { month, usual_policy }
+import /src/money { Money }
 
 fn sum(lines: [Line]) -> Money { lines.sum(line => line.amount) }
 

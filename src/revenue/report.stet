@@ -1,11 +1,11 @@
 // Lays out a replay as text for people.
 import printf
 import unicode { format_table }
-import ./allocation { Share }
-import ./contract { Contract }
-import ./history { Replay, Step }
-import ./money { shown }
-import ./schedule { MonthTotal, Schedule, is_closed }
+import /src/allocation { Share }
+import /src/contract { Contract }
+import /src/history { Replay, Step }
+import /src/money { shown }
+import /src/schedule { MonthTotal, Schedule, is_closed }
 
 // Each modification is shown beside the schedule before it, so the original is only shown by
 // itself if there are none.
