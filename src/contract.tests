@@ -232,6 +232,27 @@ test "a promise that's canceled before it begins leaves only its fee, and can be
   expect monthly(canceled.modify(priced, usual_policy()).contract) == [10, 90]
 }
 
+// Both promises, with just the deliveries that they already have from month 3.
+fn restatements() -> List<Revision> {
+  [
+    Revision { promise: "build", deliveries: from(3, [40]), standalone_price: 1000 },
+    Revision { promise: "support", deliveries: from(3, [1, 1]) },
+  ]
+}
+
+test "restating a promise doesn't stop an addition from being a separate contract" {
+  restated = Modification { ..thirty_more(2850), revise: restatements() }
+  outcome = build_and_support().modify(restated, usual_policy())
+  expect outcome.treatment == :separate_contract
+  expect outcome.contract == build_and_support()
+  expect outcome.reasons[0] == `It only adds distinct promises: "more".`
+}
+
+test "a modification that only restates promises is refused" {
+  restated = Modification { ..change(3, 0), revise: restatements() }
+  expect build_and_support().modify(restated, usual_policy()) fails :no_change
+}
+
 fn revise_products(revise: [Revision]) -> Outcome {
   products().modify(Modification { ..change(3, 1), revise }, usual_policy())
 }
