@@ -2,7 +2,7 @@
 import time { YearMonth }
 import ./allocation { Line, Share, Stake, allocate, catch_ups, total, units_in }
 import ./assessment { Assessment, assess, units_agreed }
-import ./facts { are_modified, are_true }
+import ./facts { are_modified, are_true, is_left_alone }
 import ./money { Money, Price, max_money }
 import ./policy { Facts, Policy, Row, Treatment }
 import ./positions {
@@ -180,9 +180,17 @@ pub fn Contract.modify(self, modification: Modification, policy: Policy) -> Outc
     }
   }
 
-  // No policy can make a separate contract of a revision, and so lose it.
+  // No policy can make a separate contract of a change to a promise, and so lose it.
+  spec lines = @schedule.recorded + @schedule.scheduled
+
   claim if succeeds and result.treatment is :separate_contract {
-    modification.revise.is_empty() and not modification.add.is_empty()
+    @obligations.all(each => is_left_alone(each, modification, result.month, lines))
+      and not modification.add.is_empty()
+  }
+
+  // One that changes neither the price nor the promises is refused.
+  claim if succeeds {
+    modification.price_change != 0 or result.facts.scope is not :unchanged
   }
 
   // The facts are those of this modification and this contract.

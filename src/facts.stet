@@ -2,11 +2,11 @@
 // schedule before it. Only claims use these. Keep them apart from the code in assessment.stet and
 // positions.stet, which they judge.
 import time { YearMonth }
-import ./allocation { Line }
+import ./allocation { Line, units_in }
 import ./policy { Facts, Remaining, Scope }
 import ./positions { Obligation, are_promised }
 import ./schedule { Schedule }
-import ./terms { Modification, Revision, all_units_listed, revision_of }
+import ./terms { Modification, Revision, all_units_listed, revision_of, units_listed }
 
 // These are the facts of a modification that takes effect in `start`.
 pub spec fn are_true(
@@ -18,7 +18,7 @@ pub spec fn are_true(
 ) -> Bool {
   lines = schedule.recorded + schedule.scheduled
   price = schedule.price.units + modification.price_change.units
-  facts.scope == true_scope(modification)
+  facts.scope == true_scope(modification, start, obligations, lines)
     and facts.price_change == modification.price_change
     and facts.standalone_change.units
       == true_standalone_change(modification, start, obligations, lines)
@@ -44,12 +44,33 @@ pub spec fn are_modified(
     }
 }
 
-pub spec fn true_scope(modification: Modification) -> Scope {
-  match (modification.add.size, modification.revise.size) {
-    (0, 0) => :unchanged
-    (_, 0) => :distinct_added
+pub spec fn true_scope(
+  modification: Modification,
+  start: YearMonth,
+  obligations: [Obligation],
+  lines: [Line],
+) -> Scope {
+  is_rest_same = obligations.all(each => is_left_alone(each, modification, start, lines))
+  match (modification.add.size, is_rest_same) {
+    (0, true) => :unchanged
+    (_, true) => :distinct_added
     else => :promises_revised
   }
+}
+
+// An existing promise keeps its value and each month's units, whether or not a revision lists it.
+pub spec fn is_left_alone(
+  obligation: Obligation,
+  modification: Modification,
+  start: YearMonth,
+  lines: [Line],
+) -> Bool {
+  revision = revision_of(modification.revise, obligation.name) else return true
+  value_after(obligation, modification, start, lines) == value_today(obligation, modification)
+    and every month: YearMonth {
+      units_listed(revision.deliveries, month)
+        == if month < start { 0 } else { units_in(lines, obligation.name, month) }
+    }
 }
 
 // Today's prices apply to both sides, so they aren't a change in value by themselves.

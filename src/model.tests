@@ -25,6 +25,7 @@ data Step {
   add: Offer?,
   reprice: (Few, Cents)?,  // Today's standalone price of one promise.
   revise: (Few, Plan?, Cents?)?,
+  restate: Few?,        // A promise that's listed with just the deliveries that it has.
   prefers: Treatment?,  // A first row that overrides the usual ones.
 }
 
@@ -161,8 +162,9 @@ fn treatment_for(
   start: Int,
   price: Int,
   price_change: Int,
+  is_revised: Bool,
 ) -> Treatment {
-  can_separate = step.add is not none and step.revise is none and price_change >= 0
+  can_separate = step.add is not none and not is_revised and price_change >= 0
   can_spread =
     sheets.any(sheet => sheet.is_open(start)) and price >= sheets.sum(sheet => sheet.earned(start))
   match step.prefers {
@@ -230,12 +232,31 @@ fn change_scope(
     }
   }
 
+  if step.restate is some(which) {
+    row = which % sheets.size
+    if not modification.revise.any(revision => revision.promise == "{row}") {
+      units = sheets[row].units[start..].map(count => UnitCount(count))
+      modification.revise.push(Revision { promise: "{row}", deliveries: from(start + 1, units) })
+    }
+  }
+
   if step.add is some(offer) {
     modification.add.push(offer.promise("{sheets.size}", start))
     sheets.push(offer.sheet(start))
   }
 
   problem
+}
+
+// Whether an existing promise has other units than before, or another value than today's price.
+fn has_revision(modification: Modification, sheets: [Sheet], modified: [Sheet]) -> Bool {
+  for row, was in sheets {
+    today = modification.standalone_prices.get("{row}")?.units else was.value
+    if modified[row].units != was.units { return true }
+    if was.units.sum() > 0 and modified[row].value != today { return true }
+  }
+
+  false
 }
 
 test "a history of modifications matches the spreadsheet" (
@@ -267,11 +288,6 @@ test "a history of modifications matches the spreadsheet" (
       continue
     }
 
-    if price_change == 0 and step.add is none and step.revise is none {
-      expect contract.modify(modification, policy_for(step)) fails :no_change
-      continue
-    }
-
     if problem is some(expected) {
       policy = policy_for(step)
       _ = contract.modify(modification, policy) catch actual {
@@ -282,8 +298,15 @@ test "a history of modifications matches the spreadsheet" (
       panic("it should have been refused, as {expected}")
     }
 
+    is_revised = has_revision(modification, sheets, modified)
+    if price_change == 0 and step.add is none and not is_revised {
+      expect contract.modify(modification, policy_for(step)) fails :no_change
+      continue
+    }
+
     outcome = contract.modify(modification, policy_for(step))
-    treatment = treatment_for(step, modified, start, price + price_change, price_change)
+    expect (outcome.facts.scope is :promises_revised) == is_revised
+    treatment = treatment_for(step, modified, start, price + price_change, price_change, is_revised)
     expect outcome.treatment == treatment
     caught_up = sheets.sum(sheet => sheet.catch_ups.sum())
     if outcome.separate is some(separate) {
