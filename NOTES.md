@@ -37,10 +37,12 @@ SPEC.md is a brief, so these were decided after ASC 606-10-25-10 to 25-13 (IFRS 
 - Added or revised deliveries before that month are refused. List late ones in that month.
 - A modification is refused if it makes the price negative, or changes neither the price nor the
   promises.
-- It's also refused if it takes effect before the contract's last forward spread or catch-up. One
-  that became a separate contract doesn't count, since it left the original exactly as it was: after
-  a separate contract from 2026-08, a price change to the original from 2026-05 is accepted. The
-  separate contract itself can't be modified from before 2026-08.
+- A revision that leaves a promise's value and each month's units as they were doesn't count as one,
+  so it can't stop a separate contract. Moving units to another month does count.
+- A modification is refused if it takes effect before the contract's last forward spread or
+  catch-up. One that became a separate contract doesn't count, since it left the original exactly as
+  it was: after a separate contract from 2026-08, a price change to the original from 2026-05 is
+  accepted. The separate contract itself can't be modified from before 2026-08.
 - A catch-up with no part-done work remeasures every promise from its start.
 - A promise that's canceled before it begins is worth nothing. If they all are, what's left of the
   price is a fee, which a catch-up shares equally and books at once.

@@ -97,7 +97,8 @@ outcome holds a contract that can be modified again. They use no files or clock,
 Proved, for every modification that `modify` accepts:
 - Revenue recorded plus revenue scheduled equals the modified price, to the cent.
 - What was recorded in closed months is unchanged, and nothing is scheduled in them.
-- A separate contract leaves the original exactly as it was, and never hides a revision.
+- A separate contract leaves the original exactly as it was, and never hides a change to a promise.
+- It changes the price or the promises. Listing a promise just as it stands doesn't revise it.
 - It takes effect in its own month or else the first open one, and never before the contract was last
   reworked. Every earlier month stays as it was, even if it's open.
 - Each month delivers just the units that are now agreed. A promise that isn't revised keeps its

@@ -4,8 +4,8 @@ part proofs/assessment
 import time { YearMonth }
 import ./allocation { Line, units_due, units_in }
 import ./facts {
-  are_modified, are_true, is_begun_whole, is_unfinished, revenue_to_date, true_remaining,
-  value_after, value_today,
+  are_modified, are_true, is_begun_whole, is_left_alone, is_unfinished, revenue_to_date,
+  true_remaining, value_after, value_today,
 }
 import ./money { Money, Price, max_money }
 import ./policy { Facts, Remaining, Scope }
@@ -15,15 +15,22 @@ import ./positions {
 }
 import ./schedule { Schedule }
 import ./terms {
-  Modification, Problem, Revision, StandalonePrice, is_only_price, revision_of, units_listed,
-  units_promised,
+  Modification, Problem, Promise, Revision, StandalonePrice, is_only_price, revision_of,
+  units_listed, units_promised,
 }
 
 pub data Assessment {
   price: Price,               // The modified price.
   added: List<Position>,      // The new promises.
   positions: List<Position>,  // Every promise as modified, including the new ones.
+  revised: List<Text>,        // The existing promises that it changes.
   facts: Facts,
+}
+
+// What a modification's revisions come to.
+data Revised {
+  names: List<Text>,   // The promises that they change, and don't just restate.
+  added_value: Money,  // The standalone value that they add, less what they take away.
 }
 
 pub fn assess(
@@ -35,6 +42,10 @@ pub fn assess(
   proved require obligations.all_distinct(obligation => obligation.name)
   claim if succeeds {
     are_true(result.facts, modification, start, obligations, schedule)
+  }
+
+  claim if succeeds {
+    modification.price_change != 0 or result.facts.scope is not :unchanged
   }
 
   claim if succeeds { result.price == schedule.price + modification.price_change }
@@ -73,14 +84,17 @@ pub fn assess(
     }
   }
 
+  // Unless a promise is revised, only the additions change what's to be delivered.
+  claim if succeeds and result.facts.scope is not :promises_revised {
+    only_adds_units(modification, start, schedule.recorded + schedule.scheduled)
+  }
+
   claim if is_only_price(modification)
       and 0 <= schedule.price.units + modification.price_change.units <= max_money.units {
     succeeds
   }
 
   price_change = modification.price_change
-  scope = scope_of(modification)
-  if scope is :unchanged and price_change == 0 { fail Problem.no_change }
   price = schedule.price + price_change
   if price < 0 { fail Problem.negative_price(price) }
 
@@ -91,7 +105,12 @@ pub fn assess(
     today[at].obligation.standalone_price.units == value_today(obligation, modification)
   }
 
-  revised_value = apply_revisions(edit existing, modification.revise, start)
+  spec repriced = existing
+  spec lines = schedule.recorded + schedule.scheduled
+  revisions = apply_revisions(edit existing, modification.revise, start)
+  proof alike_truly(existing, repriced, modification, start, obligations, lines)
+  scope = scope_of(modification.add, revisions.names)
+  if scope is :unchanged and price_change == 0 { fail Problem.no_change }
   added = unstarted(modification.add, start)
   if added.first_where(position => existing.has(position.obligation.name)) is some(repeated) {
     fail Problem.repeated_promise(repeated.obligation.name)
@@ -122,7 +141,6 @@ pub fn assess(
   }
 
   // What remains of the positions is what remains of the promises.
-  spec lines = schedule.recorded + schedule.scheduled
   prove every obligation in obligations {
     existing.get(obligation.name) is some(position)
       and stands_for(position, obligation, modification, start, lines)
@@ -151,12 +169,12 @@ pub fn assess(
   facts = Facts {
     scope,
     price_change,
-    standalone_change: revised_value + standalone_value(added),
+    standalone_change: revisions.added_value + standalone_value(added),
     remaining: what_remains(positions),
     unearned: price - positions.sum(position => position.past.revenue),
   }
 
-  Assessment { price: within_limit(price), added, positions, facts }
+  Assessment { price: within_limit(price), added, positions, revised: revisions.names, facts }
 }
 
 // The units of a promise in a month once it's modified. A revision replaces what was scheduled from
@@ -172,6 +190,18 @@ pub spec fn units_agreed(
   added = units_promised(modification.add, name, month)
   revision = revision_of(modification.revise, name) else return scheduled + added
   (if month < start { scheduled } else { 0 }) + units_listed(revision.deliveries, month) + added
+}
+
+// Each revision lists just the units that its promise has from `start` on.
+pub spec fn only_adds_units(modification: Modification, start: YearMonth, lines: [Line]) -> Bool {
+  every name: Text {
+    every month: YearMonth {
+      if revision_of(modification.revise, name) is some(revision) {
+        units_listed(revision.deliveries, month)
+          == if month < start { 0 } else { units_in(lines, name, month) }
+      }
+    }
+  }
 }
 
 fn apply_prices(edit positions: Map<Text, Position>, prices: Map<Text, StandalonePrice>) {
@@ -212,23 +242,29 @@ fn apply_prices(edit positions: Map<Text, Position>, prices: Map<Text, Standalon
   }
 }
 
-// Returns the standalone value that the revisions add, less what they take away.
 fn apply_revisions(
   edit positions: Map<Text, Position>,
   revisions: [Revision],
   start: YearMonth,
-) -> Money {
+) -> Revised {
   claim if revisions.is_empty() { succeeds }
   claim if succeeds { are_revised(positions, old positions, revisions) }
   claim positions.keys() == (old positions).keys()
   claim if succeeds {
-    result.units == total_value(positions.values()) - total_value((old positions).values())
+    result.added_value.units
+      == total_value(positions.values()) - total_value((old positions).values())
+  }
+
+  claim if succeeds {
+    result.names.is_empty() == are_alike(positions, old positions)
   }
 
   claim past_revenue(positions.values()) == past_revenue((old positions).values())
 
   var names = Set<Text>(), before = List<Position>(), after = List<Position>()
+  var changed = List<Text>()
   for at, revision in revisions {
+    invariant changed.is_empty() == are_alike(positions, old positions)
     invariant are_revised(positions, old positions, revisions[..at])
     invariant positions.keys() == (old positions).keys()
     invariant total_value(after) - total_value(before)
@@ -242,17 +278,19 @@ fn apply_revisions(
     if names.has(name) { fail Problem.repeated_promise(name) }
     names.add(name)
     edit position = positions.get(name) else fail Problem.unknown_promise(name)
+    revised = position.revised(revision, start)
+    if revised.differs_from(position) { changed.push(name) }
     before.push(position)
-    position = position.revised(revision, start)
+    position = revised
     after.push(position)
   }
 
-  standalone_value(after) - standalone_value(before)
+  Revised { names: changed, added_value: standalone_value(after) - standalone_value(before) }
 }
 
-fn scope_of(modification: Modification) -> Scope {
-  if not modification.revise.is_empty() { return :promises_revised }
-  if modification.add.is_empty() { :unchanged } else { :distinct_added }
+fn scope_of(added: [Promise], revised: [Text]) -> Scope {
+  if not revised.is_empty() { return :promises_revised }
+  if added.is_empty() { :unchanged } else { :distinct_added }
 }
 
 fn standalone_value(positions: [Position]) -> Price {

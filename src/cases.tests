@@ -41,11 +41,16 @@ pub fn case_file(entries: [Entry]) -> Case {
         modification.add.push(project("work {at}", Money.units(cents), from(now, [1, 2])))
       }
       :gift(cents) => modification.add.push(series("gift {at}", Money.units(cents), from(now, [3])))
-      :replan(units) => modification.revise.push(Revision {
-        promise: amended.replace("original", "work").replace("change", "work"),
-        deliveries: from(now, [units]),
-        standalone_price: 700,
-      })
+      :replan(units) => {
+        // One that changed nothing would be refused. So the project gets a value that it has never
+        // had, and there's a fee for canceling, in case it's already canceled.
+        if units == 0 { modification.price_change = 0.01 }
+        modification.revise.push(Revision {
+          promise: amended.replace("original", "work").replace("change", "work"),
+          deliveries: from(now, [units]),
+          standalone_price: Money.units(1_000_001 + at),
+        })
+      }
     }
 
     prices.get_or_insert(owner, 0) += modification.price_change

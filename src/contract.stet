@@ -216,7 +216,7 @@ pub fn Contract.modify(self, modification: Modification, policy: Policy) -> Outc
   start = @schedule.first_open_from(modification.month) else fail :no_open_month
   if start < @last_change { fail :out_of_order(@last_change) }
   assessment = assess(modification, start, @obligations, @schedule)
-  Assessment { price, added, positions, facts } = assessment
+  Assessment { price, added, positions, facts, .. } = assessment
   policy_row = policy.deciding_row(facts)
     else fail :no_policy_row(facts.scope, policy.pricing(facts), facts.remaining)
   treatment = policy.rows[policy_row].treatment

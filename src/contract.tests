@@ -253,6 +253,18 @@ test "a modification that only restates promises is refused" {
   expect build_and_support().modify(restated, usual_policy()) fails :no_change
 }
 
+test "other months or another value do revise a promise, and the reasons name just that one" {
+  var revise = restatements()
+  revise[0] = each(
+    Revision { ..revise[0], deliveries: from(4, [40]) },
+    Revision { ..revise[0], standalone_price: 1000.01 },
+  )
+
+  outcome = build_and_support().modify(Modification { ..change(3, 0), revise }, usual_policy())
+  expect outcome.facts.scope == :promises_revised
+  expect outcome.reasons[0] == `It revises existing promises: "build".`
+}
+
 fn revise_products(revise: [Revision]) -> Outcome {
   products().modify(Modification { ..change(3, 1), revise }, usual_policy())
 }

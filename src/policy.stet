@@ -12,7 +12,7 @@ pub table Treatment | phrase: Str {
 pub type Scope =
   | unchanged         // Only the price changes.
   | distinct_added    // It adds distinct promises, and leaves the others as they are.
-  | promises_revised  // It enlarges, reduces or cancels a promise, whatever else it adds.
+  | promises_revised  // It changes a promise's value or its deliveries, whatever else it adds.
 
 // How the change in price compares with the change in standalone value.
 pub type Pricing = below_standalone | at_standalone | above_standalone

@@ -68,6 +68,12 @@ pub spec fn Position.is_revision(self, was: Position, revision: Revision) -> Boo
     }
 }
 
+pub spec fn Position.is_like(self, other: Position) -> Bool {
+  @obligation.standalone_price == other.obligation.standalone_price and every month: YearMonth {
+    units_due(@remaining, month) == units_due(other.remaining, month)
+  }
+}
+
 // A catch-up is booked as its month begins, so it's behind any later modification in that month.
 pub fn is_past(line: Line, start: YearMonth) -> Bool {
   line.month < start or line.kind is :catch_up
@@ -172,6 +178,32 @@ pub fn Position.revised(self, revision: Revision, start: YearMonth) -> Position 
   }
 
   Position { obligation: Obligation { ..@obligation, standalone_price }, past: @past, remaining }
+}
+
+// Whether it has another value than `was`, or other units left in some month.
+pub fn Position.differs_from(self, was: Position) -> Bool {
+  claim result == not @is_like(was)
+
+  if @obligation.standalone_price != was.obligation.standalone_price { return true }
+  var gained = Map<YearMonth, Int>()
+  for at, delivery in @remaining {
+    invariant every month: YearMonth {
+      (gained.get(month) else 0) == units_due(@remaining[..at], month)
+    }
+
+    gained.get_or_insert(delivery.month, 0) += delivery.units
+  }
+
+  for at, delivery in was.remaining {
+    invariant every month: YearMonth {
+      (gained.get(month) else 0)
+        == units_due(@remaining, month) - units_due(was.remaining[..at], month)
+    }
+
+    gained.get_or_insert(delivery.month, 0) -= delivery.units
+  }
+
+  gained.any((_, units) => units != 0)
 }
 
 // The standalone price of this many units, which is at least a cent.

@@ -20,7 +20,7 @@ pub fn explain(
     reasons.push("It's dated {modification.month}, which is closed, so it takes effect in {start}.")
   }
 
-  reasons.push(scope_reason(modification))
+  reasons.push(scope_reason(modification, assessment))
   reasons.push(pricing_reason(facts, policy))
   reasons.push(remaining_reason(facts, positions))
   reasons.append(row_reasons(facts, policy, row))
@@ -30,9 +30,9 @@ pub fn explain(
 
 fn quoted(names: [Text]) -> Text { names.map(name => "\"{name}\"").join(", ") }
 
-fn scope_reason(modification: Modification) -> Text {
+fn scope_reason(modification: Modification, assessment: Assessment) -> Text {
   added = quoted(modification.add.map(promise => promise.name))
-  revised = quoted(modification.revise.map(revision => revision.promise))
+  revised = quoted(assessment.revised)
   match (added.is_empty(), revised.is_empty()) {
     (true, true) => "It changes only the price."
     (false, true) => "It only adds distinct promises: {added}."

@@ -16,6 +16,39 @@ spec fn are_revised(
   }
 }
 
+spec fn are_alike(now: Map<Text, Position>, before: Map<Text, Position>) -> Bool {
+  every name, was in before { now.get(name) is some(position) and position.is_like(was) }
+}
+
+// The positions are alike just when the modification leaves every promise alone.
+proof fn alike_truly(
+  now: Map<Text, Position>,
+  before: Map<Text, Position>,
+  modification: Modification,
+  start: YearMonth,
+  obligations: [Obligation],
+  lines: [Line],
+) {
+  require are_revised(now, before, modification.revise)
+  require every name, _ in before { obligations.any(obligation => obligation.name == name) }
+  require every obligation in obligations {
+    before.get(obligation.name) is some(was)
+      and was.obligation.name == obligation.name
+      and was.obligation.standalone_price.units == value_today(obligation, modification)
+      and was.follows(lines, start)
+  }
+
+  claim are_alike(now, before)
+    == obligations.all(each => is_left_alone(each, modification, start, lines))
+  claim if are_alike(now, before) { only_adds_units(modification, start, lines) }
+
+  prove every obligation in obligations {
+    before.get(obligation.name) is some(was)
+      and now.get(obligation.name) is some(position)
+      and position.is_like(was) == is_left_alone(obligation, modification, start, lines)
+  }
+}
+
 proof fn left_by_name(positions: Map<Text, Position>, name: Text, month: YearMonth) {
   require every key, position in positions { position.obligation.name == key }
   claim units_left(positions.values(), name, month)
