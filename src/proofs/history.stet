@@ -121,6 +121,7 @@ proof fn keeps_the_rules(history: History, policy: Policy, replay: Replay) {
       replay.revenue_after(count, name) == history.agreed_price(replay.steps[..count], name)
     }
   } by {
+    // By induction on the number of changes.
     prices_add_up(history, policy, replay, count, name)
   }
 
