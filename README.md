@@ -40,7 +40,8 @@ Recorded 63,000.00 + scheduled 93,000.00 = price 156,000.00
 
 examples/two-orders.json shows the other two treatments. `--json` prints a line for each promise and
 month. The exit code is 1 if a contract or a modification is refused, 2 for a wrong command line or
-a file that can't be read as described below, and 3 if output was lost.
+a file that can't be read as described below, and 3 if the report can't be written. If a pipe's
+reader stops early, as `head` does, it's the usual 141.
 
 ### The case file
 It has a `contract` (`name`, `price`, `promises`) and its `changes`, oldest first. Each promise has:

@@ -27,3 +27,7 @@ awk 'BEGIN {
 "$PROGRAM" "$examples/policy.json" case.json > out
 test "$(grep -c 'is an immediate catch-up' out)" = 10
 tail -n 1 out | grep -q '= price 1,000,000,000,000,000.00$'
+
+# The report is more than a pipe holds, so it's cut short when its reader stops.
+{ "$PROGRAM" "$examples/policy.json" case.json || echo $? > code; } | head -n 1 > /dev/null
+test "$(cat code)" = 141
