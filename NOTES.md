@@ -3,6 +3,15 @@
 ## Open questions
 SPEC.md is a brief, so these were decided after ASC 606-10-25-10 to 25-13 (IFRS 15.18 to 15.21).
 
+- **Should a closed month survive an edit to the policy?** Nothing is saved, and a replay uses one
+  policy for every change. So running an old case file with a new policy gives other figures for its
+  closed months, with no warning. Keep the old policy with the case. The alternative is for each
+  change to record its treatment, or the revenue that was booked, and to refuse a replay that differs.
+- **What if part-done work turns out to be finished?** Revising it to no deliveries cancels the
+  rest, even with a standalone price, so what it hadn't earned goes to the other promises. A build
+  worth 1,000.00 that's 60% done stays at 600.00, and 400.00 is spread over the support that's left.
+  With one more unit to deliver, it's caught up instead. The alternative is to take a revision with
+  a price and no deliveries as finished under budget, and earn the rest at once.
 - **What does the policy table hold?** It's taken to be a band around the standalone price, and
   rows that map the facts of a modification to a treatment.
 - **What if both distinct and part-done work remain?** SPEC.md has three treatments, and the
@@ -10,11 +19,17 @@ SPEC.md is a brief, so these were decided after ASC 606-10-25-10 to 25-13 (IFRS 
   spreads the others forward.
 - **What if the price falls below the revenue that would stand?** A forward spread would schedule
   negative revenue, so it's passed over, and a catch-up remeasures every promise from its start.
-  A company might prefer to reverse only the excess, and deliver the rest for nothing.
+  That's a cliff: on 12,000.00 that's half delivered, a cut of 6,000.00 reverses nothing, and one of
+  6,000.01 reverses 3,000.00. A company might prefer to reverse only the excess, and deliver the
+  rest for nothing.
+- **Should a catch-up undo an earlier forward spread?** One that remeasures every promise does. After
+  the last delivery, a credit of 0.01 can move hundreds from one promise to another, though the month
+  changes by just 0.01. The alternative is to share only the change in price.
 - **What is "the modified contract price" after a separate contract?** The two prices together.
   Each schedule also adds up to its own price.
 - **Where does recorded revenue come from?** It's worked out from the terms and the deliveries,
-  since SPEC.md doesn't list it as an input. It isn't compared with a ledger.
+  since SPEC.md doesn't list it as an input. It isn't compared with a ledger. Planned deliveries
+  count as made once their month is closed, so a slip has to be entered before then.
 
 ## Rules that must always hold
 1. Revenue already recorded plus revenue still scheduled equals the modified price, to the cent.

@@ -68,6 +68,10 @@ Each change has `closed_through`, the last month that was closed when it was boo
 The command saves nothing, and works out recorded revenue from the case file. So record news by
 adding a change. Editing the terms, an earlier change or the policy gives a different history.
 
+A replay keeps every version of every schedule, so its memory grows as changes times lines: about
+0.4 GB for 250 catch-ups on 50 promises over five years, and 4.5 GB for 1,000. `Contract.modify`
+keeps no earlier versions.
+
 ### The policy table
 examples/policy.json follows ASC 606, with a band of 5%. `max_discount_percent` and
 `max_premium_percent` say how far the change in price may be from the change in standalone value,
@@ -130,7 +134,8 @@ Also proved:
 - When an amount is shared by standalone values, each share is within a cent of its exact
   proportion. Each promise's new lines add up to its share, less any past revenue that's remeasured,
   and each delivery earns its units' part of the share to within a cent. Finding that amount, those
-  values and that past revenue, and choosing which promises are remeasured, is only tested.
+  values and that past revenue, choosing which promises are remeasured, and carrying each line's
+  amount from there into the schedule, is only tested.
 
 The proofs are about calls that return, so they don't rule out a panic. Checked on every call: that
 each line belongs to a promise, that no delivery to be scheduled precedes the modification, that
@@ -141,6 +146,7 @@ Only tested:
 - That other valid input is accepted, and which problem a refusal names.
 - The exact monthly amounts, catch-ups and reported shares, including where spare cents go, against
   worked examples and a plain model on generated histories.
-- The wording of the reasons and the refusals.
+- Adding up a schedule's lines for each month, in `by_month`.
+- The wording of the reasons and the refusals, and which promises the reasons name.
 - The command: reading its files, its exit codes, and its two reports, which are compared with the
   replay of generated case files.
