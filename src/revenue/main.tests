@@ -1,6 +1,7 @@
 // These tests run the real main on a simulated machine.
 import server/scenarios { CommandResult, run_command, write_file }
 import /src/allocation { Line }
+import /src/erp { booked, discount, erp_case, seats }
 import /src/helpers { month, usual_policy, usual_policy_json }
 
 const catch_up: Str = embed "../../examples/catch-up.json"
@@ -116,6 +117,38 @@ test "a name can't add a line to the report, or control the terminal" with scena
     output = run_case(catch_up.replace("Build", `B\n\u001b`).replace("Redesign", `R\n`)).stdout
     expect output.lines().size == catch_up_report.lines().size
     expect not output.contains("\u{1b}")
+  })
+}
+
+// The revenue from 2026-08 on, in the last schedule of an ERP report.
+fn from_august(report: Str) -> List<Text> {
+  rows = report.lines().filter(row => row.starts_with("2026-")).last_items(5)
+  rows.map(row => row.words().get(3) else panic("each row has its revenue"))
+}
+
+test "a wider discount band leaves a booked change as it was" with scenarios {
+  with_tool(() => {
+    write_file("policy", json.encode(Policy { ..usual_policy(), max_discount_percent: 80 }))
+    run = run_case(erp_case([booked(seats, "forward_spread"), discount]))
+    expect (run.exit_code, run.stderr) == (0, "")
+    expect from_august(run.stdout) == ["10,000.00", "10,000.00", "9,000.00", "9,000.00", "9,000.00"]
+    expect not run.stdout.contains("separate contract")
+    expect run.stdout.lines().filter(row => row.contains("olicy")) == [
+      "  - It was booked as a forward spread, which stands, though today's policy would not choose it.",
+      "  - Policy row 2 (ASC 606-10-25-13(a)) calls for a forward spread.",
+    ]
+  })
+}
+
+test "a change in a closed month that isn't booked gets a warning" with scenarios {
+  with_tool(() => {
+    run = run_case(erp_case([seats, discount]))
+    expect run.exit_code == 0
+    expect from_august(run.stdout) == ["10,000.00", "10,000.00", "9,000.00", "9,000.00", "9,000.00"]
+    expect run.stderr.lines() == [
+      `revenue: warning: modification "Seats" takes effect in 2026-08, which a later change closes. `
+        + `Add "booked_as": "forward_spread" to its change, or a new policy could rewrite that month.`,
+    ]
   })
 }
 

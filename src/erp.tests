@@ -1,0 +1,26 @@
+// The owner's worked example, as the text of a case file.
+
+const terms = `{"name": "ERP", "price": 450000.00, "promises": [`
+  + `{"name": "License", "kind": "distinct_units", "standalone_price": 200000.00,`
+  + ` "deliveries": [{"month": "2026-01", "units": 1}]},`
+  + `{"name": "Build", "kind": "single_obligation", "standalone_price": 180000.00,`
+  + ` "deliveries": [{"month": "2026-01", "through": "2026-06", "units": 200}]},`
+  + `{"name": "Support", "kind": "distinct_units", "standalone_price": 120000.00,`
+  + ` "deliveries": [{"month": "2026-01", "through": "2026-12", "units": 1}]}]}`
+
+// The usual policy makes this a forward spread.
+pub const seats = `{"closed_through": "2026-07", "modification": {`
+  + `"name": "Seats", "month": "2026-08", "price_change": 5000.00, "add": [`
+  + `{"name": "Seats", "kind": "distinct_units", "standalone_price": 20000.00,`
+  + ` "deliveries": [{"month": "2026-08", "through": "2026-12", "units": 1}]}]}}`
+
+pub const discount = `{"closed_through": "2026-09", "modification": {`
+  + `"name": "Discount", "month": "2026-10", "price_change": -3000.00}}`
+
+pub fn booked(change: Str, word: Str) -> Text {
+  change.replace(`"closed_through"`, "\"booked_as\": \"{word}\", \"closed_through\"")
+}
+
+pub fn erp_case(changes: [Text]) -> Text {
+  `{"contract": ` + terms + `, "changes": [` + changes.join(", ") + "]}"
+}
