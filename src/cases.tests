@@ -1,5 +1,5 @@
 // Generates valid case files, in which several contracts are modified in turn.
-import ./helpers { change, from, month, project, series }
+import ./helpers { change, from, month, project, series, usual_policy }
 import ./history { Change, History }
 import ./money { Money }
 import ./terms { Revision, Terms }
@@ -62,4 +62,12 @@ pub fn case_file(entries: [Entry]) -> Case {
   }
 
   Case { history: History { contract, changes }, prices }
+}
+
+// The case file with every change booked as the usual policy treats it.
+pub fn booked_case_file(entries: [Entry]) -> History {
+  var history = case_file(entries).history
+  steps = history.replay(usual_policy()).steps
+  for at, step in steps { history.changes[at].booked_as = step.outcome.treatment }
+  history
 }

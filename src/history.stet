@@ -5,13 +5,15 @@ import json { Json }
 import time { YearMonth }
 import ./allocation { Line }
 import ./contract { Contract, Outcome, is_same_but_for_closing, revenue }
-import ./policy { Policy }
+import ./policy { Policy, Treatment }
 import ./terms { Modification, Name, Problem, Terms }
 
 pub data Change {
   // The last month that was closed when the modification was booked. It has no default, since
   // forgetting it would let a late modification rewrite closed months.
   closed_through: YearMonth,
+  // The treatment that it was given then, which stands whatever the policy says now.
+  booked_as: Treatment? = none,
   amends: Name? = none,  // A separate contract from an earlier change, or else the original.
   modification: Modification,
 }
@@ -52,6 +54,13 @@ pub fn History.replay(self, policy: Policy) -> Replay fails Refusal {
   claim if succeeds { @adds_up(result) }
   claim if succeeds { @keeps_closed_months(result) }
   claim if succeeds { result.keeps_originals() }
+
+  // No policy changes how a change was booked.
+  claim if succeeds {
+    every at, change in @changes {
+      change.booked_as is none or change.booked_as == result.steps[at].outcome.treatment
+    }
+  }
 
   original = Contract.new(@contract) catch problem { fail :terms(problem) }
   var contracts = Map<Text, Contract>(), steps = List<Step>()

@@ -1,4 +1,4 @@
-import ./cases { Entries, case_file }
+import ./cases { Entries, Few, booked_case_file, case_file }
 import ./helpers { change, from, month, monthly, series, usual_policy }
 import ./money { Money }
 
@@ -74,4 +74,25 @@ test "a refusal names the modification" {
   expect replay([
     Change { closed_through: month(0), modification: change(1, 0) },
   ]) fails :modification("change", :no_change)
+}
+
+// Every version of every contract that a replay gives, or else why it was refused.
+fn books(history: History, policy: Policy) -> (List<(Contract, Contract?)>, Refusal?) {
+  replayed = history.replay(policy) catch refusal { return ([], refusal) }
+  (replayed.steps.map(step => (step.outcome.contract, step.outcome.separate)), none)
+}
+
+test "a case file that's all booked gives the same schedules under every policy" (
+  entries: Entries,
+  policy: Policy,
+  rebooked: (Few, Treatment)?,
+) {
+  var history = booked_case_file(entries)
+  expect books(history, policy) == books(case_file(entries).history, usual_policy())
+
+  // That holds however they were booked, even if it gets the case file refused.
+  if rebooked is some((at, treatment)) and at < history.changes.size {
+    history.changes[at].booked_as = treatment
+    expect books(history, policy) == books(history, usual_policy())
+  }
 }

@@ -1,8 +1,11 @@
 // These tests run the real main on a simulated machine.
 import server/scenarios { CommandResult, run_command, write_file }
 import /src/allocation { Line }
+import /src/cases { Entries, Few, booked_case_file }
 import /src/erp { booked, discount, erp_case, seats }
 import /src/helpers { month, usual_policy, usual_policy_json }
+import /src/history { Replay }
+import /src/policy { Row, Treatment }
 
 const catch_up: Str = embed "../../examples/catch-up.json"
 const catch_up_report: Str = embed "../../examples/catch-up.txt"
@@ -149,6 +152,37 @@ test "a change in a closed month that isn't booked gets a warning" with scenario
       `revenue: warning: modification "Seats" takes effect in 2026-08, which a later change closes. `
         + `Add "booked_as": "forward_spread" to its change, or a new policy could rewrite that month.`,
     ]
+  })
+}
+
+// What each contract has recorded, once the last change has closed its months.
+fn closed_books(replay: Replay) -> Map<Text, List<Line>> {
+  last = replay.steps.last()?.before.schedule.closed_through else return Map()
+  var books = Map<Text, List<Line>>()
+  for step in replay.steps {
+    for contract in [step.outcome.contract, step.outcome.separate else step.outcome.contract] {
+      books[contract.name] = contract.schedule.lines().filter(line => line.month <= last)
+    }
+  }
+
+  books.retain((_, lines) => not lines.is_empty())
+  books
+}
+
+test "no policy can change a closed month unless there was a warning" (
+  entries: Entries,
+  unbooked: Few,
+  preferred: Treatment,
+) with scenarios {
+  var history = booked_case_file(entries)
+  if unbooked < history.changes.size { history.changes[unbooked].booked_as = none }
+  policy = Policy { rows: [Row { treatment: preferred }] + usual_policy().rows }
+  other = history.replay(policy) catch _ { return }
+  if closed_books(other) == closed_books(history.replay(usual_policy())) { return }
+
+  name = history.changes[unbooked].modification.name
+  with_tool(() => {
+    expect run_case(json.encode(history)).stderr.contains("warning: modification \"{name}\"")
   })
 }
 
