@@ -3,10 +3,6 @@
 ## Open questions
 SPEC.md is a brief, so these were decided after ASC 606-10-25-10 to 25-13 (IFRS 15.18 to 15.21).
 
-- **Should a closed month survive an edit to the policy?** Nothing is saved, and a replay uses one
-  policy for every change. So running an old case file with a new policy gives other figures for its
-  closed months, with no warning. Keep the old policy with the case. The alternative is for each
-  change to record its treatment, or the revenue that was booked, and to refuse a replay that differs.
 - **What if part-done work turns out to be finished?** Revising it to no deliveries cancels the
   rest, even with a standalone price, so what it hadn't earned goes to the other promises. A build
   worth 1,000.00 that's 60% done stays at 600.00, and 400.00 is spread over the support that's left.
@@ -36,10 +32,12 @@ SPEC.md is a brief, so these were decided after ASC 606-10-25-10 to 25-13 (IFRS 
 2. A closed month never changes.
 3. A separate contract leaves the original schedule exactly as it was.
 4. No delivery earns negative revenue. Only a catch-up can take revenue back.
-5. The treatment is the one that our policy table gives, and the reasons say why.
+5. The treatment is the one that a change was booked as, or else the one that our policy table gives,
+   and the reasons say why.
 6. Each promise gets its share of the price by standalone value, and earns it as it's delivered.
 7. The reported catch-up is what the schedule gained in catch-up lines.
 8. A promise that isn't revised keeps its deliveries.
+9. A case file whose changes all have `booked_as` gives the same schedules under every policy.
 
 ## Other rules
 - Amounts are in one currency, in whole cents, up to 1,000,000,000,000,000.00, which keeps their
@@ -58,6 +56,8 @@ SPEC.md is a brief, so these were decided after ASC 606-10-25-10 to 25-13 (IFRS 
   catch-up. One that became a separate contract doesn't count, since it left the original exactly as
   it was: after a separate contract from 2026-08, a price change to the original from 2026-05 is
   accepted. The separate contract itself can't be modified from before 2026-08.
+- Rules 1 to 3 hold for booked changes too, and every other refusal still applies to them. The reason
+  about the price band always goes by today's policy.
 - A catch-up with no part-done work remeasures every promise from its start.
 - A promise that's canceled before it begins is worth nothing. If they all are, what's left of the
   price is a fee, which a catch-up shares equally and books at once.

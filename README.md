@@ -54,7 +54,14 @@ It has a `contract` (`name`, `price`, `promises`) and its `changes`, oldest firs
 | `deliveries` | Actual and planned progress, in whole `units` (items, hours, costs) for a `month`, or for each month from there `through` another. |
 
 Each change has `closed_through`, the last month that was closed when it was booked, and a
-`modification`. To modify a separate contract, give its name in `amends`. A modification has:
+`modification`. To modify a separate contract, give its name in `amends`.
+
+Once a change is booked, give its treatment in `booked_as`: `separate_contract`, `forward_spread` or
+`catch_up`. That's used whatever the policy says, so a new policy applies only to the changes without
+it. If the policy wouldn't choose it, the reasons say so. If it's impossible, by the rules under the
+policy table, the change is refused.
+
+A modification has:
 
 | Field | Meaning |
 |-|-|
@@ -66,7 +73,8 @@ Each change has `closed_through`, the last month that was closed when it was boo
 | `standalone_prices` | Today's usual prices of existing promises, by name, before any revision. |
 
 The command saves nothing, and works out recorded revenue from the case file. So record news by
-adding a change. Editing the terms, an earlier change or the policy gives a different history.
+adding a change. Editing the terms or an earlier change gives a different history, and so can editing
+the policy, unless every change has `booked_as`.
 
 A replay keeps every version of every schedule, so its memory grows as changes times lines: about
 0.4 GB for 250 catch-ups on 50 promises over five years, and 4.5 GB for 1,000. `Contract.modify`
@@ -86,7 +94,8 @@ reasons, and any of these conditions:
 
 The first row that matches decides, unless its treatment is impossible. A separate contract needs
 `distinct_added` and a price that isn't negative. A forward spread needs something left to deliver,
-and a price that covers the revenue to date. If no row decides, the modification is refused.
+and a price that covers the revenue to date. If no row decides and the change has no `booked_as`, it's
+refused.
 
 ## The library
 In your own project, run `stet add DIR acme/revenue`, where DIR is this folder and `acme` is any
@@ -94,7 +103,9 @@ scope that you like, and then write `import acme/revenue`. revenue.stet lists it
 
 Start with `Contract.new(terms)`, `close_through(month)`, and `modify(modification, policy)`, whose
 outcome holds a contract that can be modified again. They use no files or clock, and fail with a
-`Problem`. `History.replay(policy)` does a whole case file. examples/demo.stet is a whole program:
+`Problem`. `modify` takes `booked_as` as an optional third argument, and the outcome's `policy_row` is
+none if that overrules the policy. `History.replay(policy)` does a whole case file.
+examples/demo.stet is a whole program:
 
     stet run examples/demo.stet
 

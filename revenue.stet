@@ -34,6 +34,7 @@ pub type Percent = policy.Percent
 pub type Tolerance = policy.Tolerance
 pub type Row = policy.Row
 pub type Treatment = policy.Treatment
+pub type Obstacle = policy.Obstacle
 pub type Facts = policy.Facts
 pub type Scope = policy.Scope
 pub type Pricing = policy.Pricing

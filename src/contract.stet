@@ -4,7 +4,7 @@ import ./allocation { Line, Share, Stake, allocate, catch_ups, total, units_in }
 import ./assessment { Assessment, assess, units_agreed }
 import ./facts { are_modified, are_true, is_left_alone }
 import ./money { Money, Price, max_money }
-import ./policy { Facts, Policy, Row, Treatment }
+import ./policy { Facts, Policy, Row, Treatment, is_possible, obstacle }
 import ./positions {
   Obligation, Position, are_promised, catch_up_stakes, forward_stakes, is_past, keep_deliveries,
   units_left, unstarted,
@@ -36,7 +36,9 @@ pub data Outcome {
   catch_up: Money,      // The one-time adjustment, which the schedule has in `month`.
   shares: List<Share>,  // How the price was shared among the promises that it affects.
   facts: Facts,         // What the policy was asked about.
-  policy_row: Size,     // The position of the row that decided, from 0.
+  // The position of the row that decided, from 0. It's none if the modification was booked with a
+  // treatment that the policy wouldn't choose.
+  policy_row: Size?,
   reasons: List<Text>,
 }
 
@@ -80,8 +82,14 @@ pub fn Contract.close_through(edit self, last: YearMonth) {
   @schedule.close_through(last)
 }
 
-// Classifies a modification by the policy, and returns the schedules that follow from it.
-pub fn Contract.modify(self, modification: Modification, policy: Policy) -> Outcome fails Problem {
+// Classifies a modification by the policy, and returns the schedules that follow from it. If it has
+// been booked already, `booked_as` is its treatment, whatever the policy says.
+pub fn Contract.modify(
+  self,
+  modification: Modification,
+  policy: Policy,
+  booked_as: Treatment? = none,
+) -> Outcome fails Problem {
   // Revenue recorded plus revenue scheduled is the modified price.
   claim if succeeds {
     revenue(result.contract) + (if result.separate is some(other) { revenue(other) } else { 0 })
@@ -198,18 +206,27 @@ pub fn Contract.modify(self, modification: Modification, policy: Policy) -> Outc
     are_true(result.facts, modification, result.month, @obligations, @schedule)
   }
 
-  // The treatment is the one in the first row of the policy that applies to them.
+  // The treatment is the one that it was booked as, or else the one in the first row of the policy
+  // that applies to those facts. Either way, it's one that can be carried out.
+  claim if succeeds and booked_as is some(booked) { result.treatment == booked }
+  claim if succeeds and booked_as is none { result.policy_row is not none }
+  claim if succeeds { is_possible(result.treatment, result.facts) }
+
+  // That row is cited just when it gives the treatment.
   claim if succeeds {
-    policy.deciding_row(result.facts) == result.policy_row
-      and result.treatment == policy.rows[result.policy_row].treatment
+    match policy.deciding_row(result.facts) {
+      some(row) if policy.rows[row].treatment == result.treatment => result.policy_row == row
+      else => result.policy_row is none
+    }
   }
 
-  // A plain change in price is never refused, if it's in order and the policy can always catch up.
+  // A plain change in price is never refused, if it's in order and a catch-up is always at hand.
   claim if is_only_price(modification)
       and 0 <= @schedule.price.units + modification.price_change.units <= max_money.units
       and @schedule.first_open_from(modification.month) is some(open)
       and open >= @last_change
-      and policy.rows.any(row => is_last_resort(row)) {
+      and (booked_as == :catch_up
+        or (booked_as is none and policy.rows.any(row => is_last_resort(row)))) {
     succeeds
   }
 
@@ -217,9 +234,15 @@ pub fn Contract.modify(self, modification: Modification, policy: Policy) -> Outc
   if start < @last_change { fail :out_of_order(@last_change) }
   assessment = assess(modification, start, @obligations, @schedule)
   Assessment { price, added, positions, facts, .. } = assessment
-  policy_row = policy.deciding_row(facts)
+  deciding_row = policy.deciding_row(facts)
+  by_policy = deciding_row.map(row => policy.rows[row].treatment)
+  treatment = booked_as
+    else by_policy
     else fail :no_policy_row(facts.scope, policy.pricing(facts), facts.remaining)
-  treatment = policy.rows[policy_row].treatment
+
+  // The policy passes over what's impossible, so only a booked treatment can be.
+  if obstacle(treatment, facts) is some(why) { fail :impossible_booking(treatment, why) }
+  policy_row = if by_policy == treatment { deciding_row } else { none }
 
   reworked = match treatment {
     :separate_contract => blank(modification.name, @schedule.closed_through)
@@ -238,7 +261,7 @@ pub fn Contract.modify(self, modification: Modification, policy: Policy) -> Outc
     shares: reworked.shares,
     facts,
     policy_row,
-    reasons: explain(modification, start, assessment, policy, policy_row),
+    reasons: explain(modification, start, assessment, treatment, policy, policy_row),
   }
 }
 

@@ -159,6 +159,17 @@ test "a modification that can't be applied is refused" {
   )
 }
 
+fn book(modification: Modification, treatment: Treatment) -> Outcome {
+  products().modify(modification, usual_policy(), treatment)
+}
+
+test "a booking is refused with what makes it impossible" {
+  expect book(change(3, 1), :separate_contract) fails :impossible_booking(_, :not_only_additions)
+  expect book(thirty_more(-0.01), :separate_contract) fails :impossible_booking(_, :negative_price)
+  expect book(change(5, 1), :forward_spread) fails :impossible_booking(_, :nothing_left)
+  expect book(change(3, -7000), :forward_spread) fails :impossible_booking(_, :price_below_revenue)
+}
+
 fn revising(first: Int, price_change: PriceChange, revision: Revision) -> Modification {
   Modification { ..change(first, price_change), revise: [revision] }
 }

@@ -77,7 +77,7 @@ pub fn History.replay(self, policy: Policy) -> Replay fails Refusal {
     name = change.modification.name
     amended = change.amends else original.name
     before = contracts.get(amended) else fail :unknown_contract(amended)
-    outcome = before.modify(change.modification, policy) catch problem {
+    outcome = before.modify(change.modification, policy, change.booked_as) catch problem {
       fail :modification(name, problem)
     }
 
@@ -211,7 +211,7 @@ pub spec fn History.is_next_step(
     and is_same_but_for_closing(step.before, amended)
     and is_closed_by(step.before, @changes[..earlier.size + 1])
     and step.keeps_the_rules(change.modification)
-    and step.before.modify(change.modification, policy) returns outcome
+    and step.before.modify(change.modification, policy, change.booked_as) returns outcome
     and identical(step.outcome, outcome)
     and (outcome.separate is none or latest(original, earlier, step.name) is none)
 }

@@ -27,6 +27,7 @@ data Step {
   revise: (Few, Plan?, Cents?)?,
   restate: Few?,        // A promise that's listed with just the deliveries that it has.
   prefers: Treatment?,  // A first row that overrides the usual ones.
+  booked_as: Treatment?,
 }
 
 data Sheet {
@@ -155,7 +156,8 @@ fn policy_for(step: Step) -> Policy {
   policy
 }
 
-// The example policy's choice, after the step's own row. `sheets` are already modified.
+// What it was booked as, or none if that's impossible. If it wasn't booked, the example policy's
+// choice, after the step's own row. `sheets` are already modified.
 fn treatment_for(
   step: Step,
   sheets: [Sheet],
@@ -163,17 +165,18 @@ fn treatment_for(
   price: Int,
   price_change: Int,
   is_revised: Bool,
-) -> Treatment {
+) -> Treatment? {
   can_separate = step.add is not none and not is_revised and price_change >= 0
   can_spread =
     sheets.any(sheet => sheet.is_open(start)) and price >= sheets.sum(sheet => sheet.earned(start))
-  match step.prefers {
+  match step.booked_as else step.prefers {
     some(:separate_contract) if can_separate => return :separate_contract
     some(:forward_spread) if can_spread => return :forward_spread
     some(:catch_up) => return :catch_up
     else => {}
   }
 
+  if step.booked_as is not none { return none }
   if can_separate
       and step.add is some(offer)
       and 95 * offer.value <= 100 * price_change <= 105 * offer.value {
@@ -283,14 +286,14 @@ test "a history of modifications matches the spreadsheet" (
 
     var modification = change(start + 1, Money.units(price_change)), modified = sheets
     problem = change_scope(step, start, edit modification, edit modified)
+    policy = policy_for(step)
     if price + price_change < 0 {
-      expect contract.modify(modification, policy_for(step)) fails :negative_price(_)
+      expect contract.modify(modification, policy, step.booked_as) fails :negative_price(_)
       continue
     }
 
     if problem is some(expected) {
-      policy = policy_for(step)
-      _ = contract.modify(modification, policy) catch actual {
+      _ = contract.modify(modification, policy, step.booked_as) catch actual {
         expect actual == expected
         continue
       }
@@ -300,13 +303,18 @@ test "a history of modifications matches the spreadsheet" (
 
     is_revised = has_revision(modification, sheets, modified)
     if price_change == 0 and step.add is none and not is_revised {
-      expect contract.modify(modification, policy_for(step)) fails :no_change
+      expect contract.modify(modification, policy, step.booked_as) fails :no_change
       continue
     }
 
-    outcome = contract.modify(modification, policy_for(step))
+    possible = treatment_for(step, modified, start, price + price_change, price_change, is_revised)
+    treatment = possible else {
+      expect contract.modify(modification, policy, step.booked_as) fails :impossible_booking(_, _)
+      continue
+    }
+
+    outcome = contract.modify(modification, policy, step.booked_as)
     expect (outcome.facts.scope is :promises_revised) == is_revised
-    treatment = treatment_for(step, modified, start, price + price_change, price_change, is_revised)
     expect outcome.treatment == treatment
     caught_up = sheets.sum(sheet => sheet.catch_ups.sum())
     if outcome.separate is some(separate) {

@@ -119,7 +119,11 @@ pub spec fn applies(row: Row, facts: Facts, pricing: Pricing) -> Bool {
   if row.scope is some(wanted) and wanted != facts.scope { return false }
   if row.pricing is some(wanted) and wanted != pricing { return false }
   if row.remaining is some(wanted) and wanted != facts.remaining { return false }
-  match row.treatment {
+  is_possible(row.treatment, facts)
+}
+
+pub spec fn is_possible(treatment: Treatment, facts: Facts) -> Bool {
+  match treatment {
     :separate_contract => facts.scope is :distinct_added and facts.price_change >= 0
     :forward_spread => facts.remaining is not :nothing and facts.unearned >= 0
     :catch_up => true

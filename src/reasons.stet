@@ -6,13 +6,15 @@ import ./policy { Facts, Policy, Treatment, obstacle }
 import ./positions { Position, catch_up_reach }
 import ./terms { Modification }
 
-// `row` is the position of the policy's row that decided.
+// `row` is the position of the policy's row that decided, or none if a booking overrules the
+// policy.
 pub fn explain(
   modification: Modification,
   start: YearMonth,
   assessment: Assessment,
+  treatment: Treatment,
   policy: Policy,
-  row: Size,
+  row: Size?,
 ) -> List<Text> {
   Assessment { positions, facts, .. } = assessment
   var reasons = List<Text>()
@@ -23,8 +25,12 @@ pub fn explain(
   reasons.push(scope_reason(modification, assessment))
   reasons.push(pricing_reason(facts, policy))
   reasons.push(remaining_reason(facts, positions))
-  reasons.append(row_reasons(facts, policy, row))
-  reasons.push(effect(policy.rows[row].treatment, facts, positions))
+  match row {
+    some(deciding) => reasons.append(row_reasons(facts, policy, deciding))
+    none => reasons.push(booking_reason(treatment))
+  }
+
+  reasons.push(effect(treatment, facts, positions))
   reasons
 }
 
@@ -79,6 +85,10 @@ fn row_reasons(facts: Facts, policy: Policy, deciding: Size) -> List<Text> {
   }
 
   reasons
+}
+
+fn booking_reason(treatment: Treatment) -> Text {
+  "It was booked as {treatment.phrase}, which stands, though today's policy would not choose it."
 }
 
 fn effect(treatment: Treatment, facts: Facts, positions: [Position]) -> Text {

@@ -110,3 +110,19 @@ test "the reasons say why each impossible treatment was passed over" {
     .modify(rebate, policy).reasons[3]
     .ends_with("as the new contract would have a negative price.")
 }
+
+test "a booking that overrules the policy replaces just the reasons about its rows" {
+  // The policy would pass over row 1, and choose row 2.
+  policy = Policy { rows: Treatment.all.map(treatment => Row { treatment }) }
+  by_policy = sample(series).modify(change(2, 100), policy)
+  expect by_policy.policy_row == 1
+  expect sample(series).modify(change(2, 100), policy, :forward_spread) == by_policy
+
+  overruled = sample(series).modify(change(2, 100), policy, :catch_up)
+  expect overruled.policy_row is none
+  expect overruled.reasons[..3] == by_policy.reasons[..3]
+  expect overruled.reasons[3..] == [
+    "It was booked as an immediate catch-up, which stands, though today's policy would not choose it.",
+    "No work is part done, so every promise is remeasured from its start.",
+  ]
+}

@@ -3,7 +3,7 @@ import json { Json }
 import time { YearMonth }
 import ./allocation { Delivery, units_due }
 import ./money { Money, Price, PriceChange, max_money, shown }
-import ./policy { Pricing, Remaining, Scope }
+import ./policy { Obstacle, Pricing, Remaining, Scope, Treatment }
 
 pub type Name = Text where not it.is_blank(), "can't be blank"
 pub type StandalonePrice = Money where 0 < it <= max_money
@@ -64,6 +64,7 @@ pub type Problem =
   | out_of_order(previous: YearMonth)
   | delivered_too_early(promise: Text, start: YearMonth)
   | no_policy_row(Scope, Pricing, Remaining)
+  | impossible_booking(Treatment, Obstacle)
 
 pub Problem is Shown {
   fn text(self) -> Text {
@@ -85,6 +86,8 @@ pub Problem is Shown {
       :no_policy_row(scope, pricing, remaining) =>
         "no row of the policy gives a treatment that can be carried out for scope {scope.name}, "
           + "pricing {pricing.name} and remaining {remaining.name}"
+      :impossible_booking(treatment, why) =>
+        "it was booked as {treatment.phrase}, but that's impossible, as {why.explanation}"
     }
   }
 }

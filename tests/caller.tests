@@ -49,3 +49,10 @@ test "a caller can tell refusals apart" {
   history = History { contract: house(), changes: [change] }
   expect history.replay(Policy { rows: [] }) fails :unknown_contract("Shed")
 }
+
+test "a caller can say how a change was booked" {
+  change = Change { closed_through: january, booked_as: :forward_spread, modification: overrun() }
+  history = History { contract: house(), changes: [change] }
+  outcome = history.replay(Policy { rows: [Row { treatment: :catch_up }] }).steps[0].outcome
+  expect (outcome.treatment, outcome.policy_row) == (:forward_spread, none)
+}

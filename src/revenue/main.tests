@@ -143,6 +143,41 @@ test "a wider discount band leaves a booked change as it was" with scenarios {
   })
 }
 
+test "booking what the policy chooses changes neither report" with scenarios {
+  with_tool(() => {
+    command = each("policy case", "--json policy case")
+    write_file("case", erp_case([seats, discount]))
+    unbooked = run_command(command)
+    write_file("case", erp_case([booked(seats, "forward_spread"), discount]))
+    expect run_command(command) == CommandResult { stdout: unbooked.stdout }
+  })
+}
+
+test "a booked change needs no row of the policy" with scenarios {
+  with_tool(() => {
+    write_file("policy", `{"rows": [{"scope": "unchanged", "treatment": "catch_up"}]}`)
+    expect run_case(erp_case([seats])).exit_code == 1
+    run = run_case(erp_case([booked(seats, "forward_spread")]))
+    expect (run.exit_code, run.stderr) == (0, "")
+    expect from_august(run.stdout) == List.filled(5, "10,000.00")
+  })
+}
+
+test "an impossible booking is refused, and an unknown one can't be read" with scenarios {
+  with_tool(() => {
+    first = booked(seats, "forward_spread")
+    expect run_case(erp_case([first, booked(discount, "separate_contract")])) == refusal(
+      1,
+      `modification "Discount": it was booked as a separate contract, but that's impossible, as `
+        + "the modification doesn't just add distinct promises",
+    )
+
+    misspelled = run_case(erp_case([first, booked(discount, "forward")]))
+    expect (misspelled.exit_code, misspelled.stdout) == (2, "")
+    expect misspelled.stderr.contains("changes[1].booked_as")
+  })
+}
+
 test "a change in a closed month that isn't booked gets a warning" with scenarios {
   with_tool(() => {
     run = run_case(erp_case([seats, discount]))
