@@ -58,6 +58,7 @@ SPEC.md is a brief, so these were decided after ASC 606-10-25-10 to 25-13 (IFRS 
   accepted. The separate contract itself can't be modified from before 2026-08.
 - Rules 1 to 3 hold for booked changes too, and every other refusal still applies to them. The reason
   about the price band always goes by today's policy.
+- Warnings about `booked_as` come before the report, with `--json` too. A refused case file has none.
 - A catch-up with no part-done work remeasures every promise from its start.
 - A promise that's canceled before it begins is worth nothing. If they all are, what's left of the
   price is a fee, which a catch-up shares equally and books at once.

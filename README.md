@@ -61,6 +61,11 @@ Once a change is booked, give its treatment in `booked_as`: `separate_contract`,
 it. If the policy wouldn't choose it, the reasons say so. If it's impossible, by the rules under the
 policy table, the change is refused.
 
+The command warns, on standard error, of each change that has no `booked_as` and takes effect in a
+month that a later change closes. The warning gives the value to add, which is the treatment under
+the policy that you ran, so add those before you change the policy. It affects neither the report nor
+the exit code.
+
 A modification has:
 
 | Field | Meaning |

@@ -14,6 +14,7 @@
   "changes": [
     {
       "closed_through": "2026-01",
+      "booked_as": "separate_contract",
       "modification": {
         "name": "Pump order",
         "month": "2026-02",

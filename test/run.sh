@@ -16,3 +16,11 @@ code=0
 "$PROGRAM" "$examples/policy.json" "$examples/catch-up.json" > /dev/full 2> err || code=$?
 test "$code" = 3
 grep -q 'the output is incomplete' err
+
+# A warning changes neither the report nor the exit code, even if it can't be written.
+grep -v booked_as "$examples/two-orders.json" > unbooked.json
+"$PROGRAM" "$examples/policy.json" unbooked.json > out 2> err
+diff "$examples/two-orders.txt" out
+grep -q '"Pump order".*"booked_as": "separate_contract"' err
+"$PROGRAM" "$examples/policy.json" unbooked.json > out 2> /dev/full
+diff "$examples/two-orders.txt" out

@@ -7,6 +7,7 @@ import /src/history { History }
 import ./json_report
 import /src/policy { Policy }
 import ./report
+import ./warnings { warnings }
 
 // Reworks a contract's revenue schedule for each of its modifications.
 data Options {
@@ -29,6 +30,10 @@ fn run(options: Options) {
   policy = read_json<Policy>(options.policy)
   history = read_json<History>(options.case)
   replay = history.replay(policy) catch e { fail Failure { exit_code: 1, message: "{e}" } }
+  for warning in warnings(history, replay) {
+    Log.line("revenue: warning: {system.unquoted_line(warning)}")
+  }
+
   output = if options.as_json { json_report.as_json(replay) } else { report.as_text(replay) }
   io.with_stdout(print => print(output)) catch e {
     fail Failure { exit_code: 3, message: "the output is incomplete: {e}" }

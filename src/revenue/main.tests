@@ -190,6 +190,24 @@ test "a change in a closed month that isn't booked gets a warning" with scenario
   })
 }
 
+test "a warning goes by when a change takes effect, and not by its date" with scenarios {
+  with_tool(() => {
+    late = seats.replace(`"Seats", "month": "2026-08"`, `"Seats", "month": "2026-03"`)
+    expect run_case(erp_case([late, discount.replace("2026-09", "2026-07")])).stderr == ""
+    expect run_case(erp_case([late, discount.replace("2026-09", "2026-08")])).stderr.lines().size
+      == 1
+  })
+}
+
+test "a warning is one whole line, whatever the name" with scenarios {
+  with_tool(() => {
+    name = `S\n\u001b` + "s".repeat(5000)
+    warned = run_case(erp_case([seats.replace("Seats", name), discount])).stderr
+    expect warned.lines().size == 1
+    expect warned.contains(`"booked_as": "forward_spread"`) and not warned.contains("\u{1b}")
+  })
+}
+
 // What each contract has recorded, once the last change has closed its months.
 fn closed_books(replay: Replay) -> Map<Text, List<Line>> {
   last = replay.steps.last()?.before.schedule.closed_through else return Map()
