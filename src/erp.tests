@@ -1,4 +1,5 @@
 // The owner's worked example, as the text of a case file.
+import ./money { Money }
 
 const terms = `{"name": "ERP", "price": 450000.00, "promises": [`
   + `{"name": "License", "kind": "distinct_units", "standalone_price": 200000.00,`
@@ -16,6 +17,16 @@ pub const seats = `{"closed_through": "2026-07", "modification": {`
 
 pub const discount = `{"closed_through": "2026-09", "modification": {`
   + `"name": "Discount", "month": "2026-10", "price_change": -3000.00}}`
+
+pub const credit = `{"closed_through": "2026-12", "modification": {`
+  + `"name": "Credit", "month": "2027-01", "price_change": -0.01}}`
+
+// 30,000.00 is unearned when the two services are canceled.
+pub fn cancel(price_change: Money) -> Text {
+  `{"closed_through": "2026-09", "modification": {"name": "Cancel", "month": "2026-10", "revise": [`
+    + `{"promise": "Support", "deliveries": []}, {"promise": "Seats", "deliveries": []}], `
+    + "\"price_change\": {price_change}}}"
+}
 
 pub fn booked(change: Str, word: Str) -> Text {
   change.replace(`"closed_through"`, "\"booked_as\": \"{word}\", \"closed_through\"")

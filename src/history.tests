@@ -1,4 +1,6 @@
+import json
 import ./cases { Entries, Few, booked_case_file, case_file }
+import ./erp { cancel, credit, erp_case, seats }
 import ./helpers { change, from, month, monthly, series, usual_policy }
 import ./money { Money }
 
@@ -95,4 +97,50 @@ test "a case file that's all booked gives the same schedules under every policy"
     history.changes[at].booked_as = treatment
     expect books(history, policy) == books(history, usual_policy())
   }
+}
+
+fn after_seats(last: Str) -> Outcome {
+  json.decode_strict<History>(erp_case([seats, last])).replay(usual_policy()).steps[1].outcome
+}
+
+fn catch_up_line(number: Int, promise: Str, amount: Money) -> Line {
+  Line { month: month(number), promise, kind: :catch_up, units: 0, amount }
+}
+
+test "canceling for just what's unearned moves no revenue" {
+  outcome = after_seats(cancel(-30_000))
+  expect (outcome.treatment, outcome.catch_up) == (:catch_up, 0)
+  expect outcome.contract.schedule.scheduled == []
+  expect outcome.shares.map(share => share.amount) == [180_000, 162_000, 77_285.72, 5714.28]
+  expect outcome.shares.map(share => share.standalone_value) == [200_000, 180_000, 90_000, 8000]
+  expect outcome.shares.all(share => share.is_remeasured)
+}
+
+test "canceling for less shares the difference by revenue to date" {
+  outcome = after_seats(cancel(-21_500))
+  expect outcome.catch_up == 8500
+  expect outcome.contract.schedule.scheduled == [
+    catch_up_line(10, "License", 3600),
+    catch_up_line(10, "Build", 3240),
+    catch_up_line(10, "Support", 1545.71),
+    catch_up_line(10, "Seats", 114.29),
+  ]
+  expect outcome.shares.map(share => share.amount) == [183_600, 165_240, 78_831.43, 5828.57]
+  expect outcome.reasons.last()
+    == "Only the difference of 8,500.00 is booked, in proportion to each promise's revenue to date."
+}
+
+test "canceling for more reverses the difference by revenue to date" {
+  outcome = after_seats(cancel(-34_250))
+  expect outcome.catch_up == -4250
+  expect outcome.contract.schedule.scheduled == [
+    catch_up_line(10, "License", -1800),
+    catch_up_line(10, "Build", -1620),
+    catch_up_line(10, "Support", -772.86),
+    catch_up_line(10, "Seats", -57.14),
+  ]
+}
+
+test "a credit of a cent after the last delivery takes just a cent" {
+  expect after_seats(credit).contract.schedule.scheduled == [catch_up_line(13, "License", -0.01)]
 }
