@@ -61,6 +61,12 @@ pub spec fn is_in_proportion(line: Line, share: Money, stake: Stake) -> Bool {
     and -all_units < line.amount.units * all_units - share.units * line.units < all_units
 }
 
+// Revenue goes from `before` to `after` without going against `change`, or below zero. A change of
+// zero doesn't move it.
+pub spec fn moves_with(change: Int, before: Int, after: Int) -> Bool {
+  after >= 0 and (after <= before or change > 0) and (after >= before or change < 0)
+}
+
 pub spec fn is_sound(line: Line, start: YearMonth) -> Bool {
   match line.kind {
     :delivery => line.month >= start and line.amount >= 0

@@ -1,8 +1,10 @@
 // A contract, its revenue schedule, and what a modification does to them.
 import time { YearMonth }
-import ./allocation { Line, Share, Stake, allocate, catch_ups, total, units_in }
+import ./allocation {
+  Line, Share, Stake, allocate, catch_ups, moves_with, total, total_of, units_in,
+}
 import ./assessment { Assessment, assess, units_agreed }
-import ./facts { are_modified, are_true, is_left_alone }
+import ./facts { are_modified, are_true, is_left_alone, revenue_done }
 import ./money { Money, Price, max_money }
 import ./policy { Facts, Policy, Row, Treatment, is_possible, obstacle }
 import ./positions {
@@ -194,6 +196,17 @@ pub fn Contract.modify(
   claim if succeeds and result.treatment is :separate_contract {
     @obligations.all(each => is_left_alone(each, modification, result.month, lines))
       and not modification.add.is_empty()
+  }
+
+  // With nothing left to deliver, each promise's revenue moves only as the catch-up does.
+  claim if succeeds and result.facts.remaining is :nothing {
+    every promise: Text {
+      moves_with(
+        result.catch_up.units,
+        revenue_done(lines, promise, result.month),
+        total_of(result.contract.schedule.recorded + result.contract.schedule.scheduled, promise),
+      )
+    }
   }
 
   // One that changes neither the price nor the promises is refused.

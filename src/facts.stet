@@ -166,6 +166,14 @@ pub spec fn units_done(lines: [Line], name: Str, start: YearMonth) -> Int {
   lines.sum(line => if line.promise == name and not is_ahead(line, start) { line.units } else { 0 })
 }
 
+pub spec fn revenue_done(lines: [Line], name: Str, start: YearMonth) -> Int {
+  lines.sum(line => if line.promise == name and not is_ahead(line, start) {
+    line.amount.units
+  } else {
+    0
+  })
+}
+
 pub spec fn revenue_to_date(lines: [Line], start: YearMonth) -> Int {
   lines.sum(line => if is_ahead(line, start) { 0 } else { line.amount.units })
 }

@@ -1,8 +1,9 @@
 import json
-import ./cases { Entries, Few, booked_case_file, case_file }
+import ./cases { Cents, Entries, Few, booked_case_file, case_file }
 import ./erp { cancel, credit, erp_case, seats }
 import ./helpers { change, from, month, monthly, series, usual_policy }
 import ./money { Money }
+import ./terms { Revision }
 
 fn replay(changes: [Change]) -> Replay {
   contract = Terms { name: "original", price: 400, promises: [series("a", 400, from(1, [1; 4]))] }
@@ -143,4 +144,33 @@ test "canceling for more reverses the difference by revenue to date" {
 
 test "a credit of a cent after the last delivery takes just a cent" {
   expect after_seats(credit).contract.schedule.scheduled == [catch_up_line(13, "License", -0.01)]
+}
+
+fn revenue_of(lines: [Line], promise: Str) -> Money {
+  lines.filter(line => line.promise == promise).sum(line => line.amount)
+}
+
+test "whatever came before, canceling everything moves each promise only as the catch-up does" (
+  entries: Entries,
+  wait: Few,
+  cents: Cents,
+) {
+  replayed = case_file(entries).history.replay(usual_policy())
+  contract = replayed.steps.last()?.outcome.contract else replayed.original
+  start = month(entries.sum(entry => entry.wait) + 1 + wait)
+  past = contract.schedule.lines().filter(line => line.month < start or line.kind is :catch_up)
+  to_date = past.sum(line => line.amount)
+  difference = each(0, Money.units(cents), -min(to_date, Money.units(cents)), -to_date)
+  price_change = to_date + difference - contract.schedule.price
+  revise = contract.obligations.map(each => Revision { promise: each.name, deliveries: [] })
+  ending = Modification { name: "end", month: start, price_change, revise }
+  policy = usual_policy()
+  outcome = contract.modify(ending, policy) catch :no_change { return }
+
+  expect outcome.catch_up == difference
+  for obligation in contract.obligations {
+    before = revenue_of(past, obligation.name)
+    after = revenue_of(outcome.contract.schedule.lines(), obligation.name)
+    expect max(0, before + min(0, difference)) <= after <= before + max(0, difference)
+  }
 }
