@@ -18,9 +18,6 @@ SPEC.md is a brief, so these were decided after ASC 606-10-25-10 to 25-13 (IFRS 
   That's a cliff: on 12,000.00 that's half delivered, a cut of 6,000.00 reverses nothing, and one of
   6,000.01 reverses 3,000.00. A company might prefer to reverse only the excess, and deliver the
   rest for nothing.
-- **Should a catch-up undo an earlier forward spread?** One that remeasures every promise does. After
-  the last delivery, a credit of 0.01 can move hundreds from one promise to another, though the month
-  changes by just 0.01. The alternative is to share only the change in price.
 - **What is "the modified contract price" after a separate contract?** The two prices together.
   Each schedule also adds up to its own price.
 - **Where does recorded revenue come from?** It's worked out from the terms and the deliveries,
@@ -34,15 +31,19 @@ SPEC.md is a brief, so these were decided after ASC 606-10-25-10 to 25-13 (IFRS 
 4. No delivery earns negative revenue. Only a catch-up can take revenue back.
 5. The treatment is the one that a change was booked as, or else the one that our policy table gives,
    and the reasons say why.
-6. Each promise gets its share of the price by standalone value, and earns it as it's delivered.
+6. Each promise gets its share of the price by standalone value, and earns it as it's delivered. But
+   with nothing left to deliver, revenue to date stands, and the difference is shared in proportion.
 7. The reported catch-up is what the schedule gained in catch-up lines.
 8. A promise that isn't revised keeps its deliveries.
 9. A case file whose changes all have `booked_as` gives the same schedules under every policy.
+10. With nothing left to deliver, no promise's revenue moves in the opposite direction to the
+    catch-up, or falls below zero, and a catch-up of 0.00 moves none.
 
 ## Other rules
 - Amounts are in one currency, in whole cents, up to 1,000,000,000,000,000.00, which keeps their
   sums within 64 bits. A price may be zero, but a standalone price may not.
 - Shares are rounded down, and spare cents go to the promises that lost the most, earlier ones first.
+  A reversal is shared as a positive amount, and then negated.
 - A promise's revenue to date is rounded half up, and a month gets the difference.
 - The standalone value of what's left of a promise goes by units, to the nearest cent, and is at
   least a cent.
@@ -59,9 +60,14 @@ SPEC.md is a brief, so these were decided after ASC 606-10-25-10 to 25-13 (IFRS 
 - Rules 1 to 3 hold for booked changes too, and every other refusal still applies to them. The reason
   about the price band always goes by today's policy.
 - Warnings about `booked_as` come before the report, with `--json` too. A refused case file has none.
-- A catch-up with no part-done work remeasures every promise from its start.
+- A catch-up with no part-done work remeasures every promise from its start, unless nothing is left
+  to deliver and there's revenue to date.
+- When only the difference is booked, revenue to date includes earlier catch-ups, and a promise whose
+  part is 0.00 gets no line. The shares list every promise, with "all of it", its standalone value,
+  and its revenue to date plus its part.
 - A promise that's canceled before it begins is worth nothing. If they all are, what's left of the
-  price is a fee, which a catch-up shares equally and books at once.
+  price is a fee, which a catch-up books at once. It's shared equally, or in proportion to any
+  earlier fee.
 - A separate contract ignores `standalone_prices`, since the original doesn't change.
 - Closing an earlier month than the last closed one does nothing. In a case file, closing applies to
   every contract.

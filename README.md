@@ -10,6 +10,10 @@ schedule, any one-time catch-up, and the reasons.
 | `forward_spread` | Revenue to date stands. The rest of the price is shared over what's left, by standalone value. |
 | `catch_up` | Part-done work is remeasured from its start, and the difference is booked at once. Other unfinished promises are spread forward. |
 
+When a catch-up leaves nothing to deliver, only the difference between the modified price and the
+revenue to date is booked. It's shared in proportion to each promise's revenue to date, or by
+standalone value if there's none.
+
 ## The command
     stet build src/revenue/main.stet -o tmp/revenue
     tmp/revenue examples/policy.json examples/catch-up.json

@@ -83,8 +83,13 @@ internal spec fn Share.is_for(self, stake: Stake) -> Bool {
 // The revenue that's given back to be shared again.
 pub fn Stake.reopened(self) -> Money { @past?.revenue else 0 }
 
-// Schedules `unearned` from `start` on. It's pooled with the stakes' past revenue and shared by
-// weight, or equally if nothing has a weight. Spare cents go to those that rounding cut the most.
+// Once nothing is left to deliver, past revenue stands, and only the difference is shared.
+pub fn shares_only_difference(stakes: [Stake]) -> Bool {
+  stakes.all(stake => stake.deliveries.is_empty()) and stakes.any(stake => stake.reopened() != 0)
+}
+
+// Gives each stake its share of `unearned` and the past revenue, and schedules that from `start`
+// on.
 pub fn allocate(unearned: Money, stakes: [Stake], start: YearMonth) -> Allocation {
   require every stake in stakes { stake.deliveries.all(delivery => delivery.month >= start) }
   claim total(result.lines) == unearned.units
@@ -105,7 +110,7 @@ pub fn allocate(unearned: Money, stakes: [Stake], start: YearMonth) -> Allocatio
   spec pooled = unearned.units + stakes.sum(stake => stake.reopened().units)
 
   claim result.shares.size == stakes.size
-  claim if all_weight > 0 {
+  claim if all_weight > 0 and not shares_only_difference(stakes) {
     every at, stake in stakes {
       -all_weight
         < result.shares[at].amount.units * all_weight - pooled * stake.weight.units
@@ -126,10 +131,12 @@ pub fn allocate(unearned: Money, stakes: [Stake], start: YearMonth) -> Allocatio
       or any at, stake in stakes { is_in_proportion(line, result.shares[at].amount, stake) }
   }
 
-  pool = unearned + stakes.sum(stake => stake.reopened())
-  amounts = pool.split_by_weights(stakes.map(stake => stake.weight.units))
-    else pool.split_by_weights(stakes.map(_ => 1))
-    else panic("there's at least one stake")
+  amounts = if shares_only_difference(stakes) {
+    by_past_revenue(unearned, stakes)
+  } else {
+    by_weight(unearned, stakes)
+  }
+
   var shares = List<Share>(), lines = List<Line>()
   for at, stake in stakes {
     invariant total(lines)
@@ -145,6 +152,23 @@ pub fn allocate(unearned: Money, stakes: [Stake], start: YearMonth) -> Allocatio
   }
 
   Allocation { shares, lines }
+}
+
+// Pools `unearned` with the stakes' past revenue, and shares that by weight, or equally if nothing
+// has a weight. Spare cents go to those that rounding cut the most.
+fn by_weight(unearned: Money, stakes: [Stake]) -> List<Money> {
+  pool = unearned + stakes.sum(stake => stake.reopened())
+  pool.split_by_weights(stakes.map(stake => stake.weight.units))
+    else pool.split_by_weights(stakes.map(_ => 1))
+    else panic("there's at least one stake")
+}
+
+// Each stake keeps its past revenue, and gets a part of `difference` in proportion to that. A
+// reversal is split as the positive amount would be.
+fn by_past_revenue(difference: Money, stakes: [Stake]) -> List<Money> {
+  parts = difference.split_by_weights(stakes.map(stake => stake.reopened().units))
+    else panic("there's revenue to date, and no promise's is negative")
+  List.filled_by(stakes.size, at => stakes[at].reopened() + parts[at])
 }
 
 // Revenue to date is what's rounded, and not each month's, so rounding never builds up.

@@ -39,3 +39,17 @@ test "a fee for promises that never began is shared equally, and earned at once"
   canceled = Stake { ..stake("a", 0, []), past: Past {} }
   expect amounts(allocated(10, [canceled, Stake { ..canceled, promise: "b" }])) == [5, 5]
 }
+
+fn delivered(promise: Str, weight: Price, revenue: Money) -> Stake {
+  Stake { ..stake(promise, weight, []), past: Past { units: 1, revenue } }
+}
+
+test "with nothing left to deliver, the first of equal promises gets a spare cent, or gives it" {
+  stakes = [delivered("a", 1, 0), delivered("b", 1, 50), delivered("c", 9, 50)]
+  cent: Money = each(0.01, -0.01)
+  expect allocated(cent, stakes).map(line => (line.promise, line.amount)) == [("b", cent)]
+}
+
+test "with no revenue to date, what was delivered is remeasured by standalone value" {
+  expect amounts(allocated(10, [delivered("a", 1, 0), delivered("b", 9, 0)])) == [1, 9]
+}

@@ -174,3 +174,10 @@ test "whatever came before, canceling everything moves each promise only as the 
     expect max(0, before + min(0, difference)) <= after <= before + max(0, difference)
   }
 }
+
+test "an earlier catch-up in the same month counts as revenue to date" {
+  first = after_seats(credit).contract
+  outcome = first.modify(change(13, -first.schedule.price), usual_policy())
+  expect outcome.contract.schedule.scheduled[1] == catch_up_line(13, "License", -179_999.99)
+  expect outcome.shares.all(share => share.amount == 0)
+}

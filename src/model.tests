@@ -135,6 +135,27 @@ fn rework(edit sheets: List<Sheet>, price: Int, start: Int, remeasured: [Bool]) 
   shares
 }
 
+// With nothing left to deliver, books just the difference, in proportion to each sheet's revenue.
+fn book_difference(edit sheets: List<Sheet>, price: Int, start: Int) -> List<Share> {
+  earned = sheets.map(sheet => sheet.earned(start))
+  difference = price - earned.sum()
+  var shares = List<Share>()
+  for at, size in share_out(difference.abs(), earned) {
+    part = if difference < 0 { -size } else { size }
+    edit sheet = sheets[at]
+    sheet.catch_ups[start] += part
+    for column in start..months { sheet.revenue[column] = 0 }
+    shares.push(Share {
+      promise: "{at}",
+      standalone_value: Money.units(if sheet.units.sum() == 0 { 0 } else { sheet.value }),
+      amount: Money.units(earned[at] + part),
+      is_remeasured: true,
+    })
+  }
+
+  shares
+}
+
 fn expect_same(contract: Contract, sheets: [Sheet], first_name: Int) {
   var revenue = List.filled(sheets.size, [0; months]), catch_ups = copy revenue
   for line in contract.schedule.lines() {
@@ -325,8 +346,13 @@ test "a history of modifications matches the spreadsheet" (
     } else {
       price += price_change
       sheets = modified
-      remeasured = remeasured_by(treatment, sheets, start, price)
-      expect outcome.shares == rework(edit sheets, price, start, remeasured)
+      is_over = not sheets.any(sheet => sheet.is_open(start))
+      if is_over and sheets.any(sheet => sheet.earned(start) != 0) {
+        expect outcome.shares == book_difference(edit sheets, price, start)
+      } else {
+        remeasured = remeasured_by(treatment, sheets, start, price)
+        expect outcome.shares == rework(edit sheets, price, start, remeasured)
+      }
     }
 
     contract = outcome.contract

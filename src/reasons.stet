@@ -1,9 +1,10 @@
 // Puts the choice of a treatment into sentences that an auditor can follow.
 import time { YearMonth }
+import ./allocation { shares_only_difference }
 import ./assessment { Assessment }
 import ./money { shown }
 import ./policy { Facts, Policy, Treatment, obstacle }
-import ./positions { Position, catch_up_reach }
+import ./positions { Position, catch_up_reach, catch_up_stakes }
 import ./terms { Modification }
 
 // `row` is the position of the policy's row that decided, or none if a booking overrules the
@@ -96,6 +97,9 @@ fn effect(treatment: Treatment, facts: Facts, positions: [Position]) -> Text {
     :separate_contract => "The additions get their own schedule, and the original one is unchanged."
     :forward_spread =>
       "Revenue to date stands, and the other {shown(facts.unearned)} is spread over what's left."
+    :catch_up if shares_only_difference(catch_up_stakes(positions, facts.unearned)) =>
+      "Only the difference of {shown(facts.unearned)} is booked, in proportion to each promise's "
+        + "revenue to date."
     :catch_up => match catch_up_reach(positions, facts.unearned) {
       :part_done_work =>
         "Part-done work is remeasured from its start. Other revenue to date stands."

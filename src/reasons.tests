@@ -126,3 +126,10 @@ test "a booking that overrules the policy replaces just the reasons about its ro
     "No work is part done, so every promise is remeasured from its start.",
   ]
 }
+
+test "the last reason gives the difference, unless there's no revenue to date" {
+  expect reasons(sample(series), change(3, -1000)).last()
+    == "Only the difference of -1,000.00 is booked, in proportion to each promise's revenue to date."
+  expect reasons(signed(0, [series("a", 1, from(1, [1]))]), change(2, 1000)).last()
+    == "No work is part done, so every promise is remeasured from its start."
+}
