@@ -54,6 +54,14 @@ pub spec fn total_of(lines: [Line], promise: Str) -> Int {
   lines.sum(line => if line.promise == promise { line.amount.units } else { 0 })
 }
 
+pub spec fn shares_of(shares: [Share], promise: Str) -> Int {
+  shares.sum(share => if share.promise == promise { share.amount.units } else { 0 })
+}
+
+pub spec fn reopened_of(stakes: [Stake], promise: Str) -> Int {
+  stakes.sum(stake => if stake.promise == promise { stake.reopened().units } else { 0 })
+}
+
 // A delivery earns its units' part of the share, to within a cent.
 pub spec fn is_in_proportion(line: Line, share: Money, stake: Stake) -> Bool {
   all_units = (stake.past?.units else 0) + stake.deliveries.sum(delivery => delivery.units)
@@ -65,6 +73,12 @@ pub spec fn is_in_proportion(line: Line, share: Money, stake: Stake) -> Bool {
 // zero doesn't move it.
 pub spec fn moves_with(change: Int, before: Int, after: Int) -> Bool {
   after >= 0 and (after <= before or change > 0) and (after >= before or change < 0)
+}
+
+pub spec fn has_its_part(share: Money, stake: Stake, difference: Money, stakes: [Stake]) -> Bool {
+  to_date = stakes.sum(each => each.reopened().units)
+  own = stake.reopened().units
+  -to_date < (share.units - own) * to_date - difference.units * own < to_date
 }
 
 pub spec fn is_sound(line: Line, start: YearMonth) -> Bool {
@@ -118,12 +132,34 @@ pub fn allocate(unearned: Money, stakes: [Stake], start: YearMonth) -> Allocatio
     }
   }
 
+  // Or else it's the past revenue, and within a cent of that revenue's proportion of the
+  // difference.
+  claim if shares_only_difference(stakes) {
+    every at, stake in stakes {
+      has_its_part(result.shares[at].amount, stake, unearned, stakes)
+    }
+  }
+
+  // With nothing to deliver, it's all a catch-up, and no promise's revenue goes against that.
+  claim if stakes.all(stake => stake.deliveries.is_empty()) {
+    every line in result.lines { line.kind is :catch_up }
+  }
+
+  claim if stakes.all(stake => stake.deliveries.is_empty()) {
+    every promise: Text {
+      moves_with(
+        unearned.units,
+        reopened_of(stakes, promise),
+        reopened_of(stakes, promise) + total_of(result.lines, promise),
+      )
+    }
+  }
+
   // Each share describes its stake, and is earned by that promise as it's delivered.
   claim every at, stake in stakes { result.shares[at].is_for(stake) }
   claim every promise: Text {
     total_of(result.lines, promise)
-      == result.shares.sum(share => if share.promise == promise { share.amount.units } else { 0 })
-        - stakes.sum(stake => if stake.promise == promise { stake.reopened().units } else { 0 })
+      == shares_of(result.shares, promise) - reopened_of(stakes, promise)
   }
 
   claim every line in result.lines {
@@ -141,6 +177,7 @@ pub fn allocate(unearned: Money, stakes: [Stake], start: YearMonth) -> Allocatio
   for at, stake in stakes {
     invariant total(lines)
       == amounts[..at].sum(amount => amount.units) - stakes[..at].sum(each => each.reopened().units)
+    invariant shares.size == at and every done, share in shares { share.amount == amounts[done] }
 
     lines.append(earn(amounts[at], stake, start))
     shares.push(Share {
@@ -151,7 +188,38 @@ pub fn allocate(unearned: Money, stakes: [Stake], start: YearMonth) -> Allocatio
     })
   }
 
+  // Each stake's revenue moves with the difference, and so each promise's does.
+  prove if stakes.all(stake => stake.deliveries.is_empty()) {
+    every at, stake in stakes {
+      moves_with(unearned.units, stake.reopened().units, shares[at].amount.units)
+    }
+  }
+
+  prove every promise: Text {
+    if stakes.all(stake => stake.deliveries.is_empty()) {
+      moves_with(unearned.units, reopened_of(stakes, promise), shares_of(shares, promise))
+    }
+  } by {
+    moves_by_name(unearned.units, stakes, shares, promise)
+  }
+
   Allocation { shares, lines }
+}
+
+proof fn moves_by_name(change: Int, stakes: [Stake], shares: [Share], promise: Str) {
+  require shares.size == stakes.size
+  require every at, stake in stakes {
+    shares[at].promise == stake.promise
+      and moves_with(change, stake.reopened().units, shares[at].amount.units)
+  }
+
+  claim moves_with(change, reopened_of(stakes, promise), shares_of(shares, promise))
+  decreases stakes.size
+
+  last = stakes.size - 1
+  if last >= 0 {
+    moves_by_name(change, stakes[..last], shares[..last], promise)
+  }
 }
 
 // Pools `unearned` with the stakes' past revenue, and shares that by weight, or equally if nothing
@@ -166,6 +234,15 @@ fn by_weight(unearned: Money, stakes: [Stake]) -> List<Money> {
 // Each stake keeps its past revenue, and gets a part of `difference` in proportion to that. A
 // reversal is split as the positive amount would be.
 fn by_past_revenue(difference: Money, stakes: [Stake]) -> List<Money> {
+  require difference + stakes.sum(stake => stake.reopened()) >= 0
+  claim result.size == stakes.size
+  claim result.sum(share => share.units)
+    == difference.units + stakes.sum(stake => stake.reopened().units)
+  claim every at, stake in stakes { has_its_part(result[at], stake, difference, stakes) }
+  claim every at, stake in stakes {
+    moves_with(difference.units, stake.reopened().units, result[at].units)
+  }
+
   parts = difference.split_by_weights(stakes.map(stake => stake.reopened().units))
     else panic("there's revenue to date, and no promise's is negative")
   List.filled_by(stakes.size, at => stakes[at].reopened() + parts[at])
@@ -183,6 +260,10 @@ fn earn(share: Money, stake: Stake, start: YearMonth) -> List<Line> {
 
   claim every name: Text {
     total_of(result, name) == if name == stake.promise { total(result) } else { 0 }
+  }
+
+  claim if stake.deliveries.is_empty() {
+    every line in result { line.kind is :catch_up }
   }
 
   claim if stake.past is none {

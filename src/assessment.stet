@@ -4,14 +4,14 @@ part proofs/assessment
 import time { YearMonth }
 import ./allocation { Line, units_due, units_in }
 import ./facts {
-  are_modified, are_true, is_begun_whole, is_left_alone, is_unfinished, revenue_to_date,
-  true_remaining, value_after, value_today,
+  are_modified, are_true, is_begun_whole, is_left_alone, is_unfinished, revenue_done,
+  revenue_to_date, true_remaining, value_after, value_today,
 }
 import ./money { Money, Price, max_money }
 import ./policy { Facts, Remaining, Scope }
 import ./positions {
-  Obligation, Position, are_promised, past_revenue, positions_at, total_value, units_left,
-  unstarted, what_remains,
+  Obligation, Position, are_promised, past_revenue, past_revenue_of, positions_at, total_value,
+  units_left, unstarted, what_remains,
 }
 import ./schedule { Schedule }
 import ./terms {
@@ -84,6 +84,17 @@ pub fn assess(
     }
   }
 
+  claim if succeeds {
+    every name: Text {
+      past_revenue_of(result.positions, name)
+        == revenue_done(schedule.recorded + schedule.scheduled, name, start)
+    }
+  }
+
+  claim if succeeds and result.facts.remaining is :nothing {
+    result.positions.all(position => position.remaining.is_empty())
+  }
+
   // Unless a promise is revised, only the additions change what's to be delivered.
   claim if succeeds and result.facts.scope is not :promises_revised {
     only_adds_units(modification, start, schedule.recorded + schedule.scheduled)
@@ -139,6 +150,15 @@ pub fn assess(
   prove every name: Text {
     every month: YearMonth { existing.has(name) or schedule.units_of(name, month) == 0 }
   }
+
+  // It also has all that the promise has earned.
+  prove every name: Text {
+    past_revenue_of(existing.values(), name) == revenue_done(lines, name, start)
+  } by {
+    earned_by_name(existing, name)
+  }
+
+  prove every name: Text { past_revenue_of(added, name) == 0 }
 
   // What remains of the positions is what remains of the promises.
   prove every obligation in obligations {

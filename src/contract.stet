@@ -1,7 +1,7 @@
 // A contract, its revenue schedule, and what a modification does to them.
 import time { YearMonth }
 import ./allocation {
-  Line, Share, Stake, allocate, catch_ups, moves_with, total, total_of, units_in,
+  Line, Share, Stake, allocate, catch_ups, moves_with, reopened_of, total, total_of, units_in,
 }
 import ./assessment { Assessment, assess, units_agreed }
 import ./facts { are_modified, are_true, is_left_alone, revenue_done }
@@ -354,6 +354,20 @@ fn Contract.reworked(
       and catch_ups(result.contract.schedule.scheduled) == catch_ups(@schedule.scheduled)
   }
 
+  spec lines = @schedule.recorded + @schedule.scheduled
+
+  claim if stakes.all(stake => stake.deliveries.is_empty()) {
+    every promise: Text {
+      if reopened_of(stakes, promise) == revenue_done(lines, promise, start) {
+        moves_with(
+          result.catch_up.units,
+          revenue_done(lines, promise, start),
+          total_of(result.contract.schedule.recorded + result.contract.schedule.scheduled, promise),
+        )
+      }
+    }
+  }
+
   kept = @schedule.scheduled.filter(line => is_past(line, start))
   unearned = price - @schedule.recorded_revenue() - kept.sum(line => line.amount)
   allocation = allocate(unearned, stakes, start)
@@ -375,6 +389,11 @@ fn Contract.reworked(
     }
   }
 
+  prove every promise: Text {
+    total_of(@schedule.recorded, promise) + total_of(kept, promise)
+      == revenue_done(lines, promise, start)
+  }
+
   contract = Contract {
     name: @name,
     obligations: positions.map(position => position.obligation),
@@ -383,6 +402,7 @@ fn Contract.reworked(
   }
 
   catch_up = allocation.lines.filter(line => line.kind is :catch_up).sum(line => line.amount)
+  prove if stakes.all(stake => stake.deliveries.is_empty()) { catch_up == unearned }
   Reworked { contract, shares: allocation.shares, catch_up }
 }
 

@@ -1,7 +1,7 @@
 // Where each promise stands at the start of a month: what's been delivered, and what's left.
 import time { YearMonth }
-import ./allocation { Delivery, Line, Past, Stake, units_due, units_in, units_staked }
-import ./facts { revalued, revenue_to_date, units_ahead, units_done }
+import ./allocation { Delivery, Line, Past, Stake, reopened_of, units_due, units_in, units_staked }
+import ./facts { revalued, revenue_done, revenue_to_date, units_ahead, units_done }
 import ./money { Money, Price, prorate }
 import ./policy { Remaining }
 import ./terms {
@@ -38,6 +38,14 @@ pub spec fn past_revenue(positions: [Position]) -> Int {
   positions.sum(position => position.past.revenue.units)
 }
 
+pub spec fn past_revenue_of(positions: [Position], name: Str) -> Int {
+  positions.sum(position => if position.obligation.name == name {
+    position.past.revenue.units
+  } else {
+    0
+  })
+}
+
 pub spec fn total_value(positions: [Position]) -> Int {
   positions.sum(position => position.obligation.standalone_price.units)
 }
@@ -46,6 +54,7 @@ pub spec fn total_value(positions: [Position]) -> Int {
 pub spec fn Position.follows(self, lines: [Line], start: YearMonth) -> Bool {
   name = @obligation.name
   @past.units == units_done(lines, name, start)
+    and @past.revenue.units == revenue_done(lines, name, start)
     and @units_to_come() == units_ahead(lines, name, start)
     and every month: YearMonth {
       units_due(@remaining, month) == if month < start { 0 } else { units_in(lines, name, month) }
@@ -293,6 +302,11 @@ pub fn catch_up_reach(positions: [Position], unearned: Money) -> Reach {
 
 pub fn catch_up_stakes(positions: [Position], unearned: Money) -> List<Stake> {
   claim keep_deliveries(result, positions)
+  claim if positions.all(position => position.remaining.is_empty()) {
+    result.all(stake => stake.deliveries.is_empty()) and every name: Text {
+      reopened_of(result, name) == past_revenue_of(positions, name)
+    }
+  }
 
   if catch_up_reach(positions, unearned) is not :part_done_work {
     return positions.map(position => position.whole_stake())

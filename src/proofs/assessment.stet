@@ -55,6 +55,12 @@ proof fn left_by_name(positions: Map<Text, Position>, name: Text, month: YearMon
     == if positions.get(name) is some(position) { units_due(position.remaining, month) } else { 0 }
 }
 
+proof fn earned_by_name(positions: Map<Text, Position>, name: Text) {
+  require every key, position in positions { position.obligation.name == key }
+  claim past_revenue_of(positions.values(), name)
+    == if positions.get(name) is some(position) { position.past.revenue.units } else { 0 }
+}
+
 spec fn stands_for(
   position: Position,
   obligation: Obligation,
