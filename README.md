@@ -134,12 +134,15 @@ Proved, for every modification that `modify` accepts:
 - The facts are those of the modification and its contract: the scope, the changes in price and in
   standalone value, what remains and what's unearned. src/facts.stet defines them. Each promise's
   kind and value are carried forward for the next modification.
-- The treatment comes from the first policy row that applies to those facts, and the price band is
-  exact.
+- The treatment is the one that it was booked as, or else comes from the first policy row that
+  applies to those facts. It's never an impossible one, and the price band is exact.
+- If it's booked, any two policies that accept it give the same contracts, catch-up and shares.
+- With nothing left to deliver, no promise's revenue moves in the opposite direction to the catch-up,
+  or falls below zero, and a catch-up of 0.00 moves none.
 
 Proved, for every case file that `History.replay` accepts:
 - Each change is made by `modify`, to the latest version of the contract that it amends, with just
-  the months closed that the changes so far have closed.
+  the months closed that the changes so far have closed. One with `booked_as` gets that treatment.
 - After every change, each contract's revenue adds up to its own price with its own price changes.
 - Once a change has closed a month, that month never changes in any contract, and is empty in any
   new one.
@@ -150,23 +153,28 @@ Also proved:
 - `close_through` closes just the months up to the one given, reopens none, and changes no month's
   revenue.
 - A modification that gives only a change in price is never refused, if it's in order, a month is
-  open, the price stays within its limits and the policy has a catch-up row with no conditions.
+  open, the price stays within its limits, and it's either booked as a catch-up, or isn't booked and
+  the policy has a catch-up row with no conditions.
 - When an amount is shared by standalone values, each share is within a cent of its exact
   proportion. Each promise's new lines add up to its share, less any past revenue that's remeasured,
   and each delivery earns its units' part of the share to within a cent. Finding that amount, those
   values and that past revenue, choosing which promises are remeasured, and carrying each line's
   amount from there into the schedule, is only tested.
+- When only the difference is booked, each promise's part is within a cent of its proportion by
+  revenue to date. Carrying that part into the schedule is only tested, apart from its direction.
 
 The proofs are about calls that return, so they don't rule out a panic. Checked on every call: that
 each line belongs to a promise, that no delivery to be scheduled precedes the modification, that
-there's a promise to share the amount among, that the amount isn't negative, and that no sum
-overflows.
+there's a promise to share the amount among, that the amount isn't negative, that no revenue to date
+is negative when a difference is shared by it, and that no sum overflows.
 
 Only tested:
 - That other valid input is accepted, and which problem a refusal names.
+- That a whole case file of booked changes has the same schedules, or the same refusal, under any
+  policy, on generated case files and policies.
 - The exact monthly amounts, catch-ups and reported shares, including where spare cents go, against
   worked examples and a plain model on generated histories.
 - Adding up a schedule's lines for each month, in `by_month`.
 - The wording of the reasons and the refusals, and which promises the reasons name.
-- The command: reading its files, its exit codes, and its two reports, which are compared with the
-  replay of generated case files.
+- The command: reading its files, its exit codes, its warnings and its two reports, which are
+  compared with the replay of generated case files.

@@ -278,6 +278,23 @@ pub fn Contract.modify(
   }
 }
 
+// Whatever the policies, a booked modification gives the same contracts and the same amounts.
+pub proof fn booking_ignores_policy(
+  contract: Contract,
+  modification: Modification,
+  booked_as: Treatment,
+  one: Policy,
+  other: Policy,
+) {
+  claim if contract.modify(modification, one, booked_as) returns a
+      and contract.modify(modification, other, booked_as) returns b {
+    identical(a.contract, b.contract)
+      and identical(a.separate, b.separate)
+      and a.catch_up == b.catch_up
+      and a.shares == b.shares
+  }
+}
+
 pub spec fn revenue(contract: Contract) -> Int {
   total(contract.schedule.recorded) + total(contract.schedule.scheduled)
 }
