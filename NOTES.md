@@ -1,28 +1,11 @@
 # Notes
 
 ## Open questions
-SPEC.md is a brief, so these were decided after ASC 606-10-25-10 to 25-13 (IFRS 15.18 to 15.21).
-
-- **What if part-done work turns out to be finished?** Revising it to no deliveries cancels the
-  rest, even with a standalone price, so what it hadn't earned goes to the other promises. A build
-  worth 1,000.00 that's 60% done stays at 600.00, and 400.00 is spread over the support that's left.
-  With one more unit to deliver, it's caught up instead. The alternative is to take a revision with
-  a price and no deliveries as finished under budget, and earn the rest at once.
-- **What does the policy table hold?** It's taken to be a band around the standalone price, and
-  rows that map the facts of a modification to a treatment.
-- **What if both distinct and part-done work remain?** SPEC.md has three treatments, and the
-  standard blends two of them here. A catch-up does that: it remeasures the part-done promises and
-  spreads the others forward.
-- **What if the price falls below the revenue that would stand?** A forward spread would schedule
-  negative revenue, so it's passed over, and a catch-up remeasures every promise from its start.
-  That's a cliff: on 12,000.00 that's half delivered, a cut of 6,000.00 reverses nothing, and one of
-  6,000.01 reverses 3,000.00. A company might prefer to reverse only the excess, and deliver the
-  rest for nothing.
-- **What is "the modified contract price" after a separate contract?** The two prices together.
-  Each schedule also adds up to its own price.
-- **Where does recorded revenue come from?** It's worked out from the terms and the deliveries,
-  since SPEC.md doesn't list it as an input. It isn't compared with a ledger. Planned deliveries
-  count as made once their month is closed, so a slip has to be entered before then.
+- **Should a catch-up that was booked under the old rule keep its amounts?** A case file records the
+  treatment, and not the amounts. So a past catch-up that left nothing to deliver now replays by
+  revenue to date, even if its month is closed and it has `booked_as`. That month's total is the
+  same, but its split among the promises may not be. It's taken that the owner wants this, having
+  reversed the old split by hand. If deliveries were added afterward, later totals can differ too.
 
 ## Rules that must always hold
 1. Revenue already recorded plus revenue still scheduled equals the modified price, to the cent.
@@ -40,6 +23,26 @@ SPEC.md is a brief, so these were decided after ASC 606-10-25-10 to 25-13 (IFRS 
     catch-up, or falls below zero, and a catch-up of 0.00 moves none.
 
 ## Other rules
+SPEC.md is a brief, so these follow ASC 606-10-25-10 to 25-13 (IFRS 15.18 to 15.21).
+
+The owner has settled these:
+- The policy table is a band around the standalone price, and rows that map the facts of a
+  modification to a treatment.
+- If both distinct and part-done work remain, a catch-up remeasures the part-done promises, and
+  spreads the others forward.
+- After a separate contract, "the modified contract price" is the two prices together. Each schedule
+  also adds up to its own price.
+- A revision with no deliveries is a cancellation, even if it has a standalone price, and even of
+  part-done work.
+- While something is left to deliver, a price below the revenue that would stand gives a catch-up
+  that remeasures every promise, since it concerns past deliveries. That undoes any earlier forward
+  spread, and it's a cliff: on 12,000.00 that's half delivered, a cut of 6,000.00 reverses nothing,
+  and one of 6,000.01 reverses 3,000.00.
+- Recorded revenue is worked out from the case file, and isn't compared with a ledger. Planned
+  deliveries count as made once their month is closed, so a slip has to be entered before then.
+- A replay keeps every version of every schedule, and needn't use less memory.
+
+These fill in the rest:
 - Amounts are in one currency, in whole cents, up to 1,000,000,000,000,000.00, which keeps their
   sums within 64 bits. A price may be zero, but a standalone price may not.
 - Shares are rounded down, and spare cents go to the promises that lost the most, earlier ones first.
