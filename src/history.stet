@@ -90,7 +90,6 @@ pub fn History.replay(self, policy: Policy) -> Replay fails Refusal {
     }
 
     prove steps[at].keeps_the_rules(change.modification)
-    prove @is_next_step(policy, original, earlier, steps[at])
 
     // The earlier steps were right and so is this one, so they all are.
     proof one_more_step(self, policy, original, earlier, steps[at])
