@@ -12,7 +12,7 @@ schedule, any one-time catch-up, and the reasons.
 
 When a catch-up leaves nothing to deliver, only the difference between the modified price and the
 revenue to date is booked. It's shared in proportion to each promise's revenue to date, or by
-standalone value if there's none.
+standalone value if the contract has no revenue to date.
 
 ## The command
     stet build src/revenue/main.stet -o tmp/revenue
@@ -161,7 +161,8 @@ Also proved:
   values and that past revenue, choosing which promises are remeasured, and carrying each line's
   amount from there into the schedule, is only tested.
 - When only the difference is booked, each promise's part is within a cent of its proportion by
-  revenue to date. Carrying that part into the schedule is only tested, apart from its direction.
+  revenue to date. Choosing that rule, and carrying each part into the schedule, is only tested,
+  apart from the direction in which revenue moves.
 
 The proofs are about calls that return, so they don't rule out a panic. Checked on every call: that
 each line belongs to a promise, that no delivery to be scheduled precedes the modification, that
