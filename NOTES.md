@@ -1,26 +1,29 @@
 # Notes
 
 ## Open questions
-- **Should a catch-up that was booked under the old rule keep its amounts?** A case file records the
-  treatment, and not the amounts. So a past catch-up that left nothing to deliver now replays by
-  revenue to date, even if its month is closed and it has `booked_as`. That month's total is the
-  same, but its split among the promises may not be. It's taken that the owner wants this, having
-  reversed the old split by hand. If deliveries were added afterward, later totals can differ too.
+- **What share does a part-done promise keep once a modification has canceled the rest of it?** Such
+  a modification may give it no share, and hand the unearned part of its last one to other promises.
+  Earning all of that share again would break rule 11. So it keeps just the part that it had earned,
+  and an update that reopens it spreads that over the units done and now planned.
 
 ## Rules that must always hold
 1. Revenue already recorded plus revenue still scheduled equals the modified price, to the cent.
 2. A closed month never changes.
 3. A separate contract leaves the original schedule exactly as it was.
 4. No delivery earns negative revenue. Only a catch-up can take revenue back.
-5. The treatment is the one that a change was booked as, or else the one that our policy table gives,
-   and the reasons say why.
+5. A modification's treatment is the one that it was booked as, or else the one that our policy table
+   gives, and the reasons say why.
 6. Each promise gets its share of the price by standalone value, and earns it as it's delivered. But
    with nothing left to deliver, revenue to date stands, and the difference is shared in proportion.
 7. The reported catch-up is what the schedule gained in catch-up lines.
-8. A promise that isn't revised keeps its deliveries.
-9. A case file whose changes all have `booked_as` gives the same schedules under every policy.
+8. A promise that isn't revised or updated keeps its deliveries.
+9. A case file whose modifications all have `booked_as` gives the same schedules under every policy.
 10. With nothing left to deliver, no promise's revenue moves in the opposite direction to the
     catch-up, or falls below zero, and a catch-up of 0.00 moves none.
+11. An update never changes any promise's total revenue, recorded plus scheduled, and leaves an
+    unlisted promise's lines exactly as they were.
+12. An update that only moves units between months has no catch-up.
+13. An update changes no price, standalone price or kind, and never consults the policy.
 
 ## Other rules
 SPEC.md is a brief, so these follow ASC 606-10-25-10 to 25-13 (IFRS 15.18 to 15.21).
@@ -41,6 +44,9 @@ The owner has settled these:
 - Recorded revenue is worked out from the case file, and isn't compared with a ledger. Planned
   deliveries count as made once their month is closed, so a slip has to be entered before then.
 - A replay keeps every version of every schedule, and needn't use less memory.
+- An old catch-up replays by today's rule, even if its month is closed and it has `booked_as`.
+- An update earns a listed promise's latest share afresh, over the units that the share covers. It
+  may change a single obligation's units, but only moves distinct ones.
 
 These fill in the rest:
 - Amounts are in one currency, in whole cents, up to 1,000,000,000,000,000.00, which keeps their
@@ -56,10 +62,16 @@ These fill in the rest:
   promises.
 - A revision that leaves a promise's value and each month's units as they were doesn't count as one,
   so it can't stop a separate contract. Moving units to another month does count.
-- A modification is refused if it takes effect before the contract's last forward spread or
-  catch-up. One that became a separate contract doesn't count, since it left the original exactly as
-  it was: after a separate contract from 2026-08, a price change to the original from 2026-05 is
-  accepted. The separate contract itself can't be modified from before 2026-08.
+- A change is refused if it takes effect before the contract's last forward spread, catch-up or
+  update, even an update that changed nothing. The message calls any of those "the previous
+  modification". One that became a separate contract doesn't count, since it left the original
+  exactly as it was: after a separate contract from 2026-08, a price change to the original from
+  2026-05 is accepted. The separate contract itself can't be changed from before 2026-08.
+- An update may list a promise that has no units at all, so long as it gives it none, since that
+  changes nothing.
+- A single obligation that was part done when it got a share of "what's left" may be finished by an
+  update with no further units. All of that share is then a catch-up.
+- An update that's dated in a closed month gives no reason about that. Its heading has the month.
 - Rules 1 to 3 hold for booked changes too, and every other refusal still applies to them. The reason
   about the price band always goes by today's policy.
 - Warnings about `booked_as` come before the report, with `--json` too. A refused case file has none.
