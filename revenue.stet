@@ -43,6 +43,7 @@ pub type Remaining = policy.Remaining
 // A contract, and what a modification does to it.
 pub type Contract = contract.Contract
 pub type Obligation = positions.Obligation
+pub type Past = allocation.Past
 pub type Schedule = schedule.Schedule
 pub type MonthTotal = schedule.MonthTotal
 pub type Line = allocation.Line

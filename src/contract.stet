@@ -9,7 +9,7 @@ import ./money { Money, Price, max_money }
 import ./policy { Facts, Policy, Row, Treatment, is_possible, obstacle }
 import ./positions {
   Obligation, Position, are_promised, catch_up_stakes, forward_stakes, is_past, keep_deliveries,
-  units_left, unstarted,
+  obligations_after, units_left, unstarted,
 }
 import ./reasons { explain }
 import ./schedule { Schedule, in_month, is_closed }
@@ -347,7 +347,10 @@ fn Contract.reworked(
   proved require start >= @last_change
   proved require positions.all_distinct(position => position.obligation.name)
   claim result.contract.name == @name and result.contract.last_change == start
-  claim result.contract.obligations == positions.map(position => position.obligation)
+  claim result.contract.obligations.size == positions.size and every at, position in positions {
+    result.contract.obligations[at].has_terms_of(position.obligation)
+  }
+
   claim result.contract.schedule.price == price
   claim result.contract.schedule.closed_through == @schedule.closed_through
   claim result.contract.schedule.recorded == @schedule.recorded
@@ -413,7 +416,7 @@ fn Contract.reworked(
 
   contract = Contract {
     name: @name,
-    obligations: positions.map(position => position.obligation),
+    obligations: obligations_after(positions, stakes),
     schedule: @schedule.rescheduled(price, kept + allocation.lines),
     last_change: start,
   }

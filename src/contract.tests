@@ -119,6 +119,22 @@ test "a second modification in the same month builds on the first one's catch-up
   expect monthly(second.contract) == monthly(build_and_support())
 }
 
+fn before_shares(contract: Contract) -> List<(Int, Money)> {
+  contract.obligations.map(each => (each.before_share.units, each.before_share.revenue))
+}
+
+test "a contract remembers what each promise's latest share doesn't cover" {
+  expect before_shares(build_and_support()) == [(0, 0), (0, 0)]
+  spread = build_and_support().modify(change(3, 120), always_treat_as(:forward_spread)).contract
+  expect before_shares(spread) == [(60, 600), (2, 200)]
+
+  // The build is remeasured in month 3. By month 4 it's finished, and gets no new share.
+  expect before_shares(spread.modify(change(3, 1), usual_policy()).contract) == [(0, 0), (2, 200)]
+  expect before_shares(spread.modify(change(4, 1), usual_policy()).contract)
+    == [(60, 600), (3, 320)]
+  expect before_shares(spread.modify(change(5, 1), usual_policy()).contract) == [(0, 0), (0, 0)]
+}
+
 test "a separate contract doesn't hold back an earlier modification of the original" {
   policy = usual_policy()
   year = closed(signed(1200, [series("support", 1200, from(1, [1; 12]))]), 4)

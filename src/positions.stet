@@ -10,12 +10,23 @@ import ./terms {
 }
 
 // What a contract remembers of a promise. Its deliveries are in the schedule.
-pub data Obligation { name: Text, kind: PromiseKind, standalone_price: Price }
+pub data Obligation {
+  name: Text,
+  kind: PromiseKind,
+  standalone_price: Price,
+  // What its latest share doesn't cover, which is nothing unless that was a share of what's left.
+  // The share itself is the rest of its revenue in the schedule.
+  before_share: Past = Past {},
+}
 
 pub data Position { obligation: Obligation, past: Past = Past {}, remaining: List<Delivery> = [] }
 
 pub spec fn Obligation.is_from(self, promise: Promise) -> Bool {
   @name == promise.name and @kind == promise.kind and @standalone_price == promise.standalone_price
+}
+
+pub spec fn Obligation.has_terms_of(self, other: Obligation) -> Bool {
+  @name == other.name and @kind == other.kind and @standalone_price == other.standalone_price
 }
 
 pub spec fn are_promised(obligations: [Obligation], promises: [Promise]) -> Bool {
@@ -285,6 +296,20 @@ pub fn forward_stakes(positions: [Position]) -> List<Stake> {
   claim keep_deliveries(result, positions)
 
   positions.filter(position => position.is_unfinished()).map(position => position.forward_stake())
+}
+
+// What to remember of each promise once the stakes have their shares. One without a stake keeps the
+// share that it had.
+pub fn obligations_after(positions: [Position], stakes: [Stake]) -> List<Obligation> {
+  is_remeasured = Map.of(stakes, stake => (stake.promise[..], stake.past is not none))
+  positions.map(position => Obligation {
+    ..position.obligation,
+    before_share: match is_remeasured.get(position.obligation.name) {
+      some(true) => Past {}
+      some(false) => position.past
+      none => position.obligation.before_share
+    },
+  })
 }
 
 // Which promises a catch-up remeasures.
