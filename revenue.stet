@@ -27,6 +27,8 @@ pub type Progress = terms.Progress
 pub type UnitCount = terms.UnitCount
 pub type Modification = terms.Modification
 pub type Revision = terms.Revision
+pub type Update = terms.Update
+pub type Timetable = terms.Timetable
 
 // The company's policy table, and what it asks about.
 pub type Policy = policy.Policy
@@ -40,7 +42,7 @@ pub type Scope = policy.Scope
 pub type Pricing = policy.Pricing
 pub type Remaining = policy.Remaining
 
-// A contract, and what a modification does to it.
+// A contract, and what a modification or an update does to it.
 pub type Contract = contract.Contract
 pub type Obligation = positions.Obligation
 pub type Past = allocation.Past
@@ -49,6 +51,7 @@ pub type MonthTotal = schedule.MonthTotal
 pub type Line = allocation.Line
 pub type LineKind = allocation.LineKind
 pub type Outcome = contract.Outcome
+pub type Updated = contract.Updated
 pub type Share = allocation.Share
 pub type Problem = terms.Problem
 

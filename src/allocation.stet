@@ -249,7 +249,7 @@ fn by_past_revenue(difference: Money, stakes: [Stake]) -> List<Money> {
 }
 
 // Revenue to date is what's rounded, and not each month's, so rounding never builds up.
-fn earn(share: Money, stake: Stake, start: YearMonth) -> List<Line> {
+pub fn earn(share: Money, stake: Stake, start: YearMonth) -> List<Line> {
   require share >= 0, stake.past is not none or not stake.deliveries.is_empty()
   proved require stake.deliveries.all(delivery => delivery.month >= start)
   claim total(result) == share.units - stake.reopened().units
@@ -313,8 +313,8 @@ fn earn(share: Money, stake: Stake, start: YearMonth) -> List<Line> {
   lines
 }
 
-// A promise with no units at all was canceled before it began, so its share is a fee, and is
-// earned.
+// A share that covers no units is earned at once. It's a fee for a promise that was canceled before
+// it began, or a share of what was left of one that then needed no more work.
 fn earned_by(share: Money, done: Int, all_units: Int) -> Money {
   if all_units == 0 { share } else { prorate(share, done, all_units) }
 }

@@ -1,4 +1,4 @@
-// A contract, its revenue schedule, and what a modification does to them.
+// A contract, its revenue schedule, and what a modification or an update does to them.
 import time { YearMonth }
 import ./allocation {
   Line, Share, Stake, allocate, catch_ups, moves_with, reopened_of, total, total_of, units_in,
@@ -11,9 +11,10 @@ import ./positions {
   Obligation, Position, are_promised, catch_up_stakes, forward_stakes, is_past, keep_deliveries,
   obligations_after, units_left, unstarted,
 }
-import ./reasons { explain }
+import ./progress { replan }
+import ./reasons { explain, explain_update }
 import ./schedule { Schedule, in_month, is_closed }
-import ./terms { Modification, Problem, Terms, is_only_price, units_promised }
+import ./terms { Modification, Problem, Terms, Update, is_only_price, units_promised }
 
 const dawn = YearMonth { year: 0, month: 1 }  // No month is earlier.
 
@@ -21,11 +22,11 @@ pub type Contract {
   pub readonly name: Text,
   pub readonly obligations: List<Obligation>,
   pub readonly schedule: Schedule,
-  // When its schedule was last reworked. No modification may take effect before this month.
+  // When its schedule was last reworked. No modification or update may take effect before this.
   pub readonly last_change: YearMonth,
 }
   claim @obligations.all_distinct(obligation => obligation.name)
-  // A catch-up delivers nothing, and is behind any modification that can still be made.
+  // A catch-up delivers nothing, and is behind any change that can still be made.
   claim every line in @schedule.recorded + @schedule.scheduled {
     line.kind is :delivery or (line.units == 0 and line.month <= @last_change)
   }
@@ -41,6 +42,13 @@ pub data Outcome {
   // The position of the row that decided, from 0. It's none if the modification was booked with a
   // treatment that the policy wouldn't choose.
   policy_row: Size?,
+  reasons: List<Text>,
+}
+
+pub data Updated {
+  month: YearMonth,    // When the update took effect.
+  contract: Contract,  // The contract afterward.
+  catch_up: Money,     // The one-time adjustment, which the schedule has in `month`.
   reasons: List<Text>,
 }
 
@@ -243,8 +251,7 @@ pub fn Contract.modify(
     succeeds
   }
 
-  start = @schedule.first_open_from(modification.month) else fail :no_open_month
-  if start < @last_change { fail :out_of_order(@last_change) }
+  start = @start_of_change(modification.month)
   assessment = assess(modification, start, @obligations, @schedule)
   Assessment { price, added, positions, facts, .. } = assessment
   deciding_row = policy.deciding_row(facts)
@@ -276,6 +283,27 @@ pub fn Contract.modify(
     policy_row,
     reasons: explain(modification, start, assessment, treatment, policy, policy_row),
   }
+}
+
+// Records progress. Each listed promise keeps its share, and earns it over its new deliveries.
+pub fn Contract.update(self, update: Update) -> Updated fails Problem {
+  start = @start_of_change(update.month)
+  replanned = replan(update.progress, start, @obligations, @schedule.lines())
+  kept = @schedule.scheduled.filter(line => is_past(line, start))
+  schedule = @schedule.rescheduled(@schedule.price, kept + replanned.lines)
+  Updated {
+    month: start,
+    contract: Contract { name: @name, obligations: @obligations, schedule, last_change: start },
+    catch_up: replanned.replans.sum(each => each.catch_up),
+    reasons: explain_update(replanned.replans),
+  }
+}
+
+// When a modification or an update that's dated `month` takes effect.
+fn Contract.start_of_change(self, month: YearMonth) -> YearMonth fails Problem {
+  start = @schedule.first_open_from(month) else fail :no_open_month
+  if start < @last_change { fail :out_of_order(@last_change) }
+  start
 }
 
 // Whatever the policies, a booked modification gives the same contracts and the same amounts.

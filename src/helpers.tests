@@ -4,7 +4,9 @@ import time { YearMonth }
 import ./contract { Contract }
 import ./money { Money, Price, PriceChange }
 import ./policy { Policy, Row, Treatment }
-import ./terms { Modification, Progress, Promise, StandalonePrice, Terms, UnitCount }
+import ./terms {
+  Modification, Progress, Promise, StandalonePrice, Terms, Timetable, UnitCount, Update,
+}
 
 pub const usual_policy_json: [u8] = embed "../examples/policy.json"
 
@@ -40,6 +42,12 @@ pub fn monthly(contract: Contract) -> List<Money> {
 // A modification that takes effect in month `first`, and so far changes only the price.
 pub fn change(first: Int, price_change: PriceChange) -> Modification {
   Modification { name: "change", month: month(first), price_change }
+}
+
+// An update in month `first`, which gives one promise these units in each month from then on.
+pub fn update_of(promise: Str, first: Int, units: [UnitCount]) -> Update {
+  progress = [Timetable { promise, deliveries: from(first, units) }]
+  Update { name: "update", month: month(first), progress }
 }
 
 pub fn always_treat_as(treatment: Treatment) -> Policy { Policy { rows: [Row { treatment }] } }

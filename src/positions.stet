@@ -249,7 +249,8 @@ pub fn Position.is_part_done(self) -> Bool {
   @obligation.kind is :single_obligation and @past.units > 0 and @is_unfinished()
 }
 
-fn Position.all_units(self) -> Int { @past.units + @remaining.sum(delivery => delivery.units) }
+pub fn Position.units_remaining(self) -> Int { @remaining.sum(delivery => delivery.units) }
+pub fn Position.all_units(self) -> Int { @past.units + @units_remaining() }
 
 // The stake of what's left of the promise, which is worth at least a cent.
 fn Position.forward_stake(self) -> Stake {

@@ -1,10 +1,12 @@
-// Puts the choice of a treatment into sentences that an auditor can follow.
+// Puts the choice of a treatment, or the effect of an update, into sentences that an auditor can
+// follow.
 import time { YearMonth }
 import ./allocation { shares_only_difference }
 import ./assessment { Assessment }
 import ./money { shown }
 import ./policy { Facts, Policy, Treatment, obstacle }
 import ./positions { Position, catch_up_reach, catch_up_stakes }
+import ./progress { Replan }
 import ./terms { Modification }
 
 // `row` is the position of the policy's row that decided, or none if a booking overrules the
@@ -109,4 +111,20 @@ fn effect(treatment: Treatment, facts: Facts, positions: [Position]) -> Text {
         "The price no longer covers the distinct deliveries made, so every promise is remeasured."
     }
   }
+}
+
+pub fn explain_update(replans: [Replan]) -> List<Text> {
+  if replans.is_empty() { return ["Progress is as planned."] }
+  replans.map(replan => replan_reason(replan))
+}
+
+fn replan_reason(replan: Replan) -> Text {
+  Replan { was, now, catch_up } = replan
+  name = was.obligation.name
+  if now.units_remaining() == was.units_remaining() {
+    return "\"{name}\" is delivered on a new timetable."
+  }
+
+  "Units left of \"{name}\" go from {was.units_remaining()} to {now.units_remaining()}, with "
+    + "{was.past.units} done. Its catch-up is {shown(catch_up)}."
 }

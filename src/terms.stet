@@ -46,8 +46,19 @@ pub data Modification {
   standalone_prices: Map<Text, StandalonePrice> = Map(),
 }
 
+// These deliveries replace all that's left of a promise, so an empty list says that it's finished.
+pub data Timetable { promise: Name, deliveries: List<Progress> }
+
+// News of progress, which moves revenue between months, and never between promises.
+pub data Update {
+  name: Name,
+  month: YearMonth,  // It takes effect at the start of this month, or of the first open one.
+  progress: List<Timetable>,
+}
+
 pub Terms is Json
 pub Modification is Json
+pub Update is Json
 
 pub type Problem =
   | no_promises
@@ -65,6 +76,9 @@ pub type Problem =
   | delivered_too_early(promise: Text, start: YearMonth)
   | no_policy_row(Scope, Pricing, Remaining)
   | impossible_booking(Treatment, Obstacle)
+  | changes_distinct_units(promise: Text)
+  | leaves_no_units(promise: Text)
+  | revives_promise(promise: Text)
 
 pub Problem is Shown {
   fn text(self) -> Text {
@@ -88,6 +102,10 @@ pub Problem is Shown {
           + "pricing {pricing.name} and remaining {remaining.name}"
       :impossible_booking(treatment, why) =>
         "it was booked as {treatment.phrase}, but that's impossible, as {why.explanation}"
+      :changes_distinct_units(name) =>
+        "changing how many distinct units of \"{name}\" are left needs a modification"
+      :leaves_no_units(name) => "leaving \"{name}\" with no units at all needs a modification"
+      :revives_promise(name) => "giving units to \"{name}\", which has none, needs a modification"
     }
   }
 }

@@ -17,6 +17,11 @@ test "each problem says what's wrong, and with what" {
     == "it takes effect before the previous modification, in 2026-08"
   expect message(:delivered_too_early("a", month(3)))
     == `"a" has deliveries before 2026-03, when the modification takes effect`
+  expect message(:changes_distinct_units("a"))
+    == `changing how many distinct units of "a" are left needs a modification`
+  expect message(:leaves_no_units("a")) == `leaving "a" with no units at all needs a modification`
+  expect message(:revives_promise("a"))
+    == `giving units to "a", which has none, needs a modification`
   expect message(:no_policy_row(:unchanged, :above_standalone, :mixed))
     .ends_with("for scope unchanged, pricing above_standalone and remaining mixed")
 }

@@ -2,6 +2,7 @@
 import json
 import revenue {
   Change, Contract, History, Modification, Policy, Progress, Promise, Revision, Row, Terms,
+  Timetable, Update,
 }
 import time { YearMonth }
 
@@ -35,6 +36,19 @@ test "a caller can modify a contract, and read the outcome" {
   expect schedule.by_month().map((_, total) => total.revenue()) == [50, 70]
   expect schedule.scheduled.map(line => line.kind) == [:catch_up, :delivery]
   expect (schedule.recorded_revenue(), schedule.scheduled_revenue()) == (50, 70)
+}
+
+fn delay() -> Update {
+  timetable = Timetable { promise: "Build", deliveries: [Progress { month: february, units: 3 }] }
+  Update { name: "Delay", month: february, progress: [timetable] }
+}
+
+test "a caller can record progress" {
+  updated = Contract.new(house()).update(delay())
+  expect (updated.month, updated.catch_up) == (february, -25)
+  expect updated.contract.schedule.by_month().map((_, total) => total.revenue()) == [50, 50]
+  expect updated.reasons
+    == [`Units left of "Build" go from 1 to 3, with 1 done. Its catch-up is -25.00.`]
 }
 
 test "a caller can read a policy and a case file, and replay them" {
