@@ -1,11 +1,11 @@
 // Runs generated histories through the library and through a slow, plain model of a spreadsheet,
 // which has a row for each promise and a column for each month. The model counts in cents.
-import ./allocation { Share }
+import ./allocation { Line, Share }
 import ./contract { Contract }
 import ./helpers { change, from, month, project, series, signed, usual_policy }
 import ./money { Money }
 import ./policy { Policy, Row, Treatment }
-import ./terms { Modification, Problem, Promise, Revision, UnitCount }
+import ./terms { Modification, Problem, Promise, Revision, Timetable, UnitCount, Update }
 
 const months = 12
 
@@ -16,9 +16,19 @@ type Few = Int where 0 <= it <= 3
 data Plan { before: Few, middle: Few, after: Few }
 data Offer { is_single: Bool, value: Cents, plan: Plan }
 
+// What an update says of one promise.
+type News =
+  | finished
+  | planned(Plan)
+  | moved(Few, Few)  // All that one of the next three months delivers goes to another.
+
+data Report { news: List<(Few, News)>, is_month_over: Bool } where news.size <= 2
+type Reports = List<Report> where it.size <= 2
+
 data Step {
-  wait: Few,        // Months since the last step.
-  still_open: Few,  // How many months before it are still open.
+  wait: Few,         // Months since the last step.
+  still_open: Few,   // How many months before it are still open.
+  reports: Reports,  // Updates that come before the modification.
   raise: Cents,
   cut: Cents?,
   is_at_standalone: Bool,
@@ -30,12 +40,16 @@ data Step {
   booked_as: Treatment?,
 }
 
+// A sheet's latest share covers its units from column `first` on, on top of the `standing` revenue.
+data Latest { share: Int = 0, first: Int = 0, standing: Int = 0 }
+
 data Sheet {
   is_single: Bool,
   value: Int,
   units: [Int; months],
   revenue: [Int; months],
   catch_ups: [Int; months],
+  latest: Latest = Latest {},
 }
 
 fn Plan.units(self) -> List<UnitCount> { [@before, @middle + 1, @after] }
@@ -123,6 +137,8 @@ fn rework(edit sheets: List<Sheet>, price: Int, start: Int, remeasured: [Bool]) 
     }
 
     if remeasured[at] or counted > 0 {
+      standing = if remeasured[at] { 0 } else { sheet.earned(start) }
+      sheet.latest = Latest { share, first, standing }
       shares.push(Share {
         promise: "{at}",
         standalone_value: Money.units(weights[at]),
@@ -144,6 +160,7 @@ fn book_difference(edit sheets: List<Sheet>, price: Int, start: Int) -> List<Sha
     part = if difference < 0 { -size } else { size }
     edit sheet = sheets[at]
     sheet.catch_ups[start] += part
+    sheet.latest = Latest { share: earned[at] + part }
     for column in start..months { sheet.revenue[column] = 0 }
     shares.push(Share {
       promise: "{at}",
@@ -246,6 +263,12 @@ fn change_scope(
 
     edit sheet = sheets[row]
     old_units = sheet.units.sum()
+
+    // Canceling gives up what hasn't been earned of the share.
+    if plan is none {
+      sheet.latest.share = sheet.earned(start) - sheet.latest.standing
+    }
+
     for column in start..months { sheet.units[column] = units.get(column - start) else 0 }
     if value is some(cents) {
       sheet.value = cents
@@ -283,7 +306,93 @@ fn has_revision(modification: Modification, sheets: [Sheet], modified: [Sheet]) 
   false
 }
 
-test "a history of modifications matches the spreadsheet" (
+// The units of each month from `start` on.
+fn News.units(self, sheet: Sheet, start: Int) -> List<UnitCount> {
+  match self {
+    :finished => []
+    :planned(plan) => plan.units()
+    :moved(source, target) => {
+      var units = sheet.units[start..].map(count => UnitCount(count))
+      count = replace(edit units[source % 3], 0)
+      units[target % 3] += count
+      units
+    }
+  }
+}
+
+// Earns the latest share afresh, with these units from `start` on. Returns the problem, if that
+// needs a modification.
+fn Sheet.replan(edit self, name: Str, start: Int, units: [UnitCount]) -> Problem? {
+  had_units = @units.sum() > 0
+  if not @is_single and units.sum() != @units[start..].sum() {
+    return :changes_distinct_units(name)
+  }
+
+  for column in start..months { @units[column] = units.get(column - start) else 0 }
+  if had_units and @units.sum() == 0 { return :leaves_no_units(name) }
+  if not had_units and @units.sum() > 0 { return :revives_promise(name) }
+
+  Latest { share, first, standing } = @latest
+  counted = @units[first..].sum()
+  to_date = List.filled_by(months + 1, end => {
+    if counted == 0 {
+      share
+    } else {
+      nearest(share * @units[first..max(first, end)].sum(), counted)
+    }
+  })
+
+  @catch_ups[start] += standing + to_date[start] - @earned(start)
+  for column in start..months { @revenue[column] = to_date[column + 1] - to_date[column] }
+  none
+}
+
+fn lines_of(contract: Contract, row: Int) -> List<Line> {
+  contract.schedule.lines().filter(line => line.promise == "{row}")
+}
+
+// The three rules about updates, which are checked without the model's amounts.
+fn expect_harmless(update: Update, before: Contract, after: Contract) {
+  expect after.obligations == before.obligations
+  expect after.schedule.recorded == before.schedule.recorded
+  for row in 0..before.obligations.size {
+    (was, now) = (lines_of(before, row), lines_of(after, row))
+    expect now.sum(line => line.amount) == was.sum(line => line.amount)
+    if not update.progress.any(timetable => timetable.promise == "{row}") { expect now == was }
+    if now.sum(line => line.units) == was.sum(line => line.units) {
+      expect now.filter(line => line.kind is :catch_up)
+        == was.filter(line => line.kind is :catch_up)
+    }
+  }
+}
+
+// Makes an update in both the contract and the sheets, unless it's refused.
+fn record(report: Report, start: Int, edit contract: Contract, edit sheets: List<Sheet>) {
+  var update = Update { name: "update", month: month(start + 1), progress: [] }, replanned = sheets
+  var problem: Problem? = none
+  for (which, news) in report.news {
+    row = which % sheets.size
+    units = news.units(sheets[row], start)
+    if update.progress.any(timetable => timetable.promise == "{row}") { continue }
+    update.progress.push(Timetable { promise: "{row}", deliveries: from(start + 1, units) })
+    if problem is none { problem = replanned[row].replan("{row}", start, units) }
+  }
+
+  updated = contract.update(update) catch actual {
+    expect actual == problem
+    return
+  }
+
+  expect problem is none
+  expect_harmless(update, contract, updated.contract)
+  expect_same(updated.contract, replanned, 0)
+  expect updated.catch_up.units
+    == replanned.sum(sheet => sheet.catch_ups.sum()) - sheets.sum(sheet => sheet.catch_ups.sum())
+  contract = updated.contract
+  sheets = replanned
+}
+
+test "a history of modifications and updates matches the spreadsheet" (
   first_price: Cents,
   first: Offer,
   more: List<Offer>,
@@ -299,6 +408,11 @@ test "a history of modifications matches the spreadsheet" (
   for step in steps {
     start = min(start + step.wait, months - 3)
     contract.close_through(month(start - step.still_open))
+    for report in step.reports {
+      record(report, start, edit contract, edit sheets)
+      if report.is_month_over { start = min(start + 1, months - 3) }
+    }
+
     price_change = if step.is_at_standalone and step.add is some(offer) {
       offer.value
     } else {
