@@ -60,4 +60,5 @@ pub type History = history.History
 pub type Change = history.Change
 pub type Replay = history.Replay
 pub type Step = history.Step
+pub type Effect = history.Effect
 pub type Refusal = history.Refusal

@@ -68,6 +68,6 @@ pub fn case_file(entries: [Entry]) -> Case {
 pub fn booked_case_file(entries: [Entry]) -> History {
   var history = case_file(entries).history
   steps = history.replay(usual_policy()).steps
-  for at, step in steps { history.changes[at].booked_as = step.outcome.treatment }
+  for at, step in steps { history.changes[at].booked_as = step.outcome()?.treatment }
   history
 }

@@ -28,6 +28,23 @@ pub fn cancel(price_change: Money) -> Text {
     + "\"price_change\": {price_change}}}"
 }
 
+// An update that gives one promise these deliveries, which are the items of a JSON list.
+pub fn update(name: Str, closed_through: Str, month: Str, promise: Str, deliveries: Str) -> Text {
+  "\{\"closed_through\": \"{closed_through}\", \"update\": \{\"name\": \"{name}\", "
+    + "\"month\": \"{month}\", \"progress\": [\{\"promise\": \"{promise}\", "
+    + "\"deliveries\": [{deliveries}]}]}}"
+}
+
+pub fn monthly_units(units: Int, first: Str, last: Str) -> Text {
+  "\{\"month\": \"{first}\", \"through\": \"{last}\", \"units\": {units}}"
+}
+
+pub const overrun =
+  update("Overrun", "2026-03", "2026-04", "Build", monthly_units(200, "2026-04", "2026-09"))
+
+pub const march =
+  `{"closed_through": "2026-03", "update": {"name": "March", "month": "2026-04", "progress": []}}`
+
 pub fn booked(change: Str, word: Str) -> Text {
   change.replace(`"closed_through"`, "\"booked_as\": \"{word}\", \"closed_through\"")
 }

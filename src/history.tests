@@ -1,7 +1,7 @@
 import json
 import ./cases { Cents, Entries, Few, booked_case_file, case_file }
 import ./erp { cancel, credit, erp_case, seats }
-import ./helpers { change, from, month, monthly, series, usual_policy }
+import ./helpers { change, from, month, monthly, series, update_of, usual_policy }
 import ./money { Money }
 import ./terms { Revision }
 
@@ -10,12 +10,8 @@ fn replay(changes: [Change]) -> Replay {
   History { contract, changes }.replay(usual_policy())
 }
 
-fn addition() -> Change {
-  modification = Modification {
-    ..change(2, 300),
-    name: "extra",
-    add: [series("b", 300, from(2, [1; 3]))],
-  }
+fn addition(name: Name = "extra") -> Change {
+  modification = Modification { ..change(2, 300), name, add: [series("b", 300, from(2, [1; 3]))] }
 
   Change { closed_through: month(1), modification }
 }
@@ -27,9 +23,9 @@ test "each change builds on the contract that it amends" {
     Change { closed_through: month(0), amends: "extra", modification: change(2, 40) },
     Change { closed_through: month(3), modification: change(4, 5) },
   ]).steps
-  expect steps[2].outcome.month == month(3)
-  expect monthly(steps[2].outcome.contract) == [100, 120, 120]
-  expect monthly(steps[3].outcome.contract) == [100, 100, 110, 115]
+  expect steps[2].month() == month(3)
+  expect monthly(steps[2].contract()) == [100, 120, 120]
+  expect monthly(steps[3].contract()) == [100, 100, 110, 115]
 }
 
 // The claims on `replay` say nothing about a case file that's refused.
@@ -39,8 +35,10 @@ test "a valid case file is accepted, and its contracts earn their prices" (entri
   var earned = Map<Text, Money>()
   earned["original"] = monthly(replayed.original).sum()
   for step in replayed.steps {
-    earned[step.outcome.contract.name] = monthly(step.outcome.contract).sum()
-    if step.outcome.separate is some(separate) { earned[separate.name] = monthly(separate).sum() }
+    earned[step.contract().name] = monthly(step.contract()).sum()
+    if step.outcome()?.separate is some(separate) {
+      earned[separate.name] = monthly(separate).sum()
+    }
   }
 
   expect earned == case.prices
@@ -52,8 +50,8 @@ test "a month that's closed by a change to one contract is closed for the others
     Change { closed_through: month(3), amends: "extra", modification: change(4, 40) },
     Change { closed_through: month(1), modification: change(2, 20) },
   ]).steps
-  expect steps[2].outcome.month == month(4)
-  expect monthly(steps[2].outcome.contract) == [100, 100, 100, 120]
+  expect steps[2].month() == month(4)
+  expect monthly(steps[2].contract()) == [100, 100, 100, 120]
 }
 
 test "a change to the original may be dated before an earlier separate contract" {
@@ -62,15 +60,13 @@ test "a change to the original may be dated before an earlier separate contract"
     Change { closed_through: month(1), modification: late },
     Change { closed_through: month(1), modification: change(2, 30) },
   ]).steps
-  expect monthly(steps[1].outcome.contract) == [100, 110, 110, 110]
+  expect monthly(steps[1].contract()) == [100, 110, 110, 110]
 }
 
 test "contracts have to be told apart by name" {
   expect replay([Change { ..addition(), amends: "extra" }]) fails :unknown_contract("extra")
   expect replay([addition(), addition()]) fails :repeated_contract("extra")
-  var namesake = addition()
-  namesake.modification.name = "original"
-  expect replay([namesake]) fails :repeated_contract("original")
+  expect replay([addition("original")]) fails :repeated_contract("original")
 }
 
 test "a refusal names the modification" {
@@ -79,10 +75,25 @@ test "a refusal names the modification" {
   ]) fails :modification("change", :no_change)
 }
 
+test "an update takes its turn, in the contract that it amends" {
+  slip = update_of("b", 3, [0, 2])
+  steps = replay([
+    addition(),
+    Change { closed_through: month(2), amends: "extra", update: slip },
+    Change { closed_through: month(2), amends: "extra", modification: change(3, 40) },
+  ]).steps
+  expect (steps[1].name, steps[1].outcome()) == ("update", none)
+  expect monthly(steps[2].contract()) == [100, 240]
+  expect replay([addition(), Change { closed_through: month(2), update: slip }]) fails :update(
+    "update",
+    :unknown_promise("b"),
+  )
+}
+
 // Every version of every contract that a replay gives, or else why it was refused.
 fn books(history: History, policy: Policy) -> (List<(Contract, Contract?)>, Refusal?) {
   replayed = history.replay(policy) catch refusal { return ([], refusal) }
-  (replayed.steps.map(step => (step.outcome.contract, step.outcome.separate)), none)
+  (replayed.steps.map(step => (step.contract(), step.outcome()?.separate)), none)
 }
 
 test "a case file that's all booked gives the same schedules under every policy" (
@@ -101,7 +112,8 @@ test "a case file that's all booked gives the same schedules under every policy"
 }
 
 fn after_seats(last: Str) -> Outcome {
-  json.decode_strict<History>(erp_case([seats, last])).replay(usual_policy()).steps[1].outcome
+  replayed = json.decode_strict<History>(erp_case([seats, last])).replay(usual_policy())
+  replayed.steps[1].outcome() else panic("it's a modification")
 }
 
 fn catch_up_line(number: Int, promise: Str, amount: Money) -> Line {
@@ -156,7 +168,7 @@ test "whatever came before, canceling everything moves each promise only as the 
   cents: Cents,
 ) {
   replayed = case_file(entries).history.replay(usual_policy())
-  contract = replayed.steps.last()?.outcome.contract else replayed.original
+  contract = replayed.steps.last()?.contract() else replayed.original
   start = month(entries.sum(entry => entry.wait) + 1 + wait)
   past = contract.schedule.lines().filter(line => line.month < start or line.kind is :catch_up)
   to_date = past.sum(line => line.amount)

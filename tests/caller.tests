@@ -54,7 +54,8 @@ test "a caller can record progress" {
 test "a caller can read a policy and a case file, and replay them" {
   policy = json.decode_strict<Policy>(policy_json)
   replay = json.decode_strict<History>(two_orders_json).replay(policy)
-  expect replay.steps.map(step => step.outcome.treatment) == [:separate_contract, :forward_spread]
+  expect replay.steps.map(step => step.outcome()?.treatment)
+    == [:separate_contract, :forward_spread]
 }
 
 test "a caller can tell refusals apart" {
@@ -67,6 +68,17 @@ test "a caller can tell refusals apart" {
 test "a caller can say how a change was booked" {
   change = Change { closed_through: january, booked_as: :forward_spread, modification: overrun() }
   history = History { contract: house(), changes: [change] }
-  outcome = history.replay(Policy { rows: [Row { treatment: :catch_up }] }).steps[0].outcome
+  replay = history.replay(Policy { rows: [Row { treatment: :catch_up }] })
+  outcome = replay.steps[0].outcome() else panic("it's a modification")
   expect (outcome.treatment, outcome.policy_row) == (:forward_spread, none)
+}
+
+test "a caller can replay an update, which needs no row of the policy" {
+  history = History {
+    contract: house(),
+    changes: [Change { closed_through: january, update: delay() }],
+  }
+
+  step = history.replay(Policy { rows: [] }).steps[0]
+  expect step.effect is :updated(updated) and updated.catch_up == -25
 }

@@ -1,4 +1,4 @@
-// Lemmas that carry the rules of one modification across a chain of them.
+// Lemmas that carry the rules of one change across a chain of them.
 part of history
 
 // The books hold the latest version of each contract under its name, and nothing else.
@@ -40,26 +40,26 @@ proof fn one_change(history: History, policy: Policy, replay: Replay, at: Int, n
     }
   }
 
-  claim if replay.steps[at].outcome.treatment is :separate_contract
+  claim if replay.steps[at].treatment() == :separate_contract
       and replay.after(at, name) is some(was) {
     replay.after(at + 1, name) is some(now) and is_same_but_for_closing(now, was)
   }
 
   step = replay.steps[at]
   change = history.changes[at]
-  Step { before, outcome, .. } = step
+  before = step.before
   prove identical(replay.steps[..at + 1][..at], replay.steps[..at])
   prove identical(replay.steps[..at + 1].last(), step)
-  prove step.keeps_the_rules(change.modification)
+  prove step.keeps_the_rules(change)
   prove replay.after(at, before.name) is some(was) and is_same_but_for_closing(before, was)
   prove before.name == (change.amends else history.contract.name)
-  prove if outcome.separate is not none { replay.after(at, change.modification.name) is none }
+  prove if step.separate() is not none { replay.after(at, step.name) is none }
   prove identical(
     replay.after(at + 1, name),
-    if outcome.separate is not none and name == change.modification.name {
-      outcome.separate
+    if step.separate() is not none and name == step.name {
+      step.separate()
     } else if name == before.name {
-      outcome.contract
+      step.contract()
     } else {
       replay.after(at, name)
     },

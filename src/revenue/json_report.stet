@@ -5,13 +5,12 @@ import /src/allocation { Line, Share }
 import /src/contract { Contract }
 import /src/history { Replay, Step }
 import /src/money { Money }
-import /src/policy { Treatment }
 
 data ReplayJson { original: ContractJson, modifications: List<StepJson> }
 
 data StepJson {
   name: Text,
-  treatment: Treatment,
+  treatment: Text,  // An update has a word of its own, which is no Treatment.
   month: YearMonth,
   catch_up: Money,
   reasons: List<Text>,
@@ -36,16 +35,16 @@ pub fn as_json(replay: Replay) -> Text {
 }
 
 fn step_json(step: Step) -> StepJson {
-  outcome = step.outcome
+  outcome = step.outcome()
   StepJson {
     name: step.name,
-    treatment: outcome.treatment,
-    month: outcome.month,
-    catch_up: outcome.catch_up,
-    reasons: outcome.reasons,
-    shares: outcome.shares,
-    contract: contract_json(outcome.contract),
-    separate: outcome.separate.map(separate => contract_json(separate)),
+    treatment: outcome?.treatment.name else "progress_update",
+    month: step.month(),
+    catch_up: step.catch_up(),
+    reasons: step.reasons(),
+    shares: outcome?.shares else [],
+    contract: contract_json(step.contract()),
+    separate: outcome?.separate.map(separate => contract_json(separate)),
   }
 }
 

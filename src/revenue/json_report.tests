@@ -25,8 +25,10 @@ test "the JSON says just what the replay found" (entries: Entries) {
   expect_contract(output.original, replay.original)
   expect output.modifications.size == replay.steps.size
   for at, shown in output.modifications {
-    Step { name, outcome, .. } = replay.steps[at]
-    expect (shown.name, shown.treatment, shown.month) == (name, outcome.treatment, outcome.month)
+    name = replay.steps[at].name
+    outcome = replay.steps[at].outcome() else panic("it's a modification")
+    expect (shown.name, shown.month) == (name, outcome.month)
+    expect shown.treatment == outcome.treatment.name
     expect (shown.catch_up, shown.shares) == (outcome.catch_up, outcome.shares)
     expect shown.reasons == outcome.reasons
     expect_contract(shown.contract, outcome.contract)

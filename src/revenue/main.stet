@@ -9,11 +9,11 @@ import /src/policy { Policy }
 import ./report
 import ./warnings { warnings }
 
-// Reworks a contract's revenue schedule for each of its modifications.
+// Reworks a contract's revenue schedule for each of its modifications and updates.
 data Options {
   as_json: Bool,     // print JSON, with a line for each promise and month
   policy: cli.File,  // the company's policy table, in JSON
-  case: cli.File,    // the contract and its modifications, in JSON
+  case: cli.File,    // the contract and its changes, in JSON
 }
 
 Options is cli.Cli { as_json as "--json", policy as "POLICY", case as "CASE" }

@@ -2,7 +2,7 @@
 import server/scenarios { CommandResult, run_command, write_file }
 import /src/allocation { Line }
 import /src/cases { Entries, Few, booked_case_file }
-import /src/erp { booked, discount, erp_case, seats }
+import /src/erp { booked, discount, erp_case, march, overrun, seats }
 import /src/helpers { month, usual_policy, usual_policy_json }
 import /src/history { Replay }
 import /src/policy { Row, Treatment }
@@ -208,12 +208,75 @@ test "a warning is one whole line, whatever the name" with scenarios {
   })
 }
 
+test "an update is reported without shares" with scenarios {
+  with_tool(() => {
+    run = run_case(erp_case([overrun]))
+    expect (run.exit_code, run.stderr) == (0, "")
+    expect run.stdout.lines().first_items(12) == [
+      `Update "Overrun" records progress, from 2026-04.`,
+      `  - Units left of "Build" go from 600 to 1200, with 600 done. Its catch-up is -27,000.00.`,
+      "",
+      "One-time catch-up: -27,000.00",
+      "",
+      `Schedule of "ERP"`,
+      "Month    Books   Deliveries    Catch-up     Revenue      Before",
+      "2026-01  closed  216,000.00              216,000.00  216,000.00",
+      "2026-02  closed   36,000.00               36,000.00   36,000.00",
+      "2026-03  closed   36,000.00               36,000.00   36,000.00",
+      "2026-04  open     27,000.00  -27,000.00        0.00   36,000.00",
+      "2026-05  open     27,000.00               27,000.00   36,000.00",
+    ]
+  })
+}
+
+test "an update with no progress is in both reports" with scenarios {
+  with_tool(() => {
+    printed = run_case(erp_case([march])).stdout.lines().map(row => Text(row))
+    expect printed[1..3] == ["  - Progress is as planned.", ""]
+    expect printed.last() == "Recorded 288,000.00 + scheduled 162,000.00 = price 450,000.00"
+    document = json.parse(run_command("--json policy case").stdout)
+    step = document.at("modifications").item(0)
+    expect step.at("treatment").text() == "progress_update"
+    expect (step.at("catch_up").json(), step.at("shares").json()) == ("0.00", "[]")
+  })
+}
+
+test "a change is either a modification or an update, which is never booked" with scenarios {
+  with_tool(() => {
+    both = seats.replace(
+      `"modification"`,
+      `"update": {"name": "u", "month": "2026-08", "progress": []}, "modification"`,
+    )
+    for change in [both, `{"closed_through": "2026-03"}`] {
+      expect run_case(erp_case([change]))
+        == refusal(2, `case: "changes[0]": needs a modification or an update, but not both`)
+    }
+
+    expect run_case(erp_case([booked(march, "catch_up")]))
+      == refusal(2, `case: "changes[0]": can't have booked_as beside an update`)
+    expect run_case(erp_case([booked(seats, "progress_update")])).exit_code == 2
+    write_file("policy", `{"rows": [{"treatment": "progress_update"}]}`)
+    expect run_case(erp_case([march])).exit_code == 2
+  })
+}
+
+test "a refused update is named" with scenarios {
+  with_tool(() => {
+    expect run_case(erp_case([overrun.replace("Build", "x")]))
+      == refusal(1, `update "Overrun": the contract has no promise "x"`)
+    expect run_case(erp_case([overrun.replace("2026-03", "2026-04")])) == refusal(
+      1,
+      `update "Overrun": "Build" has deliveries before 2026-05, when the update takes effect`,
+    )
+  })
+}
+
 // What each contract has recorded, once the last change has closed its months.
 fn closed_books(replay: Replay) -> Map<Text, List<Line>> {
   last = replay.steps.last()?.before.schedule.closed_through else return Map()
   var books = Map<Text, List<Line>>()
   for step in replay.steps {
-    for contract in [step.outcome.contract, step.outcome.separate else step.outcome.contract] {
+    for contract in [step.contract(), step.outcome()?.separate else step.contract()] {
       books[contract.name] = contract.schedule.lines().filter(line => line.month <= last)
     }
   }
@@ -233,7 +296,7 @@ test "no policy can change a closed month unless there was a warning" (
   other = history.replay(policy) catch _ { return }
   if closed_books(other) == closed_books(history.replay(usual_policy())) { return }
 
-  name = history.changes[unbooked].modification.name
+  name = other.steps[unbooked].name
   with_tool(() => {
     expect run_case(json.encode(history)).stderr.contains("warning: modification \"{name}\"")
   })
@@ -245,7 +308,7 @@ test "a damaged case file is either refused or balanced" (position: u16, new_byt
   history = json.decode_strict<History>(input) catch _ { return }
   replay = history.replay(usual_policy()) catch _ { return }
   for step in replay.steps {
-    schedule = step.outcome.contract.schedule
+    schedule = step.contract().schedule
     expect schedule.by_month().values().sum(total => total.revenue()) == schedule.price
   }
 }

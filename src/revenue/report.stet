@@ -7,7 +7,7 @@ import /src/history { Replay, Step }
 import /src/money { shown }
 import /src/schedule { MonthTotal, Schedule, is_closed }
 
-// Each modification is shown beside the schedule before it, so the original is only shown by
+// Each change is shown beside the schedule before it, so the original is only shown by
 // itself if there are none.
 pub fn as_text(replay: Replay) -> Text {
   if replay.steps.is_empty() { return schedule_section(replay.original, before: none) }
@@ -18,14 +18,24 @@ pub fn as_text(replay: Replay) -> Text {
 fn line(text: Str) -> Text { "{printf.replace_control_chars(text)}\n" }
 
 fn step_section(step: Step) -> Text {
-  outcome = step.outcome
-  var text =
-    line("Modification \"{step.name}\" is {outcome.treatment.phrase}, from {outcome.month}.")
-  for reason in outcome.reasons { text += line("  - {reason}") }
-  text += "\nOne-time catch-up: {shown(outcome.catch_up)}\n\n{shares_table(outcome.shares)}\n"
-  text += schedule_section(outcome.contract, step.before.schedule)
-  if outcome.separate is some(separate) { text += "\n{schedule_section(separate, before: none)}" }
+  var text = line(heading(step))
+  for reason in step.reasons() { text += line("  - {reason}") }
+  text += "\nOne-time catch-up: {shown(step.catch_up())}\n\n"
+  if step.outcome() is some(outcome) { text += "{shares_table(outcome.shares)}\n" }
+  text += schedule_section(step.contract(), step.before.schedule)
+  if step.outcome()?.separate is some(separate) {
+    text += "\n{schedule_section(separate, before: none)}"
+  }
+
   text
+}
+
+fn heading(step: Step) -> Text {
+  match step.effect {
+    :modified(outcome) =>
+      "Modification \"{step.name}\" is {outcome.treatment.phrase}, from {outcome.month}."
+    :updated(updated) => "Update \"{step.name}\" records progress, from {updated.month}."
+  }
 }
 
 fn shares_table(shares: [Share]) -> Text {

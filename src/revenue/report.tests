@@ -40,9 +40,9 @@ test "the printed months and totals are those of the schedules" (entries: Entrie
   var expected = List<Text>()
   if replay.steps.is_empty() { expected = expected_rows(replay.original.schedule, none) }
   for step in replay.steps {
-    expected.push("One-time catch-up: {shown(step.outcome.catch_up)}")
-    expected.append(expected_rows(step.outcome.contract.schedule, step.before.schedule))
-    if step.outcome.separate is some(separate) {
+    expected.push("One-time catch-up: {shown(step.catch_up())}")
+    expected.append(expected_rows(step.contract().schedule, step.before.schedule))
+    if step.outcome()?.separate is some(separate) {
       expected.append(expected_rows(separate.schedule, none))
     }
   }

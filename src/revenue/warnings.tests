@@ -13,9 +13,10 @@ test "just the unbooked changes whose month a later one closes are warned of" (
   replay = history.replay(usual_policy())
   var expected = List<Text>()
   for at, step in replay.steps {
-    is_closed_later =
-      history.changes[at + 1..].any(later => later.closed_through >= step.outcome.month)
-    if unbooked.has(at % 4) and is_closed_later { expected.push(warning(step)) }
+    is_closed_later = history.changes[at + 1..].any(later => later.closed_through >= step.month())
+    if unbooked.has(at % 4) and is_closed_later and step.effect is :modified(outcome) {
+      expected.push(warning(step.name, outcome))
+    }
   }
 
   expect warnings(history, replay) == expected
