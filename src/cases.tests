@@ -1,18 +1,19 @@
-// Generates valid case files, in which several contracts are modified in turn.
-import ./helpers { change, from, month, project, series, usual_policy }
+// Generates valid case files, in which several contracts are modified and updated in turn.
+import ./helpers { change, from, month, project, series, update_of, usual_policy }
 import ./history { Change, History }
 import ./money { Money }
-import ./terms { Revision, Terms }
+import ./terms { Name, Revision, Terms }
 
 pub type Cents = Int where 1 <= it <= 1_000_000
 pub type Few = Int where 0 <= it <= 3
 
 pub type Event =
   | rise(Cents)
-  | cut(Cents)    // It's never more than the price.
-  | order(Cents)  // At its standalone price, which the usual policy makes a separate contract.
-  | gift(Cents)   // A promise of this value, for nothing.
-  | replan(Few)   // The project gets this many more units.
+  | cut(Cents)     // It's never more than the price.
+  | order(Cents)   // At its standalone price, which the usual policy makes a separate contract.
+  | gift(Cents)    // A promise of this value, for nothing.
+  | replan(Few)    // The project gets this many more units.
+  | progress(Few)  // An update gives the project this many units, and then one more.
 
 pub data Entry { wait: Few, still_open: Few, contract: Few, event: Event }
 pub type Entries = List<Entry> where it.size <= 12
@@ -24,11 +25,15 @@ pub fn case_file(entries: [Entry]) -> Case {
   promises = [project("work", 700, from(1, [1, 2, 4])), series("care", 500, from(2, [1; 7]))]
   contract = Terms { name: "original", price: 1000, promises }
   var prices = Map<Text, Money>(), changes = List<Change>(), now = 1
+  var canceled = Set<Text>()
   prices[contract.name] = contract.price
   for at, entry in entries {
     now += entry.wait
     amended = prices.keys()[entry.contract % prices.size]
     price = prices.get(amended) else panic("it's one of the keys")
+    work = amended.replace("original", "work").replace("change", "work")
+    closed_through = month(now - 1 - entry.still_open)
+    amends: Name? = if amended == contract.name { none } else { amended }
     var modification = change(now, 0), owner = amended
     modification.name = "change {at}"
     match entry.event {
@@ -45,26 +50,29 @@ pub fn case_file(entries: [Entry]) -> Case {
         // One that changed nothing would be refused. So the project gets a value that it has never
         // had, and there's a fee for canceling, in case it's already canceled.
         if units == 0 { modification.price_change = 0.01 }
+        if units == 0 { canceled.add(work) } else { _ = canceled.swap_remove(work) }
         modification.revise.push(Revision {
-          promise: amended.replace("original", "work").replace("change", "work"),
+          promise: work,
           deliveries: from(now, [units]),
           standalone_price: Money.units(1_000_001 + at),
         })
       }
+      :progress(units) => {
+        // A canceled project may have no units at all, and then an update can't give it any.
+        update = update_of(work, now, if canceled.has(work) { [0, 0] } else { [units, 1] })
+        changes.push(Change { closed_through, amends, update })
+        continue
+      }
     }
 
     prices.get_or_insert(owner, 0) += modification.price_change
-    changes.push(Change {
-      closed_through: month(now - 1 - entry.still_open),
-      amends: if amended == contract.name { none } else { amended },
-      modification,
-    })
+    changes.push(Change { closed_through, amends, modification })
   }
 
   Case { history: History { contract, changes }, prices }
 }
 
-// The case file with every change booked as the usual policy treats it.
+// The case file with every modification booked as the usual policy treats it.
 pub fn booked_case_file(entries: [Entry]) -> History {
   var history = case_file(entries).history
   steps = history.replay(usual_policy()).steps

@@ -105,7 +105,7 @@ test "a case file that's all booked gives the same schedules under every policy"
   expect books(history, policy) == books(case_file(entries).history, usual_policy())
 
   // That holds however they were booked, even if it gets the case file refused.
-  if rebooked is some((at, treatment)) and at < history.changes.size {
+  if rebooked is some((at, treatment)) and history.changes.get(at)?.modification is not none {
     history.changes[at].booked_as = treatment
     expect books(history, policy) == books(history, usual_policy())
   }

@@ -25,13 +25,17 @@ test "the JSON says just what the replay found" (entries: Entries) {
   expect_contract(output.original, replay.original)
   expect output.modifications.size == replay.steps.size
   for at, shown in output.modifications {
-    name = replay.steps[at].name
-    outcome = replay.steps[at].outcome() else panic("it's a modification")
-    expect (shown.name, shown.month) == (name, outcome.month)
-    expect shown.treatment == outcome.treatment.name
-    expect (shown.catch_up, shown.shares) == (outcome.catch_up, outcome.shares)
-    expect shown.reasons == outcome.reasons
-    expect_contract(shown.contract, outcome.contract)
+    step = replay.steps[at]
+    expect (shown.name, shown.month, shown.catch_up) == (step.name, step.month(), step.catch_up())
+    expect shown.reasons == step.reasons()
+    expect_contract(shown.contract, step.contract())
+    outcome = step.outcome() else {
+      expect (shown.treatment, shown.shares.size) == ("progress_update", 0)
+      expect shown.separate is none
+      continue
+    }
+
+    expect (shown.treatment, shown.shares) == (outcome.treatment.name, outcome.shares)
     expect (shown.separate is none) == (outcome.separate is none)
     if shown.separate is some(separate) and outcome.separate is some(contract) {
       expect_contract(separate, contract)

@@ -1,7 +1,7 @@
 import /src/cases { Entries, Few, booked_case_file }
 import /src/helpers { usual_policy }
 
-test "just the unbooked changes whose month a later one closes are warned of" (
+test "just the unbooked modifications whose month a later one closes are warned of" (
   entries: Entries,
   unbooked: List<Few>,
 ) {
