@@ -45,6 +45,26 @@ pub const overrun =
 pub const march =
   `{"closed_through": "2026-03", "update": {"name": "March", "month": "2026-04", "progress": []}}`
 
+pub const extra = `{"closed_through": "2026-03", "booked_as": "forward_spread", "modification": {`
+  + `"name": "Extra", "month": "2026-04", "price_change": 18000.00}}`
+
+pub const uplift = `{"closed_through": "2026-06", "modification": {`
+  + `"name": "Uplift", "month": "2026-07", "price_change": 24000.00}}`
+
+// The usual policy makes this a separate contract.
+pub const phase_2 = `{"closed_through": "2026-07", "modification": {`
+  + `"name": "Phase 2", "month": "2026-08", "price_change": 30000.00, "add": [`
+  + `{"name": "Migration", "kind": "single_obligation", "standalone_price": 30000.00,`
+  + ` "deliveries": [{"month": "2026-08", "through": "2026-10", "units": 100}]}]}}`
+
+pub fn amending(change: Str, contract: Str) -> Text {
+  change.replace(`"closed_through"`, "\"amends\": \"{contract}\", \"closed_through\"")
+}
+
+pub fn slip(last: Str) -> Text {
+  update("Slip", "2026-09", "2026-10", "Seats", monthly_units(1, "2026-11", last))
+}
+
 pub fn booked(change: Str, word: Str) -> Text {
   change.replace(`"closed_through"`, "\"booked_as\": \"{word}\", \"closed_through\"")
 }

@@ -1,6 +1,9 @@
 import json
 import ./cases { Cents, Entries, Few, booked_case_file, case_file }
-import ./erp { cancel, credit, erp_case, seats }
+import ./erp {
+  amending, cancel, credit, erp_case, extra, monthly_units, overrun, phase_2, seats, slip, update,
+  uplift,
+}
 import ./helpers { change, from, month, monthly, series, update_of, usual_policy }
 import ./money { Money }
 import ./terms { Revision }
@@ -192,4 +195,76 @@ test "an earlier catch-up in the same month counts as revenue to date" {
   outcome = first.modify(change(13, -first.schedule.price), usual_policy())
   expect outcome.contract.schedule.scheduled[1] == catch_up_line(13, "License", -179_999.99)
   expect outcome.shares.all(share => share.amount == 0)
+}
+
+fn last_step(changes: [Text]) -> Step {
+  json.decode_strict<History>(erp_case(changes)).replay(usual_policy()).steps[changes.size - 1]
+}
+
+// The month and the amount of each line that a promise has scheduled, with any catch-up first.
+fn ahead(step: Step, promise: Str) -> List<(Int, Money)> {
+  lines = step.contract().schedule.scheduled.filter(line => line.promise == promise)
+  lines.map(line => (month(0).months_until(line.month), line.amount))
+}
+
+fn each_month(first: Int, last: Int, amount: Money) -> List<(Int, Money)> {
+  List.filled_by(last - first + 1, at => (first + at, amount))
+}
+
+test "an overrun takes nothing from Support" {
+  step = last_step([overrun])
+  expect step.contract().schedule.scheduled[0] == catch_up_line(4, "Build", -27_000)
+  expect ahead(step, "Build")[1..] == each_month(4, 9, 18_000)
+  expect ahead(step, "Support") == each_month(4, 12, 9000)
+}
+
+test "an early finish gives nothing to Support" {
+  finished = last_step([update("Early", "2026-04", "2026-05", "Build", "")])
+  expect (finished.catch_up(), ahead(finished, "Build")) == (54_000, [(5, 54_000)])
+  hundred = monthly_units(100, "2026-05", "2026-05")
+  nearly = last_step([update("Early", "2026-04", "2026-05", "Build", hundred)])
+  expect (nearly.catch_up(), ahead(nearly, "Build")) == (36_000, [(5, 36_000), (5, 18_000)])
+  expect ahead(each(finished, nearly), "Support") == each_month(5, 12, 9000)
+}
+
+test "a late update reopens finished work in the first open month" {
+  more = monthly_units(300, "2026-07", "2026-07")
+  step = last_step([update("Late", "2026-06", "2026-06", "Build", more)])
+  expect (step.month(), ahead(step, "Build")) == (month(7), [(7, -32_400), (7, 32_400)])
+  expect step.reasons()
+    == [`Units left of "Build" go from 0 to 300, with 1200 done. Its catch-up is -32,400.00.`]
+}
+
+test "distinct units that slip have no catch-up" {
+  step = last_step([seats, slip("2027-01")])
+  expect step.catch_up() == 0
+  expect ahead(step, "Seats") == [(11, 2857.15), (12, 2857.14), (13, 2857.14)]
+  expect ahead(step, "Support") == [(10, 7142.85), (11, 7142.86), (12, 7142.86)]
+  expect step.reasons() == [`"Seats" is delivered on a new timetable.`]
+}
+
+test "a share of what's left is earned afresh over just the units since its modification" {
+  more = update("More", "2026-04", "2026-05", "Build", monthly_units(200, "2026-05", "2026-07"))
+  step = last_step([extra, more])
+  expect step.catch_up() == -7500
+  expect ahead(step, "Build")[1..] == each_month(5, 7, 22_500)
+  expect step.reasons()
+    == [`Units left of "Build" go from 400 to 600, with 800 done. Its catch-up is -7,500.00.`]
+}
+
+test "a later modification sees the updated units and revenue" {
+  step = last_step([overrun, uplift])
+  outcome = step.outcome() else panic("it's a modification")
+  expect (outcome.treatment, outcome.catch_up) == (:catch_up, 12_000)
+  expect (outcome.shares[0].amount, outcome.shares[0].standalone_value) == (180_000, 180_000)
+  expect ahead(step, "Build")[1..] == each_month(7, 9, 20_000)
+  expect ahead(step, "Support") == each_month(7, 12, 10_000)
+}
+
+test "a separate contract can be updated" {
+  units = monthly_units(200, "2026-09", "2026-11")
+  harder = update("Harder", "2026-08", "2026-09", "Migration", units)
+  step = last_step([phase_2, amending(harder, "Phase 2")])
+  expect step.catch_up() == -5714.29
+  expect ahead(step, "Migration")[1..] == each_month(9, 11, 8571.43)
 }

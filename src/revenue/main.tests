@@ -2,7 +2,9 @@
 import server/scenarios { CommandResult, run_command, write_file }
 import /src/allocation { Line }
 import /src/cases { Entries, Few, booked_case_file }
-import /src/erp { booked, discount, erp_case, march, overrun, seats }
+import /src/erp {
+  amending, booked, discount, erp_case, march, overrun, phase_2, seats, slip, update, uplift,
+}
 import /src/helpers { month, usual_policy, usual_policy_json }
 import /src/history { Replay }
 import /src/policy { Row, Treatment }
@@ -268,6 +270,40 @@ test "a refused update is named" with scenarios {
       1,
       `update "Overrun": "Build" has deliveries before 2026-05, when the update takes effect`,
     )
+  })
+}
+
+test "an update that needs a modification exits with 1" with scenarios {
+  with_tool(() => {
+    expect run_case(erp_case([seats, slip("2027-02")])) == refusal(
+      1,
+      `update "Slip": changing how many distinct units of "Seats" are left needs a modification`,
+    )
+
+    harder = amending(update("Harder", "2026-07", "2026-08", "Migration", ""), "Phase 2")
+    expect run_case(erp_case([phase_2, harder])) == refusal(
+      1,
+      `update "Harder": leaving "Migration" with no units at all needs a modification`,
+    )
+  })
+}
+
+test "no modification may take effect before an update" with scenarios {
+  with_tool(() => {
+    early = uplift.replace("2026-06", "2026-02").replace("2026-07", "2026-03")
+    expect run_case(erp_case([overrun.replace("2026-03", "2026-02"), early])) == refusal(
+      1,
+      `modification "Uplift": it takes effect before the previous modification, in 2026-04`,
+    )
+  })
+}
+
+test "an update gets no warning, but the months that it closes count" with scenarios {
+  with_tool(() => {
+    expect run_case(erp_case([overrun, uplift])).stderr == ""
+    run = run_case(erp_case([seats, slip("2027-01")]))
+    expect (run.exit_code, run.stderr.lines().size) == (0, 1)
+    expect run.stderr.starts_with(`revenue: warning: modification "Seats"`)
   })
 }
 
