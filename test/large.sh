@@ -31,3 +31,24 @@ tail -n 1 out | grep -q '= price 1,000,000,000,000,000.00$'
 # The report is more than a pipe holds, so it's cut short when its reader stops.
 { "$PROGRAM" "$examples/policy.json" case.json || echo $? > code; } | head -n 1 > /dev/null
 test "$(cat code)" = 141
+
+# In each of 10 updates, all 500 promises are put back a year, and the single obligations grow.
+sed 's/"changes": .*/"changes": [/' case.json > updates.json
+awk 'BEGIN {
+  for (n = 1; n <= 10; n++) {
+    printf "%s{\"closed_through\": \"%d-12\", ", (n > 1 ? "," : ""), 2025 + n
+    printf "\"update\": {\"name\": \"%d\", \"month\": \"%d-01\", \"progress\": [", n, 2026 + n
+    for (p = 1; p <= 500; p++) {
+      printf "%s{\"promise\": \"%d\", \"deliveries\": [", (p > 1 ? "," : ""), p
+      printf "{\"month\": \"%d-01\", \"through\": \"%d-12\", ", 2027 + n, 2045 + n
+      printf "\"units\": %d}]}", (p % 2 ? 7 : 7 + n)
+    }
+    printf "]}}"
+  }
+  print "]}"
+}' >> updates.json
+
+"$PROGRAM" "$examples/policy.json" updates.json > out
+test "$(grep -c 'is delivered on a new timetable' out)" = 2500
+test "$(grep -c 'Units left of' out)" = 2500
+tail -n 1 out | grep -q '= price 999,999,999,999,999.90$'
