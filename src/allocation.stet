@@ -50,6 +50,10 @@ pub spec fn units_staked(stakes: [Stake], promise: Str, month: YearMonth) -> Int
   stakes.sum(stake => if stake.promise == promise { units_due(stake.deliveries, month) } else { 0 })
 }
 
+pub spec fn lines_of(lines: [Line], promise: Str) -> [Line] {
+  lines.filter(line => line.promise == promise)
+}
+
 pub spec fn total_of(lines: [Line], promise: Str) -> Int {
   lines.sum(line => if line.promise == promise { line.amount.units } else { 0 })
 }
@@ -253,7 +257,7 @@ pub fn earn(share: Money, stake: Stake, start: YearMonth) -> List<Line> {
   require share >= 0, stake.past is not none or not stake.deliveries.is_empty()
   proved require stake.deliveries.all(delivery => delivery.month >= start)
   claim total(result) == share.units - stake.reopened().units
-  claim every line in result { is_sound(line, start) }
+  claim every line in result { is_sound(line, start) and line.promise == stake.promise }
   claim every line in result {
     line.kind is :catch_up or is_in_proportion(line, share, stake)
   }

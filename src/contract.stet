@@ -1,10 +1,11 @@
 // A contract, its revenue schedule, and what a modification or an update does to them.
 import time { YearMonth }
 import ./allocation {
-  Line, Share, Stake, allocate, catch_ups, moves_with, reopened_of, total, total_of, units_in,
+  Line, Share, Stake, allocate, catch_ups, lines_of, moves_with, reopened_of, total, total_of,
+  units_in,
 }
 import ./assessment { Assessment, assess, units_agreed }
-import ./facts { are_modified, are_true, is_left_alone, revenue_done }
+import ./facts { are_modified, are_true, is_left_alone, is_only_progress, revenue_done }
 import ./money { Money, Price, max_money }
 import ./policy { Facts, Policy, Row, Treatment, is_possible, obstacle }
 import ./positions {
@@ -14,7 +15,9 @@ import ./positions {
 import ./progress { replan }
 import ./reasons { explain, explain_update }
 import ./schedule { Schedule, in_month, is_closed }
-import ./terms { Modification, Problem, Terms, Update, is_only_price, units_promised }
+import ./terms {
+  Modification, Problem, Terms, Update, is_only_price, timetable_of, units_listed, units_promised,
+}
 
 const dawn = YearMonth { year: 0, month: 1 }  // No month is earlier.
 
@@ -287,9 +290,108 @@ pub fn Contract.modify(
 
 // Records progress. Each listed promise keeps its share, and earns it over its new deliveries.
 pub fn Contract.update(self, update: Update) -> Updated fails Problem {
+  // It takes effect as a modification does, and counts as reworking the contract.
+  claim if succeeds {
+    result.month == @schedule.first_open_from(update.month)
+      and result.month >= @last_change
+      and result.contract.last_change == result.month
+  }
+
+  // It changes no price, standalone price or kind.
+  claim if succeeds {
+    result.contract.name == @name
+      and result.contract.schedule.price == @schedule.price
+      and result.contract.obligations == @obligations
+  }
+
+  // Closed months don't change, and nor do open ones before it takes effect.
+  claim if succeeds {
+    result.contract.schedule.closed_through == @schedule.closed_through
+      and result.contract.schedule.recorded == @schedule.recorded
+  }
+
+  claim if succeeds {
+    every month: YearMonth {
+      if month < result.month {
+        result.contract.schedule.lines_in(month) == @schedule.lines_in(month)
+      }
+    }
+  }
+
+  // No revenue moves between promises.
+  claim if succeeds {
+    every promise: Text {
+      total_of(result.contract.schedule.recorded + result.contract.schedule.scheduled, promise)
+        == total_of(@schedule.recorded + @schedule.scheduled, promise)
+    }
+  }
+
+  // An unlisted promise has the same lines as before.
+  claim if succeeds {
+    every promise: Text {
+      if timetable_of(update.progress, promise) is none {
+        is_permutation(
+          lines_of(result.contract.schedule.scheduled, promise),
+          lines_of(@schedule.scheduled, promise),
+        )
+      }
+    }
+  }
+
+  // From then on, a listed promise delivers just what's listed.
+  claim if succeeds {
+    every promise: Text {
+      every month: YearMonth {
+        if month >= result.month and timetable_of(update.progress, promise) is some(timetable) {
+          result.contract.schedule.units_of(promise, month)
+            == units_listed(timetable.deliveries, month)
+        }
+      }
+    }
+  }
+
+  // It never does what needs a modification.
+  claim if succeeds {
+    every obligation in @obligations {
+      is_only_progress(
+        obligation,
+        update.progress,
+        result.month,
+        @schedule.recorded + @schedule.scheduled,
+      )
+    }
+  }
+
+  // The reported catch-up is what the schedule gained in catch-up lines.
+  claim if succeeds {
+    gains_catch_up(@schedule, result.contract.schedule, result.month, result.catch_up)
+  }
+
+  // One that lists nothing is never refused, if it's in order.
+  claim if update.progress.is_empty()
+      and @schedule.first_open_from(update.month) is some(open)
+      and open >= @last_change {
+    succeeds
+  }
+
   start = @start_of_change(update.month)
   replanned = replan(update.progress, start, @obligations, @schedule.lines())
   kept = @schedule.scheduled.filter(line => is_past(line, start))
+  proof earlier_lines_stand(@schedule.scheduled, start, replanned.lines)
+  prove every line in @schedule.recorded { line.month < start }
+  spec to_come = @schedule.scheduled.filter(line => not is_past(line, start))
+  prove (@schedule.recorded + @schedule.scheduled).filter(line => not is_past(line, start))
+    == to_come
+  proof past_or_to_come(@schedule.scheduled, start)
+  prove every promise: Text {
+    every month: YearMonth {
+      if month >= start {
+        units_in(@schedule.recorded, promise, month) == 0 and units_in(kept, promise, month) == 0
+      }
+    }
+  }
+
+  prove every line in catch_ups(replanned.lines) { line.month == start }
   schedule = @schedule.rescheduled(@schedule.price, kept + replanned.lines)
   Updated {
     month: start,
@@ -462,5 +564,19 @@ proof fn earlier_lines_stand(scheduled: [Line], start: YearMonth, new: [Line]) {
   claim catch_ups(kept + new) == catch_ups(scheduled) + catch_ups(new)
   claim every month: YearMonth {
     if month < start { in_month(kept + new, month) == in_month(scheduled, month) }
+  }
+}
+
+proof fn past_or_to_come(lines: [Line], start: YearMonth) {
+  spec past = lines.filter(line => is_past(line, start))
+  spec to_come = lines.filter(line => not is_past(line, start))
+
+  claim total(past) + total(to_come) == total(lines)
+  claim every promise: Text {
+    total_of(past, promise) + total_of(to_come, promise) == total_of(lines, promise)
+  }
+
+  claim every promise: Text {
+    is_permutation(lines_of(past, promise) + lines_of(to_come, promise), lines_of(lines, promise))
   }
 }

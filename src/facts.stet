@@ -6,7 +6,9 @@ import ./allocation { Line, units_in }
 import ./policy { Facts, Remaining, Scope }
 import ./positions { Obligation, are_promised }
 import ./schedule { Schedule }
-import ./terms { Modification, Revision, all_units_listed, revision_of, units_listed }
+import ./terms {
+  Modification, Revision, Timetable, all_units_listed, revision_of, timetable_of, units_listed,
+}
 
 // These are the facts of a modification that takes effect in `start`.
 pub spec fn are_true(
@@ -151,6 +153,23 @@ pub spec fn is_unfinished(
 // It's a single obligation, and some of it has been delivered.
 pub spec fn is_begun_whole(obligation: Obligation, start: YearMonth, lines: [Line]) -> Bool {
   obligation.kind is :single_obligation and units_done(lines, obligation.name, start) > 0
+}
+
+// An update keeps the number of distinct units, and doesn't change whether a promise has any units.
+pub spec fn is_only_progress(
+  obligation: Obligation,
+  progress: [Timetable],
+  start: YearMonth,
+  lines: [Line],
+) -> Bool {
+  timetable = timetable_of(progress, obligation.name) else return true
+  done = units_done(lines, obligation.name, start)
+  before = units_ahead(lines, obligation.name, start)
+  after = all_units_listed(timetable.deliveries)
+  match obligation.kind {
+    :distinct_units => after == before
+    :single_obligation => (done + after == 0) == (done + before == 0)
+  }
 }
 
 // A Contract claims that no catch-up is later than its last change, so none is after `start`.

@@ -114,6 +114,10 @@ pub fn History.replay(self, policy: Policy) -> Replay fails Refusal {
   for at, change in @changes {
     invariant steps.size == at and @are_steps(policy, original, steps)
     invariant are_latest(contracts, original, steps)
+    invariant every done, step in steps {
+      @changes[done].booked_as is none or @changes[done].booked_as == step.treatment()
+    }
+
     invariant every _, contract in contracts { is_closed_by(contract, @changes[..at]) }
 
     close_books(edit contracts, change.closed_through)
@@ -147,6 +151,11 @@ fn Change.apply(self, before: Contract, policy: Policy) -> Step fails Refusal {
   }
 
   claim if succeeds { result.keeps_the_rules(self) }
+  claim if succeeds { @booked_as is none or @booked_as == result.treatment() }
+  claim if succeeds {
+    result.contract().schedule.closed_through == before.schedule.closed_through
+      and (result.separate() else before).schedule.closed_through == before.schedule.closed_through
+  }
 
   if @update is some(update) {
     updated = before.update(update) catch problem { fail :update(update.name, problem) }

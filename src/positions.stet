@@ -250,7 +250,7 @@ pub fn Position.is_part_done(self) -> Bool {
 }
 
 pub fn Position.units_remaining(self) -> Int { @remaining.sum(delivery => delivery.units) }
-pub fn Position.all_units(self) -> Int { @past.units + @units_remaining() }
+pub fn Position.all_units(self) -> Int { @past.units + @remaining.sum(delivery => delivery.units) }
 
 // The stake of what's left of the promise, which is worth at least a cent.
 fn Position.forward_stake(self) -> Stake {

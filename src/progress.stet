@@ -1,9 +1,16 @@
 // Checks an update against its contract, and earns each changed promise's share on its new plan.
+part proofs/progress
+
 import time { YearMonth }
-import ./allocation { Line, Past, Stake, earn }
+import ./allocation {
+  Line, Past, Stake, catch_ups, earn, is_sound, lines_of, total, total_of, units_due, units_in,
+}
+import ./facts { is_only_progress }
 import ./money { Money }
 import ./positions { Obligation, Position, is_past, positions_at }
-import ./terms { Problem, Timetable, monthly_deliveries }
+import ./terms {
+  Problem, Timetable, all_units_listed, monthly_deliveries, timetable_of, units_listed,
+}
 
 // How an update changes one promise.
 pub data Replan { was: Position, now: Position, catch_up: Money }
@@ -21,23 +28,113 @@ pub fn replan(
 ) -> Replanned {
   proved require obligations.all_distinct(obligation => obligation.name)
 
+  proved require every line in lines { line.kind is :catch_up or line.amount >= 0 }
+
+  spec to_come = lines.filter(line => not is_past(line, start))
+
+  claim if progress.is_empty() { succeeds }
+  claim if succeeds { total(result.lines) == total(to_come) }
+  claim if succeeds {
+    every line in result.lines { is_sound(line, start) }
+  }
+
+  claim if succeeds {
+    every name: Text { total_of(result.lines, name) == total_of(to_come, name) }
+  }
+
+  claim if succeeds {
+    every name: Text {
+      if timetable_of(progress, name) is none {
+        lines_of(result.lines, name) == lines_of(to_come, name)
+      }
+    }
+  }
+
+  claim if succeeds {
+    every name: Text {
+      every month: YearMonth {
+        if timetable_of(progress, name) is some(timetable) {
+          units_in(result.lines, name, month) == units_listed(timetable.deliveries, month)
+        }
+      }
+    }
+  }
+
+  claim if succeeds {
+    every obligation in obligations { is_only_progress(obligation, progress, start, lines) }
+  }
+
+  claim if succeeds {
+    result.replans.sum(each => each.catch_up.units) == total(catch_ups(result.lines))
+  }
+
   positions = positions_at(start, obligations, lines)
   listed = listed_positions(progress, start, positions)
-  ahead = lines.filter(line => not is_past(line, start)).group_by(line => line.promise)
+  ahead = grouped(lines.filter(line => not is_past(line, start)))
   var replanned = Replanned { lines: [], replans: [] }
   for name, was in positions {
+    invariant every line in replanned.lines { is_sound(line, start) }
+    invariant replanned.replans.sum(each => each.catch_up.units)
+      == total(catch_ups(replanned.lines))
+    invariant every other: Text {
+      if _rest.has(other) {
+        lines_of(replanned.lines, other) == []
+      } else {
+        follows(lines_of(replanned.lines, other), lines_of(to_come, other), progress, other)
+      }
+    }
+
     planned = ahead.get(name) else []
+    prove planned == lines_of(to_come, name)
+    spec earlier = replanned.lines
     if listed.get(name) is some(now) and now.differs_from(was) {
       fresh = earned_afresh(now, planned.sum(line => line.amount), start)
       catch_up = fresh.filter(line => line.kind is :catch_up).sum(line => line.amount)
       replanned.replans.push(Replan { was, now, catch_up })
+      prove follows(fresh, planned, progress, name)
+      proof one_more_promise(earlier, fresh, name)
       replanned.lines.append(fresh)
     } else {
+      prove every month: YearMonth {
+        units_in(planned, name, month) == units_due(was.remaining, month)
+      } by {
+        by_promise(to_come, name)
+        units_to_come(lines, start, name, month)
+      }
+
+      prove follows(planned, planned, progress, name)
+      prove catch_ups(planned) == []
+      proof one_more_promise(earlier, planned, name)
       replanned.lines.extend(planned)
     }
   }
 
+  prove every name: Text {
+    follows(lines_of(replanned.lines, name), lines_of(to_come, name), progress, name)
+  }
+
+  prove every name: Text { total_of(replanned.lines, name) == total_of(to_come, name) } by {
+    by_promise(replanned.lines, name)
+    by_promise(to_come, name)
+  }
+
+  prove every name: Text {
+    every month: YearMonth {
+      units_in(replanned.lines, name, month)
+        == units_in(lines_of(replanned.lines, name), name, month)
+    }
+  } by {
+    by_promise(replanned.lines, name)
+  }
+
+  proof same_total(replanned.lines, to_come)
   replanned
+}
+
+fn grouped(lines: [Line]) -> Map<Text, List<Line>> {
+  claim every name: Text { (result.get(name) else []) == lines_of(lines, name) }
+
+  lines.group_by(line => line.promise)
 }
 
 // The new position of each promise that's listed, by name.
@@ -46,8 +143,13 @@ fn listed_positions(
   start: YearMonth,
   positions: Map<Text, Position>,
 ) -> Map<Text, Position> {
+  claim if progress.is_empty() { succeeds }
+  claim if succeeds { are_listed(result, positions, progress, start) }
+
   var listed = Map<Text, Position>()
-  for timetable in progress {
+  for at, timetable in progress {
+    invariant are_listed(listed, positions, progress[..at], start)
+
     name = timetable.promise
     if listed.has(name) { fail Problem.repeated_promise(name) }
     was = positions.get(name) else fail Problem.unknown_promise(name)
@@ -72,6 +174,16 @@ fn check_units(was: Position, now: Position) {
 
 // The promise's share is what it has earned of that so far, and the `unearned` rest.
 fn earned_afresh(position: Position, unearned: Money, start: YearMonth) -> List<Line> {
+  proved require position.remaining.all(delivery => delivery.month >= start)
+  claim total(result) == unearned.units
+  claim every line in result {
+    is_sound(line, start) and line.promise == position.obligation.name
+  }
+
+  claim every month: YearMonth {
+    units_in(result, position.obligation.name, month) == units_due(position.remaining, month)
+  }
+
   Obligation { name, standalone_price, before_share, .. } = position.obligation
   past = Past {
     units: position.past.units - before_share.units,

@@ -121,6 +121,10 @@ pub spec fn revision_of(revisions: [Revision], name: Str) -> Revision? {
   revisions.first_where(revision => revision.promise == name)
 }
 
+pub spec fn timetable_of(progress: [Timetable], name: Str) -> Timetable? {
+  progress.first_where(timetable => timetable.promise == name)
+}
+
 // The units that are listed for one month.
 pub spec fn units_listed(progress: [Progress], month: YearMonth) -> Int {
   progress.sum(run => if run.month <= month <= (run.through else run.month) {
