@@ -1,7 +1,9 @@
 // Shares an amount among promises, and turns each share into monthly revenue.
 import json { Json }
 import time { YearMonth }
+import ./facts { revenue_done, units_ahead, units_done }
 import ./money { Money, Price, prorate }
+import ./proofs/pace { earns_in_step, part_earned }
 
 pub type LineKind = delivery | catch_up
 
@@ -171,6 +173,14 @@ pub fn allocate(unearned: Money, stakes: [Stake], start: YearMonth) -> Allocatio
       or any at, stake in stakes { is_in_proportion(line, result.shares[at].amount, stake) }
   }
 
+  // From month to month, each stake's revenue to date is its share's proportion.
+  claim every line in result.lines { stakes.any(stake => stake.promise == line.promise) }
+  claim if stakes.all_distinct(stake => stake.promise) {
+    every stake in stakes {
+      earns_in_step(lines_of(result.lines, stake.promise), stake, start)
+    }
+  }
+
   amounts = if shares_only_difference(stakes) {
     by_past_revenue(unearned, stakes)
   } else {
@@ -182,8 +192,15 @@ pub fn allocate(unearned: Money, stakes: [Stake], start: YearMonth) -> Allocatio
     invariant total(lines)
       == amounts[..at].sum(amount => amount.units) - stakes[..at].sum(each => each.reopened().units)
     invariant shares.size == at and every done, share in shares { share.amount == amounts[done] }
+    invariant every line in lines { stakes[..at].any(each => each.promise == line.promise) }
+    invariant if stakes.all_distinct(each => each.promise) {
+      every each in stakes[..at] { earns_in_step(lines_of(lines, each.promise), each, start) }
+    }
 
-    lines.append(earn(amounts[at], stake, start))
+    earned = earn(amounts[at], stake, start)
+    proof one_more_promise(lines, earned, stake.promise)
+    prove if stakes.all_distinct(each => each.promise) { lines_of(lines, stake.promise) == [] }
+    lines.append(earned)
     shares.push(Share {
       promise: stake.promise,
       standalone_value: stake.weight,
@@ -208,6 +225,14 @@ pub fn allocate(unearned: Money, stakes: [Stake], start: YearMonth) -> Allocatio
   }
 
   Allocation { shares, lines }
+}
+
+pub proof fn one_more_promise(earlier: [Line], new: [Line], name: Str) {
+  require every line in new { line.promise == name }
+  claim every other: Text {
+    lines_of(earlier + new, other)
+      == if other == name { lines_of(earlier, other) + new } else { lines_of(earlier, other) }
+  }
 }
 
 proof fn moves_by_name(change: Int, stakes: [Stake], shares: [Share], promise: Str) {
@@ -256,7 +281,12 @@ fn by_past_revenue(difference: Money, stakes: [Stake]) -> List<Money> {
 pub fn earn(share: Money, stake: Stake, start: YearMonth) -> List<Line> {
   require share >= 0, stake.past is not none or not stake.deliveries.is_empty()
   proved require stake.deliveries.all(delivery => delivery.month >= start)
+  require every at in 1..stake.deliveries.size {
+    stake.deliveries[at - 1].month <= stake.deliveries[at].month
+  }
+
   claim total(result) == share.units - stake.reopened().units
+  claim earns_in_step(result, stake, start)
   claim every line in result { is_sound(line, start) and line.promise == stake.promise }
   claim every line in result {
     line.kind is :catch_up or is_in_proportion(line, share, stake)
@@ -307,9 +337,26 @@ pub fn earn(share: Money, stake: Stake, start: YearMonth) -> List<Line> {
       }
     }
 
+    invariant every due: YearMonth {
+      units_done(lines, promise, due) + units_ahead(lines, promise, due) == done - past.units
+    }
+
+    invariant every due: YearMonth {
+      if at == 0 or due > stake.deliveries[at - 1].month {
+        past.units + units_done(lines, promise, due) == done
+          and past.revenue.units + revenue_done(lines, promise, due) == earned.units
+      }
+    }
+
+    invariant every due: YearMonth {
+      past.revenue.units + revenue_done(lines, promise, due)
+        == part_earned(share.units, past.units + units_done(lines, promise, due), all_units)
+    }
+
     Delivery { month, units } = delivery
     done += units
     to_date = earned_by(share, done, all_units)
+    prove -all_units < (to_date.units - earned.units) * all_units - share.units * units < all_units
     lines.push(Line { month, promise, kind: :delivery, units, amount: to_date - earned })
     earned = to_date
   }
@@ -320,5 +367,7 @@ pub fn earn(share: Money, stake: Stake, start: YearMonth) -> List<Line> {
 // A share that covers no units is earned at once. It's a fee for a promise that was canceled before
 // it began, or a share of what was left of one that then needed no more work.
 fn earned_by(share: Money, done: Int, all_units: Int) -> Money {
+  claim result.units == part_earned(share.units, done, all_units)
+
   if all_units == 0 { share } else { prorate(share, done, all_units) }
 }

@@ -91,6 +91,13 @@ pub fn assess(
     }
   }
 
+  claim if succeeds {
+    result.added.all(position => position.has_past_of([], start))
+      and result.positions.all(
+        position => position.has_past_of(schedule.recorded + schedule.scheduled, start)
+      )
+  }
+
   claim if succeeds and result.facts.remaining is :nothing {
     result.positions.all(position => position.remaining.is_empty())
   }
@@ -159,6 +166,12 @@ pub fn assess(
   }
 
   prove every name: Text { past_revenue_of(added, name) == 0 }
+
+  prove every position in existing.values() { position.has_past_of(lines, start) }
+  prove every position in added { position.has_past_of(lines, start) } by {
+    prove not existing.has(position.obligation.name)
+    prove every line in lines { line.promise != position.obligation.name }
+  }
 
   // What remains of the positions is what remains of the promises.
   prove every obligation in obligations {

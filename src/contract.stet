@@ -5,14 +5,18 @@ import ./allocation {
   units_in,
 }
 import ./assessment { Assessment, assess, units_agreed }
-import ./facts { are_modified, are_true, is_left_alone, is_only_progress, revenue_done }
+import ./facts {
+  are_modified, are_true, has_no_needless_catch_up, is_left_alone, is_only_progress, revenue_done,
+  units_ahead, units_done,
+}
 import ./money { Money, Price, max_money }
 import ./policy { Facts, Policy, Row, Treatment, is_possible, obstacle }
 import ./positions {
-  Obligation, Position, are_promised, catch_up_stakes, forward_stakes, is_past, keep_deliveries,
-  obligations_after, units_left, unstarted,
+  Obligation, Position, are_promised, are_stakes_of, catch_up_stakes, forward_stakes, is_past,
+  keep_deliveries, obligations_after, units_left, unstarted,
 }
 import ./progress { replan }
+import ./proofs/pace { is_on_track, order_keeps_track, same_pace, stake_carries_on, stays_on_track }
 import ./reasons { explain, explain_update }
 import ./schedule { Schedule, in_month, is_closed }
 import ./terms {
@@ -32,6 +36,10 @@ pub type Contract {
   // A catch-up delivers nothing, and is behind any change that can still be made.
   claim every line in @schedule.recorded + @schedule.scheduled {
     line.kind is :delivery or (line.units == 0 and line.month <= @last_change)
+  }
+  // From then on, each promise has earned just its units' part of its latest share.
+  claim every obligation in @obligations {
+    is_on_track(obligation, @schedule.recorded + @schedule.scheduled, @last_change)
   }
 
 pub data Outcome {
@@ -92,7 +100,13 @@ pub fn Contract.close_through(edit self, last: YearMonth) {
   claim (old @schedule.recorded).is_prefix_of(@schedule.recorded)
   claim is_same_but_for_closing(self, old self)
 
+  spec lines = @schedule.recorded + @schedule.scheduled
   @schedule.close_through(last)
+  prove every obligation in @obligations {
+    is_on_track(obligation, @schedule.recorded + @schedule.scheduled, @last_change)
+  } by {
+    order_keeps_track(obligation, lines, @schedule.recorded + @schedule.scheduled, @last_change)
+  }
 }
 
 // Classifies a modification by the policy, and returns the schedules that follow from it. If it has
@@ -350,6 +364,18 @@ pub fn Contract.update(self, update: Update) -> Updated fails Problem {
     }
   }
 
+  // A promise with as many units left as before has no catch-up.
+  claim if succeeds {
+    every obligation in @obligations {
+      has_no_needless_catch_up(
+        obligation.name,
+        result.month,
+        @schedule.recorded + @schedule.scheduled,
+        result.contract.schedule.recorded + result.contract.schedule.scheduled,
+      )
+    }
+  }
+
   // It never does what needs a modification.
   claim if succeeds {
     every obligation in @obligations {
@@ -392,6 +418,24 @@ pub fn Contract.update(self, update: Update) -> Updated fails Problem {
   }
 
   prove every line in catch_ups(replanned.lines) { line.month == start }
+  spec before = @schedule.recorded + @schedule.scheduled
+  spec after = @schedule.recorded + (kept + replanned.lines)
+  prove every obligation in @obligations { is_on_track(obligation, after, start) } by {
+    stays_on_track(obligation, @schedule.recorded, @schedule.scheduled, replanned.lines, start)
+  }
+
+  prove every promise: Text { total_of(after, promise) == total_of(before, promise) }
+  prove every promise: Text { units_done(replanned.lines, promise, start) == 0 }
+  prove every promise: Text {
+    units_done(kept, promise, start) == units_done(@schedule.scheduled, promise, start)
+  }
+
+  prove every obligation in @obligations {
+    has_no_needless_catch_up(obligation.name, start, before, after)
+  } by {
+    same_pace(obligation, before, after, start)
+  }
+
   schedule = @schedule.rescheduled(@schedule.price, kept + replanned.lines)
   Updated {
     month: start,
@@ -474,6 +518,11 @@ fn Contract.reworked(
 ) -> Reworked {
   proved require not is_closed(start, @schedule.closed_through)
   proved require keep_deliveries(stakes, positions)
+  proved require are_stakes_of(stakes, positions)
+  proved require every position in positions {
+    position.has_past_of(@schedule.recorded + @schedule.scheduled, start)
+  }
+
   proved require start >= @last_change
   proved require positions.all_distinct(position => position.obligation.name)
   claim result.contract.name == @name and result.contract.last_change == start
@@ -544,9 +593,17 @@ fn Contract.reworked(
       == revenue_done(lines, promise, start)
   }
 
+  obligations = obligations_after(positions, stakes)
+  prove every at, obligation in obligations {
+    is_on_track(obligation, @schedule.recorded + (kept + allocation.lines), start)
+  } by {
+    stake_carries_on(obligation, positions[at], stakes, lines, allocation.lines, start)
+    stays_on_track(obligation, @schedule.recorded, @schedule.scheduled, allocation.lines, start)
+  }
+
   contract = Contract {
     name: @name,
-    obligations: obligations_after(positions, stakes),
+    obligations,
     schedule: @schedule.rescheduled(price, kept + allocation.lines),
     last_change: start,
   }

@@ -172,6 +172,17 @@ pub spec fn is_only_progress(
   }
 }
 
+// Unless the number of units left has changed, revenue to date stands. That includes any catch-up.
+pub spec fn has_no_needless_catch_up(
+  name: Str,
+  start: YearMonth,
+  before: [Line],
+  after: [Line],
+) -> Bool {
+  units_ahead(after, name, start) != units_ahead(before, name, start)
+    or revenue_done(after, name, start) == revenue_done(before, name, start)
+}
+
 // A Contract claims that no catch-up is later than its last change, so none is after `start`.
 pub spec fn is_ahead(line: Line, start: YearMonth) -> Bool {
   line.kind is :delivery and line.month >= start

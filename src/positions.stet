@@ -61,11 +61,15 @@ pub spec fn total_value(positions: [Position]) -> Int {
   positions.sum(position => position.obligation.standalone_price.units)
 }
 
+pub spec fn Position.has_past_of(self, lines: [Line], start: YearMonth) -> Bool {
+  @past.units == units_done(lines, @obligation.name, start)
+    and @past.revenue.units == revenue_done(lines, @obligation.name, start)
+}
+
 // It has delivered what the lines have before `start`, and has the rest left to deliver.
 pub spec fn Position.follows(self, lines: [Line], start: YearMonth) -> Bool {
   name = @obligation.name
-  @past.units == units_done(lines, name, start)
-    and @past.revenue.units == revenue_done(lines, name, start)
+  @has_past_of(lines, start)
     and @units_to_come() == units_ahead(lines, name, start)
     and every month: YearMonth {
       units_due(@remaining, month) == if month < start { 0 } else { units_in(lines, name, month) }
@@ -291,10 +295,20 @@ pub spec fn keep_deliveries(stakes: [Stake], positions: [Position]) -> Bool {
   }
 }
 
+// Each stake is of one of the positions, and has either none of its past or all of it.
+pub spec fn are_stakes_of(stakes: [Stake], positions: [Position]) -> Bool {
+  stakes.all_distinct(stake => stake.promise) and every stake in stakes {
+    positions.any(
+      each => each.obligation.name == stake.promise and (stake.past else each.past) == each.past
+    )
+  }
+}
+
 // Only what's left to deliver takes part in a forward spread.
 pub fn forward_stakes(positions: [Position]) -> List<Stake> {
   claim every stake in result { stake.past is none }
   claim keep_deliveries(result, positions)
+  claim if positions.all_distinct(each => each.obligation.name) { are_stakes_of(result, positions) }
 
   positions.filter(position => position.is_unfinished()).map(position => position.forward_stake())
 }
@@ -302,6 +316,15 @@ pub fn forward_stakes(positions: [Position]) -> List<Stake> {
 // What to remember of each promise once the stakes have their shares. One without a stake keeps the
 // share that it had.
 pub fn obligations_after(positions: [Position], stakes: [Stake]) -> List<Obligation> {
+  proved require stakes.all_distinct(stake => stake.promise)
+  claim result.size == positions.size and every at, position in positions {
+    result[at].has_terms_of(position.obligation) and every stake in stakes {
+      if stake.promise == position.obligation.name {
+        result[at].before_share == if stake.past is none { position.past } else { Past {} }
+      }
+    }
+  }
+
   is_remeasured = Map.of(stakes, stake => (stake.promise[..], stake.past is not none))
   positions.map(position => Obligation {
     ..position.obligation,
@@ -328,6 +351,7 @@ pub fn catch_up_reach(positions: [Position], unearned: Money) -> Reach {
 
 pub fn catch_up_stakes(positions: [Position], unearned: Money) -> List<Stake> {
   claim keep_deliveries(result, positions)
+  claim if positions.all_distinct(each => each.obligation.name) { are_stakes_of(result, positions) }
   claim if positions.all(position => position.remaining.is_empty()) {
     result.all(stake => stake.deliveries.is_empty()) and every name: Text {
       reopened_of(result, name) == past_revenue_of(positions, name)

@@ -3,11 +3,13 @@ part proofs/progress
 
 import time { YearMonth }
 import ./allocation {
-  Line, Past, Stake, catch_ups, earn, is_sound, lines_of, total, total_of, units_due, units_in,
+  Line, Past, Stake, catch_ups, earn, is_sound, lines_of, one_more_promise, total, total_of,
+  units_due, units_in,
 }
 import ./facts { is_only_progress }
 import ./money { Money }
 import ./positions { Obligation, Position, is_past, positions_at }
+import ./proofs/pace { carries_on, is_on_track, keeps_pace, own_pace, plan_carries_on }
 import ./terms {
   Problem, Timetable, all_units_listed, monthly_deliveries, timetable_of, units_listed,
 }
@@ -27,8 +29,8 @@ pub fn replan(
   lines: [Line],
 ) -> Replanned {
   proved require obligations.all_distinct(obligation => obligation.name)
-
   proved require every line in lines { line.kind is :catch_up or line.amount >= 0 }
+  proved require every obligation in obligations { is_on_track(obligation, lines, start) }
 
   spec to_come = lines.filter(line => not is_past(line, start))
 
@@ -68,6 +70,10 @@ pub fn replan(
     result.replans.sum(each => each.catch_up.units) == total(catch_ups(result.lines))
   }
 
+  claim if succeeds {
+    every obligation in obligations { carries_on(obligation, lines, result.lines, start) }
+  }
+
   positions = positions_at(start, obligations, lines)
   listed = listed_positions(progress, start, positions)
   ahead = grouped(lines.filter(line => not is_past(line, start)))
@@ -84,6 +90,11 @@ pub fn replan(
       }
     }
 
+    invariant every other, each in positions {
+      _rest.has(other)
+        or carries_on(each.obligation, lines, lines_of(replanned.lines, other), start)
+    }
+
     planned = ahead.get(name) else []
     prove planned == lines_of(to_come, name)
     spec earlier = replanned.lines
@@ -91,6 +102,7 @@ pub fn replan(
       fresh = earned_afresh(now, planned.sum(line => line.amount), start)
       catch_up = fresh.filter(line => line.kind is :catch_up).sum(line => line.amount)
       replanned.replans.push(Replan { was, now, catch_up })
+      prove carries_on(was.obligation, lines, fresh, start)
       prove follows(fresh, planned, progress, name)
       proof one_more_promise(earlier, fresh, name)
       replanned.lines.append(fresh)
@@ -100,6 +112,11 @@ pub fn replan(
       } by {
         by_promise(to_come, name)
         units_to_come(lines, start, name, month)
+      }
+
+      prove carries_on(was.obligation, lines, planned, start) by {
+        plan_carries_on(was.obligation, lines, start)
+        own_pace(to_come, name)
       }
 
       prove follows(planned, planned, progress, name)
@@ -125,6 +142,13 @@ pub fn replan(
     }
   } by {
     by_promise(replanned.lines, name)
+  }
+
+  prove every obligation in obligations {
+    carries_on(obligation, lines, replanned.lines, start)
+  } by {
+    prove carries_on(obligation, lines, lines_of(replanned.lines, obligation.name), start)
+    own_pace(replanned.lines, obligation.name)
   }
 
   proof same_total(replanned.lines, to_come)
@@ -183,6 +207,14 @@ fn earned_afresh(position: Position, unearned: Money, start: YearMonth) -> List<
   claim every month: YearMonth {
     units_in(result, position.obligation.name, month) == units_due(position.remaining, month)
   }
+
+  claim keeps_pace(
+    result,
+    position.obligation.name,
+    position.past.units - position.obligation.before_share.units,
+    position.past.revenue.units - position.obligation.before_share.revenue.units,
+    start,
+  )
 
   Obligation { name, standalone_price, before_share, .. } = position.obligation
   past = Past {

@@ -51,6 +51,7 @@ internal fn Schedule.close_through(edit self, last: YearMonth) {
   claim @recorded == old @recorded + (old @scheduled).filter(line => is_closed(line.month, last))
   claim @scheduled == (old @scheduled).filter(line => not is_closed(line.month, last))
   claim every month: YearMonth { @lines_in(month) == (old self).lines_in(month) }
+  claim is_permutation(old @recorded + old @scheduled, @recorded + @scheduled)
 
   if is_closed(last, @closed_through) { return }
   prove every month: YearMonth {

@@ -43,14 +43,6 @@ spec fn follows(new: [Line], planned: [Line], progress: [Timetable], name: Str) 
   }
 }
 
-proof fn one_more_promise(earlier: [Line], new: [Line], name: Str) {
-  require every line in new { line.promise == name }
-  claim every other: Text {
-    lines_of(earlier + new, other)
-      == if other == name { lines_of(earlier, other) + new } else { lines_of(earlier, other) }
-  }
-}
-
 proof fn by_promise(lines: [Line], name: Str) {
   claim total_of(lines, name) == total(lines_of(lines, name))
   claim every month: YearMonth {
