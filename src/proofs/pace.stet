@@ -97,7 +97,6 @@ pub proof fn plan_carries_on(obligation: Obligation, lines: [Line], start: YearM
     if month >= start { is_level(to_come, name, units, revenue, month) }
   } by {
     split_at_start(lines, name, start, month)
-    prove is_level(lines, name, -before_share.units, -before_share.revenue.units, month)
   }
 }
 
