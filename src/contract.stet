@@ -7,7 +7,6 @@ import ./allocation {
 import ./assessment { Assessment, assess, units_agreed }
 import ./facts {
   are_modified, are_true, has_no_needless_catch_up, is_left_alone, is_only_progress, revenue_done,
-  units_ahead, units_done,
 }
 import ./money { Money, Price, max_money }
 import ./policy { Facts, Policy, Row, Treatment, is_possible, obstacle }
@@ -16,7 +15,9 @@ import ./positions {
   keep_deliveries, obligations_after, units_left, unstarted,
 }
 import ./progress { replan }
-import ./proofs/pace { is_on_track, order_keeps_track, same_pace, stake_carries_on, stays_on_track }
+import ./proofs/pace {
+  is_on_track, order_keeps_track, stake_carries_on, stays_on_track, update_keeps_pace,
+}
 import ./reasons { explain, explain_update }
 import ./schedule { Schedule, in_month, is_closed }
 import ./terms {
@@ -404,38 +405,11 @@ pub fn Contract.update(self, update: Update) -> Updated fails Problem {
   replanned = replan(update.progress, start, @obligations, @schedule.lines())
   kept = @schedule.scheduled.filter(line => is_past(line, start))
   proof earlier_lines_stand(@schedule.scheduled, start, replanned.lines)
-  prove every line in @schedule.recorded { line.month < start }
-  spec to_come = @schedule.scheduled.filter(line => not is_past(line, start))
-  prove (@schedule.recorded + @schedule.scheduled).filter(line => not is_past(line, start))
-    == to_come
-  proof past_or_to_come(@schedule.scheduled, start)
-  prove every promise: Text {
-    every month: YearMonth {
-      if month >= start {
-        units_in(@schedule.recorded, promise, month) == 0 and units_in(kept, promise, month) == 0
-      }
-    }
-  }
-
+  proof past_or_to_come(@schedule.recorded, @schedule.scheduled, start)
+  proof update_keeps_pace(
+    @obligations, @schedule.recorded, @schedule.scheduled, replanned.lines, start,
+  )
   prove every line in catch_ups(replanned.lines) { line.month == start }
-  spec before = @schedule.recorded + @schedule.scheduled
-  spec after = @schedule.recorded + (kept + replanned.lines)
-  prove every obligation in @obligations { is_on_track(obligation, after, start) } by {
-    stays_on_track(obligation, @schedule.recorded, @schedule.scheduled, replanned.lines, start)
-  }
-
-  prove every promise: Text { total_of(after, promise) == total_of(before, promise) }
-  prove every promise: Text { units_done(replanned.lines, promise, start) == 0 }
-  prove every promise: Text {
-    units_done(kept, promise, start) == units_done(@schedule.scheduled, promise, start)
-  }
-
-  prove every obligation in @obligations {
-    has_no_needless_catch_up(obligation.name, start, before, after)
-  } by {
-    same_pace(obligation, before, after, start)
-  }
-
   schedule = @schedule.rescheduled(@schedule.price, kept + replanned.lines)
   Updated {
     month: start,
@@ -624,16 +598,31 @@ proof fn earlier_lines_stand(scheduled: [Line], start: YearMonth, new: [Line]) {
   }
 }
 
-proof fn past_or_to_come(lines: [Line], start: YearMonth) {
-  spec past = lines.filter(line => is_past(line, start))
-  spec to_come = lines.filter(line => not is_past(line, start))
+// An update keeps the lines that are past, and replaces those that are to come.
+proof fn past_or_to_come(recorded: [Line], scheduled: [Line], start: YearMonth) {
+  require every line in recorded { line.month < start }
 
-  claim total(past) + total(to_come) == total(lines)
+  spec past = scheduled.filter(line => is_past(line, start))
+  spec to_come = scheduled.filter(line => not is_past(line, start))
+
+  claim (recorded + scheduled).filter(line => not is_past(line, start)) == to_come
+  claim total(past) + total(to_come) == total(scheduled)
   claim every promise: Text {
-    total_of(past, promise) + total_of(to_come, promise) == total_of(lines, promise)
+    total_of(past, promise) + total_of(to_come, promise) == total_of(scheduled, promise)
   }
 
   claim every promise: Text {
-    is_permutation(lines_of(past, promise) + lines_of(to_come, promise), lines_of(lines, promise))
+    is_permutation(
+      lines_of(past, promise) + lines_of(to_come, promise),
+      lines_of(scheduled, promise),
+    )
+  }
+
+  claim every promise: Text {
+    every month: YearMonth {
+      if month >= start {
+        units_in(recorded, promise, month) == 0 and units_in(past, promise, month) == 0
+      }
+    }
   }
 }

@@ -1,7 +1,7 @@
 // Every promise's revenue to date is its latest share's proportion, in any month when a change can
 // still be made. That's why moving units has no catch-up. Only claims and proofs use these.
 import time { YearMonth }
-import ../allocation { Line, Past, Stake, lines_of, total_of }
+import ../allocation { Line, Past, Stake, is_sound, lines_of, total_of }
 import ../facts { has_no_needless_catch_up, revenue_done, units_ahead, units_done }
 import ../positions { Obligation, Position, is_past }
 
@@ -144,14 +144,6 @@ pub proof fn order_keeps_track(obligation: Obligation, a: [Line], b: [Line], sta
   }
 }
 
-// With the same share and the same units, two schedules on track have the same revenue to date.
-pub proof fn same_pace(obligation: Obligation, before: [Line], after: [Line], start: YearMonth) {
-  require is_on_track(obligation, before, start), is_on_track(obligation, after, start)
-  require total_of(after, obligation.name) == total_of(before, obligation.name)
-  require units_done(after, obligation.name, start) == units_done(before, obligation.name, start)
-  claim has_no_needless_catch_up(obligation.name, start, before, after)
-}
-
 // A promise's new lines carry on from its past, whether or not it has a stake.
 pub proof fn stake_carries_on(
   obligation: Obligation,
@@ -178,5 +170,40 @@ pub proof fn stake_carries_on(
     prove carries_on(obligation, lines, lines_of(new, obligation.name), start)
   } else {
     prove lines_of(new, obligation.name) == []
+  }
+}
+
+// After an update, each promise is on track with the same share and the same units done. So if it
+// has as many units left, it has the same revenue to date.
+pub proof fn update_keeps_pace(
+  obligations: [Obligation],
+  recorded: [Line],
+  scheduled: [Line],
+  new: [Line],
+  start: YearMonth,
+) {
+  spec kept = scheduled.filter(line => is_past(line, start))
+  spec before = recorded + scheduled
+  spec after = recorded + (kept + new)
+
+  require every line in recorded { line.month < start }
+  require every line in new { is_sound(line, start) }
+  require every name: Text { total_of(after, name) == total_of(before, name) }
+  require every obligation in obligations {
+    is_on_track(obligation, before, start) and carries_on(obligation, before, new, start)
+  }
+
+  claim every obligation in obligations { is_on_track(obligation, after, start) }
+  claim every obligation in obligations {
+    has_no_needless_catch_up(obligation.name, start, before, after)
+  }
+
+  prove every obligation in obligations { is_on_track(obligation, after, start) } by {
+    stays_on_track(obligation, recorded, scheduled, new, start)
+  }
+
+  prove every name: Text { units_done(new, name, start) == 0 }
+  prove every name: Text {
+    units_done(kept, name, start) == units_done(scheduled, name, start)
   }
 }
