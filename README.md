@@ -14,6 +14,9 @@ When a catch-up leaves nothing to deliver, only the difference between the modif
 revenue to date is booked. It's shared in proportion to each promise's revenue to date, or by
 standalone value if the contract has no revenue to date.
 
+If only progress has changed, enter an update instead. That moves revenue between months, and never
+between promises.
+
 ## The command
     stet build src/revenue/main.stet -o tmp/revenue
     tmp/revenue examples/policy.json examples/catch-up.json
@@ -43,7 +46,7 @@ Recorded 63,000.00 + scheduled 93,000.00 = price 156,000.00
 ```
 
 examples/two-orders.json shows the other two treatments. `--json` prints a line for each promise and
-month. The exit code is 1 if a contract or a modification is refused, 2 for a wrong command line or
+month. The exit code is 1 if a contract or a change is refused, 2 for a wrong command line or
 a file that can't be read as described below, and 3 if the report can't be written. If a pipe's
 reader stops early, as `head` does, it's the usual 141.
 
@@ -57,18 +60,18 @@ It has a `contract` (`name`, `price`, `promises`) and its `changes`, oldest firs
 | `standalone_price` | The usual price of all its units together. |
 | `deliveries` | Actual and planned progress, in whole `units` (items, hours, costs) for a `month`, or for each month from there `through` another. |
 
-Each change has `closed_through`, the last month that was closed when it was booked, and a
-`modification`. To modify a separate contract, give its name in `amends`.
+Each change has `closed_through`, the last month that was closed when it was booked, and either a
+`modification` or an `update`. To change a separate contract, give its name in `amends`.
 
-Once a change is booked, give its treatment in `booked_as`: `separate_contract`, `forward_spread` or
-`catch_up`. That's used whatever the policy says, so a new policy applies only to the changes without
-it. If the policy wouldn't choose it, the reasons say so. If it's impossible, by the rules under the
-policy table, the change is refused.
+Once a modification is booked, give its treatment in `booked_as`: `separate_contract`,
+`forward_spread` or `catch_up`. That's used whatever the policy says, so a new policy applies only to
+those without it. If the policy wouldn't choose it, the reasons say so. If it's impossible, by the
+rules under the policy table, the change is refused.
 
-The command warns, on standard error, of each change that has no `booked_as` and takes effect in a
-month that a later change closes. The warning gives the value to add, which is the treatment under
-the policy that you ran, so add those before you change the policy. It affects neither the report nor
-the exit code.
+The command warns, on standard error, of each modification that has no `booked_as` and takes effect
+in a month that a later modification or update closes. The warning gives the value to add, which is
+the treatment under the policy that you ran, so add those before you change the policy. It affects
+neither the report nor the exit code.
 
 A modification has:
 
@@ -78,16 +81,36 @@ A modification has:
 | `month` | It takes effect as this month begins, or in the first open month if this one is closed. |
 | `price_change` | It may be negative. |
 | `add` | New promises that are distinct. Put further distinct units here too. |
-| `revise` | For an existing `promise`, the `deliveries` that replace all that's left, and the `standalone_price` of the whole as revised. No deliveries cancels the rest. No price keeps the price per unit, so give one if only your estimate changed. |
+| `revise` | For an existing `promise`, the `deliveries` that replace all that's left, and the `standalone_price` of the whole as revised. No deliveries cancels the rest. No price keeps the price per unit, so if only your estimate changed, give one or enter an update. |
 | `standalone_prices` | Today's usual prices of existing promises, by name, before any revision. |
+
+An update has a `name` and a `month`, as a modification does, and `progress`, which may be empty. For
+each `promise` there, the `deliveries` replace all that's left of it. It can't have `booked_as`.
+
+```json
+{"closed_through": "2026-03", "update": {"name": "Overrun", "month": "2026-04", "progress": [
+  {"promise": "Build", "deliveries": [{"month": "2026-04", "through": "2026-09", "units": 200}]}]}}
+```
+
+- It changes no price, standalone price or kind, and never consults the policy.
+- A listed promise keeps its latest share, and earns it afresh over the units that it covers, done
+  and now planned. The difference in revenue to date is a catch-up. A share of "what's left" covers
+  only the units from its modification on, so the revenue before that stands.
+- A single obligation's units may rise or fall, even if it was finished. No deliveries finishes it,
+  and the rest of its share is a catch-up.
+- Distinct units may only move between months. Changing how many are left needs a modification. So
+  does leaving a promise with no units at all, or giving units to one that has none.
+- No later change to that contract may take effect before it.
+- It's reported without shares. With `--json` it's among the `modifications`, with the treatment
+  `progress_update`.
 
 The command saves nothing, and works out recorded revenue from the case file. So record news by
 adding a change. Editing the terms or an earlier change gives a different history, and so can editing
-the policy, unless every change has `booked_as`.
+the policy, unless every modification has `booked_as`.
 
 A replay keeps every version of every schedule, so its memory grows as changes times lines: about
 0.4 GB for 250 catch-ups on 50 promises over five years, and 4.5 GB for 1,000. `Contract.modify`
-keeps no earlier versions.
+and `Contract.update` keep no earlier versions.
 
 ### The policy table
 examples/policy.json follows ASC 606, with a band of 5%. `max_discount_percent` and
@@ -113,8 +136,12 @@ scope that you like, and then write `import acme/revenue`. revenue.stet lists it
 Start with `Contract.new(terms)`, `close_through(month)`, and `modify(modification, policy)`, whose
 outcome holds a contract that can be modified again. They use no files or clock, and fail with a
 `Problem`. `modify` takes `booked_as` as an optional third argument, and the outcome's `policy_row` is
-none if that overrules the policy. `History.replay(policy)` does a whole case file.
-examples/demo.stet is a whole program:
+none if that overrules the policy. `update(update)` records progress, and returns the contract
+afterward, the month, the catch-up and the reasons.
+
+`History.replay(policy)` does a whole case file. Each step's `effect` is what `modify` or `update`
+returned. `step.month()`, `contract()`, `catch_up()` and `reasons()` read either, and `outcome()` is
+none for an update. examples/demo.stet is a whole program:
 
     stet run examples/demo.stet
 
@@ -140,9 +167,22 @@ Proved, for every modification that `modify` accepts:
 - With nothing left to deliver, no promise's revenue moves in the opposite direction to the catch-up,
   or falls below zero, and a catch-up of 0.00 moves none.
 
+Proved, for every update that `update` accepts:
+- Each promise's total revenue, recorded plus scheduled, is unchanged. So are the price, and each
+  promise's kind and standalone price.
+- An unlisted promise has the same lines as before. Their order is only tested.
+- A promise with as many units left as before has the same revenue to date, so its catch-up is 0.00.
+- It takes effect in its own month or else the first open one, never before the contract was last
+  reworked, and counts as reworking it. Every earlier month stays as it was, closed or open.
+- From then on, a listed promise delivers just what's listed. The number of distinct units left is
+  unchanged, and so is whether a promise has any units at all.
+- The reported catch-up is the sum of the catch-up lines that the schedule gained, which are all in
+  the month when it takes effect. No delivery earns negative revenue.
+
 Proved, for every case file that `History.replay` accepts:
-- Each change is made by `modify`, to the latest version of the contract that it amends, with just
-  the months closed that the changes so far have closed. One with `booked_as` gets that treatment.
+- Each change is made by `modify` or `update`, to the latest version of the contract that it amends,
+  with just the months closed that the changes so far have closed. One with `booked_as` gets that
+  treatment.
 - After every change, each contract's revenue adds up to its own price with its own price changes.
 - Once a change has closed a month, that month never changes in any contract, and is empty in any
   new one.
@@ -155,6 +195,10 @@ Also proved:
 - A modification that gives only a change in price is never refused, if it's in order, a month is
   open, the price stays within its limits, and it's either booked as a catch-up, or isn't booked and
   the policy has a catch-up row with no conditions.
+- An update that lists no promise is never refused, if it's in order and a month is open.
+- In every month from a contract's last change on, each promise has earned its units' part of its
+  latest share, rounded half up. That the contract remembers the right units and revenue as coming
+  before that share is only tested.
 - When an amount is shared by standalone values, each share is within a cent of its exact
   proportion. Each promise's new lines add up to its share, less any past revenue that's remeasured,
   and each delivery earns its units' part of the share to within a cent. Finding that amount, those
@@ -165,16 +209,17 @@ Also proved:
   apart from the direction in which revenue moves.
 
 The proofs are about calls that return, so they don't rule out a panic. Checked on every call: that
-each line belongs to a promise, that no delivery to be scheduled precedes the modification, that
-there's a promise to share the amount among, that the amount isn't negative, that no revenue to date
-is negative when a difference is shared by it, and that no sum overflows.
+each line belongs to a promise, that the deliveries to be scheduled are in order and none precedes a
+modification, that there's a promise to share the amount among, that neither the amount nor an
+updated promise's share or units done are negative, that no revenue to date is negative when a
+difference is shared by it, and that no sum overflows.
 
 Only tested:
 - That other valid input is accepted, and which problem a refusal names.
-- That a whole case file of booked changes has the same schedules, or the same refusal, under any
-  policy, on generated case files and policies.
+- That a whole case file of booked modifications and updates has the same schedules, or the same
+  refusal, under any policy, on generated case files and policies.
 - The exact monthly amounts, catch-ups and reported shares, including where spare cents go, against
-  worked examples and a plain model on generated histories.
+  worked examples and a plain model on generated histories of modifications and updates.
 - Adding up a schedule's lines for each month, in `by_month`.
 - The wording of the reasons and the refusals, and which promises the reasons name.
 - The command: reading its files, its exit codes, its warnings and its two reports, which are
