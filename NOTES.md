@@ -1,10 +1,13 @@
 # Notes
 
 ## Open questions
-- **What share does a part-done promise keep once a modification has canceled the rest of it?** Such
-  a modification may give it no share, and hand the unearned part of its last one to other promises.
-  Earning all of that share again would break rule 11. So it keeps just the part that it had earned,
-  and an update that reopens it spreads that over the units done and now planned.
+- **May actuals correct a closed month?** No case shows one, and no refusal covers it. So it's
+  accepted, and takes effect in the first open month, as an update dated in that month would. The
+  closed month's lines keep their units and revenue (rule 2), and the difference is a catch-up. Every
+  later update and modification counts the corrected units.
+- **Which "usual" reason follows the correction of a closed month?** It goes by the units left, as it
+  does without actuals. So there's none if those are as planned, and it's "on a new timetable" if they
+  only move. Either way, the catch-up is then in the report's total and lines, but in no reason.
 
 ## Rules that must always hold
 1. Revenue already recorded plus revenue still scheduled equals the modified price, to the cent.
@@ -21,9 +24,10 @@
 10. With nothing left to deliver, no promise's revenue moves in the opposite direction to the
     catch-up, or falls below zero, and a catch-up of 0.00 moves none.
 11. An update never changes any promise's total revenue, recorded plus scheduled, and leaves an
-    unlisted promise's lines exactly as they were.
-12. An update that only moves units between months has no catch-up.
+    unlisted promise's lines exactly as they were. That holds with actuals too.
+12. An update that only moves units between months has no catch-up. A correction isn't merely a move.
 13. An update changes no price, standalone price or kind, and never consults the policy.
+14. Actuals that correct nothing give the same output as leaving them out, unless they're refused.
 
 ## Other rules
 SPEC.md is a brief, so these follow ASC 606-10-25-10 to 25-13 (IFRS 15.18 to 15.21).
@@ -42,11 +46,18 @@ The owner has settled these:
   spread, and it's a cliff: on 12,000.00 that's half delivered, a cut of 6,000.00 reverses nothing,
   and one of 6,000.01 reverses 3,000.00.
 - Recorded revenue is worked out from the case file, and isn't compared with a ledger. Planned
-  deliveries count as made once their month is closed, so a slip has to be entered before then.
+  deliveries count as made once their month is closed, unless actuals correct them. So a slip of
+  distinct units has to be entered before then.
 - A replay keeps every version of every schedule, and needn't use less memory.
 - An old catch-up replays by today's rule, even if its month is closed and it has `booked_as`.
 - An update earns a listed promise's latest share afresh, over the units that the share covers. It
   may change a single obligation's units, but only moves distinct ones.
+- A canceled promise that an update reopens keeps only what it had earned.
+- An update that corrects a month takes effect as one dated in its earliest corrected month would,
+  including for order. Its `deliveries` still begin in its own month, or else the first open one.
+- Actuals are refused for distinct units, and for a month that's listed twice or isn't before the
+  update's `month`. They can't correct a month before the contract's last forward spread or catch-up
+  took effect, or before it began as a separate contract.
 
 These fill in the rest:
 - Amounts are in one currency, in whole cents, up to 1,000,000,000,000,000.00, which keeps their
@@ -72,6 +83,11 @@ These fill in the rest:
 - A single obligation that was part done when it got a share of "what's left" may be finished by an
   update with no further units. All of that share is then a catch-up.
 - An update that's dated in a closed month gives no reason about that. Its heading has the month.
+- An actual that corrects nothing may be for a month before the last forward spread or catch-up. An
+  empty list of actuals is the same as none, even for distinct units.
+- An actual may give units to a month that had none, even one before the promise's first delivery.
+- A correction that's both out of order and before the last forward spread or catch-up is refused as
+  the latter, which names the promise.
 - Rules 1 to 3 hold for booked changes too, and every other refusal still applies to them. The reason
   about the price band always goes by today's policy.
 - Warnings about `booked_as` come before the report, with `--json` too. A refused case file has none.
