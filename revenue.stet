@@ -29,6 +29,7 @@ pub type Modification = terms.Modification
 pub type Revision = terms.Revision
 pub type Update = terms.Update
 pub type Timetable = terms.Timetable
+pub type Actual = terms.Actual
 
 // The company's policy table, and what it asks about.
 pub type Policy = policy.Policy

@@ -5,7 +5,7 @@ import ./contract { Contract }
 import ./money { Money, Price, PriceChange }
 import ./policy { Policy, Row, Treatment }
 import ./terms {
-  Modification, Progress, Promise, StandalonePrice, Terms, Timetable, UnitCount, Update,
+  Actual, Modification, Progress, Promise, StandalonePrice, Terms, Timetable, UnitCount, Update,
 }
 
 pub const usual_policy_json: [u8] = embed "../examples/policy.json"
@@ -48,6 +48,13 @@ pub fn change(first: Int, price_change: PriceChange) -> Modification {
 pub fn update_of(promise: Str, first: Int, units: [UnitCount]) -> Update {
   progress = [Timetable { promise, deliveries: from(first, units) }]
   Update { name: "update", month: month(first), progress }
+}
+
+// Gives the update's first promise these actuals, each as a month and its units.
+pub fn correcting(take update: Update, actuals: [(Int, UnitCount)]) -> Update {
+  update.progress[0].actuals =
+    actuals.map(((number, units)) => Actual { month: month(number), units })
+  update
 }
 
 pub fn always_treat_as(treatment: Treatment) -> Policy { Policy { rows: [Row { treatment }] } }

@@ -46,13 +46,22 @@ pub data Modification {
   standalone_prices: Map<Text, StandalonePrice> = Map(),
 }
 
-// These deliveries replace all that's left of a promise, so an empty list says that it's finished.
-pub data Timetable { promise: Name, deliveries: List<Progress> }
+// The units that a promise really had in a month.
+pub data Actual { month: YearMonth, units: UnitCount }
+
+pub data Timetable {
+  promise: Name,
+  // These replace all that's left from the update's month on, so an empty list finishes it.
+  deliveries: List<Progress>,
+  actuals: List<Actual> = [],  // For months before the update's. The others keep their units.
+}
 
 // News of progress, which moves revenue between months, and never between promises.
 pub data Update {
   name: Name,
-  month: YearMonth,  // It takes effect at the start of this month, or of the first open one.
+  // It takes effect at the start of this month, or of the earliest one that it corrects. If that's
+  // closed, it waits for the first open one.
+  month: YearMonth,
   progress: List<Timetable>,
 }
 
@@ -79,6 +88,10 @@ pub type Problem =
   | changes_distinct_units(promise: Text)
   | leaves_no_units(promise: Text)
   | revives_promise(promise: Text)
+  | actuals_for_distinct_units(promise: Text)
+  | repeated_actual(promise: Text, month: YearMonth)
+  | actual_too_late(promise: Text, month: YearMonth, dated: YearMonth)
+  | corrected_too_early(promise: Text, month: YearMonth, earliest: YearMonth)
 
 pub Problem is Shown {
   fn text(self) -> Text {
@@ -106,6 +119,13 @@ pub Problem is Shown {
         "changing how many distinct units of \"{name}\" are left needs a modification"
       :leaves_no_units(name) => "leaving \"{name}\" with no units at all needs a modification"
       :revives_promise(name) => "giving units to \"{name}\", which has none, needs a modification"
+      :actuals_for_distinct_units(name) => "\"{name}\" has distinct units, so it can't have actuals"
+      :repeated_actual(name, month) => "\"{name}\" has two actuals for {month}"
+      :actual_too_late(name, month, dated) =>
+        "\"{name}\" has an actual for {month}, which isn't before the update's month, {dated}"
+      :corrected_too_early(name, month, earliest) =>
+        "the units of \"{name}\" in {month} can't be corrected, as that's before the contract's "
+          + "price was last shared, in {earliest}"
     }
   }
 }

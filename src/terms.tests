@@ -22,6 +22,14 @@ test "each problem says what's wrong, and with what" {
   expect message(:leaves_no_units("a")) == `leaving "a" with no units at all needs a modification`
   expect message(:revives_promise("a"))
     == `giving units to "a", which has none, needs a modification`
+  expect message(:actuals_for_distinct_units("a"))
+    == `"a" has distinct units, so it can't have actuals`
+  expect message(:repeated_actual("a", month(3))) == `"a" has two actuals for 2026-03`
+  expect message(:actual_too_late("a", month(4), month(3)))
+    == `"a" has an actual for 2026-04, which isn't before the update's month, 2026-03`
+  expect message(:corrected_too_early("a", month(3), month(4)))
+    == `the units of "a" in 2026-03 can't be corrected, as that's before the contract's price was `
+      + "last shared, in 2026-04"
   expect message(:no_policy_row(:unchanged, :above_standalone, :mixed))
     .ends_with("for scope unchanged, pricing above_standalone and remaining mixed")
 }
