@@ -116,7 +116,7 @@ pub fn assess(
   price = schedule.price + price_change
   if price < 0 { fail Problem.negative_price(price) }
 
-  var existing = positions_at(start, obligations, schedule.lines())
+  var existing = positions_at(start, obligations, schedule.lines_with_late_units())
   apply_prices(edit existing, modification.standalone_prices)
   spec today = existing.values()
   prove today.size == obligations.size and every at, obligation in obligations {

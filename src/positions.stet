@@ -119,7 +119,12 @@ pub fn positions_at(
     position.obligation.name == name and position.follows(lines, start)
   }
 
-  var positions = Map.of(obligations, obligation => (obligation.name, Position { obligation }))
+  done = units_done_by(start, lines)
+  var positions = Map.of(obligations, obligation => {
+    past = Past { units: Int(done.get(obligation.name) else 0) }
+    (obligation.name, Position { obligation, past })
+  })
+
   for at, line in lines {
     invariant every obligation in obligations {
       positions.get(obligation.name)?.obligation == obligation
@@ -135,7 +140,6 @@ pub fn positions_at(
 
     edit position = positions.get(line.promise) else panic("each line belongs to a promise")
     if is_past(line, start) {
-      position.past.units += line.units
       position.past.revenue += line.amount
     } else {
       position.remaining.push(Delivery { month: line.month, units: line.units })
@@ -143,6 +147,17 @@ pub fn positions_at(
   }
 
   positions
+}
+
+// Each promise's total fits in an Int, but the sum so far may not, until its late units are taken
+// off.
+fn units_done_by(start: YearMonth, lines: [Line]) -> Map<Text, i128> {
+  var done = Map<Text, i128>()
+  for line in lines {
+    if is_past(line, start) { done.get_or_insert(line.promise, 0) += line.units }
+  }
+
+  done
 }
 
 // Returns the positions of new promises, which may be delivered from `start` on.

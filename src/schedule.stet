@@ -8,6 +8,9 @@ pub type Schedule {
   pub readonly closed_through: YearMonth?,
   pub readonly recorded: List<Line>,
   pub readonly scheduled: List<Line>,
+  // A recorded line never changes. If a closed month turns out to have had more units or fewer, the
+  // difference is entered here, as a delivery with no revenue.
+  pub readonly late_units: List<Line>,
 }
   // Revenue recorded plus revenue scheduled is the price, to the cent.
   claim total(@recorded) + total(@scheduled) == @price.units
@@ -17,6 +20,11 @@ pub type Schedule {
   // Only a catch-up takes revenue back.
   claim every line in @recorded { line.kind is :catch_up or line.amount >= 0 }
   claim every line in @scheduled { line.kind is :catch_up or line.amount >= 0 }
+  claim every line in @late_units { is_late_entry(line, @closed_through) }
+
+pub spec fn is_late_entry(line: Line, closed_through: YearMonth?) -> Bool {
+  is_closed(line.month, closed_through) and line.kind is :delivery and line.amount == 0
+}
 
 pub fn is_closed(month: YearMonth, closed_through: YearMonth?) -> Bool {
   claim result
@@ -31,8 +39,11 @@ pub spec fn Schedule.lines_in(self, month: YearMonth) -> [Line] {
   in_month(@recorded, month) + in_month(@scheduled, month)
 }
 
+// The lines that progress is measured by.
+pub spec fn Schedule.measured(self) -> [Line] { @recorded + @late_units + @scheduled }
+
 pub spec fn Schedule.units_of(self, promise: Str, month: YearMonth) -> Int {
-  units_in(@recorded + @scheduled, promise, month)
+  units_in(@measured(), promise, month)
 }
 
 pub spec fn in_month(lines: [Line], month: YearMonth) -> [Line] {
@@ -40,12 +51,12 @@ pub spec fn in_month(lines: [Line], month: YearMonth) -> [Line] {
 }
 
 internal fn Schedule.empty(closed_through: YearMonth?) -> Schedule {
-  Schedule { price: 0, closed_through, recorded: [], scheduled: [] }
+  Schedule { price: 0, closed_through, recorded: [], scheduled: [], late_units: [] }
 }
 
 // Records the revenue of every month up to and including `last`. A closed month stays closed.
 internal fn Schedule.close_through(edit self, last: YearMonth) {
-  claim @price == old @price
+  claim @price == old @price and @late_units == old @late_units
   claim @closed_through
     == if is_closed(last, old @closed_through) { old @closed_through } else { last }
   claim @recorded == old @recorded + (old @scheduled).filter(line => is_closed(line.month, last))
@@ -84,6 +95,13 @@ internal fn Schedule.rescheduled(self, price: Price, take scheduled: List<Line>)
   Schedule { ..self, price, scheduled }
 }
 
+internal fn Schedule.with_late_units(take self, entries: [Line]) -> Schedule {
+  proved require every line in entries { is_late_entry(line, @closed_through) }
+
+  @late_units.extend(entries)
+  self
+}
+
 // Returns `month` if it's open, or else the first month that is.
 pub fn Schedule.first_open_from(self, month: YearMonth) -> YearMonth? {
   claim if result is some(open) { open >= month and not is_closed(open, @closed_through) }
@@ -97,6 +115,9 @@ pub fn Schedule.first_open_from(self, month: YearMonth) -> YearMonth? {
 }
 
 pub fn Schedule.lines(self) -> List<Line> { @recorded + @scheduled }
+
+// These have the same revenue as `lines`, and add up to the units that each month really had.
+pub fn Schedule.lines_with_late_units(self) -> List<Line> { @recorded + @late_units + @scheduled }
 
 pub fn Schedule.recorded_revenue(self) -> Money {
   claim result.units == total(@recorded)
