@@ -5,6 +5,7 @@ import ./allocation {
   units_in,
 }
 import ./assessment { Assessment, assess, units_agreed }
+import ./corrections { corrections_in }
 import ./facts {
   are_modified, are_true, has_no_needless_catch_up, is_left_alone, is_only_progress, revenue_done,
 }
@@ -32,6 +33,8 @@ pub type Contract {
   pub readonly schedule: Schedule,
   // When its schedule was last reworked. No modification or update may take effect before this.
   pub readonly last_change: YearMonth,
+  // When its price was last shared, which an update doesn't do. No earlier month may be corrected.
+  pub readonly last_allocation: YearMonth,
 }
   claim @obligations.all_distinct(obligation => obligation.name)
   // A catch-up delivers nothing, and is behind any change that can still be made.
@@ -303,7 +306,8 @@ pub fn Contract.modify(
   }
 }
 
-// Records progress. Each listed promise keeps its share, and earns it over its new deliveries.
+// Records progress. Each listed promise keeps its share, and earns it over its corrected and
+// planned units.
 pub fn Contract.update(self, update: Update) -> Updated fails Problem {
   // It takes effect as a modification does, and counts as reworking the contract.
   claim if succeeds {
@@ -401,8 +405,12 @@ pub fn Contract.update(self, update: Update) -> Updated fails Problem {
     succeeds
   }
 
-  start = @start_of_change(update.month)
-  replanned = replan(update.progress, start, @obligations, @schedule.lines())
+  lines = @schedule.lines_with_late_units()
+  corrections = corrections_in(update, @last_allocation, @obligations, lines)
+  start = @start_of_change(corrections.map(each => each.month).min() else update.month)
+  listed_from = @start_of_change(update.month)
+  replanned = replan(update.progress, corrections, start, listed_from, @obligations, lines)
+  late_units = corrections.filter(each => each.month < start).map(each => each.entry())
   kept = @schedule.scheduled.filter(line => is_past(line, start))
   proof earlier_lines_stand(@schedule.scheduled, start, replanned.lines)
   proof past_or_to_come(@schedule.recorded, @schedule.scheduled, start)
@@ -410,10 +418,17 @@ pub fn Contract.update(self, update: Update) -> Updated fails Problem {
     @obligations, @schedule.recorded, @schedule.scheduled, replanned.lines, start,
   )
   prove every line in catch_ups(replanned.lines) { line.month == start }
-  schedule = @schedule.rescheduled(@schedule.price, kept + replanned.lines)
+  schedule =
+    @schedule.rescheduled(@schedule.price, kept + replanned.lines).with_late_units(late_units)
   Updated {
     month: start,
-    contract: Contract { name: @name, obligations: @obligations, schedule, last_change: start },
+    contract: Contract {
+      name: @name,
+      obligations: @obligations,
+      schedule,
+      last_change: start,
+      last_allocation: @last_allocation,
+    },
     catch_up: replanned.replans.sum(each => each.catch_up),
     reasons: explain_update(replanned.replans),
   }
@@ -460,6 +475,7 @@ pub spec fn is_same_but_for_closing(a: Contract, b: Contract) -> Bool {
   a.name == b.name
     and a.obligations == b.obligations
     and a.last_change == b.last_change
+    and a.last_allocation == b.last_allocation
     and a.schedule.price == b.schedule.price
     and every month: YearMonth { a.schedule.lines_in(month) == b.schedule.lines_in(month) }
 }
@@ -479,7 +495,13 @@ pub spec fn gains_catch_up(
 }
 
 fn blank(name: Str, closed_through: YearMonth?) -> Contract {
-  Contract { name, obligations: [], schedule: Schedule.empty(closed_through), last_change: dawn }
+  Contract {
+    name,
+    obligations: [],
+    schedule: Schedule.empty(closed_through),
+    last_change: dawn,
+    last_allocation: dawn,
+  }
 }
 
 // Keeps all revenue from before `start`, and shares the rest of `price` among the stakes.
@@ -580,6 +602,7 @@ fn Contract.reworked(
     obligations,
     schedule: @schedule.rescheduled(price, kept + allocation.lines),
     last_change: start,
+    last_allocation: start,
   }
 
   catch_up = allocation.lines.filter(line => line.kind is :catch_up).sum(line => line.amount)

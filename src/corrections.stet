@@ -7,6 +7,11 @@ import ./terms { Actual, Problem, UnitCount, Update }
 // A promise really had `now` units in a month, and not the `was` that its contract had counted.
 pub data Correction { promise: Text, month: YearMonth, was: Int, now: UnitCount }
 
+// The difference, as a schedule enters it for a closed month.
+pub fn Correction.entry(self) -> Line {
+  Line { month: @month, promise: @promise, kind: :delivery, units: @now - @was, amount: 0 }
+}
+
 // No month before `earliest` may be corrected. A promise that's unknown or listed twice is left for
 // `replan` to refuse, as it would without actuals.
 pub fn corrections_in(

@@ -3,9 +3,10 @@ part proofs/progress
 
 import time { YearMonth }
 import ./allocation {
-  Line, Past, Stake, catch_ups, earn, is_sound, lines_of, one_more_promise, total, total_of,
-  units_due, units_in,
+  Delivery, Line, Past, Stake, catch_ups, earn, is_sound, lines_of, one_more_promise, total,
+  total_of, units_due, units_in,
 }
+import ./corrections { Correction }
 import ./facts { is_only_progress }
 import ./money { Money }
 import ./positions { Obligation, Position, is_past, positions_at }
@@ -15,16 +16,20 @@ import ./terms {
 }
 
 // How an update changes one promise.
-pub data Replan { was: Position, now: Position, catch_up: Money }
+pub data Replan { was: Position, now: Position, corrections: List<Correction>, catch_up: Money }
 
 pub data Replanned {
   lines: List<Line>,      // Every promise's lines from the start of the update, in their order.
   replans: List<Replan>,  // The promises that it changes, and doesn't just restate.
 }
 
+// The update takes effect in `start`, and its deliveries replace those from `listed_from` on.
+// That's only later if it has corrections.
 pub fn replan(
   progress: [Timetable],
+  corrections: [Correction],
   start: YearMonth,
+  listed_from: YearMonth,
   obligations: [Obligation],
   lines: [Line],
 ) -> Replanned {
@@ -75,7 +80,8 @@ pub fn replan(
   }
 
   positions = positions_at(start, obligations, lines)
-  listed = listed_positions(progress, start, positions)
+  corrected = corrections.group_by(correction => correction.promise)
+  listed = listed_positions(progress, corrected, start, listed_from, positions)
   ahead = grouped(lines.filter(line => not is_past(line, start)))
   var replanned = Replanned { lines: [], replans: [] }
   for name, was in positions {
@@ -98,10 +104,11 @@ pub fn replan(
     planned = ahead.get(name) else []
     prove planned == lines_of(to_come, name)
     spec earlier = replanned.lines
-    if listed.get(name) is some(now) and now.differs_from(was) {
+    own = corrected.get(name) else []
+    if listed.get(name) is some(now) and (not own.is_empty() or now.differs_from(was)) {
       fresh = earned_afresh(now, planned.sum(line => line.amount), start)
       catch_up = fresh.filter(line => line.kind is :catch_up).sum(line => line.amount)
-      replanned.replans.push(Replan { was, now, catch_up })
+      replanned.replans.push(Replan { was, now, corrections: own, catch_up })
       prove carries_on(was.obligation, lines, fresh, start)
       prove follows(fresh, planned, progress, name)
       proof one_more_promise(earlier, fresh, name)
@@ -164,7 +171,9 @@ fn grouped(lines: [Line]) -> Map<Text, List<Line>> {
 // The new position of each promise that's listed, by name.
 fn listed_positions(
   progress: [Timetable],
+  corrected: Map<Text, List<Correction>>,
   start: YearMonth,
+  listed_from: YearMonth,
   positions: Map<Text, Position>,
 ) -> Map<Text, Position> {
   claim if progress.is_empty() { succeeds }
@@ -177,7 +186,14 @@ fn listed_positions(
     name = timetable.promise
     if listed.has(name) { fail Problem.repeated_promise(name) }
     was = positions.get(name) else fail Problem.unknown_promise(name)
-    now = Position { ..was, remaining: monthly_deliveries(name, timetable.deliveries, start) }
+    own = corrected.get(name) else []
+    deliveries = monthly_deliveries(name, timetable.deliveries, listed_from)
+    now = Position {
+      obligation: was.obligation,
+      past: corrected_past(was, own, start),
+      remaining: corrected_deliveries(was, own, start, listed_from) + deliveries,
+    }
+
     check_units(was, now)
     listed[name] = now
   }
@@ -185,14 +201,35 @@ fn listed_positions(
   listed
 }
 
+// A corrected month that's before `start` is closed, so it keeps its revenue.
+fn corrected_past(was: Position, corrections: [Correction], start: YearMonth) -> Past {
+  gained = corrections.sum(each => if each.month < start { i128(each.now) - each.was } else { 0 })
+  units = Int.of(gained + was.past.units) else fail Problem.too_many_units(was.obligation.name)
+  Past { ..was.past, units }
+}
+
+// The deliveries from `start` until just before `end`, in order.
+fn corrected_deliveries(
+  was: Position,
+  corrections: [Correction],
+  start: YearMonth,
+  end: YearMonth,
+) -> List<Delivery> {
+  months = Set.of(corrections.map(each => each.month))
+  kept = was.remaining.filter(each => each.month < end and not months.has(each.month))
+  worked = corrections.filter(each => each.month >= start and each.now > 0)
+  deliveries = kept + worked.map(each => Delivery { month: each.month, units: each.now })
+  deliveries.sorted_by(each => each.month)
+}
+
 // Refuses a change in units that would change what was promised, and not just its progress.
 fn check_units(was: Position, now: Position) {
   name = was.obligation.name
-  if now.units_remaining() == was.units_remaining() { return }
+  all_units = now.remaining.sum(delivery => i128(delivery.units)) + now.past.units
+  if all_units == was.all_units() { return }
   if was.obligation.kind is :distinct_units { fail Problem.changes_distinct_units(name) }
   if was.all_units() == 0 { fail Problem.revives_promise(name) }
-  all_units =
-    now.past.units.checked_add(now.units_remaining()) else fail Problem.too_many_units(name)
+  if all_units > Int.max_value() { fail Problem.too_many_units(name) }
   if all_units == 0 { fail Problem.leaves_no_units(name) }
 }
 

@@ -3,6 +3,7 @@
 import time { YearMonth }
 import ./allocation { shares_only_difference }
 import ./assessment { Assessment }
+import ./corrections { Correction }
 import ./money { shown }
 import ./policy { Facts, Policy, Treatment, obstacle }
 import ./positions { Position, catch_up_reach, catch_up_stakes }
@@ -115,16 +116,28 @@ fn effect(treatment: Treatment, facts: Facts, positions: [Position]) -> Text {
 
 pub fn explain_update(replans: [Replan]) -> List<Text> {
   if replans.is_empty() { return ["Progress is as planned."] }
-  replans.map(replan => replan_reason(replan))
+  var reasons = List<Text>()
+  for replan in replans {
+    oldest_first = replan.corrections.sorted_by(correction => correction.month)
+    reasons.append(oldest_first.map(correction => correction_reason(correction)))
+    if replan.now.differs_from(replan.was) { reasons.push(replan_reason(replan)) }
+  }
+
+  reasons
+}
+
+fn correction_reason(correction: Correction) -> Text {
+  Correction { promise, month, was, now } = correction
+  "Units of \"{promise}\" in {month} were {now}, not {was}."
 }
 
 fn replan_reason(replan: Replan) -> Text {
-  Replan { was, now, catch_up } = replan
+  Replan { was, now, catch_up, .. } = replan
   name = was.obligation.name
   if now.units_remaining() == was.units_remaining() {
     return "\"{name}\" is delivered on a new timetable."
   }
 
   "Units left of \"{name}\" go from {was.units_remaining()} to {now.units_remaining()}, with "
-    + "{was.past.units} done. Its catch-up is {shown(catch_up)}."
+    + "{now.past.units} done. Its catch-up is {shown(catch_up)}."
 }
