@@ -39,6 +39,25 @@ pub fn monthly_units(units: Int, first: Str, last: Str) -> Text {
   "\{\"month\": \"{first}\", \"through\": \"{last}\", \"units\": {units}}"
 }
 
+// The update "Hours", which gives Build these actuals, each as a month and its units.
+pub fn hours(closed_through: Str, month: Str, actuals: [(Text, Int)], deliveries: Str) -> Text {
+  listed = actuals.map(((when, units)) => "\{\"month\": \"{when}\", \"units\": {units}}").join(", ")
+  update("Hours", closed_through, month, "Build", deliveries)
+    .replace(`"deliveries"`, "\"actuals\": [{listed}], \"deliveries\"")
+}
+
+// It's entered while April is open, and plans `units` for each of May and June.
+pub fn may_hours(actuals: [(Text, Int)], units: Int) -> Text {
+  hours("2026-03", "2026-05", actuals, monthly_units(units, "2026-05", "2026-06"))
+}
+
+pub const short_april = may_hours([("2026-04", 120)], 240)
+
+// Lists Support in an update too, with these fields.
+pub fn with_support(change: Str, fields: Str) -> Text {
+  change.replace(`"progress": [`, "\"progress\": [\{\"promise\": \"Support\", {fields}}, ")
+}
+
 pub const overrun =
   update("Overrun", "2026-03", "2026-04", "Build", monthly_units(200, "2026-04", "2026-09"))
 

@@ -1,7 +1,7 @@
 // These tests import the library by name, so they see only what another project would.
 import json
 import revenue {
-  Change, Contract, History, Modification, Policy, Progress, Promise, Revision, Row, Terms,
+  Actual, Change, Contract, History, Modification, Policy, Progress, Promise, Revision, Row, Terms,
   Timetable, Update,
 }
 import time { YearMonth }
@@ -49,6 +49,14 @@ test "a caller can record progress" {
   expect updated.contract.schedule.by_month().map((_, total) => total.revenue()) == [50, 50]
   expect updated.reasons
     == [`Units left of "Build" go from 1 to 3, with 1 done. Its catch-up is -25.00.`]
+}
+
+test "a caller can give actuals" {
+  var update = delay()
+  update.progress[0].actuals = [Actual { month: january, units: 2 }]
+  updated = Contract.new(house()).update(update)
+  expect updated.month == january
+  expect updated.contract.schedule.by_month().map((_, total) => total.revenue()) == [40, 60]
 }
 
 test "a caller can read a policy and a case file, and replay them" {

@@ -3,7 +3,8 @@ import server/scenarios { CommandResult, run_command, write_file }
 import /src/allocation { Line }
 import /src/cases { Entries, Few, booked_case_file }
 import /src/erp {
-  amending, booked, discount, erp_case, march, overrun, phase_2, seats, slip, update, uplift,
+  amending, booked, discount, erp_case, extra, hours, march, may_hours, monthly_units, overrun,
+  phase_2, seats, short_april, slip, update, uplift, with_support,
 }
 import /src/helpers { month, usual_policy, usual_policy_json }
 import /src/history { Replay }
@@ -304,6 +305,68 @@ test "an update gets no warning, but the months that it closes count" with scena
     run = run_case(erp_case([seats, slip("2027-01")]))
     expect (run.exit_code, run.stderr.lines().size) == (0, 1)
     expect run.stderr.starts_with(`revenue: warning: modification "Seats"`)
+  })
+}
+
+test "an update with actuals is reported from the month that it corrects" with scenarios {
+  with_tool(() => {
+    run = run_case(erp_case([short_april]))
+    expect (run.exit_code, run.stderr) == (0, "")
+    expect run.stdout.lines().first_items(5) == [
+      `Update "Hours" records progress, from 2026-04.`,
+      `  - Units of "Build" in 2026-04 were 120, not 200.`,
+      `  - "Build" is delivered on a new timetable.`,
+      "",
+      "One-time catch-up: 0.00",
+    ]
+  })
+}
+
+test "refused actuals exit with 1, and name the promise" with scenarios {
+  with_tool(() => {
+    expect run_case(erp_case([may_hours([("2026-05", 120)], 240)])) == refusal(
+      1,
+      `update "Hours": "Build" has an actual for 2026-05, which isn't before the update's month, `
+        + "2026-05",
+    )
+    expect run_case(erp_case([may_hours([("2026-04", 120), ("2026-04", 120)], 240)]))
+      == refusal(1, `update "Hours": "Build" has two actuals for 2026-04`)
+
+    support = `"actuals": [{"month": "2026-04", "units": 1}], "deliveries": [`
+      + monthly_units(1, "2026-05", "2026-12")
+      + "]"
+    expect run_case(erp_case([with_support(short_april, support)]))
+      == refusal(1, `update "Hours": "Support" has distinct units, so it can't have actuals`)
+
+    early =
+      hours("2026-02", "2026-06", [("2026-03", 100)], monthly_units(100, "2026-06", "2026-06"))
+    expect run_case(erp_case([extra.replace("2026-03", "2026-02"), early])) == refusal(
+      1,
+      `update "Hours": the units of "Build" in 2026-03 can't be corrected, as that's before the `
+        + "contract's price was last shared, in 2026-04",
+    )
+  })
+}
+
+test "a correction can't take effect before an earlier update" with scenarios {
+  with_tool(() => {
+    expect run_case(erp_case([march.replace("2026-04", "2026-05"), short_april]))
+      == refusal(1, `update "Hours": it takes effect before the previous modification, in 2026-05`)
+  })
+}
+
+test "actuals that can't be read exit with 2" with scenarios {
+  with_tool(() => {
+    expect run_case(erp_case([may_hours([("2026-04", -1)], 240)]))
+      == refusal(2, `case: "changes[0].update.progress[0].actuals[0].units": must be at least 0`)
+    run = run_case(erp_case([
+      short_april.replace(`"units": 120`, `"through": "2026-04", "units": 1`),
+    ]))
+    expect (run.exit_code, run.stdout) == (2, "")
+    expect run.stderr.contains("actuals[0]") and run.stderr.contains("isn't allowed here")
+    no_deliveries = hours("2026-03", "2026-05", [], "").replace(`, "deliveries": []`, "")
+    expect run_case(erp_case([no_deliveries]))
+      == refusal(2, `case: "changes[0].update.progress[0].deliveries": is needed`)
   })
 }
 
