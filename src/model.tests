@@ -1,11 +1,12 @@
 // Runs generated histories through the library and through a slow, plain model of a spreadsheet,
 // which has a row for each promise and a column for each month. The model counts in cents.
+import time { YearMonth }
 import ./allocation { Line, Share }
 import ./contract { Contract }
 import ./helpers { change, from, month, project, series, signed, usual_policy }
 import ./money { Money }
 import ./policy { Policy, Row, Treatment }
-import ./terms { Modification, Problem, Promise, Revision, Timetable, UnitCount, Update }
+import ./terms { Actual, Modification, Problem, Promise, Revision, Timetable, UnitCount, Update }
 
 const months = 12
 
@@ -22,7 +23,10 @@ type News =
   | planned(Plan)
   | moved(Few, Few)  // All that one of the next three months delivers goes to another.
 
-data Report { news: List<(Few, News)>, is_month_over: Bool } where news.size <= 2
+// The units that a single obligation really had in each of the last months, latest first.
+type Timesheet = List<Few?> where it.size <= 3
+
+data Report { news: List<(Few, News, Timesheet?)>, is_month_over: Bool } where news.size <= 2
 type Reports = List<Report> where it.size <= 2
 
 data Step {
@@ -51,6 +55,9 @@ data Sheet {
   catch_ups: [Int; months],
   latest: Latest = Latest {},
 }
+
+// The first column that's open, and those of the last change and of the last sharing of the price.
+data Marks { open: Int = 0, changed: Int = 0, allocated: Int = 0 }
 
 fn Plan.units(self) -> List<UnitCount> { [@before, @middle + 1, @after] }
 
@@ -177,7 +184,7 @@ fn expect_same(contract: Contract, sheets: [Sheet], first_name: Int) {
   var revenue = List.filled(sheets.size, [0; months]), catch_ups = copy revenue
   for line in contract.schedule.lines() {
     row = (line.promise.to_int() else panic("names are numbers")) - first_name
-    column = month(1).months_until(line.month)
+    column = column_of(line.month)
     match line.kind {
       :delivery => revenue[row][column] += line.amount.units
       :catch_up => catch_ups[row][column] += line.amount.units
@@ -320,15 +327,24 @@ fn News.units(self, sheet: Sheet, start: Int) -> List<UnitCount> {
   }
 }
 
-// Earns the latest share afresh, with these units from `start` on. Returns the problem, if that
-// needs a modification.
-fn Sheet.replan(edit self, name: Str, start: Int, units: [UnitCount]) -> Problem? {
-  had_units = @units.sum() > 0
-  if not @is_single and units.sum() != @units[start..].sum() {
-    return :changes_distinct_units(name)
+fn column_of(when: YearMonth) -> Int { month(1).months_until(when) }
+
+fn actuals_before(dated: Int, timesheet: [Few?]) -> List<Actual> {
+  var actuals = List<Actual>()
+  for back, entry in timesheet.first_items(dated) {
+    if entry is some(units) { actuals.push(Actual { month: month(dated - back), units }) }
   }
 
-  for column in start..months { @units[column] = units.get(column - start) else 0 }
+  actuals
+}
+
+// Gives every month these units, and earns the latest share afresh from `start` on. Returns the
+// problem, if that needs a modification.
+fn Sheet.replan(edit self, name: Str, start: Int, units: [Int; months]) -> Problem? {
+  had_units = @units.sum() > 0
+  if not @is_single and units.sum() != @units.sum() { return :changes_distinct_units(name) }
+
+  @units = units
   if had_units and @units.sum() == 0 { return :leaves_no_units(name) }
   if not had_units and @units.sum() > 0 { return :revives_promise(name) }
 
@@ -359,7 +375,9 @@ fn expect_harmless(update: Update, before: Contract, after: Contract) {
     (was, now) = (lines_of(before, row), lines_of(after, row))
     expect now.sum(line => line.amount) == was.sum(line => line.amount)
     if not update.progress.any(timetable => timetable.promise == "{row}") { expect now == was }
-    if now.sum(line => line.units) == was.sum(line => line.units) {
+    late_units = after.schedule.late_units[before.schedule.late_units.size..]
+    is_past_corrected = late_units.any(line => line.promise == "{row}")
+    if now.sum(line => line.units) == was.sum(line => line.units) and not is_past_corrected {
       expect now.filter(line => line.kind is :catch_up)
         == was.filter(line => line.kind is :catch_up)
     }
@@ -367,14 +385,46 @@ fn expect_harmless(update: Update, before: Contract, after: Contract) {
 }
 
 // Makes an update in both the contract and the sheets, unless it's refused.
-fn record(report: Report, start: Int, edit contract: Contract, edit sheets: List<Sheet>) {
-  var update = Update { name: "update", month: month(start + 1), progress: [] }, replanned = sheets
-  var problem: Problem? = none
-  for (which, news) in report.news {
+fn record(
+  report: Report,
+  dated: Int,
+  edit contract: Contract,
+  edit sheets: List<Sheet>,
+  edit marks: Marks,
+) {
+  var update = Update { name: "update", month: month(dated + 1), progress: [] }
+  var listed = Map<Int, [Int; months]>(), corrected = List<(Int, Int)>()
+  for (which, news, timesheet) in report.news {
     row = which % sheets.size
-    units = news.units(sheets[row], start)
-    if update.progress.any(timetable => timetable.promise == "{row}") { continue }
-    update.progress.push(Timetable { promise: "{row}", deliveries: from(start + 1, units) })
+    if listed.has(row) { continue }
+    planned = news.units(sheets[row], dated)
+    actuals = actuals_before(dated, if sheets[row].is_single { timesheet else [] } else { [] })
+    update.progress.push(Timetable {
+      promise: "{row}",
+      deliveries: from(dated + 1, planned),
+      actuals,
+    })
+
+    var units = sheets[row].units
+    for column in dated..months { units[column] = planned.get(column - dated) else 0 }
+    for actual in actuals { units[column_of(actual.month)] = actual.units }
+    for column in reverse 0..dated {
+      if units[column] != sheets[row].units[column] { corrected.push((row, column)) }
+    }
+
+    listed[row] = units
+  }
+
+  start = max(marks.open, corrected.map(cell => cell.1).min() else dated)
+  var problem: Problem? = none, replanned = sheets
+  if corrected.filter(cell => cell.1 < marks.allocated).min_by(cell => cell.0)
+      is some((row, column)) {
+    problem = :corrected_too_early("{row}", month(column + 1), month(marks.allocated + 1))
+  } else if start < marks.changed {
+    problem = :out_of_order(month(marks.changed + 1))
+  }
+
+  for row, units in listed {
     if problem is none { problem = replanned[row].replan("{row}", start, units) }
   }
 
@@ -384,12 +434,19 @@ fn record(report: Report, start: Int, edit contract: Contract, edit sheets: List
   }
 
   expect problem is none
+  expect updated.month == month(start + 1)
+  if corrected.is_empty() {
+    progress = update.progress.map(timetable => Timetable { ..timetable, actuals: [] })
+    expect updated == contract.update(Update { ..update, progress })
+  }
+
   expect_harmless(update, contract, updated.contract)
   expect_same(updated.contract, replanned, 0)
   expect updated.catch_up.units
     == replanned.sum(sheet => sheet.catch_ups.sum()) - sheets.sum(sheet => sheet.catch_ups.sum())
   contract = updated.contract
   sheets = replanned
+  marks.changed = start
 }
 
 test "a history of modifications and updates matches the spreadsheet" (
@@ -405,11 +462,13 @@ test "a history of modifications and updates matches the spreadsheet" (
   _ = rework(edit sheets, price, 0, sheets.map(_ => false))
   expect_same(contract, sheets, 0)
 
+  var marks = Marks {}
   for step in steps {
     start = min(start + step.wait, months - 3)
     contract.close_through(month(start - step.still_open))
+    marks.open = max(marks.open, start - step.still_open)
     for report in step.reports {
-      record(report, start, edit contract, edit sheets)
+      record(report, start, edit contract, edit sheets, edit marks)
       if report.is_month_over { start = min(start + 1, months - 3) }
     }
 
@@ -460,6 +519,7 @@ test "a history of modifications and updates matches the spreadsheet" (
     } else {
       price += price_change
       sheets = modified
+      marks = Marks { ..marks, changed: start, allocated: start }
       is_over = not sheets.any(sheet => sheet.is_open(start))
       if is_over and sheets.any(sheet => sheet.earned(start) != 0) {
         expect outcome.shares == book_difference(edit sheets, price, start)
