@@ -52,3 +52,28 @@ awk 'BEGIN {
 test "$(grep -c 'is delivered on a new timetable' out)" = 2500
 test "$(grep -c 'Units left of' out)" = 2500
 tail -n 1 out | grep -q '= price 999,999,999,999,999.90$'
+
+# In each of 10 updates, all 240 months of the 250 single obligations are corrected, closed or not.
+sed 's/"changes": .*/"changes": [/' case.json > actuals.json
+awk 'BEGIN {
+  for (n = 1; n <= 10; n++) {
+    printf "%s{\"closed_through\": \"%d-12\", ", (n > 1 ? "," : ""), 2025 + n
+    printf "\"update\": {\"name\": \"%d\", \"month\": \"2046-01\", \"progress\": [", n
+    for (p = 2; p <= 500; p += 2) {
+      printf "%s{\"promise\": \"%d\", \"deliveries\": [], \"actuals\": [", (p > 2 ? "," : ""), p
+      for (m = 239; m >= 0; m--) {
+        printf "{\"month\": \"%d-%02d\", ", 2026 + int(m / 12), m % 12 + 1
+        printf "\"units\": %d}%s", 7 + n, (m > 0 ? "," : "")
+      }
+      printf "]}"
+    }
+    printf "]}}"
+  }
+  print "]}"
+}' >> actuals.json
+
+"$PROGRAM" "$examples/policy.json" actuals.json > out
+test "$(grep -c 'Units of' out)" = 600000
+test "$(grep -c 'were 17, not 16' out)" = 60000
+grep -q '^Update "10" records progress, from 2036-01' out
+tail -n 1 out | grep -q '= price 999,999,999,999,999.90$'
