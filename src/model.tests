@@ -449,13 +449,7 @@ fn record(
   marks.changed = start
 }
 
-test "a history of modifications and updates matches the spreadsheet" (
-  first_price: Cents,
-  first: Offer,
-  more: List<Offer>,
-  steps: List<Step>,
-) {
-  offers = [first] + more
+fn expect_same_history(first_price: Cents, offers: [Offer], steps: [Step]) {
   var price: Int = first_price, start = 0, sheets = offers.map(offer => offer.sheet(0))
   var contract =
     signed(Money.units(price), List.filled_by(offers.size, at => offers[at].promise("{at}", 0)))
@@ -533,4 +527,29 @@ test "a history of modifications and updates matches the spreadsheet" (
     expect_same(contract, sheets, 0)
     expect outcome.catch_up.units == sheets.sum(sheet => sheet.catch_ups.sum()) - caught_up
   }
+}
+
+test "a history of modifications and updates matches the spreadsheet" (
+  first_price: Cents,
+  first: Offer,
+  more: List<Offer>,
+  steps: List<Step>,
+) {
+  expect_same_history(first_price, [first] + more, steps)
+}
+
+// Those histories seldom correct a closed month. In these, most steps begin by doing so.
+test "a history of late timesheets matches the spreadsheet" (
+  price: Cents,
+  first: Offer,
+  second: Offer,
+  rounds: [(Step, Few, Few, News); 4],
+) {
+  steps = rounds.map(((step, which, units, news)) => {
+    late = Report { news: [(which, news, [units])], is_month_over: false }
+    reports = [late] + step.reports.first_items(1)
+    Step { ..step, wait: 1 + step.wait % 2, still_open: step.still_open / 3, reports }
+  })
+
+  expect_same_history(price, [Offer { ..first, is_single: true }, second], steps)
 }
