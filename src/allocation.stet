@@ -287,6 +287,7 @@ pub fn earn(share: Money, stake: Stake, start: YearMonth) -> List<Line> {
 
   claim total(result) == share.units - stake.reopened().units
   claim earns_in_step(result, stake, start)
+  claim units_ahead(result, stake.promise, start) == stake.deliveries.sum(each => each.units)
   claim every line in result { is_sound(line, start) and line.promise == stake.promise }
   claim every line in result {
     line.kind is :catch_up or is_in_proportion(line, share, stake)

@@ -86,16 +86,13 @@ pub fn assess(
 
   claim if succeeds {
     every name: Text {
-      past_revenue_of(result.positions, name)
-        == revenue_done(schedule.recorded + schedule.scheduled, name, start)
+      past_revenue_of(result.positions, name) == revenue_done(schedule.measured(), name, start)
     }
   }
 
   claim if succeeds {
     result.added.all(position => position.has_past_of([], start))
-      and result.positions.all(
-        position => position.has_past_of(schedule.recorded + schedule.scheduled, start)
-      )
+      and result.positions.all(position => position.has_past_of(schedule.measured(), start))
   }
 
   claim if succeeds and result.facts.remaining is :nothing {
@@ -104,7 +101,7 @@ pub fn assess(
 
   // Unless a promise is revised, only the additions change what's to be delivered.
   claim if succeeds and result.facts.scope is not :promises_revised {
-    only_adds_units(modification, start, schedule.recorded + schedule.scheduled)
+    only_adds_units(modification, start, schedule.measured())
   }
 
   claim if is_only_price(modification)
@@ -124,7 +121,7 @@ pub fn assess(
   }
 
   spec repriced = existing
-  spec lines = schedule.recorded + schedule.scheduled
+  spec lines = schedule.measured()
   revisions = apply_revisions(edit existing, modification.revise, start)
   proof alike_truly(existing, repriced, modification, start, obligations, lines)
   scope = scope_of(modification.add, revisions.names)

@@ -5,9 +5,10 @@ import ./allocation {
   units_in,
 }
 import ./assessment { Assessment, assess, units_agreed }
-import ./corrections { corrections_in }
+import ./corrections { are_corrections, corrections_in, gained_before, late_entries }
 import ./facts {
-  are_modified, are_true, has_no_needless_catch_up, is_left_alone, is_only_progress, revenue_done,
+  are_allowed, are_modified, are_true, corrects, corrects_before, has_no_needless_catch_up,
+  is_left_alone, is_only_progress, revenue_done, units_worked,
 }
 import ./money { Money, Price, max_money }
 import ./policy { Facts, Policy, Row, Treatment, is_possible, obstacle }
@@ -17,12 +18,14 @@ import ./positions {
 }
 import ./progress { replan }
 import ./proofs/pace {
-  is_on_track, order_keeps_track, stake_carries_on, stays_on_track, update_keeps_pace,
+  earns_nothing, is_on_track, order_keeps_track, stake_carries_on, stays_on_track,
+  update_keeps_pace,
 }
 import ./reasons { explain, explain_update }
 import ./schedule { Schedule, in_month, is_closed }
 import ./terms {
-  Modification, Problem, Terms, Update, is_only_price, timetable_of, units_listed, units_promised,
+  Modification, Problem, Terms, Update, actuals_of, is_only_price, timetable_of, units_listed,
+  units_promised,
 }
 
 const dawn = YearMonth { year: 0, month: 1 }  // No month is earlier.
@@ -43,7 +46,7 @@ pub type Contract {
   }
   // From then on, each promise has earned just its units' part of its latest share.
   claim every obligation in @obligations {
-    is_on_track(obligation, @schedule.recorded + @schedule.scheduled, @last_change)
+    is_on_track(obligation, @schedule.measured(), @last_change)
   }
 
 pub data Outcome {
@@ -104,12 +107,12 @@ pub fn Contract.close_through(edit self, last: YearMonth) {
   claim (old @schedule.recorded).is_prefix_of(@schedule.recorded)
   claim is_same_but_for_closing(self, old self)
 
-  spec lines = @schedule.recorded + @schedule.scheduled
+  spec lines = @schedule.measured()
   @schedule.close_through(last)
   prove every obligation in @obligations {
-    is_on_track(obligation, @schedule.recorded + @schedule.scheduled, @last_change)
+    is_on_track(obligation, @schedule.measured(), @last_change)
   } by {
-    order_keeps_track(obligation, lines, @schedule.recorded + @schedule.scheduled, @last_change)
+    order_keeps_track(obligation, lines, @schedule.measured(), @last_change)
   }
 }
 
@@ -151,6 +154,7 @@ pub fn Contract.modify(
 
   claim if succeeds {
     (result.separate else result.contract).last_change == result.month
+      and (result.separate else result.contract).last_allocation == result.month
   }
 
   // The contract keeps its name, and a separate one is named after the modification.
@@ -220,7 +224,7 @@ pub fn Contract.modify(
   }
 
   // No policy can make a separate contract of a change to a promise, and so lose it.
-  spec lines = @schedule.recorded + @schedule.scheduled
+  spec lines = @schedule.measured()
 
   claim if succeeds and result.treatment is :separate_contract {
     @obligations.all(each => is_left_alone(each, modification, result.month, lines))
@@ -309,11 +313,36 @@ pub fn Contract.modify(
 // Records progress. Each listed promise keeps its share, and earns it over its corrected and
 // planned units.
 pub fn Contract.update(self, update: Update) -> Updated fails Problem {
-  // It takes effect as a modification does, and counts as reworking the contract.
+  spec before = @schedule.measured()
+
+  // It takes effect as a modification would, in its own month or the earliest one that it corrects.
   claim if succeeds {
-    result.month == @schedule.first_open_from(update.month)
-      and result.month >= @last_change
+    result.month == @schedule.first_open_from(update.month) or any promise: Text {
+      any month: YearMonth {
+        corrects(actuals_of(update.progress, promise), before, promise, month)
+          and result.month == @schedule.first_open_from(month)
+      }
+    }
+  }
+
+  // No month that it corrects is earlier than that, or before the price was last shared.
+  claim if succeeds {
+    every promise: Text {
+      every month: YearMonth {
+        if corrects(actuals_of(update.progress, promise), before, promise, month) {
+          month >= @last_allocation
+            and @schedule.first_open_from(month) is some(open)
+            and result.month <= open
+        }
+      }
+    }
+  }
+
+  // It's in order, and counts as reworking the contract.
+  claim if succeeds {
+    result.month >= @last_change
       and result.contract.last_change == result.month
+      and result.contract.last_allocation == @last_allocation
   }
 
   // It changes no price, standalone price or kind.
@@ -357,39 +386,40 @@ pub fn Contract.update(self, update: Update) -> Updated fails Problem {
     }
   }
 
-  // From then on, a listed promise delivers just what's listed.
-  claim if succeeds {
+  // From its own month on, a listed promise delivers just what's listed. Any other month has the
+  // units in its actual, or else keeps those that it had.
+  claim if succeeds and @schedule.first_open_from(update.month) is some(open) {
     every promise: Text {
       every month: YearMonth {
-        if month >= result.month and timetable_of(update.progress, promise) is some(timetable) {
-          result.contract.schedule.units_of(promise, month)
-            == units_listed(timetable.deliveries, month)
-        }
+        result.contract.schedule.units_of(promise, month)
+          == if month >= open and timetable_of(update.progress, promise) is some(timetable) {
+            units_listed(timetable.deliveries, month)
+          } else {
+            units_worked(actuals_of(update.progress, promise), before, promise, month)
+          }
       }
     }
   }
 
-  // A promise with as many units left as before has no catch-up.
+  // A promise with as many units left as before has no catch-up, unless a closed month is
+  // corrected.
   claim if succeeds {
     every obligation in @obligations {
-      has_no_needless_catch_up(
-        obligation.name,
-        result.month,
-        @schedule.recorded + @schedule.scheduled,
-        result.contract.schedule.recorded + result.contract.schedule.scheduled,
-      )
+      corrects_before(update, before, obligation.name, result.month)
+        or has_no_needless_catch_up(
+          obligation.name,
+          result.month,
+          before,
+          result.contract.schedule.measured(),
+        )
     }
   }
 
-  // It never does what needs a modification.
+  // It never does what needs a modification, or takes actuals that aren't allowed.
   claim if succeeds {
     every obligation in @obligations {
-      is_only_progress(
-        obligation,
-        update.progress,
-        result.month,
-        @schedule.recorded + @schedule.scheduled,
-      )
+      is_only_progress(obligation, result.month, before, result.contract.schedule.measured())
+        and are_allowed(actuals_of(update.progress, obligation.name), obligation, update.month)
     }
   }
 
@@ -410,16 +440,27 @@ pub fn Contract.update(self, update: Update) -> Updated fails Problem {
   start = @start_of_change(corrections.map(each => each.month).min() else update.month)
   listed_from = @start_of_change(update.month)
   replanned = replan(update.progress, corrections, start, listed_from, @obligations, lines)
-  late_units = corrections.filter(each => each.month < start).map(each => each.entry())
+  late_units = late_entries(corrections, start)
   kept = @schedule.scheduled.filter(line => is_past(line, start))
   proof earlier_lines_stand(@schedule.scheduled, start, replanned.lines)
-  proof past_or_to_come(@schedule.recorded, @schedule.scheduled, start)
-  proof update_keeps_pace(
-    @obligations, @schedule.recorded, @schedule.scheduled, replanned.lines, start,
-  )
+  spec closed = @schedule.recorded + @schedule.late_units
+  spec after = closed + late_units + (kept + replanned.lines)
+  proof past_or_to_come(closed, @schedule.scheduled, start)
   prove every line in catch_ups(replanned.lines) { line.month == start }
+  prove every obligation in @obligations {
+    is_on_track(obligation, after, start)
+      and is_only_progress(obligation, start, before, after)
+      and (corrects_before(update, before, obligation.name, start)
+        or has_no_needless_catch_up(obligation.name, start, before, after))
+  } by {
+    update_keeps_pace(obligation, closed, late_units, @schedule.scheduled, replanned.lines, start)
+    prove corrects_before(update, before, obligation.name, start)
+      or gained_before(corrections, obligation.name, start) == 0
+  }
+
   schedule =
     @schedule.rescheduled(@schedule.price, kept + replanned.lines).with_late_units(late_units)
+  prove schedule.measured() == after
   Updated {
     month: start,
     contract: Contract {
@@ -515,13 +556,12 @@ fn Contract.reworked(
   proved require not is_closed(start, @schedule.closed_through)
   proved require keep_deliveries(stakes, positions)
   proved require are_stakes_of(stakes, positions)
-  proved require every position in positions {
-    position.has_past_of(@schedule.recorded + @schedule.scheduled, start)
-  }
+  proved require every position in positions { position.has_past_of(@schedule.measured(), start) }
 
   proved require start >= @last_change
   proved require positions.all_distinct(position => position.obligation.name)
   claim result.contract.name == @name and result.contract.last_change == start
+  claim result.contract.last_allocation == start
   claim result.contract.obligations.size == positions.size and every at, position in positions {
     result.contract.obligations[at].has_terms_of(position.obligation)
   }
@@ -549,7 +589,7 @@ fn Contract.reworked(
       and catch_ups(result.contract.schedule.scheduled) == catch_ups(@schedule.scheduled)
   }
 
-  spec lines = @schedule.recorded + @schedule.scheduled
+  spec lines = @schedule.measured()
 
   claim if stakes.all(stake => stake.deliveries.is_empty()) {
     every promise: Text {
@@ -567,7 +607,9 @@ fn Contract.reworked(
   unearned = price - @schedule.recorded_revenue() - kept.sum(line => line.amount)
   allocation = allocate(unearned, stakes, start)
   proof earlier_lines_stand(@schedule.scheduled, start, allocation.lines)
-  prove every line in @schedule.recorded { line.month < start }
+  spec closed = @schedule.recorded + @schedule.late_units
+  prove every line in closed { line.month < start }
+  proof earns_nothing(@schedule.late_units)
   prove every promise: Text {
     every month: YearMonth {
       if month < start {
@@ -579,7 +621,7 @@ fn Contract.reworked(
   prove every promise: Text {
     every month: YearMonth {
       if month >= start {
-        units_in(@schedule.recorded, promise, month) == 0 and units_in(kept, promise, month) == 0
+        units_in(closed, promise, month) == 0 and units_in(kept, promise, month) == 0
       }
     }
   }
@@ -591,10 +633,10 @@ fn Contract.reworked(
 
   obligations = obligations_after(positions, stakes)
   prove every at, obligation in obligations {
-    is_on_track(obligation, @schedule.recorded + (kept + allocation.lines), start)
+    is_on_track(obligation, closed + (kept + allocation.lines), start)
   } by {
     stake_carries_on(obligation, positions[at], stakes, lines, allocation.lines, start)
-    stays_on_track(obligation, @schedule.recorded, @schedule.scheduled, allocation.lines, start)
+    stays_on_track(obligation, closed, @schedule.scheduled, allocation.lines, start)
   }
 
   contract = Contract {

@@ -1,15 +1,81 @@
 // Checks an update's actuals against its contract, and finds the months that they correct.
 import time { YearMonth }
-import ./allocation { Line }
+import ./allocation { Line, lines_of, units_in }
+import ./facts { are_allowed, corrects, units_done, units_worked }
 import ./positions { Obligation }
-import ./terms { Actual, Problem, UnitCount, Update }
+import ./terms { Actual, Problem, UnitCount, Update, actuals_of, timetable_of }
 
 // A promise really had `now` units in a month, and not the `was` that its contract had counted.
 pub data Correction { promise: Text, month: YearMonth, was: Int, now: UnitCount }
 
-// The difference, as a schedule enters it for a closed month.
-pub fn Correction.entry(self) -> Line {
-  Line { month: @month, promise: @promise, kind: :delivery, units: @now - @was, amount: 0 }
+pub spec fn is_corrected(corrections: [Correction], name: Str, month: YearMonth) -> Bool {
+  corrections.any(each => each.promise == name and each.month == month)
+}
+
+pub spec fn units_now(corrections: [Correction], name: Str, month: YearMonth) -> Int {
+  corrections.sum(each => if each.promise == name and each.month == month { each.now } else { 0 })
+}
+
+pub spec fn gained_in(corrections: [Correction], name: Str, month: YearMonth) -> Int {
+  corrections.sum(each => if each.promise == name and each.month == month {
+    each.now - each.was
+  } else {
+    0
+  })
+}
+
+pub spec fn gained_before(corrections: [Correction], name: Str, start: YearMonth) -> Int {
+  corrections.sum(each => if each.promise == name and each.month < start {
+    each.now - each.was
+  } else {
+    0
+  })
+}
+
+// They take a promise from the units in the lines to those in its actuals.
+pub spec fn are_corrections(
+  corrections: [Correction],
+  actuals: [Actual],
+  lines: [Line],
+  name: Str,
+) -> Bool {
+  every month: YearMonth {
+    is_corrected(corrections, name, month) == corrects(actuals, lines, name, month)
+      and gained_in(corrections, name, month)
+        == units_worked(actuals, lines, name, month) - units_in(lines, name, month)
+      and units_now(corrections, name, month)
+        == if corrects(actuals, lines, name, month) {
+          units_worked(actuals, lines, name, month)
+        } else {
+          0
+        }
+  }
+}
+
+// What a schedule enters for the corrected months before `start`, which are closed.
+pub fn late_entries(corrections: [Correction], start: YearMonth) -> List<Line> {
+  claim every line in result {
+    line.kind is :delivery
+      and line.amount == 0
+      and line.month < start
+      and is_corrected(corrections, line.promise, line.month)
+  }
+
+  claim every name: Text {
+    units_done(result, name, start) == gained_before(corrections, name, start)
+  }
+
+  claim every name: Text {
+    every month: YearMonth {
+      units_in(result, name, month)
+        == if month < start { gained_in(corrections, name, month) } else { 0 }
+    }
+  }
+
+  corrections.filter(each => each.month < start).map(each => {
+    Correction { promise, month, was, now } = each
+    Line { month, promise, kind: :delivery, units: now - was, amount: 0 }
+  })
 }
 
 // No month before `earliest` may be corrected. A promise that's unknown or listed twice is left for
@@ -20,15 +86,49 @@ pub fn corrections_in(
   obligations: [Obligation],
   lines: [Line],
 ) -> List<Correction> {
+  proved require obligations.all_distinct(obligation => obligation.name)
+  claim if update.progress.is_empty() { succeeds and result.is_empty() }
+  claim if succeeds {
+    every each in result {
+      earliest <= each.month < update.month
+        and corrects(actuals_of(update.progress, each.promise), lines, each.promise, each.month)
+    }
+  }
+
+  claim if succeeds {
+    every each in obligations {
+      are_allowed(actuals_of(update.progress, each.name), each, update.month)
+        and are_corrections(result, actuals_of(update.progress, each.name), lines, each.name)
+    }
+  }
+
   if update.progress.all(timetable => timetable.actuals.is_empty()) { return [] }
   timetables = update.progress.group_by(timetable => Text(timetable.promise))
   own_lines = lines.group_by(line => line.promise)
   var corrections = List<Correction>()
-  for obligation in obligations {
+  for at, obligation in obligations {
+    invariant every each in corrections {
+      each.month < update.month
+        and corrects(actuals_of(update.progress, each.promise), lines, each.promise, each.month)
+        and obligations[..at].any(done => done.name == each.promise)
+    }
+
+    invariant every each in obligations[..at] {
+      are_allowed(actuals_of(update.progress, each.name), each, update.month)
+        and are_corrections(corrections, actuals_of(update.progress, each.name), lines, each.name)
+    }
+
     name = obligation.name
-    actuals = (timetables.get(name) else []).first()?.actuals else continue
+    actuals = (timetables.get(name) else []).first()?.actuals else []
+    prove actuals == actuals_of(update.progress, name)
     check_actuals(obligation, actuals, update.month)
-    corrections.append(differences(name, actuals, own_lines.get(name) else []))
+    own = own_lines.get(name) else []
+    prove own == lines_of(lines, name)
+    prove every month: YearMonth { units_in(own, name, month) == units_in(lines, name, month) }
+    found = differences(name, actuals, own)
+    prove every each in corrections { each.promise != name }
+    proof one_more_promise(corrections, found, name)
+    corrections.append(found)
   }
 
   if corrections.first_where(correction => correction.month < earliest) is some(early) {
@@ -39,6 +139,8 @@ pub fn corrections_in(
 }
 
 fn check_actuals(obligation: Obligation, actuals: [Actual], dated: YearMonth) {
+  claim succeeds == are_allowed(actuals, obligation, dated)
+
   name = obligation.name
   var months = Set<YearMonth>()
   for actual in actuals {
@@ -51,12 +153,26 @@ fn check_actuals(obligation: Obligation, actuals: [Actual], dated: YearMonth) {
 
 // The actuals that differ from a promise's own lines.
 fn differences(promise: Str, actuals: [Actual], lines: [Line]) -> List<Correction> {
+  proved require actuals.all_distinct(actual => actual.month)
+  proved require every line in lines { line.promise == promise }
+  claim are_corrections(result, actuals, lines, promise)
+  claim every each in result {
+    each.promise == promise and corrects(actuals, lines, promise, each.month)
+  }
+
   var counted = Map<YearMonth, Int>(), corrections = List<Correction>()
-  for line in lines {
+  for at, line in lines {
+    invariant every month: YearMonth {
+      (counted.get(month) else 0) == units_in(lines[..at], promise, month)
+    }
+
     if line.kind is :delivery { counted.get_or_insert(line.month, 0) += line.units }
   }
 
-  for actual in actuals {
+  for at, actual in actuals {
+    invariant are_corrections(corrections, actuals[..at], lines, promise)
+    invariant every each in corrections { each.promise == promise }
+
     was = counted.get(actual.month) else 0
     if actual.units != was {
       corrections.push(Correction { promise, month: actual.month, was, now: actual.units })
@@ -64,4 +180,19 @@ fn differences(promise: Str, actuals: [Actual], lines: [Line]) -> List<Correctio
   }
 
   corrections
+}
+
+proof fn one_more_promise(earlier: [Correction], new: [Correction], name: Str) {
+  require earlier.all(each => each.promise != name), new.all(each => each.promise == name)
+  claim every month: YearMonth {
+    units_now(earlier, name, month) == 0 and gained_in(earlier, name, month) == 0
+  }
+
+  claim every other: Text {
+    every month: YearMonth {
+      if other != name {
+        units_now(new, other, month) == 0 and gained_in(new, other, month) == 0
+      }
+    }
+  }
 }

@@ -7,7 +7,7 @@ import ./policy { Facts, Remaining, Scope }
 import ./positions { Obligation, are_promised }
 import ./schedule { Schedule }
 import ./terms {
-  Modification, Revision, Timetable, all_units_listed, revision_of, timetable_of, units_listed,
+  Actual, Modification, Revision, Update, actuals_of, all_units_listed, revision_of, units_listed,
 }
 
 // These are the facts of a modification that takes effect in `start`.
@@ -18,7 +18,7 @@ pub spec fn are_true(
   obligations: [Obligation],
   schedule: Schedule,
 ) -> Bool {
-  lines = schedule.recorded + schedule.scheduled
+  lines = schedule.measured()
   price = schedule.price.units + modification.price_change.units
   facts.scope == true_scope(modification, start, obligations, lines)
     and facts.price_change == modification.price_change
@@ -36,7 +36,7 @@ pub spec fn are_modified(
   obligations: [Obligation],
   schedule: Schedule,
 ) -> Bool {
-  lines = schedule.recorded + schedule.scheduled
+  lines = schedule.measured()
   after.size >= obligations.size
     and are_promised(after[obligations.size..], modification.add)
     and every at, was in obligations {
@@ -158,17 +158,39 @@ pub spec fn is_begun_whole(obligation: Obligation, start: YearMonth, lines: [Lin
 // An update keeps the number of distinct units, and doesn't change whether a promise has any units.
 pub spec fn is_only_progress(
   obligation: Obligation,
-  progress: [Timetable],
   start: YearMonth,
-  lines: [Line],
+  before: [Line],
+  after: [Line],
 ) -> Bool {
-  timetable = timetable_of(progress, obligation.name) else return true
-  done = units_done(lines, obligation.name, start)
-  before = units_ahead(lines, obligation.name, start)
-  after = all_units_listed(timetable.deliveries)
+  name = obligation.name
+  (was_left, left) = (units_ahead(before, name, start), units_ahead(after, name, start))
   match obligation.kind {
-    :distinct_units => after == before
-    :single_obligation => (done + after == 0) == (done + before == 0)
+    :distinct_units => left == was_left
+    :single_obligation => (units_done(after, name, start) + left == 0)
+      == (units_done(before, name, start) + was_left == 0)
+  }
+}
+
+// Only a single obligation has actuals, and each is for another month before the update's own.
+pub spec fn are_allowed(actuals: [Actual], obligation: Obligation, dated: YearMonth) -> Bool {
+  actuals.all_distinct(actual => actual.month) and every actual in actuals {
+    obligation.kind is :single_obligation and actual.month < dated
+  }
+}
+
+// A month has the units in its actual, or else keeps those in the lines.
+pub spec fn units_worked(actuals: [Actual], lines: [Line], name: Str, month: YearMonth) -> Int {
+  actual = actuals.first_where(each => each.month == month) else return units_in(lines, name, month)
+  actual.units
+}
+
+pub spec fn corrects(actuals: [Actual], lines: [Line], name: Str, month: YearMonth) -> Bool {
+  units_worked(actuals, lines, name, month) != units_in(lines, name, month)
+}
+
+pub spec fn corrects_before(update: Update, lines: [Line], name: Str, start: YearMonth) -> Bool {
+  any month: YearMonth {
+    month < start and corrects(actuals_of(update.progress, name), lines, name, month)
   }
 }
 

@@ -68,9 +68,13 @@ pub spec fn Position.has_past_of(self, lines: [Line], start: YearMonth) -> Bool 
 
 // It has delivered what the lines have before `start`, and has the rest left to deliver.
 pub spec fn Position.follows(self, lines: [Line], start: YearMonth) -> Bool {
+  @has_past_of(lines, start) and @has_rest_of(lines, start)
+}
+
+spec fn Position.has_rest_of(self, lines: [Line], start: YearMonth) -> Bool {
   name = @obligation.name
-  @has_past_of(lines, start)
-    and @units_to_come() == units_ahead(lines, name, start)
+  @units_to_come() == units_ahead(lines, name, start)
+    and @remaining.all(delivery => delivery.month >= start)
     and every month: YearMonth {
       units_due(@remaining, month) == if month < start { 0 } else { units_in(lines, name, month) }
     }
@@ -135,7 +139,10 @@ pub fn positions_at(
     invariant past_revenue(positions.values()) == revenue_to_date(lines[..at], start)
     invariant every each in lines[..at] { positions.has(each.promise) }
     invariant every name, each in positions {
-      each.obligation.name == name and each.follows(lines[..at], start)
+      each.obligation.name == name
+        and each.past.units == units_done(lines, name, start)
+        and each.past.revenue.units == revenue_done(lines[..at], name, start)
+        and each.has_rest_of(lines[..at], start)
     }
 
     edit position = positions.get(line.promise) else panic("each line belongs to a promise")
@@ -152,8 +159,14 @@ pub fn positions_at(
 // Each promise's total fits in an Int, but the sum so far may not, until its late units are taken
 // off.
 fn units_done_by(start: YearMonth, lines: [Line]) -> Map<Text, i128> {
+  claim every name: Text { (result.get(name) else 0) == units_done(lines, name, start) }
+
   var done = Map<Text, i128>()
-  for line in lines {
+  for at, line in lines {
+    invariant every name: Text {
+      (done.get(name) else 0) == units_done(lines[..at], name, start)
+    }
+
     if is_past(line, start) { done.get_or_insert(line.promise, 0) += line.units }
   }
 

@@ -6,8 +6,8 @@ import ./allocation {
   Delivery, Line, Past, Stake, catch_ups, earn, is_sound, lines_of, one_more_promise, total,
   total_of, units_due, units_in,
 }
-import ./corrections { Correction }
-import ./facts { is_only_progress }
+import ./corrections { Correction, gained_before, is_corrected, units_now }
+import ./facts { units_ahead, units_done }
 import ./money { Money }
 import ./positions { Obligation, Position, is_past, positions_at }
 import ./proofs/pace { carries_on, is_on_track, keeps_pace, own_pace, plan_carries_on }
@@ -36,6 +36,9 @@ pub fn replan(
   proved require obligations.all_distinct(obligation => obligation.name)
   proved require every line in lines { line.kind is :catch_up or line.amount >= 0 }
   proved require every obligation in obligations { is_on_track(obligation, lines, start) }
+  proved require start <= listed_from and every each in corrections {
+    each.month < listed_from and timetable_of(progress, each.promise) is not none
+  }
 
   spec to_come = lines.filter(line => not is_past(line, start))
 
@@ -61,14 +64,18 @@ pub fn replan(
     every name: Text {
       every month: YearMonth {
         if timetable_of(progress, name) is some(timetable) {
-          units_in(result.lines, name, month) == units_listed(timetable.deliveries, month)
+          units_in(result.lines, name, month)
+            == units_listed(timetable.deliveries, month)
+              + units_between(corrections, lines, name, start, listed_from, month)
         }
       }
     }
   }
 
   claim if succeeds {
-    every obligation in obligations { is_only_progress(obligation, progress, start, lines) }
+    every name: Text {
+      timetable_of(progress, name) is none or obligations.any(obligation => obligation.name == name)
+    }
   }
 
   claim if succeeds {
@@ -76,11 +83,15 @@ pub fn replan(
   }
 
   claim if succeeds {
-    every obligation in obligations { carries_on(obligation, lines, result.lines, start) }
+    every obligation in obligations { goes_on(obligation, corrections, lines, result.lines, start) }
   }
 
   positions = positions_at(start, obligations, lines)
   corrected = corrections.group_by(correction => correction.promise)
+  prove every name: Text {
+    (corrected.get(name) else []) == corrections.filter(each => each.promise == name)
+  }
+
   listed = listed_positions(progress, corrected, start, listed_from, positions)
   ahead = grouped(lines.filter(line => not is_past(line, start)))
   var replanned = Replanned { lines: [], replans: [] }
@@ -92,25 +103,35 @@ pub fn replan(
       if _rest.has(other) {
         lines_of(replanned.lines, other) == []
       } else {
-        follows(lines_of(replanned.lines, other), lines_of(to_come, other), progress, other)
+        follows(
+          lines_of(replanned.lines, other),
+          lines_of(to_come, other),
+          progress,
+          corrections,
+          lines,
+          other,
+          start,
+          listed_from,
+        )
       }
     }
 
     invariant every other, each in positions {
       _rest.has(other)
-        or carries_on(each.obligation, lines, lines_of(replanned.lines, other), start)
+        or goes_on(each.obligation, corrections, lines, lines_of(replanned.lines, other), start)
     }
 
     planned = ahead.get(name) else []
     prove planned == lines_of(to_come, name)
     spec earlier = replanned.lines
     own = corrected.get(name) else []
+    proof own_corrections(corrections, name)
     if listed.get(name) is some(now) and (not own.is_empty() or now.differs_from(was)) {
       fresh = earned_afresh(now, planned.sum(line => line.amount), start)
       catch_up = fresh.filter(line => line.kind is :catch_up).sum(line => line.amount)
       replanned.replans.push(Replan { was, now, corrections: own, catch_up })
-      prove carries_on(was.obligation, lines, fresh, start)
-      prove follows(fresh, planned, progress, name)
+      prove goes_on(was.obligation, corrections, lines, fresh, start)
+      prove follows(fresh, planned, progress, corrections, lines, name, start, listed_from)
       proof one_more_promise(earlier, fresh, name)
       replanned.lines.append(fresh)
     } else {
@@ -121,12 +142,14 @@ pub fn replan(
         units_to_come(lines, start, name, month)
       }
 
-      prove carries_on(was.obligation, lines, planned, start) by {
+      prove own == []
+      prove goes_on(was.obligation, corrections, lines, planned, start) by {
+        prove units_ahead(to_come, name, start) == units_ahead(lines, name, start)
         plan_carries_on(was.obligation, lines, start)
         own_pace(to_come, name)
       }
 
-      prove follows(planned, planned, progress, name)
+      prove follows(planned, planned, progress, corrections, lines, name, start, listed_from)
       prove catch_ups(planned) == []
       proof one_more_promise(earlier, planned, name)
       replanned.lines.extend(planned)
@@ -134,7 +157,16 @@ pub fn replan(
   }
 
   prove every name: Text {
-    follows(lines_of(replanned.lines, name), lines_of(to_come, name), progress, name)
+    follows(
+      lines_of(replanned.lines, name),
+      lines_of(to_come, name),
+      progress,
+      corrections,
+      lines,
+      name,
+      start,
+      listed_from,
+    )
   }
 
   prove every name: Text { total_of(replanned.lines, name) == total_of(to_come, name) } by {
@@ -152,9 +184,9 @@ pub fn replan(
   }
 
   prove every obligation in obligations {
-    carries_on(obligation, lines, replanned.lines, start)
+    goes_on(obligation, corrections, lines, replanned.lines, start)
   } by {
-    prove carries_on(obligation, lines, lines_of(replanned.lines, obligation.name), start)
+    prove goes_on(obligation, corrections, lines, lines_of(replanned.lines, obligation.name), start)
     own_pace(replanned.lines, obligation.name)
   }
 
@@ -176,12 +208,20 @@ fn listed_positions(
   listed_from: YearMonth,
   positions: Map<Text, Position>,
 ) -> Map<Text, Position> {
+  proved require start <= listed_from
+  proved require every _, was in positions { was.remaining.all(each => each.month >= start) }
+  proved require every name: Text {
+    (corrected.get(name) else []).all(each => each.promise == name)
+  }
+
   claim if progress.is_empty() { succeeds }
-  claim if succeeds { are_listed(result, positions, progress, start) }
+  claim if succeeds {
+    are_listed(result, positions, progress, corrected, start, listed_from)
+  }
 
   var listed = Map<Text, Position>()
   for at, timetable in progress {
-    invariant are_listed(listed, positions, progress[..at], start)
+    invariant are_listed(listed, positions, progress[..at], corrected, start, listed_from)
 
     name = timetable.promise
     if listed.has(name) { fail Problem.repeated_promise(name) }
@@ -203,6 +243,12 @@ fn listed_positions(
 
 // A corrected month that's before `start` is closed, so it keeps its revenue.
 fn corrected_past(was: Position, corrections: [Correction], start: YearMonth) -> Past {
+  proved require corrections.all(each => each.promise == was.obligation.name)
+  claim if succeeds {
+    result.revenue == was.past.revenue
+      and result.units == was.past.units + gained_before(corrections, was.obligation.name, start)
+  }
+
   gained = corrections.sum(each => if each.month < start { i128(each.now) - each.was } else { 0 })
   units = Int.of(gained + was.past.units) else fail Problem.too_many_units(was.obligation.name)
   Past { ..was.past, units }
@@ -215,6 +261,15 @@ fn corrected_deliveries(
   start: YearMonth,
   end: YearMonth,
 ) -> List<Delivery> {
+  proved require corrections.all(each => each.promise == was.obligation.name)
+  claim if was.remaining.all(each => each.month >= start) {
+    result.all(each => each.month >= start)
+  }
+
+  claim every month: YearMonth {
+    units_due(result, month) == units_corrected(was, corrections, start, end, month)
+  }
+
   months = Set.of(corrections.map(each => each.month))
   kept = was.remaining.filter(each => each.month < end and not months.has(each.month))
   worked = corrections.filter(each => each.month >= start and each.now > 0)
@@ -245,6 +300,7 @@ fn earned_afresh(position: Position, unearned: Money, start: YearMonth) -> List<
     units_in(result, position.obligation.name, month) == units_due(position.remaining, month)
   }
 
+  claim units_ahead(result, position.obligation.name, start) == position.units_to_come()
   claim keeps_pace(
     result,
     position.obligation.name,

@@ -145,6 +145,11 @@ pub spec fn timetable_of(progress: [Timetable], name: Str) -> Timetable? {
   progress.first_where(timetable => timetable.promise == name)
 }
 
+pub spec fn actuals_of(progress: [Timetable], name: Str) -> [Actual] {
+  timetable = timetable_of(progress, name) else return []
+  timetable.actuals
+}
+
 // The units that are listed for one month.
 pub spec fn units_listed(progress: [Progress], month: YearMonth) -> Int {
   progress.sum(run => if run.month <= month <= (run.through else run.month) {

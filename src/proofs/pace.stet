@@ -40,15 +40,17 @@ pub spec fn is_on_track(obligation: Obligation, lines: [Line], start: YearMonth)
   keeps_pace(lines, name, -before_share.units, -before_share.revenue.units, start)
 }
 
-// The `new` lines keep pace, on top of what `lines` have done of the promise's share by `start`.
+// The `new` lines keep pace, on top of what `lines` have done of the promise's share by `start`,
+// and of the units that corrections have `gained` before then.
 pub spec fn carries_on(
   obligation: Obligation,
   lines: [Line],
+  gained: Int,
   new: [Line],
   start: YearMonth,
 ) -> Bool {
   Obligation { name, before_share, .. } = obligation
-  units = units_done(lines, name, start) - before_share.units
+  units = units_done(lines, name, start) + gained - before_share.units
   keeps_pace(new, name, units, revenue_done(lines, name, start) - before_share.revenue.units, start)
 }
 
@@ -88,7 +90,7 @@ pub proof fn plan_carries_on(obligation: Obligation, lines: [Line], start: YearM
   require is_on_track(obligation, lines, start)
 
   spec to_come = lines.filter(line => not is_past(line, start))
-  claim carries_on(obligation, lines, to_come, start)
+  claim carries_on(obligation, lines, 0, to_come, start)
 
   Obligation { name, before_share, .. } = obligation
   units = units_done(lines, name, start) - before_share.units
@@ -109,7 +111,7 @@ pub proof fn stays_on_track(
   start: YearMonth,
 ) {
   require every line in recorded { line.month < start }
-  require carries_on(obligation, recorded + scheduled, new, start)
+  require carries_on(obligation, recorded + scheduled, 0, new, start)
 
   spec after = recorded + (scheduled.filter(line => is_past(line, start)) + new)
   claim is_on_track(obligation, after, start)
@@ -163,47 +165,54 @@ pub proof fn stake_carries_on(
     }
   }
 
-  claim carries_on(obligation, lines, new, start)
+  claim carries_on(obligation, lines, 0, new, start)
 
   own_pace(new, obligation.name)
   if stakes.first_where(stake => stake.promise == obligation.name) is some(stake) {
-    prove carries_on(obligation, lines, lines_of(new, obligation.name), start)
+    prove carries_on(obligation, lines, 0, lines_of(new, obligation.name), start)
   } else {
     prove lines_of(new, obligation.name) == []
   }
 }
 
-// After an update, each promise is on track with the same share and the same units done. So if it
-// has as many units left, it has the same revenue to date.
+// After an update, a promise is on track with the same share. So if it has as many units done and
+// as many left, it has the same revenue to date.
 pub proof fn update_keeps_pace(
-  obligations: [Obligation],
+  obligation: Obligation,
   recorded: [Line],
+  late: [Line],
   scheduled: [Line],
   new: [Line],
   start: YearMonth,
 ) {
+  spec name = obligation.name
+  spec gained = units_done(late, name, start)
   spec kept = scheduled.filter(line => is_past(line, start))
   spec before = recorded + scheduled
-  spec after = recorded + (kept + new)
+  spec after = recorded + late + (kept + new)
 
   require every line in recorded { line.month < start }
+  require every line in late { line.month < start and line.amount == 0 }
   require every line in new { is_sound(line, start) }
-  require every name: Text { total_of(after, name) == total_of(before, name) }
-  require every obligation in obligations {
-    is_on_track(obligation, before, start) and carries_on(obligation, before, new, start)
-  }
+  require total_of(kept + new, name) == total_of(scheduled, name)
+  require is_on_track(obligation, before, start), carries_on(obligation, before, gained, new, start)
 
-  claim every obligation in obligations { is_on_track(obligation, after, start) }
-  claim every obligation in obligations {
-    has_no_needless_catch_up(obligation.name, start, before, after)
-  }
+  claim is_on_track(obligation, after, start)
+  claim units_done(after, name, start) == units_done(before, name, start) + gained
+  claim units_ahead(after, name, start) == units_ahead(new, name, start)
+  claim if gained == 0 { has_no_needless_catch_up(name, start, before, after) }
 
-  prove every obligation in obligations { is_on_track(obligation, after, start) } by {
-    stays_on_track(obligation, recorded, scheduled, new, start)
-  }
+  earns_nothing(late)
+  stays_on_track(obligation, recorded + late, scheduled, new, start)
+  prove units_done(new, name, start) == 0
+  prove units_done(kept, name, start) == units_done(scheduled, name, start)
+  prove units_ahead(recorded + late + kept, name, start) == 0
+}
 
-  prove every name: Text { units_done(new, name, start) == 0 }
-  prove every name: Text {
-    units_done(kept, name, start) == units_done(scheduled, name, start)
+pub proof fn earns_nothing(late: [Line]) {
+  require every line in late { line.amount == 0 }
+  claim every name: Text { total_of(late, name) == 0 }
+  claim every name: Text {
+    every month: YearMonth { revenue_done(late, name, month) == 0 }
   }
 }

@@ -6,40 +6,123 @@ spec fn are_listed(
   listed: Map<Text, Position>,
   positions: Map<Text, Position>,
   progress: [Timetable],
+  corrected: Map<Text, List<Correction>>,
   start: YearMonth,
+  listed_from: YearMonth,
 ) -> Bool {
   every name: Text {
     match timetable_of(progress, name) {
       some(timetable) => positions.get(name) is some(was)
         and listed.get(name) is some(now)
-        and is_replanned(now, was, timetable, start)
+        and is_replanned(now, was, timetable, corrected.get(name) else [], start, listed_from)
       none => not listed.has(name)
     }
   }
 }
 
-// Only what's left to deliver has changed, and in a way that an update may change it.
-spec fn is_replanned(now: Position, was: Position, timetable: Timetable, start: YearMonth) -> Bool {
-  (before, after) = (was.units_to_come(), now.units_to_come())
+// Only the units have changed, and in a way that an update may change them.
+spec fn is_replanned(
+  now: Position,
+  was: Position,
+  timetable: Timetable,
+  corrections: [Correction],
+  start: YearMonth,
+  listed_from: YearMonth,
+) -> Bool {
   now.obligation == was.obligation
-    and now.past == was.past
-    and after == all_units_listed(timetable.deliveries)
-    and (after == before
-      or (was.obligation.kind is :single_obligation
-        and was.past.units + before != 0
-        and was.past.units + after != 0))
+    and now.past.revenue == was.past.revenue
+    and now.past.units == was.past.units + gained_before(corrections, was.obligation.name, start)
+    and may_recount(
+      was.obligation,
+      was.past.units + was.units_to_come(),
+      now.past.units + now.units_to_come(),
+    )
     and now.remaining.all(delivery => delivery.month >= start)
     and every month: YearMonth {
-      units_due(now.remaining, month) == units_listed(timetable.deliveries, month)
+      units_due(now.remaining, month)
+        == units_listed(timetable.deliveries, month)
+          + units_corrected(was, corrections, start, listed_from, month)
     }
 }
 
-// A promise's new lines earn what its planned ones did. They deliver what's listed, or else they're
-// those same lines.
-spec fn follows(new: [Line], planned: [Line], progress: [Timetable], name: Str) -> Bool {
+pub spec fn may_recount(obligation: Obligation, before: Int, after: Int) -> Bool {
+  after == before or (obligation.kind is :single_obligation and before != 0 and after != 0)
+}
+
+spec fn units_corrected(
+  was: Position,
+  corrections: [Correction],
+  start: YearMonth,
+  end: YearMonth,
+  month: YearMonth,
+) -> Int {
+  name = was.obligation.name
+  (if month < end and not is_corrected(corrections, name, month) {
+    units_due(was.remaining, month)
+  } else {
+    0
+  }) + if month >= start { units_now(corrections, name, month) } else { 0 }
+}
+
+// A listed promise's units in a month that's from `start` on, but before its listed deliveries.
+pub spec fn units_between(
+  corrections: [Correction],
+  lines: [Line],
+  name: Str,
+  start: YearMonth,
+  listed_from: YearMonth,
+  month: YearMonth,
+) -> Int {
+  if month < start or month >= listed_from { return 0 }
+  if is_corrected(corrections, name, month) { return units_now(corrections, name, month) }
+  units_in(lines, name, month)
+}
+
+// A promise's new lines earn what its planned ones did. They deliver what's corrected and listed,
+// or else they're those same lines.
+spec fn follows(
+  new: [Line],
+  planned: [Line],
+  progress: [Timetable],
+  corrections: [Correction],
+  lines: [Line],
+  name: Str,
+  start: YearMonth,
+  listed_from: YearMonth,
+) -> Bool {
   timetable = timetable_of(progress, name) else return new == planned
   total(new) == total(planned) and every month: YearMonth {
-    units_in(new, name, month) == units_listed(timetable.deliveries, month)
+    units_in(new, name, month)
+      == units_listed(timetable.deliveries, month)
+        + units_between(corrections, lines, name, start, listed_from, month)
+  }
+}
+
+// A promise's new lines carry on from its corrected past, with as many units as an update may give.
+pub spec fn goes_on(
+  obligation: Obligation,
+  corrections: [Correction],
+  lines: [Line],
+  new: [Line],
+  start: YearMonth,
+) -> Bool {
+  name = obligation.name
+  (done, gained) = (units_done(lines, name, start), gained_before(corrections, name, start))
+  carries_on(obligation, lines, gained, new, start)
+    and may_recount(
+      obligation,
+      done + units_ahead(lines, name, start),
+      done + gained + units_ahead(new, name, start),
+    )
+}
+
+proof fn own_corrections(corrections: [Correction], name: Str) {
+  spec own = corrections.filter(each => each.promise == name)
+
+  claim every month: YearMonth {
+    is_corrected(own, name, month) == is_corrected(corrections, name, month)
+      and units_now(own, name, month) == units_now(corrections, name, month)
+      and gained_before(own, name, month) == gained_before(corrections, name, month)
   }
 }
 
