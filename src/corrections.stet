@@ -143,7 +143,12 @@ fn check_actuals(obligation: Obligation, actuals: [Actual], dated: YearMonth) {
 
   name = obligation.name
   var months = Set<YearMonth>()
-  for actual in actuals {
+  for at, actual in actuals {
+    invariant are_allowed(actuals[..at], obligation, dated)
+    invariant every month: YearMonth {
+      months.has(month) == actuals[..at].any(each => each.month == month)
+    }
+
     if obligation.kind is :distinct_units { fail Problem.actuals_for_distinct_units(name) }
     if actual.month >= dated { fail Problem.actual_too_late(name, actual.month, dated) }
     if months.has(actual.month) { fail Problem.repeated_actual(name, actual.month) }

@@ -68,12 +68,9 @@ pub spec fn Position.has_past_of(self, lines: [Line], start: YearMonth) -> Bool 
 
 // It has delivered what the lines have before `start`, and has the rest left to deliver.
 pub spec fn Position.follows(self, lines: [Line], start: YearMonth) -> Bool {
-  @has_past_of(lines, start) and @has_rest_of(lines, start)
-}
-
-spec fn Position.has_rest_of(self, lines: [Line], start: YearMonth) -> Bool {
   name = @obligation.name
-  @units_to_come() == units_ahead(lines, name, start)
+  @has_past_of(lines, start)
+    and @units_to_come() == units_ahead(lines, name, start)
     and @remaining.all(delivery => delivery.month >= start)
     and every month: YearMonth {
       units_due(@remaining, month) == if month < start { 0 } else { units_in(lines, name, month) }
@@ -129,6 +126,9 @@ pub fn positions_at(
     (obligation.name, Position { obligation, past })
   })
 
+  prove every _, each in positions { each.past.revenue == 0 and each.remaining == [] }
+  prove every each in positions.values() { each.past.revenue.units == 0 }
+  prove past_revenue(positions.values()) == 0
   for at, line in lines {
     invariant every obligation in obligations {
       positions.get(obligation.name)?.obligation == obligation
@@ -142,7 +142,18 @@ pub fn positions_at(
       each.obligation.name == name
         and each.past.units == units_done(lines, name, start)
         and each.past.revenue.units == revenue_done(lines[..at], name, start)
-        and each.has_rest_of(lines[..at], start)
+    }
+
+    invariant every name, each in positions {
+      each.units_to_come() == units_ahead(lines[..at], name, start)
+    }
+
+    invariant every _, each in positions { each.remaining.all(due => due.month >= start) }
+    invariant every name, each in positions {
+      every month: YearMonth {
+        units_due(each.remaining, month)
+          == if month < start { 0 } else { units_in(lines[..at], name, month) }
+      }
     }
 
     edit position = positions.get(line.promise) else panic("each line belongs to a promise")
