@@ -126,6 +126,7 @@ pub fn replan(
     spec earlier = replanned.lines
     own = corrected.get(name) else []
     proof own_corrections(corrections, name)
+    proof corrected_between(was, corrections, lines, start, listed_from)
     if listed.get(name) is some(now) and (not own.is_empty() or now.differs_from(was)) {
       fresh = earned_afresh(now, planned.sum(line => line.amount), start)
       catch_up = fresh.filter(line => line.kind is :catch_up).sum(line => line.amount)
@@ -143,12 +144,7 @@ pub fn replan(
       }
 
       prove own == []
-      prove goes_on(was.obligation, corrections, lines, planned, start) by {
-        prove units_ahead(to_come, name, start) == units_ahead(lines, name, start)
-        plan_carries_on(was.obligation, lines, start)
-        own_pace(to_come, name)
-      }
-
+      proof plan_goes_on(was.obligation, corrections, lines, start)
       prove follows(planned, planned, progress, corrections, lines, name, start, listed_from)
       prove catch_ups(planned) == []
       proof one_more_promise(earlier, planned, name)
@@ -209,7 +205,10 @@ fn listed_positions(
   positions: Map<Text, Position>,
 ) -> Map<Text, Position> {
   proved require start <= listed_from
-  proved require every _, was in positions { was.remaining.all(each => each.month >= start) }
+  proved require every name, was in positions {
+    was.obligation.name == name and was.remaining.all(each => each.month >= start)
+  }
+
   proved require every name: Text {
     (corrected.get(name) else []).all(each => each.promise == name)
   }
@@ -273,7 +272,25 @@ fn corrected_deliveries(
   months = Set.of(corrections.map(each => each.month))
   kept = was.remaining.filter(each => each.month < end and not months.has(each.month))
   worked = corrections.filter(each => each.month >= start and each.now > 0)
-  deliveries = kept + worked.map(each => Delivery { month: each.month, units: each.now })
+  spec name = was.obligation.name
+  prove every month: YearMonth { months.has(month) == is_corrected(corrections, name, month) }
+  prove every month: YearMonth {
+    units_due(kept, month)
+      == if month < end and not months.has(month) { units_due(was.remaining, month) } else { 0 }
+  }
+
+  prove every month: YearMonth {
+    units_now(worked, name, month)
+      == if month >= start { units_now(corrections, name, month) } else { 0 }
+  }
+
+  added = worked.map(each => Delivery { month: each.month, units: each.now })
+  prove every month: YearMonth { units_due(added, month) == units_now(worked, name, month) }
+  deliveries = kept + added
+  prove every month: YearMonth {
+    units_due(deliveries, month) == units_corrected(was, corrections, start, end, month)
+  }
+
   deliveries.sorted_by(each => each.month)
 }
 

@@ -126,6 +126,51 @@ proof fn own_corrections(corrections: [Correction], name: Str) {
   }
 }
 
+// A promise's own corrections and its position give the same units as all of them and the lines.
+proof fn corrected_between(
+  was: Position,
+  corrections: [Correction],
+  lines: [Line],
+  start: YearMonth,
+  end: YearMonth,
+) {
+  require was.follows(lines, start), corrections.all(each => each.month < end)
+
+  spec name = was.obligation.name
+  spec own = corrections.filter(each => each.promise == name)
+
+  claim every month: YearMonth {
+    units_corrected(was, own, start, end, month)
+      == units_between(corrections, lines, name, start, end, month)
+  }
+
+  own_corrections(corrections, name)
+  prove every month: YearMonth {
+    is_corrected(corrections, name, month) or units_now(corrections, name, month) == 0
+  }
+}
+
+// A promise that has no corrections can go on as it was planned.
+proof fn plan_goes_on(
+  obligation: Obligation,
+  corrections: [Correction],
+  lines: [Line],
+  start: YearMonth,
+) {
+  spec name = obligation.name
+  spec to_come = lines.filter(line => not is_past(line, start))
+
+  require is_on_track(obligation, lines, start)
+  require corrections.filter(each => each.promise == name) == []
+
+  claim goes_on(obligation, corrections, lines, lines_of(to_come, name), start)
+
+  prove gained_before(corrections, name, start) == 0 by { own_corrections(corrections, name) }
+  prove units_ahead(to_come, name, start) == units_ahead(lines, name, start)
+  plan_carries_on(obligation, lines, start)
+  own_pace(to_come, name)
+}
+
 proof fn by_promise(lines: [Line], name: Str) {
   claim total_of(lines, name) == total(lines_of(lines, name))
   claim every month: YearMonth {
