@@ -5,7 +5,9 @@ import ./allocation {
   units_in,
 }
 import ./assessment { Assessment, assess, units_agreed }
-import ./corrections { are_corrections, corrections_in, gained_before, late_entries }
+import ./corrections {
+  are_corrections, corrections_in, gained_before, late_entries, none_corrected,
+}
 import ./facts {
   are_allowed, are_modified, are_true, corrects, corrects_before, has_no_needless_catch_up,
   is_left_alone, is_only_progress, revenue_done, units_worked,
@@ -16,7 +18,7 @@ import ./positions {
   Obligation, Position, are_promised, are_stakes_of, catch_up_stakes, forward_stakes, is_past,
   keep_deliveries, obligations_after, units_left, unstarted,
 }
-import ./progress { replan }
+import ./progress { replan, units_after_update }
 import ./proofs/pace {
   earns_nothing, is_on_track, order_keeps_track, stake_carries_on, stays_on_track,
   update_keeps_pace,
@@ -456,6 +458,28 @@ pub fn Contract.update(self, update: Update) -> Updated fails Problem {
     update_keeps_pace(obligation, closed, late_units, @schedule.scheduled, replanned.lines, start)
     prove corrects_before(update, before, obligation.name, start)
       or gained_before(corrections, obligation.name, start) == 0
+  }
+
+  prove every name: Text {
+    are_corrections(corrections, actuals_of(update.progress, name), before, name)
+  } by {
+    if timetable_of(update.progress, name) is none { none_corrected(corrections, before, name) }
+  }
+
+  prove every name: Text {
+    every month: YearMonth {
+      units_in(after, name, month)
+        == if month >= listed_from and timetable_of(update.progress, name) is some(timetable) {
+          units_listed(timetable.deliveries, month)
+        } else {
+          units_worked(actuals_of(update.progress, name), before, name, month)
+        }
+    }
+  } by {
+    units_after_update(
+      update.progress, corrections, closed, late_units, @schedule.scheduled, replanned.lines, start,
+      listed_from, name, month,
+    )
   }
 
   schedule =

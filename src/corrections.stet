@@ -187,6 +187,13 @@ fn differences(promise: Str, actuals: [Actual], lines: [Line]) -> List<Correctio
   corrections
 }
 
+pub proof fn none_corrected(corrections: [Correction], lines: [Line], name: Str) {
+  require corrections.all(each => each.promise != name)
+  claim are_corrections(corrections, [], lines, name)
+
+  one_more_promise(corrections, [], name)
+}
+
 proof fn one_more_promise(earlier: [Correction], new: [Correction], name: Str) {
   require earlier.all(each => each.promise != name), new.all(each => each.promise == name)
   claim every month: YearMonth {

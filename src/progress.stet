@@ -6,14 +6,14 @@ import ./allocation {
   Delivery, Line, Past, Stake, catch_ups, earn, is_sound, lines_of, one_more_promise, total,
   total_of, units_due, units_in,
 }
-import ./corrections { Correction, gained_before, is_corrected, units_now }
-import ./facts { units_ahead, units_done }
+import ./corrections {
+  Correction, are_corrections, gained_before, gained_in, is_corrected, units_now,
+}
+import ./facts { units_ahead, units_done, units_worked }
 import ./money { Money }
 import ./positions { Obligation, Position, is_past, positions_at }
 import ./proofs/pace { carries_on, is_on_track, keeps_pace, own_pace, plan_carries_on }
-import ./terms {
-  Problem, Timetable, all_units_listed, monthly_deliveries, timetable_of, units_listed,
-}
+import ./terms { Problem, Timetable, actuals_of, monthly_deliveries, timetable_of, units_listed }
 
 // How an update changes one promise.
 pub data Replan { was: Position, now: Position, corrections: List<Correction>, catch_up: Money }
@@ -69,6 +69,12 @@ pub fn replan(
               + units_between(corrections, lines, name, start, listed_from, month)
         }
       }
+    }
+  }
+
+  claim if succeeds {
+    every name: Text {
+      if timetable_of(progress, name) is some(timetable) { begins_from(timetable, listed_from) }
     }
   }
 
@@ -227,6 +233,7 @@ fn listed_positions(
     was = positions.get(name) else fail Problem.unknown_promise(name)
     own = corrected.get(name) else []
     deliveries = monthly_deliveries(name, timetable.deliveries, listed_from)
+    prove every month: YearMonth { month >= listed_from or units_due(deliveries, month) == 0 }
     now = Position {
       obligation: was.obligation,
       past: corrected_past(was, own, start),

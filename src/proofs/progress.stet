@@ -38,11 +38,18 @@ spec fn is_replanned(
       now.past.units + now.units_to_come(),
     )
     and now.remaining.all(delivery => delivery.month >= start)
+    and begins_from(timetable, listed_from)
     and every month: YearMonth {
       units_due(now.remaining, month)
         == units_listed(timetable.deliveries, month)
           + units_corrected(was, corrections, start, listed_from, month)
     }
+}
+
+pub spec fn begins_from(timetable: Timetable, first: YearMonth) -> Bool {
+  every month: YearMonth {
+    month >= first or units_listed(timetable.deliveries, month) == 0
+  }
 }
 
 pub spec fn may_recount(obligation: Obligation, before: Int, after: Int) -> Bool {
@@ -169,6 +176,57 @@ proof fn plan_goes_on(
   prove units_ahead(to_come, name, start) == units_ahead(lines, name, start)
   plan_carries_on(obligation, lines, start)
   own_pace(to_come, name)
+}
+
+// Between them, the `late` entries and the `new` lines give a month just the units that are listed
+// or were worked.
+pub proof fn units_after_update(
+  progress: [Timetable],
+  corrections: [Correction],
+  closed: [Line],
+  late: [Line],
+  scheduled: [Line],
+  new: [Line],
+  start: YearMonth,
+  listed_from: YearMonth,
+  name: Str,
+  month: YearMonth,
+) {
+  spec lines = closed + scheduled
+  spec kept = scheduled.filter(line => is_past(line, start))
+  spec to_come = lines.filter(line => not is_past(line, start))
+  spec actuals = actuals_of(progress, name)
+
+  require start <= listed_from, are_corrections(corrections, actuals, lines, name)
+  require every line in closed { line.month < start }
+  require every line in new { line.month >= start }
+  require units_in(late, name, month)
+    == if month < start { gained_in(corrections, name, month) } else { 0 }
+  require match timetable_of(progress, name) {
+    some(timetable) => begins_from(timetable, listed_from)
+      and units_in(new, name, month)
+        == units_listed(timetable.deliveries, month)
+          + units_between(corrections, lines, name, start, listed_from, month)
+    none => lines_of(new, name) == lines_of(to_come, name)
+  }
+
+  claim units_in(closed + late + (kept + new), name, month)
+    == if month >= listed_from and timetable_of(progress, name) is some(timetable) {
+      units_listed(timetable.deliveries, month)
+    } else {
+      units_worked(actuals, lines, name, month)
+    }
+
+  by_promise(new, name)
+  by_promise(to_come, name)
+  units_to_come(lines, start, name, month)
+  if month < start {
+    prove units_in(new, name, month) == 0
+    prove units_in(kept, name, month) == units_in(scheduled, name, month)
+  } else {
+    prove units_in(closed, name, month) == 0
+    prove units_in(kept, name, month) == 0
+  }
 }
 
 proof fn by_promise(lines: [Line], name: Str) {
