@@ -542,6 +542,7 @@ pub spec fn is_same_but_for_closing(a: Contract, b: Contract) -> Bool {
     and a.last_change == b.last_change
     and a.last_allocation == b.last_allocation
     and a.schedule.price == b.schedule.price
+    and a.schedule.late_units == b.schedule.late_units
     and every month: YearMonth { a.schedule.lines_in(month) == b.schedule.lines_in(month) }
 }
 
