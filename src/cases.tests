@@ -1,5 +1,5 @@
 // Generates valid case files, in which several contracts are modified and updated in turn.
-import ./helpers { change, from, month, project, series, update_of, usual_policy }
+import ./helpers { change, correcting, from, month, project, series, update_of, usual_policy }
 import ./history { Change, History }
 import ./money { Money }
 import ./terms { Name, Revision, Terms }
@@ -9,11 +9,13 @@ pub type Few = Int where 0 <= it <= 3
 
 pub type Event =
   | rise(Cents)
-  | cut(Cents)     // It's never more than the price.
-  | order(Cents)   // At its standalone price, which the usual policy makes a separate contract.
-  | gift(Cents)    // A promise of this value, for nothing.
-  | replan(Few)    // The project gets this many more units.
-  | progress(Few)  // An update gives the project this many units, and then one more.
+  | cut(Cents)    // It's never more than the price.
+  | order(Cents)  // At its standalone price, which the usual policy makes a separate contract.
+  | gift(Cents)   // A promise of this value, for nothing.
+  | replan(Few)   // The project gets this many more units.
+  // An update gives the project this many units, and then one more. It may also say how many last
+  // month really had.
+  | progress(Few, Few?)
 
 pub data Entry { wait: Few, still_open: Few, contract: Few, event: Event }
 pub type Entries = List<Entry> where it.size <= 12
@@ -57,9 +59,15 @@ pub fn case_file(entries: [Entry]) -> Case {
           standalone_price: Money.units(1_000_001 + at),
         })
       }
-      :progress(units) => {
+      :progress(units, worked) => {
         // A canceled project may have no units at all, and then an update can't give it any.
-        update = update_of(work, now, if canceled.has(work) { [0, 0] } else { [units, 1] })
+        var update = update_of(work, now, if canceled.has(work) { [0, 0] } else { [units, 1] })
+
+        // Without a wait, last month is before the previous change.
+        if worked is some(actual) and entry.wait > 0 and not canceled.has(work) {
+          update = correcting(update, [(now - 1, actual)])
+        }
+
         changes.push(Change { closed_through, amends, update })
         continue
       }
