@@ -86,6 +86,8 @@ These fill in the rest:
 - An actual that corrects nothing may be for a month before the last forward spread or catch-up. An
   empty list of actuals is the same as none, even for distinct units.
 - An actual may give units to a month that had none, even one before the promise's first delivery.
+- Deliveries before an update's own month are refused even if it corrects an earlier one. The message
+  still gives the month where they may begin as "when the update takes effect".
 - A correction that's both out of order and before the last forward spread or catch-up is refused as
   the latter, which names the promise.
 - Rules 1 to 3 hold for booked changes too, and every other refusal still applies to them. The reason

@@ -104,6 +104,24 @@ each `promise` there, the `deliveries` replace all that's left of it. It can't h
 - It's reported without shares. With `--json` it's among the `modifications`, with the treatment
   `progress_update`.
 
+If a timesheet comes in late, give that promise `actuals` too: the `units` that it really had in each
+`month` before the update's, in any order. They may be 0, and other months keep their units.
+
+```json
+{"closed_through": "2026-03", "update": {"name": "Hours", "month": "2026-05", "progress": [
+  {"promise": "Build", "actuals": [{"month": "2026-04", "units": 120}],
+   "deliveries": [{"month": "2026-05", "through": "2026-06", "units": 240}]}]}}
+```
+
+- An actual with other units than its month has corrects that month, and gets a reason.
+- The update then takes effect as one dated in its earliest corrected month would, including for
+  order. Its `deliveries` cover the same months as they would without actuals.
+- A closed month can be corrected, but its lines stay as they were recorded. The difference is a
+  catch-up in the first open month, and later changes count the corrected units.
+- Actuals are refused for distinct units, and for a month that's listed twice or isn't before the
+  update's. They can't correct a month before the contract's last forward spread or catch-up took
+  effect, or before it began as a separate contract.
+
 The command saves nothing, and works out recorded revenue from the case file. So record news by
 adding a change. Editing the terms or an earlier change gives a different history, and so can editing
 the policy, unless every modification has `booked_as`.
@@ -137,7 +155,8 @@ Start with `Contract.new(terms)`, `close_through(month)`, and `modify(modificati
 outcome holds a contract that can be modified again. They use no files or clock, and fail with a
 `Problem`. `modify` takes `booked_as` as an optional third argument, and the outcome's `policy_row` is
 none if that overrules the policy. `update(update)` records progress, and returns the contract
-afterward, the month, the catch-up and the reasons.
+afterward, the month, the catch-up and the reasons. A `Timetable` in it may have `actuals`, and a
+schedule's `late_units` has what those have added to its closed months, or taken from them.
 
 `History.replay(policy)` does a whole case file. Each step's `effect` is what `modify` or `update`
 returned. `step.month()`, `contract()`, `catch_up()` and `reasons()` read either, and `outcome()` is
@@ -171,11 +190,17 @@ Proved, for every update that `update` accepts:
 - Each promise's total revenue, recorded plus scheduled, is unchanged. So are the price, and each
   promise's kind and standalone price.
 - An unlisted promise has the same lines as before. Their order is only tested.
-- A promise with as many units left as before has the same revenue to date, so its catch-up is 0.00.
-- It takes effect in its own month or else the first open one, never before the contract was last
-  reworked, and counts as reworking it. Every earlier month stays as it was, closed or open.
-- From then on, a listed promise delivers just what's listed. The number of distinct units left is
-  unchanged, and so is whether a promise has any units at all.
+- A promise with as many units left as before has the same revenue to date, so its catch-up is 0.00,
+  unless one of its closed months is corrected.
+- It takes effect in the earliest month that it corrects, or else in its own, and waits for the first
+  open month if that's closed. That's never before the contract was last reworked, and it counts as
+  reworking it. Every earlier month's lines stay as they were, closed or open.
+- From its own month on, or the first open one, a listed promise delivers just what's listed. Any
+  other month counts the units in its actual, or else keeps those that it had.
+- The number of distinct units left is unchanged, and so is whether a promise has any units at all.
+- Only a single obligation has actuals, and each is for a different month before the update's own.
+  None corrects a month before the contract's last forward spread or catch-up took effect, or before
+  it began as a separate contract.
 - The reported catch-up is the sum of the catch-up lines that the schedule gained, which are all in
   the month when it takes effect. No delivery earns negative revenue.
 
@@ -191,14 +216,14 @@ Proved, for every case file that `History.replay` accepts:
 Also proved:
 - A new contract has the price, the promises and the deliveries in its terms.
 - `close_through` closes just the months up to the one given, reopens none, and changes no month's
-  revenue.
+  revenue or corrected units.
 - A modification that gives only a change in price is never refused, if it's in order, a month is
   open, the price stays within its limits, and it's either booked as a catch-up, or isn't booked and
   the policy has a catch-up row with no conditions.
 - An update that lists no promise is never refused, if it's in order and a month is open.
 - In every month from a contract's last change on, each promise has earned its units' part of its
-  latest share, rounded half up. That the contract remembers the right units and revenue as coming
-  before that share is only tested.
+  latest share, by the corrected units, rounded half up. That the contract remembers the right units
+  and revenue as coming before that share is only tested.
 - When an amount is shared by standalone values, each share is within a cent of its exact
   proportion. Each promise's new lines add up to its share, less any past revenue that's remeasured,
   and each delivery earns its units' part of the share to within a cent. Finding that amount, those
@@ -218,6 +243,7 @@ Only tested:
 - That other valid input is accepted, and which problem a refusal names.
 - That a whole case file of booked modifications and updates has the same schedules, or the same
   refusal, under any policy, on generated case files and policies.
+- That actuals that correct nothing give the same result as leaving them out.
 - The exact monthly amounts, catch-ups and reported shares, including where spare cents go, against
   worked examples and a plain model on generated histories of modifications and updates.
 - Adding up a schedule's lines for each month, in `by_month`.
