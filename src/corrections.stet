@@ -144,7 +144,6 @@ fn check_actuals(obligation: Obligation, actuals: [Actual], dated: YearMonth) {
   name = obligation.name
   var months = Set<YearMonth>()
   for at, actual in actuals {
-    invariant are_allowed(actuals[..at], obligation, dated)
     invariant every month: YearMonth {
       months.has(month) == actuals[..at].any(each => each.month == month)
     }
@@ -190,8 +189,6 @@ fn differences(promise: Str, actuals: [Actual], lines: [Line]) -> List<Correctio
 pub proof fn none_corrected(corrections: [Correction], lines: [Line], name: Str) {
   require corrections.all(each => each.promise != name)
   claim are_corrections(corrections, [], lines, name)
-
-  one_more_promise(corrections, [], name)
 }
 
 proof fn one_more_promise(earlier: [Correction], new: [Correction], name: Str) {

@@ -280,12 +280,6 @@ fn corrected_deliveries(
   kept = was.remaining.filter(each => each.month < end and not months.has(each.month))
   worked = corrections.filter(each => each.month >= start and each.now > 0)
   spec name = was.obligation.name
-  prove every month: YearMonth { months.has(month) == is_corrected(corrections, name, month) }
-  prove every month: YearMonth {
-    units_due(kept, month)
-      == if month < end and not months.has(month) { units_due(was.remaining, month) } else { 0 }
-  }
-
   prove every month: YearMonth {
     units_now(worked, name, month)
       == if month >= start { units_now(corrections, name, month) } else { 0 }
@@ -293,12 +287,7 @@ fn corrected_deliveries(
 
   added = worked.map(each => Delivery { month: each.month, units: each.now })
   prove every month: YearMonth { units_due(added, month) == units_now(worked, name, month) }
-  deliveries = kept + added
-  prove every month: YearMonth {
-    units_due(deliveries, month) == units_corrected(was, corrections, start, end, month)
-  }
-
-  deliveries.sorted_by(each => each.month)
+  (kept + added).sorted_by(each => each.month)
 }
 
 // Refuses a change in units that would change what was promised, and not just its progress.

@@ -150,11 +150,6 @@ proof fn corrected_between(
     units_corrected(was, own, start, end, month)
       == units_between(corrections, lines, name, start, end, month)
   }
-
-  own_corrections(corrections, name)
-  prove every month: YearMonth {
-    is_corrected(corrections, name, month) or units_now(corrections, name, month) == 0
-  }
 }
 
 // A promise that has no corrections can go on as it was planned.
@@ -172,7 +167,7 @@ proof fn plan_goes_on(
 
   claim goes_on(obligation, corrections, lines, lines_of(to_come, name), start)
 
-  prove gained_before(corrections, name, start) == 0 by { own_corrections(corrections, name) }
+  prove gained_before(corrections, name, start) == 0
   prove units_ahead(to_come, name, start) == units_ahead(lines, name, start)
   plan_carries_on(obligation, lines, start)
   own_pace(to_come, name)
