@@ -654,12 +654,24 @@ fn Contract.reworked(
   prove every promise: Text {
     total_of(@schedule.recorded, promise) + total_of(kept, promise)
       == revenue_done(lines, promise, start)
+  } by {
+    // The late units earn nothing, which leaves the other two parts of `lines`.
+    prove revenue_done(@schedule.recorded, promise, start) == total_of(@schedule.recorded, promise)
+    prove revenue_done(@schedule.scheduled, promise, start) == total_of(kept, promise)
+  }
+
+  // Each month's units come from what's kept, or else from the new lines.
+  spec after = closed + (kept + allocation.lines)
+  prove every promise: Text {
+    every month: YearMonth {
+      units_in(after, promise, month)
+        == units_left(positions, promise, month)
+          + if month < start { units_in(lines, promise, month) } else { 0 }
+    }
   }
 
   obligations = obligations_after(positions, stakes)
-  prove every at, obligation in obligations {
-    is_on_track(obligation, closed + (kept + allocation.lines), start)
-  } by {
+  prove every at, obligation in obligations { is_on_track(obligation, after, start) } by {
     stake_carries_on(obligation, positions[at], stakes, lines, allocation.lines, start)
     stays_on_track(obligation, closed, @schedule.scheduled, allocation.lines, start)
   }
