@@ -82,7 +82,7 @@ A modification has:
 | `price_change` | It may be negative. |
 | `add` | New promises that are distinct. Put further distinct units here too. |
 | `revise` | For an existing `promise`, the `deliveries` that replace all that's left, and the `standalone_price` of the whole as revised. No deliveries cancels the rest. No price keeps the price per unit, so if only your estimate changed, give one or enter an update. |
-| `standalone_prices` | Today's usual prices of existing promises, by name, before any revision. |
+| `standalone_prices` | Today's usual prices of existing promises, by name, before any revision. They're ignored if it becomes a separate contract, so give them again in the next modification. |
 
 An update has a `name` and a `month`, as a modification does, and `progress`, which may be empty. For
 each `promise` there, the `deliveries` replace all that's left of it. It can't have `booked_as`.
@@ -119,8 +119,8 @@ If a timesheet comes in late, give that promise `actuals` too: the `units` that 
 - A closed month can be corrected, but its lines stay as they were recorded. The difference is a
   catch-up in the first open month, and later changes count the corrected units.
 - Actuals are refused for distinct units, and for a month that's listed twice or isn't before the
-  update's. They can't correct a month before the contract's last forward spread or catch-up took
-  effect, or before it began as a separate contract.
+  update's. They can't correct a month before a modification last gave the contract a forward
+  spread or a catch-up, or before it began as a separate contract.
 
 The command saves nothing, and works out recorded revenue from the case file. So record news by
 adding a change. Editing the terms or an earlier change gives a different history, and so can editing
@@ -165,21 +165,25 @@ none for an update. examples/demo.stet is a whole program:
     stet run examples/demo.stet
 
 ## What's proved, and what's tested
+A contract's last change is its latest forward spread, catch-up or update, or else its start.
+
 Proved, for every modification that `modify` accepts:
 - Revenue recorded plus revenue scheduled equals the modified price, to the cent.
 - What was recorded in closed months is unchanged, and nothing is scheduled in them.
-- A separate contract leaves the original exactly as it was, and never hides a change to a promise.
+- A separate contract leaves the original exactly as it was. A modification that revises a promise
+  never becomes one.
 - It changes the price or the promises. Listing a promise just as it stands doesn't revise it.
-- It takes effect in its own month or else the first open one, and never before the contract was last
-  reworked. Every earlier month stays as it was, even if it's open.
+- It takes effect in its own month or else the first open one, and never before the contract's last
+  change. Every earlier month stays as it was, even if it's open.
 - Each month delivers just the units that are now agreed. A promise that isn't revised keeps its
   deliveries.
+- Each promise's kind and new standalone price are remembered for the next modification, except that
+  a separate contract ignores `standalone_prices`.
 - The reported catch-up is the sum of the catch-up lines that the schedule gained, which are all in
   the month when it takes effect. The other treatments have none, and no delivery earns negative
   revenue.
-- The facts are those of the modification and its contract: the scope, the changes in price and in
-  standalone value, what remains and what's unearned. src/facts.stet defines them. Each promise's
-  kind and value are carried forward for the next modification.
+- The policy is given the right facts: the scope, the changes in price and in standalone value, what
+  remains and what's unearned. src/facts.stet defines them.
 - The treatment is the one that it was booked as, or else comes from the first policy row that
   applies to those facts. It's never an impossible one, and the price band is exact.
 - If it's booked, any two policies that accept it give the same contracts, catch-up and shares.
@@ -190,17 +194,19 @@ Proved, for every update that `update` accepts:
 - Each promise's total revenue, recorded plus scheduled, is unchanged. So are the price, and each
   promise's kind and standalone price.
 - An unlisted promise has the same lines as before. Their order is only tested.
-- A promise with as many units left as before has the same revenue to date, so its catch-up is 0.00,
-  unless one of its closed months is corrected.
+- A promise with as many units left as before has no catch-up, unless one of its closed months is
+  corrected. Units left are counted from the month when the update takes effect, so they include any
+  corrected open months.
 - It takes effect in the earliest month that it corrects, or else in its own, and waits for the first
-  open month if that's closed. That's never before the contract was last reworked, and it counts as
-  reworking it. Every earlier month's lines stay as they were, closed or open.
-- From its own month on, or the first open one, a listed promise delivers just what's listed. Any
-  other month counts the units in its actual, or else keeps those that it had.
+  open month if that's closed. That's never before the contract's last change. Every earlier month's
+  lines stay as they were, closed or open.
+- From the update's own month on, or the first open one, a listed promise delivers just what's
+  listed. An earlier month counts the units in its actual, if it has one, and otherwise keeps its
+  units. A closed month's line still shows the units that were recorded.
 - The number of distinct units left is unchanged, and so is whether a promise has any units at all.
 - Only a single obligation has actuals, and each is for a different month before the update's own.
-  None corrects a month before the contract's last forward spread or catch-up took effect, or before
-  it began as a separate contract.
+  None corrects a month before a modification last gave the contract a forward spread or a catch-up,
+  or before it began as a separate contract.
 - The reported catch-up is the sum of the catch-up lines that the schedule gained, which are all in
   the month when it takes effect. No delivery earns negative revenue.
 
@@ -208,9 +214,10 @@ Proved, for every case file that `History.replay` accepts:
 - Each change is made by `modify` or `update`, to the latest version of the contract that it amends,
   with just the months closed that the changes so far have closed. One with `booked_as` gets that
   treatment.
-- After every change, each contract's revenue adds up to its own price with its own price changes.
-- Once a change has closed a month, that month never changes in any contract, and is empty in any
-  new one.
+- After every change, each contract's revenue adds up to its own price, as modified.
+- Once a change has closed a month, no later change alters that month's lines in any contract, or
+  gives it any in a new one. That's within one replay: editing the case file or the policy can still
+  give a closed month other figures.
 - A separate contract leaves all the earlier ones as they were, apart from closing their months.
 
 Also proved:
@@ -221,17 +228,19 @@ Also proved:
   open, the price stays within its limits, and it's either booked as a catch-up, or isn't booked and
   the policy has a catch-up row with no conditions.
 - An update that lists no promise is never refused, if it's in order and a month is open.
-- In every month from a contract's last change on, each promise has earned its units' part of its
-  latest share, by the corrected units, rounded half up. That the contract remembers the right units
-  and revenue as coming before that share is only tested.
-- When an amount is shared by standalone values, each share is within a cent of its exact
-  proportion. Each promise's new lines add up to its share, less any past revenue that's remeasured,
-  and each delivery earns its units' part of the share to within a cent. Finding that amount, those
-  values and that past revenue, choosing which promises are remeasured, and carrying each line's
-  amount from there into the schedule, is only tested.
+
+How the price is divided among promises and months is only partly proved. This arithmetic is proved:
+- When an amount is shared by standalone values, each share is within a cent of its exact proportion.
 - When only the difference is booked, each promise's part is within a cent of its proportion by
-  revenue to date. Choosing that rule, and carrying each part into the schedule, is only tested,
-  apart from the direction in which revenue moves.
+  revenue to date.
+- A promise's new lines add up to its share, less any past revenue that's remeasured. Each delivery
+  earns its units' part of the share, to within a cent.
+- From a contract's last change on, what a promise has earned of its latest share is in proportion to
+  the units done, as corrected, and is rounded half up.
+
+What goes into that arithmetic is only tested: which way of sharing applies, which promises are
+remeasured, the amount, the standalone values, and the past units and revenue that a share covers. So
+is carrying each amount into the schedule and the reported shares.
 
 The proofs are about calls that return, so they don't rule out a panic. Checked on every call: that
 each line belongs to a promise, that the deliveries to be scheduled are in order and none precedes a
