@@ -46,3 +46,50 @@ obligation, 180,000.00, 200 units a month from 2026-01 through 2026-06) and Supp
 These are as the owner settled them: the cliff at a cut of 6,000.01, a reopened promise (canceling
 Build from 2026-04 and then giving it 600 more units reverses 40,500.00), and a replay's memory
 (4.3 GB for 1,000 catch-ups on 50 promises).
+
+## 2027-01-07, at 5188a11
+No bug was found. This review looked where the one above didn't.
+
+### What was tried
+- 14,700 generated case files, each under a generated policy table. A Python script worked out each
+  modification's treatment, price band, policy rows and part-done promises, each update's reasons, the
+  warnings, and the text report's monthly tables from the JSON one. They all agreed. It took the change
+  in standalone value, and whether anything was revised, from the program's own reasons.
+- The rules that are only tested, on those files. Actuals that correct nothing, and another order of
+  `progress`, gave the same output. Booking every modification gave the same schedules under another
+  policy. 2,200 corrections of open months gave the schedule of an update dated in the earliest one.
+- 38,000 runs without actuals, against a build of 2f95c3b, from before the ticket. The output, the
+  messages and the exit codes were the same.
+- Each field of a case file and a policy left out, null, repeated or of the wrong type. Pipes, a link,
+  a folder, swapped files, a byte-order mark, other encodings, and a full or closed output.
+- Ten years of monthly timesheets for 50 promises, 90,000 actuals in one update, 12 modifications of a
+  promise that runs to 9999, 100,000 new standalone prices, and 5,000 policy rows. Each took under 4 s.
+- From another project: 2,000 changes to 50 promises (25 s, 35 MB), and forging or editing a contract's
+  schedule, which doesn't compile.
+
+### For the owner to decide
+None of these breaks a stated rule. They use the policy and the contract above.
+
+7. **The next catch-up undoes a booked forward spread of part-done work.** Closed through 2026-02, cut
+   the price by 90,000.00 from 2026-04, booked as `forward_spread`. Closed through 2026-04, a *rise* of
+   1,000.00 from 2026-05 then reverses 23,769.23, and May's revenue is -692.31. After a spread of
+   +90,000.00, a rise of 0.01 in 2026-04 books 30,000.01. The reasons say that part-done work is
+   remeasured, but not that the spread is undone, and NOTES.md says so only of the cliff. Should the
+   revenue from before a spread stand, as it does in an update?
+8. **A cancellation that's entered too late is taken for a change in price.** Cancel Build from 2026-04,
+   with a refund of 81,000.00. Closed through 2026-03, that has no catch-up. Closed through 2026-06, the
+   report says "It changes only the price", and never mentions the cancellation. Build keeps 132,840.00
+   in place of 81,000.00, and License and Support lose 51,840.00 between them. Actuals for those months
+   are then refused. Should the report say that a revision changed nothing?
+9. **Deliveries that overlap are added up.** Closed through 2026-03, an update dated 2026-04 gives Build
+   200 units a month through 2026-06, and also 120 in 2026-05, meant as an exception. May gets 320, and
+   the catch-up is -7,363.64. Neither README.md nor NOTES.md gives that rule, and a month that's listed
+   twice in `actuals` is refused. Should this be refused too, or written down?
+10. **A price rise that's signed in advance blocks every update until then.** Closed through 2026-02,
+    enter a rise of 3,000.00 from 2026-10. The ticket's case 1 is then refused, as is any update dated
+    before October. It's accepted if it's put ahead of the rise in the case file, but README.md says to
+    record news by adding a change. Should README.md give that way out?
+11. **A `closed_through` that goes backward isn't warned of.** An empty update has 2027-02, a slip for
+    2026-02. The next change is closed through 2026-03, and raises the price by 18,000.00 from 2026-04.
+    All of it is booked in 2027-03. The only sign is a reason that calls 2026-04 closed, though that
+    change says that it's open. Should that be refused, or warned of?
