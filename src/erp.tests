@@ -28,6 +28,16 @@ pub fn cancel(price_change: Money) -> Text {
     + "\"price_change\": {price_change}}}"
 }
 
+// A modification that changes only the price.
+pub fn repricing(name: Str, closed_through: Str, month: Str, price_change: Money) -> Text {
+  "\{\"closed_through\": \"{closed_through}\", \"modification\": \{\"name\": \"{name}\", "
+    + "\"month\": \"{month}\", \"price_change\": {price_change}}}"
+}
+
+// Half of Build is done by then, and has earned 81,000.00.
+pub const cut = booked(repricing("Cut", "2026-02", "2026-04", -90_000), "forward_spread")
+pub const rise = repricing("Rise", "2026-04", "2026-05", 1000)
+
 // An update that gives one promise these deliveries, which are the items of a JSON list.
 pub fn update(name: Str, closed_through: Str, month: Str, promise: Str, deliveries: Str) -> Text {
   "\{\"closed_through\": \"{closed_through}\", \"update\": \{\"name\": \"{name}\", "

@@ -1,8 +1,8 @@
 import json
 import ./cases { Cents, Entries, Few, booked_case_file, case_file }
 import ./erp {
-  amending, cancel, credit, erp_case, extra, hours, may_hours, monthly_units, overrun, phase_2,
-  seats, short_april, slip, update, uplift, with_support,
+  amending, cancel, credit, cut, erp_case, extra, hours, may_hours, monthly_units, overrun, phase_2,
+  repricing, rise, seats, short_april, slip, update, uplift, with_support,
 }
 import ./helpers { change, from, month, monthly, series, update_of, usual_policy }
 import ./money { Money }
@@ -326,4 +326,37 @@ test "a separate contract can't be corrected from before it began, but the origi
     phase_2,
     amending(july.replace("Build", "Migration"), "Phase 2"),
   ]) fails :update("Hours", :corrected_too_early("Migration", month(7), month(8)))
+}
+
+// Each share's standalone value and amount.
+fn allocated(step: Step) -> List<(Money, Money)> {
+  (step.outcome()?.shares else []).map(share => (share.standalone_value, share.amount))
+}
+
+test "a rise after a forward spread remeasures just the work since then" {
+  step = last_step([cut, rise])
+  expect step.catch_up() == 176.47
+  expect allocated(step) == [(90_000, 36_529.41), (80_000, 32_470.59)]
+  expect ahead(step, "Build") == [(5, 176.47), (5, 12_176.47), (6, 12_176.47)]
+  expect step.reasons().last()
+    == `Part-done work is remeasured from its start, or from its last forward spread: "Build". `
+      + "Other revenue to date stands."
+}
+
+test "later updates and catch-ups cover those same units" {
+  more = update("More", "2026-05", "2026-06", "Build", monthly_units(200, "2026-06", "2026-07"))
+  expect ahead(last_step([cut, rise, more]), "Build") == [(6, -6088.23), (6, 9132.35), (7, 9132.35)]
+
+  again = last_step([cut, rise, repricing("Again", "2026-05", "2026-06", 1000)])
+  expect (again.catch_up(), allocated(again)[0]) == (375, (90_000, 37_091.91))
+}
+
+test "a forward spread stands for just as long as the price covers it" {
+  covered = last_step([cut, repricing("Credit", "2026-04", "2026-05", -68_000)])
+  expect (covered.catch_up(), allocated(covered)) == (-12_000, [(90_000, 0), (80_000, 0)])
+
+  short = last_step([cut, repricing("Credit", "2026-04", "2026-05", -68_000.01)])
+  expect (short.catch_up(), allocated(short)[0]) == (-55_615.39, (180_000, 56_076.92))
+  expect short.reasons().last()
+    == "Part-done work is remeasured from its start. Other revenue to date stands."
 }

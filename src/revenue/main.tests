@@ -3,8 +3,8 @@ import server/scenarios { CommandResult, run_command, write_file }
 import /src/allocation { Line }
 import /src/cases { Entries, Few, booked_case_file }
 import /src/erp {
-  amending, booked, discount, erp_case, extra, hours, march, may_hours, monthly_units, overrun,
-  phase_2, seats, short_april, slip, update, uplift, with_support,
+  amending, booked, cut, discount, erp_case, extra, hours, march, may_hours, monthly_units, overrun,
+  phase_2, repricing, rise, seats, short_april, slip, update, uplift, with_support,
 }
 import /src/helpers { month, usual_policy, usual_policy_json }
 import /src/history { Replay }
@@ -208,6 +208,25 @@ test "a warning is one whole line, whatever the name" with scenarios {
     warned = run_case(erp_case([seats.replace("Seats", name), discount])).stderr
     expect warned.lines().size == 1
     expect warned.contains(`"booked_as": "forward_spread"`) and not warned.contains("\u{1b}")
+  })
+}
+
+test "a share since a forward spread says so, and its JSON has the usual fields" with scenarios {
+  with_tool(() => {
+    again = repricing("Again", "2026-05", "2026-06", 1000)
+    report = run_case(erp_case([cut, rise, again])).stdout
+    expect report.lines().filter(row => row.starts_with("Build") or row.starts_with("Support")) == [
+      "Build    what's left         90,000.00  36,000.00",
+      "Support  what's left         90,000.00  36,000.00",
+      "Build    since its spread         90,000.00  36,529.41",
+      "Support  what's left              80,000.00  32,470.59",
+      "Build    since its spread         90,000.00  37,091.91",
+      "Support  what's left              70,000.00  28,849.27",
+    ]
+
+    document = json.parse(run_command("--json policy case").stdout)
+    expect document.at("modifications").item(1).at("shares").item(0).json().words().list().join("")
+      == `{"promise":"Build","standalone_value":90000.00,"amount":36529.41,"is_remeasured":true}`
   })
 }
 
