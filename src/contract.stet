@@ -10,7 +10,8 @@ import ./corrections {
 }
 import ./facts {
   are_allowed, are_modified, are_true, corrects, corrects_before, has_no_needless_catch_up,
-  is_left_alone, is_only_progress, revenue_done, units_worked,
+  is_left_alone, is_only_progress, is_part_done, is_unfinished, revenue_at_stake, revenue_done,
+  revenue_to_date, units_done, units_worked,
 }
 import ./money { Money, Price, max_money }
 import ./policy { Facts, Policy, Row, Treatment, is_possible, obstacle }
@@ -241,6 +242,31 @@ pub fn Contract.modify(
         revenue_done(lines, promise, result.month),
         total_of(result.contract.schedule.recorded + result.contract.schedule.scheduled, promise),
       )
+    }
+  }
+
+  // A forward spread leaves all that's been done and earned out of each new share.
+  claim if succeeds and result.treatment is :forward_spread {
+    every at, was in @obligations {
+      if is_unfinished(was.name, modification, result.month, lines) {
+        result.contract.obligations[at].before_share.units
+            == units_done(lines, was.name, result.month)
+          and result.contract.obligations[at].before_share.revenue.units
+            == revenue_done(lines, was.name, result.month)
+      }
+    }
+  }
+
+  // A catch-up of part-done work still leaves that out, while the price covers all that stands.
+  claim if succeeds
+      and result.treatment is :catch_up
+      and result.contract.schedule.price.units
+        >= revenue_to_date(lines, result.month)
+          - @obligations.sum(each => revenue_at_stake(each, modification, result.month, lines)) {
+    every at, was in @obligations {
+      if is_part_done(was, modification, result.month, lines) and was.before_share.units > 0 {
+        result.contract.obligations[at].before_share == was.before_share
+      }
     }
   }
 

@@ -155,6 +155,29 @@ pub spec fn is_begun_whole(obligation: Obligation, start: YearMonth, lines: [Lin
   obligation.kind is :single_obligation and units_done(lines, obligation.name, start) > 0
 }
 
+pub spec fn is_part_done(
+  obligation: Obligation,
+  modification: Modification,
+  start: YearMonth,
+  lines: [Line],
+) -> Bool {
+  is_unfinished(obligation.name, modification, start, lines)
+    and is_begun_whole(obligation, start, lines)
+}
+
+// The revenue to date that a catch-up of part-done work remeasures, if forward spreads stand.
+pub spec fn revenue_at_stake(
+  obligation: Obligation,
+  modification: Modification,
+  start: YearMonth,
+  lines: [Line],
+) -> Int {
+  if not is_part_done(obligation, modification, start, lines) { return 0 }
+  spread = obligation.before_share
+  revenue_done(lines, obligation.name, start)
+    - if spread.units > 0 { spread.revenue.units } else { 0 }
+}
+
 // An update keeps the number of distinct units, and doesn't change whether a promise has any units.
 pub spec fn is_only_progress(
   obligation: Obligation,

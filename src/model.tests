@@ -47,6 +47,9 @@ data Step {
 // A sheet's latest share covers its units from column `first` on, on top of the `standing` revenue.
 data Latest { share: Int = 0, first: Int = 0, standing: Int = 0 }
 
+// Which of a sheet's units a new share covers.
+type Part = whats_left | since_its_spread | all_of_it
+
 data Sheet {
   is_single: Bool,
   value: Int,
@@ -88,6 +91,18 @@ fn Sheet.is_part_done(self, start: Int) -> Bool {
   @is_single and @is_open(start) and @units[..start].sum() > 0
 }
 
+// Its latest share leaves out some units that were done.
+fn Sheet.was_spread(self) -> Bool { @units[..@latest.first].sum() > 0 }
+
+// The first column that a new share covers, and the revenue that stands.
+fn Sheet.base(self, part: Part, start: Int) -> (Int, Int) {
+  match part {
+    :whats_left => (start, @earned(start))
+    :since_its_spread => (@latest.first, @latest.standing)
+    :all_of_it => (0, 0)
+  }
+}
+
 fn nearest(numerator: Int, denominator: Int) -> Int {
   (2 * numerator + denominator) / (2 * denominator)
 }
@@ -111,13 +126,14 @@ fn share_out(pool: Int, weights: [Int]) -> List<Int> {
   shares
 }
 
-// Sheets that are `remeasured` are worked out again from their first month, and others from
-// `start`. Returns the shares of those that took part, each named after its row.
-fn rework(edit sheets: List<Sheet>, price: Int, start: Int, remeasured: [Bool]) -> List<Share> {
+// Works out each sheet's part again. Returns the shares of those that took part, each named after
+// its row.
+fn rework(edit sheets: List<Sheet>, price: Int, start: Int, parts: [Part]) -> List<Share> {
   var pool = price, weights = List<Int>(), shares = List<Share>()
   for at, sheet in sheets {
-    if not remeasured[at] { pool -= sheet.earned(start) }
-    counted = sheet.units[if remeasured[at] { 0 } else { start }..].sum()
+    (first, standing) = sheet.base(parts[at], start)
+    pool -= standing
+    counted = sheet.units[first..].sum()
     weights.push(
       if counted == 0 { 0 } else { max(1, nearest(sheet.value * counted, sheet.units.sum())) }
     )
@@ -125,7 +141,8 @@ fn rework(edit sheets: List<Sheet>, price: Int, start: Int, remeasured: [Bool]) 
 
   for at, share in share_out(pool, weights) {
     edit sheet = sheets[at]
-    first = if remeasured[at] { 0 } else { start }
+    (first, standing) = sheet.base(parts[at], start)
+    is_remeasured = parts[at] is not :whats_left
     counted = sheet.units[first..].sum()
     to_date = List.filled_by(months + 1, end => {
       if counted == 0 {
@@ -135,22 +152,21 @@ fn rework(edit sheets: List<Sheet>, price: Int, start: Int, remeasured: [Bool]) 
       }
     })
 
-    if remeasured[at] {
-      sheet.catch_ups[start] += to_date[start] - sheet.earned(start)
+    if is_remeasured {
+      sheet.catch_ups[start] += standing + to_date[start] - sheet.earned(start)
     }
 
     for column in start..months {
       sheet.revenue[column] = to_date[column + 1] - to_date[column]
     }
 
-    if remeasured[at] or counted > 0 {
-      standing = if remeasured[at] { 0 } else { sheet.earned(start) }
+    if is_remeasured or counted > 0 {
       sheet.latest = Latest { share, first, standing }
       shares.push(Share {
         promise: "{at}",
         standalone_value: Money.units(weights[at]),
         amount: Money.units(share),
-        is_remeasured: remeasured[at],
+        is_remeasured,
       })
     }
   }
@@ -235,11 +251,22 @@ fn treatment_for(
   }
 }
 
-fn remeasured_by(treatment: Treatment, sheets: [Sheet], start: Int, price: Int) -> List<Bool> {
-  if treatment is :forward_spread { return sheets.map(_ => false) }
-  part_done = sheets.map(sheet => sheet.is_part_done(start))
-  standing = sheets.filter(sheet => not sheet.is_part_done(start)).sum(sheet => sheet.earned(start))
-  if part_done.has(true) and price >= standing { part_done } else { sheets.map(_ => true) }
+// A catch-up lets as much revenue stand as the price covers.
+fn parts_for(treatment: Treatment, sheets: [Sheet], start: Int, price: Int) -> List<Part> {
+  if treatment is :forward_spread { return sheets.map(_ => Part.whats_left) }
+  if sheets.any(sheet => sheet.is_part_done(start)) {
+    for spreads_stand in [true, false] {
+      parts = sheets.map(sheet => {
+        if not sheet.is_part_done(start) { return Part.whats_left }
+        if spreads_stand and sheet.was_spread() { Part.since_its_spread } else { Part.all_of_it }
+      })
+
+      standing = List.filled_by(sheets.size, at => sheets[at].base(parts[at], start).1)
+      if price >= standing.sum() { return parts }
+    }
+  }
+
+  sheets.map(_ => Part.all_of_it)
 }
 
 // Adds the step's prices and changes of scope to both the modification and the sheets. Returns the
@@ -453,7 +480,7 @@ fn expect_same_history(first_price: Cents, offers: [Offer], steps: [Step]) {
   var price: Int = first_price, start = 0, sheets = offers.map(offer => offer.sheet(0))
   var contract =
     signed(Money.units(price), List.filled_by(offers.size, at => offers[at].promise("{at}", 0)))
-  _ = rework(edit sheets, price, 0, sheets.map(_ => false))
+  _ = rework(edit sheets, price, 0, sheets.map(_ => Part.whats_left))
   expect_same(contract, sheets, 0)
 
   var marks = Marks {}
@@ -507,7 +534,7 @@ fn expect_same_history(first_price: Cents, offers: [Offer], steps: [Step]) {
     caught_up = sheets.sum(sheet => sheet.catch_ups.sum())
     if outcome.separate is some(separate) {
       var alone = copy modified[sheets.size..]
-      shares = rework(edit alone, price_change, start, [false])
+      shares = rework(edit alone, price_change, start, [:whats_left])
       expect outcome.shares == [Share { ..shares[0], promise: "{sheets.size}" }]
       expect_same(separate, alone, sheets.size)
     } else {
@@ -518,8 +545,8 @@ fn expect_same_history(first_price: Cents, offers: [Offer], steps: [Step]) {
       if is_over and sheets.any(sheet => sheet.earned(start) != 0) {
         expect outcome.shares == book_difference(edit sheets, price, start)
       } else {
-        remeasured = remeasured_by(treatment, sheets, start, price)
-        expect outcome.shares == rework(edit sheets, price, start, remeasured)
+        parts = parts_for(treatment, sheets, start, price)
+        expect outcome.shares == rework(edit sheets, price, start, parts)
       }
     }
 
@@ -552,4 +579,18 @@ test "a history of late timesheets matches the spreadsheet" (
   })
 
   expect_same_history(price, [Offer { ..first, is_single: true }, second], steps)
+}
+
+// They also seldom catch up on work that was spread forward. These begin with such a spread.
+test "a history that spreads part-done work forward matches the spreadsheet" (
+  price: Cents,
+  first: Offer,
+  second: Offer,
+  rounds: [Step; 4],
+) {
+  var steps = rounds.map(step => Step { ..step, wait: step.wait % 2 })
+  steps[0] = Step { ..steps[0], wait: 1, reports: [], booked_as: :forward_spread }
+  steps[1].booked_as = :catch_up
+  begun = Offer { ..first, is_single: true, plan: Plan { ..first.plan, before: 1 } }
+  expect_same_history(price, [begun, second], steps)
 }
