@@ -1,6 +1,10 @@
 # Notes
 
 ## Open questions
+- **Does a fee stand if a forward spread left it out?** A single obligation that's canceled before it
+  begins can earn a fee, and then be revived by a forward spread. Rule 15 would keep that fee, but no
+  units were done before the spread, and a case file with no forward spread of part-done work has to
+  keep its amounts. So a catch-up of part-done work remeasures that promise, fee and all.
 - **May actuals correct a closed month?** No case shows one, and no refusal covers it. So it's
   accepted, and takes effect in the first open month, as an update dated in that month would. The
   closed month's lines keep their units and revenue (rule 2), and the difference is a catch-up. Every
@@ -28,6 +32,8 @@
 12. An update that only moves units between months has no catch-up. A correction isn't merely a move.
 13. An update changes no price, standalone price or kind, and never consults the policy.
 14. Actuals that correct nothing give the same output as leaving them out, unless they're refused.
+15. A catch-up of part-done work never remeasures revenue that a forward spread let stand, while the
+    price covers all that would stand.
 
 ## Other rules
 SPEC.md is a brief, so these follow ASC 606-10-25-10 to 25-13 (IFRS 15.18 to 15.21).
@@ -37,12 +43,17 @@ The owner has settled these:
   modification to a treatment.
 - If both distinct and part-done work remain, a catch-up remeasures the part-done promises, and
   spreads the others forward.
+- If a part-done promise's latest share leaves out units done before a forward spread, a catch-up of
+  part-done work leaves them out too. The standalone value of its other units goes by units, as for
+  "what's left", and later updates and catch-ups cover those same units.
+- If the price is below the revenue that would then stand, all part-done work is remeasured from its
+  start, which undoes those spreads.
 - After a separate contract, "the modified contract price" is the two prices together. Each schedule
   also adds up to its own price.
 - A revision with no deliveries is a cancellation, even if it has a standalone price, and even of
   part-done work.
-- While something is left to deliver, a price below the revenue that would stand gives a catch-up
-  that remeasures every promise, since it concerns past deliveries. That undoes any earlier forward
+- While something is left to deliver, a price below even the other promises' revenue gives a
+  catch-up that remeasures every promise, since it concerns past deliveries. That undoes any forward
   spread, and it's a cliff: on 12,000.00 that's half delivered, a cut of 6,000.00 reverses nothing,
   and one of 6,000.01 reverses 3,000.00.
 - Recorded revenue is worked out from the case file, and isn't compared with a ledger. Planned
@@ -94,7 +105,10 @@ These fill in the rest:
   about the price band always goes by today's policy.
 - Warnings about `booked_as` come before the report, with `--json` too. A refused case file has none.
 - A catch-up with no part-done work remeasures every promise from its start, unless nothing is left
-  to deliver and there's revenue to date.
+  to deliver and there's revenue to date. Either way, each share is then "all of it", so no earlier
+  forward spread stands if a promise is reopened.
+- A promise that's finished gets no share in a forward spread. If it's reopened, a catch-up goes by
+  the share that it had before.
 - When only the difference is booked, revenue to date includes earlier catch-ups, and a promise whose
   part is 0.00 gets no line. The shares list every promise, with "all of it", its standalone value,
   and its revenue to date plus its part.

@@ -8,7 +8,12 @@ schedule, any one-time catch-up, and the reasons.
 |-|-|
 | `separate_contract` | The added promises get their own schedule. The original is untouched. |
 | `forward_spread` | Revenue to date stands. The rest of the price is shared over what's left, by standalone value. |
-| `catch_up` | Part-done work is remeasured from its start, and the difference is booked at once. Other unfinished promises are spread forward. |
+| `catch_up` | Part-done work is remeasured from its start, or from its last forward spread, and the difference is booked at once. Other unfinished promises are spread forward. |
+
+So a forward spread of part-done work stands, and that promise's part reads "since its spread". With
+`--json`, its `is_remeasured` is true. But if the price is below the revenue that would then stand,
+all part-done work is remeasured from its start. If it's below even the other promises' revenue, or no
+work is part done, every promise is.
 
 When a catch-up leaves nothing to deliver, only the difference between the modified price and the
 revenue to date is booked. It's shared in proportion to each promise's revenue to date, or by
@@ -95,7 +100,8 @@ each `promise` there, the `deliveries` replace all that's left of it. It can't h
 - It changes no price, standalone price or kind, and never consults the policy.
 - A listed promise keeps its latest share, and earns it afresh over the units that it covers, done
   and now planned. The difference in revenue to date is a catch-up. A share of "what's left" covers
-  only the units from its modification on, so the revenue before that stands.
+  only the units from its modification on, and one "since its spread" those from that spread on, so
+  the revenue before that stands.
 - A single obligation's units may rise or fall, even if it was finished. No deliveries finishes it,
   and the rest of its share is a catch-up.
 - Distinct units may only move between months. Changing how many are left needs a modification. So
@@ -154,7 +160,8 @@ scope that you like, and then write `import acme/revenue`. revenue.stet lists it
 Start with `Contract.new(terms)`, `close_through(month)`, and `modify(modification, policy)`, whose
 outcome holds a contract that can be modified again. They use no files or clock, and fail with a
 `Problem`. `modify` takes `booked_as` as an optional third argument, and the outcome's `policy_row` is
-none if that overrules the policy. `update(update)` records progress, and returns the contract
+none if that overrules the policy. A share that's "since its spread" has `is_since_spread`.
+`update(update)` records progress, and returns the contract
 afterward, the month, the catch-up and the reasons. A `Timetable` in it may have `actuals`, and a
 schedule's `late_units` has what those have added to its closed months, or taken from them.
 
@@ -189,6 +196,9 @@ Proved, for every modification that `modify` accepts:
 - If it's booked, any two policies that accept it give the same contracts, catch-up and shares.
 - With nothing left to deliver, no promise's revenue moves in the opposite direction to the catch-up,
   or falls below zero, and a catch-up of 0.00 moves none.
+- A forward spread leaves the units done and the revenue to date out of each unfinished promise's
+  share. If a part-done promise's share leaves out any units, a catch-up leaves out just the same units
+  and revenue, while the price covers all that would stand.
 
 Proved, for every update that `update` accepts:
 - Each promise's total revenue, recorded plus scheduled, is unchanged. So are the price, and each

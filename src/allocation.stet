@@ -18,16 +18,28 @@ pub data Delivery { month: YearMonth, units: Units }
 // What a promise has delivered and earned so far.
 pub data Past { units: Int = 0, revenue: Money = 0 } where units >= 0
 
+pub fn Past.less(self, part: Past) -> Past {
+  Past { units: @units - part.units, revenue: @revenue - part.revenue }
+}
+
 // One promise's part in an allocation.
 pub data Stake {
   promise: Text,
-  weight: Price,               // The standalone value that its share is in proportion to.
-  deliveries: List<Delivery>,  // What's still to be delivered, in order.
-  past: Past? = none,          // If it's given, the share covers this too, by a catch-up.
+  weight: Price,                  // The standalone value that its share is in proportion to.
+  deliveries: List<Delivery>,     // What's still to be delivered, in order.
+  past: Past? = none,             // If it's given, the share covers this too, by a catch-up.
+  is_since_spread: Bool = false,  // `past` leaves out what a forward spread let stand.
 }
 
 // What a stake was given.
-pub data Share { promise: Text, standalone_value: Money, amount: Money, is_remeasured: Bool }
+pub data Share {
+  promise: Text,
+  standalone_value: Money,
+  amount: Money,
+  is_remeasured: Bool,
+  // It's remeasured from its last forward spread, and not its start.
+  is_since_spread: Bool = false,
+}
 
 pub data Allocation { shares: List<Share>, lines: List<Line> }
 
@@ -98,6 +110,7 @@ internal spec fn Share.is_for(self, stake: Stake) -> Bool {
   @promise == stake.promise
     and @standalone_value == stake.weight
     and @is_remeasured == (stake.past is not none)
+    and @is_since_spread == stake.is_since_spread
 }
 
 // The revenue that's given back to be shared again.
@@ -206,6 +219,7 @@ pub fn allocate(unearned: Money, stakes: [Stake], start: YearMonth) -> Allocatio
       standalone_value: stake.weight,
       amount: amounts[at],
       is_remeasured: stake.past is not none,
+      is_since_spread: stake.is_since_spread,
     })
   }
 

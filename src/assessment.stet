@@ -4,8 +4,8 @@ part proofs/assessment
 import time { YearMonth }
 import ./allocation { Line, units_due, units_in }
 import ./facts {
-  are_modified, are_true, is_begun_whole, is_left_alone, is_unfinished, revenue_done,
-  revenue_to_date, true_remaining, value_after, value_today,
+  are_modified, are_true, is_begun_whole, is_left_alone, is_part_done, is_unfinished,
+  revenue_at_stake, revenue_done, revenue_to_date, true_remaining, value_after, value_today,
 }
 import ./money { Money, Price, max_money }
 import ./policy { Facts, Remaining, Scope }
@@ -93,6 +93,10 @@ pub fn assess(
   claim if succeeds {
     result.added.all(position => position.has_past_of([], start))
       and result.positions.all(position => position.has_past_of(schedule.measured(), start))
+  }
+
+  claim if succeeds {
+    stand_for(result.positions, obligations, modification, start, schedule.measured())
   }
 
   claim if succeeds and result.facts.remaining is :nothing {
@@ -250,6 +254,7 @@ fn apply_prices(edit positions: Map<Text, Position>, prices: Map<Text, Standalon
     (old positions).get(name) is some(was)
       and position.obligation.name == was.obligation.name
       and position.obligation.kind == was.obligation.kind
+      and position.obligation.before_share == was.obligation.before_share
       and position.past == was.past
       and position.remaining == was.remaining
   }

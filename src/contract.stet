@@ -4,7 +4,7 @@ import ./allocation {
   Line, Share, Stake, allocate, catch_ups, lines_of, moves_with, reopened_of, total, total_of,
   units_in,
 }
-import ./assessment { Assessment, assess, units_agreed }
+import ./assessment { Assessment, assess, at_stake_truly, units_agreed }
 import ./corrections {
   are_corrections, corrections_in, gained_before, late_entries, none_corrected,
 }
@@ -16,8 +16,8 @@ import ./facts {
 import ./money { Money, Price, max_money }
 import ./policy { Facts, Policy, Row, Treatment, is_possible, obstacle }
 import ./positions {
-  Obligation, Position, are_promised, are_stakes_of, catch_up_stakes, forward_stakes, is_past,
-  keep_deliveries, obligations_after, units_left, unstarted,
+  Obligation, Position, are_promised, are_stakes_of, catch_up_stakes, forward_stakes, is_left_out,
+  is_past, keep_deliveries, obligations_after, units_left, unstarted,
 }
 import ./progress { replan, units_after_update }
 import ./proofs/pace {
@@ -307,6 +307,7 @@ pub fn Contract.modify(
   start = @start_of_change(modification.month)
   assessment = assess(modification, start, @obligations, @schedule)
   Assessment { price, added, positions, facts, .. } = assessment
+  proof at_stake_truly(positions, @obligations, modification, start, lines)
   deciding_row = policy.deciding_row(facts)
   by_policy = deciding_row.map(row => policy.rows[row].treatment)
   treatment = booked_as
@@ -615,6 +616,14 @@ fn Contract.reworked(
   claim result.contract.last_allocation == start
   claim result.contract.obligations.size == positions.size and every at, position in positions {
     result.contract.obligations[at].has_terms_of(position.obligation)
+  }
+
+  claim every at, position in positions {
+    every stake in stakes {
+      if stake.promise == position.obligation.name {
+        is_left_out(result.contract.obligations[at].before_share, position, stake)
+      }
+    }
   }
 
   claim result.contract.schedule.price == price

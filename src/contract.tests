@@ -128,8 +128,13 @@ test "a contract remembers what each promise's latest share doesn't cover" {
   spread = build_and_support().modify(change(3, 120), always_treat_as(:forward_spread)).contract
   expect before_shares(spread) == [(60, 600), (2, 200)]
 
-  // The build is remeasured in month 3. By month 4 it's finished, and gets no new share.
-  expect before_shares(spread.modify(change(3, 1), usual_policy()).contract) == [(0, 0), (2, 200)]
+  // The build is remeasured in month 3, and from its start if the price doesn't cover what stands.
+  expect before_shares(spread.modify(change(3, 1), usual_policy()).contract)
+    == [(60, 600), (2, 200)]
+  expect before_shares(spread.modify(change(3, -720.01), usual_policy()).contract)
+    == [(0, 0), (2, 200)]
+
+  // By month 4 it's finished, and gets no new share.
   expect before_shares(spread.modify(change(4, 1), usual_policy()).contract)
     == [(60, 600), (3, 320)]
   expect before_shares(spread.modify(change(5, 1), usual_policy()).contract) == [(0, 0), (0, 0)]
@@ -257,6 +262,16 @@ test "a promise that's canceled before it begins leaves only its fee, and can be
   expect canceled.modify(revising(2, 90, revive), usual_policy()) fails :needs_standalone_price("a")
   priced = revising(2, 90, Revision { ..revive, standalone_price: 100 })
   expect monthly(canceled.modify(priced, usual_policy()).contract) == [10, 90]
+}
+
+test "a fee that a forward spread left out is remeasured, as no units were done before it" {
+  cancel = Revision { promise: "a", deliveries: [] }
+  revive = Revision { promise: "a", deliveries: from(2, [1, 1]), standalone_price: 100 }
+  var contract = signed(100, [project("a", 100, from(5, [1]))])
+  contract = contract.modify(revising(1, -90, cancel), usual_policy()).contract
+  contract = contract.modify(revising(2, 90, revive), usual_policy(), :forward_spread).contract
+  expect monthly(contract) == [10, 45, 45]
+  expect contract.modify(change(3, 20), usual_policy()).catch_up == 120 / 2 - 55
 }
 
 // Both promises, with just the deliveries that they already have from month 3.

@@ -167,6 +167,7 @@ fn rework(edit sheets: List<Sheet>, price: Int, start: Int, parts: [Part]) -> Li
         standalone_value: Money.units(weights[at]),
         amount: Money.units(share),
         is_remeasured,
+        is_since_spread: parts[at] is :since_its_spread,
       })
     }
   }

@@ -14,8 +14,8 @@ pub data Obligation {
   name: Text,
   kind: PromiseKind,
   standalone_price: Price,
-  // What its latest share doesn't cover, which is nothing unless that was a share of what's left.
-  // The share itself is the rest of its revenue in the schedule.
+  // What its latest share doesn't cover, which is nothing if that was a share of all of it. The
+  // share itself is the rest of its revenue in the schedule.
   before_share: Past = Past {},
 }
 
@@ -80,6 +80,7 @@ pub spec fn Position.follows(self, lines: [Line], start: YearMonth) -> Bool {
 pub spec fn Position.is_revision(self, was: Position, revision: Revision) -> Bool {
   @obligation.name == was.obligation.name
     and @obligation.kind == was.obligation.kind
+    and @obligation.before_share == was.obligation.before_share
     and @past == was.past
     and @obligation.standalone_price.units == revalued(
       was.obligation.standalone_price.units,
@@ -295,11 +296,31 @@ pub fn Position.is_part_done(self) -> Bool {
 pub fn Position.units_remaining(self) -> Int { @remaining.sum(delivery => delivery.units) }
 pub fn Position.all_units(self) -> Int { @past.units + @remaining.sum(delivery => delivery.units) }
 
-// The stake of what's left of the promise, which is worth at least a cent.
-fn Position.forward_stake(self) -> Stake {
+// It's part done, and its latest share leaves out units that were done before a forward spread.
+pub fn Position.is_spread_work(self) -> Bool {
+  @is_part_done() and @obligation.before_share.units > 0
+}
+
+// The standalone value of its units after the first `done`, which is at least a cent.
+fn Position.value_after(self, done: Int) -> Price {
   all_units = @all_units()
-  value = prorate(@obligation.standalone_price, all_units - @past.units, all_units)
-  Stake { promise: @obligation.name, weight: max(value, 0.01), deliveries: @remaining }
+  max(prorate(@obligation.standalone_price, all_units - done, all_units), 0.01)
+}
+
+// The stake of what's left of the promise.
+fn Position.forward_stake(self) -> Stake {
+  Stake { promise: @obligation.name, weight: @value_after(@past.units), deliveries: @remaining }
+}
+
+// The stake of the units that its latest share covers, measured again.
+fn Position.stake_since_spread(self) -> Stake {
+  Stake {
+    promise: @obligation.name,
+    weight: @value_after(@obligation.before_share.units),
+    deliveries: @remaining,
+    past: @past.less(@obligation.before_share),
+    is_since_spread: true,
+  }
 }
 
 // The stake of the whole promise, measured again from its start.
@@ -334,18 +355,25 @@ pub spec fn keep_deliveries(stakes: [Stake], positions: [Position]) -> Bool {
   }
 }
 
-// Each stake is of one of the positions, and has either none of its past or all of it.
+// Each stake is of another of the positions.
 pub spec fn are_stakes_of(stakes: [Stake], positions: [Position]) -> Bool {
-  stakes.all_distinct(stake => stake.promise) and every stake in stakes {
-    positions.any(
-      each => each.obligation.name == stake.promise and (stake.past else each.past) == each.past
-    )
-  }
+  stakes.all_distinct(stake => stake.promise)
+    and every stake in stakes { positions.any(each => each.obligation.name == stake.promise) }
+}
+
+// It's the part of the position's past that the stake doesn't cover.
+pub spec fn is_left_out(part: Past, position: Position, stake: Stake) -> Bool {
+  part.units == position.past.units - (stake.past?.units else 0)
+    and part.revenue.units == position.past.revenue.units - stake.reopened().units
 }
 
 // Only what's left to deliver takes part in a forward spread.
 pub fn forward_stakes(positions: [Position]) -> List<Stake> {
   claim every stake in result { stake.past is none }
+  claim every position in positions {
+    position.remaining.is_empty() or result.any(stake => stake.promise == position.obligation.name)
+  }
+
   claim keep_deliveries(result, positions)
   claim if positions.all_distinct(each => each.obligation.name) { are_stakes_of(result, positions) }
 
@@ -359,17 +387,16 @@ pub fn obligations_after(positions: [Position], stakes: [Stake]) -> List<Obligat
   claim result.size == positions.size and every at, position in positions {
     result[at].has_terms_of(position.obligation) and every stake in stakes {
       if stake.promise == position.obligation.name {
-        result[at].before_share == if stake.past is none { position.past } else { Past {} }
+        is_left_out(result[at].before_share, position, stake)
       }
     }
   }
 
-  is_remeasured = Map.of(stakes, stake => (stake.promise[..], stake.past is not none))
+  covered = Map.of(stakes, stake => (stake.promise[..], stake.past else Past {}))
   positions.map(position => Obligation {
     ..position.obligation,
-    before_share: match is_remeasured.get(position.obligation.name) {
-      some(true) => Past {}
-      some(false) => position.past
+    before_share: match covered.get(position.obligation.name) {
+      some(past) => position.past.less(past)
       none => position.obligation.before_share
     },
   })
@@ -377,14 +404,28 @@ pub fn obligations_after(positions: [Position], stakes: [Stake]) -> List<Obligat
 
 // Which promises a catch-up remeasures.
 pub type Reach =
-  | part_done_work  // The other unfinished promises are spread forward.
+  | part_done_work      // The other unfinished promises are spread forward.
+  | work_since_spreads  // The same, but what forward spreads left out of that work still stands.
   | all_for_lack_of_part_done_work
   | all_for_lack_of_price  // The price is below the revenue that would otherwise stand.
 
+// The revenue that a catch-up of part-done work remeasures, if forward spreads stand.
+pub spec fn Position.at_stake(self) -> Int {
+  if not @is_part_done() { return 0 }
+  @past.revenue.units - if @is_spread_work() { @obligation.before_share.revenue.units } else { 0 }
+}
+
 pub fn catch_up_reach(positions: [Position], unearned: Money) -> Reach {
+  claim (result is :work_since_spreads)
+    == (positions.any(each => each.is_spread_work())
+      and unearned.units + positions.sum(each => each.at_stake()) >= 0)
+
   part_done = positions.filter(position => position.is_part_done())
   if part_done.is_empty() { return :all_for_lack_of_part_done_work }
   pool = unearned + part_done.sum(position => position.past.revenue)
+  spread = part_done.filter(position => position.is_spread_work())
+  standing = spread.sum(position => position.obligation.before_share.revenue)
+  if not spread.is_empty() and pool >= standing { return :work_since_spreads }
   if pool < 0 { :all_for_lack_of_price } else { :part_done_work }
 }
 
@@ -397,11 +438,26 @@ pub fn catch_up_stakes(positions: [Position], unearned: Money) -> List<Stake> {
     }
   }
 
-  if catch_up_reach(positions, unearned) is not :part_done_work {
+  claim if unearned.units + positions.sum(each => each.at_stake()) >= 0 {
+    every position in positions {
+      not position.is_spread_work()
+        or result.any(
+          stake => stake.promise == position.obligation.name
+            and is_left_out(position.obligation.before_share, position, stake)
+        )
+    }
+  }
+
+  reach = catch_up_reach(positions, unearned)
+  if reach is :all_for_lack_of_part_done_work | :all_for_lack_of_price {
     return positions.map(position => position.whole_stake())
   }
 
   positions.filter(position => position.is_unfinished()).map(position => {
+    if reach is :work_since_spreads and position.is_spread_work() {
+      return position.stake_since_spread()
+    }
+
     if position.is_part_done() { position.whole_stake() } else { position.forward_stake() }
   })
 }

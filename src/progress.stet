@@ -323,11 +323,7 @@ fn earned_afresh(position: Position, unearned: Money, start: YearMonth) -> List<
   )
 
   Obligation { name, standalone_price, before_share, .. } = position.obligation
-  past = Past {
-    units: position.past.units - before_share.units,
-    revenue: position.past.revenue - before_share.revenue,
-  }
-
+  past = position.past.less(before_share)
   stake = Stake { promise: name, weight: standalone_price, deliveries: position.remaining, past }
   earn(past.revenue + unearned, stake, start)
 }

@@ -106,6 +106,11 @@ fn effect(treatment: Treatment, facts: Facts, positions: [Position]) -> Text {
     :catch_up => match catch_up_reach(positions, facts.unearned) {
       :part_done_work =>
         "Part-done work is remeasured from its start. Other revenue to date stands."
+      :work_since_spreads => {
+        spread = positions.filter(each => each.is_spread_work()).map(each => each.obligation.name)
+        "Part-done work is remeasured from its start, or from its last forward spread: "
+          + "{quoted(spread)}. Other revenue to date stands."
+      }
       :all_for_lack_of_part_done_work =>
         "No work is part done, so every promise is remeasured from its start."
       :all_for_lack_of_price =>

@@ -50,6 +50,20 @@ test "the reasons for a catch-up say how far it reaches" {
   expect reasons(sample(project), change(2, -3000.01))[4].starts_with("The price no longer covers")
 }
 
+test "the last reason names just the part-done work that a forward spread left units out of" {
+  promises = [
+    project("z", 4, from(1, [1; 4])),
+    project("finished", 2, from(1, [1; 2])),
+    project("later", 3, from(2, [1; 3])),
+    series("distinct", 4, from(1, [1; 4])),
+    project("a", 4, from(1, [1; 4])),
+  ]
+  spread = signed(17, promises).modify(change(2, 12), usual_policy(), :forward_spread).contract
+  expect reasons(spread, change(3, 1)).last()
+    == `Part-done work is remeasured from its start, or from its last forward spread: "z", "a". `
+      + "Other revenue to date stands."
+}
+
 test "the reasons name a row that was passed over" {
   expect reasons(sample(series), change(2, -3000))[3..] == [
     "Policy row 2 (ASC 606-10-25-13(a)) calls for a forward spread, but that's impossible, as the "

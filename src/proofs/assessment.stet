@@ -70,6 +70,52 @@ spec fn stands_for(
 ) -> Bool {
   (position.units_to_come() > 0) == is_unfinished(obligation.name, modification, start, lines)
     and position.is_begun_whole() == is_begun_whole(obligation, start, lines)
+    and position.obligation.name == obligation.name
+    and position.obligation.before_share == obligation.before_share
+}
+
+// The existing promises come first, in their order, and the others haven't begun.
+pub spec fn stand_for(
+  positions: [Position],
+  obligations: [Obligation],
+  modification: Modification,
+  start: YearMonth,
+  lines: [Line],
+) -> Bool {
+  positions.size >= obligations.size and every at, position in positions {
+    if at < obligations.size {
+      stands_for(position, obligations[at], modification, start, lines)
+    } else {
+      position.past.units == 0
+    }
+  }
+}
+
+// The positions have the same part-done work and revenue as the promises that they stand for.
+pub proof fn at_stake_truly(
+  positions: [Position],
+  obligations: [Obligation],
+  modification: Modification,
+  start: YearMonth,
+  lines: [Line],
+) {
+  require stand_for(positions, obligations, modification, start, lines)
+  require positions.all(position => position.has_past_of(lines, start))
+
+  claim positions.sum(each => each.at_stake())
+    == obligations.sum(each => revenue_at_stake(each, modification, start, lines))
+  claim every at, obligation in obligations {
+    positions[at].remaining.is_empty() != is_unfinished(obligation.name, modification, start, lines)
+      and positions[at].is_part_done() == is_part_done(obligation, modification, start, lines)
+  }
+
+  prove every at, obligation in obligations {
+    positions[at].at_stake() == revenue_at_stake(obligation, modification, start, lines)
+  }
+
+  prove positions[..obligations.size].sum(each => each.at_stake())
+    == obligations.sum(each => revenue_at_stake(each, modification, start, lines))
+  prove positions[obligations.size..].sum(each => each.at_stake()) == 0
 }
 
 proof fn remains_truly(

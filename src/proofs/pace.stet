@@ -3,7 +3,7 @@
 import time { YearMonth }
 import ../allocation { Line, Past, Stake, is_sound, lines_of, total_of }
 import ../facts { has_no_needless_catch_up, revenue_done, units_ahead, units_done }
-import ../positions { Obligation, Position, is_past }
+import ../positions { Obligation, Position, is_left_out, is_past }
 
 // The part of a share that `done` units have earned, rounded half up.
 pub spec fn part_earned(share: Int, done: Int, all: Int) -> Int {
@@ -160,8 +160,7 @@ pub proof fn stake_carries_on(
   require every stake in stakes {
     if stake.promise == obligation.name {
       earns_in_step(lines_of(new, stake.promise), stake, start)
-        and (stake.past else position.past) == position.past
-        and obligation.before_share == if stake.past is none { position.past } else { Past {} }
+        and is_left_out(obligation.before_share, position, stake)
     }
   }
 

@@ -14,10 +14,12 @@ data StepJson {
   month: YearMonth,
   catch_up: Money,
   reasons: List<Text>,
-  shares: List<Share>,
+  shares: List<ShareJson>,
   contract: ContractJson,
   separate: ContractJson?,
 }
+
+data ShareJson { promise: Text, standalone_value: Money, amount: Money, is_remeasured: Bool }
 
 data ContractJson {
   name: Text,
@@ -42,10 +44,15 @@ fn step_json(step: Step) -> StepJson {
     month: step.month(),
     catch_up: step.catch_up(),
     reasons: step.reasons(),
-    shares: outcome?.shares else [],
+    shares: (outcome?.shares else []).map(share => share_json(share)),
     contract: contract_json(step.contract()),
     separate: outcome?.separate.map(separate => contract_json(separate)),
   }
+}
+
+fn share_json(share: Share) -> ShareJson {
+  Share { promise, standalone_value, amount, is_remeasured, .. } = share
+  ShareJson { promise, standalone_value, amount, is_remeasured }
 }
 
 fn contract_json(contract: Contract) -> ContractJson {

@@ -35,7 +35,9 @@ test "the JSON says just what the replay found" (entries: Entries) {
       continue
     }
 
-    expect (shown.treatment, shown.shares) == (outcome.treatment.name, outcome.shares)
+    expect shown.treatment == outcome.treatment.name
+    expect shown.shares.map(it => (it.promise, it.standalone_value, it.amount, it.is_remeasured))
+      == outcome.shares.map(it => (it.promise, it.standalone_value, it.amount, it.is_remeasured))
     expect (shown.separate is none) == (outcome.separate is none)
     if shown.separate is some(separate) and outcome.separate is some(contract) {
       expect_contract(separate, contract)
