@@ -38,6 +38,14 @@ pub fn repricing(name: Str, closed_through: Str, month: Str, price_change: Money
 pub const cut = booked(repricing("Cut", "2026-02", "2026-04", -90_000), "forward_spread")
 pub const rise = repricing("Rise", "2026-04", "2026-05", 1000)
 
+// Cancels Build, for a refund of what it was to earn from 2026-04 on.
+pub fn cancel_build(closed_through: Str, month: Str) -> Text {
+  repricing("Cancel", closed_through, month, -81_000)
+    .replace(`"price_change"`, `"revise": [{"promise": "Build", "deliveries": []}], "price_change"`)
+}
+
+pub const late_cancel = cancel_build("2026-06", "2026-04")
+
 // An update that gives one promise these deliveries, which are the items of a JSON list.
 pub fn update(name: Str, closed_through: Str, month: Str, promise: Str, deliveries: Str) -> Text {
   "\{\"closed_through\": \"{closed_through}\", \"update\": \{\"name\": \"{name}\", "

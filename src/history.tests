@@ -1,8 +1,9 @@
 import json
 import ./cases { Cents, Entries, Few, booked_case_file, case_file }
 import ./erp {
-  amending, cancel, credit, cut, erp_case, extra, hours, may_hours, monthly_units, overrun, phase_2,
-  repricing, rise, seats, short_april, slip, update, uplift, with_support,
+  amending, cancel, cancel_build, late_cancel, credit, cut, erp_case, extra, hours, may_hours,
+  monthly_units, overrun, phase_2, repricing, rise, seats, short_april, slip, update, uplift,
+  with_support,
 }
 import ./helpers { change, from, month, monthly, series, update_of, usual_policy }
 import ./money { Money }
@@ -359,4 +360,24 @@ test "a forward spread stands for just as long as the price covers it" {
   expect (short.catch_up(), allocated(short)[0]) == (-55_615.39, (180_000, 56_076.92))
   expect short.reasons().last()
     == "Part-done work is remeasured from its start. Other revenue to date stands."
+}
+
+test "a cancellation is accepted if an open month has units, or none from its own month on does" {
+  in_time = last_step([cancel_build("2026-05", "2026-04")])
+  expect (in_time.outcome()?.treatment, in_time.month()) == (:forward_spread, month(6))
+  expect last_step([cancel_build("2026-06", "2026-07")]).catch_up() == -71_280
+}
+
+test "a late cancellation can give a standalone price, or follow an update that moves the work" {
+  priced = last_step([late_cancel.replace("[]", `[], "standalone_price": 90000.00`)])
+  expect (priced.catch_up(), ahead(priced, "Build")) == (-81_000, [(7, -81_000)])
+
+  idle: List<(Text, Int)> = [("2026-04", 0), ("2026-05", 0), ("2026-06", 0)]
+  stopped = hours("2026-06", "2026-07", idle, monthly_units(600, "2026-07", "2026-07"))
+  moved = last_step([stopped, late_cancel])
+  expect moved.outcome()?.treatment == :forward_spread
+
+  step = each(priced, moved)
+  expect revenue_of(step.contract().schedule.lines(), "Build") == 81_000
+  expect ahead(step, "Support") == each_month(7, 12, 9000)
 }

@@ -3,8 +3,9 @@ import server/scenarios { CommandResult, run_command, write_file }
 import /src/allocation { Line }
 import /src/cases { Entries, Few, booked_case_file }
 import /src/erp {
-  amending, booked, cut, discount, erp_case, extra, hours, march, may_hours, monthly_units, overrun,
-  phase_2, repricing, rise, seats, short_april, slip, update, uplift, with_support,
+  amending, booked, cut, discount, erp_case, extra, hours, late_cancel, march, may_hours,
+  monthly_units, overrun, phase_2, repricing, rise, seats, short_april, slip, update, uplift,
+  with_support,
 }
 import /src/helpers { month, usual_policy, usual_policy_json }
 import /src/history { Replay }
@@ -81,6 +82,18 @@ test "a refused modification exits with 1, and prints no schedule" with scenario
   with_tool(() => {
     expect run_case(two_orders.replace("2400.00", "-12001"))
       == refusal(1, `modification "Discounted valves": the modified price would be -1.00`)
+  })
+}
+
+test "a cancellation of work whose months are all closed is refused" with scenarios {
+  with_tool(() => {
+    for change in [late_cancel, late_cancel.replace("-81000.00", "0")] {
+      expect run_case(erp_case([change])) == refusal(
+        1,
+        `modification "Cancel": it's too late to cancel "Build", as its units from 2026-04 on are `
+          + "all in closed months",
+      )
+    }
   })
 }
 
