@@ -10,8 +10,8 @@ import ./corrections {
 }
 import ./facts {
   are_allowed, are_modified, are_true, corrects, corrects_before, has_no_needless_catch_up,
-  is_left_alone, is_only_progress, is_part_done, is_unfinished, revenue_at_stake, revenue_done,
-  revenue_to_date, units_done, units_worked,
+  is_late_cancellation, is_left_alone, is_only_progress, is_part_done, is_unfinished,
+  revenue_at_stake, revenue_done, revenue_to_date, units_done, units_worked,
 }
 import ./money { Money, Price, max_money }
 import ./policy { Facts, Policy, Row, Treatment, is_possible, obstacle }
@@ -267,6 +267,13 @@ pub fn Contract.modify(
       if is_part_done(was, modification, result.month, lines) and was.before_share.units > 0 {
         result.contract.obligations[at].before_share == was.before_share
       }
+    }
+  }
+
+  // A cancellation is never dropped for having come too late.
+  claim if succeeds {
+    every revision in modification.revise {
+      not is_late_cancellation(revision, modification.month, result.month, lines)
     }
   }
 

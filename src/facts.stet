@@ -75,6 +75,20 @@ pub spec fn is_left_alone(
     }
 }
 
+// It cancels a promise that has units from the month when it's `dated`, but by `start` there are
+// none to take away. With no price either, the promise would stay just as it was.
+pub spec fn is_late_cancellation(
+  revision: Revision,
+  dated: YearMonth,
+  start: YearMonth,
+  lines: [Line],
+) -> Bool {
+  revision.deliveries.all(run => run.units == 0)
+    and revision.standalone_price is none
+    and units_ahead(lines, revision.promise, dated) > 0
+    and units_ahead(lines, revision.promise, start) == 0
+}
+
 // Today's prices apply to both sides, so they aren't a change in value by themselves.
 pub spec fn true_standalone_change(
   modification: Modification,

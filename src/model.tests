@@ -33,6 +33,7 @@ data Step {
   wait: Few,         // Months since the last step.
   still_open: Few,   // How many months before it are still open.
   reports: Reports,  // Updates that come before the modification.
+  overdue: Few,      // How many months earlier it's dated, if those are closed.
   raise: Cents,
   cut: Cents?,
   is_at_standalone: Bool,
@@ -330,6 +331,22 @@ fn change_scope(
   problem
 }
 
+// The first promise that's canceled, with no price, when its units from the modification's own
+// month on are all in the columns before `open`.
+fn canceled_too_late(modification: Modification, sheets: [Sheet], open: Int) -> Text? {
+  for revision in modification.revise {
+    if revision.standalone_price is not none or revision.deliveries.any(run => run.units > 0) {
+      continue
+    }
+
+    units = sheets[revision.promise.to_int() else panic("names are numbers")].units
+    dated = max(0, column_of(modification.month))
+    if units[dated..].sum() > 0 and units[open..].sum() == 0 { return Text(revision.promise) }
+  }
+
+  none
+}
+
 // Whether an existing promise has other units than before, or another value than today's price.
 fn has_revision(modification: Modification, sheets: [Sheet], modified: [Sheet]) -> Bool {
   for row, was in sheets {
@@ -500,7 +517,8 @@ fn expect_same_history(first_price: Cents, offers: [Offer], steps: [Step]) {
       step.raise - (step.cut else 0)
     }
 
-    var modification = change(start + 1, Money.units(price_change)), modified = sheets
+    dated = if start == marks.open { start - step.overdue } else { start }
+    var modification = change(dated + 1, Money.units(price_change)), modified = sheets
     problem = change_scope(step, start, edit modification, edit modified)
     policy = policy_for(step)
     if price + price_change < 0 {
@@ -515,6 +533,13 @@ fn expect_same_history(first_price: Cents, offers: [Offer], steps: [Step]) {
       }
 
       panic("it should have been refused, as {expected}")
+    }
+
+    if canceled_too_late(modification, sheets, marks.open) is some(name) {
+      expect contract.modify(modification, policy, step.booked_as) fails :too_late_to_cancel(
+        name, modification.month,
+      )
+      continue
     }
 
     is_revised = has_revision(modification, sheets, modified)

@@ -83,6 +83,7 @@ pub type Problem =
   | no_open_month
   | out_of_order(previous: YearMonth)
   | delivered_too_early(promise: Text, start: YearMonth)
+  | too_late_to_cancel(promise: Text, dated: YearMonth)
   | no_policy_row(Scope, Pricing, Remaining)
   | impossible_booking(Treatment, Obstacle)
   | changes_distinct_units(promise: Text)
@@ -110,6 +111,8 @@ pub Problem is Shown {
       :out_of_order(previous) => "it takes effect before the previous modification, in {previous}"
       :delivered_too_early(name, start) =>
         "\"{name}\" has deliveries before {start}, when the modification takes effect"
+      :too_late_to_cancel(name, dated) =>
+        "it's too late to cancel \"{name}\", as its units from {dated} on are all in closed months"
       :no_policy_row(scope, pricing, remaining) =>
         "no row of the policy gives a treatment that can be carried out for scope {scope.name}, "
           + "pricing {pricing.name} and remaining {remaining.name}"
