@@ -52,6 +52,8 @@ The owner has settled these:
   also adds up to its own price.
 - A revision with no deliveries is a cancellation, even if it has a standalone price, and even of
   part-done work.
+- A cancellation with no standalone price is refused if its promise has units, as corrected, from the
+  modification's own `month` on, and they're all in closed months.
 - While something is left to deliver, a price below even the other promises' revenue gives a
   catch-up that remeasures every promise, since it concerns past deliveries. That undoes any forward
   spread, and it's a cliff: on 12,000.00 that's half delivered, a cut of 6,000.00 reverses nothing,
@@ -82,6 +84,8 @@ These fill in the rest:
 - Added or revised deliveries before that month are refused. List late ones in that month.
 - A modification is refused if it makes the price negative, or changes neither the price nor the
   promises.
+- A revision that lists only months of 0 units has no deliveries, so it can be too late to cancel. Only
+  the revision's own `standalone_price` avoids that, and not one in `standalone_prices`.
 - A revision that leaves a promise's value and each month's units as they were doesn't count as one,
   so it can't stop a separate contract. Moving units to another month does count.
 - A change is refused if it takes effect before the contract's last forward spread, catch-up or

@@ -89,6 +89,14 @@ A modification has:
 | `revise` | For an existing `promise`, the `deliveries` that replace all that's left, and the `standalone_price` of the whole as revised. No deliveries cancels the rest. No price keeps the price per unit, so if only your estimate changed, give one or enter an update. |
 | `standalone_prices` | Today's usual prices of existing promises, by name, before any revision. They're ignored if it becomes a separate contract, so give them again in the next modification. |
 
+It can be too late to cancel. A revision with no deliveries and no `standalone_price` is refused if
+its promise has units, as corrected, from the modification's own `month` on, and they're all in closed
+months. Those count as delivered, so there's nothing left to cancel. There are two ways out:
+
+- Give the revision a `standalone_price`, which is that of the work that was really done.
+- First enter an update that gives those months actuals of 0, and moves their units to an open month.
+  The cancellation then takes them away. Only a single obligation can have actuals.
+
 An update has a `name` and a `month`, as a modification does, and `progress`, which may be empty. For
 each `promise` there, the `deliveries` replace all that's left of it. It can't have `booked_as`.
 
@@ -180,6 +188,7 @@ Proved, for every modification that `modify` accepts:
 - A separate contract leaves the original exactly as it was. A modification that revises a promise
   never becomes one.
 - It changes the price or the promises. Listing a promise just as it stands doesn't revise it.
+- None of its revisions is one that's too late to cancel.
 - It takes effect in its own month or else the first open one, and never before the contract's last
   change. Every earlier month stays as it was, even if it's open.
 - Each month delivers just the units that are now agreed. A promise that isn't revised keeps its

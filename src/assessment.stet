@@ -4,14 +4,15 @@ part proofs/assessment
 import time { YearMonth }
 import ./allocation { Line, units_due, units_in }
 import ./facts {
-  are_modified, are_true, is_begun_whole, is_left_alone, is_part_done, is_unfinished,
-  revenue_at_stake, revenue_done, revenue_to_date, true_remaining, value_after, value_today,
+  are_modified, are_true, is_begun_whole, is_late_cancellation, is_left_alone, is_part_done,
+  is_unfinished, revenue_at_stake, revenue_done, revenue_to_date, true_remaining, units_ahead,
+  value_after, value_today,
 }
 import ./money { Money, Price, max_money }
 import ./policy { Facts, Remaining, Scope }
 import ./positions {
-  Obligation, Position, are_promised, past_revenue, past_revenue_of, positions_at, total_value,
-  units_left, unstarted, what_remains,
+  Obligation, Position, are_promised, is_past, past_revenue, past_revenue_of, positions_at,
+  total_value, units_left, unstarted, what_remains,
 }
 import ./schedule { Schedule }
 import ./terms {
@@ -48,6 +49,7 @@ pub fn assess(
     modification.price_change != 0 or result.facts.scope is not :unchanged
   }
 
+  claim if succeeds { cancels_in_time(modification, start, schedule.measured()) }
   claim if succeeds { result.price == schedule.price + modification.price_change }
   claim if succeeds {
     are_promised(result.added.map(position => position.obligation), modification.add)
@@ -117,7 +119,8 @@ pub fn assess(
   price = schedule.price + price_change
   if price < 0 { fail Problem.negative_price(price) }
 
-  var existing = positions_at(start, obligations, schedule.lines_with_late_units())
+  lines = schedule.lines_with_late_units()
+  var existing = positions_at(start, obligations, lines)
   apply_prices(edit existing, modification.standalone_prices)
   spec today = existing.values()
   prove today.size == obligations.size and every at, obligation in obligations {
@@ -125,8 +128,8 @@ pub fn assess(
   }
 
   spec repriced = existing
-  spec lines = schedule.measured()
   revisions = apply_revisions(edit existing, modification.revise, start)
+  check_cancellations(modification, start, lines)
   proof alike_truly(existing, repriced, modification, start, obligations, lines)
   scope = scope_of(modification.add, revisions.names)
   if scope is :unchanged and price_change == 0 { fail Problem.no_change }
@@ -226,6 +229,12 @@ pub spec fn units_agreed(
   (if month < start { scheduled } else { 0 }) + units_listed(revision.deliveries, month) + added
 }
 
+pub spec fn cancels_in_time(modification: Modification, start: YearMonth, lines: [Line]) -> Bool {
+  every revision in modification.revise {
+    not is_late_cancellation(revision, modification.month, start, lines)
+  }
+}
+
 // Each revision lists just the units that its promise has from `start` on.
 pub spec fn only_adds_units(modification: Modification, start: YearMonth, lines: [Line]) -> Bool {
   every name: Text {
@@ -321,6 +330,38 @@ fn apply_revisions(
   }
 
   Revised { names: changed, added_value: standalone_value(after) - standalone_value(before) }
+}
+
+// A late cancellation would leave its promise as it was, so every promise would share its refund.
+fn check_cancellations(modification: Modification, start: YearMonth, lines: [Line]) {
+  claim succeeds == cancels_in_time(modification, start, lines)
+
+  dated = modification.month
+  if dated == start { return }
+  (units, open_units) = (units_from(dated, lines), units_from(start, lines))
+  for revision in modification.revise {
+    Revision { promise, deliveries, standalone_price } = revision
+    if standalone_price is not none or deliveries.any(run => run.units > 0) { continue }
+    if (units.get(promise) else 0) > 0 and (open_units.get(promise) else 0) == 0 {
+      fail Problem.too_late_to_cancel(promise, dated)
+    }
+  }
+}
+
+// Each promise's units from `first` on. A sum may not fit in an Int until late units are taken off.
+fn units_from(first: YearMonth, lines: [Line]) -> Map<Text, i128> {
+  claim every name: Text { (result.get(name) else 0) == units_ahead(lines, name, first) }
+
+  var units = Map<Text, i128>()
+  for at, line in lines {
+    invariant every name: Text {
+      (units.get(name) else 0) == units_ahead(lines[..at], name, first)
+    }
+
+    if not is_past(line, first) { units.get_or_insert(line.promise, 0) += line.units }
+  }
+
+  units
 }
 
 fn scope_of(added: [Promise], revised: [Text]) -> Scope {

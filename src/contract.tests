@@ -1,5 +1,6 @@
 import ./helpers {
-  always_treat_as, change, closed, from, month, monthly, project, series, signed, usual_policy,
+  always_treat_as, change, closed, correcting, from, month, monthly, project, series, signed,
+  update_of, usual_policy,
 }
 import ./money { PriceChange, max_money }
 import ./terms { Progress, Revision, StandalonePrice, UnitCount }
@@ -272,6 +273,15 @@ test "a fee that a forward spread left out is remeasured, as no units were done 
   contract = contract.modify(revising(2, 90, revive), usual_policy(), :forward_spread).contract
   expect monthly(contract) == [10, 45, 45]
   expect contract.modify(change(3, 20), usual_policy()).catch_up == 120 / 2 - 55
+}
+
+test "a late cancellation goes by corrected units, and listing only zeros cancels too" {
+  cancel = revising(3, -400, Revision { promise: "build", deliveries: from(4, each([], [0])) })
+  contract = closed(build_and_support(), 3)
+  expect contract.modify(cancel, usual_policy()) fails :too_late_to_cancel("build", month(3))
+
+  idle = contract.update(correcting(update_of("build", 4, []), [(3, 0)])).contract
+  expect idle.modify(cancel, usual_policy()).facts.scope == :unchanged
 }
 
 // Both promises, with just the deliveries that they already have from month 3.

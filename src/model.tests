@@ -517,7 +517,7 @@ fn expect_same_history(first_price: Cents, offers: [Offer], steps: [Step]) {
       step.raise - (step.cut else 0)
     }
 
-    dated = if start == marks.open { start - step.overdue } else { start }
+    dated = if start > 0 and start == marks.open { start - step.overdue } else { start }
     var modification = change(dated + 1, Money.units(price_change)), modified = sheets
     problem = change_scope(step, start, edit modification, edit modified)
     policy = policy_for(step)
