@@ -381,3 +381,21 @@ test "a late cancellation can give a standalone price, or follow an update that 
   expect revenue_of(step.contract().schedule.lines(), "Build") == 81_000
   expect ahead(step, "Support") == each_month(7, 12, 9000)
 }
+
+// The reasons for correcting April once it's closed, with `units` a month from May through `last`.
+fn late_april(units: Int, last: Str) -> List<Text> {
+  deliveries = monthly_units(units, "2026-05", last)
+  copy last_step([hours("2026-04", "2026-05", [("2026-04", 120)], deliveries)]).reasons()
+}
+
+test "the catch-up from correcting a closed month is in one reason" {
+  correction = `Units of "Build" in 2026-04 were 120, not 200.`
+  catch_up = `The catch-up of "Build" is -3,857.14.`
+  expect late_april(200, "2026-06") == [correction, catch_up]
+  expect late_april(100, "2026-08")
+    == [correction, `"Build" is delivered on a new timetable.`, catch_up]
+  expect late_april(240, "2026-06") == [
+    correction,
+    `Units left of "Build" go from 400 to 480, with 720 done. Its catch-up is -10,800.00.`,
+  ]
+}
