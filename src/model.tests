@@ -4,7 +4,7 @@ import time { YearMonth }
 import ./allocation { Line, Share }
 import ./contract { Contract }
 import ./helpers { change, from, month, project, series, signed, usual_policy }
-import ./money { Money }
+import ./money { Money, shown }
 import ./policy { Policy, Row, Treatment }
 import ./terms { Actual, Modification, Problem, Promise, Revision, Timetable, UnitCount, Update }
 
@@ -429,6 +429,19 @@ fn expect_harmless(update: Update, before: Contract, after: Contract) {
   }
 }
 
+// A promise's catch-up is in its last reason, and in no other. One of 0.00 gets no reason of its
+// own.
+fn expect_explained(reasons: [Text], row: Int, catch_up: Int) {
+  own = reasons.filter(reason => reason.contains("\"{row}\""))
+  if catch_up == 0 {
+    expect not own.any(reason => reason.starts_with("The catch-up"))
+    return
+  }
+
+  expect own.count(reason => reason.contains("catch-up")) == 1
+  expect own[own.size - 1].ends_with(" is {shown(Money.units(catch_up))}.")
+}
+
 // Makes an update in both the contract and the sheets, unless it's refused.
 fn record(
   report: Report,
@@ -489,6 +502,10 @@ fn record(
   expect_same(updated.contract, replanned, 0)
   expect updated.catch_up.units
     == replanned.sum(sheet => sheet.catch_ups.sum()) - sheets.sum(sheet => sheet.catch_ups.sum())
+  for row, sheet in sheets {
+    expect_explained(updated.reasons, row, replanned[row].catch_ups.sum() - sheet.catch_ups.sum())
+  }
+
   contract = updated.contract
   sheets = replanned
   marks.changed = start
