@@ -9,9 +9,6 @@
   accepted, and takes effect in the first open month, as an update dated in that month would. The
   closed month's lines keep their units and revenue (rule 2), and the difference is a catch-up. Every
   later update and modification counts the corrected units.
-- **Which "usual" reason follows the correction of a closed month?** It goes by the units left, as it
-  does without actuals. So there's none if those are as planned, and it's "on a new timetable" if they
-  only move. Either way, the catch-up is then in the report's total and lines, but in no reason.
 
 ## Rules that must always hold
 1. Revenue already recorded plus revenue still scheduled equals the modified price, to the cent.
@@ -34,6 +31,7 @@
 14. Actuals that correct nothing give the same output as leaving them out, unless they're refused.
 15. A catch-up of part-done work never remeasures revenue that a forward spread let stand, while the
     price covers all that would stand.
+16. Each promise's catch-up in an update, unless it's 0.00, is in exactly one reason.
 
 ## Other rules
 SPEC.md is a brief, so these follow ASC 606-10-25-10 to 25-13 (IFRS 15.18 to 15.21).

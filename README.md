@@ -131,7 +131,8 @@ If a timesheet comes in late, give that promise `actuals` too: the `units` that 
 - The update then takes effect as one dated in its earliest corrected month would, including for
   order. Its `deliveries` cover the same months as they would without actuals.
 - A closed month can be corrected, but its lines stay as they were recorded. The difference is a
-  catch-up in the first open month, and later changes count the corrected units.
+  catch-up in the first open month, which that promise's last reason gives. Later changes count the
+  corrected units.
 - Actuals are refused for distinct units, and for a month that's listed twice or isn't before the
   update's. They can't correct a month before a modification last gave the contract a forward
   spread or a catch-up, or before it began as a separate contract.
@@ -274,6 +275,8 @@ Only tested:
 - That actuals that correct nothing give the same result as leaving them out.
 - The exact monthly amounts, catch-ups and reported shares, including where spare cents go, against
   worked examples and a plain model on generated histories of modifications and updates.
+- That each promise's catch-up in an update, unless it's 0.00, is in exactly one reason, on those
+  histories.
 - Adding up a schedule's lines for each month, in `by_month`.
 - The wording of the reasons and the refusals, and which promises the reasons name.
 - The command: reading its files, its exit codes, its warnings and its two reports, which are

@@ -140,7 +140,8 @@ test "correcting a closed month leaves its lines alone, and gives a catch-up" {
   expect (updated.month, updated.catch_up) == (month(3), -100)
   expect updated.contract.schedule.recorded == build_and_support().schedule.recorded
   expect monthly(updated.contract) == [400, 400, -100 + 500 + 100, 100]
-  expect updated.reasons == [`Units of "build" in 2026-02 were 10, not 30.`]
+  expect updated.reasons
+    == [`Units of "build" in 2026-02 were 10, not 30.`, `The catch-up of "build" is -100.00.`]
 
   // It isn't merely a move, even if the promise has as many units in all.
   expect build_and_support().update(short_february(60)).reasons[1]
@@ -154,7 +155,8 @@ test "later updates count a closed month's corrected units" {
   expect closed(contract, 3).update(update_of("build", 4, [20])).catch_up == -200
 
   undone = contract.update(correcting(update_of("build", 3, [40]), [(2, 30)]))
-  expect undone.reasons == [`Units of "build" in 2026-02 were 30, not 10.`]
+  expect undone.reasons
+    == [`Units of "build" in 2026-02 were 30, not 10.`, `The catch-up of "build" is 100.00.`]
   expect monthly(undone.contract) == monthly(build_and_support())
 }
 

@@ -125,7 +125,7 @@ pub fn explain_update(replans: [Replan]) -> List<Text> {
   for replan in replans {
     oldest_first = replan.corrections.sorted_by(correction => correction.month)
     reasons.append(oldest_first.map(correction => correction_reason(correction)))
-    if replan.now.differs_from(replan.was) { reasons.push(replan_reason(replan)) }
+    reasons.append(replan_reasons(replan))
   }
 
   reasons
@@ -136,13 +136,21 @@ fn correction_reason(correction: Correction) -> Text {
   "Units of \"{promise}\" in {month} were {now}, not {was}."
 }
 
-fn replan_reason(replan: Replan) -> Text {
+fn replan_reasons(replan: Replan) -> List<Text> {
   Replan { was, now, catch_up, .. } = replan
   name = was.obligation.name
-  if now.units_remaining() == was.units_remaining() {
-    return "\"{name}\" is delivered on a new timetable."
+  if now.units_remaining() != was.units_remaining() {
+    return [
+      "Units left of \"{name}\" go from {was.units_remaining()} to {now.units_remaining()}, with "
+        + "{now.past.units} done. Its catch-up is {shown(catch_up)}.",
+    ]
   }
 
-  "Units left of \"{name}\" go from {was.units_remaining()} to {now.units_remaining()}, with "
-    + "{now.past.units} done. Its catch-up is {shown(catch_up)}."
+  var reasons = List<Text>()
+  if now.differs_from(was) { reasons.push("\"{name}\" is delivered on a new timetable.") }
+  if catch_up != 0 {
+    reasons.push("The catch-up of \"{name}\" is {shown(catch_up)}.")
+  }
+
+  reasons
 }
