@@ -94,6 +94,12 @@ pub const phase_2 = `{"closed_through": "2026-07", "modification": {`
   + `{"name": "Migration", "kind": "single_obligation", "standalone_price": 30000.00,`
   + ` "deliveries": [{"month": "2026-08", "through": "2026-10", "units": 100}]}]}}`
 
+// This too is a separate contract.
+pub const training = `{"closed_through": "2026-01", "modification": {`
+  + `"name": "Training", "month": "2026-02", "price_change": 10000.00, "add": [`
+  + `{"name": "Training", "kind": "distinct_units", "standalone_price": 10000.00,`
+  + ` "deliveries": [{"month": "2026-02", "units": 1}]}]}}`
+
 pub fn amending(change: Str, contract: Str) -> Text {
   change.replace(`"closed_through"`, "\"amends\": \"{contract}\", \"closed_through\"")
 }

@@ -2,8 +2,8 @@ import json
 import ./cases { Cents, Entries, Few, booked_case_file, case_file }
 import ./erp {
   amending, cancel, cancel_build, late_cancel, credit, cut, erp_case, extra, hours, may_hours,
-  monthly_units, overrun, phase_2, repricing, rise, seats, short_april, slip, update, uplift,
-  with_support,
+  monthly_units, overrun, phase_2, repricing, rise, seats, short_april, slip, training, update,
+  uplift, with_support,
 }
 import ./helpers { change, from, month, monthly, series, update_of, usual_policy }
 import ./money { Money }
@@ -398,4 +398,17 @@ test "the catch-up from correcting a closed month is in one reason" {
     correction,
     `Units left of "Build" go from 400 to 480, with 720 done. Its catch-up is -10,800.00.`,
   ]
+}
+
+test "a separate contract names the standalone prices that it ignores" {
+  prices = `"standalone_prices": {"Support": 240000.00, "License": 210000.00}, "add"`
+  (plain, priced) = (last_step([training]), last_step([training.replace(`"add"`, prices)]))
+  expect priced.outcome()?.treatment == :separate_contract
+  expect plain.reasons().last()
+    == "The additions get their own schedule, and the original one is unchanged."
+  expect priced.reasons()
+    == plain.reasons() + [
+      `Its standalone prices are ignored, so give them again in the next modification: "License", `
+        + `"Support".`,
+    ]
 }
