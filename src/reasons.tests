@@ -1,5 +1,5 @@
 import ./contract { Contract }
-import ./helpers { change, closed, from, project, series, signed, usual_policy }
+import ./helpers { always_treat_as, change, closed, from, project, series, signed, usual_policy }
 import ./money { Money }
 import ./policy { Row }
 import ./terms { Progress, Promise, Revision, StandalonePrice }
@@ -146,4 +146,36 @@ test "the last reason gives the difference, unless there's no revenue to date" {
     == "Only the difference of -1,000.00 is booked, in proportion to each promise's revenue to date."
   expect reasons(signed(0, [series("a", 1, from(1, [1]))]), change(2, 1000)).last()
     == "No work is part done, so every promise is remeasured from its start."
+}
+
+type Three = Int where 0 <= it < 3
+type Cents = Int where 2 <= it <= 1000
+
+test "each new standalone price is either remembered or named, whatever the treatment" (
+  prices: List<(Three, Cents)>,
+  treatment: Treatment,
+  is_booked: Bool,
+) {
+  names: List<Text> = ["c", "a", "b"]
+  contract = signed(3, names.map(name => series(name, 0.01, from(1, [1, 1]))))
+  given = Map.of(prices, ((at, cents)) => (names[at], StandalonePrice(Money.units(cents))))
+  addition = Modification {
+    ..change(2, 1),
+    add: [series("d", 1, from(2, [1]))],
+    standalone_prices: given,
+  }
+
+  outcome = if is_booked {
+    contract.modify(addition, usual_policy(), treatment)
+  } else {
+    contract.modify(addition, always_treat_as(treatment))
+  }
+
+  lost = outcome.contract.obligations
+    .filter(each => given.get(each.name) is some(price) and price != each.standalone_price)
+    .map(each => "\"{each.name}\"")
+  expect outcome.reasons.count(reason => reason.contains("ignored")) == min(lost.size, 1)
+  if not lost.is_empty() {
+    expect outcome.reasons[outcome.reasons.size - 1].ends_with(": {lost.join(", ")}.")
+  }
 }
