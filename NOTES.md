@@ -117,7 +117,8 @@ These fill in the rest:
 - A promise that's canceled before it begins is worth nothing. If they all are, what's left of the
   price is a fee, which a catch-up books at once. It's shared equally, or in proportion to any
   earlier fee.
-- A separate contract ignores `standalone_prices`, since the original doesn't change.
+- A separate contract ignores `standalone_prices`, since the original doesn't change. Its last reason
+  names them all in the contract's order, even one that's the price that its promise already has.
 - Closing an earlier month than the last closed one does nothing. In a case file, closing applies to
   every contract.
 - A month with no delivery and no catch-up has no line.

@@ -87,7 +87,7 @@ A modification has:
 | `price_change` | It may be negative. |
 | `add` | New promises that are distinct. Put further distinct units here too. |
 | `revise` | For an existing `promise`, the `deliveries` that replace all that's left, and the `standalone_price` of the whole as revised. No deliveries cancels the rest. No price keeps the price per unit, so if only your estimate changed, give one or enter an update. |
-| `standalone_prices` | Today's usual prices of existing promises, by name, before any revision. They're ignored if it becomes a separate contract, so give them again in the next modification. |
+| `standalone_prices` | Today's usual prices of existing promises, by name, before any revision. They're ignored if it becomes a separate contract. Its last reason then names them, so give them again in the next modification. |
 
 It can be too late to cancel. A revision with no deliveries and no `standalone_price` is refused if
 its promise has units, as corrected, from the modification's own `month` on, and they're all in closed

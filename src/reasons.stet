@@ -35,6 +35,10 @@ pub fn explain(
   }
 
   reasons.push(effect(treatment, facts, positions))
+  if treatment is :separate_contract and not modification.standalone_prices.is_empty() {
+    reasons.push(ignored_prices_reason(modification, positions))
+  }
+
   reasons
 }
 
@@ -117,6 +121,12 @@ fn effect(treatment: Treatment, facts: Facts, positions: [Position]) -> Text {
         "The price no longer covers the distinct deliveries made, so every promise is remeasured."
     }
   }
+}
+
+fn ignored_prices_reason(modification: Modification, positions: [Position]) -> Text {
+  names = positions.map(each => each.obligation.name)
+  ignored = quoted(names.filter(name => modification.standalone_prices.has(name)))
+  "Its standalone prices are ignored, so give them again in the next modification: {ignored}."
 }
 
 pub fn explain_update(replans: [Replan]) -> List<Text> {
