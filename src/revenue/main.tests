@@ -301,7 +301,7 @@ test "a refused update is named" with scenarios {
       == refusal(1, `update "Overrun": the contract has no promise "x"`)
     expect run_case(erp_case([overrun.replace("2026-03", "2026-04")])) == refusal(
       1,
-      `update "Overrun": "Build" has deliveries before 2026-05, when the update takes effect`,
+      `update "Overrun": "Build" has deliveries before 2026-05, the first month that they may cover`,
     )
   })
 }
@@ -326,7 +326,7 @@ test "no modification may take effect before an update" with scenarios {
     early = uplift.replace("2026-06", "2026-02").replace("2026-07", "2026-03")
     expect run_case(erp_case([overrun.replace("2026-03", "2026-02"), early])) == refusal(
       1,
-      `modification "Uplift": it takes effect before the previous modification, in 2026-04`,
+      `modification "Uplift": it takes effect before the contract's last change, in 2026-04`,
     )
   })
 }
@@ -383,7 +383,24 @@ test "refused actuals exit with 1, and name the promise" with scenarios {
 test "a correction can't take effect before an earlier update" with scenarios {
   with_tool(() => {
     expect run_case(erp_case([march.replace("2026-04", "2026-05"), short_april]))
-      == refusal(1, `update "Hours": it takes effect before the previous modification, in 2026-05`)
+      == refusal(1, `update "Hours": it takes effect before the contract's last change, in 2026-05`)
+  })
+}
+
+test "a refusal blames neither a modification nor a month that isn't the update's" with scenarios {
+  with_tool(() => {
+    may = march.replace("2026-04", "2026-05")
+    expect run_case(erp_case([may, repricing("Extra", "2026-03", "2026-04", 18_000)])) == refusal(
+      1,
+      `modification "Extra": it takes effect before the contract's last change, in 2026-05`,
+    )
+
+    early =
+      hours("2026-02", "2026-05", [("2026-03", 120)], monthly_units(240, "2026-04", "2026-06"))
+    expect run_case(erp_case([early])) == refusal(
+      1,
+      `update "Hours": "Build" has deliveries before 2026-05, the first month that they may cover`,
+    )
   })
 }
 
