@@ -202,3 +202,51 @@ test "actuals are only too many if the corrected units are" {
   again = closed(moved, 3).update(correcting(finish, [(1, most), (3, 0)])).contract
   expect again.modify(change(4, -1), usual_policy()).catch_up == -1
 }
+
+type Month = Int where 1 <= it <= 6
+
+fn refusal_of(contract: Contract, update: Update) -> Text? {
+  _ = contract.update(update) catch problem { return "{problem}" }
+  none
+}
+
+test "a change that's out of order is given the month of the last one, whatever each is" (
+  last: Month,
+  is_last_update: Bool,
+  dated: Month,
+) {
+  var contract = build_and_support()
+  contract = if is_last_update {
+    contract.update(update_of("build", last + 3, [1])).contract
+  } else {
+    contract.modify(change(last + 3, 1), usual_policy()).contract
+  }
+
+  early = min(dated, last + 2)
+  expected = "it takes effect before the contract's last change, in {month(last + 3)}"
+  expect refusal_of(contract, update_of("build", early, [])) == expected
+  _ = contract.modify(change(early, 1), usual_policy()) catch problem {
+    expect "{problem}" == expected
+    return
+  }
+
+  panic("it should have been refused")
+}
+
+test "an update's early deliveries are given the first month that would be accepted" (
+  last_closed: Month,
+  dated: Month,
+  corrected: Month?,
+) {
+  contract = closed(build_and_support(), last_closed)
+  var update = update_of("build", dated, []), refusals = List<Text>(), first = 1
+  if corrected is some(number) and number < dated { update = correcting(update, [(number, 7)]) }
+  loop {
+    update.progress[0].deliveries = from(first, [1])
+    refusals.push(refusal_of(contract, update) else break)
+    first += 1
+  }
+
+  expected = "\"build\" has deliveries before {month(first)}, the first month that they may cover"
+  expect refusals == List.filled(first - 1, expected)
+}
