@@ -87,8 +87,8 @@ These fill in the rest:
 - A revision that leaves a promise's value and each month's units as they were doesn't count as one,
   so it can't stop a separate contract. Moving units to another month does count.
 - A change is refused if it takes effect before the contract's last forward spread, catch-up or
-  update, even an update that changed nothing. The message calls any of those "the previous
-  modification". One that became a separate contract doesn't count, since it left the original
+  update, even an update that changed nothing. The message gives the month when that took effect.
+  A modification that became a separate contract doesn't count, since it left the original
   exactly as it was: after a separate contract from 2026-08, a price change to the original from
   2026-05 is accepted. The separate contract itself can't be changed from before 2026-08.
 - An update may list a promise that has no units at all, so long as it gives it none, since that
@@ -100,7 +100,8 @@ These fill in the rest:
   empty list of actuals is the same as none, even for distinct units.
 - An actual may give units to a month that had none, even one before the promise's first delivery.
 - Deliveries before an update's own month are refused even if it corrects an earlier one. The message
-  still gives the month where they may begin as "when the update takes effect".
+  gives the first month that they may cover. The library's problem is `planned_too_early`, where a
+  modification's is `delivered_too_early`.
 - A correction that's both out of order and before the last forward spread or catch-up is refused as
   the latter, which names the promise.
 - Rules 1 to 3 hold for booked changes too, and every other refusal still applies to them. The reason

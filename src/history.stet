@@ -80,7 +80,6 @@ pub Refusal is Shown {
     match self {
       :terms(problem) => "contract: {problem}"
       :modification(name, problem) => "modification \"{name}\": {problem}"
-      :update(name, :delivered_too_early(promise, start)) => "update \"{name}\": \"{promise}\" has deliveries before {start}, when the update takes effect"
       :update(name, problem) => "update \"{name}\": {problem}"
       :unknown_contract(name) => "there's no contract \"{name}\" to amend"
       :repeated_contract(name) => "there would be two contracts named \"{name}\""

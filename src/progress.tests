@@ -103,7 +103,7 @@ test "an update that can't be scheduled is refused" {
   expect contract.update(twice) fails :repeated_promise("build")
   expect contract.update(backward) fails :backward_months("build")
   expect contract.update(update_of("x", 3, [])) fails :unknown_promise("x")
-  expect contract.update(update_of("build", 2, [1])) fails :delivered_too_early("build", month(3))
+  expect contract.update(update_of("build", 2, [1])) fails :planned_too_early("build", month(3))
   expect contract.update(update_of("build", 3, [Int.max_value()])) fails :too_many_units("build")
   expect closed(contract, (9999 - 2025) * 12).update(update_of("build", 3, [])) fails :no_open_month
 }
@@ -127,7 +127,7 @@ test "an update takes effect in the first month that it corrects, and counts fro
 test "deliveries can't reach back to the months that an update corrects" {
   var update = correcting(update_of("build", 5, []), [(3, 10)])
   update.progress[0].deliveries = from(4, [1])
-  expect build_and_support().update(update) fails :delivered_too_early("build", month(5))
+  expect build_and_support().update(update) fails :planned_too_early("build", month(5))
 }
 
 // February is closed, and had 10 units and not 30.

@@ -86,6 +86,7 @@ pub type Problem =
   | too_late_to_cancel(promise: Text, dated: YearMonth)
   | no_policy_row(Scope, Pricing, Remaining)
   | impossible_booking(Treatment, Obstacle)
+  | planned_too_early(promise: Text, first: YearMonth)
   | changes_distinct_units(promise: Text)
   | leaves_no_units(promise: Text)
   | revives_promise(promise: Text)
@@ -108,7 +109,7 @@ pub Problem is Shown {
       :negative_price(price) => "the modified price would be {shown(price)}"
       :no_change => "it changes neither the price nor the promises"
       :no_open_month => "every month is closed"
-      :out_of_order(previous) => "it takes effect before the previous modification, in {previous}"
+      :out_of_order(previous) => "it takes effect before the contract's last change, in {previous}"
       :delivered_too_early(name, start) =>
         "\"{name}\" has deliveries before {start}, when the modification takes effect"
       :too_late_to_cancel(name, dated) =>
@@ -118,6 +119,8 @@ pub Problem is Shown {
           + "pricing {pricing.name} and remaining {remaining.name}"
       :impossible_booking(treatment, why) =>
         "it was booked as {treatment.phrase}, but that's impossible, as {why.explanation}"
+      :planned_too_early(name, first) =>
+        "\"{name}\" has deliveries before {first}, the first month that they may cover"
       :changes_distinct_units(name) =>
         "changing how many distinct units of \"{name}\" are left needs a modification"
       :leaves_no_units(name) => "leaving \"{name}\" with no units at all needs a modification"

@@ -14,7 +14,7 @@ test "each problem says what's wrong, and with what" {
   expect message(:no_change) == "it changes neither the price nor the promises"
   expect message(:no_open_month) == "every month is closed"
   expect message(:out_of_order(month(8)))
-    == "it takes effect before the previous modification, in 2026-08"
+    == "it takes effect before the contract's last change, in 2026-08"
   expect message(:delivered_too_early("a", month(3)))
     == `"a" has deliveries before 2026-03, when the modification takes effect`
   expect message(:changes_distinct_units("a"))
