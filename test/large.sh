@@ -32,6 +32,34 @@ tail -n 1 out | grep -q '= price 1,000,000,000,000,000.00$'
 { "$PROGRAM" "$examples/policy.json" case.json || echo $? > code; } | head -n 1 > /dev/null
 test "$(cat code)" = 141
 
+# The first of them is spread forward instead, which the other nine let stand.
+sed 's/"closed_through": "2026-12"/"booked_as": "forward_spread", &/' case.json > spread.json
+"$PROGRAM" "$examples/policy.json" spread.json > out
+test "$(grep -c 'since its spread' out)" = 2250
+tail -n 1 out | grep -q '= price 1,000,000,000,000,000.00$'
+
+# Once all 500 promises are over, they're canceled. That's too late only if it's dated before then.
+cancel_all() {
+  sed 's/"changes": .*/"changes": [/' case.json
+  awk -v month="$1" 'BEGIN {
+    printf "{\"closed_through\": \"2046-12\", \"modification\": {\"name\": \"end\", "
+    printf "\"month\": \"%s\", \"price_change\": -1, \"revise\": [", month
+    for (p = 1; p <= 500; p++) {
+      printf "%s{\"promise\": \"%d\", \"deliveries\": []}", (p > 1 ? "," : ""), p
+    }
+    print "]}}]}"
+  }'
+}
+
+cancel_all 2046-01 > canceled.json
+"$PROGRAM" "$examples/policy.json" canceled.json > out
+grep -q 'It changes only the price' out
+cancel_all 2045-12 > canceled.json
+code=0
+"$PROGRAM" "$examples/policy.json" canceled.json > out 2> err || code=$?
+test "$code" = 1
+grep -q 'too late to cancel "1"' err
+
 # In each of 10 updates, all 500 promises are put back a year, and the single obligations grow.
 sed 's/"changes": .*/"changes": [/' case.json > updates.json
 awk 'BEGIN {
