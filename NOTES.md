@@ -1,14 +1,11 @@
 # Notes
 
 ## Open questions
-- **Does a fee stand if a forward spread left it out?** A single obligation that's canceled before it
-  begins can earn a fee, and then be revived by a forward spread. Rule 15 would keep that fee, but no
-  units were done before the spread, and a case file with no forward spread of part-done work has to
-  keep its amounts. So a catch-up of part-done work remeasures that promise, fee and all.
-- **May actuals correct a closed month?** No case shows one, and no refusal covers it. So it's
-  accepted, and takes effect in the first open month, as an update dated in that month would. The
-  closed month's lines keep their units and revenue (rule 2), and the difference is a catch-up. Every
-  later update and modification counts the corrected units.
+- **Does a forward spread protect work that wasn't part done at the time?** Read widely, rule 15 says
+  so, but a case file with no forward spread of part-done work has to keep its amounts. So in these
+  two cases, a later catch-up of part-done work still remeasures that revenue:
+  - A single obligation was finished at the spread, so it got no share, and is reopened later.
+  - One was canceled before it began and earned a fee, and the spread revived it.
 
 ## Rules that must always hold
 1. Revenue already recorded plus revenue still scheduled equals the modified price, to the cent.
@@ -52,10 +49,10 @@ The owner has settled these:
   part-done work.
 - A cancellation with no standalone price is refused if its promise has units, as corrected, from the
   modification's own `month` on, and they're all in closed months.
-- While something is left to deliver, a price below even the other promises' revenue gives a
-  catch-up that remeasures every promise, since it concerns past deliveries. That undoes any forward
-  spread, and it's a cliff: on 12,000.00 that's half delivered, a cut of 6,000.00 reverses nothing,
-  and one of 6,000.01 reverses 3,000.00.
+- While something is left to deliver, a price below even the other promises' revenue gives a catch-up
+  that remeasures every promise, since it concerns past deliveries. That undoes any forward spread,
+  and it's a cliff: on 12,000.00 that's half delivered, a cut of 6,000.00 reverses nothing, and one
+  of 6,000.01 reverses 3,000.00.
 - Recorded revenue is worked out from the case file, and isn't compared with a ledger. Planned
   deliveries count as made once their month is closed, unless actuals correct them. So a slip of
   distinct units has to be entered before then.
@@ -69,6 +66,7 @@ The owner has settled these:
 - Actuals are refused for distinct units, and for a month that's listed twice or isn't before the
   update's `month`. They can't correct a month before the contract's last forward spread or catch-up
   took effect, or before it began as a separate contract.
+- The limits in README.md, such as that actuals may correct a closed month, are as they should be.
 
 These fill in the rest:
 - Amounts are in one currency, in whole cents, up to 1,000,000,000,000,000.00, which keeps their
@@ -87,10 +85,10 @@ These fill in the rest:
 - A revision that leaves a promise's value and each month's units as they were doesn't count as one,
   so it can't stop a separate contract. Moving units to another month does count.
 - A change is refused if it takes effect before the contract's last forward spread, catch-up or
-  update, even an update that changed nothing. The message gives the month when that took effect.
-  A modification that became a separate contract doesn't count, since it left the original
-  exactly as it was: after a separate contract from 2026-08, a price change to the original from
-  2026-05 is accepted. The separate contract itself can't be changed from before 2026-08.
+  update, even an update that changed nothing. The message gives the month when that took effect. A
+  modification that became a separate contract doesn't count, since it left the original exactly as
+  it was: after a separate contract from 2026-08, a price change to the original from 2026-05 is
+  accepted. The separate contract itself can't be changed from before 2026-08.
 - An update may list a promise that has no units at all, so long as it gives it none, since that
   changes nothing.
 - A single obligation that was part done when it got a share of "what's left" may be finished by an
@@ -110,8 +108,6 @@ These fill in the rest:
 - A catch-up with no part-done work remeasures every promise from its start, unless nothing is left
   to deliver and there's revenue to date. Either way, each share is then "all of it", so no earlier
   forward spread stands if a promise is reopened.
-- A promise that's finished gets no share in a forward spread. If it's reopened, a catch-up goes by
-  the share that it had before.
 - When only the difference is booked, revenue to date includes earlier catch-ups, and a promise whose
   part is 0.00 gets no line. The shares list every promise, with "all of it", its standalone value,
   and its revenue to date plus its part.

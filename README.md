@@ -145,6 +145,21 @@ A replay keeps every version of every schedule, so its memory grows as changes t
 0.4 GB for 250 catch-ups on 50 promises over five years, and 4.5 GB for 1,000. `Contract.modify`
 and `Contract.update` keep no earlier versions.
 
+### Limits
+- Actuals may correct a closed month. Its lines keep their recorded units and revenue, so only the
+  reasons and the catch-up show the correction.
+- Overlapping deliveries add up. With 200 a month through June and also 120 in May, May has 320. For
+  an exception, list the months on either side of it separately.
+- A later change's deliveries replace all that's left, actuals included. If it's dated in an open
+  month that already has an actual, list that month's real units again.
+- No change may take effect before the last one. So if a modification is signed but not yet in effect,
+  put an update for an earlier month ahead of it in the case file.
+- Nothing catches these, so check them yourself:
+  - A change that's entered twice. A change in price then counts twice.
+  - A mistyped year. It's taken as written.
+  - A `closed_through` that goes backward. The latest month that any change has closed stays closed.
+  - A missing `booked_as` on the latest change. The warning needs a later change that closes its month.
+
 ### The policy table
 examples/policy.json follows ASC 606, with a band of 5%. `max_discount_percent` and
 `max_premium_percent` say how far the change in price may be from the change in standalone value,
@@ -168,11 +183,11 @@ scope that you like, and then write `import acme/revenue`. revenue.stet lists it
 
 Start with `Contract.new(terms)`, `close_through(month)`, and `modify(modification, policy)`, whose
 outcome holds a contract that can be modified again. They use no files or clock, and fail with a
-`Problem`. `modify` takes `booked_as` as an optional third argument, and the outcome's `policy_row` is
-none if that overrules the policy. A share that's "since its spread" has `is_since_spread`.
-`update(update)` records progress, and returns the contract
-afterward, the month, the catch-up and the reasons. A `Timetable` in it may have `actuals`, and a
-schedule's `late_units` has what those have added to its closed months, or taken from them.
+`Problem`. `modify` takes `booked_as` as an optional third argument, and the outcome's `policy_row`
+is none if that overrules the policy. A share that's "since its spread" has `is_since_spread`.
+`update(update)` records progress, and returns the contract afterward, the month, the catch-up and
+the reasons. A `Timetable` in it may have `actuals`, and a schedule's `late_units` has what those
+have added to its closed months, or taken from them.
 
 `History.replay(policy)` does a whole case file. Each step's `effect` is what `modify` or `update`
 returned. `step.month()`, `contract()`, `catch_up()` and `reasons()` read either, and `outcome()` is
@@ -258,15 +273,16 @@ How the price is divided among promises and months is only partly proved. This a
 - From a contract's last change on, what a promise has earned of its latest share is in proportion to
   the units done, as corrected, and is rounded half up.
 
-What goes into that arithmetic is only tested: which way of sharing applies, which promises are
-remeasured, the amount, the standalone values, and the past units and revenue that a share covers. So
-is carrying each amount into the schedule and the reported shares.
+Apart from what a forward spread leaves out, what goes into that arithmetic is only tested: which way
+of sharing applies, which promises are remeasured, the amount, the standalone values, and the past
+units and revenue that a share covers. So is carrying each amount into the schedule and the reported
+shares.
 
 The proofs are about calls that return, so they don't rule out a panic. Checked on every call: that
 each line belongs to a promise, that the deliveries to be scheduled are in order and none precedes a
-modification, that there's a promise to share the amount among, that neither the amount nor an
-updated promise's share or units done are negative, that no revenue to date is negative when a
-difference is shared by it, and that no sum overflows.
+modification, that there's a promise to share the amount among, that neither the amount, an updated
+promise's share nor the units done that a share covers are negative, that no revenue to date is
+negative when a difference is shared by it, and that no sum overflows.
 
 Only tested:
 - That other valid input is accepted, and which problem a refusal names.
