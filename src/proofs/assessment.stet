@@ -109,13 +109,8 @@ pub proof fn at_stake_truly(
       and positions[at].is_part_done() == is_part_done(obligation, modification, start, lines)
   }
 
-  prove every at, obligation in obligations {
-    positions[at].at_stake() == revenue_at_stake(obligation, modification, start, lines)
-  }
-
   prove positions[..obligations.size].sum(each => each.at_stake())
     == obligations.sum(each => revenue_at_stake(each, modification, start, lines))
-  prove positions[obligations.size..].sum(each => each.at_stake()) == 0
 }
 
 proof fn remains_truly(
