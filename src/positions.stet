@@ -355,7 +355,7 @@ pub spec fn keep_deliveries(stakes: [Stake], positions: [Position]) -> Bool {
   }
 }
 
-// Each stake is of another of the positions.
+// Each stake is of one of the positions, and no position has two.
 pub spec fn are_stakes_of(stakes: [Stake], positions: [Position]) -> Bool {
   stakes.all_distinct(stake => stake.promise)
     and every stake in stakes { positions.any(each => each.obligation.name == stake.promise) }
