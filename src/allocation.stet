@@ -205,6 +205,9 @@ pub fn allocate(unearned: Money, stakes: [Stake], start: YearMonth) -> Allocatio
     invariant total(lines)
       == amounts[..at].sum(amount => amount.units) - stakes[..at].sum(each => each.reopened().units)
     invariant shares.size == at and every done, share in shares { share.amount == amounts[done] }
+
+    // Without this, showing that no promise's revenue falls below zero takes a long search.
+    invariant every share in shares { share.amount >= 0 }
     invariant every line in lines { stakes[..at].any(each => each.promise == line.promise) }
     invariant if stakes.all_distinct(each => each.promise) {
       every each in stakes[..at] { earns_in_step(lines_of(lines, each.promise), each, start) }
