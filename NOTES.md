@@ -1,12 +1,5 @@
 # Notes
 
-## Open questions
-- **Does a forward spread protect work that wasn't part done at the time?** Read widely, rule 15 says
-  so, but a case file with no forward spread of part-done work has to keep its amounts. So in these
-  two cases, a later catch-up of part-done work still remeasures that revenue:
-  - A single obligation was finished at the spread, so it got no share, and is reopened later.
-  - One was canceled before it began and earned a fee, and the spread revived it.
-
 ## Rules that must always hold
 1. Revenue already recorded plus revenue still scheduled equals the modified price, to the cent.
 2. A closed month never changes.
@@ -26,8 +19,9 @@
 12. An update that only moves units between months has no catch-up. A correction isn't merely a move.
 13. An update changes no price, standalone price or kind, and never consults the policy.
 14. Actuals that correct nothing give the same output as leaving them out, unless they're refused.
-15. A catch-up of part-done work never remeasures revenue that a forward spread let stand, while the
-    price covers all that would stand.
+15. A forward spread protects only work that was part done at the time. A later catch-up of part-done
+    work never remeasures what that work had earned before the spread, while the price covers all
+    that would stand.
 16. Each promise's catch-up in an update, unless it's 0.00, is in exactly one reason.
 
 ## Other rules

@@ -154,6 +154,12 @@ and `Contract.update` keep no earlier versions.
   month that already has an actual, list that month's real units again.
 - No change may take effect before the last one. So if a modification is signed but not yet in effect,
   put an update for an earlier month ahead of it in the case file.
+- A late cancellation is accepted if its revision has any `standalone_price`. If that's the price that
+  the promise already has, the promise stays as it was, every promise shares the change in price, and
+  the reason is "It changes only the price." A price in `standalone_prices` doesn't avoid the refusal.
+- An update can't finish a promise early once all its months are closed. It takes effect in the first
+  open month, where nothing is left, so it has no catch-up and says "Progress is as planned." Give
+  actuals for those months instead.
 - Nothing catches these, so check them yourself:
   - A change that's entered twice. A change in price then counts twice.
   - A mistyped year. It's taken as written.
