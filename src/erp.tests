@@ -1,117 +1,128 @@
-// The owner's worked example, as the text of a case file.
-import ./money { Money }
+// The owner's worked example: the contract "ERP", and the changes that the tests make to it. Months
+// are numbers, as in helpers.tests, so 1 is 2026-01.
+import ./helpers { correcting, from, month, project, series }
+import ./history { Change, History }
+import ./money { PriceChange }
+import ./policy { Treatment }
+import ./terms { Modification, Progress, Promise, Revision, Terms, Timetable, UnitCount, Update }
 
-const terms = `{"name": "ERP", "price": 450000.00, "promises": [`
-  + `{"name": "License", "kind": "distinct_units", "standalone_price": 200000.00,`
-  + ` "deliveries": [{"month": "2026-01", "units": 1}]},`
-  + `{"name": "Build", "kind": "single_obligation", "standalone_price": 180000.00,`
-  + ` "deliveries": [{"month": "2026-01", "through": "2026-06", "units": 200}]},`
-  + `{"name": "Support", "kind": "distinct_units", "standalone_price": 120000.00,`
-  + ` "deliveries": [{"month": "2026-01", "through": "2026-12", "units": 1}]}]}`
+pub fn erp_case(changes: [Change]) -> History {
+  promises = [
+    series("License", 200_000, from(1, [1])),
+    project("Build", 180_000, monthly_units(200, 1, 6)),
+    series("Support", 120_000, monthly_units(1, 1, 12)),
+  ]
+  History { contract: Terms { name: "ERP", price: 450_000, promises }, changes }
+}
 
-// The usual policy makes this a forward spread.
-pub const seats = `{"closed_through": "2026-07", "modification": {`
-  + `"name": "Seats", "month": "2026-08", "price_change": 5000.00, "add": [`
-  + `{"name": "Seats", "kind": "distinct_units", "standalone_price": 20000.00,`
-  + ` "deliveries": [{"month": "2026-08", "through": "2026-12", "units": 1}]}]}}`
-
-pub const discount = `{"closed_through": "2026-09", "modification": {`
-  + `"name": "Discount", "month": "2026-10", "price_change": -3000.00}}`
-
-pub const credit = `{"closed_through": "2026-12", "modification": {`
-  + `"name": "Credit", "month": "2027-01", "price_change": -0.01}}`
-
-// 30,000.00 is unearned when the two services are canceled.
-pub fn cancel(price_change: Money) -> Text {
-  `{"closed_through": "2026-09", "modification": {"name": "Cancel", "month": "2026-10", "revise": [`
-    + `{"promise": "Support", "deliveries": []}, {"promise": "Seats", "deliveries": []}], `
-    + "\"price_change\": {price_change}}}"
+pub fn monthly_units(units: UnitCount, first: Int, last: Int) -> List<Progress> {
+  [Progress { month: month(first), through: month(last), units }]
 }
 
 // A modification that changes only the price.
-pub fn repricing(name: Str, closed_through: Str, month: Str, price_change: Money) -> Text {
-  "\{\"closed_through\": \"{closed_through}\", \"modification\": \{\"name\": \"{name}\", "
-    + "\"month\": \"{month}\", \"price_change\": {price_change}}}"
+pub fn repricing(name: Str, closed: Int, dated: Int, price_change: PriceChange) -> Change {
+  modification = Modification { name, month: month(dated), price_change }
+  Change { closed_through: month(closed), modification }
 }
 
-// Half of Build is done by then, and has earned 81,000.00.
-pub const cut = booked(repricing("Cut", "2026-02", "2026-04", -90_000), "forward_spread")
-pub const rise = repricing("Rise", "2026-04", "2026-05", 1000)
+// An update that gives one promise these deliveries.
+pub fn update(name: Str, closed: Int, dated: Int, promise: Str, deliveries: [Progress]) -> Change {
+  progress = [Timetable { promise, deliveries }]
+  Change { closed_through: month(closed), update: Update { name, month: month(dated), progress } }
+}
+
+pub fn edit_modification(take change: Change, step: fn(edit Modification)) -> Change {
+  edit modification = change.modification else panic("it's a modification")
+  step(edit modification)
+  change
+}
+
+pub fn edit_update(take change: Change, step: fn(edit Update)) -> Change {
+  edit update = change.update else panic("it's an update")
+  step(edit update)
+  change
+}
+
+pub fn adding(change: Change, promise: Promise) -> Change {
+  edit_modification(change, it => it.add.push(promise))
+}
+
+pub fn revising(change: Change, promise: Str, deliveries: [Progress]) -> Change {
+  edit_modification(change, it => it.revise.push(Revision { promise, deliveries }))
+}
+
+pub fn booked(change: Change, booked_as: Treatment) -> Change { Change { ..change, booked_as } }
+pub fn amending(change: Change, amends: Str) -> Change { Change { ..change, amends } }
+
+pub fn closed_through(change: Change, last: Int) -> Change {
+  Change { ..change, closed_through: month(last) }
+}
+
+// The usual policy makes this a forward spread.
+pub const seats = adding(
+  repricing("Seats", closed: 7, dated: 8, price_change: 5000),
+  series("Seats", 20_000, monthly_units(1, 8, 12)),
+)
+
+// It makes each of these a separate contract.
+pub const training = adding(
+  repricing("Training", closed: 1, dated: 2, price_change: 10_000),
+  series("Training", 10_000, from(2, [1])),
+)
+
+pub const phase_2 = adding(
+  repricing("Phase 2", closed: 7, dated: 8, price_change: 30_000),
+  project("Migration", 30_000, monthly_units(100, 8, 10)),
+)
+
+// Half of Build is done by either of these, and has earned 81,000.00.
+pub const cut =
+  booked(repricing("Cut", closed: 2, dated: 4, price_change: -90_000), :forward_spread)
+
+pub const extra =
+  booked(repricing("Extra", closed: 3, dated: 4, price_change: 18_000), :forward_spread)
+
+pub const rise = repricing("Rise", closed: 4, dated: 5, price_change: 1000)
+pub const uplift = repricing("Uplift", closed: 6, dated: 7, price_change: 24_000)
+pub const discount = repricing("Discount", closed: 9, dated: 10, price_change: -3000)
+pub const credit = repricing("Credit", closed: 12, dated: 13, price_change: -0.01)
+
+// 30,000.00 is unearned when Support and Seats are canceled.
+pub fn cancel_services(price_change: PriceChange) -> Change {
+  change = repricing("Cancel", closed: 9, dated: 10, price_change: price_change)
+  revising(revising(change, "Support", []), "Seats", [])
+}
 
 // Cancels Build, for a refund of what it was to earn from 2026-04 on.
-pub fn cancel_build(closed_through: Str, month: Str) -> Text {
-  repricing("Cancel", closed_through, month, -81_000)
-    .replace(`"price_change"`, `"revise": [{"promise": "Build", "deliveries": []}], "price_change"`)
+pub fn cancel_build(closed: Int, dated: Int) -> Change {
+  revising(repricing("Cancel", closed, dated, -81_000), "Build", [])
 }
 
-pub const late_cancel = cancel_build("2026-06", "2026-04")
+pub const late_cancel = cancel_build(closed: 6, dated: 4)
 
-// An update that gives one promise these deliveries, which are the items of a JSON list.
-pub fn update(name: Str, closed_through: Str, month: Str, promise: Str, deliveries: Str) -> Text {
-  "\{\"closed_through\": \"{closed_through}\", \"update\": \{\"name\": \"{name}\", "
-    + "\"month\": \"{month}\", \"progress\": [\{\"promise\": \"{promise}\", "
-    + "\"deliveries\": [{deliveries}]}]}}"
+pub const overrun = update("Overrun", 3, 4, "Build", monthly_units(200, 4, 9))
+
+// The update that closes March, and lists no promise.
+pub fn as_planned(dated: Int) -> Change {
+  update = Update { name: "March", month: month(dated), progress: [] }
+  Change { closed_through: month(3), update }
 }
 
-pub fn monthly_units(units: Int, first: Str, last: Str) -> Text {
-  "\{\"month\": \"{first}\", \"through\": \"{last}\", \"units\": {units}}"
-}
+pub fn slip(last: Int) -> Change { update("Slip", 9, 10, "Seats", monthly_units(1, 11, last)) }
 
 // The update "Hours", which gives Build these actuals, each as a month and its units.
-pub fn hours(closed_through: Str, month: Str, actuals: [(Text, Int)], deliveries: Str) -> Text {
-  listed = actuals.map(((when, units)) => "\{\"month\": \"{when}\", \"units\": {units}}").join(", ")
-  update("Hours", closed_through, month, "Build", deliveries)
-    .replace(`"deliveries"`, "\"actuals\": [{listed}], \"deliveries\"")
+pub fn hours(closed: Int, dated: Int, actuals: [(Int, UnitCount)], left: [Progress]) -> Change {
+  edit_update(update("Hours", closed, dated, "Build", left), it => it = correcting(it, actuals))
 }
 
 // It's entered while April is open, and plans `units` for each of May and June.
-pub fn may_hours(actuals: [(Text, Int)], units: Int) -> Text {
-  hours("2026-03", "2026-05", actuals, monthly_units(units, "2026-05", "2026-06"))
+pub fn may_hours(actuals: [(Int, UnitCount)], units: UnitCount) -> Change {
+  hours(3, 5, actuals, monthly_units(units, 5, 6))
 }
 
-pub const short_april = may_hours([("2026-04", 120)], 240)
+pub const short_april = may_hours([(4, 120)], 240)
 
-// Lists Support in an update too, with these fields.
-pub fn with_support(change: Str, fields: Str) -> Text {
-  change.replace(`"progress": [`, "\"progress\": [\{\"promise\": \"Support\", {fields}}, ")
-}
-
-pub const overrun =
-  update("Overrun", "2026-03", "2026-04", "Build", monthly_units(200, "2026-04", "2026-09"))
-
-pub const march =
-  `{"closed_through": "2026-03", "update": {"name": "March", "month": "2026-04", "progress": []}}`
-
-pub const extra = `{"closed_through": "2026-03", "booked_as": "forward_spread", "modification": {`
-  + `"name": "Extra", "month": "2026-04", "price_change": 18000.00}}`
-
-pub const uplift = `{"closed_through": "2026-06", "modification": {`
-  + `"name": "Uplift", "month": "2026-07", "price_change": 24000.00}}`
-
-// The usual policy makes this a separate contract.
-pub const phase_2 = `{"closed_through": "2026-07", "modification": {`
-  + `"name": "Phase 2", "month": "2026-08", "price_change": 30000.00, "add": [`
-  + `{"name": "Migration", "kind": "single_obligation", "standalone_price": 30000.00,`
-  + ` "deliveries": [{"month": "2026-08", "through": "2026-10", "units": 100}]}]}}`
-
-// This too is a separate contract.
-pub const training = `{"closed_through": "2026-01", "modification": {`
-  + `"name": "Training", "month": "2026-02", "price_change": 10000.00, "add": [`
-  + `{"name": "Training", "kind": "distinct_units", "standalone_price": 10000.00,`
-  + ` "deliveries": [{"month": "2026-02", "units": 1}]}]}}`
-
-pub fn amending(change: Str, contract: Str) -> Text {
-  change.replace(`"closed_through"`, "\"amends\": \"{contract}\", \"closed_through\"")
-}
-
-pub fn slip(last: Str) -> Text {
-  update("Slip", "2026-09", "2026-10", "Seats", monthly_units(1, "2026-11", last))
-}
-
-pub fn booked(change: Str, word: Str) -> Text {
-  change.replace(`"closed_through"`, "\"booked_as\": \"{word}\", \"closed_through\"")
-}
-
-pub fn erp_case(changes: [Text]) -> Text {
-  `{"contract": ` + terms + `, "changes": [` + changes.join(", ") + "]}"
+// Lists another promise in an update, ahead of those that it has.
+pub fn also_listing(change: Change, timetable: Timetable) -> Change {
+  edit_update(change, it => it.progress.insert(0, timetable))
 }

@@ -1,13 +1,14 @@
 import json
 import ./cases { Cents, Entries, Few, booked_case_file, case_file }
 import ./erp {
-  amending, cancel, cancel_build, late_cancel, credit, cut, erp_case, extra, hours, may_hours,
+  also_listing, as_planned, booked, closed_through, edit_modification, edit_update, amending,
+  cancel_services, cancel_build, late_cancel, credit, cut, erp_case, extra, hours, may_hours,
   monthly_units, overrun, phase_2, repricing, rise, seats, short_april, slip, training, update,
-  uplift, with_support,
+  uplift,
 }
 import ./helpers { change, from, month, monthly, series, update_of, usual_policy }
 import ./money { Money }
-import ./terms { Revision }
+import ./terms { Revision, Timetable, UnitCount }
 
 fn replay(changes: [Change]) -> Replay {
   contract = Terms { name: "original", price: 400, promises: [series("a", 400, from(1, [1; 4]))] }
@@ -94,6 +95,20 @@ test "an update takes its turn, in the contract that it amends" {
   )
 }
 
+const every_field: Str = embed "every-field.json"
+
+// The other tests build their case files from values, so this one has each field as it's written.
+test "a case file is read by the names that README.md gives" {
+  full_update = also_listing(short_april, Timetable { promise: "Support", deliveries: [] })
+  full_modification = edit_modification(amending(booked(seats, :forward_spread), "ERP"), it => {
+    it.revise = [Revision { promise: "Build", deliveries: [], standalone_price: 90_000 }]
+    it.standalone_prices["Support"] = 240_000
+  })
+
+  expect json.decode_strict<History>(every_field)
+    == erp_case([as_planned(4), full_update, full_modification])
+}
+
 // Every version of every contract that a replay gives, or else why it was refused.
 fn books(history: History, policy: Policy) -> (List<(Contract, Contract?)>, Refusal?) {
   replayed = history.replay(policy) catch refusal { return ([], refusal) }
@@ -115,8 +130,8 @@ test "a case file that's all booked gives the same schedules under every policy"
   }
 }
 
-fn after_seats(last: Str) -> Outcome {
-  replayed = json.decode_strict<History>(erp_case([seats, last])).replay(usual_policy())
+fn after_seats(last: Change) -> Outcome {
+  replayed = erp_case([seats, last]).replay(usual_policy())
   replayed.steps[1].outcome() else panic("it's a modification")
 }
 
@@ -125,7 +140,7 @@ fn catch_up_line(number: Int, promise: Str, amount: Money) -> Line {
 }
 
 test "canceling for just what's unearned moves no revenue" {
-  outcome = after_seats(cancel(-30_000))
+  outcome = after_seats(cancel_services(-30_000))
   expect (outcome.treatment, outcome.catch_up) == (:catch_up, 0)
   expect outcome.contract.schedule.scheduled == []
   expect outcome.shares.map(share => share.amount) == [180_000, 162_000, 77_285.72, 5714.28]
@@ -134,7 +149,7 @@ test "canceling for just what's unearned moves no revenue" {
 }
 
 test "canceling for less shares the difference by revenue to date" {
-  outcome = after_seats(cancel(-21_500))
+  outcome = after_seats(cancel_services(-21_500))
   expect outcome.catch_up == 8500
   expect outcome.contract.schedule.scheduled == [
     catch_up_line(10, "License", 3600),
@@ -148,7 +163,7 @@ test "canceling for less shares the difference by revenue to date" {
 }
 
 test "canceling for more reverses the difference by revenue to date" {
-  outcome = after_seats(cancel(-34_250))
+  outcome = after_seats(cancel_services(-34_250))
   expect outcome.catch_up == -4250
   expect outcome.contract.schedule.scheduled == [
     catch_up_line(10, "License", -1800),
@@ -198,8 +213,8 @@ test "an earlier catch-up in the same month counts as revenue to date" {
   expect outcome.shares.all(share => share.amount == 0)
 }
 
-fn last_step(changes: [Text]) -> Step {
-  json.decode_strict<History>(erp_case(changes)).replay(usual_policy()).steps[changes.size - 1]
+fn last_step(changes: [Change]) -> Step {
+  erp_case(changes).replay(usual_policy()).steps[changes.size - 1]
 }
 
 // The month and the amount of each line that a promise has scheduled, with any catch-up first.
@@ -220,24 +235,24 @@ test "an overrun takes nothing from Support" {
 }
 
 test "an early finish gives nothing to Support" {
-  finished = last_step([update("Early", "2026-04", "2026-05", "Build", "")])
+  finished = last_step([update("Early", 4, 5, "Build", [])])
   expect (finished.catch_up(), ahead(finished, "Build")) == (54_000, [(5, 54_000)])
-  hundred = monthly_units(100, "2026-05", "2026-05")
-  nearly = last_step([update("Early", "2026-04", "2026-05", "Build", hundred)])
+  hundred = monthly_units(100, 5, 5)
+  nearly = last_step([update("Early", 4, 5, "Build", hundred)])
   expect (nearly.catch_up(), ahead(nearly, "Build")) == (36_000, [(5, 36_000), (5, 18_000)])
   expect ahead(each(finished, nearly), "Support") == each_month(5, 12, 9000)
 }
 
 test "a late update reopens finished work in the first open month" {
-  more = monthly_units(300, "2026-07", "2026-07")
-  step = last_step([update("Late", "2026-06", "2026-06", "Build", more)])
+  more = monthly_units(300, 7, 7)
+  step = last_step([update("Late", 6, 6, "Build", more)])
   expect (step.month(), ahead(step, "Build")) == (month(7), [(7, -32_400), (7, 32_400)])
   expect step.reasons()
     == [`Units left of "Build" go from 0 to 300, with 1200 done. Its catch-up is -32,400.00.`]
 }
 
 test "distinct units that slip have no catch-up" {
-  step = last_step([seats, slip("2027-01")])
+  step = last_step([seats, slip(13)])
   expect step.catch_up() == 0
   expect ahead(step, "Seats") == [(11, 2857.15), (12, 2857.14), (13, 2857.14)]
   expect ahead(step, "Support") == [(10, 7142.85), (11, 7142.86), (12, 7142.86)]
@@ -245,7 +260,7 @@ test "distinct units that slip have no catch-up" {
 }
 
 test "a share of what's left is earned afresh over just the units since its modification" {
-  more = update("More", "2026-04", "2026-05", "Build", monthly_units(200, "2026-05", "2026-07"))
+  more = update("More", 4, 5, "Build", monthly_units(200, 5, 7))
   step = last_step([extra, more])
   expect step.catch_up() == -7500
   expect ahead(step, "Build")[1..] == each_month(5, 7, 22_500)
@@ -263,8 +278,8 @@ test "a later modification sees the updated units and revenue" {
 }
 
 test "a separate contract can be updated" {
-  units = monthly_units(200, "2026-09", "2026-11")
-  harder = update("Harder", "2026-08", "2026-09", "Migration", units)
+  units = monthly_units(200, 9, 11)
+  harder = update("Harder", 8, 9, "Migration", units)
   step = last_step([phase_2, amending(harder, "Phase 2")])
   expect step.catch_up() == -5714.29
   expect ahead(step, "Migration")[1..] == each_month(9, 11, 8571.43)
@@ -278,7 +293,7 @@ test "hours that are made up later have no catch-up" {
 }
 
 test "extra hours have a catch-up in their own month" {
-  step = last_step([may_hours([("2026-04", 210)], 200)])
+  step = last_step([may_hours([(4, 210)], 200)])
   expect step.contract().schedule.scheduled[0] == catch_up_line(4, "Build", -669.42)
   expect ahead(step, "Build")[1..] == [(4, 28_115.70), (5, 26_776.86), (6, 26_776.86)]
   expect step.reasons() == [
@@ -288,8 +303,8 @@ test "extra hours have a catch-up in their own month" {
 }
 
 test "actuals come in any order, and a month between them keeps its units" {
-  rest = monthly_units(250, "2026-05", "2026-06")
-  step = last_step([hours("2026-01", "2026-05", [("2026-04", 300), ("2026-02", 0)], rest)])
+  rest = monthly_units(250, 5, 6)
+  step = last_step([hours(1, 5, [(4, 300), (2, 0)], rest)])
   expect (step.month(), step.catch_up()) == (month(2), 0)
   expect ahead(step, "Build") == [(3, 27_000), (4, 40_500), (5, 33_750), (6, 33_750)]
   expect step.reasons() == [
@@ -300,33 +315,34 @@ test "actuals come in any order, and a month between them keeps its units" {
 }
 
 test "hours that were as planned correct nothing" {
-  step = last_step([may_hours([("2026-04", 200)], 200)])
+  step = last_step([may_hours([(4, 200)], 200)])
   expect step.month() == month(5)
   expect step.reasons() == ["Progress is as planned."]
 }
 
 test "a correction after a forward spread earns just that share afresh" {
-  rest = monthly_units(100, "2026-06", "2026-06")
-  late = hours("2026-02", "2026-06", [("2026-05", 100)], rest)
-  step = last_step([extra.replace("2026-03", "2026-02"), late])
+  rest = monthly_units(100, 6, 6)
+  late = hours(2, 6, [(5, 100)], rest)
+  step = last_step([closed_through(extra, 2), late])
   expect step.catch_up() == 15_000
   expect ahead(step, "Build") == [(3, 27_000), (4, 30_000), (5, 15_000), (5, 22_500), (6, 22_500)]
 }
 
 test "another listed promise keeps its units until the update's own month" {
-  later = monthly_units(1, "2026-06", "2027-01")
-  step = last_step([with_support(short_april, "\"deliveries\": [{later}]")])
+  later = Timetable { promise: "Support", deliveries: monthly_units(1, 6, 13) }
+  step = last_step([also_listing(short_april, later)])
   expect ahead(step, "Build") == ahead(last_step([short_april]), "Build")
   expect ahead(step, "Support") == each_month(4, 4, 9000) + each_month(6, 13, 9000)
 }
 
 test "a separate contract can't be corrected from before it began, but the original can" {
-  july = hours("2026-07", "2026-09", [("2026-07", 300)], "")
+  july = hours(7, 9, [(7, 300)], [])
   expect last_step([phase_2, july]).catch_up() == 0
-  expect last_step([
-    phase_2,
-    amending(july.replace("Build", "Migration"), "Phase 2"),
-  ]) fails :update("Hours", :corrected_too_early("Migration", month(7), month(8)))
+  migration = edit_update(july, it => it.progress[0].promise = "Migration")
+  expect last_step([phase_2, amending(migration, "Phase 2")]) fails :update(
+    "Hours",
+    :corrected_too_early("Migration", month(7), month(8)),
+  )
 }
 
 // Each share's standalone value and amount.
@@ -345,35 +361,35 @@ test "a rise after a forward spread remeasures just the work since then" {
 }
 
 test "later updates and catch-ups cover those same units" {
-  more = update("More", "2026-05", "2026-06", "Build", monthly_units(200, "2026-06", "2026-07"))
+  more = update("More", 5, 6, "Build", monthly_units(200, 6, 7))
   expect ahead(last_step([cut, rise, more]), "Build") == [(6, -6088.23), (6, 9132.35), (7, 9132.35)]
 
-  again = last_step([cut, rise, repricing("Again", "2026-05", "2026-06", 1000)])
+  again = last_step([cut, rise, repricing("Again", 5, 6, 1000)])
   expect (again.catch_up(), allocated(again)[0]) == (375, (90_000, 37_091.91))
 }
 
 test "a forward spread stands for just as long as the price covers it" {
-  covered = last_step([cut, repricing("Credit", "2026-04", "2026-05", -68_000)])
+  covered = last_step([cut, repricing("Credit", 4, 5, -68_000)])
   expect (covered.catch_up(), allocated(covered)) == (-12_000, [(90_000, 0), (80_000, 0)])
 
-  short = last_step([cut, repricing("Credit", "2026-04", "2026-05", -68_000.01)])
+  short = last_step([cut, repricing("Credit", 4, 5, -68_000.01)])
   expect (short.catch_up(), allocated(short)[0]) == (-55_615.39, (180_000, 56_076.92))
   expect short.reasons().last()
     == "Part-done work is remeasured from its start. Other revenue to date stands."
 }
 
 test "a cancellation is accepted if an open month has units, or none from its own month on does" {
-  in_time = last_step([cancel_build("2026-05", "2026-04")])
+  in_time = last_step([cancel_build(5, 4)])
   expect (in_time.outcome()?.treatment, in_time.month()) == (:forward_spread, month(6))
-  expect last_step([cancel_build("2026-06", "2026-07")]).catch_up() == -71_280
+  expect last_step([cancel_build(6, 7)]).catch_up() == -71_280
 }
 
 test "a late cancellation can give a standalone price, or follow an update that moves the work" {
-  priced = last_step([late_cancel.replace("[]", `[], "standalone_price": 90000.00`)])
+  priced = last_step([edit_modification(late_cancel, it => it.revise[0].standalone_price = 90_000)])
   expect (priced.catch_up(), ahead(priced, "Build")) == (-81_000, [(7, -81_000)])
 
-  idle: List<(Text, Int)> = [("2026-04", 0), ("2026-05", 0), ("2026-06", 0)]
-  stopped = hours("2026-06", "2026-07", idle, monthly_units(600, "2026-07", "2026-07"))
+  idle: List<(Int, UnitCount)> = [(4, 0), (5, 0), (6, 0)]
+  stopped = hours(6, 7, idle, monthly_units(600, 7, 7))
   moved = last_step([stopped, late_cancel])
   expect moved.outcome()?.treatment == :forward_spread
 
@@ -383,26 +399,28 @@ test "a late cancellation can give a standalone price, or follow an update that 
 }
 
 // The reasons for correcting April once it's closed, with `units` a month from May through `last`.
-fn late_april(units: Int, last: Str) -> List<Text> {
-  deliveries = monthly_units(units, "2026-05", last)
-  copy last_step([hours("2026-04", "2026-05", [("2026-04", 120)], deliveries)]).reasons()
+fn late_april(units: UnitCount, last: Int) -> List<Text> {
+  deliveries = monthly_units(units, 5, last)
+  copy last_step([hours(4, 5, [(4, 120)], deliveries)]).reasons()
 }
 
 test "the catch-up from correcting a closed month is in one reason" {
   correction = `Units of "Build" in 2026-04 were 120, not 200.`
   catch_up = `The catch-up of "Build" is -3,857.14.`
-  expect late_april(200, "2026-06") == [correction, catch_up]
-  expect late_april(100, "2026-08")
-    == [correction, `"Build" is delivered on a new timetable.`, catch_up]
-  expect late_april(240, "2026-06") == [
+  expect late_april(200, 6) == [correction, catch_up]
+  expect late_april(100, 8) == [correction, `"Build" is delivered on a new timetable.`, catch_up]
+  expect late_april(240, 6) == [
     correction,
     `Units left of "Build" go from 400 to 480, with 720 done. Its catch-up is -10,800.00.`,
   ]
 }
 
 test "a separate contract names the standalone prices that it ignores" {
-  prices = `"standalone_prices": {"Support": 240000.00, "License": 210000.00}, "add"`
-  (plain, priced) = (last_step([training]), last_step([training.replace(`"add"`, prices)]))
+  with_prices = edit_modification(training, it => {
+    it.standalone_prices = Map.of_pairs([("Support", 240_000), ("License", 210_000)])
+  })
+
+  (plain, priced) = (last_step([training]), last_step([with_prices]))
   expect priced.outcome()?.treatment == :separate_contract
   expect plain.reasons().last()
     == "The additions get their own schedule, and the original one is unchanged."

@@ -3,13 +3,14 @@ import server/scenarios { CommandResult, run_command, write_file }
 import /src/allocation { Line }
 import /src/cases { Entries, Few, booked_case_file }
 import /src/erp {
-  amending, booked, cut, discount, erp_case, extra, hours, late_cancel, march, may_hours,
-  monthly_units, overrun, phase_2, repricing, rise, seats, short_april, slip, update, uplift,
-  with_support,
+  also_listing, amending, as_planned, booked, closed_through, cut, discount, edit_modification,
+  edit_update, erp_case, extra, hours, late_cancel, may_hours, monthly_units, overrun, phase_2,
+  repricing, rise, seats, short_april, slip, update, uplift,
 }
 import /src/helpers { month, usual_policy, usual_policy_json }
-import /src/history { Replay }
+import /src/history { Change, Replay }
 import /src/policy { Row, Treatment }
+import /src/terms { Actual, Timetable }
 
 const catch_up: Str = embed "../../examples/catch-up.json"
 const catch_up_report: Str = embed "../../examples/catch-up.txt"
@@ -29,6 +30,25 @@ fn with_tool(scene: fn()) {
 fn run_case(case: Str) -> CommandResult {
   write_file("case", case)
   run_command("policy case")
+}
+
+fn erp_json(changes: [Change]) -> Text { json.encode(erp_case(changes)) }
+fn run_erp(changes: [Change]) -> CommandResult { run_case(erp_json(changes)) }
+
+// Sets a field of a case file to this JSON, which may be what no `History` could hold. The path is
+// like "changes.0.amends", and all but its last step have to be there.
+fn with_field(case: Str, path: Str, value: Str) -> Text {
+  var tree = json.parse(case).tree()
+  steps = path.split('.').list()
+  new = json.parse(value).tree()
+  expect tree.edit_at(steps[..steps.size - 1], it => it.put(steps[steps.size - 1], new)) == true
+  tree.json()
+}
+
+fn without_field(case: Str, path: Str) -> Text {
+  var tree = json.parse(case).tree()
+  expect tree.remove_at(path.split('.').list()) is not none
+  tree.json()
 }
 
 fn refusal(exit_code: u8, message: Str) -> CommandResult {
@@ -80,15 +100,15 @@ test "--json gives a separate contract beside the original" with scenarios {
 
 test "a refused modification exits with 1, and prints no schedule" with scenarios {
   with_tool(() => {
-    expect run_case(two_orders.replace("2400.00", "-12001"))
+    expect run_case(with_field(two_orders, "changes.1.modification.price_change", "-12001"))
       == refusal(1, `modification "Discounted valves": the modified price would be -1.00`)
   })
 }
 
 test "a cancellation of work whose months are all closed is refused" with scenarios {
   with_tool(() => {
-    for change in [late_cancel, late_cancel.replace("-81000.00", "0")] {
-      expect run_case(erp_case([change])) == refusal(
+    for change in [late_cancel, edit_modification(late_cancel, it => it.price_change = 0)] {
+      expect run_erp([change]) == refusal(
         1,
         `modification "Cancel": it's too late to cancel "Build", as its units from 2026-04 on are `
           + "all in closed months",
@@ -99,15 +119,11 @@ test "a cancellation of work whose months are all closed is refused" with scenar
 
 test "refused terms, and a wrong name for a contract, exit with 1 too" with scenarios {
   with_tool(() => {
-    expect run_case(unmodified.replace(`"units": 1`, `"units": 0`))
+    expect run_case(with_field(unmodified, "contract.promises.0.deliveries.0.units", "0"))
       == refusal(1, `contract: "p" has nothing to deliver`)
-    expect run_case(
-      two_orders.replace(
-        `"closed_through": "2026-02"`,
-        `"amends": "x", "closed_through": "2026-02"`,
-      )
-    ) == refusal(1, `there's no contract "x" to amend`)
-    expect run_case(two_orders.replace("Pump order", "Birch supply"))
+    expect run_case(with_field(two_orders, "changes.1.amends", `"x"`))
+      == refusal(1, `there's no contract "x" to amend`)
+    expect run_case(with_field(two_orders, "changes.0.modification.name", `"Birch supply"`))
       == refusal(1, `there would be two contracts named "Birch supply"`)
   })
 }
@@ -116,24 +132,39 @@ test "input that can't be read exits with 2" with scenarios {
   with_tool(() => {
     expect run_command("policy x") == refusal(2, "x: no such file or folder")
     expect run_command("policy").exit_code == 2
-    expect run_case(catch_up.replace("30000.00", "30000.001")) == refusal(
-      2,
-      `case: "changes[0].modification.price_change": must have at most 2 digits after the point`,
-    )
+    expect run_case(with_field(catch_up, "changes.0.modification.price_change", "30000.001"))
+      == refusal(
+        2,
+        `case: "changes[0].modification.price_change": must have at most 2 digits after the point`,
+      )
+    expect run_case(without_field(catch_up, "changes.0.closed_through"))
+      == refusal(2, `case: "changes[0].closed_through": is needed`)
+    expect run_case(with_field(catch_up, "contract.price", "-1"))
+      == refusal(2, `case: "contract.price": must be 0 to 1000000000000000`)
+  })
+}
+
+// This one edits the text, since the message counts its lines.
+test "a misspelled field is given with its line" with scenarios {
+  with_tool(() => {
+    expect catch_up.count(`"revise"`) == 1
     expect run_case(catch_up.replace(`"revise"`, `"revize"`)) == refusal(
       2,
       `case: "changes[0].modification": line 30: revize isn't allowed here. Did you mean revise?`,
     )
-    expect run_case(catch_up.replace(`"closed_through": "2026-02",`, ""))
-      == refusal(2, `case: "changes[0].closed_through": is needed`)
-    expect run_case(catch_up.replace("126000.00", "-1"))
-      == refusal(2, `case: "contract.price": must be 0 to 1000000000000000`)
   })
 }
 
 test "a name can't add a line to the report, or control the terminal" with scenarios {
   with_tool(() => {
-    output = run_case(catch_up.replace("Build", `B\n\u001b`).replace("Redesign", `R\n`)).stdout
+    var history = json.decode_strict<History>(catch_up)
+    history.contract.promises[0].name = "B\n\u{1b}"
+    history.changes[0] = edit_modification(history.changes[0], it => {
+      it.name = "R\n"
+      it.revise[0].promise = "B\n\u{1b}"
+    })
+
+    output = run_case(json.encode(history)).stdout
     expect output.lines().size == catch_up_report.lines().size
     expect not output.contains("\u{1b}")
   })
@@ -148,7 +179,7 @@ fn from_august(report: Str) -> List<Text> {
 test "a wider discount band leaves a booked change as it was" with scenarios {
   with_tool(() => {
     write_file("policy", json.encode(Policy { ..usual_policy(), max_discount_percent: 80 }))
-    run = run_case(erp_case([booked(seats, "forward_spread"), discount]))
+    run = run_erp([booked(seats, :forward_spread), discount])
     expect (run.exit_code, run.stderr) == (0, "")
     expect from_august(run.stdout) == ["10,000.00", "10,000.00", "9,000.00", "9,000.00", "9,000.00"]
     expect not run.stdout.contains("separate contract")
@@ -162,9 +193,9 @@ test "a wider discount band leaves a booked change as it was" with scenarios {
 test "booking what the policy chooses changes neither report" with scenarios {
   with_tool(() => {
     command = each("policy case", "--json policy case")
-    write_file("case", erp_case([seats, discount]))
+    write_file("case", erp_json([seats, discount]))
     unbooked = run_command(command)
-    write_file("case", erp_case([booked(seats, "forward_spread"), discount]))
+    write_file("case", erp_json([booked(seats, :forward_spread), discount]))
     expect run_command(command) == CommandResult { stdout: unbooked.stdout }
   })
 }
@@ -172,8 +203,8 @@ test "booking what the policy chooses changes neither report" with scenarios {
 test "a booked change needs no row of the policy" with scenarios {
   with_tool(() => {
     write_file("policy", `{"rows": [{"scope": "unchanged", "treatment": "catch_up"}]}`)
-    expect run_case(erp_case([seats])).exit_code == 1
-    run = run_case(erp_case([booked(seats, "forward_spread")]))
+    expect run_erp([seats]).exit_code == 1
+    run = run_erp([booked(seats, :forward_spread)])
     expect (run.exit_code, run.stderr) == (0, "")
     expect from_august(run.stdout) == List.filled(5, "10,000.00")
   })
@@ -181,14 +212,15 @@ test "a booked change needs no row of the policy" with scenarios {
 
 test "an impossible booking is refused, and an unknown one can't be read" with scenarios {
   with_tool(() => {
-    first = booked(seats, "forward_spread")
-    expect run_case(erp_case([first, booked(discount, "separate_contract")])) == refusal(
+    first = booked(seats, :forward_spread)
+    expect run_erp([first, booked(discount, :separate_contract)]) == refusal(
       1,
       `modification "Discount": it was booked as a separate contract, but that's impossible, as `
         + "the modification doesn't just add distinct promises",
     )
 
-    misspelled = run_case(erp_case([first, booked(discount, "forward")]))
+    misspelled =
+      run_case(with_field(erp_json([first, discount]), "changes.1.booked_as", `"forward"`))
     expect (misspelled.exit_code, misspelled.stdout) == (2, "")
     expect misspelled.stderr.contains("changes[1].booked_as")
   })
@@ -196,7 +228,7 @@ test "an impossible booking is refused, and an unknown one can't be read" with s
 
 test "a change in a closed month that isn't booked gets a warning" with scenarios {
   with_tool(() => {
-    run = run_case(erp_case([seats, discount]))
+    run = run_erp([seats, discount])
     expect run.exit_code == 0
     expect from_august(run.stdout) == ["10,000.00", "10,000.00", "9,000.00", "9,000.00", "9,000.00"]
     expect run.stderr.lines() == [
@@ -208,17 +240,21 @@ test "a change in a closed month that isn't booked gets a warning" with scenario
 
 test "a warning goes by when a change takes effect, and not by its date" with scenarios {
   with_tool(() => {
-    late = seats.replace(`"Seats", "month": "2026-08"`, `"Seats", "month": "2026-03"`)
-    expect run_case(erp_case([late, discount.replace("2026-09", "2026-07")])).stderr == ""
-    expect run_case(erp_case([late, discount.replace("2026-09", "2026-08")])).stderr.lines().size
-      == 1
+    late = edit_modification(seats, it => it.month = month(3))
+    expect run_erp([late, closed_through(discount, 7)]).stderr == ""
+    expect run_erp([late, closed_through(discount, 8)]).stderr.lines().size == 1
   })
 }
 
 test "a warning is one whole line, whatever the name" with scenarios {
   with_tool(() => {
-    name = `S\n\u001b` + "s".repeat(5000)
-    warned = run_case(erp_case([seats.replace("Seats", name), discount])).stderr
+    name = "S\n\u{1b}" + "s".repeat(5000)
+    renamed = edit_modification(seats, it => {
+      it.name = name
+      it.add[0].name = name
+    })
+
+    warned = run_erp([renamed, discount]).stderr
     expect warned.lines().size == 1
     expect warned.contains(`"booked_as": "forward_spread"`) and not warned.contains("\u{1b}")
   })
@@ -226,8 +262,8 @@ test "a warning is one whole line, whatever the name" with scenarios {
 
 test "a share since a forward spread says so, and its JSON has the usual fields" with scenarios {
   with_tool(() => {
-    again = repricing("Again", "2026-05", "2026-06", 1000)
-    report = run_case(erp_case([cut, rise, again])).stdout
+    again = repricing("Again", 5, 6, 1000)
+    report = run_erp([cut, rise, again]).stdout
     expect report.lines().filter(row => row.starts_with("Build") or row.starts_with("Support")) == [
       "Build    what's left         90,000.00  36,000.00",
       "Support  what's left         90,000.00  36,000.00",
@@ -245,7 +281,7 @@ test "a share since a forward spread says so, and its JSON has the usual fields"
 
 test "an update is reported without shares" with scenarios {
   with_tool(() => {
-    run = run_case(erp_case([overrun]))
+    run = run_erp([overrun])
     expect (run.exit_code, run.stderr) == (0, "")
     expect run.stdout.lines().first_items(12) == [
       `Update "Overrun" records progress, from 2026-04.`,
@@ -266,7 +302,7 @@ test "an update is reported without shares" with scenarios {
 
 test "an update with no progress is in both reports" with scenarios {
   with_tool(() => {
-    printed = run_case(erp_case([march])).stdout.lines().map(row => Text(row))
+    printed = run_erp([as_planned(4)]).stdout.lines().map(row => Text(row))
     expect printed[1..3] == ["  - Progress is as planned.", ""]
     expect printed.last() == "Recorded 288,000.00 + scheduled 162,000.00 = price 450,000.00"
     document = json.parse(run_command("--json policy case").stdout)
@@ -278,28 +314,27 @@ test "an update with no progress is in both reports" with scenarios {
 
 test "a change is either a modification or an update, which is never booked" with scenarios {
   with_tool(() => {
-    both = seats.replace(
-      `"modification"`,
-      `"update": {"name": "u", "month": "2026-08", "progress": []}, "modification"`,
-    )
-    for change in [both, `{"closed_through": "2026-03"}`] {
-      expect run_case(erp_case([change]))
+    (modified, updated) = (erp_json([seats]), erp_json([as_planned(4)]))
+    both =
+      with_field(modified, "changes.0.update", `{"name": "u", "month": "2026-08", "progress": []}`)
+    for case in [both, without_field(updated, "changes.0.update")] {
+      expect run_case(case)
         == refusal(2, `case: "changes[0]": needs a modification or an update, but not both`)
     }
 
-    expect run_case(erp_case([booked(march, "catch_up")]))
+    expect run_case(with_field(updated, "changes.0.booked_as", `"catch_up"`))
       == refusal(2, `case: "changes[0]": can't have booked_as beside an update`)
-    expect run_case(erp_case([booked(seats, "progress_update")])).exit_code == 2
+    expect run_case(with_field(modified, "changes.0.booked_as", `"progress_update"`)).exit_code == 2
     write_file("policy", `{"rows": [{"treatment": "progress_update"}]}`)
-    expect run_case(erp_case([march])).exit_code == 2
+    expect run_erp([as_planned(4)]).exit_code == 2
   })
 }
 
 test "a refused update is named" with scenarios {
   with_tool(() => {
-    expect run_case(erp_case([overrun.replace("Build", "x")]))
+    expect run_erp([edit_update(overrun, it => it.progress[0].promise = "x")])
       == refusal(1, `update "Overrun": the contract has no promise "x"`)
-    expect run_case(erp_case([overrun.replace("2026-03", "2026-04")])) == refusal(
+    expect run_erp([closed_through(overrun, 4)]) == refusal(
       1,
       `update "Overrun": "Build" has deliveries before 2026-05, the first month that they may cover`,
     )
@@ -308,13 +343,13 @@ test "a refused update is named" with scenarios {
 
 test "an update that needs a modification exits with 1" with scenarios {
   with_tool(() => {
-    expect run_case(erp_case([seats, slip("2027-02")])) == refusal(
+    expect run_erp([seats, slip(14)]) == refusal(
       1,
       `update "Slip": changing how many distinct units of "Seats" are left needs a modification`,
     )
 
-    harder = amending(update("Harder", "2026-07", "2026-08", "Migration", ""), "Phase 2")
-    expect run_case(erp_case([phase_2, harder])) == refusal(
+    harder = amending(update("Harder", 7, 8, "Migration", []), "Phase 2")
+    expect run_erp([phase_2, harder]) == refusal(
       1,
       `update "Harder": leaving "Migration" with no units at all needs a modification`,
     )
@@ -323,8 +358,8 @@ test "an update that needs a modification exits with 1" with scenarios {
 
 test "no modification may take effect before an update" with scenarios {
   with_tool(() => {
-    early = uplift.replace("2026-06", "2026-02").replace("2026-07", "2026-03")
-    expect run_case(erp_case([overrun.replace("2026-03", "2026-02"), early])) == refusal(
+    early = repricing("Uplift", closed: 2, dated: 3, price_change: 24_000)
+    expect run_erp([closed_through(overrun, 2), early]) == refusal(
       1,
       `modification "Uplift": it takes effect before the contract's last change, in 2026-04`,
     )
@@ -333,8 +368,8 @@ test "no modification may take effect before an update" with scenarios {
 
 test "an update gets no warning, but the months that it closes count" with scenarios {
   with_tool(() => {
-    expect run_case(erp_case([overrun, uplift])).stderr == ""
-    run = run_case(erp_case([seats, slip("2027-01")]))
+    expect run_erp([overrun, uplift]).stderr == ""
+    run = run_erp([seats, slip(13)])
     expect (run.exit_code, run.stderr.lines().size) == (0, 1)
     expect run.stderr.starts_with(`revenue: warning: modification "Seats"`)
   })
@@ -342,7 +377,7 @@ test "an update gets no warning, but the months that it closes count" with scena
 
 test "an update with actuals is reported from the month that it corrects" with scenarios {
   with_tool(() => {
-    run = run_case(erp_case([short_april]))
+    run = run_erp([short_april])
     expect (run.exit_code, run.stderr) == (0, "")
     expect run.stdout.lines().first_items(5) == [
       `Update "Hours" records progress, from 2026-04.`,
@@ -356,23 +391,21 @@ test "an update with actuals is reported from the month that it corrects" with s
 
 test "refused actuals exit with 1, and name the promise" with scenarios {
   with_tool(() => {
-    expect run_case(erp_case([may_hours([("2026-05", 120)], 240)])) == refusal(
+    expect run_erp([may_hours([(5, 120)], 240)]) == refusal(
       1,
       `update "Hours": "Build" has an actual for 2026-05, which isn't before the update's month, `
         + "2026-05",
     )
-    expect run_case(erp_case([may_hours([("2026-04", 120), ("2026-04", 120)], 240)]))
+    expect run_erp([may_hours([(4, 120), (4, 120)], 240)])
       == refusal(1, `update "Hours": "Build" has two actuals for 2026-04`)
 
-    support = `"actuals": [{"month": "2026-04", "units": 1}], "deliveries": [`
-      + monthly_units(1, "2026-05", "2026-12")
-      + "]"
-    expect run_case(erp_case([with_support(short_april, support)]))
+    actuals = [Actual { month: month(4), units: 1 }]
+    support = Timetable { promise: "Support", deliveries: monthly_units(1, 5, 12), actuals }
+    expect run_erp([also_listing(short_april, support)])
       == refusal(1, `update "Hours": "Support" has distinct units, so it can't have actuals`)
 
-    early =
-      hours("2026-02", "2026-06", [("2026-03", 100)], monthly_units(100, "2026-06", "2026-06"))
-    expect run_case(erp_case([extra.replace("2026-03", "2026-02"), early])) == refusal(
+    early = hours(2, 6, [(3, 100)], monthly_units(100, 6, 6))
+    expect run_erp([closed_through(extra, 2), early]) == refusal(
       1,
       `update "Hours": the units of "Build" in 2026-03 can't be corrected, as that's before the `
         + "contract's price was last shared, in 2026-04",
@@ -382,22 +415,21 @@ test "refused actuals exit with 1, and name the promise" with scenarios {
 
 test "a correction can't take effect before an earlier update" with scenarios {
   with_tool(() => {
-    expect run_case(erp_case([march.replace("2026-04", "2026-05"), short_april]))
+    expect run_erp([as_planned(5), short_april])
       == refusal(1, `update "Hours": it takes effect before the contract's last change, in 2026-05`)
   })
 }
 
 test "a refusal blames neither a modification nor a month that isn't the update's" with scenarios {
   with_tool(() => {
-    may = march.replace("2026-04", "2026-05")
-    expect run_case(erp_case([may, repricing("Extra", "2026-03", "2026-04", 18_000)])) == refusal(
+    may = as_planned(5)
+    expect run_erp([may, repricing("Extra", 3, 4, 18_000)]) == refusal(
       1,
       `modification "Extra": it takes effect before the contract's last change, in 2026-05`,
     )
 
-    early =
-      hours("2026-02", "2026-05", [("2026-03", 120)], monthly_units(240, "2026-04", "2026-06"))
-    expect run_case(erp_case([early])) == refusal(
+    early = hours(2, 5, [(3, 120)], monthly_units(240, 4, 6))
+    expect run_erp([early]) == refusal(
       1,
       `update "Hours": "Build" has deliveries before 2026-05, the first month that they may cover`,
     )
@@ -406,15 +438,13 @@ test "a refusal blames neither a modification nor a month that isn't the update'
 
 test "actuals that can't be read exit with 2" with scenarios {
   with_tool(() => {
-    expect run_case(erp_case([may_hours([("2026-04", -1)], 240)]))
+    (case, build) = (erp_json([short_april]), "changes.0.update.progress.0")
+    expect run_case(with_field(case, "{build}.actuals.0.units", "-1"))
       == refusal(2, `case: "changes[0].update.progress[0].actuals[0].units": must be at least 0`)
-    run = run_case(erp_case([
-      short_april.replace(`"units": 120`, `"through": "2026-04", "units": 1`),
-    ]))
+    run = run_case(with_field(case, "{build}.actuals.0.through", `"2026-04"`))
     expect (run.exit_code, run.stdout) == (2, "")
     expect run.stderr.contains("actuals[0]") and run.stderr.contains("isn't allowed here")
-    no_deliveries = hours("2026-03", "2026-05", [], "").replace(`, "deliveries": []`, "")
-    expect run_case(erp_case([no_deliveries]))
+    expect run_case(without_field(erp_json([hours(3, 5, [], [])]), "{build}.deliveries"))
       == refusal(2, `case: "changes[0].update.progress[0].deliveries": is needed`)
   })
 }
