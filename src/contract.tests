@@ -1,8 +1,8 @@
 import ./helpers {
-  always_treat_as, change, closed, correcting, from, month, monthly, project, series, signed,
-  update_of, usual_policy,
+  always_treat_as, build_and_support, change, closed, correcting, from, month, monthly, products,
+  project, revising_one, series, signed, thirty_more, update_of, usual_policy,
 }
-import ./money { PriceChange, max_money }
+import ./money { PriceChange }
 import ./terms { Progress, Revision, StandalonePrice, UnitCount }
 
 test "the original schedule follows standalone prices and deliveries" {
@@ -38,24 +38,6 @@ test "terms that can't be scheduled are refused" {
   expect signed(1, [series("a", 1, from(1, [0]))]) fails :nothing_to_deliver("a")
   expect signed(1, [series("a", 1, [backward])]) fails :backward_months("a")
   expect signed(1, [series("a", 1, from(1, [Int.max_value(), 1]))]) fails :too_many_units("a")
-}
-
-// ASC 606's example 5: 120 products at 100 each, of which 60 have been delivered.
-fn products() -> Contract {
-  closed(signed(12_000, [series("products", 12_000, from(1, [30; 4]))]), 2)
-}
-
-fn thirty_more(price_change: PriceChange) -> Modification {
-  Modification { ..change(3, price_change), add: [series("more", 2850, from(5, [30]))] }
-}
-
-// A build that's 60% done, and support that's half delivered.
-fn build_and_support() -> Contract {
-  promises = [
-    project("build", 1000, from(1, [30, 30, 40])),
-    series("support", 400, from(1, [1; 4])),
-  ]
-  closed(signed(1400, promises), 2)
 }
 
 test "distinct goods at their standalone price are a separate contract" {
@@ -192,16 +174,12 @@ test "a booking is refused with what makes it impossible" {
   expect book(change(3, -7000), :forward_spread) fails :impossible_booking(_, :price_below_revenue)
 }
 
-fn revising(first: Int, price_change: PriceChange, revision: Revision) -> Modification {
-  Modification { ..change(first, price_change), revise: [revision] }
-}
-
 // The standard rounds progress to 51.2%, and so prints a catch-up of 91,200.
 test "ASC 606's example 8: a building's floor plan changes when it's 60% done" {
   building = project("building", 1_000_000, from(1, [420_000, 280_000]))
   costs = Revision { promise: "building", deliveries: from(2, [400_000]) }
   outcome =
-    closed(signed(1_000_000, [building]), 1).modify(revising(2, 350_000, costs), usual_policy())
+    closed(signed(1_000_000, [building]), 1).modify(revising_one(2, 350_000, costs), usual_policy())
   expect (outcome.treatment, outcome.catch_up) == (:catch_up, 91_463.41)
   expect monthly(outcome.contract) == [600_000, 750_000]
 }
@@ -231,37 +209,39 @@ test "today's standalone prices neither prevent a separate contract nor touch th
 
 test "a reduction keeps the standalone price of each unit, unless a new one is given" {
   fewer = Revision { promise: "products", deliveries: from(3, [30]) }
-  outcome = products().modify(revising(3, -3000, fewer), usual_policy())
+  outcome = products().modify(revising_one(3, -3000, fewer), usual_policy())
   expect outcome.shares[0].standalone_value == 3000
   expect monthly(outcome.contract) == [3000, 3000, 3000]
-  cheaper = revising(3, -3000, Revision { ..fewer, standalone_price: 4500 })
+  cheaper = revising_one(3, -3000, Revision { ..fewer, standalone_price: 4500 })
   expect products().modify(cheaper, usual_policy()).shares[0].standalone_value == 1500
 }
 
 test "a finished obligation that's reopened is part done again" {
   house = closed(signed(100, [project("house", 100, from(1, [10]))]), 1)
-  porch = revising(2, 20, Revision { promise: "house", deliveries: from(2, [10]) })
+  porch = revising_one(2, 20, Revision { promise: "house", deliveries: from(2, [10]) })
   expect house.modify(porch, usual_policy()).catch_up == -40
 }
 
 test "canceling the rest earns what's still owed at once" {
   cancel = Revision { promise: "products", deliveries: [] }
-  expect monthly(products().modify(revising(3, -5000, cancel), usual_policy()).contract)
+  expect monthly(products().modify(revising_one(3, -5000, cancel), usual_policy()).contract)
     == [3000, 3000, 1000]
 }
 
 test "a promise that's canceled before it begins leaves only its fee, and can be revived" {
   cancel = Revision { promise: "a", deliveries: [] }
   unstarted = signed(100, [series("a", 100, from(5, [1]))])
-  expect monthly(unstarted.modify(revising(1, -100, cancel), usual_policy()).contract) == []
-  canceled = unstarted.modify(revising(1, -90, cancel), usual_policy()).contract
+  expect monthly(unstarted.modify(revising_one(1, -100, cancel), usual_policy()).contract) == []
+  canceled = unstarted.modify(revising_one(1, -90, cancel), usual_policy()).contract
   expect monthly(canceled) == [10]
 
   revive = Revision { promise: "a", deliveries: from(5, [1]) }
   repriced = Modification { ..change(2, 1), standalone_prices: Map.of_pairs([("a", 1)]) }
   expect canceled.modify(repriced, usual_policy()) fails :nothing_to_deliver("a")
-  expect canceled.modify(revising(2, 90, revive), usual_policy()) fails :needs_standalone_price("a")
-  priced = revising(2, 90, Revision { ..revive, standalone_price: 100 })
+  expect canceled.modify(revising_one(2, 90, revive), usual_policy()) fails :needs_standalone_price(
+    "a"
+  )
+  priced = revising_one(2, 90, Revision { ..revive, standalone_price: 100 })
   expect monthly(canceled.modify(priced, usual_policy()).contract) == [10, 90]
 }
 
@@ -269,14 +249,14 @@ test "a fee that a forward spread left out is remeasured, as no units were done 
   cancel = Revision { promise: "a", deliveries: [] }
   revive = Revision { promise: "a", deliveries: from(2, [1, 1]), standalone_price: 100 }
   var contract = signed(100, [project("a", 100, from(5, [1]))])
-  contract = contract.modify(revising(1, -90, cancel), usual_policy()).contract
-  contract = contract.modify(revising(2, 90, revive), usual_policy(), :forward_spread).contract
+  contract = contract.modify(revising_one(1, -90, cancel), usual_policy()).contract
+  contract = contract.modify(revising_one(2, 90, revive), usual_policy(), :forward_spread).contract
   expect monthly(contract) == [10, 45, 45]
   expect contract.modify(change(3, 20), usual_policy()).catch_up == 120 / 2 - 55
 }
 
 test "a late cancellation goes by corrected units, and listing only zeros cancels too" {
-  cancel = revising(3, -400, Revision { promise: "build", deliveries: from(4, each([], [0])) })
+  cancel = revising_one(3, -400, Revision { promise: "build", deliveries: from(4, each([], [0])) })
   contract = closed(build_and_support(), 3)
   expect contract.modify(cancel, usual_policy()) fails :too_late_to_cancel("build", month(3))
 

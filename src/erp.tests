@@ -1,8 +1,9 @@
 // The owner's worked example: the contract "ERP", and the changes that the tests make to it. Months
 // are numbers, as in helpers.tests, so 1 is 2026-01.
-import ./helpers { correcting, from, month, project, series }
-import ./history { Change, History }
-import ./money { PriceChange }
+import ./contract { Outcome }
+import ./helpers { correcting, from, month, project, series, usual_policy }
+import ./history { Change, History, Step }
+import ./money { Money, PriceChange }
 import ./policy { Treatment }
 import ./terms { Modification, Progress, Promise, Revision, Terms, Timetable, UnitCount, Update }
 
@@ -125,4 +126,30 @@ pub const short_april = may_hours([(4, 120)], 240)
 // Lists another promise in an update, ahead of those that it has.
 pub fn also_listing(change: Change, timetable: Timetable) -> Change {
   edit_update(change, it => it.progress.insert(0, timetable))
+}
+
+// What the tests read back.
+
+pub fn last_step(changes: [Change]) -> Step {
+  erp_case(changes).replay(usual_policy()).steps[changes.size - 1]
+}
+
+pub fn after_seats(last: Change) -> Outcome {
+  replayed = erp_case([seats, last]).replay(usual_policy())
+  replayed.steps[1].outcome() else panic("it's a modification")
+}
+
+// The month and the amount of each line that a promise has scheduled, with any catch-up first.
+pub fn ahead(step: Step, promise: Str) -> List<(Int, Money)> {
+  lines = step.contract().schedule.scheduled.filter(line => line.promise == promise)
+  lines.map(line => (month(0).months_until(line.month), line.amount))
+}
+
+pub fn each_month(first: Int, last: Int, amount: Money) -> List<(Int, Money)> {
+  List.filled_by(last - first + 1, at => (first + at, amount))
+}
+
+// Each share's standalone value and amount.
+pub fn allocated(step: Step) -> List<(Money, Money)> {
+  (step.outcome()?.shares else []).map(share => (share.standalone_value, share.amount))
 }

@@ -1,11 +1,13 @@
 // Short ways to write test data.
 import json
 import time { YearMonth }
+import ./allocation { Line }
 import ./contract { Contract }
 import ./money { Money, Price, PriceChange }
 import ./policy { Policy, Row, Treatment }
 import ./terms {
-  Actual, Modification, Progress, Promise, StandalonePrice, Terms, Timetable, UnitCount, Update,
+  Actual, Modification, Progress, Promise, Revision, StandalonePrice, Terms, Timetable, UnitCount,
+  Update,
 }
 
 pub const usual_policy_json: [u8] = embed "../examples/policy.json"
@@ -62,4 +64,38 @@ pub fn always_treat_as(treatment: Treatment) -> Policy { Policy { rows: [Row { t
 pub fn closed(take contract: Contract, last: Int) -> Contract {
   contract.close_through(month(last))
   contract
+}
+
+// ASC 606's example 5: 120 products at 100 each, of which 60 have been delivered.
+pub fn products() -> Contract {
+  closed(signed(12_000, [series("products", 12_000, from(1, [30; 4]))]), 2)
+}
+
+pub fn thirty_more(price_change: PriceChange) -> Modification {
+  Modification { ..change(3, price_change), add: [series("more", 2850, from(5, [30]))] }
+}
+
+// A build that's 60% done, and support that's half delivered.
+pub fn build_and_support() -> Contract {
+  promises = [
+    project("build", 1000, from(1, [30, 30, 40])),
+    series("support", 400, from(1, [1; 4])),
+  ]
+  closed(signed(1400, promises), 2)
+}
+
+pub fn revising_one(first: Int, price_change: PriceChange, revision: Revision) -> Modification {
+  Modification { ..change(first, price_change), revise: [revision] }
+}
+
+pub fn canceling(name: Str, first: Int) -> Modification {
+  Modification { ..change(first, 0), revise: [Revision { promise: name, deliveries: [] }] }
+}
+
+pub fn catch_up_line(number: Int, promise: Str, amount: Money) -> Line {
+  Line { month: month(number), promise, kind: :catch_up, units: 0, amount }
+}
+
+pub fn revenue_of(lines: [Line], promise: Str) -> Money {
+  lines.filter(line => line.promise == promise).sum(line => line.amount)
 }

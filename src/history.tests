@@ -1,13 +1,14 @@
 import json
 import ./cases { Cents, Entries, Few, booked_case_file, case_file }
 import ./erp {
-  also_listing, as_planned, booked, closed_through, edit_modification, edit_update, amending,
-  cancel_services, cancel_build, late_cancel, credit, cut, erp_case, extra, hours, may_hours,
-  monthly_units, overrun, phase_2, repricing, rise, seats, short_april, slip, training, update,
-  uplift,
+  after_seats, ahead, allocated, also_listing, amending, as_planned, booked, cancel_build,
+  cancel_services, closed_through, credit, cut, each_month, edit_modification, edit_update,
+  erp_case, extra, hours, last_step, late_cancel, may_hours, monthly_units, overrun, phase_2,
+  repricing, rise, seats, short_april, slip, training, update, uplift,
 }
-import ./helpers { change, from, month, monthly, series, update_of, usual_policy }
-import ./money { Money }
+import ./helpers {
+  catch_up_line, change, from, month, monthly, revenue_of, series, update_of, usual_policy,
+}
 import ./terms { Revision, Timetable, UnitCount }
 
 fn replay(changes: [Change]) -> Replay {
@@ -130,15 +131,6 @@ test "a case file that's all booked gives the same schedules under every policy"
   }
 }
 
-fn after_seats(last: Change) -> Outcome {
-  replayed = erp_case([seats, last]).replay(usual_policy())
-  replayed.steps[1].outcome() else panic("it's a modification")
-}
-
-fn catch_up_line(number: Int, promise: Str, amount: Money) -> Line {
-  Line { month: month(number), promise, kind: :catch_up, units: 0, amount }
-}
-
 test "canceling for just what's unearned moves no revenue" {
   outcome = after_seats(cancel_services(-30_000))
   expect (outcome.treatment, outcome.catch_up) == (:catch_up, 0)
@@ -177,10 +169,6 @@ test "a credit of a cent after the last delivery takes just a cent" {
   expect after_seats(credit).contract.schedule.scheduled == [catch_up_line(13, "License", -0.01)]
 }
 
-fn revenue_of(lines: [Line], promise: Str) -> Money {
-  lines.filter(line => line.promise == promise).sum(line => line.amount)
-}
-
 test "whatever came before, canceling everything moves each promise only as the catch-up does" (
   entries: Entries,
   wait: Few,
@@ -211,20 +199,6 @@ test "an earlier catch-up in the same month counts as revenue to date" {
   outcome = first.modify(change(13, -first.schedule.price), usual_policy())
   expect outcome.contract.schedule.scheduled[1] == catch_up_line(13, "License", -179_999.99)
   expect outcome.shares.all(share => share.amount == 0)
-}
-
-fn last_step(changes: [Change]) -> Step {
-  erp_case(changes).replay(usual_policy()).steps[changes.size - 1]
-}
-
-// The month and the amount of each line that a promise has scheduled, with any catch-up first.
-fn ahead(step: Step, promise: Str) -> List<(Int, Money)> {
-  lines = step.contract().schedule.scheduled.filter(line => line.promise == promise)
-  lines.map(line => (month(0).months_until(line.month), line.amount))
-}
-
-fn each_month(first: Int, last: Int, amount: Money) -> List<(Int, Money)> {
-  List.filled_by(last - first + 1, at => (first + at, amount))
 }
 
 test "an overrun takes nothing from Support" {
@@ -343,11 +317,6 @@ test "a separate contract can't be corrected from before it began, but the origi
     "Hours",
     :corrected_too_early("Migration", month(7), month(8)),
   )
-}
-
-// Each share's standalone value and amount.
-fn allocated(step: Step) -> List<(Money, Money)> {
-  (step.outcome()?.shares else []).map(share => (share.standalone_value, share.amount))
 }
 
 test "a rise after a forward spread remeasures just the work since then" {

@@ -1,23 +1,10 @@
 import ./contract { Contract }
 import ./helpers {
-  always_treat_as, change, closed, correcting, from, month, monthly, project, series, signed,
-  update_of, usual_policy,
+  always_treat_as, build_and_support, canceling, change, closed, correcting, from, month, monthly,
+  project, signed, update_of, usual_policy,
 }
 import ./money { max_money }
-import ./terms { Modification, Progress, Revision, UnitCount, Update }
-
-// A build that's 60% done, and support that's half delivered.
-fn build_and_support() -> Contract {
-  promises = [
-    project("build", 1000, from(1, [30, 30, 40])),
-    series("support", 400, from(1, [1; 4])),
-  ]
-  closed(signed(1400, promises), 2)
-}
-
-fn canceling(name: Str, first: Int) -> Modification {
-  Modification { ..change(first, 0), revise: [Revision { promise: name, deliveries: [] }] }
-}
+import ./terms { Progress, UnitCount, Update }
 
 test "an overrun takes revenue back from its own promise alone" {
   updated = build_and_support().update(update_of("build", 3, [70, 70]))
