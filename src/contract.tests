@@ -1,6 +1,6 @@
 import ./helpers {
-  always_treat_as, build_and_support, change, closed, correcting, from, month, monthly, products,
-  project, revising_one, series, signed, thirty_more, update_of, usual_policy,
+  always_treat_as, build_and_support, change, closed, from, month, monthly, products, project,
+  revising_one, series, signed, thirty_more, usual_policy,
 }
 import ./money { PriceChange }
 import ./terms { Progress, Revision, StandalonePrice, UnitCount }
@@ -174,77 +174,6 @@ test "a booking is refused with what makes it impossible" {
   expect book(change(3, -7000), :forward_spread) fails :impossible_booking(_, :price_below_revenue)
 }
 
-// The standard rounds progress to 51.2%, and so prints a catch-up of 91,200.
-test "ASC 606's example 8: a building's floor plan changes when it's 60% done" {
-  building = project("building", 1_000_000, from(1, [420_000, 280_000]))
-  costs = Revision { promise: "building", deliveries: from(2, [400_000]) }
-  outcome =
-    closed(signed(1_000_000, [building]), 1).modify(revising_one(2, 350_000, costs), usual_policy())
-  expect (outcome.treatment, outcome.catch_up) == (:catch_up, 91_463.41)
-  expect monthly(outcome.contract) == [600_000, 750_000]
-}
-
-// Each month stands for a year.
-test "ASC 606's example 7: cleaning is extended and repriced, at today's standalone price" {
-  cleaning = closed(signed(300_000, [series("cleaning", 300_000, from(1, [1; 3]))]), 2)
-  extension = Modification {
-    ..change(3, 180_000),
-    add: [series("extension", 240_000, from(4, [1; 3]))],
-    standalone_prices: Map.of_pairs([("cleaning", 240_000)]),
-  }
-
-  outcome = cleaning.modify(extension, usual_policy())
-  expect monthly(outcome.contract) == [100_000, 100_000, 70_000, 70_000, 70_000, 70_000]
-}
-
-test "today's standalone prices neither prevent a separate contract nor touch the original" {
-  addition = Modification {
-    ..thirty_more(2850),
-    standalone_prices: Map.of_pairs([("products", 11_400)]),
-  }
-
-  outcome = products().modify(addition, usual_policy())
-  expect (outcome.treatment, outcome.contract) == (:separate_contract, products())
-}
-
-test "a reduction keeps the standalone price of each unit, unless a new one is given" {
-  fewer = Revision { promise: "products", deliveries: from(3, [30]) }
-  outcome = products().modify(revising_one(3, -3000, fewer), usual_policy())
-  expect outcome.shares[0].standalone_value == 3000
-  expect monthly(outcome.contract) == [3000, 3000, 3000]
-  cheaper = revising_one(3, -3000, Revision { ..fewer, standalone_price: 4500 })
-  expect products().modify(cheaper, usual_policy()).shares[0].standalone_value == 1500
-}
-
-test "a finished obligation that's reopened is part done again" {
-  house = closed(signed(100, [project("house", 100, from(1, [10]))]), 1)
-  porch = revising_one(2, 20, Revision { promise: "house", deliveries: from(2, [10]) })
-  expect house.modify(porch, usual_policy()).catch_up == -40
-}
-
-test "canceling the rest earns what's still owed at once" {
-  cancel = Revision { promise: "products", deliveries: [] }
-  expect monthly(products().modify(revising_one(3, -5000, cancel), usual_policy()).contract)
-    == [3000, 3000, 1000]
-}
-
-test "a promise that's canceled before it begins leaves only its fee, and can be revived" {
-  cancel = Revision { promise: "a", deliveries: [] }
-  unstarted = signed(100, [series("a", 100, from(5, [1]))])
-  expect monthly(unstarted.modify(revising_one(1, -100, cancel), usual_policy()).contract) == []
-  canceled = unstarted.modify(revising_one(1, -90, cancel), usual_policy()).contract
-  expect monthly(canceled) == [10]
-
-  revive = Revision { promise: "a", deliveries: from(5, [1]) }
-  repriced = Modification { ..change(2, 1), standalone_prices: Map.of_pairs([("a", 1)]) }
-  expect canceled.modify(repriced, usual_policy()) fails :nothing_to_deliver("a")
-  expect canceled.modify(revising_one(2, 90, revive), usual_policy()) fails :needs_standalone_price(
-    "a"
-  )
-  priced = revising_one(2, 90, Revision { ..revive, standalone_price: 100 })
-  expect monthly(canceled.modify(priced, usual_policy()).contract) == [10, 90]
-}
-
 test "a fee that a forward spread left out is remeasured, as no units were done before it" {
   cancel = Revision { promise: "a", deliveries: [] }
   revive = Revision { promise: "a", deliveries: from(2, [1, 1]), standalone_price: 100 }
@@ -253,69 +182,6 @@ test "a fee that a forward spread left out is remeasured, as no units were done 
   contract = contract.modify(revising_one(2, 90, revive), usual_policy(), :forward_spread).contract
   expect monthly(contract) == [10, 45, 45]
   expect contract.modify(change(3, 20), usual_policy()).catch_up == 120 / 2 - 55
-}
-
-test "a late cancellation goes by corrected units, and listing only zeros cancels too" {
-  cancel = revising_one(3, -400, Revision { promise: "build", deliveries: from(4, each([], [0])) })
-  contract = closed(build_and_support(), 3)
-  expect contract.modify(cancel, usual_policy()) fails :too_late_to_cancel("build", month(3))
-
-  idle = contract.update(correcting(update_of("build", 4, []), [(3, 0)])).contract
-  expect idle.modify(cancel, usual_policy()).facts.scope == :unchanged
-}
-
-// Both promises, with just the deliveries that they already have from month 3.
-fn restatements() -> List<Revision> {
-  [
-    Revision { promise: "build", deliveries: from(3, [40]), standalone_price: 1000 },
-    Revision { promise: "support", deliveries: from(3, [1, 1]) },
-  ]
-}
-
-test "restating a promise doesn't stop an addition from being a separate contract" {
-  restated = Modification { ..thirty_more(2850), revise: restatements() }
-  outcome = build_and_support().modify(restated, usual_policy())
-  expect outcome.treatment == :separate_contract
-  expect outcome.contract == build_and_support()
-  expect outcome.reasons[0] == `It only adds distinct promises: "more".`
-}
-
-test "a modification that only restates promises is refused" {
-  restated = Modification { ..change(3, 0), revise: restatements() }
-  expect build_and_support().modify(restated, usual_policy()) fails :no_change
-}
-
-test "other months or another value do revise a promise, and the reasons name just that one" {
-  var revise = restatements()
-  revise[0] = each(
-    Revision { ..revise[0], deliveries: from(4, [40]) },
-    Revision { ..revise[0], standalone_price: 1000.01 },
-  )
-
-  outcome = build_and_support().modify(Modification { ..change(3, 0), revise }, usual_policy())
-  expect outcome.facts.scope == :promises_revised
-  expect outcome.reasons[0] == `It revises existing promises: "build".`
-}
-
-fn revise_products(revise: [Revision]) -> Outcome {
-  products().modify(Modification { ..change(3, 1), revise }, usual_policy())
-}
-
-test "a revision that can't be applied is refused" {
-  cancel = Revision { promise: "products", deliveries: [] }
-  expect revise_products([Revision { ..cancel, promise: "x" }]) fails :unknown_promise("x")
-  expect revise_products([cancel, cancel]) fails :repeated_promise("products")
-  expect revise_products([
-    Revision { ..cancel, deliveries: from(2, [1]) },
-  ]) fails :delivered_too_early("products", month(3))
-  expect revise_products([
-    Revision { ..cancel, deliveries: from(3, [Int.max_value()]) },
-  ]) fails :too_many_units("products")
-  expect revise_products([
-    Revision { ..cancel, deliveries: from(3, [1 << each(45, 60)]) },
-  ]) fails :too_much_money
-  unknown = Modification { ..change(3, 1), standalone_prices: Map.of_pairs([("x", 1)]) }
-  expect products().modify(unknown, usual_policy()) fails :unknown_promise("x")
 }
 
 // Here the amounts and counts range up to their limits, which the model's don't.

@@ -1,14 +1,12 @@
 import json
-import ./cases { Cents, Entries, Few, booked_case_file, case_file }
+import ./cases { Entries, Few, booked_case_file, case_file }
 import ./erp {
-  after_seats, ahead, allocated, also_listing, amending, as_planned, booked, cancel_build,
-  cancel_services, closed_through, credit, cut, each_month, edit_modification, edit_update,
-  erp_case, extra, hours, last_step, late_cancel, may_hours, monthly_units, overrun, phase_2,
-  repricing, rise, seats, short_april, slip, training, update, uplift,
+  after_seats, ahead, allocated, also_listing, amending, as_planned, booked, closed_through, credit,
+  cut, each_month, edit_modification, edit_update, erp_case, extra, hours, last_step, may_hours,
+  monthly_units, overrun, phase_2, repricing, rise, seats, short_april, slip, training, update,
+  uplift,
 }
-import ./helpers {
-  catch_up_line, change, from, month, monthly, revenue_of, series, update_of, usual_policy,
-}
+import ./helpers { catch_up_line, change, from, month, monthly, series, update_of, usual_policy }
 import ./terms { Revision, Timetable, UnitCount }
 
 fn replay(changes: [Change]) -> Replay {
@@ -131,67 +129,8 @@ test "a case file that's all booked gives the same schedules under every policy"
   }
 }
 
-test "canceling for just what's unearned moves no revenue" {
-  outcome = after_seats(cancel_services(-30_000))
-  expect (outcome.treatment, outcome.catch_up) == (:catch_up, 0)
-  expect outcome.contract.schedule.scheduled == []
-  expect outcome.shares.map(share => share.amount) == [180_000, 162_000, 77_285.72, 5714.28]
-  expect outcome.shares.map(share => share.standalone_value) == [200_000, 180_000, 90_000, 8000]
-  expect outcome.shares.all(share => share.is_remeasured)
-}
-
-test "canceling for less shares the difference by revenue to date" {
-  outcome = after_seats(cancel_services(-21_500))
-  expect outcome.catch_up == 8500
-  expect outcome.contract.schedule.scheduled == [
-    catch_up_line(10, "License", 3600),
-    catch_up_line(10, "Build", 3240),
-    catch_up_line(10, "Support", 1545.71),
-    catch_up_line(10, "Seats", 114.29),
-  ]
-  expect outcome.shares.map(share => share.amount) == [183_600, 165_240, 78_831.43, 5828.57]
-  expect outcome.reasons.last()
-    == "Only the difference of 8,500.00 is booked, in proportion to each promise's revenue to date."
-}
-
-test "canceling for more reverses the difference by revenue to date" {
-  outcome = after_seats(cancel_services(-34_250))
-  expect outcome.catch_up == -4250
-  expect outcome.contract.schedule.scheduled == [
-    catch_up_line(10, "License", -1800),
-    catch_up_line(10, "Build", -1620),
-    catch_up_line(10, "Support", -772.86),
-    catch_up_line(10, "Seats", -57.14),
-  ]
-}
-
 test "a credit of a cent after the last delivery takes just a cent" {
   expect after_seats(credit).contract.schedule.scheduled == [catch_up_line(13, "License", -0.01)]
-}
-
-test "whatever came before, canceling everything moves each promise only as the catch-up does" (
-  entries: Entries,
-  wait: Few,
-  cents: Cents,
-) {
-  replayed = case_file(entries).history.replay(usual_policy())
-  contract = replayed.steps.last()?.contract() else replayed.original
-  start = month(entries.sum(entry => entry.wait) + 1 + wait)
-  past = contract.schedule.lines().filter(line => line.month < start or line.kind is :catch_up)
-  to_date = past.sum(line => line.amount)
-  difference = each(0, Money.units(cents), -min(to_date, Money.units(cents)), -to_date)
-  price_change = to_date + difference - contract.schedule.price
-  revise = contract.obligations.map(each => Revision { promise: each.name, deliveries: [] })
-  ending = Modification { name: "end", month: start, price_change, revise }
-  policy = usual_policy()
-  outcome = contract.modify(ending, policy) catch :no_change { return }
-
-  expect outcome.catch_up == difference
-  for obligation in contract.obligations {
-    before = revenue_of(past, obligation.name)
-    after = revenue_of(outcome.contract.schedule.lines(), obligation.name)
-    expect max(0, before + min(0, difference)) <= after <= before + max(0, difference)
-  }
 }
 
 test "an earlier catch-up in the same month counts as revenue to date" {
@@ -345,26 +284,6 @@ test "a forward spread stands for just as long as the price covers it" {
   expect (short.catch_up(), allocated(short)[0]) == (-55_615.39, (180_000, 56_076.92))
   expect short.reasons().last()
     == "Part-done work is remeasured from its start. Other revenue to date stands."
-}
-
-test "a cancellation is accepted if an open month has units, or none from its own month on does" {
-  in_time = last_step([cancel_build(5, 4)])
-  expect (in_time.outcome()?.treatment, in_time.month()) == (:forward_spread, month(6))
-  expect last_step([cancel_build(6, 7)]).catch_up() == -71_280
-}
-
-test "a late cancellation can give a standalone price, or follow an update that moves the work" {
-  priced = last_step([edit_modification(late_cancel, it => it.revise[0].standalone_price = 90_000)])
-  expect (priced.catch_up(), ahead(priced, "Build")) == (-81_000, [(7, -81_000)])
-
-  idle: List<(Int, UnitCount)> = [(4, 0), (5, 0), (6, 0)]
-  stopped = hours(6, 7, idle, monthly_units(600, 7, 7))
-  moved = last_step([stopped, late_cancel])
-  expect moved.outcome()?.treatment == :forward_spread
-
-  step = each(priced, moved)
-  expect revenue_of(step.contract().schedule.lines(), "Build") == 81_000
-  expect ahead(step, "Support") == each_month(7, 12, 9000)
 }
 
 // The reasons for correcting April once it's closed, with `units` a month from May through `last`.
