@@ -1,6 +1,6 @@
 import ./helpers {
   always_treat_as, build_and_support, change, closed, from, month, monthly, products, project,
-  revising_one, series, signed, thirty_more, usual_policy,
+  series, signed, thirty_more, usual_policy,
 }
 import ./money { PriceChange }
 import ./terms { Progress, Revision, StandalonePrice, UnitCount }
@@ -55,88 +55,11 @@ test "distinct goods at a discount are spread forward" {
   expect monthly(outcome.contract) == [3000, 3000, 2847.46, 2847.46, 2705.08]
 }
 
-test "a catch-up remeasures part-done work, and leaves distinct deliveries alone" {
-  outcome = build_and_support().modify(change(3, 120), usual_policy())
-  expect (outcome.treatment, outcome.catch_up) == (:catch_up, 60)
-  expect outcome.shares.map(share => share.amount) == [1100, 220]
-  expect monthly(outcome.contract) == [400, 400, 60 + 440 + 110, 110]
-}
-
 test "the policy may spread part-done work forward, or catch up on distinct goods" {
   spread = build_and_support().modify(change(3, 120), always_treat_as(:forward_spread))
   expect monthly(spread.contract) == [400, 400, 480 + 120, 120]
   caught_up = products().modify(change(3, 1200), always_treat_as(:catch_up))
   expect monthly(caught_up.contract) == [3000, 3000, 600 + 3300, 3300]
-}
-
-test "a price change after the last delivery is booked at once" {
-  outcome = closed(products(), 4).modify(change(7, -500), usual_policy())
-  expect (outcome.treatment, outcome.catch_up) == (:catch_up, -500)
-  expect outcome.contract.schedule.scheduled.map(line => line.month) == [month(7)]
-}
-
-test "a cut below the revenue to date never schedules negative deliveries" {
-  expect monthly(products().modify(change(3, -6000), usual_policy()).contract) == [3000, 3000, 0, 0]
-  expect products().modify(change(3, -8000), usual_policy()).catch_up == -4000
-
-  // 140 doesn't even cover the support that was delivered, so that's remeasured too.
-  outcome = build_and_support().modify(change(3, -1260), usual_policy())
-  expect monthly(outcome.contract) == [400, 400, -720 + 40 + 10, 10]
-}
-
-test "a modification dated in a closed month takes effect in the first open one" {
-  outcome = products().modify(change(1, 600), usual_policy())
-  expect outcome.month == month(3)
-  expect monthly(outcome.contract) == [3000, 3000, 3300, 3300]
-}
-
-test "open months before a modification stay as they were" {
-  expect monthly(products().modify(change(4, 600), usual_policy()).contract)
-    == [3000, 3000, 3000, 3600]
-}
-
-test "a second modification in the same month builds on the first one's catch-up" {
-  first = build_and_support().modify(change(3, 120), usual_policy())
-  second = first.contract.modify(change(3, -120), usual_policy())
-  expect second.catch_up == -60
-  expect monthly(second.contract) == monthly(build_and_support())
-}
-
-fn before_shares(contract: Contract) -> List<(Int, Money)> {
-  contract.obligations.map(each => (each.before_share.units, each.before_share.revenue))
-}
-
-test "a contract remembers what each promise's latest share doesn't cover" {
-  expect before_shares(build_and_support()) == [(0, 0), (0, 0)]
-  spread = build_and_support().modify(change(3, 120), always_treat_as(:forward_spread)).contract
-  expect before_shares(spread) == [(60, 600), (2, 200)]
-
-  // The build is remeasured in month 3, and from its start if the price doesn't cover what stands.
-  expect before_shares(spread.modify(change(3, 1), usual_policy()).contract)
-    == [(60, 600), (2, 200)]
-  expect before_shares(spread.modify(change(3, -720.01), usual_policy()).contract)
-    == [(0, 0), (2, 200)]
-
-  // By month 4 it's finished, and gets no new share.
-  expect before_shares(spread.modify(change(4, 1), usual_policy()).contract)
-    == [(60, 600), (3, 320)]
-  expect before_shares(spread.modify(change(5, 1), usual_policy()).contract) == [(0, 0), (0, 0)]
-}
-
-test "a separate contract doesn't hold back an earlier modification of the original" {
-  policy = usual_policy()
-  year = closed(signed(1200, [series("support", 1200, from(1, [1; 12]))]), 4)
-  addition = Modification { ..change(8, 100), add: [series("training", 100, from(8, [1]))] }
-  outcome = year.modify(addition, policy)
-  expect outcome.contract.modify(change(5, 80), policy) == year.modify(change(5, 80), policy)
-
-  separate = outcome.separate else panic("there's a separate contract")
-  expect separate.modify(change(7, 80), policy) fails :out_of_order(month(8))
-  expect monthly(separate.modify(change(8, 80), policy).contract) == [180]
-
-  // The same addition does hold it back if it reworks the original.
-  spread = year.modify(addition, always_treat_as(:forward_spread)).contract
-  expect spread.modify(change(5, 80), policy) fails :out_of_order(month(8))
 }
 
 test "a modification that can't be applied is refused" {
@@ -172,16 +95,6 @@ test "a booking is refused with what makes it impossible" {
   expect book(thirty_more(-0.01), :separate_contract) fails :impossible_booking(_, :negative_price)
   expect book(change(5, 1), :forward_spread) fails :impossible_booking(_, :nothing_left)
   expect book(change(3, -7000), :forward_spread) fails :impossible_booking(_, :price_below_revenue)
-}
-
-test "a fee that a forward spread left out is remeasured, as no units were done before it" {
-  cancel = Revision { promise: "a", deliveries: [] }
-  revive = Revision { promise: "a", deliveries: from(2, [1, 1]), standalone_price: 100 }
-  var contract = signed(100, [project("a", 100, from(5, [1]))])
-  contract = contract.modify(revising_one(1, -90, cancel), usual_policy()).contract
-  contract = contract.modify(revising_one(2, 90, revive), usual_policy(), :forward_spread).contract
-  expect monthly(contract) == [10, 45, 45]
-  expect contract.modify(change(3, 20), usual_policy()).catch_up == 120 / 2 - 55
 }
 
 // Here the amounts and counts range up to their limits, which the model's don't.

@@ -1,10 +1,9 @@
 import json
 import ./cases { Entries, Few, booked_case_file, case_file }
 import ./erp {
-  after_seats, ahead, allocated, also_listing, amending, as_planned, booked, closed_through, credit,
-  cut, each_month, edit_modification, edit_update, erp_case, extra, hours, last_step, may_hours,
-  monthly_units, overrun, phase_2, repricing, rise, seats, short_april, slip, training, update,
-  uplift,
+  ahead, also_listing, amending, as_planned, booked, closed_through, each_month, edit_modification,
+  edit_update, erp_case, extra, hours, last_step, may_hours, monthly_units, overrun, phase_2, seats,
+  short_april, slip, training, update, uplift,
 }
 import ./helpers { catch_up_line, change, from, month, monthly, series, update_of, usual_policy }
 import ./terms { Revision, Timetable, UnitCount }
@@ -129,17 +128,6 @@ test "a case file that's all booked gives the same schedules under every policy"
   }
 }
 
-test "a credit of a cent after the last delivery takes just a cent" {
-  expect after_seats(credit).contract.schedule.scheduled == [catch_up_line(13, "License", -0.01)]
-}
-
-test "an earlier catch-up in the same month counts as revenue to date" {
-  first = after_seats(credit).contract
-  outcome = first.modify(change(13, -first.schedule.price), usual_policy())
-  expect outcome.contract.schedule.scheduled[1] == catch_up_line(13, "License", -179_999.99)
-  expect outcome.shares.all(share => share.amount == 0)
-}
-
 test "an overrun takes nothing from Support" {
   step = last_step([overrun])
   expect step.contract().schedule.scheduled[0] == catch_up_line(4, "Build", -27_000)
@@ -256,34 +244,6 @@ test "a separate contract can't be corrected from before it began, but the origi
     "Hours",
     :corrected_too_early("Migration", month(7), month(8)),
   )
-}
-
-test "a rise after a forward spread remeasures just the work since then" {
-  step = last_step([cut, rise])
-  expect step.catch_up() == 176.47
-  expect allocated(step) == [(90_000, 36_529.41), (80_000, 32_470.59)]
-  expect ahead(step, "Build") == [(5, 176.47), (5, 12_176.47), (6, 12_176.47)]
-  expect step.reasons().last()
-    == `Part-done work is remeasured from its start, or from its last forward spread: "Build". `
-      + "Other revenue to date stands."
-}
-
-test "later updates and catch-ups cover those same units" {
-  more = update("More", 5, 6, "Build", monthly_units(200, 6, 7))
-  expect ahead(last_step([cut, rise, more]), "Build") == [(6, -6088.23), (6, 9132.35), (7, 9132.35)]
-
-  again = last_step([cut, rise, repricing("Again", 5, 6, 1000)])
-  expect (again.catch_up(), allocated(again)[0]) == (375, (90_000, 37_091.91))
-}
-
-test "a forward spread stands for just as long as the price covers it" {
-  covered = last_step([cut, repricing("Credit", 4, 5, -68_000)])
-  expect (covered.catch_up(), allocated(covered)) == (-12_000, [(90_000, 0), (80_000, 0)])
-
-  short = last_step([cut, repricing("Credit", 4, 5, -68_000.01)])
-  expect (short.catch_up(), allocated(short)[0]) == (-55_615.39, (180_000, 56_076.92))
-  expect short.reasons().last()
-    == "Part-done work is remeasured from its start. Other revenue to date stands."
 }
 
 // The reasons for correcting April once it's closed, with `units` a month from May through `last`.

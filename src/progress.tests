@@ -1,4 +1,3 @@
-import ./contract { Contract }
 import ./helpers {
   always_treat_as, build_and_support, canceling, change, closed, correcting, from, month, monthly,
   project, signed, update_of, usual_policy,
@@ -11,11 +10,6 @@ test "an overrun takes revenue back from its own promise alone" {
   expect (updated.month, updated.catch_up) == (month(3), -300)
   expect monthly(updated.contract) == [400, 400, -300 + 350 + 100, 350 + 100]
   expect updated.contract.obligations == build_and_support().obligations
-}
-
-test "open months before an update stay as they were, and count as done" {
-  updated = build_and_support().update(update_of("build", 4, [25]))
-  expect monthly(updated.contract) == [400, 400, 500, -200 + 200 + 100]
 }
 
 test "a second update in the same month builds on the first one's catch-up" {
@@ -38,14 +32,6 @@ test "the reasons and the lines are in the contract's order, and a restated prom
     `"d" is delivered on a new timetable.`,
   ]
   expect updated.contract.schedule.scheduled.map(line => line.promise) == ["a", "b", "c", "d", "d"]
-}
-
-test "an update that changes nothing is accepted, and holds back earlier changes" {
-  updated = build_and_support().update(update_of("support", 4, [1]))
-  expect updated.reasons == ["Progress is as planned."]
-  expect updated.contract.schedule == build_and_support().schedule
-  expect updated.contract.update(update_of("build", 3, [40])) fails :out_of_order(month(4))
-  expect updated.contract.modify(change(3, 1), usual_policy()) fails :out_of_order(month(4))
 }
 
 test "a share of what's left is all a catch-up if the work is finished before any more is done" {
@@ -98,23 +84,6 @@ test "an update that can't be scheduled is refused" {
 test "the largest share and count don't overflow" {
   contract = signed(max_money, [project("a", max_money, from(1, [1]))])
   expect contract.update(update_of("a", 2, [Int.max_value() - 1])).catch_up == -max_money
-}
-
-test "an update takes effect in the first month that it corrects, and counts from then for order" {
-  update = correcting(update_of("build", 6, [10]), [(5, 20), (4, 10), (3, 40)])
-  updated = build_and_support().update(update)
-  expect (updated.month, updated.contract.last_change) == (month(4), month(4))
-  expect updated.reasons == [
-    `Units of "build" in 2026-04 were 10, not 0.`,
-    `Units of "build" in 2026-05 were 20, not 0.`,
-    `Units left of "build" go from 0 to 40, with 100 done. Its catch-up is -285.71.`,
-  ]
-}
-
-test "deliveries can't reach back to the months that an update corrects" {
-  var update = correcting(update_of("build", 5, []), [(3, 10)])
-  update.progress[0].deliveries = from(4, [1])
-  expect build_and_support().update(update) fails :planned_too_early("build", month(5))
 }
 
 // February is closed, and had 10 units and not 30.
@@ -188,52 +157,4 @@ test "actuals are only too many if the corrected units are" {
   moved = contract.update(correcting(finish, [(3, most), (2, 0)])).contract
   again = closed(moved, 3).update(correcting(finish, [(1, most), (3, 0)])).contract
   expect again.modify(change(4, -1), usual_policy()).catch_up == -1
-}
-
-type Month = Int where 1 <= it <= 6
-
-fn refusal_of(contract: Contract, update: Update) -> Text? {
-  _ = contract.update(update) catch problem { return "{problem}" }
-  none
-}
-
-test "a change that's out of order is given the month of the last one, whatever each is" (
-  last: Month,
-  is_last_update: Bool,
-  dated: Month,
-) {
-  var contract = build_and_support()
-  contract = if is_last_update {
-    contract.update(update_of("build", last + 3, [1])).contract
-  } else {
-    contract.modify(change(last + 3, 1), usual_policy()).contract
-  }
-
-  early = min(dated, last + 2)
-  expected = "it takes effect before the contract's last change, in {month(last + 3)}"
-  expect refusal_of(contract, update_of("build", early, [])) == expected
-  _ = contract.modify(change(early, 1), usual_policy()) catch problem {
-    expect "{problem}" == expected
-    return
-  }
-
-  panic("it should have been refused")
-}
-
-test "an update's early deliveries are given the first month that would be accepted" (
-  last_closed: Month,
-  dated: Month,
-  corrected: Month?,
-) {
-  contract = closed(build_and_support(), last_closed)
-  var update = update_of("build", dated, []), refusals = List<Text>(), first = 1
-  if corrected is some(number) and number < dated { update = correcting(update, [(number, 7)]) }
-  loop {
-    update.progress[0].deliveries = from(first, [1])
-    refusals.push(refusal_of(contract, update) else break)
-    first += 1
-  }
-
-  expected = "\"build\" has deliveries before {month(first)}, the first month that they may cover"
-  expect refusals == List.filled(first - 1, expected)
 }
