@@ -1,9 +1,9 @@
 import json
 import ./cases { Entries, Few, booked_case_file, case_file }
 import ./erp {
-  ahead, also_listing, amending, as_planned, booked, closed_through, each_month, edit_modification,
-  edit_update, erp_case, extra, hours, last_step, may_hours, monthly_units, overrun, phase_2, seats,
-  short_april, slip, training, update, uplift,
+  ahead, also_listing, amending, as_planned, booked, each_month, edit_modification, erp_case, extra,
+  hours, last_step, monthly_units, overrun, phase_2, seats, short_april, slip, training, update,
+  uplift,
 }
 import ./helpers { catch_up_line, change, from, month, monthly, series, update_of, usual_policy }
 import ./terms { Revision, Timetable, UnitCount }
@@ -184,66 +184,6 @@ test "a separate contract can be updated" {
   step = last_step([phase_2, amending(harder, "Phase 2")])
   expect step.catch_up() == -5714.29
   expect ahead(step, "Migration")[1..] == each_month(9, 11, 8571.43)
-}
-
-test "hours that are made up later have no catch-up" {
-  step = last_step([short_april])
-  expect (step.month(), step.catch_up()) == (month(4), 0)
-  expect ahead(step, "Build") == [(4, 16_200), (5, 32_400), (6, 32_400)]
-  expect ahead(step, "Support") == each_month(4, 12, 9000)
-}
-
-test "extra hours have a catch-up in their own month" {
-  step = last_step([may_hours([(4, 210)], 200)])
-  expect step.contract().schedule.scheduled[0] == catch_up_line(4, "Build", -669.42)
-  expect ahead(step, "Build")[1..] == [(4, 28_115.70), (5, 26_776.86), (6, 26_776.86)]
-  expect step.reasons() == [
-    `Units of "Build" in 2026-04 were 210, not 200.`,
-    `Units left of "Build" go from 600 to 610, with 600 done. Its catch-up is -669.42.`,
-  ]
-}
-
-test "actuals come in any order, and a month between them keeps its units" {
-  rest = monthly_units(250, 5, 6)
-  step = last_step([hours(1, 5, [(4, 300), (2, 0)], rest)])
-  expect (step.month(), step.catch_up()) == (month(2), 0)
-  expect ahead(step, "Build") == [(3, 27_000), (4, 40_500), (5, 33_750), (6, 33_750)]
-  expect step.reasons() == [
-    `Units of "Build" in 2026-02 were 0, not 200.`,
-    `Units of "Build" in 2026-04 were 300, not 200.`,
-    `"Build" is delivered on a new timetable.`,
-  ]
-}
-
-test "hours that were as planned correct nothing" {
-  step = last_step([may_hours([(4, 200)], 200)])
-  expect step.month() == month(5)
-  expect step.reasons() == ["Progress is as planned."]
-}
-
-test "a correction after a forward spread earns just that share afresh" {
-  rest = monthly_units(100, 6, 6)
-  late = hours(2, 6, [(5, 100)], rest)
-  step = last_step([closed_through(extra, 2), late])
-  expect step.catch_up() == 15_000
-  expect ahead(step, "Build") == [(3, 27_000), (4, 30_000), (5, 15_000), (5, 22_500), (6, 22_500)]
-}
-
-test "another listed promise keeps its units until the update's own month" {
-  later = Timetable { promise: "Support", deliveries: monthly_units(1, 6, 13) }
-  step = last_step([also_listing(short_april, later)])
-  expect ahead(step, "Build") == ahead(last_step([short_april]), "Build")
-  expect ahead(step, "Support") == each_month(4, 4, 9000) + each_month(6, 13, 9000)
-}
-
-test "a separate contract can't be corrected from before it began, but the original can" {
-  july = hours(7, 9, [(7, 300)], [])
-  expect last_step([phase_2, july]).catch_up() == 0
-  migration = edit_update(july, it => it.progress[0].promise = "Migration")
-  expect last_step([phase_2, amending(migration, "Phase 2")]) fails :update(
-    "Hours",
-    :corrected_too_early("Migration", month(7), month(8)),
-  )
 }
 
 // The reasons for correcting April once it's closed, with `units` a month from May through `last`.

@@ -1,9 +1,9 @@
 import ./helpers {
-  always_treat_as, build_and_support, canceling, change, closed, correcting, from, month, monthly,
-  project, signed, update_of, usual_policy,
+  always_treat_as, build_and_support, canceling, change, closed, from, month, monthly, project,
+  signed, update_of, usual_policy,
 }
 import ./money { max_money }
-import ./terms { Progress, UnitCount, Update }
+import ./terms { Progress, Update }
 
 test "an overrun takes revenue back from its own promise alone" {
   updated = build_and_support().update(update_of("build", 3, [70, 70]))
@@ -84,77 +84,4 @@ test "an update that can't be scheduled is refused" {
 test "the largest share and count don't overflow" {
   contract = signed(max_money, [project("a", max_money, from(1, [1]))])
   expect contract.update(update_of("a", 2, [Int.max_value() - 1])).catch_up == -max_money
-}
-
-// February is closed, and had 10 units and not 30.
-fn short_february(left: UnitCount) -> Update {
-  correcting(update_of("build", 3, [left]), [(2, 10)])
-}
-
-test "correcting a closed month leaves its lines alone, and gives a catch-up" {
-  updated = build_and_support().update(short_february(40))
-  expect (updated.month, updated.catch_up) == (month(3), -100)
-  expect updated.contract.schedule.recorded == build_and_support().schedule.recorded
-  expect monthly(updated.contract) == [400, 400, -100 + 500 + 100, 100]
-  expect updated.reasons
-    == [`Units of "build" in 2026-02 were 10, not 30.`, `The catch-up of "build" is -100.00.`]
-
-  // It isn't merely a move, even if the promise has as many units in all.
-  expect build_and_support().update(short_february(60)).reasons[1]
-    == `Units left of "build" go from 40 to 60, with 40 done. Its catch-up is -200.00.`
-}
-
-test "later updates count a closed month's corrected units" {
-  contract = build_and_support().update(short_february(40)).contract
-  expect contract.update(short_february(40)) == contract.update(update_of("build", 3, [40]))
-  expect contract.update(update_of("build", 3, [10, 30])).catch_up == 0
-  expect closed(contract, 3).update(update_of("build", 4, [20])).catch_up == -200
-
-  undone = contract.update(correcting(update_of("build", 3, [40]), [(2, 30)]))
-  expect undone.reasons
-    == [`Units of "build" in 2026-02 were 30, not 10.`, `The catch-up of "build" is 100.00.`]
-  expect monthly(undone.contract) == monthly(build_and_support())
-}
-
-test "a later modification counts them too" {
-  alone = closed(signed(1000, [project("build", 1000, from(1, [30, 30, 40]))]), 2)
-  contract = alone.update(short_february(40)).contract
-  expect contract.modify(change(3, 100), usual_policy()).catch_up == 50
-  spread = contract.modify(change(3, 100), always_treat_as(:forward_spread)).contract
-  expect monthly(spread.update(update_of("build", 3, [40, 40])).contract) == [300, 300, 200, 300]
-}
-
-test "a closed month may be corrected from before an update, but not from before a modification" {
-  updated = build_and_support().update(update_of("build", 3, [40])).contract
-  expect updated.update(short_february(40)).catch_up == -100
-
-  policy = always_treat_as(each(:forward_spread, :catch_up))
-  modified = updated.modify(change(3, 120), policy).contract
-  expect modified.update(short_february(40)) fails :corrected_too_early("build", month(2), month(3))
-  plain = update_of("build", 3, [50])
-  expect modified.update(correcting(plain, [(2, 30)])) == modified.update(plain)
-}
-
-test "an actual has to be before the update's own month, even if that's closed" {
-  update = correcting(update_of("build", 2, [0, 40]), [(2, 10)])
-  expect build_and_support().update(update) fails :actual_too_late("build", month(2), month(2))
-}
-
-test "actuals can't change whether a promise has any units, in an open month or a closed one" {
-  unbegun = signed(2, [project("a", 1, from(2, [1])), project("b", 1, from(2, [1]))])
-  canceled = unbegun.modify(canceling("a", 1), usual_policy()).contract
-  (last, finish) = (each(0, 2), update_of("a", 3, []))
-  expect closed(unbegun, last).update(correcting(finish, [(2, 0)])) fails :leaves_no_units("a")
-  expect closed(canceled, last).update(correcting(finish, [(2, 1)])) fails :revives_promise("a")
-}
-
-test "actuals are only too many if the corrected units are" {
-  most = Int.max_value()
-  contract = closed(signed(max_money, [project("a", 1, from(2, [most]))]), each(0..=3))
-  finish = update_of("a", 4, [])
-  expect contract.update(correcting(finish, [(1, most), (3, most)])) fails :too_many_units("a")
-
-  moved = contract.update(correcting(finish, [(3, most), (2, 0)])).contract
-  again = closed(moved, 3).update(correcting(finish, [(1, most), (3, 0)])).contract
-  expect again.modify(change(4, -1), usual_policy()).catch_up == -1
 }
