@@ -1,8 +1,11 @@
 import ./contract { Contract }
-import ./helpers { always_treat_as, change, closed, from, project, series, signed, usual_policy }
+import ./erp { edit_modification, hours, last_step, monthly_units, training }
+import ./helpers {
+  always_treat_as, change, closed, from, month, project, series, signed, usual_policy,
+}
 import ./money { Money }
 import ./policy { Row }
-import ./terms { Progress, Promise, Revision, StandalonePrice }
+import ./terms { Progress, Promise, Revision, StandalonePrice, Timetable, UnitCount, Update }
 
 fn sample(kind: fn(Str, StandalonePrice, [Progress]) -> Promise) -> Contract {
   closed(signed(4000, [kind("a", 2000, from(1, [1, 1])), series("b", 2000, from(1, [1, 1]))]), 1)
@@ -178,4 +181,52 @@ test "each new standalone price is either remembered or named, whatever the trea
   if not lost.is_empty() {
     expect outcome.reasons[outcome.reasons.size - 1].ends_with(": {lost.join(", ")}.")
   }
+}
+
+test "a separate contract names the standalone prices that it ignores" {
+  with_prices = edit_modification(training, it => {
+    it.standalone_prices = Map.of_pairs([("Support", 240_000), ("License", 210_000)])
+  })
+
+  (plain, priced) = (last_step([training]), last_step([with_prices]))
+  expect priced.outcome()?.treatment == :separate_contract
+  expect plain.reasons().last()
+    == "The additions get their own schedule, and the original one is unchanged."
+  expect priced.reasons()
+    == plain.reasons() + [
+      `Its standalone prices are ignored, so give them again in the next modification: "License", `
+        + `"Support".`,
+    ]
+}
+
+test "the reasons and the lines are in the contract's order, and a restated promise has no reason" {
+  promises = ["a", "b", "c", "d"].map(name => project(name, 1, from(1, [2])))
+  progress = [
+    Timetable { promise: "d", deliveries: from(1, [1, 1]) },
+    Timetable { promise: "c", deliveries: from(1, [1]) + from(1, [1, 0]) },
+    Timetable { promise: "a", deliveries: from(1, [3]) },
+  ]
+  updated = signed(4, promises).update(Update { name: "update", month: month(1), progress })
+  expect updated.reasons == [
+    `Units left of "a" go from 2 to 3, with 0 done. Its catch-up is 0.00.`,
+    `"d" is delivered on a new timetable.`,
+  ]
+  expect updated.contract.schedule.scheduled.map(line => line.promise) == ["a", "b", "c", "d", "d"]
+}
+
+// The reasons for correcting April once it's closed, with `units` a month from May through `last`.
+fn late_april(units: UnitCount, last: Int) -> List<Text> {
+  deliveries = monthly_units(units, 5, last)
+  copy last_step([hours(4, 5, [(4, 120)], deliveries)]).reasons()
+}
+
+test "the catch-up from correcting a closed month is in one reason" {
+  correction = `Units of "Build" in 2026-04 were 120, not 200.`
+  catch_up = `The catch-up of "Build" is -3,857.14.`
+  expect late_april(200, 6) == [correction, catch_up]
+  expect late_april(100, 8) == [correction, `"Build" is delivered on a new timetable.`, catch_up]
+  expect late_april(240, 6) == [
+    correction,
+    `Units left of "Build" go from 400 to 480, with 720 done. Its catch-up is -10,800.00.`,
+  ]
 }

@@ -1,15 +1,53 @@
-import ./helpers {
-  always_treat_as, build_and_support, canceling, change, closed, from, month, monthly, project,
-  signed, update_of, usual_policy,
+// Recording progress, which moves revenue between months, and never between promises.
+import ../allocation { Units }
+import ../erp {
+  ahead, amending, each_month, extra, last_step, monthly_units, overrun, phase_2, seats, slip,
+  update, uplift,
 }
-import ./money { max_money }
-import ./terms { Progress, Update }
+import ../helpers {
+  always_treat_as, build_and_support, canceling, catch_up_line, change, closed, from, month,
+  monthly, project, signed, update_of, usual_policy,
+}
+import ../money { max_money }
+import ../terms { Progress }
 
 test "an overrun takes revenue back from its own promise alone" {
   updated = build_and_support().update(update_of("build", 3, [70, 70]))
   expect (updated.month, updated.catch_up) == (month(3), -300)
   expect monthly(updated.contract) == [400, 400, -300 + 350 + 100, 350 + 100]
   expect updated.contract.obligations == build_and_support().obligations
+}
+
+test "an overrun takes nothing from Support" {
+  step = last_step([overrun])
+  expect step.contract().schedule.scheduled[0] == catch_up_line(4, "Build", -27_000)
+  expect ahead(step, "Build")[1..] == each_month(4, 9, 18_000)
+  expect ahead(step, "Support") == each_month(4, 12, 9000)
+}
+
+test "an early finish gives nothing to Support" {
+  finished = last_step([update("Early", 4, 5, "Build", [])])
+  expect (finished.catch_up(), ahead(finished, "Build")) == (54_000, [(5, 54_000)])
+  hundred = monthly_units(100, 5, 5)
+  nearly = last_step([update("Early", 4, 5, "Build", hundred)])
+  expect (nearly.catch_up(), ahead(nearly, "Build")) == (36_000, [(5, 36_000), (5, 18_000)])
+  expect ahead(each(finished, nearly), "Support") == each_month(5, 12, 9000)
+}
+
+test "a late update reopens finished work in the first open month" {
+  more = monthly_units(300, 7, 7)
+  step = last_step([update("Late", 6, 6, "Build", more)])
+  expect (step.month(), ahead(step, "Build")) == (month(7), [(7, -32_400), (7, 32_400)])
+  expect step.reasons()
+    == [`Units left of "Build" go from 0 to 300, with 1200 done. Its catch-up is -32,400.00.`]
+}
+
+test "distinct units that slip have no catch-up" {
+  step = last_step([seats, slip(13)])
+  expect step.catch_up() == 0
+  expect ahead(step, "Seats") == [(11, 2857.15), (12, 2857.14), (13, 2857.14)]
+  expect ahead(step, "Support") == [(10, 7142.85), (11, 7142.86), (12, 7142.86)]
+  expect step.reasons() == [`"Seats" is delivered on a new timetable.`]
 }
 
 test "a second update in the same month builds on the first one's catch-up" {
@@ -19,19 +57,13 @@ test "a second update in the same month builds on the first one's catch-up" {
   expect monthly(second.contract) == monthly(build_and_support())
 }
 
-test "the reasons and the lines are in the contract's order, and a restated promise has no reason" {
-  promises = ["a", "b", "c", "d"].map(name => project(name, 1, from(1, [2])))
-  progress = [
-    Timetable { promise: "d", deliveries: from(1, [1, 1]) },
-    Timetable { promise: "c", deliveries: from(1, [1]) + from(1, [1, 0]) },
-    Timetable { promise: "a", deliveries: from(1, [3]) },
-  ]
-  updated = signed(4, promises).update(Update { name: "update", month: month(1), progress })
-  expect updated.reasons == [
-    `Units left of "a" go from 2 to 3, with 0 done. Its catch-up is 0.00.`,
-    `"d" is delivered on a new timetable.`,
-  ]
-  expect updated.contract.schedule.scheduled.map(line => line.promise) == ["a", "b", "c", "d", "d"]
+test "a share of what's left is earned afresh over just the units since its modification" {
+  more = update("More", 4, 5, "Build", monthly_units(200, 5, 7))
+  step = last_step([extra, more])
+  expect step.catch_up() == -7500
+  expect ahead(step, "Build")[1..] == each_month(5, 7, 22_500)
+  expect step.reasons()
+    == [`Units left of "Build" go from 400 to 600, with 800 done. Its catch-up is -7,500.00.`]
 }
 
 test "a share of what's left is all a catch-up if the work is finished before any more is done" {
@@ -52,6 +84,23 @@ test "once only a difference was booked, a promise's share is all of its revenue
   spread = build_and_support().modify(change(3, 120), always_treat_as(:forward_spread)).contract
   credited = spread.modify(change(5, -152), usual_policy()).contract
   expect credited.update(update_of("build", 6, [100])).catch_up == -(600 + 480 - 108) / 2
+}
+
+test "a later modification sees the updated units and revenue" {
+  step = last_step([overrun, uplift])
+  outcome = step.outcome() else panic("it's a modification")
+  expect (outcome.treatment, outcome.catch_up) == (:catch_up, 12_000)
+  expect (outcome.shares[0].amount, outcome.shares[0].standalone_value) == (180_000, 180_000)
+  expect ahead(step, "Build")[1..] == each_month(7, 9, 20_000)
+  expect ahead(step, "Support") == each_month(7, 12, 10_000)
+}
+
+test "a separate contract can be updated" {
+  units = monthly_units(200, 9, 11)
+  harder = update("Harder", 8, 9, "Migration", units)
+  step = last_step([phase_2, amending(harder, "Phase 2")])
+  expect step.catch_up() == -5714.29
+  expect ahead(step, "Migration")[1..] == each_month(9, 11, 8571.43)
 }
 
 test "an update can't change what was promised" {
