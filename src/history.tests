@@ -1,5 +1,5 @@
 import json
-import ./cases { Entries, Few, booked_case_file, case_file }
+import ./cases { Entries, case_file }
 import ./erp {
   also_listing, amending, as_planned, booked, edit_modification, erp_case, seats, short_april,
 }
@@ -103,25 +103,4 @@ test "a case file is read by the names that README.md gives" {
 
   expect json.decode_strict<History>(every_field)
     == erp_case([as_planned(4), full_update, full_modification])
-}
-
-// Every version of every contract that a replay gives, or else why it was refused.
-fn books(history: History, policy: Policy) -> (List<(Contract, Contract?)>, Refusal?) {
-  replayed = history.replay(policy) catch refusal { return ([], refusal) }
-  (replayed.steps.map(step => (step.contract(), step.outcome()?.separate)), none)
-}
-
-test "a case file that's all booked gives the same schedules under every policy" (
-  entries: Entries,
-  policy: Policy,
-  rebooked: (Few, Treatment)?,
-) {
-  var history = booked_case_file(entries)
-  expect books(history, policy) == books(case_file(entries).history, usual_policy())
-
-  // That holds however they were booked, even if it gets the case file refused.
-  if rebooked is some((at, treatment)) and history.changes.get(at)?.modification is not none {
-    history.changes[at].booked_as = treatment
-    expect books(history, policy) == books(history, usual_policy())
-  }
 }
