@@ -55,6 +55,8 @@ fn refusal(exit_code: u8, message: Str) -> CommandResult {
   CommandResult { exit_code, stderr: "revenue: {message}\n" }
 }
 
+// ---- The two reports.
+
 test "the examples print their reports" with scenarios {
   with_tool(() => {
     expect run_case(catch_up) == CommandResult { stdout: catch_up_report }
@@ -98,10 +100,104 @@ test "--json gives a separate contract beside the original" with scenarios {
   })
 }
 
+test "a share since a forward spread says so, and its JSON has the usual fields" with scenarios {
+  with_tool(() => {
+    again = repricing("Again", 5, 6, 1000)
+    report = run_erp([cut, rise, again]).stdout
+    expect report.lines().filter(row => row.starts_with("Build") or row.starts_with("Support")) == [
+      "Build    what's left         90,000.00  36,000.00",
+      "Support  what's left         90,000.00  36,000.00",
+      "Build    since its spread         90,000.00  36,529.41",
+      "Support  what's left              80,000.00  32,470.59",
+      "Build    since its spread         90,000.00  37,091.91",
+      "Support  what's left              70,000.00  28,849.27",
+    ]
+
+    document = json.parse(run_command("--json policy case").stdout)
+    expect document.at("modifications").item(1).at("shares").item(0).json().words().list().join("")
+      == `{"promise":"Build","standalone_value":90000.00,"amount":36529.41,"is_remeasured":true}`
+  })
+}
+
+test "an update is reported without shares" with scenarios {
+  with_tool(() => {
+    run = run_erp([overrun])
+    expect (run.exit_code, run.stderr) == (0, "")
+    expect run.stdout.lines().first_items(12) == [
+      `Update "Overrun" records progress, from 2026-04.`,
+      `  - Units left of "Build" go from 600 to 1200, with 600 done. Its catch-up is -27,000.00.`,
+      "",
+      "One-time catch-up: -27,000.00",
+      "",
+      `Schedule of "ERP"`,
+      "Month    Books   Deliveries    Catch-up     Revenue      Before",
+      "2026-01  closed  216,000.00              216,000.00  216,000.00",
+      "2026-02  closed   36,000.00               36,000.00   36,000.00",
+      "2026-03  closed   36,000.00               36,000.00   36,000.00",
+      "2026-04  open     27,000.00  -27,000.00        0.00   36,000.00",
+      "2026-05  open     27,000.00               27,000.00   36,000.00",
+    ]
+  })
+}
+
+test "an update with no progress is in both reports" with scenarios {
+  with_tool(() => {
+    printed = run_erp([as_planned(4)]).stdout.lines().map(row => Text(row))
+    expect printed[1..3] == ["  - Progress is as planned.", ""]
+    expect printed.last() == "Recorded 288,000.00 + scheduled 162,000.00 = price 450,000.00"
+    document = json.parse(run_command("--json policy case").stdout)
+    step = document.at("modifications").item(0)
+    expect step.at("treatment").text() == "progress_update"
+    expect (step.at("catch_up").json(), step.at("shares").json()) == ("0.00", "[]")
+  })
+}
+
+test "an update with actuals is reported from the month that it corrects" with scenarios {
+  with_tool(() => {
+    run = run_erp([short_april])
+    expect (run.exit_code, run.stderr) == (0, "")
+    expect run.stdout.lines().first_items(5) == [
+      `Update "Hours" records progress, from 2026-04.`,
+      `  - Units of "Build" in 2026-04 were 120, not 200.`,
+      `  - "Build" is delivered on a new timetable.`,
+      "",
+      "One-time catch-up: 0.00",
+    ]
+  })
+}
+
+test "a name can't add a line to the report, or control the terminal" with scenarios {
+  with_tool(() => {
+    var history = json.decode_strict<History>(catch_up)
+    history.contract.promises[0].name = "B\n\u{1b}"
+    history.changes[0] = edit_modification(history.changes[0], it => {
+      it.name = "R\n"
+      it.revise[0].promise = "B\n\u{1b}"
+    })
+
+    output = run_case(json.encode(history)).stdout
+    expect output.lines().size == catch_up_report.lines().size
+    expect not output.contains("\u{1b}")
+  })
+}
+
+// ---- Refusals, which exit with 1.
+
 test "a refused modification exits with 1, and prints no schedule" with scenarios {
   with_tool(() => {
     expect run_case(with_field(two_orders, "changes.1.modification.price_change", "-12001"))
       == refusal(1, `modification "Discounted valves": the modified price would be -1.00`)
+  })
+}
+
+test "refused terms, and a wrong name for a contract, exit with 1 too" with scenarios {
+  with_tool(() => {
+    expect run_case(with_field(unmodified, "contract.promises.0.deliveries.0.units", "0"))
+      == refusal(1, `contract: "p" has nothing to deliver`)
+    expect run_case(with_field(two_orders, "changes.1.amends", `"x"`))
+      == refusal(1, `there's no contract "x" to amend`)
+    expect run_case(with_field(two_orders, "changes.0.modification.name", `"Birch supply"`))
+      == refusal(1, `there would be two contracts named "Birch supply"`)
   })
 }
 
@@ -117,16 +213,90 @@ test "a cancellation of work whose months are all closed is refused" with scenar
   })
 }
 
-test "refused terms, and a wrong name for a contract, exit with 1 too" with scenarios {
+test "a refused update is named" with scenarios {
   with_tool(() => {
-    expect run_case(with_field(unmodified, "contract.promises.0.deliveries.0.units", "0"))
-      == refusal(1, `contract: "p" has nothing to deliver`)
-    expect run_case(with_field(two_orders, "changes.1.amends", `"x"`))
-      == refusal(1, `there's no contract "x" to amend`)
-    expect run_case(with_field(two_orders, "changes.0.modification.name", `"Birch supply"`))
-      == refusal(1, `there would be two contracts named "Birch supply"`)
+    expect run_erp([edit_update(overrun, it => it.progress[0].promise = "x")])
+      == refusal(1, `update "Overrun": the contract has no promise "x"`)
+    expect run_erp([closed_through(overrun, 4)]) == refusal(
+      1,
+      `update "Overrun": "Build" has deliveries before 2026-05, the first month that they may cover`,
+    )
   })
 }
+
+test "an update that needs a modification exits with 1" with scenarios {
+  with_tool(() => {
+    expect run_erp([seats, slip(14)]) == refusal(
+      1,
+      `update "Slip": changing how many distinct units of "Seats" are left needs a modification`,
+    )
+
+    harder = amending(update("Harder", 7, 8, "Migration", []), "Phase 2")
+    expect run_erp([phase_2, harder]) == refusal(
+      1,
+      `update "Harder": leaving "Migration" with no units at all needs a modification`,
+    )
+  })
+}
+
+test "refused actuals exit with 1, and name the promise" with scenarios {
+  with_tool(() => {
+    expect run_erp([may_hours([(5, 120)], 240)]) == refusal(
+      1,
+      `update "Hours": "Build" has an actual for 2026-05, which isn't before the update's month, `
+        + "2026-05",
+    )
+    expect run_erp([may_hours([(4, 120), (4, 120)], 240)])
+      == refusal(1, `update "Hours": "Build" has two actuals for 2026-04`)
+
+    actuals = [Actual { month: month(4), units: 1 }]
+    support = Timetable { promise: "Support", deliveries: monthly_units(1, 5, 12), actuals }
+    expect run_erp([also_listing(short_april, support)])
+      == refusal(1, `update "Hours": "Support" has distinct units, so it can't have actuals`)
+
+    early = hours(2, 6, [(3, 100)], monthly_units(100, 6, 6))
+    expect run_erp([closed_through(extra, 2), early]) == refusal(
+      1,
+      `update "Hours": the units of "Build" in 2026-03 can't be corrected, as that's before the `
+        + "contract's price was last shared, in 2026-04",
+    )
+  })
+}
+
+test "no modification may take effect before an update" with scenarios {
+  with_tool(() => {
+    early = repricing("Uplift", closed: 2, dated: 3, price_change: 24_000)
+    expect run_erp([closed_through(overrun, 2), early]) == refusal(
+      1,
+      `modification "Uplift": it takes effect before the contract's last change, in 2026-04`,
+    )
+  })
+}
+
+test "a correction can't take effect before an earlier update" with scenarios {
+  with_tool(() => {
+    expect run_erp([as_planned(5), short_april])
+      == refusal(1, `update "Hours": it takes effect before the contract's last change, in 2026-05`)
+  })
+}
+
+test "a refusal blames neither a modification nor a month that isn't the update's" with scenarios {
+  with_tool(() => {
+    may = as_planned(5)
+    expect run_erp([may, repricing("Extra", 3, 4, 18_000)]) == refusal(
+      1,
+      `modification "Extra": it takes effect before the contract's last change, in 2026-05`,
+    )
+
+    early = hours(2, 5, [(3, 120)], monthly_units(240, 4, 6))
+    expect run_erp([early]) == refusal(
+      1,
+      `update "Hours": "Build" has deliveries before 2026-05, the first month that they may cover`,
+    )
+  })
+}
+
+// ---- Input that can't be read, which exits with 2.
 
 test "input that can't be read exits with 2" with scenarios {
   with_tool(() => {
@@ -155,20 +325,49 @@ test "a misspelled field is given with its line" with scenarios {
   })
 }
 
-test "a name can't add a line to the report, or control the terminal" with scenarios {
+test "a change is either a modification or an update, which is never booked" with scenarios {
   with_tool(() => {
-    var history = json.decode_strict<History>(catch_up)
-    history.contract.promises[0].name = "B\n\u{1b}"
-    history.changes[0] = edit_modification(history.changes[0], it => {
-      it.name = "R\n"
-      it.revise[0].promise = "B\n\u{1b}"
-    })
+    (modified, updated) = (erp_json([seats]), erp_json([as_planned(4)]))
+    both =
+      with_field(modified, "changes.0.update", `{"name": "u", "month": "2026-08", "progress": []}`)
+    for case in [both, without_field(updated, "changes.0.update")] {
+      expect run_case(case)
+        == refusal(2, `case: "changes[0]": needs a modification or an update, but not both`)
+    }
 
-    output = run_case(json.encode(history)).stdout
-    expect output.lines().size == catch_up_report.lines().size
-    expect not output.contains("\u{1b}")
+    expect run_case(with_field(updated, "changes.0.booked_as", `"catch_up"`))
+      == refusal(2, `case: "changes[0]": can't have booked_as beside an update`)
+    expect run_case(with_field(modified, "changes.0.booked_as", `"progress_update"`)).exit_code == 2
+    write_file("policy", `{"rows": [{"treatment": "progress_update"}]}`)
+    expect run_erp([as_planned(4)]).exit_code == 2
   })
 }
+
+test "actuals that can't be read exit with 2" with scenarios {
+  with_tool(() => {
+    (case, build) = (erp_json([short_april]), "changes.0.update.progress.0")
+    expect run_case(with_field(case, "{build}.actuals.0.units", "-1"))
+      == refusal(2, `case: "changes[0].update.progress[0].actuals[0].units": must be at least 0`)
+    run = run_case(with_field(case, "{build}.actuals.0.through", `"2026-04"`))
+    expect (run.exit_code, run.stdout) == (2, "")
+    expect run.stderr.contains("actuals[0]") and run.stderr.contains("isn't allowed here")
+    expect run_case(without_field(erp_json([hours(3, 5, [], [])]), "{build}.deliveries"))
+      == refusal(2, `case: "changes[0].update.progress[0].deliveries": is needed`)
+  })
+}
+
+test "a damaged case file is either refused or balanced" (position: u16, new_byte: u8) {
+  var input = copy each(catch_up, two_orders).bytes
+  input[Int(position) % input.size] = new_byte
+  history = json.decode_strict<History>(input) catch _ { return }
+  replay = history.replay(usual_policy()) catch _ { return }
+  for step in replay.steps {
+    schedule = step.contract().schedule
+    expect schedule.by_month().values().sum(total => total.revenue()) == schedule.price
+  }
+}
+
+// ---- Bookings.
 
 // The revenue from 2026-08 on, in the last schedule of an ERP report.
 fn from_august(report: Str) -> List<Text> {
@@ -226,6 +425,8 @@ test "an impossible booking is refused, and an unknown one can't be read" with s
   })
 }
 
+// ---- Warnings.
+
 test "a change in a closed month that isn't booked gets a warning" with scenarios {
   with_tool(() => {
     run = run_erp([seats, discount])
@@ -260,192 +461,12 @@ test "a warning is one whole line, whatever the name" with scenarios {
   })
 }
 
-test "a share since a forward spread says so, and its JSON has the usual fields" with scenarios {
-  with_tool(() => {
-    again = repricing("Again", 5, 6, 1000)
-    report = run_erp([cut, rise, again]).stdout
-    expect report.lines().filter(row => row.starts_with("Build") or row.starts_with("Support")) == [
-      "Build    what's left         90,000.00  36,000.00",
-      "Support  what's left         90,000.00  36,000.00",
-      "Build    since its spread         90,000.00  36,529.41",
-      "Support  what's left              80,000.00  32,470.59",
-      "Build    since its spread         90,000.00  37,091.91",
-      "Support  what's left              70,000.00  28,849.27",
-    ]
-
-    document = json.parse(run_command("--json policy case").stdout)
-    expect document.at("modifications").item(1).at("shares").item(0).json().words().list().join("")
-      == `{"promise":"Build","standalone_value":90000.00,"amount":36529.41,"is_remeasured":true}`
-  })
-}
-
-test "an update is reported without shares" with scenarios {
-  with_tool(() => {
-    run = run_erp([overrun])
-    expect (run.exit_code, run.stderr) == (0, "")
-    expect run.stdout.lines().first_items(12) == [
-      `Update "Overrun" records progress, from 2026-04.`,
-      `  - Units left of "Build" go from 600 to 1200, with 600 done. Its catch-up is -27,000.00.`,
-      "",
-      "One-time catch-up: -27,000.00",
-      "",
-      `Schedule of "ERP"`,
-      "Month    Books   Deliveries    Catch-up     Revenue      Before",
-      "2026-01  closed  216,000.00              216,000.00  216,000.00",
-      "2026-02  closed   36,000.00               36,000.00   36,000.00",
-      "2026-03  closed   36,000.00               36,000.00   36,000.00",
-      "2026-04  open     27,000.00  -27,000.00        0.00   36,000.00",
-      "2026-05  open     27,000.00               27,000.00   36,000.00",
-    ]
-  })
-}
-
-test "an update with no progress is in both reports" with scenarios {
-  with_tool(() => {
-    printed = run_erp([as_planned(4)]).stdout.lines().map(row => Text(row))
-    expect printed[1..3] == ["  - Progress is as planned.", ""]
-    expect printed.last() == "Recorded 288,000.00 + scheduled 162,000.00 = price 450,000.00"
-    document = json.parse(run_command("--json policy case").stdout)
-    step = document.at("modifications").item(0)
-    expect step.at("treatment").text() == "progress_update"
-    expect (step.at("catch_up").json(), step.at("shares").json()) == ("0.00", "[]")
-  })
-}
-
-test "a change is either a modification or an update, which is never booked" with scenarios {
-  with_tool(() => {
-    (modified, updated) = (erp_json([seats]), erp_json([as_planned(4)]))
-    both =
-      with_field(modified, "changes.0.update", `{"name": "u", "month": "2026-08", "progress": []}`)
-    for case in [both, without_field(updated, "changes.0.update")] {
-      expect run_case(case)
-        == refusal(2, `case: "changes[0]": needs a modification or an update, but not both`)
-    }
-
-    expect run_case(with_field(updated, "changes.0.booked_as", `"catch_up"`))
-      == refusal(2, `case: "changes[0]": can't have booked_as beside an update`)
-    expect run_case(with_field(modified, "changes.0.booked_as", `"progress_update"`)).exit_code == 2
-    write_file("policy", `{"rows": [{"treatment": "progress_update"}]}`)
-    expect run_erp([as_planned(4)]).exit_code == 2
-  })
-}
-
-test "a refused update is named" with scenarios {
-  with_tool(() => {
-    expect run_erp([edit_update(overrun, it => it.progress[0].promise = "x")])
-      == refusal(1, `update "Overrun": the contract has no promise "x"`)
-    expect run_erp([closed_through(overrun, 4)]) == refusal(
-      1,
-      `update "Overrun": "Build" has deliveries before 2026-05, the first month that they may cover`,
-    )
-  })
-}
-
-test "an update that needs a modification exits with 1" with scenarios {
-  with_tool(() => {
-    expect run_erp([seats, slip(14)]) == refusal(
-      1,
-      `update "Slip": changing how many distinct units of "Seats" are left needs a modification`,
-    )
-
-    harder = amending(update("Harder", 7, 8, "Migration", []), "Phase 2")
-    expect run_erp([phase_2, harder]) == refusal(
-      1,
-      `update "Harder": leaving "Migration" with no units at all needs a modification`,
-    )
-  })
-}
-
-test "no modification may take effect before an update" with scenarios {
-  with_tool(() => {
-    early = repricing("Uplift", closed: 2, dated: 3, price_change: 24_000)
-    expect run_erp([closed_through(overrun, 2), early]) == refusal(
-      1,
-      `modification "Uplift": it takes effect before the contract's last change, in 2026-04`,
-    )
-  })
-}
-
 test "an update gets no warning, but the months that it closes count" with scenarios {
   with_tool(() => {
     expect run_erp([overrun, uplift]).stderr == ""
     run = run_erp([seats, slip(13)])
     expect (run.exit_code, run.stderr.lines().size) == (0, 1)
     expect run.stderr.starts_with(`revenue: warning: modification "Seats"`)
-  })
-}
-
-test "an update with actuals is reported from the month that it corrects" with scenarios {
-  with_tool(() => {
-    run = run_erp([short_april])
-    expect (run.exit_code, run.stderr) == (0, "")
-    expect run.stdout.lines().first_items(5) == [
-      `Update "Hours" records progress, from 2026-04.`,
-      `  - Units of "Build" in 2026-04 were 120, not 200.`,
-      `  - "Build" is delivered on a new timetable.`,
-      "",
-      "One-time catch-up: 0.00",
-    ]
-  })
-}
-
-test "refused actuals exit with 1, and name the promise" with scenarios {
-  with_tool(() => {
-    expect run_erp([may_hours([(5, 120)], 240)]) == refusal(
-      1,
-      `update "Hours": "Build" has an actual for 2026-05, which isn't before the update's month, `
-        + "2026-05",
-    )
-    expect run_erp([may_hours([(4, 120), (4, 120)], 240)])
-      == refusal(1, `update "Hours": "Build" has two actuals for 2026-04`)
-
-    actuals = [Actual { month: month(4), units: 1 }]
-    support = Timetable { promise: "Support", deliveries: monthly_units(1, 5, 12), actuals }
-    expect run_erp([also_listing(short_april, support)])
-      == refusal(1, `update "Hours": "Support" has distinct units, so it can't have actuals`)
-
-    early = hours(2, 6, [(3, 100)], monthly_units(100, 6, 6))
-    expect run_erp([closed_through(extra, 2), early]) == refusal(
-      1,
-      `update "Hours": the units of "Build" in 2026-03 can't be corrected, as that's before the `
-        + "contract's price was last shared, in 2026-04",
-    )
-  })
-}
-
-test "a correction can't take effect before an earlier update" with scenarios {
-  with_tool(() => {
-    expect run_erp([as_planned(5), short_april])
-      == refusal(1, `update "Hours": it takes effect before the contract's last change, in 2026-05`)
-  })
-}
-
-test "a refusal blames neither a modification nor a month that isn't the update's" with scenarios {
-  with_tool(() => {
-    may = as_planned(5)
-    expect run_erp([may, repricing("Extra", 3, 4, 18_000)]) == refusal(
-      1,
-      `modification "Extra": it takes effect before the contract's last change, in 2026-05`,
-    )
-
-    early = hours(2, 5, [(3, 120)], monthly_units(240, 4, 6))
-    expect run_erp([early]) == refusal(
-      1,
-      `update "Hours": "Build" has deliveries before 2026-05, the first month that they may cover`,
-    )
-  })
-}
-
-test "actuals that can't be read exit with 2" with scenarios {
-  with_tool(() => {
-    (case, build) = (erp_json([short_april]), "changes.0.update.progress.0")
-    expect run_case(with_field(case, "{build}.actuals.0.units", "-1"))
-      == refusal(2, `case: "changes[0].update.progress[0].actuals[0].units": must be at least 0`)
-    run = run_case(with_field(case, "{build}.actuals.0.through", `"2026-04"`))
-    expect (run.exit_code, run.stdout) == (2, "")
-    expect run.stderr.contains("actuals[0]") and run.stderr.contains("isn't allowed here")
-    expect run_case(without_field(erp_json([hours(3, 5, [], [])]), "{build}.deliveries"))
-      == refusal(2, `case: "changes[0].update.progress[0].deliveries": is needed`)
   })
 }
 
@@ -478,15 +499,4 @@ test "no policy can change a closed month unless there was a warning" (
   with_tool(() => {
     expect run_case(json.encode(history)).stderr.contains("warning: modification \"{name}\"")
   })
-}
-
-test "a damaged case file is either refused or balanced" (position: u16, new_byte: u8) {
-  var input = copy each(catch_up, two_orders).bytes
-  input[Int(position) % input.size] = new_byte
-  history = json.decode_strict<History>(input) catch _ { return }
-  replay = history.replay(usual_policy()) catch _ { return }
-  for step in replay.steps {
-    schedule = step.contract().schedule
-    expect schedule.by_month().values().sum(total => total.revenue()) == schedule.price
-  }
 }

@@ -1,5 +1,4 @@
 // Correcting the units of past months, open or closed.
-import ../allocation { Units }
 import ../corrections { Correction, corrections_in }
 import ../erp {
   ahead, also_listing, amending, closed_through, each_month, edit_update, extra, hours, last_step,

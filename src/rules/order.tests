@@ -1,5 +1,4 @@
 // When a change takes effect, and which changes hold back earlier ones.
-import ../allocation { Units }
 import ../contract { Contract }
 import ../helpers {
   always_treat_as, build_and_support, change, closed, correcting, from, month, monthly, products,

@@ -1,5 +1,4 @@
 // Recording progress, which moves revenue between months, and never between promises.
-import ../allocation { Units }
 import ../erp {
   ahead, amending, each_month, extra, last_step, monthly_units, overrun, phase_2, seats, slip,
   update, uplift,
