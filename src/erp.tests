@@ -153,3 +153,8 @@ pub fn each_month(first: Int, last: Int, amount: Money) -> List<(Int, Money)> {
 pub fn allocated(step: Step) -> List<(Money, Money)> {
   (step.outcome()?.shares else []).map(share => (share.standalone_value, share.amount))
 }
+
+// What the whole contract earns in a month, including any catch-up.
+pub fn revenue_in(step: Step, number: Int) -> Money? {
+  step.contract().schedule.by_month().get(month(number))?.revenue()
+}

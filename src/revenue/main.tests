@@ -3,11 +3,11 @@ import server/scenarios { CommandResult, run_command, write_file }
 import /src/allocation { Line }
 import /src/cases { Entries, Few, booked_case_file }
 import /src/erp {
-  also_listing, amending, as_planned, booked, closed_through, cut, discount, edit_modification,
-  edit_update, erp_case, extra, hours, late_cancel, may_hours, monthly_units, overrun, phase_2,
-  repricing, rise, seats, short_april, slip, update, uplift,
+  adding, also_listing, amending, as_planned, booked, closed_through, cut, discount,
+  edit_modification, edit_update, erp_case, extra, hours, late_cancel, may_hours, monthly_units,
+  overrun, phase_2, repricing, rise, seats, short_april, slip, update, uplift,
 }
-import /src/helpers { month, usual_policy, usual_policy_json }
+import /src/helpers { month, project, usual_policy, usual_policy_json }
 import /src/history { Change, Replay }
 import /src/policy { Row, Treatment }
 import /src/terms { Actual, Timetable }
@@ -119,6 +119,25 @@ test "a share since a forward spread says so, and its JSON has the usual fields"
   })
 }
 
+test "one catch-up can have all three sorts of part" with scenarios {
+  with_tool(() => {
+    first = adding(cut, project("Migration", 60_000, monthly_units(100, 4, 7)))
+    second = repricing("Rise", closed: 4, dated: 5, price_change: 10_000)
+    (_, printed) = run_erp([first, second]).stdout.cut_text(`Modification "Rise"`)
+    expect (printed else "").lines()[5..13] == [
+      `  - Part-done work is remeasured from its start, or from its last forward spread: "Build". `
+        + "Other revenue to date stands.",
+      "",
+      "One-time catch-up: 1,956.53",
+      "",
+      "Promise    Part              Standalone value  Allocated",
+      "Build      since its spread         90,000.00  30,913.04",
+      "Support    what's left              80,000.00  27,478.26",
+      "Migration  all of it                60,000.00  20,608.70",
+    ]
+  })
+}
+
 test "an update is reported without shares" with scenarios {
   with_tool(() => {
     run = run_erp([overrun])
@@ -203,7 +222,9 @@ test "refused terms, and a wrong name for a contract, exit with 1 too" with scen
 
 test "a cancellation of work whose months are all closed is refused" with scenarios {
   with_tool(() => {
-    for change in [late_cancel, edit_modification(late_cancel, it => it.price_change = 0)] {
+    no_refund = edit_modification(late_cancel, it => it.price_change = 0)
+    repriced = edit_modification(late_cancel, it => it.standalone_prices["Build"] = 90_000)
+    for change in [late_cancel, no_refund, repriced] {
       expect run_erp([change]) == refusal(
         1,
         `modification "Cancel": it's too late to cancel "Build", as its units from 2026-04 on are `
@@ -467,6 +488,16 @@ test "an update gets no warning, but the months that it closes count" with scena
     run = run_erp([seats, slip(13)])
     expect (run.exit_code, run.stderr.lines().size) == (0, 1)
     expect run.stderr.starts_with(`revenue: warning: modification "Seats"`)
+  })
+}
+
+test "a change that's entered twice counts twice, with no warning" with scenarios {
+  with_tool(() => {
+    twice = repricing("Extra", closed: 3, dated: 4, price_change: 18_000)
+    run = run_erp([twice, twice])
+    expect (run.exit_code, run.stderr) == (0, "")
+    expect run.stdout.count("One-time catch-up: 6,000.00\n") == 2
+    expect run.stdout.ends_with("= price 486,000.00\n")
   })
 }
 

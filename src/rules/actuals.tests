@@ -2,7 +2,7 @@
 import ../corrections { Correction, corrections_in }
 import ../erp {
   ahead, also_listing, amending, closed_through, each_month, edit_update, extra, hours, last_step,
-  may_hours, monthly_units, phase_2, short_april,
+  may_hours, monthly_units, phase_2, revenue_in, short_april, update,
 }
 import ../helpers {
   always_treat_as, build_and_support, canceling, catch_up_line, change, closed, correcting, from,
@@ -79,6 +79,15 @@ test "another listed promise keeps its units until the update's own month" {
   step = last_step([also_listing(short_april, later)])
   expect ahead(step, "Build") == ahead(last_step([short_april]), "Build")
   expect ahead(step, "Support") == each_month(4, 4, 9000) + each_month(6, 13, 9000)
+}
+
+test "a later update's deliveries replace an actual in an open month" {
+  worked = hours(3, 6, [(4, 120), (5, 280)], from(6, [200]))
+  expect revenue_in(last_step([worked]), 5) == 46_800
+
+  step = last_step([worked, update("Plan", 3, 5, "Build", monthly_units(240, 5, 6))])
+  expect step.catch_up() == 0
+  expect (revenue_in(step, 4), revenue_in(step, 5), revenue_in(step, 6)) == (25_200, 41_400, 41_400)
 }
 
 // February is closed, and had 10 units and not 30.

@@ -113,6 +113,12 @@ test "a late cancellation can give a standalone price, or follow an update that 
   expect ahead(step, "Support") == each_month(7, 12, 9000)
 }
 
+test "a late cancellation with the standalone price that it had changes only the price" {
+  step = last_step([edit_modification(late_cancel, it => it.revise[0].standalone_price = 180_000)])
+  expect (step.outcome()?.treatment, step.catch_up()) == (:catch_up, -71_280)
+  expect step.reasons().has("It changes only the price.")
+}
+
 test "a late cancellation goes by corrected units, and listing only zeros cancels too" {
   cancel = revising_one(3, -400, Revision { promise: "build", deliveries: from(4, each([], [0])) })
   contract = closed(build_and_support(), 3)

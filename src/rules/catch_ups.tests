@@ -1,7 +1,8 @@
 // How far a modification's catch-up reaches, and when a forward spread stands.
 import ../contract { Contract }
 import ../erp {
-  after_seats, ahead, allocated, credit, cut, last_step, monthly_units, repricing, rise, update,
+  after_seats, ahead, allocated, booked, credit, cut, last_step, monthly_units, repricing, revising,
+  rise, update, uplift,
 }
 import ../helpers {
   always_treat_as, build_and_support, catch_up_line, change, closed, from, month, monthly, products,
@@ -97,6 +98,15 @@ test "a forward spread stands for just as long as the price covers it" {
   expect (short.catch_up(), allocated(short)[0]) == (-55_615.39, (180_000, 56_076.92))
   expect short.reasons().last()
     == "Part-done work is remeasured from its start. Other revenue to date stands."
+}
+
+test "a forward spread doesn't protect work that was finished at the time" {
+  more = repricing("Reopen", closed: 7, dated: 8, price_change: 30_000)
+  step = last_step([booked(uplift, :forward_spread), revising(more, "Build", from(8, [300]))])
+  expect (step.outcome()?.treatment, step.catch_up()) == (:catch_up, 6218.18)
+  expect allocated(step) == [(225_000, 210_272.73), (50_000, 46_727.27)]
+  expect step.outcome()?.shares.map(share => (share.is_remeasured, share.is_since_spread))
+    == [(true, false), (false, false)]
 }
 
 test "a fee that a forward spread left out is remeasured, as no units were done before it" {

@@ -1,5 +1,6 @@
 // When a change takes effect, and which changes hold back earlier ones.
 import ../contract { Contract }
+import ../erp { ahead, each_month, erp_case, last_step, overrun, repricing }
 import ../helpers {
   always_treat_as, build_and_support, change, closed, correcting, from, month, monthly, products,
   series, signed, update_of, usual_policy,
@@ -44,6 +45,15 @@ test "an update that changes nothing is accepted, and holds back earlier changes
   expect updated.contract.schedule == build_and_support().schedule
   expect updated.contract.update(update_of("build", 3, [40])) fails :out_of_order(month(4))
   expect updated.contract.modify(change(3, 1), usual_policy()) fails :out_of_order(month(4))
+}
+
+test "an update for an earlier month has to go ahead of a modification that's signed in advance" {
+  advance = repricing("Signed", closed: 2, dated: 10, price_change: 3000)
+  expect last_step([advance, overrun]) fails :update("Overrun", :out_of_order(month(10)))
+
+  steps = erp_case([overrun, advance]).replay(usual_policy()).steps
+  expect (steps[0].catch_up(), steps[1].outcome()?.treatment) == (-27_000, :forward_spread)
+  expect ahead(steps[1], "Support").last_items(3) == each_month(10, 12, 10_000)
 }
 
 test "an update takes effect in the first month that it corrects, and counts from then for order" {

@@ -1,7 +1,7 @@
 // Recording progress, which moves revenue between months, and never between promises.
 import ../erp {
-  ahead, amending, each_month, extra, last_step, monthly_units, overrun, phase_2, seats, slip,
-  update, uplift,
+  ahead, amending, each_month, extra, last_step, monthly_units, overrun, phase_2, revenue_in, seats,
+  slip, update, uplift,
 }
 import ../helpers {
   always_treat_as, build_and_support, canceling, catch_up_line, change, closed, from, month,
@@ -39,6 +39,19 @@ test "a late update reopens finished work in the first open month" {
   expect (step.month(), ahead(step, "Build")) == (month(7), [(7, -32_400), (7, 32_400)])
   expect step.reasons()
     == [`Units left of "Build" go from 0 to 300, with 1200 done. Its catch-up is -32,400.00.`]
+}
+
+test "an update can't finish work early once all its months are closed" {
+  step = last_step([update("Done", 6, 4, "Build", [])])
+  expect (step.month(), step.catch_up()) == (month(7), 0)
+  expect step.reasons() == ["Progress is as planned."]
+}
+
+test "an update's overlapping deliveries add up" {
+  step = last_step([update("Overlap", 3, 4, "Build", monthly_units(200, 4, 6) + from(5, [120]))])
+  expect step.reasons()
+    == [`Units left of "Build" go from 600 to 720, with 600 done. Its catch-up is -7,363.64.`]
+  expect revenue_in(step, 5) == 48_272.73
 }
 
 test "distinct units that slip have no catch-up" {
