@@ -1,6 +1,7 @@
 #!/bin/sh
 # Runs a contract far larger than a real one: 500 promises over 20 years, and one more that runs
-# through every month that there is. Its price rises by a cent in each of 10 modifications.
+# through every month that there is. Each scenario gives it other changes, and they're listed at
+# the end.
 set -eu
 
 examples=$(cd "$(dirname "$0")/../examples" && pwd)
@@ -8,100 +9,129 @@ scratch=$(mktemp -d)
 trap 'rm -rf "$scratch"' EXIT
 cd "$scratch"
 
-awk 'BEGIN {
-  printf "{\"contract\": {\"name\": \"large\", \"price\": 999999999999999.90, \"promises\": ["
-  promise = "{\"name\": \"%s\", \"kind\": \"%s\", \"standalone_price\": %d, \"deliveries\": "
-  promise = promise "[{\"month\": \"%s\", \"through\": \"%s\", \"units\": 7}]}"
-  for (n = 1; n <= 500; n++) {
-    printf promise ",", n, (n % 2 ? "distinct_units" : "single_obligation"), n, "2026-01", "2045-12"
-  }
-  printf promise "]}, \"changes\": [", "endless", "distinct_units", 1, "0000-01", "9999-12"
-  for (n = 1; n <= 10; n++) {
-    printf "%s{\"closed_through\": \"%d-12\", ", (n > 1 ? "," : ""), 2025 + n
-    printf "\"modification\": {\"name\": \"%d\", \"month\": \"%d-01\", ", n, 2026 + n
-    printf "\"price_change\": 0.01}}"
-  }
-  print "]}"
-}' > case.json
+# Writes case.json, with the changes on standard input. Promises with even numbers are single
+# obligations.
+write_case() {
+  awk 'BEGIN {
+    printf "{\"contract\": {\"name\": \"large\", \"price\": 999999999999999.90, \"promises\": ["
+    promise = "{\"name\": \"%s\", \"kind\": \"%s\", \"standalone_price\": %d, \"deliveries\": "
+    promise = promise "[{\"month\": \"%s\", \"through\": \"%s\", \"units\": 7}]}"
+    for (n = 1; n <= 500; n++) {
+      kind = n % 2 ? "distinct_units" : "single_obligation"
+      printf promise ",", n, kind, n, "2026-01", "2045-12"
+    }
+    printf promise "]}, \"changes\": [", "endless", "distinct_units", 1, "0000-01", "9999-12"
+  }' > case.json
+  cat >> case.json
+  echo ']}' >> case.json
+}
 
-"$PROGRAM" "$examples/policy.json" case.json > out
-test "$(grep -c 'is an immediate catch-up' out)" = 10
-tail -n 1 out | grep -q '= price 1,000,000,000,000,000.00$'
+report() { "$PROGRAM" "$examples/policy.json" case.json; }
 
-# The report is more than a pipe holds, so it's cut short when its reader stops.
-{ "$PROGRAM" "$examples/policy.json" case.json || echo $? > code; } | head -n 1 > /dev/null
-test "$(cat code)" = 141
+# The price rises by a cent in each of 10 modifications. The first is booked as $1, if that's given.
+rises() {
+  awk -v booked_as="${1:-}" 'BEGIN {
+    for (n = 1; n <= 10; n++) {
+      printf "%s{\"closed_through\": \"%d-12\", ", (n > 1 ? "," : ""), 2025 + n
+      if (n == 1 && booked_as != "") printf "\"booked_as\": \"%s\", ", booked_as
+      printf "\"modification\": {\"name\": \"%d\", \"month\": \"%d-01\", ", n, 2026 + n
+      printf "\"price_change\": 0.01}}"
+    }
+  }'
+}
 
-# The first of them is spread forward instead, which the other nine let stand.
-sed 's/"closed_through": "2026-12"/"booked_as": "forward_spread", &/' case.json > spread.json
-"$PROGRAM" "$examples/policy.json" spread.json > out
-test "$(grep -c 'since its spread' out)" = 2250
-tail -n 1 out | grep -q '= price 1,000,000,000,000,000.00$'
+catch_ups() {
+  rises | write_case
+  report > out
+  test "$(grep -c 'is an immediate catch-up' out)" = 10
+  tail -n 1 out | grep -q '= price 1,000,000,000,000,000.00$'
 
-# Once all 500 promises are over, they're canceled. That's too late only if it's dated before then.
+  # The report is more than a pipe holds, so it's cut short when its reader stops.
+  { report || echo $? > code; } | head -n 1 > /dev/null
+  test "$(cat code)" = 141
+}
+
+# The first rise is spread forward instead, which the other nine let stand.
+standing_spread() {
+  rises forward_spread | write_case
+  report > out
+  test "$(grep -c 'since its spread' out)" = 2250
+  tail -n 1 out | grep -q '= price 1,000,000,000,000,000.00$'
+}
+
+# Cancels all 500 promises once they're over, in a modification that's dated $1.
 cancel_all() {
-  sed 's/"changes": .*/"changes": [/' case.json
   awk -v month="$1" 'BEGIN {
     printf "{\"closed_through\": \"2046-12\", \"modification\": {\"name\": \"end\", "
     printf "\"month\": \"%s\", \"price_change\": -1, \"revise\": [", month
     for (p = 1; p <= 500; p++) {
       printf "%s{\"promise\": \"%d\", \"deliveries\": []}", (p > 1 ? "," : ""), p
     }
-    print "]}}]}"
+    printf "]}}"
   }'
 }
 
-cancel_all 2046-01 > canceled.json
-"$PROGRAM" "$examples/policy.json" canceled.json > out
-grep -q 'It changes only the price' out
-cancel_all 2045-12 > canceled.json
-code=0
-"$PROGRAM" "$examples/policy.json" canceled.json > out 2> err || code=$?
-test "$code" = 1
-grep -q 'too late to cancel "1"' err
+# That's too late only if it's dated before they were over.
+late_cancellations() {
+  cancel_all 2046-01 | write_case
+  report > out
+  grep -q 'It changes only the price' out
+
+  cancel_all 2045-12 | write_case
+  code=0
+  report > out 2> err || code=$?
+  test "$code" = 1
+  grep -q 'too late to cancel "1"' err
+}
 
 # In each of 10 updates, all 500 promises are put back a year, and the single obligations grow.
-sed 's/"changes": .*/"changes": [/' case.json > updates.json
-awk 'BEGIN {
-  for (n = 1; n <= 10; n++) {
-    printf "%s{\"closed_through\": \"%d-12\", ", (n > 1 ? "," : ""), 2025 + n
-    printf "\"update\": {\"name\": \"%d\", \"month\": \"%d-01\", \"progress\": [", n, 2026 + n
-    for (p = 1; p <= 500; p++) {
-      printf "%s{\"promise\": \"%d\", \"deliveries\": [", (p > 1 ? "," : ""), p
-      printf "{\"month\": \"%d-01\", \"through\": \"%d-12\", ", 2027 + n, 2045 + n
-      printf "\"units\": %d}]}", (p % 2 ? 7 : 7 + n)
+new_timetables() {
+  awk 'BEGIN {
+    for (n = 1; n <= 10; n++) {
+      printf "%s{\"closed_through\": \"%d-12\", ", (n > 1 ? "," : ""), 2025 + n
+      printf "\"update\": {\"name\": \"%d\", \"month\": \"%d-01\", \"progress\": [", n, 2026 + n
+      for (p = 1; p <= 500; p++) {
+        printf "%s{\"promise\": \"%d\", \"deliveries\": [", (p > 1 ? "," : ""), p
+        printf "{\"month\": \"%d-01\", \"through\": \"%d-12\", ", 2027 + n, 2045 + n
+        printf "\"units\": %d}]}", (p % 2 ? 7 : 7 + n)
+      }
+      printf "]}}"
     }
-    printf "]}}"
-  }
-  print "]}"
-}' >> updates.json
+  }' | write_case
 
-"$PROGRAM" "$examples/policy.json" updates.json > out
-test "$(grep -c 'is delivered on a new timetable' out)" = 2500
-test "$(grep -c 'Units left of' out)" = 2500
-tail -n 1 out | grep -q '= price 999,999,999,999,999.90$'
+  report > out
+  test "$(grep -c 'is delivered on a new timetable' out)" = 2500
+  test "$(grep -c 'Units left of' out)" = 2500
+  tail -n 1 out | grep -q '= price 999,999,999,999,999.90$'
+}
 
 # In each of 10 updates, all 240 months of the 250 single obligations are corrected, closed or not.
-sed 's/"changes": .*/"changes": [/' case.json > actuals.json
-awk 'BEGIN {
-  for (n = 1; n <= 10; n++) {
-    printf "%s{\"closed_through\": \"%d-12\", ", (n > 1 ? "," : ""), 2025 + n
-    printf "\"update\": {\"name\": \"%d\", \"month\": \"2046-01\", \"progress\": [", n
-    for (p = 2; p <= 500; p += 2) {
-      printf "%s{\"promise\": \"%d\", \"deliveries\": [], \"actuals\": [", (p > 2 ? "," : ""), p
-      for (m = 239; m >= 0; m--) {
-        printf "{\"month\": \"%d-%02d\", ", 2026 + int(m / 12), m % 12 + 1
-        printf "\"units\": %d}%s", 7 + n, (m > 0 ? "," : "")
+actuals() {
+  awk 'BEGIN {
+    for (n = 1; n <= 10; n++) {
+      printf "%s{\"closed_through\": \"%d-12\", ", (n > 1 ? "," : ""), 2025 + n
+      printf "\"update\": {\"name\": \"%d\", \"month\": \"2046-01\", \"progress\": [", n
+      for (p = 2; p <= 500; p += 2) {
+        printf "%s{\"promise\": \"%d\", \"deliveries\": [], \"actuals\": [", (p > 2 ? "," : ""), p
+        for (m = 239; m >= 0; m--) {
+          printf "{\"month\": \"%d-%02d\", ", 2026 + int(m / 12), m % 12 + 1
+          printf "\"units\": %d}%s", 7 + n, (m > 0 ? "," : "")
+        }
+        printf "]}"
       }
-      printf "]}"
+      printf "]}}"
     }
-    printf "]}}"
-  }
-  print "]}"
-}' >> actuals.json
+  }' | write_case
 
-"$PROGRAM" "$examples/policy.json" actuals.json > out
-test "$(grep -c 'Units of' out)" = 600000
-test "$(grep -c 'were 17, not 16' out)" = 60000
-grep -q '^Update "10" records progress, from 2036-01' out
-tail -n 1 out | grep -q '= price 999,999,999,999,999.90$'
+  report > out
+  test "$(grep -c 'Units of' out)" = 600000
+  test "$(grep -c 'were 17, not 16' out)" = 60000
+  grep -q '^Update "10" records progress, from 2036-01' out
+  tail -n 1 out | grep -q '= price 999,999,999,999,999.90$'
+}
+
+catch_ups
+standing_spread
+late_cancellations
+new_timetables
+actuals
