@@ -1,9 +1,9 @@
 // Shares an amount among promises, and turns each share into monthly revenue.
 import json { Json }
 import time { YearMonth }
-import ./facts { revenue_done, units_ahead, units_done }
 import ./money { Money, Price, prorate }
 import ./proofs/pace { earns_in_step, part_earned }
+import ./specs/lines { lines_of, revenue_done, total, total_of, units_ahead, units_done, units_in }
 
 pub type LineKind = delivery | catch_up
 
@@ -43,33 +43,12 @@ pub data Share {
 
 pub data Allocation { shares: List<Share>, lines: List<Line> }
 
-pub spec fn total(lines: [Line]) -> Int { lines.sum(line => line.amount.units) }
-
-pub spec fn catch_ups(lines: [Line]) -> [Line] { lines.filter(line => line.kind is :catch_up) }
-
-// The units of a promise that these lines deliver in a month.
-pub spec fn units_in(lines: [Line], promise: Str, month: YearMonth) -> Int {
-  lines.sum(line => if line.kind is :delivery and line.promise == promise and line.month == month {
-    line.units
-  } else {
-    0
-  })
-}
-
 pub spec fn units_due(deliveries: [Delivery], month: YearMonth) -> Int {
   deliveries.sum(delivery => if delivery.month == month { delivery.units } else { 0 })
 }
 
 pub spec fn units_staked(stakes: [Stake], promise: Str, month: YearMonth) -> Int {
   stakes.sum(stake => if stake.promise == promise { units_due(stake.deliveries, month) } else { 0 })
-}
-
-pub spec fn lines_of(lines: [Line], promise: Str) -> [Line] {
-  lines.filter(line => line.promise == promise)
-}
-
-pub spec fn total_of(lines: [Line], promise: Str) -> Int {
-  lines.sum(line => if line.promise == promise { line.amount.units } else { 0 })
 }
 
 pub spec fn shares_of(shares: [Share], promise: Str) -> Int {

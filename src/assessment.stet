@@ -2,19 +2,19 @@
 part proofs/assessment
 
 import time { YearMonth }
-import ./allocation { Line, units_due, units_in }
-import ./facts {
-  are_modified, are_true, is_begun_whole, is_late_cancellation, is_left_alone, is_part_done,
-  is_unfinished, revenue_at_stake, revenue_done, revenue_to_date, true_remaining, units_ahead,
-  value_after, value_today,
-}
+import ./allocation { Line, units_due }
 import ./money { Money, Price, max_money }
-import ./policy { Facts, Remaining, Scope }
+import ./policy { Facts, Scope }
 import ./positions {
   Obligation, Position, are_promised, is_past, past_revenue, past_revenue_of, positions_at,
   total_value, units_left, unstarted, what_remains,
 }
 import ./schedule { Schedule }
+import ./specs/lines { revenue_done, revenue_to_date, units_ahead, units_in }
+import ./specs/modifications {
+  are_modified, are_true, is_begun_whole, is_late_cancellation, is_left_alone, is_part_done,
+  is_unfinished, revenue_at_stake, true_remaining, value_after, value_today,
+}
 import ./terms {
   Modification, Problem, Promise, Revision, StandalonePrice, is_only_price, revision_of,
   units_listed, units_promised,

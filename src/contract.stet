@@ -1,17 +1,9 @@
 // A contract, its revenue schedule, and what a modification or an update does to them.
 import time { YearMonth }
-import ./allocation {
-  Line, Share, Stake, allocate, catch_ups, lines_of, moves_with, reopened_of, total, total_of,
-  units_in,
-}
+import ./allocation { Line, Share, Stake, allocate, moves_with, reopened_of }
 import ./assessment { Assessment, assess, at_stake_truly, units_agreed }
 import ./corrections {
   are_corrections, corrections_in, gained_before, late_entries, none_corrected,
-}
-import ./facts {
-  are_allowed, are_modified, are_true, corrects, corrects_before, has_no_needless_catch_up,
-  is_late_cancellation, is_left_alone, is_only_progress, is_part_done, is_unfinished,
-  revenue_at_stake, revenue_done, revenue_to_date, units_done, units_worked,
 }
 import ./money { Money, Price, max_money }
 import ./policy { Facts, Policy, Row, Treatment, is_possible, obstacle }
@@ -26,6 +18,16 @@ import ./proofs/pace {
 }
 import ./reasons { explain, explain_update }
 import ./schedule { Schedule, in_month, is_closed }
+import ./specs/lines {
+  catch_ups, lines_of, revenue_done, revenue_to_date, total, total_of, units_done, units_in,
+}
+import ./specs/modifications {
+  are_modified, are_true, is_late_cancellation, is_left_alone, is_part_done, is_unfinished,
+  revenue_at_stake,
+}
+import ./specs/updates {
+  are_allowed, corrects, corrects_before, has_no_needless_catch_up, is_only_progress, units_worked,
+}
 import ./terms {
   Modification, Problem, Terms, Update, actuals_of, is_only_price, timetable_of, units_listed,
   units_promised,

@@ -1,9 +1,10 @@
 // Checks an update's actuals against its contract, and finds the months that they correct.
 import time { YearMonth }
-import ./allocation { Line, lines_of, units_in }
-import ./facts { are_allowed, corrects, units_done, units_worked }
+import ./allocation { Line }
 import ./positions { Obligation }
-import ./terms { Actual, Problem, UnitCount, Update, actuals_of, timetable_of }
+import ./specs/lines { lines_of, units_done, units_in }
+import ./specs/updates { are_allowed, corrects, units_worked }
+import ./terms { Actual, Problem, UnitCount, Update, actuals_of }
 
 // A promise really had `now` units in a month, and not the `was` that its contract had counted.
 pub data Correction { promise: Text, month: YearMonth, was: Int, now: UnitCount }

@@ -1,9 +1,10 @@
 // Where each promise stands at the start of a month: what's been delivered, and what's left.
 import time { YearMonth }
-import ./allocation { Delivery, Line, Past, Stake, reopened_of, units_due, units_in, units_staked }
-import ./facts { revalued, revenue_done, revenue_to_date, units_ahead, units_done }
+import ./allocation { Delivery, Line, Past, Stake, reopened_of, units_due, units_staked }
 import ./money { Money, Price, prorate }
 import ./policy { Remaining }
+import ./specs/lines { revenue_done, revenue_to_date, units_ahead, units_done, units_in }
+import ./specs/modifications { revalued }
 import ./terms {
   Problem, Promise, PromiseKind, Revision, StandalonePrice, all_units_listed, monthly_deliveries,
   units_listed, units_promised,

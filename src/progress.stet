@@ -2,17 +2,15 @@
 part proofs/progress
 
 import time { YearMonth }
-import ./allocation {
-  Delivery, Line, Past, Stake, catch_ups, earn, is_sound, lines_of, one_more_promise, total,
-  total_of, units_due, units_in,
-}
+import ./allocation { Delivery, Line, Past, Stake, earn, is_sound, one_more_promise, units_due }
 import ./corrections {
   Correction, are_corrections, gained_before, gained_in, is_corrected, units_now,
 }
-import ./facts { units_ahead, units_done, units_worked }
 import ./money { Money }
 import ./positions { Obligation, Position, is_past, positions_at }
 import ./proofs/pace { carries_on, is_on_track, keeps_pace, own_pace, plan_carries_on }
+import ./specs/lines { catch_ups, lines_of, total, total_of, units_ahead, units_done, units_in }
+import ./specs/updates { units_worked }
 import ./terms { Problem, Timetable, actuals_of, monthly_deliveries, timetable_of, units_listed }
 
 // How an update changes one promise.

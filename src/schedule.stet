@@ -1,7 +1,8 @@
 // A contract's revenue by month. Only this module can change one, and it keeps the books' rules.
 import time { YearMonth }
-import ./allocation { Line, total, units_in }
+import ./allocation { Line }
 import ./money { Money, Price }
+import ./specs/lines { total, units_in }
 
 pub type Schedule {
   pub readonly price: Price,
