@@ -2,7 +2,7 @@
 import json { Json }
 import time { YearMonth }
 import ./money { Money, Price, prorate }
-import ./proofs/pace { earns_in_step, part_earned }
+import ./proofs/proration { part_earned, prorates_stake }
 import ./specs/lines { lines_of, revenue_done, total, total_of, units_ahead, units_done, units_in }
 
 pub type LineKind = delivery | catch_up
@@ -169,7 +169,7 @@ pub fn allocate(unearned: Money, stakes: [Stake], start: YearMonth) -> Allocatio
   claim every line in result.lines { stakes.any(stake => stake.promise == line.promise) }
   claim if stakes.all_distinct(stake => stake.promise) {
     every stake in stakes {
-      earns_in_step(lines_of(result.lines, stake.promise), stake, start)
+      prorates_stake(lines_of(result.lines, stake.promise), stake, start)
     }
   }
 
@@ -189,11 +189,11 @@ pub fn allocate(unearned: Money, stakes: [Stake], start: YearMonth) -> Allocatio
     invariant every share in shares { share.amount >= 0 }
     invariant every line in lines { stakes[..at].any(each => each.promise == line.promise) }
     invariant if stakes.all_distinct(each => each.promise) {
-      every each in stakes[..at] { earns_in_step(lines_of(lines, each.promise), each, start) }
+      every each in stakes[..at] { prorates_stake(lines_of(lines, each.promise), each, start) }
     }
 
     earned = earn(amounts[at], stake, start)
-    proof one_more_promise(lines, earned, stake.promise)
+    proof append_own_lines(lines, earned, stake.promise)
     prove if stakes.all_distinct(each => each.promise) { lines_of(lines, stake.promise) == [] }
     lines.append(earned)
     shares.push(Share {
@@ -223,7 +223,7 @@ pub fn allocate(unearned: Money, stakes: [Stake], start: YearMonth) -> Allocatio
   Allocation { shares, lines }
 }
 
-pub proof fn one_more_promise(earlier: [Line], new: [Line], name: Str) {
+pub proof fn append_own_lines(earlier: [Line], new: [Line], name: Str) {
   require every line in new { line.promise == name }
   claim every other: Text {
     lines_of(earlier + new, other)
@@ -282,7 +282,7 @@ pub fn earn(share: Money, stake: Stake, start: YearMonth) -> List<Line> {
   }
 
   claim total(result) == share.units - stake.reopened().units
-  claim earns_in_step(result, stake, start)
+  claim prorates_stake(result, stake, start)
   claim units_ahead(result, stake.promise, start) == stake.deliveries.sum(each => each.units)
   claim every line in result { is_sound(line, start) and line.promise == stake.promise }
   claim every line in result {

@@ -98,7 +98,7 @@ pub fn assess(
   }
 
   claim if succeeds {
-    stand_for(result.positions, obligations, modification, start, schedule.measured())
+    has_old_promises_first(result.positions, obligations, modification, start, schedule.measured())
   }
 
   claim if succeeds and result.facts.remaining is :nothing {
@@ -180,11 +180,11 @@ pub fn assess(
   // What remains of the positions is what remains of the promises.
   prove every obligation in obligations {
     existing.get(obligation.name) is some(position)
-      and stands_for(position, obligation, modification, start, lines)
+      and is_position_of(position, obligation, modification, start, lines)
   }
 
   prove every _, position in existing {
-    obligations.any(obligation => stands_for(position, obligation, modification, start, lines))
+    obligations.any(obligation => is_position_of(position, obligation, modification, start, lines))
   }
 
   // They're still in the contract's order, so their values add up term by term.

@@ -12,9 +12,9 @@ import ./positions {
   is_past, keep_deliveries, obligations_after, units_left, unstarted,
 }
 import ./progress { replan, units_after_update }
-import ./proofs/pace {
-  earns_nothing, is_on_track, order_keeps_track, stake_carries_on, stays_on_track,
-  update_keeps_pace,
+import ./proofs/proration {
+  earns_nothing, order_keeps_proration, past_and_rest_are_prorated, prorates_latest_share,
+  stake_prorates_rest, update_keeps_proration,
 }
 import ./reasons { explain, explain_update }
 import ./schedule { Schedule, in_month, is_closed }
@@ -51,7 +51,7 @@ pub type Contract {
   }
   // From then on, each promise has earned just its units' part of its latest share.
   claim every obligation in @obligations {
-    is_on_track(obligation, @schedule.measured(), @last_change)
+    prorates_latest_share(obligation, @schedule.measured(), @last_change)
   }
 
 pub data Outcome {
@@ -115,9 +115,9 @@ pub fn Contract.close_through(edit self, last: YearMonth) {
   spec lines = @schedule.measured()
   @schedule.close_through(last)
   prove every obligation in @obligations {
-    is_on_track(obligation, @schedule.measured(), @last_change)
+    prorates_latest_share(obligation, @schedule.measured(), @last_change)
   } by {
-    order_keeps_track(obligation, lines, @schedule.measured(), @last_change)
+    order_keeps_proration(obligation, lines, @schedule.measured(), @last_change)
   }
 }
 
@@ -486,12 +486,14 @@ pub fn Contract.update(self, update: Update) -> Updated fails Problem {
   proof past_or_to_come(closed, @schedule.scheduled, start)
   prove every line in catch_ups(replanned.lines) { line.month == start }
   prove every obligation in @obligations {
-    is_on_track(obligation, after, start)
+    prorates_latest_share(obligation, after, start)
       and is_only_progress(obligation, start, before, after)
       and (corrects_before(update, before, obligation.name, start)
         or has_no_needless_catch_up(obligation.name, start, before, after))
   } by {
-    update_keeps_pace(obligation, closed, late_units, @schedule.scheduled, replanned.lines, start)
+    update_keeps_proration(
+      obligation, closed, late_units, @schedule.scheduled, replanned.lines, start,
+    )
     prove corrects_before(update, before, obligation.name, start)
       or gained_before(corrections, obligation.name, start) == 0
   }
@@ -715,9 +717,9 @@ fn Contract.reworked(
   }
 
   obligations = obligations_after(positions, stakes)
-  prove every at, obligation in obligations { is_on_track(obligation, after, start) } by {
-    stake_carries_on(obligation, positions[at], stakes, lines, allocation.lines, start)
-    stays_on_track(obligation, closed, @schedule.scheduled, allocation.lines, start)
+  prove every at, obligation in obligations { prorates_latest_share(obligation, after, start) } by {
+    stake_prorates_rest(obligation, positions[at], stakes, lines, allocation.lines, start)
+    past_and_rest_are_prorated(obligation, closed, @schedule.scheduled, allocation.lines, start)
   }
 
   contract = Contract {

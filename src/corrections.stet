@@ -128,7 +128,7 @@ pub fn corrections_in(
     prove every month: YearMonth { units_in(own, name, month) == units_in(lines, name, month) }
     found = differences(name, actuals, own)
     prove every each in corrections { each.promise != name }
-    proof one_more_promise(corrections, found, name)
+    proof corrections_stay_apart(corrections, found, name)
     corrections.append(found)
   }
 
@@ -192,7 +192,7 @@ pub proof fn none_corrected(corrections: [Correction], lines: [Line], name: Str)
   claim are_corrections(corrections, [], lines, name)
 }
 
-proof fn one_more_promise(earlier: [Correction], new: [Correction], name: Str) {
+proof fn corrections_stay_apart(earlier: [Correction], new: [Correction], name: Str) {
   require earlier.all(each => each.promise != name), new.all(each => each.promise == name)
   claim every month: YearMonth {
     units_now(earlier, name, month) == 0 and gained_in(earlier, name, month) == 0

@@ -140,7 +140,7 @@ pub fn History.replay(self, policy: Policy) -> Replay fails Refusal {
   }
 
   replay = Replay { original, steps }
-  proof keeps_the_rules(self, policy, replay)
+  proof rules_hold_throughout(self, policy, replay)
   replay
 }
 

@@ -68,7 +68,7 @@ pub spec fn Position.has_past_of(self, lines: [Line], start: YearMonth) -> Bool 
 }
 
 // It has delivered what the lines have before `start`, and has the rest left to deliver.
-pub spec fn Position.follows(self, lines: [Line], start: YearMonth) -> Bool {
+pub spec fn Position.is_read_from(self, lines: [Line], start: YearMonth) -> Bool {
   name = @obligation.name
   @has_past_of(lines, start)
     and @units_to_come() == units_ahead(lines, name, start)
@@ -119,7 +119,7 @@ pub fn positions_at(
   claim past_revenue(result.values()) == revenue_to_date(lines, start)
   claim every line in lines { result.has(line.promise) }
   claim every name, position in result {
-    position.obligation.name == name and position.follows(lines, start)
+    position.obligation.name == name and position.is_read_from(lines, start)
   }
 
   done = units_done_by(start, lines)

@@ -2,13 +2,16 @@
 part proofs/progress
 
 import time { YearMonth }
-import ./allocation { Delivery, Line, Past, Stake, earn, is_sound, one_more_promise, units_due }
+import ./allocation { Delivery, Line, Past, Stake, append_own_lines, earn, is_sound, units_due }
 import ./corrections {
   Correction, are_corrections, gained_before, gained_in, is_corrected, units_now,
 }
 import ./money { Money }
 import ./positions { Obligation, Position, is_past, positions_at }
-import ./proofs/pace { carries_on, is_on_track, keeps_pace, own_pace, plan_carries_on }
+import ./proofs/proration {
+  is_prorated_from, old_plan_prorates_rest, only_own_lines_count, prorates_latest_share,
+  prorates_rest_of_share,
+}
 import ./specs/lines { catch_ups, lines_of, total, total_of, units_ahead, units_done, units_in }
 import ./specs/updates { units_worked }
 import ./terms { Problem, Timetable, actuals_of, monthly_deliveries, timetable_of, units_listed }
@@ -33,7 +36,7 @@ pub fn replan(
 ) -> Replanned {
   proved require obligations.all_distinct(obligation => obligation.name)
   proved require every line in lines { line.kind is :catch_up or line.amount >= 0 }
-  proved require every obligation in obligations { is_on_track(obligation, lines, start) }
+  proved require every obligation in obligations { prorates_latest_share(obligation, lines, start) }
   proved require start <= listed_from and every each in corrections {
     each.month < listed_from and timetable_of(progress, each.promise) is not none
   }
@@ -87,7 +90,9 @@ pub fn replan(
   }
 
   claim if succeeds {
-    every obligation in obligations { goes_on(obligation, corrections, lines, result.lines, start) }
+    every obligation in obligations {
+      is_allowed_replan(obligation, corrections, lines, result.lines, start)
+    }
   }
 
   positions = positions_at(start, obligations, lines)
@@ -107,7 +112,7 @@ pub fn replan(
       if _rest.has(other) {
         lines_of(replanned.lines, other) == []
       } else {
-        follows(
+        delivers_as_updated(
           lines_of(replanned.lines, other),
           lines_of(to_come, other),
           progress,
@@ -122,7 +127,13 @@ pub fn replan(
 
     invariant every other, each in positions {
       _rest.has(other)
-        or goes_on(each.obligation, corrections, lines, lines_of(replanned.lines, other), start)
+        or is_allowed_replan(
+          each.obligation,
+          corrections,
+          lines,
+          lines_of(replanned.lines, other),
+          start,
+        )
     }
 
     planned = ahead.get(name) else []
@@ -135,29 +146,33 @@ pub fn replan(
       fresh = earned_afresh(now, planned.sum(line => line.amount), start)
       catch_up = fresh.filter(line => line.kind is :catch_up).sum(line => line.amount)
       replanned.replans.push(Replan { was, now, corrections: own, catch_up })
-      prove goes_on(was.obligation, corrections, lines, fresh, start)
-      prove follows(fresh, planned, progress, corrections, lines, name, start, listed_from)
-      proof one_more_promise(earlier, fresh, name)
+      prove is_allowed_replan(was.obligation, corrections, lines, fresh, start)
+      prove delivers_as_updated(
+        fresh, planned, progress, corrections, lines, name, start, listed_from,
+      )
+      proof append_own_lines(earlier, fresh, name)
       replanned.lines.append(fresh)
     } else {
       prove every month: YearMonth {
         units_in(planned, name, month) == units_due(was.remaining, month)
       } by {
         by_promise(to_come, name)
-        units_to_come(lines, start, name, month)
+        filter_keeps_later_units(lines, start, name, month)
       }
 
       prove own == []
-      proof plan_goes_on(was.obligation, corrections, lines, start)
-      prove follows(planned, planned, progress, corrections, lines, name, start, listed_from)
+      proof old_plan_is_allowed(was.obligation, corrections, lines, start)
+      prove delivers_as_updated(
+        planned, planned, progress, corrections, lines, name, start, listed_from,
+      )
       prove catch_ups(planned) == []
-      proof one_more_promise(earlier, planned, name)
+      proof append_own_lines(earlier, planned, name)
       replanned.lines.extend(planned)
     }
   }
 
   prove every name: Text {
-    follows(
+    delivers_as_updated(
       lines_of(replanned.lines, name),
       lines_of(to_come, name),
       progress,
@@ -184,10 +199,16 @@ pub fn replan(
   }
 
   prove every obligation in obligations {
-    goes_on(obligation, corrections, lines, replanned.lines, start)
+    is_allowed_replan(obligation, corrections, lines, replanned.lines, start)
   } by {
-    prove goes_on(obligation, corrections, lines, lines_of(replanned.lines, obligation.name), start)
-    own_pace(replanned.lines, obligation.name)
+    prove is_allowed_replan(
+      obligation,
+      corrections,
+      lines,
+      lines_of(replanned.lines, obligation.name),
+      start,
+    )
+    only_own_lines_count(replanned.lines, obligation.name)
   }
 
   proof same_total(replanned.lines, to_come)
@@ -317,7 +338,7 @@ fn earned_afresh(position: Position, unearned: Money, start: YearMonth) -> List<
   }
 
   claim units_ahead(result, position.obligation.name, start) == position.units_to_come()
-  claim keeps_pace(
+  claim is_prorated_from(
     result,
     position.obligation.name,
     position.past.units - position.obligation.before_share.units,

@@ -35,7 +35,7 @@ proof fn alike_truly(
     before.get(obligation.name) is some(was)
       and was.obligation.name == obligation.name
       and was.obligation.standalone_price.units == value_today(obligation, modification)
-      and was.follows(lines, start)
+      and was.is_read_from(lines, start)
   }
 
   claim are_alike(now, before)
@@ -61,7 +61,7 @@ proof fn earned_by_name(positions: Map<Text, Position>, name: Text) {
     == if positions.get(name) is some(position) { position.past.revenue.units } else { 0 }
 }
 
-spec fn stands_for(
+spec fn is_position_of(
   position: Position,
   obligation: Obligation,
   modification: Modification,
@@ -75,7 +75,7 @@ spec fn stands_for(
 }
 
 // The existing promises come first, in their order, and the others haven't begun.
-pub spec fn stand_for(
+pub spec fn has_old_promises_first(
   positions: [Position],
   obligations: [Obligation],
   modification: Modification,
@@ -84,7 +84,7 @@ pub spec fn stand_for(
 ) -> Bool {
   positions.size >= obligations.size and every at, position in positions {
     if at < obligations.size {
-      stands_for(position, obligations[at], modification, start, lines)
+      is_position_of(position, obligations[at], modification, start, lines)
     } else {
       position.past.units == 0
     }
@@ -99,7 +99,7 @@ pub proof fn at_stake_truly(
   start: YearMonth,
   lines: [Line],
 ) {
-  require stand_for(positions, obligations, modification, start, lines)
+  require has_old_promises_first(positions, obligations, modification, start, lines)
   require positions.all(position => position.has_past_of(lines, start))
 
   claim positions.sum(each => each.at_stake())
@@ -128,11 +128,11 @@ proof fn remains_truly(
 
   require every obligation in obligations {
     existing.get(obligation.name) is some(position)
-      and stands_for(position, obligation, modification, start, lines)
+      and is_position_of(position, obligation, modification, start, lines)
   }
 
   require every _, position in existing {
-    obligations.any(obligation => stands_for(position, obligation, modification, start, lines))
+    obligations.any(obligation => is_position_of(position, obligation, modification, start, lines))
   }
 
   spec all = existing.values() + added

@@ -106,7 +106,7 @@ proof fn closed_months_stay(
   }
 }
 
-proof fn keeps_the_rules(history: History, policy: Policy, replay: Replay) {
+proof fn rules_hold_throughout(history: History, policy: Policy, replay: Replay) {
   require replay.steps.size == history.changes.size
   require replay.original.name == history.contract.name
   require replay.original.schedule.price == history.contract.price

@@ -87,7 +87,7 @@ pub spec fn units_between(
 
 // A promise's new lines earn what its planned ones did. They deliver what's corrected and listed,
 // or else they're those same lines.
-spec fn follows(
+spec fn delivers_as_updated(
   new: [Line],
   planned: [Line],
   progress: [Timetable],
@@ -105,8 +105,9 @@ spec fn follows(
   }
 }
 
-// A promise's new lines carry on from its corrected past, with as many units as an update may give.
-pub spec fn goes_on(
+// A promise's new lines prorate the rest of its share from its corrected past, and have as many
+// units as an update may give.
+pub spec fn is_allowed_replan(
   obligation: Obligation,
   corrections: [Correction],
   lines: [Line],
@@ -115,7 +116,7 @@ pub spec fn goes_on(
 ) -> Bool {
   name = obligation.name
   (done, gained) = (units_done(lines, name, start), gained_before(corrections, name, start))
-  carries_on(obligation, lines, gained, new, start)
+  prorates_rest_of_share(obligation, lines, gained, new, start)
     and may_recount(
       obligation,
       done + units_ahead(lines, name, start),
@@ -141,7 +142,7 @@ proof fn corrected_between(
   start: YearMonth,
   end: YearMonth,
 ) {
-  require was.follows(lines, start), corrections.all(each => each.month < end)
+  require was.is_read_from(lines, start), corrections.all(each => each.month < end)
 
   spec name = was.obligation.name
   spec own = corrections.filter(each => each.promise == name)
@@ -152,8 +153,8 @@ proof fn corrected_between(
   }
 }
 
-// A promise that has no corrections can go on as it was planned.
-proof fn plan_goes_on(
+// A promise that has no corrections may keep the lines that were planned.
+proof fn old_plan_is_allowed(
   obligation: Obligation,
   corrections: [Correction],
   lines: [Line],
@@ -162,15 +163,15 @@ proof fn plan_goes_on(
   spec name = obligation.name
   spec to_come = lines.filter(line => not is_past(line, start))
 
-  require is_on_track(obligation, lines, start)
+  require prorates_latest_share(obligation, lines, start)
   require corrections.filter(each => each.promise == name) == []
 
-  claim goes_on(obligation, corrections, lines, lines_of(to_come, name), start)
+  claim is_allowed_replan(obligation, corrections, lines, lines_of(to_come, name), start)
 
   prove gained_before(corrections, name, start) == 0
   prove units_ahead(to_come, name, start) == units_ahead(lines, name, start)
-  plan_carries_on(obligation, lines, start)
-  own_pace(to_come, name)
+  old_plan_prorates_rest(obligation, lines, start)
+  only_own_lines_count(to_come, name)
 }
 
 // Between them, the `late` entries and the `new` lines give a month just the units that are listed
@@ -214,7 +215,7 @@ pub proof fn units_after_update(
 
   by_promise(new, name)
   by_promise(to_come, name)
-  units_to_come(lines, start, name, month)
+  filter_keeps_later_units(lines, start, name, month)
   if month < start {
     prove units_in(new, name, month) == 0
     prove units_in(kept, name, month) == units_in(scheduled, name, month)
@@ -256,7 +257,7 @@ proof fn without_promise(lines: [Line], name: Str) {
   claim if lines.any(line => line.promise == name) { rest.size < lines.size }
 }
 
-proof fn units_to_come(lines: [Line], start: YearMonth, name: Str, month: YearMonth) {
+proof fn filter_keeps_later_units(lines: [Line], start: YearMonth, name: Str, month: YearMonth) {
   claim units_in(lines.filter(line => not is_past(line, start)), name, month)
     == if month < start { 0 } else { units_in(lines, name, month) }
 }

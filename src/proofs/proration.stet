@@ -12,14 +12,22 @@ pub spec fn part_earned(share: Int, done: Int, all: Int) -> Int {
 }
 
 // A promise's lines come on top of `units` and `revenue`. Together, they've earned just their
-// proportion as this month begins.
-pub spec fn is_level(lines: [Line], name: Str, units: Int, revenue: Int, month: YearMonth) -> Bool {
+// proportion as this one month begins.
+pub spec fn is_prorated_at(
+  lines: [Line],
+  name: Str,
+  units: Int,
+  revenue: Int,
+  month: YearMonth,
+) -> Bool {
   done = units + units_done(lines, name, month)
   revenue + revenue_done(lines, name, month)
     == part_earned(revenue + total_of(lines, name), done, done + units_ahead(lines, name, month))
 }
 
-pub spec fn keeps_pace(
+// That holds in every month from `start` on. The next three differ in what the lines come on top
+// of.
+pub spec fn is_prorated_from(
   lines: [Line],
   name: Str,
   units: Int,
@@ -27,23 +35,24 @@ pub spec fn keeps_pace(
   start: YearMonth,
 ) -> Bool {
   every month: YearMonth {
-    if month >= start { is_level(lines, name, units, revenue, month) }
+    if month >= start { is_prorated_at(lines, name, units, revenue, month) }
   }
 }
 
-pub spec fn earns_in_step(lines: [Line], stake: Stake, start: YearMonth) -> Bool {
-  keeps_pace(lines, stake.promise, stake.past?.units else 0, stake.reopened().units, start)
+// New lines, on top of the past that a stake covers.
+pub spec fn prorates_stake(lines: [Line], stake: Stake, start: YearMonth) -> Bool {
+  is_prorated_from(lines, stake.promise, stake.past?.units else 0, stake.reopened().units, start)
 }
 
-// The lines keep pace, apart from what the promise's share doesn't cover.
-pub spec fn is_on_track(obligation: Obligation, lines: [Line], start: YearMonth) -> Bool {
+// A whole schedule's lines, less what the promise's latest share doesn't cover.
+pub spec fn prorates_latest_share(obligation: Obligation, lines: [Line], start: YearMonth) -> Bool {
   Obligation { name, before_share, .. } = obligation
-  keeps_pace(lines, name, -before_share.units, -before_share.revenue.units, start)
+  is_prorated_from(lines, name, -before_share.units, -before_share.revenue.units, start)
 }
 
-// The `new` lines keep pace, on top of what `lines` have done of the promise's share by `start`,
-// and of the units that corrections have `gained` before then.
-pub spec fn carries_on(
+// The `new` lines, on top of what `lines` have done of the promise's latest share by `start`, and
+// of the units that corrections have `gained` before then.
+pub spec fn prorates_rest_of_share(
   obligation: Obligation,
   lines: [Line],
   gained: Int,
@@ -52,11 +61,17 @@ pub spec fn carries_on(
 ) -> Bool {
   Obligation { name, before_share, .. } = obligation
   units = units_done(lines, name, start) + gained - before_share.units
-  keeps_pace(new, name, units, revenue_done(lines, name, start) - before_share.revenue.units, start)
+  is_prorated_from(
+    new,
+    name,
+    units,
+    revenue_done(lines, name, start) - before_share.revenue.units,
+    start,
+  )
 }
 
-// Only a promise's own lines matter to its pace.
-pub proof fn own_pace(lines: [Line], name: Str) {
+// Only a promise's own lines matter to its proration.
+pub proof fn only_own_lines_count(lines: [Line], name: Str) {
   spec own = lines_of(lines, name)
 
   claim total_of(own, name) == total_of(lines, name)
@@ -86,25 +101,25 @@ proof fn split_at_start(lines: [Line], name: Str, start: YearMonth, month: YearM
   claim units_ahead(lines, name, month) == units_ahead(to_come, name, month)
 }
 
-// What was already planned from `start` on keeps a promise on track.
-pub proof fn plan_carries_on(obligation: Obligation, lines: [Line], start: YearMonth) {
-  require is_on_track(obligation, lines, start)
+// What was already planned from `start` on prorates the rest of a promise's share.
+pub proof fn old_plan_prorates_rest(obligation: Obligation, lines: [Line], start: YearMonth) {
+  require prorates_latest_share(obligation, lines, start)
 
   spec to_come = lines.filter(line => not is_past(line, start))
-  claim carries_on(obligation, lines, 0, to_come, start)
+  claim prorates_rest_of_share(obligation, lines, 0, to_come, start)
 
   Obligation { name, before_share, .. } = obligation
   units = units_done(lines, name, start) - before_share.units
   revenue = revenue_done(lines, name, start) - before_share.revenue.units
   prove every month: YearMonth {
-    if month >= start { is_level(to_come, name, units, revenue, month) }
+    if month >= start { is_prorated_at(to_come, name, units, revenue, month) }
   } by {
     split_at_start(lines, name, start, month)
   }
 }
 
-// So do any new lines that carry on from its past, when they replace that plan.
-pub proof fn stays_on_track(
+// If other lines that do so replace that plan, the whole share is still prorated.
+pub proof fn past_and_rest_are_prorated(
   obligation: Obligation,
   recorded: [Line],
   scheduled: [Line],
@@ -112,10 +127,10 @@ pub proof fn stays_on_track(
   start: YearMonth,
 ) {
   require every line in recorded { line.month < start }
-  require carries_on(obligation, recorded + scheduled, 0, new, start)
+  require prorates_rest_of_share(obligation, recorded + scheduled, 0, new, start)
 
   spec after = recorded + (scheduled.filter(line => is_past(line, start)) + new)
-  claim is_on_track(obligation, after, start)
+  claim prorates_latest_share(obligation, after, start)
 
   Obligation { name, before_share, .. } = obligation
   lines = recorded + scheduled
@@ -125,18 +140,18 @@ pub proof fn stays_on_track(
   revenue = revenue_done(lines, name, start) - before_share.revenue.units
   prove every month: YearMonth {
     if month >= start {
-      is_level(after, name, -before_share.units, -before_share.revenue.units, month)
+      is_prorated_at(after, name, -before_share.units, -before_share.revenue.units, month)
     }
   } by {
     split_at_start(lines, name, start, month)
-    prove is_level(new, name, units, revenue, month)
+    prove is_prorated_at(new, name, units, revenue, month)
   }
 }
 
 // Closing a month only reorders the lines.
-pub proof fn order_keeps_track(obligation: Obligation, a: [Line], b: [Line], start: YearMonth) {
-  require is_permutation(a, b), is_on_track(obligation, a, start)
-  claim is_on_track(obligation, b, start)
+pub proof fn order_keeps_proration(obligation: Obligation, a: [Line], b: [Line], start: YearMonth) {
+  require is_permutation(a, b), prorates_latest_share(obligation, a, start)
+  claim prorates_latest_share(obligation, b, start)
 
   name = obligation.name
   prove total_of(a, name) == total_of(b, name)
@@ -147,8 +162,8 @@ pub proof fn order_keeps_track(obligation: Obligation, a: [Line], b: [Line], sta
   }
 }
 
-// A promise's new lines carry on from its past, whether or not it has a stake.
-pub proof fn stake_carries_on(
+// A promise's new lines prorate the rest of its share, whether or not it has a stake.
+pub proof fn stake_prorates_rest(
   obligation: Obligation,
   position: Position,
   stakes: [Stake],
@@ -160,24 +175,24 @@ pub proof fn stake_carries_on(
   require every line in new { stakes.any(stake => stake.promise == line.promise) }
   require every stake in stakes {
     if stake.promise == obligation.name {
-      earns_in_step(lines_of(new, stake.promise), stake, start)
+      prorates_stake(lines_of(new, stake.promise), stake, start)
         and is_left_out(obligation.before_share, position, stake)
     }
   }
 
-  claim carries_on(obligation, lines, 0, new, start)
+  claim prorates_rest_of_share(obligation, lines, 0, new, start)
 
-  own_pace(new, obligation.name)
+  only_own_lines_count(new, obligation.name)
   if stakes.first_where(stake => stake.promise == obligation.name) is some(stake) {
-    prove carries_on(obligation, lines, 0, lines_of(new, obligation.name), start)
+    prove prorates_rest_of_share(obligation, lines, 0, lines_of(new, obligation.name), start)
   } else {
     prove lines_of(new, obligation.name) == []
   }
 }
 
-// After an update, a promise is on track with the same share. So if it has as many units done and
-// as many left, it has the same revenue to date.
-pub proof fn update_keeps_pace(
+// After an update, a promise's lines prorate the same share. So if it has as many units done and as
+// many left, it has the same revenue to date.
+pub proof fn update_keeps_proration(
   obligation: Obligation,
   recorded: [Line],
   late: [Line],
@@ -195,15 +210,16 @@ pub proof fn update_keeps_pace(
   require every line in late { line.month < start and line.amount == 0 }
   require every line in new { is_sound(line, start) }
   require total_of(kept + new, name) == total_of(scheduled, name)
-  require is_on_track(obligation, before, start), carries_on(obligation, before, gained, new, start)
+  require prorates_latest_share(obligation, before, start),
+    prorates_rest_of_share(obligation, before, gained, new, start)
 
-  claim is_on_track(obligation, after, start)
+  claim prorates_latest_share(obligation, after, start)
   claim units_done(after, name, start) == units_done(before, name, start) + gained
   claim units_ahead(after, name, start) == units_ahead(new, name, start)
   claim if gained == 0 { has_no_needless_catch_up(name, start, before, after) }
 
   earns_nothing(late)
-  stays_on_track(obligation, recorded + late, scheduled, new, start)
+  past_and_rest_are_prorated(obligation, recorded + late, scheduled, new, start)
   prove units_done(new, name, start) == 0
   prove units_done(kept, name, start) == units_done(scheduled, name, start)
   prove units_ahead(recorded + late + kept, name, start) == 0
