@@ -9,12 +9,14 @@ import ./positions {
   Obligation, Position, are_promised, is_past, past_revenue, past_revenue_of, positions_at,
   total_value, units_left, unstarted, what_remains,
 }
+import ./revisions { is_revision, reprice, revise }
 import ./schedule { Schedule }
 import ./specs/lines { revenue_done, revenue_to_date, units_ahead, units_in }
 import ./specs/modifications {
   are_modified, are_true, is_begun_whole, is_late_cancellation, is_left_alone, is_part_done,
   is_unfinished, revenue_at_stake, true_remaining, value_after, value_today,
 }
+import ./stakes { at_stake }
 import ./terms {
   Modification, Problem, Promise, Revision, StandalonePrice, is_only_price, revision_of,
   units_listed, units_promised,
@@ -282,7 +284,7 @@ fn apply_prices(edit positions: Map<Text, Position>, prices: Map<Text, Standalon
     }
 
     edit position = positions.get(name) else fail Problem.unknown_promise(name)
-    position.reprice(standalone_price)
+    reprice(edit position, standalone_price)
   }
 }
 
@@ -322,7 +324,7 @@ fn apply_revisions(
     if names.has(name) { fail Problem.repeated_promise(name) }
     names.add(name)
     edit position = positions.get(name) else fail Problem.unknown_promise(name)
-    revised = position.revised(revision, start)
+    revised = revise(position, revision, start)
     if revised.differs_from(position) { changed.push(name) }
     before.push(position)
     position = revised

@@ -7,10 +7,7 @@ import ./corrections {
 }
 import ./money { Money, Price, max_money }
 import ./policy { Facts, Policy, Row, Treatment, is_possible, obstacle }
-import ./positions {
-  Obligation, Position, are_promised, are_stakes_of, catch_up_stakes, forward_stakes, is_left_out,
-  is_past, keep_deliveries, obligations_after, units_left, unstarted,
-}
+import ./positions { Obligation, Position, are_promised, is_past, units_left, unstarted }
 import ./progress { replan, units_after_update }
 import ./proofs/proration {
   earns_nothing, order_keeps_proration, past_and_rest_are_prorated, prorates_latest_share,
@@ -27,6 +24,9 @@ import ./specs/modifications {
 }
 import ./specs/updates {
   are_allowed, corrects, corrects_before, has_no_needless_catch_up, is_only_progress, units_worked,
+}
+import ./stakes {
+  are_stakes_of, catch_up_stakes, forward_stakes, is_left_out, keep_deliveries, obligations_after,
 }
 import ./terms {
   Modification, Problem, Terms, Update, actuals_of, is_only_price, timetable_of, units_listed,

@@ -6,8 +6,9 @@ import ./assessment { Assessment }
 import ./corrections { Correction }
 import ./money { shown }
 import ./policy { Facts, Policy, Treatment, obstacle }
-import ./positions { Position, catch_up_reach, catch_up_stakes }
+import ./positions { Position }
 import ./progress { Replan }
+import ./stakes { catch_up_reach, catch_up_stakes }
 import ./terms { Modification }
 
 // `row` is the position of the policy's row that decided, or none if a booking overrules the

@@ -9,7 +9,7 @@ spec fn are_revised(
   every name: Text {
     match (before.get(name), revision_of(revisions, name)) {
       (some(was), some(revision)) =>
-        now.get(name) is some(position) and position.is_revision(was, revision)
+        now.get(name) is some(position) and is_revision(position, was, revision)
       (some(was), none) => now.get(name) == was
       (none, revision) => revision is none and not now.has(name)
     }
@@ -102,14 +102,14 @@ pub proof fn at_stake_truly(
   require has_old_promises_first(positions, obligations, modification, start, lines)
   require positions.all(position => position.has_past_of(lines, start))
 
-  claim positions.sum(each => each.at_stake())
+  claim positions.sum(each => at_stake(each))
     == obligations.sum(each => revenue_at_stake(each, modification, start, lines))
   claim every at, obligation in obligations {
     positions[at].remaining.is_empty() != is_unfinished(obligation.name, modification, start, lines)
       and positions[at].is_part_done() == is_part_done(obligation, modification, start, lines)
   }
 
-  prove positions[..obligations.size].sum(each => each.at_stake())
+  prove positions[..obligations.size].sum(each => at_stake(each))
     == obligations.sum(each => revenue_at_stake(each, modification, start, lines))
 }
 

@@ -2,9 +2,10 @@
 // still be made. That's why moving units has no catch-up. Only claims and proofs use these.
 import time { YearMonth }
 import ../allocation { Line, Stake, is_sound }
-import ../positions { Obligation, Position, is_left_out, is_past }
+import ../positions { Obligation, Position, is_past }
 import ../specs/lines { lines_of, revenue_done, total_of, units_ahead, units_done }
 import ../specs/updates { has_no_needless_catch_up }
+import ../stakes { is_left_out }
 
 // The part of a share that `done` units have earned, rounded half up.
 pub spec fn part_earned(share: Int, done: Int, all: Int) -> Int {

@@ -1,6 +1,6 @@
 // What the policy's facts and the modified promises are, in terms of a modification and the
-// schedule before it. Only claims use these. Keep them apart from the code in assessment.stet and
-// positions.stet, which they judge.
+// schedule before it. Only claims use these. Keep them apart from the code in assessment.stet,
+// revisions.stet and stakes.stet, which they judge.
 import time { YearMonth }
 import ../allocation { Line }
 import ../policy { Facts, Remaining, Scope }
