@@ -6,12 +6,12 @@ import ./allocation { Line, units_due }
 import ./money { Money, Price, max_money }
 import ./policy { Facts, Scope }
 import ./positions {
-  Obligation, Position, are_promised, is_past, past_revenue, past_revenue_of, positions_at,
-  total_value, units_left, unstarted, what_remains,
+  Obligation, Position, are_promised, past_revenue, past_revenue_of, positions_at, total_value,
+  units_by_promise, units_left, unstarted, what_remains,
 }
 import ./revisions { is_revision, reprice, revise }
 import ./schedule { Schedule }
-import ./specs/lines { revenue_done, revenue_to_date, units_ahead, units_in }
+import ./specs/lines { revenue_done, revenue_to_date, units_in }
 import ./specs/modifications {
   are_modified, are_true, is_begun_whole, is_late_cancellation, is_left_alone, is_part_done,
   is_unfinished, revenue_at_stake, true_remaining, value_after, value_today,
@@ -340,7 +340,8 @@ fn check_cancellations(modification: Modification, start: YearMonth, lines: [Lin
 
   dated = modification.month
   if dated == start { return }
-  (units, open_units) = (units_from(dated, lines), units_from(start, lines))
+  units = units_by_promise(lines, :ahead, dated)
+  open_units = units_by_promise(lines, :ahead, start)
   for revision in modification.revise {
     Revision { promise, deliveries, standalone_price } = revision
     if standalone_price is not none or deliveries.any(run => run.units > 0) { continue }
@@ -348,22 +349,6 @@ fn check_cancellations(modification: Modification, start: YearMonth, lines: [Lin
       fail Problem.too_late_to_cancel(promise, dated)
     }
   }
-}
-
-// Each promise's units from `first` on. A sum may not fit in an Int until late units are taken off.
-fn units_from(first: YearMonth, lines: [Line]) -> Map<Text, i128> {
-  claim every name: Text { (result.get(name) else 0) == units_ahead(lines, name, first) }
-
-  var units = Map<Text, i128>()
-  for at, line in lines {
-    invariant every name: Text {
-      (units.get(name) else 0) == units_ahead(lines[..at], name, first)
-    }
-
-    if not is_past(line, first) { units.get_or_insert(line.promise, 0) += line.units }
-  }
-
-  units
 }
 
 fn scope_of(added: [Promise], revised: [Text]) -> Scope {

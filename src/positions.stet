@@ -101,7 +101,7 @@ pub fn positions_at(
     position.obligation.name == name and position.is_read_from(lines, start)
   }
 
-  done = units_done_by(start, lines)
+  done = units_by_promise(lines, :done, start)
   var positions = Map.of(obligations, obligation => {
     past = Past { units: Int(done.get(obligation.name) else 0) }
     (obligation.name, Position { obligation, past })
@@ -148,21 +148,35 @@ pub fn positions_at(
   positions
 }
 
-// Each promise's total fits in an Int, but the sum so far may not, until its late units are taken
-// off.
-fn units_done_by(start: YearMonth, lines: [Line]) -> Map<Text, i128> {
-  claim every name: Text { (result.get(name) else 0) == units_done(lines, name, start) }
+// The lines that are past as a month begins, or the others.
+pub type Side = done | ahead
 
-  var done = Map<Text, i128>()
-  for at, line in lines {
-    invariant every name: Text {
-      (done.get(name) else 0) == units_done(lines[..at], name, start)
-    }
-
-    if is_past(line, start) { done.get_or_insert(line.promise, 0) += line.units }
+// Adds up each promise's units on one side of `start`. Its total fits in an Int, but the sum so far
+// may not, until its late units are taken off.
+pub fn units_by_promise(lines: [Line], side: Side, start: YearMonth) -> Map<Text, i128> {
+  claim every name: Text {
+    (result.get(name) else 0) == units_on(side, lines, name, start)
   }
 
-  done
+  var units = Map<Text, i128>()
+  for at, line in lines {
+    invariant every name: Text {
+      (units.get(name) else 0) == units_on(side, lines[..at], name, start)
+    }
+
+    if is_past(line, start) == (side is :done) {
+      units.get_or_insert(line.promise, 0) += line.units
+    }
+  }
+
+  units
+}
+
+pub spec fn units_on(side: Side, lines: [Line], name: Str, start: YearMonth) -> Int {
+  match side {
+    :done => units_done(lines, name, start)
+    :ahead => units_ahead(lines, name, start)
+  }
 }
 
 // Returns the positions of new promises, which may be delivered from `start` on.
@@ -235,7 +249,7 @@ pub fn Position.is_part_done(self) -> Bool {
 }
 
 pub fn Position.units_remaining(self) -> Int { @remaining.sum(delivery => delivery.units) }
-pub fn Position.all_units(self) -> Int { @past.units + @remaining.sum(delivery => delivery.units) }
+pub fn Position.all_units(self) -> Int { @past.units + @units_remaining() }
 
 // It's part done, and its latest share leaves out units that were done before a forward spread.
 pub fn Position.is_spread_work(self) -> Bool {
