@@ -207,7 +207,7 @@ pub fn unstarted(promises: [Promise], start: YearMonth) -> List<Position> {
     Promise { name, kind, standalone_price, deliveries } = promise
     if names.has(name) { fail Problem.repeated_promise(name) }
     names.add(name)
-    remaining = monthly_deliveries(name, deliveries, start)
+    remaining = monthly_deliveries(name, deliveries, start, :delivered_too_early(name, start))
     if remaining.is_empty() { fail Problem.nothing_to_deliver(name) }
     positions.push(Position { obligation: Obligation { name, kind, standalone_price }, remaining })
   }

@@ -251,12 +251,8 @@ fn listed_positions(
     if listed.has(name) { fail Problem.repeated_promise(name) }
     was = positions.get(name) else fail Problem.unknown_promise(name)
     own = corrected.get(name) else []
-    deliveries = monthly_deliveries(
-      name, timetable.deliveries, listed_from,
-    ) catch :delivered_too_early(_, _) {
-      fail Problem.planned_too_early(name, listed_from)
-    }
-
+    too_early = Problem.planned_too_early(name, listed_from)
+    deliveries = monthly_deliveries(name, timetable.deliveries, listed_from, too_early)
     prove every month: YearMonth { month >= listed_from or units_due(deliveries, month) == 0 }
     now = Position {
       obligation: was.obligation,

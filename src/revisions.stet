@@ -17,9 +17,11 @@ pub fn reprice(edit position: Position, standalone_price: StandalonePrice) {
 pub fn revise(position: Position, revision: Revision, start: YearMonth) -> Position {
   claim if succeeds { is_revision(result, position, revision) }
 
-  remaining = monthly_deliveries(revision.promise, revision.deliveries, start)
+  name = revision.promise
+  remaining =
+    monthly_deliveries(name, revision.deliveries, start, :delivered_too_early(name, start))
   all_units = position.past.units.checked_add(remaining.sum(delivery => delivery.units))
-    else fail Problem.too_many_units(revision.promise)
+    else fail Problem.too_many_units(name)
 
   // A promise that's canceled before it begins is worth nothing.
   standalone_price = if all_units == 0 {

@@ -178,8 +178,14 @@ pub spec fn all_units_listed(progress: [Progress]) -> Int {
 }
 
 // Lists a promise's deliveries in order, with one for each month that has any units. None may be
-// before `start`.
-pub fn monthly_deliveries(promise: Str, progress: [Progress], start: YearMonth) -> List<Delivery> {
+// before `start`. A modification and an update have different reasons for that, so the caller says
+// what the problem is if one comes `too_early`.
+pub fn monthly_deliveries(
+  promise: Str,
+  progress: [Progress],
+  start: YearMonth,
+  too_early: Problem,
+) -> List<Delivery> {
   claim if succeeds {
     every month: YearMonth { units_due(result, month) == units_listed(progress, month) }
   }
@@ -204,7 +210,7 @@ pub fn monthly_deliveries(promise: Str, progress: [Progress], start: YearMonth) 
     last = run.through else run.month
     if last < run.month { fail Problem.backward_months(promise) }
     if run.units == 0 { continue }
-    if run.month < start { fail Problem.delivered_too_early(promise, start) }
+    if run.month < start { fail too_early }
     months = run.month.through(last)
     prove months.size == run.month.months_until(last) + 1
     prove every count, month in months { run.month.months_until(month) == count }
