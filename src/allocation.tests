@@ -5,8 +5,8 @@ fn stake(promise: Str, weight: Price, units: [Units]) -> Stake {
   Stake { promise, weight, deliveries }
 }
 
-fn allocated(unearned: Money, stakes: [Stake]) -> List<Line> {
-  allocate(unearned, stakes, month(1)).lines
+fn allocated(unearned: Money, stakes: [Stake], basis: Basis = :standalone_value) -> List<Line> {
+  allocate(unearned, stakes, basis, month(1)).lines
 }
 
 fn amounts(lines: [Line]) -> List<Money> { lines.map(line => line.amount) }
@@ -27,7 +27,12 @@ test "rounding doesn't build up from month to month" {
 }
 
 test "a remeasured promise catches up, in either direction" {
-  half_done = Stake { ..stake("a", 1, [1, 1]), past: Past { units: 2, revenue: 50 } }
+  half_done = Stake {
+    ..stake("a", 1, [1, 1]),
+    cover: :all_of_it,
+    past: Past { units: 2, revenue: 50 },
+  }
+
   raised = allocated(70, [half_done])
   expect amounts(raised) == [10, 30, 30]
   expect raised[0] == Line { month: month(1), promise: "a", kind: :catch_up, units: 0, amount: 10 }
@@ -36,18 +41,19 @@ test "a remeasured promise catches up, in either direction" {
 }
 
 test "a fee for promises that never began is shared equally, and earned at once" {
-  canceled = Stake { ..stake("a", 0, []), past: Past {} }
+  canceled = Stake { promise: "a", weight: 0, deliveries: [], cover: :all_of_it }
   expect amounts(allocated(10, [canceled, Stake { ..canceled, promise: "b" }])) == [5, 5]
 }
 
 fn delivered(promise: Str, weight: Price, revenue: Money) -> Stake {
-  Stake { ..stake(promise, weight, []), past: Past { units: 1, revenue } }
+  Stake { promise, weight, deliveries: [], cover: :all_of_it, past: Past { units: 1, revenue } }
 }
 
 test "with nothing left to deliver, the first of equal promises gets a spare cent, or gives it" {
   stakes = [delivered("a", 1, 0), delivered("b", 1, 50), delivered("c", 9, 50)]
   cent: Money = each(0.01, -0.01)
-  expect allocated(cent, stakes).map(line => (line.promise, line.amount)) == [("b", cent)]
+  expect allocated(cent, stakes, :past_revenue).map(line => (line.promise, line.amount))
+    == [("b", cent)]
 }
 
 test "with no revenue to date, what was delivered is remeasured by standalone value" {

@@ -1,13 +1,15 @@
 // A contract, its revenue schedule, and what a modification or an update does to them.
 import time { YearMonth }
-import ./allocation { Line, Share, Stake, allocate, moves_with, reopened_of }
+import ./allocation { Line, Share, allocate, moves_with }
 import ./assessment { Assessment, assess, at_stake_truly, units_agreed }
 import ./corrections {
   are_corrections, corrections_in, gained_before, late_entries, none_corrected,
 }
 import ./money { Money, Price, max_money }
 import ./policy { Facts, Policy, Row, Treatment, is_possible, obstacle }
-import ./positions { Obligation, Position, are_promised, is_past, units_left, unstarted }
+import ./positions {
+  Obligation, Position, are_promised, is_past, past_revenue_of, units_left, unstarted,
+}
 import ./progress { replan, units_after_update }
 import ./proofs/proration {
   earns_nothing, order_keeps_proration, past_and_rest_are_prorated, prorates_latest_share,
@@ -25,9 +27,7 @@ import ./specs/modifications {
 import ./specs/updates {
   are_allowed, corrects, corrects_before, has_no_needless_catch_up, is_only_progress, units_worked,
 }
-import ./stakes {
-  are_stakes_of, catch_up_stakes, forward_stakes, is_left_out, keep_deliveries, obligations_after,
-}
+import ./stakes { Reach, catch_up_reach, lets_stand, obligation_after, stakes_for, suits }
 import ./terms {
   Modification, Problem, Terms, Update, actuals_of, is_only_price, timetable_of, units_listed,
   units_promised,
@@ -98,7 +98,7 @@ pub fn Contract.new(terms: Terms) -> Contract fails Problem {
 
   if terms.promises.is_empty() { fail Problem.no_promises }
   promised = unstarted(terms.promises, dawn)
-  blank(terms.name, none).reworked(dawn, terms.price, promised, forward_stakes(promised)).contract
+  blank(terms.name, none).reworked(dawn, terms.price, promised, :no_past_work).contract
 }
 
 // Records the revenue of every month up to and including `last`. A closed month stays closed.
@@ -327,14 +327,19 @@ pub fn Contract.modify(
   if obstacle(treatment, facts) is some(why) { fail :impossible_booking(treatment, why) }
   policy_row = if by_policy == treatment { deciding_row } else { none }
 
-  reworked = match treatment {
-    :separate_contract => blank(modification.name, @schedule.closed_through)
-      .reworked(start, modification.price_change, added, forward_stakes(added))
-    :forward_spread => @reworked(start, price, positions, forward_stakes(positions))
-    :catch_up => @reworked(start, price, positions, catch_up_stakes(positions, facts.unearned))
+  reach: Reach = match treatment {
+    :separate_contract | :forward_spread => :no_past_work
+    :catch_up => catch_up_reach(positions, facts.unearned)
   }
 
   is_separate = treatment is :separate_contract
+  reworked = if is_separate {
+    blank(modification.name, @schedule.closed_through)
+      .reworked(start, modification.price_change, added, reach)
+  } else {
+    @reworked(start, price, positions, reach)
+  }
+
   Outcome {
     treatment,
     month: start,
@@ -344,7 +349,7 @@ pub fn Contract.modify(
     shares: reworked.shares,
     facts,
     policy_row,
-    reasons: explain(modification, start, assessment, treatment, policy, policy_row),
+    reasons: explain(modification, start, assessment, treatment, reach, policy, policy_row),
   }
 }
 
@@ -608,17 +613,16 @@ fn blank(name: Str, closed_through: YearMonth?) -> Contract {
   }
 }
 
-// Keeps all revenue from before `start`, and shares the rest of `price` among the stakes.
+// Keeps all revenue from before `start`, and shares the rest of `price` among the promises.
 fn Contract.reworked(
   self,
   start: YearMonth,
   price: Price,
   positions: [Position],
-  stakes: [Stake],
+  reach: Reach,
 ) -> Reworked {
   proved require not is_closed(start, @schedule.closed_through)
-  proved require keep_deliveries(stakes, positions)
-  proved require are_stakes_of(stakes, positions)
+  proved require suits(reach, positions)
   proved require every position in positions { position.has_past_of(@schedule.measured(), start) }
 
   proved require start >= @last_change
@@ -627,14 +631,7 @@ fn Contract.reworked(
   claim result.contract.last_allocation == start
   claim result.contract.obligations.size == positions.size and every at, position in positions {
     result.contract.obligations[at].has_terms_of(position.obligation)
-  }
-
-  claim every at, position in positions {
-    every stake in stakes {
-      if stake.promise == position.obligation.name {
-        is_left_out(result.contract.obligations[at].before_share, position, stake)
-      }
-    }
+      and lets_stand(result.contract.obligations[at], position, reach)
   }
 
   claim result.contract.schedule.price == price
@@ -655,16 +652,16 @@ fn Contract.reworked(
   }
 
   claim gains_catch_up(@schedule, result.contract.schedule, start, result.catch_up)
-  claim if stakes.all(stake => stake.past is none) {
+  claim if reach is :no_past_work {
     result.catch_up == 0
       and catch_ups(result.contract.schedule.scheduled) == catch_ups(@schedule.scheduled)
   }
 
   spec lines = @schedule.measured()
 
-  claim if stakes.all(stake => stake.deliveries.is_empty()) {
+  claim if reach is not :no_past_work and positions.all(each => each.remaining.is_empty()) {
     every promise: Text {
-      if reopened_of(stakes, promise) == revenue_done(lines, promise, start) {
+      if past_revenue_of(positions, promise) == revenue_done(lines, promise, start) {
         moves_with(
           result.catch_up.units,
           revenue_done(lines, promise, start),
@@ -676,7 +673,8 @@ fn Contract.reworked(
 
   kept = @schedule.scheduled.filter(line => is_past(line, start))
   unearned = price - @schedule.recorded_revenue() - kept.sum(line => line.amount)
-  allocation = allocate(unearned, stakes, start)
+  stakes = stakes_for(positions, reach)
+  allocation = allocate(unearned, stakes, reach.basis(), start)
   proof earlier_lines_stand(@schedule.scheduled, start, allocation.lines)
   spec closed = @schedule.recorded + @schedule.late_units
   prove every line in closed { line.month < start }
@@ -716,7 +714,7 @@ fn Contract.reworked(
     }
   }
 
-  obligations = obligations_after(positions, stakes)
+  obligations = positions.map(position => obligation_after(position, reach))
   prove every at, obligation in obligations { prorates_latest_share(obligation, after, start) } by {
     stake_prorates_rest(obligation, positions[at], stakes, lines, allocation.lines, start)
     past_and_rest_are_prorated(obligation, closed, @schedule.scheduled, allocation.lines, start)

@@ -249,7 +249,12 @@ pub fn Position.is_part_done(self) -> Bool {
 }
 
 pub fn Position.units_remaining(self) -> Int { @remaining.sum(delivery => delivery.units) }
-pub fn Position.all_units(self) -> Int { @past.units + @units_remaining() }
+
+pub fn Position.all_units(self) -> Int {
+  claim result == @past.units + @units_to_come()
+
+  @past.units + @units_remaining()
+}
 
 // It's part done, and its latest share leaves out units that were done before a forward spread.
 pub fn Position.is_spread_work(self) -> Bool {

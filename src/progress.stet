@@ -2,7 +2,7 @@
 part proofs/progress
 
 import time { YearMonth }
-import ./allocation { Delivery, Line, Past, Stake, append_own_lines, earn, is_sound, units_due }
+import ./allocation { Delivery, Line, Past, append_own_lines, earn, is_sound, units_due }
 import ./corrections {
   Correction, are_corrections, gained_before, gained_in, is_corrected, units_now,
 }
@@ -342,8 +342,6 @@ fn earned_afresh(position: Position, unearned: Money, start: YearMonth) -> List<
     start,
   )
 
-  Obligation { name, standalone_price, before_share, .. } = position.obligation
-  past = position.past.less(before_share)
-  stake = Stake { promise: name, weight: standalone_price, deliveries: position.remaining, past }
-  earn(past.revenue + unearned, stake, start)
+  past = position.past.less(position.obligation.before_share)
+  earn(past.revenue + unearned, position.obligation.name, past, position.remaining, start)
 }

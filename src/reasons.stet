@@ -1,14 +1,13 @@
 // Puts the choice of a treatment, or the effect of an update, into sentences that an auditor can
 // follow.
 import time { YearMonth }
-import ./allocation { shares_only_difference }
 import ./assessment { Assessment }
 import ./corrections { Correction }
 import ./money { shown }
 import ./policy { Facts, Policy, Treatment, obstacle }
 import ./positions { Position }
 import ./progress { Replan }
-import ./stakes { catch_up_reach, catch_up_stakes }
+import ./stakes { Reach }
 import ./terms { Modification }
 
 // `row` is the position of the policy's row that decided, or none if a booking overrules the
@@ -18,6 +17,7 @@ pub fn explain(
   start: YearMonth,
   assessment: Assessment,
   treatment: Treatment,
+  reach: Reach,
   policy: Policy,
   row: Size?,
 ) -> List<Text> {
@@ -35,7 +35,7 @@ pub fn explain(
     none => reasons.push(booking_reason(treatment))
   }
 
-  reasons.push(effect(treatment, facts, positions))
+  reasons.push(effect(treatment, reach, facts, positions))
   if treatment is :separate_contract and not modification.standalone_prices.is_empty() {
     reasons.push(ignored_prices_reason(modification, positions))
   }
@@ -100,27 +100,25 @@ fn booking_reason(treatment: Treatment) -> Text {
   "It was booked as {treatment.phrase}, which stands, though today's policy would not choose it."
 }
 
-fn effect(treatment: Treatment, facts: Facts, positions: [Position]) -> Text {
-  match treatment {
-    :separate_contract => "The additions get their own schedule, and the original one is unchanged."
-    :forward_spread =>
+fn effect(treatment: Treatment, reach: Reach, facts: Facts, positions: [Position]) -> Text {
+  match reach {
+    :no_past_work if treatment is :separate_contract =>
+      "The additions get their own schedule, and the original one is unchanged."
+    :no_past_work =>
       "Revenue to date stands, and the other {shown(facts.unearned)} is spread over what's left."
-    :catch_up if shares_only_difference(catch_up_stakes(positions, facts.unearned)) =>
+    :part_done_work => "Part-done work is remeasured from its start. Other revenue to date stands."
+    :work_since_spreads => {
+      spread = positions.filter(each => each.is_spread_work()).map(each => each.obligation.name)
+      "Part-done work is remeasured from its start, or from its last forward spread: "
+        + "{quoted(spread)}. Other revenue to date stands."
+    }
+    :all_for_lack_of_part_done_work =>
+      "No work is part done, so every promise is remeasured from its start."
+    :all_for_lack_of_price =>
+      "The price no longer covers the distinct deliveries made, so every promise is remeasured."
+    :only_difference =>
       "Only the difference of {shown(facts.unearned)} is booked, in proportion to each promise's "
         + "revenue to date."
-    :catch_up => match catch_up_reach(positions, facts.unearned) {
-      :part_done_work =>
-        "Part-done work is remeasured from its start. Other revenue to date stands."
-      :work_since_spreads => {
-        spread = positions.filter(each => each.is_spread_work()).map(each => each.obligation.name)
-        "Part-done work is remeasured from its start, or from its last forward spread: "
-          + "{quoted(spread)}. Other revenue to date stands."
-      }
-      :all_for_lack_of_part_done_work =>
-        "No work is part done, so every promise is remeasured from its start."
-      :all_for_lack_of_price =>
-        "The price no longer covers the distinct deliveries made, so every promise is remeasured."
-    }
   }
 }
 

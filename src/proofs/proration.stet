@@ -42,7 +42,7 @@ pub spec fn is_prorated_from(
 
 // New lines, on top of the past that a stake covers.
 pub spec fn prorates_stake(lines: [Line], stake: Stake, start: YearMonth) -> Bool {
-  is_prorated_from(lines, stake.promise, stake.past?.units else 0, stake.reopened().units, start)
+  is_prorated_from(lines, stake.promise, stake.past.units, stake.past.revenue.units, start)
 }
 
 // A whole schedule's lines, less what the promise's latest share doesn't cover.

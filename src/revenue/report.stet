@@ -41,15 +41,11 @@ fn heading(step: Step) -> Text {
 fn shares_table(shares: [Share]) -> Text {
   var rows: List<List<Text>> = [["Promise", "Part", "Standalone value", "Allocated"]]
   for share in shares {
-    rows.push([share.promise, part_of(share), shown(share.standalone_value), shown(share.amount)])
+    Share { promise, standalone_value, amount, .. } = share
+    rows.push([promise, share.cover().phrase, shown(standalone_value), shown(amount)])
   }
 
   format_table(rows, [:left, :left, :right, :right])
-}
-
-fn part_of(share: Share) -> Str {
-  if share.is_since_spread { return "since its spread" }
-  if share.is_remeasured { "all of it" } else { "what's left" }
 }
 
 fn schedule_section(contract: Contract, before: Schedule?) -> Text {

@@ -6,7 +6,7 @@ import ../erp {
 }
 import ../helpers {
   always_treat_as, build_and_support, catch_up_line, change, closed, from, month, monthly, products,
-  project, revising_one, signed, usual_policy,
+  project, revising_one, series, signed, usual_policy,
 }
 import ../money { Money }
 import ../terms { Revision }
@@ -38,6 +38,15 @@ test "a price change after the last delivery is booked at once" {
   outcome = closed(products(), 4).modify(change(7, -500), usual_policy())
   expect (outcome.treatment, outcome.catch_up) == (:catch_up, -500)
   expect outcome.contract.schedule.scheduled.map(line => line.month) == [month(7)]
+}
+
+test "with nothing left, the difference goes by revenue to date, or else by standalone value" {
+  // Only "a" earns anything of one cent.
+  promises = [series("a", 9, from(1, [1])), series("b", 1, from(1, [1]))]
+  earned = signed(0.01, promises).modify(change(2, 10), usual_policy())
+  expect earned.shares.map(share => share.amount) == [10.01, 0]
+  unearned = signed(0, promises).modify(change(2, 10), usual_policy())
+  expect unearned.shares.map(share => share.amount) == [9, 1]
 }
 
 test "a credit of a cent after the last delivery takes just a cent" {
