@@ -1,8 +1,11 @@
 // Shares an amount among promises, and turns each share into monthly revenue.
+part proofs/allocation
+
 import json { Json }
 import time { YearMonth }
 import ./money { Money, Price, prorate }
 import ./proofs/proration { is_prorated_from, part_earned, prorates_stake }
+import ./proofs/sums { append_own_lines }
 import ./specs/lines { lines_of, revenue_done, total, total_of, units_ahead, units_done, units_in }
 
 pub type LineKind = delivery | catch_up
@@ -245,30 +248,6 @@ pub fn allocate(unearned: Money, stakes: [Stake], basis: Basis, start: YearMonth
   }
 
   Allocation { shares, lines }
-}
-
-pub proof fn append_own_lines(earlier: [Line], new: [Line], name: Str) {
-  require every line in new { line.promise == name }
-  claim every other: Text {
-    lines_of(earlier + new, other)
-      == if other == name { lines_of(earlier, other) + new } else { lines_of(earlier, other) }
-  }
-}
-
-proof fn moves_by_name(change: Int, stakes: [Stake], shares: [Share], promise: Str) {
-  require shares.size == stakes.size
-  require every at, stake in stakes {
-    shares[at].promise == stake.promise
-      and moves_with(change, stake.past.revenue.units, shares[at].amount.units)
-  }
-
-  claim moves_with(change, reopened_of(stakes, promise), shares_of(shares, promise))
-  decreases stakes.size
-
-  last = stakes.size - 1
-  if last >= 0 {
-    moves_by_name(change, stakes[..last], shares[..last], promise)
-  }
 }
 
 // Pools `unearned` with the stakes' past revenue, and shares that by weight, or equally if nothing

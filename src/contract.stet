@@ -1,6 +1,8 @@
 // A contract, its revenue schedule, and what a modification or an update does to them.
+part proofs/contract
+
 import time { YearMonth }
-import ./allocation { Line, Share, allocate, moves_with }
+import ./allocation { Share, allocate, moves_with }
 import ./assessment { Assessment, assess, at_stake_truly, units_agreed }
 import ./corrections {
   are_corrections, corrections_in, gained_before, late_entries, none_corrected,
@@ -12,11 +14,12 @@ import ./positions {
 }
 import ./progress { replan, units_after_update }
 import ./proofs/proration {
-  earns_nothing, order_keeps_proration, past_and_rest_are_prorated, prorates_latest_share,
-  stake_prorates_rest, update_keeps_proration,
+  order_keeps_proration, past_and_rest_are_prorated, prorates_latest_share, stake_prorates_rest,
+  update_keeps_proration,
 }
+import ./proofs/sums { earlier_lines_stand, earns_nothing, past_or_to_come }
 import ./reasons { explain, explain_update }
-import ./schedule { Schedule, in_month, is_closed }
+import ./schedule { Schedule, is_closed }
 import ./specs/lines {
   catch_ups, lines_of, revenue_done, revenue_to_date, total, total_of, units_done, units_in,
 }
@@ -549,23 +552,6 @@ fn Contract.start_of_change(self, month: YearMonth) -> YearMonth fails Problem {
   start
 }
 
-// Whatever the policies, a booked modification gives the same contracts and the same amounts.
-pub proof fn booking_ignores_policy(
-  contract: Contract,
-  modification: Modification,
-  booked_as: Treatment,
-  one: Policy,
-  other: Policy,
-) {
-  claim if contract.modify(modification, one, booked_as) returns a
-      and contract.modify(modification, other, booked_as) returns b {
-    identical(a.contract, b.contract)
-      and identical(a.separate, b.separate)
-      and a.catch_up == b.catch_up
-      and a.shares == b.shares
-  }
-}
-
 pub spec fn revenue(contract: Contract) -> Int {
   total(contract.schedule.recorded) + total(contract.schedule.scheduled)
 }
@@ -731,44 +717,4 @@ fn Contract.reworked(
   catch_up = allocation.lines.filter(line => line.kind is :catch_up).sum(line => line.amount)
   prove if stakes.all(stake => stake.deliveries.is_empty()) { catch_up == unearned }
   Reworked { contract, shares: allocation.shares, catch_up }
-}
-
-proof fn earlier_lines_stand(scheduled: [Line], start: YearMonth, new: [Line]) {
-  require every line in new { line.month >= start }
-
-  spec kept = scheduled.filter(line => is_past(line, start))
-
-  claim catch_ups(kept + new) == catch_ups(scheduled) + catch_ups(new)
-  claim every month: YearMonth {
-    if month < start { in_month(kept + new, month) == in_month(scheduled, month) }
-  }
-}
-
-// An update keeps the lines that are past, and replaces those that are to come.
-proof fn past_or_to_come(recorded: [Line], scheduled: [Line], start: YearMonth) {
-  require every line in recorded { line.month < start }
-
-  spec past = scheduled.filter(line => is_past(line, start))
-  spec to_come = scheduled.filter(line => not is_past(line, start))
-
-  claim (recorded + scheduled).filter(line => not is_past(line, start)) == to_come
-  claim total(past) + total(to_come) == total(scheduled)
-  claim every promise: Text {
-    total_of(past, promise) + total_of(to_come, promise) == total_of(scheduled, promise)
-  }
-
-  claim every promise: Text {
-    is_permutation(
-      lines_of(past, promise) + lines_of(to_come, promise),
-      lines_of(scheduled, promise),
-    )
-  }
-
-  claim every promise: Text {
-    every month: YearMonth {
-      if month >= start {
-        units_in(recorded, promise, month) == 0 and units_in(past, promise, month) == 0
-      }
-    }
-  }
 }

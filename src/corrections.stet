@@ -1,4 +1,6 @@
 // Checks an update's actuals against its contract, and finds the months that they correct.
+part proofs/corrections
+
 import time { YearMonth }
 import ./allocation { Line }
 import ./positions { Obligation }
@@ -185,24 +187,4 @@ fn differences(promise: Str, actuals: [Actual], lines: [Line]) -> List<Correctio
   }
 
   corrections
-}
-
-pub proof fn none_corrected(corrections: [Correction], lines: [Line], name: Str) {
-  require corrections.all(each => each.promise != name)
-  claim are_corrections(corrections, [], lines, name)
-}
-
-proof fn corrections_stay_apart(earlier: [Correction], new: [Correction], name: Str) {
-  require earlier.all(each => each.promise != name), new.all(each => each.promise == name)
-  claim every month: YearMonth {
-    units_now(earlier, name, month) == 0 and gained_in(earlier, name, month) == 0
-  }
-
-  claim every other: Text {
-    every month: YearMonth {
-      if other != name {
-        units_now(new, other, month) == 0 and gained_in(new, other, month) == 0
-      }
-    }
-  }
 }

@@ -2,7 +2,7 @@
 part proofs/progress
 
 import time { YearMonth }
-import ./allocation { Delivery, Line, Past, append_own_lines, earn, is_sound, units_due }
+import ./allocation { Delivery, Line, Past, earn, is_sound, units_due }
 import ./corrections {
   Correction, are_corrections, gained_before, gained_in, is_corrected, units_now,
 }
@@ -12,6 +12,7 @@ import ./proofs/proration {
   is_prorated_from, old_plan_prorates_rest, only_own_lines_count, prorates_latest_share,
   prorates_rest_of_share,
 }
+import ./proofs/sums { append_own_lines, by_promise, filter_keeps_later_units, same_total }
 import ./specs/lines { catch_ups, lines_of, total, total_of, units_ahead, units_done, units_in }
 import ./specs/updates { units_worked }
 import ./terms { Problem, Timetable, actuals_of, monthly_deliveries, timetable_of, units_listed }

@@ -1,4 +1,6 @@
 // A contract's revenue by month. Only this module can change one, and it keeps the books' rules.
+part proofs/schedule
+
 import time { YearMonth }
 import ./allocation { Line }
 import ./money { Money, Price }
@@ -77,14 +79,6 @@ internal fn Schedule.close_through(edit self, last: YearMonth) {
   @recorded.append(@scheduled.filter(line => is_closed(line.month, last)))
   @scheduled = @scheduled.filter(line => not is_closed(line.month, last))
   @closed_through = last
-}
-
-proof fn closing_splits_no_month(lines: [Line], last: YearMonth, month: YearMonth) {
-  spec closing = in_month(lines.filter(line => is_closed(line.month, last)), month)
-  spec staying = in_month(lines.filter(line => not is_closed(line.month, last)), month)
-
-  claim closing == if is_closed(month, last) { in_month(lines, month) } else { [] }
-  claim staying == if is_closed(month, last) { [] } else { in_month(lines, month) }
 }
 
 // Returns this schedule with a new price, and with other lines in its open months.

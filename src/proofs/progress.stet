@@ -224,40 +224,3 @@ pub proof fn units_after_update(
     prove units_in(kept, name, month) == 0
   }
 }
-
-proof fn by_promise(lines: [Line], name: Str) {
-  claim total_of(lines, name) == total(lines_of(lines, name))
-  claim every month: YearMonth {
-    units_in(lines, name, month) == units_in(lines_of(lines, name), name, month)
-  }
-}
-
-// If each promise earns the same in both, then so do they all together.
-proof fn same_total(a: [Line], b: [Line]) {
-  require every name: Text { total_of(a, name) == total_of(b, name) }
-  claim total(a) == total(b)
-  decreases a.size + b.size
-
-  if (a + b).first() is some(first) {
-    rest_a = a.filter(line => line.promise != first.promise)
-    rest_b = b.filter(line => line.promise != first.promise)
-    without_promise(a, first.promise)
-    without_promise(b, first.promise)
-    same_total(rest_a, rest_b)
-  }
-}
-
-proof fn without_promise(lines: [Line], name: Str) {
-  spec rest = lines.filter(line => line.promise != name)
-  claim total(lines) == total(rest) + total_of(lines, name)
-  claim every other: Text {
-    total_of(rest, other) == if other == name { 0 } else { total_of(lines, other) }
-  }
-
-  claim if lines.any(line => line.promise == name) { rest.size < lines.size }
-}
-
-proof fn filter_keeps_later_units(lines: [Line], start: YearMonth, name: Str, month: YearMonth) {
-  claim units_in(lines.filter(line => not is_past(line, start)), name, month)
-    == if month < start { 0 } else { units_in(lines, name, month) }
-}

@@ -3,6 +3,7 @@
 import time { YearMonth }
 import ../allocation { Line, Stake, is_sound }
 import ../positions { Obligation, Position, is_past }
+import ./sums { earns_nothing }
 import ../specs/lines { lines_of, revenue_done, total_of, units_ahead, units_done }
 import ../specs/updates { has_no_needless_catch_up }
 import ../stakes { is_left_out }
@@ -224,12 +225,4 @@ pub proof fn update_keeps_proration(
   prove units_done(new, name, start) == 0
   prove units_done(kept, name, start) == units_done(scheduled, name, start)
   prove units_ahead(recorded + late + kept, name, start) == 0
-}
-
-pub proof fn earns_nothing(late: [Line]) {
-  require every line in late { line.amount == 0 }
-  claim every name: Text { total_of(late, name) == 0 }
-  claim every name: Text {
-    every month: YearMonth { revenue_done(late, name, month) == 0 }
-  }
 }
