@@ -26,6 +26,7 @@ pub fn catch_up_reach(positions: [Position], unearned: Money) -> Reach {
   pool = unearned + part_done.sum(position => position.past.revenue)
   spread = part_done.filter(position => position.is_spread_work())
   standing = spread.sum(position => position.obligation.before_share.revenue)
+  prove pool.units - standing.units == unearned.units + positions.sum(each => at_stake(each))
   if not spread.is_empty() and pool >= standing { return :work_since_spreads }
   if pool < 0 { :all_for_lack_of_price } else { :part_done_work }
 }
@@ -68,9 +69,25 @@ pub fn stakes_for(positions: [Position], reach: Reach) -> List<Stake> {
     }
   }
 
-  positions
-    .filter(position => has_stake(position, reach))
-    .map(position => stake_of(position, cover_of(position, reach)))
+  var stakes = List<Stake>()
+  for at, position in positions {
+    invariant keep_deliveries(stakes, positions[..at])
+    invariant stakes.all_distinct(stake => stake.promise)
+    invariant every stake in stakes { positions[..at].any(each => is_stake_of(stake, each, reach)) }
+    invariant every each in positions[..at] {
+      not has_stake(each, reach) or stakes.any(stake => is_stake_of(stake, each, reach))
+    }
+
+    invariant if positions.all(each => cover_of(each, reach) is :all_of_it) {
+      every name: Text {
+        reopened_of(stakes, name) == past_revenue_of(positions[..at], name)
+      }
+    }
+
+    if has_stake(position, reach) { stakes.push(stake_of(position, reach)) }
+  }
+
+  stakes
 }
 
 // What to remember of a promise once the stakes have their shares. One without a stake keeps the
@@ -83,7 +100,11 @@ pub fn obligation_after(position: Position, reach: Reach) -> Obligation {
   Obligation { ..position.obligation, before_share }
 }
 
-fn stake_of(position: Position, cover: Cover) -> Stake {
+fn stake_of(position: Position, reach: Reach) -> Stake {
+  proved require has_stake(position, reach)
+  claim is_stake_of(result, position, reach)
+
+  cover = cover_of(position, reach)
   Position { obligation, past, remaining } = position
   uncovered = uncovered_past(position, cover)
   weight = if cover is :all_of_it {
@@ -159,6 +180,14 @@ pub spec fn keep_deliveries(stakes: [Stake], positions: [Position]) -> Bool {
 pub spec fn are_stakes_of(stakes: [Stake], positions: [Position]) -> Bool {
   stakes.all_distinct(stake => stake.promise)
     and every stake in stakes { positions.any(each => each.obligation.name == stake.promise) }
+}
+
+spec fn is_stake_of(stake: Stake, position: Position, reach: Reach) -> Bool {
+  has_stake(position, reach)
+    and stake.promise == position.obligation.name
+    and stake.deliveries == position.remaining
+    and stake.cover == cover_of(position, reach)
+    and is_left_out(uncovered_past(position, stake.cover), position, stake)
 }
 
 // It's the part of the position's past that the stake doesn't cover.
