@@ -2,22 +2,24 @@
 part proofs/contract
 
 import time { YearMonth }
-import ./allocation { Share, allocate, moves_with }
+import ./allocation { Line, Share, allocate, moves_with }
 import ./assessment { Assessment, assess, at_stake_truly, units_agreed }
 import ./corrections {
-  are_corrections, corrections_in, gained_before, late_entries, none_corrected,
+  are_corrections, are_late_entries, corrections_in, gained_before, late_entries, none_corrected,
 }
 import ./money { Money, Price, max_money }
 import ./policy { Facts, Policy, Row, Treatment, is_possible, obstacle }
 import ./positions {
   Obligation, Position, are_promised, is_past, past_revenue_of, units_left, unstarted,
 }
-import ./progress { replan, units_after_update }
+import ./progress { ResolvedUpdate, carries_out, replan }
 import ./proofs/proration {
   order_keeps_proration, past_and_rest_are_prorated, prorates_latest_share, stake_prorates_rest,
   update_keeps_proration,
 }
-import ./proofs/sums { earlier_lines_stand, earns_nothing, past_or_to_come }
+import ./proofs/sums {
+  by_promise, earlier_lines_stand, earns_nothing, filter_keeps_later_units, past_or_to_come,
+}
 import ./reasons { explain, explain_update }
 import ./schedule { Schedule, is_closed }
 import ./specs/lines {
@@ -485,7 +487,8 @@ pub fn Contract.update(self, update: Update) -> Updated fails Problem {
   corrections = corrections_in(update, @last_allocation, @obligations, lines)
   start = @start_of_change(corrections.map(each => each.month).min() else update.month)
   listed_from = @start_of_change(update.month)
-  replanned = replan(update.progress, corrections, start, listed_from, @obligations, lines)
+  resolved = ResolvedUpdate { progress: update.progress, corrections, start, listed_from }
+  replanned = replan(resolved, @obligations, lines)
   late_units = late_entries(corrections, start)
   kept = @schedule.scheduled.filter(line => is_past(line, start))
   proof earlier_lines_stand(@schedule.scheduled, start, replanned.lines)
@@ -522,10 +525,7 @@ pub fn Contract.update(self, update: Update) -> Updated fails Problem {
         }
     }
   } by {
-    units_after_update(
-      update.progress, corrections, closed, late_units, @schedule.scheduled, replanned.lines, start,
-      listed_from, name, month,
-    )
+    units_after_update(resolved, self, late_units, replanned.lines, name)
   }
 
   schedule =

@@ -55,25 +55,26 @@ pub spec fn are_corrections(
   }
 }
 
-// What a schedule enters for the corrected months before `start`, which are closed.
-pub fn late_entries(corrections: [Correction], start: YearMonth) -> List<Line> {
-  claim every line in result {
-    line.kind is :delivery
+// They earn nothing, and add just the units that the corrections gain in the months before `start`.
+pub spec fn are_late_entries(late: [Line], corrections: [Correction], start: YearMonth) -> Bool {
+  late.all(
+    line => line.kind is :delivery
       and line.amount == 0
       and line.month < start
       and is_corrected(corrections, line.promise, line.month)
-  }
-
-  claim every name: Text {
-    units_done(result, name, start) == gained_before(corrections, name, start)
-  }
-
-  claim every name: Text {
-    every month: YearMonth {
-      units_in(result, name, month)
-        == if month < start { gained_in(corrections, name, month) } else { 0 }
+  )
+    and every name: Text {
+      units_done(late, name, start) == gained_before(corrections, name, start)
+        and every month: YearMonth {
+          units_in(late, name, month)
+            == if month < start { gained_in(corrections, name, month) } else { 0 }
+        }
     }
-  }
+}
+
+// What a schedule enters for the corrected months before `start`, which are closed.
+pub fn late_entries(corrections: [Correction], start: YearMonth) -> List<Line> {
+  claim are_late_entries(result, corrections, start)
 
   corrections.filter(each => each.month < start).map(each => {
     Correction { promise, month, was, now } = each

@@ -1,49 +1,73 @@
 // What an update does to the positions and the lines, one promise at a time.
 part of progress
 
-// `listed` has the new position of each promise in `progress`, and no others.
-spec fn are_listed(
-  listed: Map<Text, Position>,
-  positions: Map<Text, Position>,
-  progress: [Timetable],
-  corrected: Map<Text, List<Correction>>,
-  start: YearMonth,
-  listed_from: YearMonth,
-) -> Bool {
-  every name: Text {
-    match timetable_of(progress, name) {
-      some(timetable) => positions.get(name) is some(was)
-        and listed.get(name) is some(now)
-        and is_replanned(now, was, timetable, corrected.get(name) else [], start, listed_from)
-      none => not listed.has(name)
-    }
+pub spec fn ResolvedUpdate.is_consistent(self) -> Bool {
+  @start <= @listed_from and every each in @corrections {
+    each.month < @listed_from and timetable_of(@progress, each.promise) is not none
   }
 }
 
-// Only the units have changed, and in a way that an update may change them.
-spec fn is_replanned(
-  now: Position,
-  was: Position,
-  timetable: Timetable,
-  corrections: [Correction],
-  start: YearMonth,
-  listed_from: YearMonth,
+spec fn ResolvedUpdate.corrections_of(self, name: Str) -> [Correction] {
+  @corrections.filter(each => each.promise == name)
+}
+
+// The lines that it replaces.
+pub spec fn ResolvedUpdate.to_come(self, lines: [Line]) -> [Line] {
+  lines.filter(line => not is_past(line, @start))
+}
+
+pub spec fn Replanned.reports_its_catch_ups(self) -> Bool {
+  @replans.sum(each => each.catch_up.units) == total(catch_ups(@lines))
+}
+
+// The `new` lines may replace those of `lines` that are to come.
+pub spec fn carries_out(
+  new: [Line],
+  update: ResolvedUpdate,
+  obligations: [Obligation],
+  lines: [Line],
 ) -> Bool {
-  now.obligation == was.obligation
-    and now.past.revenue == was.past.revenue
-    and now.past.units == was.past.units + gained_before(corrections, was.obligation.name, start)
-    and may_recount(
-      was.obligation,
-      was.past.units + was.units_to_come(),
-      now.past.units + now.units_to_come(),
-    )
-    and now.remaining.all(delivery => delivery.month >= start)
-    and begins_from(timetable, listed_from)
-    and every month: YearMonth {
-      units_due(now.remaining, month)
-        == units_listed(timetable.deliveries, month)
-          + units_corrected(was, corrections, start, listed_from, month)
+  to_come = update.to_come(lines)
+  total(new) == total(to_come)
+    and new.all(line => is_sound(line, update.start))
+    and obligations.all(each => is_allowed_replan(new, update, each, lines))
+    and every name: Text {
+      total_of(new, name) == total_of(to_come, name) and match timetable_of(update.progress, name) {
+        some(timetable) => obligations.any(each => each.name == name)
+          and delivers_as_updated(new, update, timetable, lines)
+        none => lines_of(new, name) == lines_of(to_come, name)
+      }
     }
+}
+
+// The same, for one promise's own lines.
+spec fn is_new_plan(
+  new: [Line],
+  update: ResolvedUpdate,
+  obligation: Obligation,
+  lines: [Line],
+) -> Bool {
+  planned = lines_of(update.to_come(lines), obligation.name)
+  is_allowed_replan(new, update, obligation, lines)
+    and total(new) == total(planned)
+    and match timetable_of(update.progress, obligation.name) {
+      some(timetable) => delivers_as_updated(new, update, timetable, lines)
+      none => new == planned
+    }
+}
+
+// A listed promise's new lines deliver what's corrected, and then what's listed.
+pub spec fn delivers_as_updated(
+  new: [Line],
+  update: ResolvedUpdate,
+  timetable: Timetable,
+  lines: [Line],
+) -> Bool {
+  begins_from(timetable, update.listed_from) and every month: YearMonth {
+    units_in(new, timetable.promise, month)
+      == units_listed(timetable.deliveries, month)
+        + units_between(update, lines, timetable.promise, month)
+  }
 }
 
 pub spec fn begins_from(timetable: Timetable, first: YearMonth) -> Bool {
@@ -52,70 +76,31 @@ pub spec fn begins_from(timetable: Timetable, first: YearMonth) -> Bool {
   }
 }
 
-pub spec fn may_recount(obligation: Obligation, before: Int, after: Int) -> Bool {
-  after == before or (obligation.kind is :single_obligation and before != 0 and after != 0)
-}
-
-spec fn units_corrected(
-  was: Position,
-  corrections: [Correction],
-  start: YearMonth,
-  end: YearMonth,
-  month: YearMonth,
-) -> Int {
-  name = was.obligation.name
-  (if month < end and not is_corrected(corrections, name, month) {
-    units_due(was.remaining, month)
-  } else {
-    0
-  }) + if month >= start { units_now(corrections, name, month) } else { 0 }
-}
-
-// A listed promise's units in a month that's from `start` on, but before its listed deliveries.
+// A listed promise's units in a month from the update's start on, but before its listed deliveries.
 pub spec fn units_between(
-  corrections: [Correction],
+  update: ResolvedUpdate,
   lines: [Line],
   name: Str,
-  start: YearMonth,
-  listed_from: YearMonth,
   month: YearMonth,
 ) -> Int {
-  if month < start or month >= listed_from { return 0 }
-  if is_corrected(corrections, name, month) { return units_now(corrections, name, month) }
-  units_in(lines, name, month)
-}
-
-// A promise's new lines earn what its planned ones did. They deliver what's corrected and listed,
-// or else they're those same lines.
-spec fn delivers_as_updated(
-  new: [Line],
-  planned: [Line],
-  progress: [Timetable],
-  corrections: [Correction],
-  lines: [Line],
-  name: Str,
-  start: YearMonth,
-  listed_from: YearMonth,
-) -> Bool {
-  timetable = timetable_of(progress, name) else return new == planned
-  total(new) == total(planned) and every month: YearMonth {
-    units_in(new, name, month)
-      == units_listed(timetable.deliveries, month)
-        + units_between(corrections, lines, name, start, listed_from, month)
+  if month < update.start or month >= update.listed_from { return 0 }
+  if is_corrected(update.corrections, name, month) {
+    return units_now(update.corrections, name, month)
   }
+
+  units_in(lines, name, month)
 }
 
 // A promise's new lines prorate the rest of its share from its corrected past, and have as many
 // units as an update may give.
 pub spec fn is_allowed_replan(
-  obligation: Obligation,
-  corrections: [Correction],
-  lines: [Line],
   new: [Line],
-  start: YearMonth,
+  update: ResolvedUpdate,
+  obligation: Obligation,
+  lines: [Line],
 ) -> Bool {
-  name = obligation.name
-  (done, gained) = (units_done(lines, name, start), gained_before(corrections, name, start))
+  (name, start) = (obligation.name, update.start)
+  (done, gained) = (units_done(lines, name, start), gained_before(update.corrections, name, start))
   prorates_rest_of_share(obligation, lines, gained, new, start)
     and may_recount(
       obligation,
@@ -124,103 +109,197 @@ pub spec fn is_allowed_replan(
     )
 }
 
-proof fn own_corrections(corrections: [Correction], name: Str) {
-  spec own = corrections.filter(each => each.promise == name)
+pub spec fn may_recount(obligation: Obligation, before: Int, after: Int) -> Bool {
+  after == before or (obligation.kind is :single_obligation and before != 0 and after != 0)
+}
 
-  claim every month: YearMonth {
-    is_corrected(own, name, month) == is_corrected(corrections, name, month)
-      and units_now(own, name, month) == units_now(corrections, name, month)
-      and gained_before(own, name, month) == gained_before(corrections, name, month)
+// `listed` has the new position of each promise in `timetables`, and no others.
+spec fn are_listed(
+  listed: Map<Text, Position>,
+  positions: Map<Text, Position>,
+  timetables: [Timetable],
+  update: ResolvedUpdate,
+) -> Bool {
+  every name: Text {
+    match timetable_of(timetables, name) {
+      some(timetable) => positions.get(name) is some(was)
+        and listed.get(name) is some(now)
+        and is_updated_position(now, was, timetable, update)
+      none => not listed.has(name)
+    }
   }
+}
+
+// Only the units have changed, and in a way that an update may change them.
+spec fn is_updated_position(
+  now: Position,
+  was: Position,
+  timetable: Timetable,
+  update: ResolvedUpdate,
+) -> Bool {
+  name = was.obligation.name
+  own = update.corrections_of(name)
+  now.obligation == was.obligation
+    and now.past.revenue == was.past.revenue
+    and now.past.units == was.past.units + gained_before(own, name, update.start)
+    and may_recount(
+      was.obligation,
+      was.past.units + was.units_to_come(),
+      now.past.units + now.units_to_come(),
+    )
+    and now.remaining.all(delivery => delivery.month >= update.start)
+    and begins_from(timetable, update.listed_from)
+    and every month: YearMonth {
+      units_due(now.remaining, month)
+        == units_listed(timetable.deliveries, month) + units_corrected(was, own, update, month)
+    }
+}
+
+spec fn units_corrected(
+  was: Position,
+  corrections: [Correction],
+  update: ResolvedUpdate,
+  month: YearMonth,
+) -> Int {
+  name = was.obligation.name
+  (if month < update.listed_from and not is_corrected(corrections, name, month) {
+    units_due(was.remaining, month)
+  } else {
+    0
+  }) + if month >= update.start { units_now(corrections, name, month) } else { 0 }
+}
+
+// The lines deliver what the position has left, and prorate the rest of its share.
+spec fn is_earned_afresh(new: [Line], position: Position, start: YearMonth) -> Bool {
+  Obligation { name, before_share, .. } = position.obligation
+  units = position.past.units - before_share.units
+  revenue = position.past.revenue.units - before_share.revenue.units
+  new.all(line => is_sound(line, start) and line.promise == name)
+    and units_ahead(new, name, start) == position.units_to_come()
+    and is_prorated_from(new, name, units, revenue, start)
+    and every month: YearMonth {
+      units_in(new, name, month) == units_due(position.remaining, month)
+    }
 }
 
 // A promise's own corrections and its position give the same units as all of them and the lines.
-proof fn corrected_between(
-  was: Position,
-  corrections: [Correction],
-  lines: [Line],
-  start: YearMonth,
-  end: YearMonth,
-) {
-  require was.is_read_from(lines, start), corrections.all(each => each.month < end)
+proof fn own_corrections(update: ResolvedUpdate, was: Position, lines: [Line]) {
+  require update.is_consistent(), was.is_read_from(lines, update.start)
 
   spec name = was.obligation.name
-  spec own = corrections.filter(each => each.promise == name)
+  spec own = update.corrections_of(name)
 
+  claim gained_before(own, name, update.start)
+    == gained_before(update.corrections, name, update.start)
   claim every month: YearMonth {
-    units_corrected(was, own, start, end, month)
-      == units_between(corrections, lines, name, start, end, month)
+    units_corrected(was, own, update, month) == units_between(update, lines, name, month)
+  }
+
+  prove every month: YearMonth {
+    is_corrected(own, name, month) == is_corrected(update.corrections, name, month)
+      and units_now(own, name, month) == units_now(update.corrections, name, month)
   }
 }
 
-// A promise that has no corrections may keep the lines that were planned.
-proof fn old_plan_is_allowed(
-  obligation: Obligation,
-  corrections: [Correction],
+// A promise that an update changes may have lines that are earned afresh from its new position.
+proof fn fresh_lines_fit(
+  fresh: [Line],
+  update: ResolvedUpdate,
+  was: Position,
+  now: Position,
   lines: [Line],
-  start: YearMonth,
 ) {
-  spec name = obligation.name
-  spec to_come = lines.filter(line => not is_past(line, start))
+  spec name = was.obligation.name
 
-  require prorates_latest_share(obligation, lines, start)
-  require corrections.filter(each => each.promise == name) == []
+  require update.is_consistent(), was.is_read_from(lines, update.start)
+  require timetable_of(update.progress, name) is some(timetable)
+    and is_updated_position(now, was, timetable, update)
+  require total(fresh) == total(lines_of(update.to_come(lines), name))
+  require is_earned_afresh(fresh, now, update.start)
 
-  claim is_allowed_replan(obligation, corrections, lines, lines_of(to_come, name), start)
+  claim is_new_plan(fresh, update, was.obligation, lines)
 
-  prove gained_before(corrections, name, start) == 0
-  prove units_ahead(to_come, name, start) == units_ahead(lines, name, start)
-  old_plan_prorates_rest(obligation, lines, start)
-  only_own_lines_count(to_come, name)
+  own_corrections(update, was, lines)
+  prove is_allowed_replan(fresh, update, was.obligation, lines)
 }
 
-// Between them, the `late` entries and the `new` lines give a month just the units that are listed
-// or were worked.
-pub proof fn units_after_update(
-  progress: [Timetable],
-  corrections: [Correction],
-  closed: [Line],
-  late: [Line],
-  scheduled: [Line],
-  new: [Line],
-  start: YearMonth,
-  listed_from: YearMonth,
-  name: Str,
-  month: YearMonth,
+// One that it leaves out, or just restates, may keep the lines that were planned.
+proof fn planned_lines_fit(
+  planned: [Line],
+  update: ResolvedUpdate,
+  was: Position,
+  listed: Position?,
+  lines: [Line],
 ) {
-  spec lines = closed + scheduled
-  spec kept = scheduled.filter(line => is_past(line, start))
-  spec to_come = lines.filter(line => not is_past(line, start))
-  spec actuals = actuals_of(progress, name)
+  spec name = was.obligation.name
+  spec start = update.start
+  spec to_come = update.to_come(lines)
 
-  require start <= listed_from, are_corrections(corrections, actuals, lines, name)
-  require every line in closed { line.month < start }
-  require every line in new { line.month >= start }
-  require units_in(late, name, month)
-    == if month < start { gained_in(corrections, name, month) } else { 0 }
-  require match timetable_of(progress, name) {
-    some(timetable) => begins_from(timetable, listed_from)
-      and units_in(new, name, month)
-        == units_listed(timetable.deliveries, month)
-          + units_between(corrections, lines, name, start, listed_from, month)
-    none => lines_of(new, name) == lines_of(to_come, name)
+  require update.is_consistent(), was.is_read_from(lines, start)
+  require planned == lines_of(to_come, name), prorates_latest_share(was.obligation, lines, start)
+  require if timetable_of(update.progress, name) is some(timetable) {
+    update.corrections_of(name) == []
+      and listed is some(now)
+      and now.is_like(was)
+      and is_updated_position(now, was, timetable, update)
   }
 
-  claim units_in(closed + late + (kept + new), name, month)
-    == if month >= listed_from and timetable_of(progress, name) is some(timetable) {
-      units_listed(timetable.deliveries, month)
-    } else {
-      units_worked(actuals, lines, name, month)
+  claim is_new_plan(planned, update, was.obligation, lines) and catch_ups(planned) == []
+
+  own_corrections(update, was, lines)
+  prove every month: YearMonth {
+    units_in(planned, name, month) == units_due(was.remaining, month)
+  } by {
+    by_promise(to_come, name)
+    filter_keeps_later_units(lines, start, name, month)
+  }
+
+  prove update.corrections_of(name) == []
+  prove gained_before(update.corrections, name, start) == 0
+  prove units_ahead(to_come, name, start) == units_ahead(lines, name, start)
+  old_plan_prorates_rest(was.obligation, lines, start)
+  only_own_lines_count(to_come, name)
+  prove is_allowed_replan(planned, update, was.obligation, lines)
+}
+
+// If each promise's own lines fit, then so do they all together.
+proof fn every_plan_fits(
+  new: [Line],
+  update: ResolvedUpdate,
+  obligations: [Obligation],
+  lines: [Line],
+) {
+  spec to_come = update.to_come(lines)
+
+  require every line in new { is_sound(line, update.start) }
+  require every each in obligations { is_new_plan(lines_of(new, each.name), update, each, lines) }
+  require every name: Text {
+    obligations.any(each => each.name == name)
+      or (timetable_of(update.progress, name) is none
+        and lines_of(new, name) == []
+        and lines.all(line => line.promise != name))
+  }
+
+  claim carries_out(new, update, obligations, lines)
+
+  prove every name: Text { total(lines_of(new, name)) == total(lines_of(to_come, name)) }
+  prove every name: Text { total_of(new, name) == total_of(to_come, name) } by {
+    by_promise(new, name)
+    by_promise(to_come, name)
+  }
+
+  prove every name: Text {
+    every month: YearMonth {
+      units_in(new, name, month) == units_in(lines_of(new, name), name, month)
     }
-
-  by_promise(new, name)
-  by_promise(to_come, name)
-  filter_keeps_later_units(lines, start, name, month)
-  if month < start {
-    prove units_in(new, name, month) == 0
-    prove units_in(kept, name, month) == units_in(scheduled, name, month)
-  } else {
-    prove units_in(closed, name, month) == 0
-    prove units_in(kept, name, month) == 0
+  } by {
+    by_promise(new, name)
   }
+
+  prove every each in obligations { is_allowed_replan(new, update, each, lines) } by {
+    prove is_allowed_replan(lines_of(new, each.name), update, each, lines)
+    only_own_lines_count(new, each.name)
+  }
+
+  same_total(new, to_come)
 }
