@@ -2,7 +2,7 @@
 part proofs/contract
 
 import time { YearMonth }
-import ./allocation { Line, Share, allocate, moves_with }
+import ./allocation { Line, Share, Stake, allocate, moves_with }
 import ./assessment { Assessment, assess, at_stake_truly, units_agreed }
 import ./corrections {
   are_corrections, are_late_entries, corrections_in, gained_before, late_entries, none_corrected,
@@ -14,14 +14,14 @@ import ./positions {
 }
 import ./progress { ResolvedUpdate, carries_out, replan }
 import ./proofs/proration {
-  order_keeps_proration, past_and_rest_are_prorated, prorates_latest_share, stake_prorates_rest,
-  update_keeps_proration,
+  order_keeps_proration, past_and_rest_are_prorated, prorates_latest_share, prorates_stake,
+  stake_prorates_rest, update_keeps_proration,
 }
 import ./proofs/sums {
   by_promise, earlier_lines_stand, earns_nothing, filter_keeps_later_units, past_or_to_come,
 }
 import ./reasons { explain, explain_update }
-import ./schedule { Schedule, is_closed }
+import ./schedule { Schedule, in_month, is_closed }
 import ./specs/lines {
   catch_ups, lines_of, revenue_done, revenue_to_date, total, total_of, units_done, units_in,
 }
@@ -32,7 +32,9 @@ import ./specs/modifications {
 import ./specs/updates {
   are_allowed, corrects, corrects_before, has_no_needless_catch_up, is_only_progress, units_worked,
 }
-import ./stakes { Reach, catch_up_reach, lets_stand, obligation_after, stakes_for, suits }
+import ./stakes {
+  Reach, catch_up_reach, is_left_out, lets_stand, obligation_after, stakes_for, suits,
+}
 import ./terms {
   Modification, Problem, Terms, Update, actuals_of, is_only_price, timetable_of, units_listed,
   units_promised,
@@ -491,43 +493,8 @@ pub fn Contract.update(self, update: Update) -> Updated fails Problem {
   replanned = replan(resolved, @obligations, lines)
   late_units = late_entries(corrections, start)
   kept = @schedule.scheduled.filter(line => is_past(line, start))
-  proof earlier_lines_stand(@schedule.scheduled, start, replanned.lines)
-  spec closed = @schedule.recorded + @schedule.late_units
-  spec after = closed + late_units + (kept + replanned.lines)
-  proof past_or_to_come(closed, @schedule.scheduled, start)
-  prove every line in catch_ups(replanned.lines) { line.month == start }
-  prove every obligation in @obligations {
-    prorates_latest_share(obligation, after, start)
-      and is_only_progress(obligation, start, before, after)
-      and (corrects_before(update, before, obligation.name, start)
-        or has_no_needless_catch_up(obligation.name, start, before, after))
-  } by {
-    update_keeps_proration(
-      obligation, closed, late_units, @schedule.scheduled, replanned.lines, start,
-    )
-    prove corrects_before(update, before, obligation.name, start)
-      or gained_before(corrections, obligation.name, start) == 0
-  }
-
-  prove every name: Text {
-    are_corrections(corrections, actuals_of(update.progress, name), before, name)
-  } by {
-    if timetable_of(update.progress, name) is none { none_corrected(corrections, before, name) }
-  }
-
-  prove every name: Text {
-    every month: YearMonth {
-      units_in(after, name, month)
-        == if month >= listed_from and timetable_of(update.progress, name) is some(timetable) {
-          units_listed(timetable.deliveries, month)
-        } else {
-          units_worked(actuals_of(update.progress, name), before, name, month)
-        }
-    }
-  } by {
-    units_after_update(resolved, self, late_units, replanned.lines, name)
-  }
-
+  proof update_is_sound(self, update, resolved, late_units, replanned.lines)
+  spec after = lines_after(@schedule, start, late_units, replanned.lines)
   schedule =
     @schedule.rescheduled(@schedule.price, kept + replanned.lines).with_late_units(late_units)
   prove schedule.measured() == after
@@ -661,51 +628,9 @@ fn Contract.reworked(
   unearned = price - @schedule.recorded_revenue() - kept.sum(line => line.amount)
   stakes = stakes_for(positions, reach)
   allocation = allocate(unearned, stakes, reach.basis(), start)
-  proof earlier_lines_stand(@schedule.scheduled, start, allocation.lines)
-  spec closed = @schedule.recorded + @schedule.late_units
-  prove every line in closed { line.month < start }
-  proof earns_nothing(@schedule.late_units)
-  prove every promise: Text {
-    every month: YearMonth {
-      if month < start {
-        units_in(kept, promise, month) == units_in(@schedule.scheduled, promise, month)
-      }
-    }
-  }
-
-  prove every promise: Text {
-    every month: YearMonth {
-      if month >= start {
-        units_in(closed, promise, month) == 0 and units_in(kept, promise, month) == 0
-      }
-    }
-  }
-
-  prove every promise: Text {
-    total_of(@schedule.recorded, promise) + total_of(kept, promise)
-      == revenue_done(lines, promise, start)
-  } by {
-    // The late units earn nothing, which leaves the other two parts of `lines`.
-    prove revenue_done(@schedule.recorded, promise, start) == total_of(@schedule.recorded, promise)
-    prove revenue_done(@schedule.scheduled, promise, start) == total_of(kept, promise)
-  }
-
-  // Each month's units come from what's kept, or else from the new lines.
-  spec after = closed + (kept + allocation.lines)
-  prove every promise: Text {
-    every month: YearMonth {
-      units_in(after, promise, month)
-        == units_left(positions, promise, month)
-          + if month < start { units_in(lines, promise, month) } else { 0 }
-    }
-  }
-
   obligations = positions.map(position => obligation_after(position, reach))
-  prove every at, obligation in obligations { prorates_latest_share(obligation, after, start) } by {
-    stake_prorates_rest(obligation, positions[at], stakes, lines, allocation.lines, start)
-    past_and_rest_are_prorated(obligation, closed, @schedule.scheduled, allocation.lines, start)
-  }
-
+  proof earlier_months_stand(@schedule, start, allocation.lines)
+  proof new_shares_are_prorated(obligations, positions, stakes, @schedule, allocation.lines, start)
   contract = Contract {
     name: @name,
     obligations,
