@@ -21,7 +21,8 @@ import ./proofs/proration {
   stake_prorates_rest, update_keeps_proration,
 }
 import ./proofs/sums {
-  by_promise, earlier_lines_stand, earns_nothing, filter_keeps_later_units, past_or_to_come,
+  own_lines_give_its_sums, earlier_lines_stand, earns_nothing, filter_keeps_later_units,
+  past_or_to_come,
 }
 import ./reasons { explain, explain_update }
 import ./schedule { Schedule, in_month, is_closed }

@@ -10,7 +10,9 @@ import ./proofs/proration {
   is_prorated_from, old_plan_prorates_rest, only_own_lines_count, prorates_latest_share,
   prorates_rest_of_share,
 }
-import ./proofs/sums { append_own_lines, by_promise, filter_keeps_later_units, same_total }
+import ./proofs/sums {
+  append_own_lines, own_lines_give_its_sums, filter_keeps_later_units, same_total,
+}
 import ./specs/lines { catch_ups, lines_of, total, total_of, units_ahead, units_done, units_in }
 import ./terms { Problem, Timetable, monthly_deliveries, timetable_of, units_listed }
 

@@ -52,7 +52,7 @@ fn has_stake(position: Position, reach: Reach) -> Bool {
 
 pub fn stakes_for(positions: [Position], reach: Reach) -> List<Stake> {
   proved require positions.all_distinct(each => each.obligation.name), suits(reach, positions)
-  claim keep_deliveries(result, positions) and are_stakes_of(result, positions)
+  claim keep_deliveries(result, positions) and name_distinct_positions(result, positions)
   claim is_all_past(result) == (reach is :only_difference)
   claim if reach is :no_past_work { result.all(stake => stake.cover is :whats_left) }
   claim if reach is not :no_past_work and positions.all(position => position.remaining.is_empty()) {
@@ -177,7 +177,7 @@ pub spec fn keep_deliveries(stakes: [Stake], positions: [Position]) -> Bool {
 }
 
 // Each stake is of one of the positions, and no position has two.
-pub spec fn are_stakes_of(stakes: [Stake], positions: [Position]) -> Bool {
+pub spec fn name_distinct_positions(stakes: [Stake], positions: [Position]) -> Bool {
   stakes.all_distinct(stake => stake.promise)
     and every stake in stakes { positions.any(each => each.obligation.name == stake.promise) }
 }

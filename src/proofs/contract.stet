@@ -223,8 +223,8 @@ proof fn units_after_update(
     units_in(lines_after(contract.schedule, start, late, new), name, month)
       == units_updated(update, lines, name, month)
   } by {
-    by_promise(new, name)
-    by_promise(update.to_come(lines), name)
+    own_lines_give_its_sums(new, name)
+    own_lines_give_its_sums(update.to_come(lines), name)
     filter_keeps_later_units(lines, start, name, month)
     if month < start {
       prove units_in(new, name, month) == 0

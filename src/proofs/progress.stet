@@ -250,7 +250,7 @@ proof fn planned_lines_fit(
   prove every month: YearMonth {
     units_in(planned, name, month) == units_due(was.remaining, month)
   } by {
-    by_promise(to_come, name)
+    own_lines_give_its_sums(to_come, name)
     filter_keeps_later_units(lines, start, name, month)
   }
 
@@ -284,8 +284,8 @@ proof fn every_plan_fits(
 
   prove every name: Text { total(lines_of(new, name)) == total(lines_of(to_come, name)) }
   prove every name: Text { total_of(new, name) == total_of(to_come, name) } by {
-    by_promise(new, name)
-    by_promise(to_come, name)
+    own_lines_give_its_sums(new, name)
+    own_lines_give_its_sums(to_come, name)
   }
 
   prove every name: Text {
@@ -293,7 +293,7 @@ proof fn every_plan_fits(
       units_in(new, name, month) == units_in(lines_of(new, name), name, month)
     }
   } by {
-    by_promise(new, name)
+    own_lines_give_its_sums(new, name)
   }
 
   prove every each in obligations { is_allowed_replan(new, update, each, lines) } by {

@@ -13,7 +13,7 @@ pub proof fn append_own_lines(earlier: [Line], new: [Line], name: Str) {
   }
 }
 
-pub proof fn by_promise(lines: [Line], name: Str) {
+pub proof fn own_lines_give_its_sums(lines: [Line], name: Str) {
   claim total_of(lines, name) == total(lines_of(lines, name))
   claim every month: YearMonth {
     units_in(lines, name, month) == units_in(lines_of(lines, name), name, month)
