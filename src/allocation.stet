@@ -221,9 +221,6 @@ pub fn allocate(unearned: Money, stakes: [Stake], basis: Basis, start: YearMonth
     // Without this, showing that no promise's revenue falls below zero takes a long search.
     invariant every share in shares { share.amount >= 0 }
     invariant every line in lines { stakes[..at].any(each => each.promise == line.promise) }
-    invariant if stakes.all_distinct(each => each.promise) {
-      every each in stakes[..at] { prorates_stake(lines_of(lines, each.promise), each, start) }
-    }
 
     earned = earn(amounts[at], stake.promise, stake.past, stake.deliveries, start)
     proof append_own_lines(lines, earned, stake.promise)

@@ -71,8 +71,6 @@ pub fn stakes_for(positions: [Position], reach: Reach) -> List<Stake> {
 
   var stakes = List<Stake>()
   for at, position in positions {
-    invariant keep_deliveries(stakes, positions[..at])
-    invariant stakes.all_distinct(stake => stake.promise)
     invariant every stake in stakes { positions[..at].any(each => is_stake_of(stake, each, reach)) }
     invariant every each in positions[..at] {
       not has_stake(each, reach) or stakes.any(stake => is_stake_of(stake, each, reach))

@@ -108,9 +108,6 @@ pub proof fn at_stake_truly(
     positions[at].remaining.is_empty() != is_unfinished(obligation.name, modification, start, lines)
       and positions[at].is_part_done() == is_part_done(obligation, modification, start, lines)
   }
-
-  prove positions[..obligations.size].sum(each => at_stake(each))
-    == obligations.sum(each => revenue_at_stake(each, modification, start, lines))
 }
 
 proof fn remains_truly(

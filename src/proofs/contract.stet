@@ -181,7 +181,6 @@ proof fn update_is_sound(
       units_in(after, name, month) == units_updated(resolved, before, name, month)
     }
   } by {
-    if timetable_of(update.progress, name) is none { none_corrected(corrections, before, name) }
     units_after_update(resolved, contract, late, new, name)
   }
 

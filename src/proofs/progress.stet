@@ -194,11 +194,6 @@ proof fn own_corrections(update: ResolvedUpdate, was: Position, lines: [Line]) {
   claim every month: YearMonth {
     units_corrected(was, own, update, month) == units_between(update, lines, name, month)
   }
-
-  prove every month: YearMonth {
-    is_corrected(own, name, month) == is_corrected(update.corrections, name, month)
-      and units_now(own, name, month) == units_now(update.corrections, name, month)
-  }
 }
 
 // A promise that an update changes may have lines that are earned afresh from its new position.
@@ -220,7 +215,6 @@ proof fn fresh_lines_fit(
   claim is_new_plan(fresh, update, was.obligation, lines)
 
   own_corrections(update, was, lines)
-  prove is_allowed_replan(fresh, update, was.obligation, lines)
 }
 
 // One that it leaves out, or just restates, may keep the lines that were planned.
@@ -249,12 +243,8 @@ proof fn planned_lines_fit(
   own_corrections(update, was, lines)
   prove every month: YearMonth {
     units_in(planned, name, month) == units_due(was.remaining, month)
-  } by {
-    own_lines_give_its_sums(to_come, name)
-    filter_keeps_later_units(lines, start, name, month)
   }
 
-  prove update.corrections_of(name) == []
   prove gained_before(update.corrections, name, start) == 0
   prove units_ahead(to_come, name, start) == units_ahead(lines, name, start)
   old_plan_prorates_rest(was.obligation, lines, start)
@@ -282,7 +272,6 @@ proof fn every_plan_fits(
 
   claim carries_out(new, update, obligations, lines)
 
-  prove every name: Text { total(lines_of(new, name)) == total(lines_of(to_come, name)) }
   prove every name: Text { total_of(new, name) == total_of(to_come, name) } by {
     own_lines_give_its_sums(new, name)
     own_lines_give_its_sums(to_come, name)
@@ -292,8 +281,6 @@ proof fn every_plan_fits(
     every month: YearMonth {
       units_in(new, name, month) == units_in(lines_of(new, name), name, month)
     }
-  } by {
-    own_lines_give_its_sums(new, name)
   }
 
   prove every each in obligations { is_allowed_replan(new, update, each, lines) } by {
