@@ -24,3 +24,7 @@ diff "$examples/two-orders.txt" out
 grep -q '"Pump order".*"booked_as": "separate_contract"' err
 "$PROGRAM" "$examples/policy.json" unbooked.json > out 2> /dev/full
 diff "$examples/two-orders.txt" out
+
+# README.md opens with the first example's case file, the policy and the report, just as they are.
+awk '/^```/ { fences++; next } fences % 2 && fences < 6' "$examples/../README.md" > shown
+cat "$examples/catch-up.json" "$examples/policy.json" "$examples/catch-up.txt" | diff - shown
