@@ -190,9 +190,13 @@ fn Contract.reworked(
   unearned = price - @schedule.recorded_revenue() - kept.sum(line => line.amount)
   stakes = stakes_for(positions, reach)
   allocation = allocate(unearned, stakes, reach.basis(), start)
+  catch_up = allocation.lines.filter(line => line.kind is :catch_up).sum(line => line.amount)
   obligations = positions.map(position => obligation_after(position, reach))
+
+  prove if stakes.all(stake => stake.deliveries.is_empty()) { catch_up == unearned }
   proof earlier_months_stand(@schedule, start, allocation.lines)
   proof new_shares_are_prorated(obligations, positions, stakes, @schedule, allocation.lines, start)
+
   contract = Contract {
     name: @name,
     obligations,
@@ -201,8 +205,6 @@ fn Contract.reworked(
     last_allocation: start,
   }
 
-  catch_up = allocation.lines.filter(line => line.kind is :catch_up).sum(line => line.amount)
-  prove if stakes.all(stake => stake.deliveries.is_empty()) { catch_up == unearned }
   Reworked { contract, shares: allocation.shares, catch_up }
 }
 
